@@ -1,0 +1,33 @@
+# Notes
+
+## Open questions
+Each has the answer that the app gives today.
+
+- **Are the "additional" lines on top of those that are claimed?** Yes. The list counts on claimed lines being checked, and adds the fewest others. A claimed line still counts as unchecked until its result is in.
+- **What's listed once errors alone exceed the allowance?** Every unclaimed line above 0 t, so that the team can find out how far the errors go. Everyone on the audit is told that checking alone can't finish it.
+- **Does an error stop counting if the company corrects its report?** No, since the brief has no such exception. The lead agrees a larger allowance, or starts a new audit of the corrected report.
+- **Can a line be negative, as a removal or an offset is?** No. Enter its size, which is what's at stake while it's unchecked.
+- **Can the lead take a line back from an assistant?** Yes, on purpose and one line at a time, or an absent assistant would block the audit. The list never does so.
+
+## Rules that always hold
+
+### Who may see and do what
+- A visitor sees no audit. Nor does someone who has joined and isn't on its team.
+- An **assistant** sees all of each audit whose team they're on. They claim lines, hand them back, enter the amounts that they can support, and correct their own results.
+- A **lead auditor** can also start an audit. On an audit whose team they're on, they enter the lines, set the allowance, choose the team, take a line back, correct any result, and sign off or reopen it. Nobody else can.
+- An **admin** gives out roles, and can lead every audit, so that none is stranded when its lead leaves.
+
+### The figures
+- Every amount is a whole number of tonnes, and none is negative.
+- A line's error is the distance between what was reported and what can be supported. Errors in opposite directions never cancel.
+- The work is complete only when the errors plus all unchecked tonnes fit the allowance. An exact fit is enough.
+- When errors alone exceed the allowance, the audit says that checking can't finish it.
+- The list has the fewest further lines that would be enough, largest first.
+
+### The work
+- Only a line that's on the list can be claimed, and a line has one holder at a time.
+- However the list grows or shrinks, a claimed line stays with its holder.
+- Nobody claims a line or enters a result in someone else's name, and only its holder enters a line's first result.
+- A line that's claimed or checked can't be edited or removed, and a checked line stays checked. So an error can't be made to vanish, except by a correction that's on the record.
+- An audit is only signed off when the work is complete and nobody holds a line. Nothing in it then changes until it's reopened.
+- Every change to an audit goes in its history, under the name of whoever made it, and the history is never rewritten.
