@@ -1,0 +1,13 @@
+.audit-cards {
+  display: grid;
+  grid-template-columns: repeat(auto-fill, minmax(min(20rem, 100%), 1fr));
+  gap: 1rem;
+  padding: 0;
+  list-style: none;
+}
+
+/* The title's link covers the whole card. */
+.card { position: relative; overflow-wrap: anywhere }
+.card:hover { border-color: var(--ring) }
+h2 a { color: inherit; text-decoration: none }
+h2 a::after { content: ""; position: absolute; inset: 0 }

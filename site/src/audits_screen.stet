@@ -1,0 +1,68 @@
+// The first screen, which lists the audits that someone works on.
+import icons { Icon }
+import ../../share/wording { tonnes }
+import ../../src/account
+import ../../src/audits { Summary }
+import ./layout { Field, FormButtons, FormDialog, Shell }
+
+view AuditsScreen() at "/" in Shell {
+  live summaries = await Server.audits.list()
+  live may_start = await Server.account.is_staff()
+  var is_starting = false
+
+  <title>"Your audits"</title>
+  <header>
+    <h1>"Your audits"</h1>
+    if @may_start {
+      <button class="primary" on.click={@is_starting = true}>
+        <Icon name={icons.plus}/>"New audit"
+      </button>
+    }
+  </header>
+  if @summaries.is_empty() {
+    <p class="empty">
+      if @may_start {
+        "Start an audit, enter the company's reported lines, and see how few need checking."
+      } else {
+        "You aren't on an audit yet. Ask a lead auditor to add you to their team."
+      }
+    </p>
+  }
+  <ul class="audit-cards">
+    for summary in @summaries { <AuditCard summary={summary}/> }
+  </ul>
+  if @is_starting { <NewAuditDialog on.close={@is_starting = false}/> }
+}
+
+view AuditCard(summary: Summary) {
+  <li class="card stack">
+    <hgroup>
+      <h2><a href="/audits/{summary.id}">{summary.subject.company}</a></h2>
+      <p>{summary.subject.period}</p>
+    </hgroup>
+    <p>"{tonnes(summary.allowance)} allowed"</p>
+  </li>
+}
+
+view NewAuditDialog(on.close) {
+  <FormDialog title="Start an audit" on.close={on.close()}>
+    <form
+      on.submit={
+        _ = await Server.audits.start(form)
+        on.close()
+      }
+    >
+      <Field label="Company" name="company" required autofocus autocomplete="off"/>
+      <Field label="Reporting period" name="period" placeholder="2026" required autocomplete="off"/>
+      <Field
+        label="Allowance in tonnes"
+        hint="How much may remain unchecked or wrong when the work ends."
+        name="allowance"
+        inputmode="numeric"
+        required
+        autocomplete="off"
+      />
+      <FormButtons submit="Start audit" on.cancel={on.close()}/>
+    </form>
+  </FormDialog>
+}
