@@ -8,7 +8,7 @@ with scenarios
 
 test "a lead starts an audit, whose allowance is in whole tonnes" with test_tabs {
   play(() => {
-    tab = invited("lena", :staff).0.open_tab("/")
+    tab = invited("lena", :lead).0.open_tab("/")
     tab.click("New audit")
     tab.type("Company", "Acme")
     tab.type("Reporting period", "2026")
@@ -27,7 +27,7 @@ test "a lead starts an audit, whose allowance is in whole tonnes" with test_tabs
 test "someone who has only joined can't start an audit, and sees none" with test_tabs {
   play(() => {
     starting = Server.audits.start(Subject { company: "Acme", period: "2026" }, 100)
-    _ = invited("lena", :staff).0.send(starting)
+    _ = invited("lena", :lead).0.send(starting)
     mal = joined("mal")
     tab = mal.open_tab("/")
     expect not tab.is_visible("New audit") and not tab.is_visible("Acme")

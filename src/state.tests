@@ -18,14 +18,14 @@ fn is_allowed(user_id: Str, role: Int = 0, make_edit: fn(edit State)) -> Bool {
   tx.broken_rule is none  // It's an Error, whose text() is the rule's message, or else its name.
 }
 
-test "only staff can set someone else's name" {
+test "only a lead can set someone else's name" {
   expect is_allowed("ann", current => current.names.put("ann", "Ann"))
   expect not is_allowed("bo", current => current.names.put("ann", "Ann"))
-  expect is_allowed("bo", Role.staff.rank(), current => current.names.put("ann", "Ann"))
+  expect is_allowed("bo", Role.lead.rank(), current => current.names.put("ann", "Ann"))
 }
 
 test "only a lead starts an audit, or changes one that they're on" {
-  (lead, raised) = (Role.staff.rank(), Audit { ..sample_audit, allowance: 900 })
+  (lead, raised) = (Role.lead.rank(), Audit { ..sample_audit, allowance: 900 })
   expect is_allowed("lena", lead, db => db.audits.put(each("acme", "new"), raised))
   expect not is_allowed("ann", db => db.audits.put(each("acme", "new"), raised))
   expect not is_allowed("mal", lead, db => db.audits.put("acme", raised))

@@ -7,7 +7,7 @@ import ./layout { Field, FormButtons, FormDialog, Shell }
 
 view AuditsScreen() at "/" in Shell {
   live summaries = await Server.audits.list()
-  live may_start = await Server.account.is_staff()
+  live may_start = await Server.account.is_lead()
   var is_starting = false
 
   <title>"Your audits"</title>

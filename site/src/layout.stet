@@ -27,7 +27,7 @@ pub view Layout(children: view()) {
 // Goes around the screens that need an account.
 pub view Shell(children: view()) in Layout {
   live name = await Server.account.my_name()
-  live is_staff = await Server.account.is_staff()
+  live is_lead = await Server.account.is_lead()
   live section = router.segments().first() else "audits"
 
   task live { await Server.follow_changes() }
@@ -39,7 +39,7 @@ pub view Shell(children: view()) in Layout {
         <a href="/" aria-current={if @section == "audits" { "page" }}>
           <Icon name={icons.clipboard_check}/>"Audits"
         </a>
-        if @is_staff {
+        if @is_lead {
           <a href="/people" aria-current={if @section == "people" { "page" }}>
             <Icon name={icons.users}/>"People"
           </a>
