@@ -1,0 +1,19 @@
+fn checked(reported: Tonnes, supported: Tonnes) -> Figure {
+  Figure { number: 1, reported, progress: :checked(supported) }
+}
+
+test "errors in opposite directions add up" {
+  result = tally([checked(500, 440), checked(300, 360)], 100)
+  expect (result.overstated, result.understated, result.errors()) == (60, 60, 120)
+  expect result.verdict is :out_of_reach
+}
+
+test "an exact fit is complete, and a tonne more isn't" {
+  figures = [checked(500, 470), Figure { number: 2, reported: 70, progress: each(:open, :claimed) }]
+  expect tally(figures, 100).verdict is :complete
+  expect tally(figures, 99).verdict is :more_to_check
+  expect tally(figures, 30).verdict is :more_to_check
+  expect tally(figures, 29).verdict is :out_of_reach
+}
+
+test "an audit with no lines isn't complete" { expect tally([], each(0, 100)).verdict is :no_lines }
