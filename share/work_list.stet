@@ -1,0 +1,80 @@
+// Which lines still have to be checked. The server hands lines out by this, and the page uses it to
+// show what another allowance would mean.
+import ./figures { Figure, Tonnes, tally, total_error }
+
+// The lines that nobody has claimed or checked, in two parts. Each has its largest line first.
+pub data WorkList { to_check: List<Figure>, left_out: List<Figure> }
+
+// This counts on the claimed lines being checked, and on no more errors turning up. Of two equal
+// lines, the one with the lower number is listed first.
+pub fn work_list(lines: [Figure], allowance: Tonnes) -> WorkList {
+  spec unclaimed = lines.filter(line => line.progress is :open)
+  spec may_remain = max(0, allowance - total_error(lines))
+  claim is_permutation(result.to_check + result.left_out, unclaimed)
+  claim is_largest_first(result.to_check + result.left_out)
+
+  // The list is long enough, and no shorter choice of lines is, whichever they are.
+  claim total(result.left_out) <= may_remain
+  claim every picked: Set<Int> {
+    if total_except(unclaimed, picked) <= may_remain {
+      count_picked(unclaimed, picked) >= result.to_check.size
+    }
+  }
+
+  var queue = lines.filter(line => line.progress is :open)
+  queue.sort_by(line => (-line.reported, line.number))
+  count = count_to_check(queue, max(0, allowance - tally(lines, allowance).errors()))
+  prove every picked: Set<Int> {
+    count_picked(queue, picked) >= count or total_except(queue, picked) > may_remain
+  } by {
+    if count_picked(queue, picked) < count { largest_leave_least(queue, picked, count - 1) }
+  }
+
+  WorkList { to_check: queue[..count], left_out: queue[count..] }
+}
+
+// Leaves out lines from the small end for as long as they fit in `room`, and counts the rest.
+fn count_to_check(queue: [Figure], room: Int) -> Size {
+  require room >= 0
+  claim result <= queue.size and total(queue[result..]) <= room
+  claim result == 0 or total(queue[result - 1..]) > room
+
+  var count = queue.size, left_out = 0
+  while count > 0 and queue[count - 1].reported <= room - left_out {
+    invariant count <= queue.size and left_out == total(queue[count..]) and left_out <= room
+
+    count -= 1
+    left_out += queue[count].reported
+  }
+
+  count
+}
+
+// ## For the claims
+
+spec fn total(lines: [Figure]) -> Int { lines.sum(line => line.reported) }
+
+spec fn total_except(lines: [Figure], picked: Set<Int>) -> Int {
+  lines.sum(line => if picked.has(line.number) { 0 } else { line.reported })
+}
+
+spec fn count_picked(lines: [Figure], picked: Set<Int>) -> Int {
+  lines.count(line => picked.has(line.number))
+}
+
+spec fn is_largest_first(lines: [Figure]) -> Bool {
+  every i in 1..lines.size { lines[i - 1].reported >= lines[i].reported }
+}
+
+// Checking any `count` lines leaves at least as much unchecked as checking the largest does.
+proof fn largest_leave_least(queue: [Figure], picked: Set<Int>, count: Int) {
+  require is_largest_first(queue), count_picked(queue, picked) <= count <= queue.size
+  claim total_except(queue, picked) >= total(queue[count..])
+
+  if count == queue.size { return }
+  if picked.has(queue[0].number) {
+    largest_leave_least(queue[1..], picked, count - 1)
+  } else {
+    largest_leave_least(queue[1..], picked, count)
+  }
+}
