@@ -1,9 +1,51 @@
 // Who may see and do what. Queries and mutations get their rows from these functions, and don't
 // test the user themselves.
+import calls
 import server/backend { User }
+import server/private_rows { Reader }
+import ./roles { Role }
 import ./state { Audit, State }
 
-// The audits that the user works on, with their ids, newest first.
-pub fn audits(db: State, user: User) -> List<(Text, Audit)> {
-  db.audits.all().reversed().to_list().filter(((_, audit)) => audit.admits(user.id, user.role))
+// Someone who has been let into one audit. Only this module can make one.
+pub check Viewer {
+  reader: Reader,
+  user_id: Text,
+  pub readonly is_lead: Bool,
+  pub readonly audit: Audit,
 }
+
+// A stranger gets the same answer whether or not the audit exists.
+pub fn viewer(db: State, user: User, audit_id: Str) -> Viewer {
+  claim succeeds
+    == (db.audits.get(audit_id) is some(saved)
+      and (saved.team.has(user.id) or user.role >= Role.admin.rank()))
+  claim if succeeds { result.reader.owner == audit_id }
+
+  if db.audits.get(audit_id) is some(audit) and audit.admits(user.id, user.role) {
+    is_lead = user.role >= Role.lead.rank()
+    return Viewer { reader: private_rows.read_as(audit_id), user_id: user.id, is_lead, audit }
+  }
+
+  fail calls.not_found("That audit doesn't exist, or you aren't on its team.")
+}
+
+// One for each audit that the user may see, newest first.
+pub fn viewers(db: State, user: User) -> List<Viewer> {
+  var found = List<Viewer>()
+  for row in db.audits.all().reversed() {
+    if row.value().admits(user.id, user.role) { found.push(viewer(db, user, row.key())) }
+  }
+
+  found
+}
+
+// For a change that only a lead may make.
+pub fn lead(db: State, user: User, audit_id: Str) -> Viewer {
+  found = viewer(db, user, audit_id)
+  if not found.is_lead { fail calls.forbidden("Only a lead auditor can do that.") }
+  found
+}
+
+pub fn Viewer.audit_id(self) -> Str { @reader.owner }
+
+pub fn Viewer.is_user(self, user_id: Str) -> Bool { @user_id == user_id }

@@ -2,8 +2,10 @@ import server/access_test { Customer }
 import server/scenarios { anonymous }
 import server/two_worlds
 import ./account { joined, signed_in }
+import ./audits { Subject }
 import ./main { play }
 import ./people { invited }
+import ./team
 
 // This fails if a user can see or change what's another's, or use what's only for staff. It finds
 // each export by itself.
@@ -12,6 +14,16 @@ test "each route keeps users apart" with scenarios {
   access_test.run(play, set_up_users, [
     :shared("/_calls/account/join"),
     :shared("/_calls/reset/*"),
+    :untested(audit_routes),  // The next test has these.
+  ])
+}
+
+const audit_routes = "/_calls/audits/* /_calls/team/*"
+
+test "each route keeps audit teams apart, and assistants from a lead's work" with scenarios {
+  set_time_limit(5m)
+  access_test.run(play, set_up_team, [
+    :untested("/_calls/account/* /_calls/people/* /_calls/reset/*"),  // The last test has these.
   ])
 }
 
@@ -46,8 +58,26 @@ fn set_up_users(name: Str) -> Customer {
   Customer {
     people: [user],
     staff: [copy admin, copy clerk],  // They may see every user's data.
-    staff_only: ["/_calls/people/*", "/_calls/audits/start"],
+    staff_only: ["/_calls/people/*"],
     refused: [(signed_out, "/_calls/account/my_name"), (clerk, only_for_admins)],
     leavers: [(leaver, admin.new_call(Server.people.set_disabled(leaver_id, true)))],
+  }
+}
+
+const only_for_leads = """
+  /_calls/audits/* /_calls/team/* except /_calls/audits/list /_calls/audits/one /_calls/team/list
+  """
+
+fn set_up_team(name: Str) -> Customer {
+  (lead, _) = invited("lead-{name}", :lead)
+  (assistant, assistant_id) = invited(name)
+  (leaver, leaver_id) = invited("left-{name}", :lead)
+  id = lead.send(Server.audits.start(Subject { company: "{name} Ltd", period: "2026" }, 100))
+  lead.send(Server.team.add(id, [assistant_id, leaver_id]))
+  Customer {
+    people: [copy lead, copy assistant],
+    refused: [(assistant, only_for_leads)],
+    // Leaving one team rightly keeps someone's other audits, so team.tests covers that.
+    leavers: [(leaver, signed_in("admin").new_call(Server.people.set_disabled(leaver_id, true)))],
   }
 }

@@ -1,16 +1,28 @@
 // Starting an audit, and the list of those that someone works on.
 import server/backend { Staff, Tx, User }
 import ../share/figures { Tonnes }
-import ./access
+import ./access { Viewer }
 import ./state { Audit, State }
 
 pub type Subject = state.Subject
 
-pub data Summary { key id: Text, subject: Subject, allowance: Tonnes }
+pub data Summary { key id: Text, subject: Subject, allowance: Tonnes, may_manage: Bool }
+
+fn summary(viewer: Viewer) -> Summary {
+  Summary {
+    id: viewer.audit_id(),
+    subject: viewer.audit.subject,
+    allowance: viewer.audit.allowance,
+    may_manage: viewer.is_lead,
+  }
+}
 
 export query list(user: User, db: State) -> List<Summary> {
-  access.audits(db, user)
-    .map(((id, audit)) => Summary { id, subject: audit.subject, allowance: audit.allowance })
+  access.viewers(db, user).map(viewer => summary(viewer))
+}
+
+export query one(user: User, db: State, audit_id: Text) -> Summary {
+  summary(access.viewer(db, user, audit_id))
 }
 
 // Returns the new audit's id.

@@ -20,7 +20,7 @@ test "a lead starts an audit, whose allowance is in whole tonnes" with test_tabs
 
     tab.type("Allowance in tonnes", "1500")
     tab.click("Start audit")
-    expect tab.is_visible("Acme") and tab.is_visible("1,500 t allowed")
+    expect tab.is_visible("Acme") and tab.is_visible("2026 · 1,500 t allowed")
   })
 }
 

@@ -1,5 +1,6 @@
 // The first screen, which lists the audits that someone works on.
 import icons { Icon }
+import router
 import ../../share/wording { tonnes }
 import ../../src/account
 import ../../src/audits { Summary }
@@ -48,8 +49,8 @@ view NewAuditDialog(on.close) {
   <FormDialog title="Start an audit" on.close={on.close()}>
     <form
       on.submit={
-        _ = await Server.audits.start(form)
-        on.close()
+        id = await Server.audits.start(form)
+        router.push("/audits/{id}")
       }
     >
       <Field label="Company" name="company" required autofocus autocomplete="off"/>

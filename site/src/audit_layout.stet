@@ -1,0 +1,33 @@
+// The heading and the tabs around each of an audit's screens.
+import router
+import widgets/tabs
+import ../../share/wording { tonnes }
+import ../../src/audits
+import ./layout { Shell }
+
+table Section | title: Str {
+  team        | "Team"
+}
+
+pub view AuditLayout(id: Text, children: view()) at "/audits/{id}" in Shell {
+  live audit = await Server.audits.one(id)
+  live section = Section.from_name(router.segments().get(2) else "") else :team
+
+  <title>"{@audit.subject.company}: {@section.title}"</title>
+  <header>
+    <hgroup>
+      <h1>{@audit.subject.company}</h1>
+      <p>"{@audit.subject.period} · {tonnes(@audit.allowance)} allowed"</p>
+    </hgroup>
+  </header>
+  <tabs.Tabs
+    id="sections"
+    aria-label="Sections"
+    items={Section.all}
+    selected={@section}
+    on.select={router.push("/audits/{id}")}
+  >
+    view label(tab) { {tab.title} }
+  </tabs.Tabs>
+  <tabs.Panel id="sections" class="stack audit-panel">children()</tabs.Panel>
+}

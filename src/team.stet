@@ -1,0 +1,43 @@
+// Who works on an audit.
+import calls
+import server/backend { Tx, User }
+import ./access
+import ./account
+import ./state { State }
+
+pub data Teammate { key id: Text, name: Text, may_remove: Bool }
+
+export query list(user: User, db: State, audit_id: Text) -> List<Teammate> {
+  viewer = access.viewer(db, user, audit_id)
+  viewer.audit.team.map(id => Teammate {
+    id,
+    name: account.name_of(db, id),
+    may_remove: viewer.is_lead and not viewer.is_user(id),
+  })
+}
+
+export mutation add(user: User, edit db: State, audit_id: Text, person_ids: List<Text>) {
+  var audit = access.lead(db, user, audit_id).audit
+  for id in person_ids {
+    if audit.team.has(id) { continue }
+    if not db.names.has(id) {
+      fail calls.not_found("That person no longer has an account.")
+    }
+
+    audit.team.push(id)
+    db.audits.put(audit_id, audit)
+  }
+}
+
+export mutation remove(user: User, edit db: State, audit_id: Text, person_id: Text) {
+  lead = access.lead(db, user, audit_id)
+  if lead.is_user(person_id) {
+    fail calls.invalid("Ask another lead to take you off the team.")
+  }
+
+  if not lead.audit.team.has(person_id) { return }
+
+  var audit = lead.audit
+  audit.team.retain(id => id != person_id)
+  db.audits.put(audit_id, audit)
+}
