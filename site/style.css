@@ -28,3 +28,6 @@
 .sign-in-again > .row { order: -1 }
 .sign-in-again::backdrop { background: var(--background) }
 fieldset[name=code] { display: contents }
+
+/* What someone wrote in their own words. */
+.note { color: var(--muted-foreground); font-style: italic; white-space: pre-line; overflow-wrap: anywhere }

@@ -2,7 +2,7 @@
 // test the user themselves.
 import calls
 import server/backend { User }
-import server/private_rows { Reader }
+import server/private_rows { Private, Reader }
 import ./roles { Role }
 import ./state { Audit, State }
 
@@ -49,3 +49,7 @@ pub fn lead(db: State, user: User, audit_id: Str) -> Viewer {
 pub fn Viewer.audit_id(self) -> Str { @reader.owner }
 
 pub fn Viewer.is_user(self, user_id: Str) -> Bool { @user_id == user_id }
+
+pub fn Viewer.open<T: Copy + Owned>(self, stored: Private<T>) -> T {
+  stored.read(@reader) else panic("that row is another audit's")
+}

@@ -18,7 +18,7 @@ test "each route keeps users apart" with scenarios {
   ])
 }
 
-const audit_routes = "/_calls/audits/* /_calls/team/*"
+const audit_routes = "/_calls/audits/* /_calls/history/* /_calls/team/*"
 
 test "each route keeps audit teams apart, and assistants from a lead's work" with scenarios {
   set_time_limit(5m)

@@ -1,7 +1,9 @@
 // Starting an audit, and the list of those that someone works on.
 import server/backend { Staff, Tx, User }
 import ../share/figures { Tonnes }
+import ../share/wording { tonnes }
 import ./access { Viewer }
+import ./history
 import ./state { Audit, State }
 
 pub type Subject = state.Subject
@@ -35,5 +37,11 @@ export mutation start(
 ) -> Text {
   id = tx.new_id()
   db.audits.insert(id, Audit { subject, allowance, team: [tx.user_id] })
+  history.record(
+    edit db,
+    edit tx,
+    id,
+    "started the audit, with an allowance of {tonnes(allowance)}",
+  )
   id
 }

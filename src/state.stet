@@ -1,6 +1,9 @@
 // What the server saves, and the rules that it follows. Rows are held in memory, and each change is
 // synced to a log on disk before the reply is sent.
+part rules
+
 import server/members
+import server/private_rows { Private, Reader }
 import server/saved_state
 import server/store
 import ../share/figures { Tonnes }
@@ -24,10 +27,16 @@ pub fn Audit.admits(self, user_id: Str, rank: Int) -> Bool {
   rank >= Role.admin.rank() or @team.has(user_id)
 }
 
+// One change to an audit. It's kept in words, with the name that its maker had then, so that later
+// edits can't alter how it reads.
+pub data Entry { user_id: Text, name: Text, at: Moment, deed: Text, note: Text }
+
+// Each private row's owner is its audit, whose id also begins its key.
 pub type State {
   // By user id. Show these to others, and not email addresses.
   pub names: store.Table<Text, UserName> = store.Table(),
   pub audits: store.Table<Text, Audit> = store.Table(),  // by id
+  pub history: store.Table<(Text, Text), Private<Entry>> = store.Table(),
 }
 
 pub State is store.Tables
@@ -50,24 +59,33 @@ pub State is saved_state.Stored {
   keeps_jobs = true
   staff_role = Role.lead.rank()  // The lowest rank for an export that takes `Staff`.
 
-  // This runs after every change, whichever mutation, job or sign-up made it. If a rule is broken,
-  // nothing is saved. To add a rule, copy one of these, and test it in state.tests.
+  // This runs after every change, whichever mutation, job or sign-up made it, and nothing is saved
+  // if a rule is broken. It's also proved that none of them can break one. rules.stet spells them
+  // out.
   fn rules(before: State, after: State, edit tx: saved_state.Tx) {
-    // A new table won't compile until it's listed here. Give it a rule, or write `name: _`.
-    State { names, audits } = after
+    // A new table won't compile until it's listed here, so give it a rule then.
+    State { names: _, audits: _, history: _ } = after
 
-    only_own_name = names.all_changes(before.names, (member_id, _, _) => member_id == tx.user_id)
-    tx.guard_rule(
-      "only a lead can set someone else's name",
-      only_own_name or tx.role >= Role.lead.rank(),
+    kept_names =
+      tx.keeps_rule("only a lead can set someone else's name", names_are_own(before, after, tx))
+    proved require kept_names
+
+    kept_leads = tx.keeps_rule(
+      "only a lead starts an audit, or changes one that they're on",
+      leads_change_audits(before, after, tx),
     )
+    proved require kept_leads
 
-    only_leads = audits.all_changes(before.audits, (_, old_audit, _) => {
-      tx.role >= Role.lead.rank() and old_audit?.admits(tx.user_id, tx.role) != false
-    })
+    kept_record = tx.keeps_rule(
+      "every change to an audit goes in its history",
+      changes_are_recorded(before, after),
+    )
+    proved require kept_record
 
-    kept_only_leads =
-      tx.keeps_rule("only a lead starts an audit, or changes one that they're on", only_leads)
-    proved require kept_only_leads
+    kept_history = tx.keeps_rule(
+      "the history only grows, and only in one's own name",
+      history_only_grows(before, after, tx),
+    )
+    proved require kept_history
   }
 }

@@ -1,32 +1,64 @@
 // These tests break each rule in `State.rules` on purpose. The mutations never do, so nothing else
-// would notice if a rule were weakened or removed. The same works for a rule that you add.
+// would notice if a rule were weakened or removed.
 
-const sample_audit = Audit {
+const acme = Audit {
   subject: Subject { company: "Acme", period: "2026" },
   allowance: 100,
-  team: ["lena", "ann"],
+  team: ["lena", "ann", "bo"],
 }
 
-// Returns whether the rules let `user_id` make this edit, starting from a State in which Lena and
-// Ann are on one audit.
-fn is_allowed(user_id: Str, role: Int = 0, make_edit: fn(edit State)) -> Bool {
-  var before = State {}
-  before.audits.insert("acme", sample_audit)
-  var after = copy before, tx = saved_state.fake_tx(user_id, Moment.epoch(), role)
+fn sample_state() -> State {
+  var db = State {}
+  db.audits.insert("acme", acme)
+  put_entry(edit db, "first", "lena")
+  db
+}
+
+fn put_entry(edit db: State, id: Str, user_id: Str, audit_id: Str = "acme") {
+  entry = Entry { user_id, name: user_id, at: Moment.epoch(), deed: "did something", note: "" }
+  db.history.put((audit_id, id), Private(audit_id, entry))
+}
+
+// Returns whether the rules let `user_id` make this edit. Lena and Mal are lead auditors.
+fn is_allowed(user_id: Str, is_recorded: Bool = true, make_edit: fn(edit State)) -> Bool {
+  role = if user_id is "lena" | "mal" { Role.lead } else { Role.assistant }
+  before = sample_state()
+  var after = copy before, tx = saved_state.fake_tx(user_id, Moment.epoch(), role.rank())
   make_edit(edit after)
+  if is_recorded { put_entry(edit after, "latest", user_id) }
   saved_state.run_rules(before, after, edit tx)
-  tx.broken_rule is none  // It's an Error, whose text() is the rule's message, or else its name.
+  tx.broken_rule is none
 }
 
 test "only a lead can set someone else's name" {
-  expect is_allowed("ann", current => current.names.put("ann", "Ann"))
-  expect not is_allowed("bo", current => current.names.put("ann", "Ann"))
-  expect is_allowed("bo", Role.lead.rank(), current => current.names.put("ann", "Ann"))
+  expect is_allowed(each("ann", "lena"), db => db.names.put("ann", "Ann"))
+  expect not is_allowed("bo", db => db.names.put("ann", "Ann"))
 }
 
 test "only a lead starts an audit, or changes one that they're on" {
-  (lead, raised) = (Role.lead.rank(), Audit { ..sample_audit, allowance: 900 })
-  expect is_allowed("lena", lead, db => db.audits.put(each("acme", "new"), raised))
-  expect not is_allowed("ann", db => db.audits.put(each("acme", "new"), raised))
-  expect not is_allowed("mal", lead, db => db.audits.put("acme", raised))
+  raised = Audit { ..acme, allowance: 900 }
+  expect is_allowed("lena", db => db.audits.put("acme", raised))
+  expect not is_allowed(each("ann", "mal"), db => db.audits.put("acme", raised))
+
+  starter = each("ann", "mal")
+  may_start = is_allowed(starter, db => {
+    db.audits.put("new", acme)
+    put_entry(edit db, "first", starter, audit_id: "new")
+  })
+
+  expect may_start == (starter == "mal")
+}
+
+test "every change to an audit goes in its history" {
+  expect not is_allowed("lena", is_recorded: false, db => db.audits.put("acme", Audit {
+    ..acme,
+    allowance: 900,
+  }))
+}
+
+test "the history only grows, and only in one's own name" {
+  expect is_allowed("ann", db => put_entry(edit db, "second", "ann"))
+  expect not is_allowed("ann", db => put_entry(edit db, "second", "bo"))
+  expect not is_allowed("ann", db => put_entry(edit db, "first", "ann"))
+  expect not is_allowed("lena", db => db.history.remove(("acme", "first")))
 }

@@ -3,6 +3,7 @@ import calls
 import server/backend { Tx, User }
 import ./access
 import ./account
+import ./history
 import ./state { State }
 
 pub data Teammate { key id: Text, name: Text, may_remove: Bool }
@@ -16,20 +17,24 @@ export query list(user: User, db: State, audit_id: Text) -> List<Teammate> {
   })
 }
 
-export mutation add(user: User, edit db: State, audit_id: Text, person_ids: List<Text>) {
+export mutation add(
+  user: User,
+  edit db: State,
+  edit tx: Tx,
+  audit_id: Text,
+  person_ids: List<Text>,
+) {
   var audit = access.lead(db, user, audit_id).audit
   for id in person_ids {
     if audit.team.has(id) { continue }
-    if not db.names.has(id) {
-      fail calls.not_found("That person no longer has an account.")
-    }
-
+    name = db.names.get(id) else fail calls.not_found("That person no longer has an account.")
     audit.team.push(id)
     db.audits.put(audit_id, audit)
+    history.record(edit db, edit tx, audit_id, "added {name} to the team")
   }
 }
 
-export mutation remove(user: User, edit db: State, audit_id: Text, person_id: Text) {
+export mutation remove(user: User, edit db: State, edit tx: Tx, audit_id: Text, person_id: Text) {
   lead = access.lead(db, user, audit_id)
   if lead.is_user(person_id) {
     fail calls.invalid("Ask another lead to take you off the team.")
@@ -40,4 +45,6 @@ export mutation remove(user: User, edit db: State, audit_id: Text, person_id: Te
   var audit = lead.audit
   audit.team.retain(id => id != person_id)
   db.audits.put(audit_id, audit)
+  deed = "took {account.name_of(db, person_id)} off the team"
+  history.record(edit db, edit tx, audit_id, deed)
 }

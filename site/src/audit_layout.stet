@@ -7,6 +7,11 @@ import ./layout { Shell }
 
 table Section | title: Str {
   team        | "Team"
+  history     | "History"
+}
+
+fn Section.address(self, audit_id: Str) -> Href {
+  if self is :team { "/audits/{audit_id}" } else { "/audits/{audit_id}/{@name}" }
 }
 
 pub view AuditLayout(id: Text, children: view()) at "/audits/{id}" in Shell {
@@ -25,7 +30,7 @@ pub view AuditLayout(id: Text, children: view()) at "/audits/{id}" in Shell {
     aria-label="Sections"
     items={Section.all}
     selected={@section}
-    on.select={router.push("/audits/{id}")}
+    on.select={router.push(value.address(id))}
   >
     view label(tab) { {tab.title} }
   </tabs.Tabs>

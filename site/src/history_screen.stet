@@ -1,0 +1,28 @@
+// All that has been done to an audit, newest first.
+import avatar { Avatar }
+import locale
+import ../../src/history
+import ./audit_layout { AuditLayout }
+
+view HistoryScreen(id: Text, before: Text? = none) at "/audits/{id}/history" in AuditLayout {
+  live page = await Server.history.list(id, before)
+
+  <ol class="list history">
+    for entry in @page.entries {
+      <li>
+        <Avatar name={entry.name}/>
+        <div>
+          <p class="deed"><strong>{entry.name}</strong>" {entry.deed}"</p>
+          if not entry.note.is_blank() { <p class="note">{entry.note}</p> }
+          <small>{locale.date_time(entry.at)}</small>
+        </div>
+      </li>
+    }
+  </ol>
+  <nav class="row" aria-label="Pages of history">
+    if before is not none { <a href="/audits/{id}/history">"Newest"</a> }
+    if @page.next is some(next) {
+      <a href="/audits/{id}/history?before={next}" class="end">"Older"</a>
+    }
+  </nav>
+}

@@ -1,0 +1,32 @@
+// Each audit's record of who did what, and when.
+import server/backend { Tx, User }
+import server/private_rows { Private }
+import ./access
+import ./account
+import ./state { Entry, State }
+
+// `deed` follows the person's name, as in "added Bo to the team". `note` is in their own words.
+pub fn record(edit db: State, edit tx: Tx, audit_id: Str, deed: Str, note: Str = "") {
+  name = account.name_of(db, tx.user_id)
+  entry = Entry { user_id: tx.user_id, name, at: tx.now, deed, note }
+  db.history.insert((audit_id, tx.new_id()), Private(audit_id, entry))
+}
+
+pub data ShownEntry { key id: Text, name: Text, at: Moment, deed: Text, note: Text }
+
+// `next` is what to pass as `before` for the following page, if there is one.
+pub data HistoryPage { entries: List<ShownEntry>, next: Text? }
+
+const page_size = 50
+
+// Gives the newest entries first.
+export query list(user: User, db: State, audit_id: Text, before: Text?) -> HistoryPage {
+  viewer = access.viewer(db, user, audit_id)
+  newest_first = db.history.all().under(audit_id).reversed()
+  page = newest_first.page(before else "", page_size, (key, stored) => {
+    Entry { name, at, deed, note, .. } = viewer.open(stored)
+    ShownEntry { id: key.1, name, at, deed, note }
+  })
+
+  HistoryPage { entries: page.items, next: page.next }
+}
