@@ -25,13 +25,16 @@ export mutation add(
   person_ids: List<Text>,
 ) {
   var audit = access.lead(db, user, audit_id).audit
+  var added = List<Text>()
   for id in person_ids {
     if audit.team.has(id) { continue }
-    name = db.names.get(id) else fail calls.not_found("That person no longer has an account.")
+    added.push(db.names.get(id) else fail calls.not_found("That person no longer has an account."))
     audit.team.push(id)
-    db.audits.put(audit_id, audit)
-    history.record(edit db, edit tx, audit_id, "added {name} to the team")
   }
+
+  if added.is_empty() { return }
+  db.audits.put(audit_id, audit)
+  history.record(edit db, edit tx, audit_id, "added {added.join(", ")} to the team")
 }
 
 export mutation remove(user: User, edit db: State, edit tx: Tx, audit_id: Text, person_id: Text) {
