@@ -3,8 +3,9 @@
 import calls
 import server/backend { User }
 import server/private_rows { Private, Reader }
+import ../share/figures { Figure }
 import ./roles { Role }
-import ./state { Audit, State }
+import ./state { Audit, Line, State }
 
 // Someone who has been let into one audit. Only this module can make one.
 pub check Viewer {
@@ -53,3 +54,16 @@ pub fn Viewer.is_user(self, user_id: Str) -> Bool { @user_id == user_id }
 pub fn Viewer.open<T: Copy + Owned>(self, stored: Private<T>) -> T {
   stored.read(@reader) else panic("that row is another audit's")
 }
+
+pub fn Viewer.line(self, db: State, number: Int) -> Line {
+  stored =
+    db.lines.get((@audit_id(), number)) else fail calls.not_found("That line has been removed.")
+  @open(stored)
+}
+
+// By number.
+pub fn Viewer.lines(self, db: State) -> Map<Int, Line> {
+  Map.of(db.lines.all().under(@audit_id()).to_list(), ((key, stored)) => (key.1, @open(stored)))
+}
+
+pub fn Viewer.figures(self, db: State) -> List<Figure> { state.figures_in(db.lines, @reader) }

@@ -3,6 +3,8 @@ import server/scenarios { anonymous }
 import server/two_worlds
 import ./account { joined, signed_in }
 import ./audits { Subject }
+import ./firm { details }
+import ./lines
 import ./main { play }
 import ./people { invited }
 import ./team
@@ -18,7 +20,9 @@ test "each route keeps users apart" with scenarios {
   ])
 }
 
-const audit_routes = "/_calls/audits/* /_calls/history/* /_calls/team/*"
+const audit_routes = """
+  /_calls/audits/* /_calls/board/* /_calls/history/* /_calls/lines/* /_calls/team/*
+  """
 
 test "each route keeps audit teams apart, and assistants from a lead's work" with scenarios {
   set_time_limit(5m)
@@ -65,7 +69,8 @@ fn set_up_users(name: Str) -> Customer {
 }
 
 const only_for_leads = """
-  /_calls/audits/* /_calls/team/* except /_calls/audits/list /_calls/audits/one /_calls/team/list
+  /_calls/audits/* /_calls/lines/* /_calls/team/*
+  except /_calls/audits/list /_calls/audits/one /_calls/team/list
   """
 
 fn set_up_team(name: Str) -> Customer {
@@ -74,6 +79,7 @@ fn set_up_team(name: Str) -> Customer {
   (leaver, leaver_id) = invited("left-{name}", :lead)
   id = lead.send(Server.audits.start(Subject { company: "{name} Ltd", period: "2026" }, 100))
   lead.send(Server.team.add(id, [assistant_id, leaver_id]))
+  lead.send(Server.lines.add(id, List.filled_by(9, i => details("{name} kiln {i}", 500 + i))))
   Customer {
     people: [copy lead, copy assistant],
     refused: [(assistant, only_for_leads)],

@@ -1,6 +1,10 @@
 // The people and the audit that most scenes start from.
 import server/scenarios { TestClient }
+import ../share/figures { Tonnes }
+import ../share/line_details { LineDetails, Title }
 import ./audits { Subject }
+import ./board
+import ./lines
 import ./people { invited }
 import ./team
 
@@ -13,4 +17,24 @@ pub fn empty_audit() -> Firm {
   id = lena.send(Server.audits.start(Subject { company: "Acme", period: "2026" }, 100))
   lena.send(Server.team.add(id, [ann_id, bo_id]))
   Firm { id, lena, ann, bo, ann_id }
+}
+
+// The same with six lines, of 1,010 t in all. They're out of order, so that a list which follows
+// their numbers is wrong. The three smallest come to 90 t, which leaves 10 t to spare.
+pub fn acme_audit() -> Firm {
+  firm = empty_audit()
+  firm.lena.send(Server.lines.add(firm.id, [
+    details("Fleet", 50), details("Kilns", 500), details("Travel", 30), details("Freight", 120),
+    details("Power", 300), details("Waste", 10),
+  ]))
+  firm
+}
+
+pub fn details(name: Title, reported: Tonnes) -> LineDetails { LineDetails { name, reported } }
+
+// The names of the lines that are waiting to be claimed.
+pub fn listed(person: TestClient, id: Str) -> List<Text> {
+  person.send(Server.board.lines(id))
+    .filter(line => line.status is :to_check)
+    .map(line => Text(line.details.name))
 }

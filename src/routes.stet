@@ -4,7 +4,9 @@ import server/http
 import ./account
 import ./account_mail
 import ./audits
+import ./board
 import ./history
+import ./lines
 import ./people
 import ./reset
 import ./state { database }
@@ -21,7 +23,9 @@ pub fn config() -> http.Config {
 pub fn add(edit router: backend.Router) {
   account.add_routes(edit router)
   audits.add_routes(edit router)
+  board.add_routes(edit router)
   history.add_routes(edit router)
+  lines.add_routes(edit router)
   people.add_routes(edit router)
   reset.add_routes(edit router)
   team.add_routes(edit router)

@@ -13,10 +13,30 @@ fn leads_change_audits(before: State, after: State, tx: saved_state.Tx) -> Bool 
   })
 }
 
+// ## Lines
+
+fn team_touches_lines(before: State, after: State, tx: saved_state.Tx) -> Bool {
+  after.lines.all_changes(before.lines, (key, _, new_row) => {
+    before.audits.get(key.0)?.admits(tx.user_id, tx.role) == true
+      and (new_row is none or new_row?.owner == key.0)
+  })
+}
+
+fn leads_enter_figures(before: State, after: State, tx: saved_state.Tx) -> Bool {
+  after.lines.all_changes(before.lines, (_, old_row, new_row) => {
+    (old_line, new_line) = (line_in(old_row), line_in(new_row))
+    old_line?.details == new_line?.details
+      or (tx.role >= Role.lead.rank() and old_line?.work is none | some(:open))
+  })
+}
+
+fn line_in(row: Private<Line>?) -> Line? { inside(try row) }
+
 // ## The history
 
 fn changes_are_recorded(before: State, after: State) -> Bool {
   after.audits.all_changes(before.audits, (id, _, _) => has_new_entry(before, after, id))
+    and after.lines.all_changes(before.lines, (key, _, _) => has_new_entry(before, after, key.0))
 }
 
 fn has_new_entry(before: State, after: State, audit_id: Str) -> Bool {

@@ -6,25 +6,44 @@ import server/members
 import server/private_rows { Private, Reader }
 import server/saved_state
 import server/store
-import ../share/figures { Tonnes }
+import ../share/figures { Figure, Tonnes }
+import ../share/line_details { LineDetails, Title }
 import ./roles { Role }
 
 // A form shows the message that follows each `where`.
 pub type UserName = Text
   where not it.is_blank() and it.char_count() <= 100, "Enter a name of up to 100 characters."
 
-pub type Title = Text
-  where not it.is_blank() and it.char_count() <= 120, "Enter between 1 and 120 characters."
-
 // Whose report is being audited, and for when.
 pub data Subject { company: Title, period: Title }
 
-// `team` has the ids of everyone who works on the audit, including its leads.
-pub data Audit { subject: Subject, allowance: Tonnes, team: List<Text> }
+pub data Audit {
+  subject: Subject,
+  allowance: Tonnes,
+  team: List<Text>,  // The ids of everyone who works on it, including its leads.
+  last_line_number: Size = 0,
+}
 
 // Whether this person may see the audit and work on it.
 pub fn Audit.admits(self, user_id: Str, rank: Int) -> Bool {
   rank >= Role.admin.rank() or @team.has(user_id)
+}
+
+pub type Work = | open
+
+pub data Line { details: LineDetails, work: Work = :open }
+
+// How a sentence refers to the line.
+pub fn Line.title(self) -> Text { "“{@details.name}”" }
+
+pub type Lines = store.Table<(Text, Int), Private<Line>>
+
+// The figures of the audit that `reader` is for.
+pub fn figures_in(lines: Lines, reader: Reader) -> List<Figure> {
+  lines.all().under(reader.owner).to_list().map(((key, stored)) => {
+    line = stored.read(reader) else panic("a line is kept under its own audit")
+    Figure { number: key.1, reported: line.details.reported }
+  })
 }
 
 // One change to an audit. It's kept in words, with the name that its maker had then, so that later
@@ -36,10 +55,19 @@ pub type State {
   // By user id. Show these to others, and not email addresses.
   pub names: store.Table<Text, UserName> = store.Table(),
   pub audits: store.Table<Text, Audit> = store.Table(),  // by id
+  pub lines: Lines = store.Table(),
   pub history: store.Table<(Text, Text), Private<Entry>> = store.Table(),
 }
 
 pub State is store.Tables
+
+pub fn State.add_line(edit self, audit_id: Str, number: Int, details: LineDetails) {
+  @lines.insert((audit_id, number), Private(audit_id, Line { details }))
+}
+
+pub fn State.put_line(edit self, audit_id: Str, number: Int, take line: Line) {
+  @lines.put((audit_id, number), Private(audit_id, line))
+}
 
 pub const database = saved_state.Database<State>.new()
 
@@ -64,7 +92,7 @@ pub State is saved_state.Stored {
   // out.
   fn rules(before: State, after: State, edit tx: saved_state.Tx) {
     // A new table won't compile until it's listed here, so give it a rule then.
-    State { names: _, audits: _, history: _ } = after
+    State { names: _, audits: _, lines: _, history: _ } = after
 
     kept_names =
       tx.keeps_rule("only a lead can set someone else's name", names_are_own(before, after, tx))
@@ -75,6 +103,16 @@ pub State is saved_state.Stored {
       leads_change_audits(before, after, tx),
     )
     proved require kept_leads
+
+    kept_team =
+      tx.keeps_rule("only an audit's team touches its lines", team_touches_lines(before, after, tx))
+    proved require kept_team
+
+    kept_figures = tx.keeps_rule(
+      "only a lead changes what was reported, and never once it's claimed",
+      leads_enter_figures(before, after, tx),
+    )
+    proved require kept_figures
 
     kept_record = tx.keeps_rule(
       "every change to an audit goes in its history",

@@ -7,9 +7,17 @@ const acme = Audit {
   team: ["lena", "ann", "bo"],
 }
 
+const open_line = 1
+const new_line = 9
+
+fn kilns(work: Work, reported: Tonnes = 500) -> Line {
+  Line { details: LineDetails { name: "Kilns", reported }, work }
+}
+
 fn sample_state() -> State {
   var db = State {}
   db.audits.insert("acme", acme)
+  db.put_line("acme", open_line, kilns(:open))
   put_entry(edit db, "first", "lena")
   db
 }
@@ -49,7 +57,23 @@ test "only a lead starts an audit, or changes one that they're on" {
   expect may_start == (starter == "mal")
 }
 
+test "only an audit's team touches its lines" {
+  expect not is_allowed("mal", db => db.put_line("acme", new_line, kilns(:open)))
+  expect not is_allowed(
+    "lena",
+    db => db.lines.put(("acme", new_line), Private("other", kilns(:open))),
+  )
+}
+
+test "only a lead changes what was reported" {
+  (user_id, number) = (each("lena", "ann"), each(open_line, new_line))
+  expect is_allowed(user_id, db => db.put_line("acme", number, kilns(:open, 5)))
+    == (user_id == "lena")
+  expect is_allowed(user_id, db => db.lines.remove(("acme", open_line))) == (user_id == "lena")
+}
+
 test "every change to an audit goes in its history" {
+  expect not is_allowed("lena", is_recorded: false, db => db.lines.remove(("acme", open_line)))
   expect not is_allowed("lena", is_recorded: false, db => db.audits.put("acme", Audit {
     ..acme,
     allowance: 900,

@@ -1,0 +1,109 @@
+// Entering the company's reported lines, which is a lead's job.
+import calls { Edit, Seen }
+import unicode
+import server/backend { Tx, User }
+import ../share/line_details { LineDetails, Scope, max_lines }
+import ../share/wording { tonnes }
+import ./access { Viewer }
+import ./history
+import ./state { Audit, Line, State }
+
+// Adds all of the lines, or none of them.
+export mutation add(
+  user: User,
+  edit db: State,
+  edit tx: Tx,
+  audit_id: Text,
+  added: List<LineDetails>,
+) {
+  lead = access.lead(db, user, audit_id)
+  if added.is_empty() { fail calls.invalid("There are no lines to add.") }
+  check_together(lead.lines(db).map((_, line) => line.details) + added)
+
+  last_number = lead.audit.last_line_number
+  for i, details in added { db.add_line(audit_id, last_number + i + 1, details) }
+  db.audits.put(audit_id, Audit { ..lead.audit, last_line_number: last_number + added.size })
+  history.record(edit db, edit tx, audit_id, "added {summarize(added)}")
+}
+
+export mutation update(
+  user: User,
+  edit db: State,
+  edit tx: Tx,
+  audit_id: Text,
+  number: Int,
+  change: Edit<LineDetails>,
+) -> LineDetails {
+  lead = access.lead(db, user, audit_id)
+  saved = unclaimed_details(db, lead, number)
+  details = change.over(saved)
+  if details == saved { return details }
+  check_together(lead.lines(db)
+    .map((other, line) => if other == number { details } else { line.details }))
+
+  db.put_line(audit_id, number, Line { details })
+  history.record(edit db, edit tx, audit_id, "changed {describe(saved)} to {describe(details)}")
+  details
+}
+
+// A line as the lead saw it when they chose to remove it.
+pub data ChosenLine { number: Int, details: LineDetails }
+
+export mutation remove(
+  user: User,
+  edit db: State,
+  edit tx: Tx,
+  audit_id: Text,
+  seen: Seen<List<ChosenLine>>,
+) {
+  lead = access.lead(db, user, audit_id)
+  numbers = seen.value.map(line => line.number)
+  if numbers.is_empty() or Set.of(numbers).size < numbers.size {
+    fail calls.invalid("Choose each line to remove once.")
+  }
+
+  chosen =
+    numbers.map(number => ChosenLine { number, details: unclaimed_details(db, lead, number) })
+  seen.check_unchanged(chosen)
+  for number in numbers { db.lines.remove((audit_id, number)) }
+
+  // The history is the only place where these lines can still be read.
+  removed = chosen.map(line => line.details)
+  each_line = if removed.size > 1 { removed.map(describe).join(", ") } else { "" }
+  history.record(edit db, edit tx, audit_id, "removed {summarize(removed)}", note: each_line)
+}
+
+fn unclaimed_details(db: State, lead: Viewer, number: Int) -> LineDetails {
+  line = lead.line(db, number)
+  if line.work is not :open {
+    fail calls.invalid("{line.title()} has been claimed or checked, so it can't be changed.")
+  }
+
+  line.details
+}
+
+// Refusing a repeated name keeps a sheet that's pasted twice from doubling the report.
+fn check_together(all_lines: [LineDetails]) {
+  if all_lines.size > max_lines {
+    fail calls.invalid("An audit can have up to {max_lines.with_commas()} lines.")
+  }
+
+  var names = Set<(Scope, Text)>()
+  for line in all_lines {
+    key = (line.scope, unicode.name_key(line.name))
+    if names.has(key) {
+      fail calls.invalid("{line.scope.title} already has a line called “{line.name}”.")
+    }
+
+    names.add(key)
+  }
+}
+
+fn describe(line: LineDetails) -> Text {
+  "“{line.name}” ({line.scope.title}, {tonnes(line.reported)})"
+}
+
+fn summarize(lines: [LineDetails]) -> Text {
+  if lines is [only] { return describe(only) }
+  "{lines.size} lines, of {tonnes(lines.sum(line => line.reported))} in all"
+}
