@@ -1,10 +1,11 @@
+import calls { Edit, Seen }
 import server/access_test { Customer }
 import server/scenarios { anonymous }
 import server/two_worlds
 import ./account { joined, signed_in }
 import ./audits { Subject }
 import ./firm { details }
-import ./lines
+import ./lines { ChosenLine }
 import ./main { play }
 import ./people { invited }
 import ./team
@@ -80,6 +81,9 @@ fn set_up_team(name: Str) -> Customer {
   id = lead.send(Server.audits.start(Subject { company: "{name} Ltd", period: "2026" }, 100))
   lead.send(Server.team.add(id, [assistant_id, leaver_id]))
   lead.send(Server.lines.add(id, List.filled_by(9, i => details("{name} kiln {i}", 500 + i))))
+  (kiln, renamed) = (details("{name} kiln 0", 500), details("{name} old kiln", 500))
+  _ = lead.send(Server.lines.update(id, 1, Edit.of(kiln, renamed)))
+  lead.send(Server.lines.remove(id, Seen.of([ChosenLine { number: 1, details: renamed }])))
   Customer {
     people: [copy lead, copy assistant],
     refused: [(assistant, only_for_leads)],

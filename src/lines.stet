@@ -6,7 +6,7 @@ import ../share/line_details { LineDetails, Scope, max_lines }
 import ../share/wording { tonnes }
 import ./access { Viewer }
 import ./history
-import ./state { Audit, Line, State }
+import ./state { Audit, Line, Lines, State }
 
 // Adds all of the lines, or none of them.
 export mutation add(
@@ -21,7 +21,12 @@ export mutation add(
   check_together(lead.lines(db).map((_, line) => line.details) + added)
 
   last_number = lead.audit.last_line_number
-  for i, details in added { db.add_line(audit_id, last_number + i + 1, details) }
+  for i, details in added {
+    invariant changes_only(audit_id, old db.lines, db.lines)
+
+    db.add_line(audit_id, last_number + i + 1, details)
+  }
+
   db.audits.put(audit_id, Audit { ..lead.audit, last_line_number: last_number + added.size })
   history.record(edit db, edit tx, audit_id, "added {summarize(added)}")
 }
@@ -65,12 +70,24 @@ export mutation remove(
   chosen =
     numbers.map(number => ChosenLine { number, details: unclaimed_details(db, lead, number) })
   seen.check_unchanged(chosen)
-  for number in numbers { db.lines.remove((audit_id, number)) }
+  for number in numbers {
+    invariant changes_only(audit_id, old db.lines, db.lines)
+
+    db.lines.remove((audit_id, number))
+  }
 
   // The history is the only place where these lines can still be read.
   removed = chosen.map(line => line.details)
   each_line = if removed.size > 1 { removed.map(describe).join(", ") } else { "" }
   history.record(edit db, edit tx, audit_id, "removed {summarize(removed)}", note: each_line)
+}
+
+// Each row that differs is under this audit, and is private to it.
+spec fn changes_only(audit_id: Str, before: Lines, after: Lines) -> Bool {
+  every key: (Text, Int) {
+    identical(before.row(key), after.row(key))
+      or (key.0 == audit_id and (after.row(key) is none or after.row(key)?.owner == audit_id))
+  }
 }
 
 fn unclaimed_details(db: State, lead: Viewer, number: Int) -> LineDetails {
