@@ -33,6 +33,10 @@ pub fn work_list(lines: [Figure], allowance: Tonnes) -> WorkList {
   WorkList { to_check: queue[..count], left_out: queue[count..] }
 }
 
+pub fn is_listed(lines: [Figure], allowance: Tonnes, number: Int) -> Bool {
+  work_list(lines, allowance).to_check.any(line => line.number == number)
+}
+
 // Leaves out lines from the small end for as long as they fit in `room`, and counts the rest.
 fn count_to_check(queue: [Figure], room: Int) -> Size {
   require room >= 0

@@ -51,6 +51,9 @@ pub fn Viewer.audit_id(self) -> Str { @reader.owner }
 
 pub fn Viewer.is_user(self, user_id: Str) -> Bool { @user_id == user_id }
 
+// Whether the viewer may release this person's claims and correct their results.
+pub fn Viewer.answers_for(self, user_id: Str) -> Bool { @is_lead or @is_user(user_id) }
+
 pub fn Viewer.open<T: Copy + Owned>(self, stored: Private<T>) -> T {
   stored.read(@reader) else panic("that row is another audit's")
 }

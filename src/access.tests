@@ -4,7 +4,8 @@ import server/scenarios { anonymous }
 import server/two_worlds
 import ./account { joined, signed_in }
 import ./audits { Subject }
-import ./firm { details }
+import ./claiming
+import ./firm { claim_named, details, line_named }
 import ./lines { ChosenLine }
 import ./main { play }
 import ./people { invited }
@@ -22,7 +23,8 @@ test "each route keeps users apart" with scenarios {
 }
 
 const audit_routes = """
-  /_calls/audits/* /_calls/board/* /_calls/history/* /_calls/lines/* /_calls/team/*
+  /_calls/audits/* /_calls/board/* /_calls/claiming/*
+  /_calls/history/* /_calls/lines/* /_calls/team/*
   """
 
 test "each route keeps audit teams apart, and assistants from a lead's work" with scenarios {
@@ -84,6 +86,9 @@ fn set_up_team(name: Str) -> Customer {
   (kiln, renamed) = (details("{name} kiln 0", 500), details("{name} old kiln", 500))
   _ = lead.send(Server.lines.update(id, 1, Edit.of(kiln, renamed)))
   lead.send(Server.lines.remove(id, Seen.of([ChosenLine { number: 1, details: renamed }])))
+  for i in 1..=4 { claim_named(assistant, id, "{name} kiln {i}") }
+  handed_back = line_named(assistant, id, "{name} kiln 1")
+  assistant.send(Server.claiming.release(id, handed_back.number, handed_back.hold_id))
   Customer {
     people: [copy lead, copy assistant],
     refused: [(assistant, only_for_leads)],

@@ -1,14 +1,32 @@
 // An audit's lines as its screens show them, each with its place in the work.
 import fields
 import server/backend { User }
+import ../share/figures { tally }
 import ../share/line_details { LineDetails }
 import ../share/work_list { work_list }
 import ./access { Viewer }
+import ./account
 import ./state { State }
 
-pub type Status = to_check | left_out
+pub type Status = to_check | claimed | left_out
 
-pub data ShownLine { key number: Int, details: LineDetails, status: Status }
+pub data ShownLine {
+  key number: Int,
+  details: LineDetails,
+  status: Status,
+
+  // Who has claimed or checked it, and when.
+  person: Text = "",
+  is_mine: Bool = false,
+  since: Moment? = none,
+
+  // For a claimed line. If it's spare, handing it back would add nothing to the list.
+  hold_id: Text = "",
+  is_spare: Bool = false,
+
+  // Whether the user may edit it while it's open, release it, or correct its result.
+  may_change: Bool,
+}
 
 pub ShownLine is fields.Fields
 
@@ -18,16 +36,36 @@ export query lines(user: User, db: State, audit_id: Text) -> List<ShownLine> {
 
 // Gives the largest line first.
 pub fn shown_lines(db: State, viewer: Viewer) -> List<ShownLine> {
-  plan = work_list(viewer.figures(db), viewer.audit.allowance)
+  (figures, allowance) = (viewer.figures(db), viewer.audit.allowance)
+  plan = work_list(figures, allowance)
   listed = Set.of(plan.to_check.map(figure => figure.number))
+  to_spare =
+    allowance - tally(figures, allowance).errors() - plan.left_out.sum(figure => figure.reported)
+
   var shown = viewer.lines(db).map((number, line) => {
-    ShownLine {
-      number,
-      details: line.details,
-      status: if listed.has(number) { :to_check } else { :left_out },
+    status: Status = if listed.has(number) { :to_check } else { :left_out }
+    as_open = ShownLine { number, details: line.details, status, may_change: viewer.is_lead }
+    match line.work {
+      :open => as_open
+      :claimed(hold) => ShownLine {
+        ..credited(db, viewer, as_open, hold.user_id),
+        status: :claimed,
+        since: hold.since,
+        hold_id: hold.id,
+        is_spare: line.details.reported <= to_spare,
+      }
     }
   })
 
   shown.sort_by(line => (-line.details.reported, line.number))
   shown
+}
+
+fn credited(db: State, viewer: Viewer, line: ShownLine, user_id: Str) -> ShownLine {
+  ShownLine {
+    ..line,
+    person: account.name_of(db, user_id),
+    is_mine: viewer.is_user(user_id),
+    may_change: viewer.answers_for(user_id),
+  }
 }

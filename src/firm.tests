@@ -3,7 +3,8 @@ import server/scenarios { TestClient }
 import ../share/figures { Tonnes }
 import ../share/line_details { LineDetails, Title }
 import ./audits { Subject }
-import ./board
+import ./board { ShownLine }
+import ./claiming
 import ./lines
 import ./people { invited }
 import ./team
@@ -37,4 +38,20 @@ pub fn listed(person: TestClient, id: Str) -> List<Text> {
   person.send(Server.board.lines(id))
     .filter(line => line.status is :to_check)
     .map(line => Text(line.details.name))
+}
+
+// The names of the lines that this person holds.
+pub fn held(person: TestClient, id: Str) -> List<Text> {
+  person.send(Server.board.lines(id))
+    .filter(line => line.status is :claimed and line.is_mine)
+    .map(line => Text(line.details.name))
+}
+
+pub fn line_named(person: TestClient, id: Str, name: Str) -> ShownLine {
+  person.send(Server.board.lines(id)).first_where(line => line.details.name == name)
+    else panic("no such line")
+}
+
+pub fn claim_named(person: TestClient, id: Str, name: Str) {
+  person.send(Server.claiming.claim_line(id, line_named(person, id, name).number))
 }

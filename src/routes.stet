@@ -5,6 +5,7 @@ import ./account
 import ./account_mail
 import ./audits
 import ./board
+import ./claiming
 import ./history
 import ./lines
 import ./people
@@ -24,6 +25,7 @@ pub fn add(edit router: backend.Router) {
   account.add_routes(edit router)
   audits.add_routes(edit router)
   board.add_routes(edit router)
+  claiming.add_routes(edit router)
   history.add_routes(edit router)
   lines.add_routes(edit router)
   people.add_routes(edit router)

@@ -30,6 +30,31 @@ fn leads_enter_figures(before: State, after: State, tx: saved_state.Tx) -> Bool 
   })
 }
 
+fn claims_come_from_list(before: State, after: State, tx: saved_state.Tx) -> Bool {
+  after.lines.all_changes(before.lines, (key, _, new_row) => {
+    some(:claimed(hold)) = line_in(new_row)?.work else return true
+    hold.user_id == tx.user_id
+      and before.audits.get(key.0) is some(audit)
+      and is_listed(figures_of(before, key.0), audit.allowance, key.1)
+  })
+}
+
+// A change that ends a claim may touch nothing else that the list depends on. So no claim is lost
+// to a new allowance, a new line or another line's result.
+fn claims_end_on_purpose(before: State, after: State, tx: saved_state.Tx) -> Bool {
+  after.lines.all_changes(before.lines, (key, old_row, new_row) => {
+    some(:claimed(hold)) = line_in(old_row)?.work else return true
+    is_taken_back = tx.role >= Role.lead.rank() and line_in(new_row)?.work is some(:open)
+    (hold.user_id == tx.user_id or is_taken_back)
+      and after.lines.all_changes(before.lines, (other, _, _) => other == key)
+      and after.audits.all_changes(before.audits, (_, _, _) => false)
+  })
+}
+
+fn figures_of(db: State, audit_id: Str) -> List<Figure> {
+  figures_in(db.lines, private_rows.read_as(audit_id))
+}
+
 fn line_in(row: Private<Line>?) -> Line? { inside(try row) }
 
 // ## The history

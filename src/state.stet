@@ -6,8 +6,9 @@ import server/members
 import server/private_rows { Private, Reader }
 import server/saved_state
 import server/store
-import ../share/figures { Figure, Tonnes }
+import ../share/figures { Figure, Progress, Tonnes }
 import ../share/line_details { LineDetails, Title }
+import ../share/work_list { is_listed }
 import ./roles { Role }
 
 // A form shows the message that follows each `where`.
@@ -29,12 +30,29 @@ pub fn Audit.admits(self, user_id: Str, rank: Int) -> Bool {
   rank >= Role.admin.rank() or @team.has(user_id)
 }
 
-pub type Work = | open
+// One person's claim on a line. `id` tells it from any earlier or later claim on the same line.
+pub data Hold { id: Text, user_id: Text, since: Moment }
+
+// Whether a line is on the list isn't saved, so a change in the list has nothing to overwrite.
+pub type Work = open | claimed(Hold)
 
 pub data Line { details: LineDetails, work: Work = :open }
 
 // How a sentence refers to the line.
 pub fn Line.title(self) -> Text { "“{@details.name}”" }
+
+pub fn Line.is_held_by(self, user_id: Str) -> Bool {
+  @work is :claimed(hold) and hold.user_id == user_id
+}
+
+fn Line.figure(self, number: Int) -> Figure {
+  progress: Progress = match @work {
+    :open => :open
+    :claimed(_) => :claimed
+  }
+
+  Figure { number, reported: @details.reported, progress }
+}
 
 pub type Lines = store.Table<(Text, Int), Private<Line>>
 
@@ -42,7 +60,7 @@ pub type Lines = store.Table<(Text, Int), Private<Line>>
 pub fn figures_in(lines: Lines, reader: Reader) -> List<Figure> {
   lines.all().under(reader.owner).to_list().map(((key, stored)) => {
     line = stored.read(reader) else panic("a line is kept under its own audit")
-    Figure { number: key.1, reported: line.details.reported }
+    line.figure(key.1)
   })
 }
 
@@ -113,6 +131,18 @@ pub State is saved_state.Stored {
       leads_enter_figures(before, after, tx),
     )
     proved require kept_figures
+
+    kept_list = tx.keeps_rule(
+      "a line is only claimed from the list, and for oneself",
+      claims_come_from_list(before, after, tx),
+    )
+    proved require kept_list
+
+    kept_holds = tx.keeps_rule(
+      "a claim only ends when its holder or a lead ends it on purpose",
+      claims_end_on_purpose(before, after, tx),
+    )
+    proved require kept_holds
 
     kept_record = tx.keeps_rule(
       "every change to an audit goes in its history",

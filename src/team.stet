@@ -45,9 +45,13 @@ export mutation remove(user: User, edit db: State, edit tx: Tx, audit_id: Text, 
 
   if not lead.audit.team.has(person_id) { return }
 
+  name = account.name_of(db, person_id)
+  if lead.lines(db).any((_, line) => line.is_held_by(person_id)) {
+    fail calls.invalid("{name} still holds a line. Take it back first.")
+  }
+
   var audit = lead.audit
   audit.team.retain(id => id != person_id)
   db.audits.put(audit_id, audit)
-  deed = "took {account.name_of(db, person_id)} off the team"
-  history.record(edit db, edit tx, audit_id, deed)
+  history.record(edit db, edit tx, audit_id, "took {name} off the team")
 }

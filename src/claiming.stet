@@ -1,0 +1,69 @@
+// Claiming a line from the list, and letting one go.
+import calls { Seen }
+import server/backend { Tx, User }
+import ../share/work_list { is_listed, work_list }
+import ./access { Viewer }
+import ./account
+import ./history
+import ./state { Hold, Line, State }
+
+export mutation claim_line(user: User, edit db: State, edit tx: Tx, audit_id: Text, number: Int) {
+  hand_out(edit db, edit tx, access.viewer(db, user, audit_id), number)
+}
+
+// Several people can ask at once, and each gets a different line.
+export mutation claim_largest(user: User, edit db: State, edit tx: Tx, audit_id: Text) {
+  viewer = access.viewer(db, user, audit_id)
+  plan = work_list(viewer.figures(db), viewer.audit.allowance)
+  largest = plan.to_check.first() else fail calls.invalid("There's nothing left on the list.")
+  hand_out(edit db, edit tx, viewer, largest.number)
+}
+
+fn hand_out(edit db: State, edit tx: Tx, viewer: Viewer, number: Int) {
+  line = viewer.line(db, number)
+  match line.work {
+    :open => {}
+    :claimed(hold) =>
+      fail calls.invalid("{account.name_of(db, hold.user_id)} has already claimed {line.title()}.")
+  }
+
+  if not is_listed(viewer.figures(db), viewer.audit.allowance, number) {
+    fail calls.invalid("{line.title()} isn't on the list now, so it needn't be checked.")
+  }
+
+  hold = Hold { id: tx.new_id(), user_id: tx.user_id, since: tx.now }
+  db.put_line(viewer.audit_id(), number, Line { ..line, work: :claimed(hold) })
+  history.record(edit db, edit tx, viewer.audit_id(), "claimed {line.title()}")
+}
+
+// The holder hands a line back, or a lead takes it back.
+export mutation release(
+  user: User,
+  edit db: State,
+  edit tx: Tx,
+  audit_id: Text,
+  number: Int,
+  hold_id: Text,
+) {
+  viewer = access.viewer(db, user, audit_id)
+  line = viewer.line(db, number)
+  holder_id = current_hold(line, hold_id).user_id
+  if not viewer.answers_for(holder_id) {
+    fail calls.forbidden("Only its holder or a lead can release a line.")
+  }
+
+  db.put_line(audit_id, number, Line { ..line, work: :open })
+  deed = if viewer.is_user(holder_id) {
+    "handed back {line.title()}"
+  } else {
+    "took {line.title()} back from {account.name_of(db, holder_id)}"
+  }
+
+  history.record(edit db, edit tx, audit_id, deed)
+}
+
+// Refuses a call about an earlier claim on this line, as from a screen that's behind.
+pub fn current_hold(line: Line, hold_id: Str) -> Hold {
+  if line.work is :claimed(hold) and hold.id == hold_id { return hold }
+  fail calls.invalid("That claim on {line.title()} has ended, so nothing was saved.")
+}
