@@ -5,7 +5,7 @@ import server/two_worlds
 import ./account { joined, signed_in }
 import ./audits { Subject }
 import ./claiming
-import ./firm { claim_named, details, line_named }
+import ./firm { check_named, claim_named, details, line_named }
 import ./lines { ChosenLine }
 import ./main { play }
 import ./people { invited }
@@ -24,7 +24,7 @@ test "each route keeps users apart" with scenarios {
 
 const audit_routes = """
   /_calls/audits/* /_calls/board/* /_calls/claiming/*
-  /_calls/history/* /_calls/lines/* /_calls/team/*
+  /_calls/history/* /_calls/lines/* /_calls/results/* /_calls/team/*
   """
 
 test "each route keeps audit teams apart, and assistants from a lead's work" with scenarios {
@@ -87,6 +87,7 @@ fn set_up_team(name: Str) -> Customer {
   _ = lead.send(Server.lines.update(id, 1, Edit.of(kiln, renamed)))
   lead.send(Server.lines.remove(id, Seen.of([ChosenLine { number: 1, details: renamed }])))
   for i in 1..=4 { claim_named(assistant, id, "{name} kiln {i}") }
+  check_named(assistant, id, "{name} kiln 5", 490, note: "{name}'s invoices")
   handed_back = line_named(assistant, id, "{name} kiln 1")
   assistant.send(Server.claiming.release(id, handed_back.number, handed_back.hold_id))
   Customer {

@@ -1,14 +1,14 @@
 // An audit's lines as its screens show them, each with its place in the work.
 import fields
 import server/backend { User }
-import ../share/figures { tally }
+import ../share/figures { Tonnes, tally }
 import ../share/line_details { LineDetails }
 import ../share/work_list { work_list }
 import ./access { Viewer }
 import ./account
-import ./state { State }
+import ./state { Note, State }
 
-pub type Status = to_check | claimed | left_out
+pub type Status = to_check | claimed | overstated | understated | agreed | left_out
 
 pub data ShownLine {
   key number: Int,
@@ -23,6 +23,11 @@ pub data ShownLine {
   // For a claimed line. If it's spare, handing it back would add nothing to the list.
   hold_id: Text = "",
   is_spare: Bool = false,
+
+  // For a checked line. An error is a size, whichever its direction.
+  supported: Tonnes? = none,
+  error: Int? = none,
+  note: Note = "",
 
   // Whether the user may edit it while it's open, release it, or correct its result.
   may_change: Bool,
@@ -54,6 +59,14 @@ pub fn shown_lines(db: State, viewer: Viewer) -> List<ShownLine> {
         hold_id: hold.id,
         is_spare: line.details.reported <= to_spare,
       }
+      :checked(outcome) => ShownLine {
+        ..credited(db, viewer, as_open, outcome.user_id),
+        status: compare(line.details.reported, outcome.finding.supported),
+        since: outcome.at,
+        supported: outcome.finding.supported,
+        error: (line.details.reported - outcome.finding.supported).abs(),
+        note: outcome.finding.note,
+      }
     }
   })
 
@@ -67,5 +80,15 @@ fn credited(db: State, viewer: Viewer, line: ShownLine, user_id: Str) -> ShownLi
     person: account.name_of(db, user_id),
     is_mine: viewer.is_user(user_id),
     may_change: viewer.answers_for(user_id),
+  }
+}
+
+fn compare(reported: Tonnes, supported: Tonnes) -> Status {
+  if reported > supported {
+    :overstated
+  } else if reported < supported {
+    :understated
+  } else {
+    :agreed
   }
 }

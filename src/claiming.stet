@@ -23,6 +23,7 @@ fn hand_out(edit db: State, edit tx: Tx, viewer: Viewer, number: Int) {
   line = viewer.line(db, number)
   match line.work {
     :open => {}
+    :checked(_) => fail calls.invalid("{line.title()} has already been checked.")
     :claimed(hold) =>
       fail calls.invalid("{account.name_of(db, hold.user_id)} has already claimed {line.title()}.")
   }

@@ -7,6 +7,8 @@ import ./board { ShownLine }
 import ./claiming
 import ./lines
 import ./people { invited }
+import ./results { Finding }
+import ./state { Note }
 import ./team
 
 // Lena leads the audit whose id is `id`, and Ann and Bo assist her.
@@ -54,4 +56,11 @@ pub fn line_named(person: TestClient, id: Str, name: Str) -> ShownLine {
 
 pub fn claim_named(person: TestClient, id: Str, name: Str) {
   person.send(Server.claiming.claim_line(id, line_named(person, id, name).number))
+}
+
+// Claims the line and enters its result.
+pub fn check_named(person: TestClient, id: Str, name: Str, supported: Tonnes, note: Note = "") {
+  claim_named(person, id, name)
+  line = line_named(person, id, name)
+  person.send(Server.results.enter(id, line.number, line.hold_id, Finding { supported, note }))
 }

@@ -10,6 +10,7 @@ import ./history
 import ./lines
 import ./people
 import ./reset
+import ./results
 import ./state { database }
 import ./team
 
@@ -30,6 +31,7 @@ pub fn add(edit router: backend.Router) {
   lines.add_routes(edit router)
   people.add_routes(edit router)
   reset.add_routes(edit router)
+  results.add_routes(edit router)
   team.add_routes(edit router)
   backend.add_sign_out(edit router, database)
   router.background(() => account_mail.send_codes(database))

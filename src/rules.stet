@@ -51,6 +51,20 @@ fn claims_end_on_purpose(before: State, after: State, tx: saved_state.Tx) -> Boo
   })
 }
 
+fn results_are_own(before: State, after: State, tx: saved_state.Tx) -> Bool {
+  after.lines.all_changes(before.lines, (_, old_row, new_row) => {
+    old_work = line_in(old_row)?.work
+    some(:checked(outcome)) = line_in(new_row)?.work else return old_work is not some(:checked(_))
+    may_enter = match old_work {
+      some(:claimed(hold)) => hold.user_id == tx.user_id
+      some(:checked(earlier)) => earlier.user_id == tx.user_id or tx.role >= Role.lead.rank()
+      some(:open) | none => false
+    }
+
+    may_enter and outcome.user_id == tx.user_id
+  })
+}
+
 fn figures_of(db: State, audit_id: Str) -> List<Figure> {
   figures_in(db.lines, private_rows.read_as(audit_id))
 }

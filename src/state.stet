@@ -33,8 +33,13 @@ pub fn Audit.admits(self, user_id: Str, rank: Int) -> Bool {
 // One person's claim on a line. `id` tells it from any earlier or later claim on the same line.
 pub data Hold { id: Text, user_id: Text, since: Moment }
 
+pub type Note = Text where it.char_count() <= 1_000, "Keep this to 1,000 characters."
+
+pub data Finding { supported: Tonnes, note: Note = "" }
+pub data Outcome { user_id: Text, at: Moment, finding: Finding }
+
 // Whether a line is on the list isn't saved, so a change in the list has nothing to overwrite.
-pub type Work = open | claimed(Hold)
+pub type Work = open | claimed(Hold) | checked(Outcome)
 
 pub data Line { details: LineDetails, work: Work = :open }
 
@@ -49,6 +54,7 @@ fn Line.figure(self, number: Int) -> Figure {
   progress: Progress = match @work {
     :open => :open
     :claimed(_) => :claimed
+    :checked(outcome) => :checked(outcome.finding.supported)
   }
 
   Figure { number, reported: @details.reported, progress }
@@ -143,6 +149,12 @@ pub State is saved_state.Stored {
       claims_end_on_purpose(before, after, tx),
     )
     proved require kept_holds
+
+    kept_results = tx.keeps_rule(
+      "a result is its author's own, and a checked line stays checked",
+      results_are_own(before, after, tx),
+    )
+    proved require kept_results
 
     kept_record = tx.keeps_rule(
       "every change to an audit goes in its history",
