@@ -8,12 +8,7 @@ import ./roles { Role }
 import ./state { Audit, Line, State }
 
 // Someone who has been let into one audit. Only this module can make one.
-pub check Viewer {
-  reader: Reader,
-  user_id: Text,
-  pub readonly is_lead: Bool,
-  pub readonly audit: Audit,
-}
+pub check Viewer { reader: Reader, user_id: Text, is_lead: Bool, pub readonly audit: Audit }
 
 // A stranger gets the same answer whether or not the audit exists.
 pub fn viewer(db: State, user: User, audit_id: Str) -> Viewer {
@@ -40,19 +35,53 @@ pub fn viewers(db: State, user: User) -> List<Viewer> {
   found
 }
 
-// For a change that only a lead may make.
-pub fn lead(db: State, user: User, audit_id: Str) -> Viewer {
+// For a change that anyone on the team may make.
+pub fn worker(db: State, user: User, audit_id: Str) -> Viewer {
   found = viewer(db, user, audit_id)
-  if not found.is_lead { fail calls.forbidden("Only a lead auditor can do that.") }
+  if not found.may_work() {
+    fail calls.invalid("This audit has been signed off. A lead has to reopen it first.")
+  }
+
   found
 }
 
-pub fn Viewer.audit_id(self) -> Str { @reader.owner }
+// For a change that only a lead may make.
+pub fn lead(db: State, user: User, audit_id: Str) -> Viewer {
+  found = worker(db, user, audit_id)
+  found.check_leads()
+  found
+}
+
+pub fn audit_to_reopen(db: State, user: User, audit_id: Str) -> Audit {
+  found = viewer(db, user, audit_id)
+  found.check_leads()
+  if not found.may_reopen() { fail calls.invalid("This audit is already open.") }
+  found.audit
+}
+
+fn Viewer.check_leads(self) {
+  if not @is_lead { fail calls.forbidden("Only a lead auditor can do that.") }
+}
+
+// ## What a viewer may do
+// The page is sent these answers, so it offers only what the server would allow.
+
+fn Viewer.may_work(self) -> Bool { @audit.sign_off is none }
+pub fn Viewer.may_manage(self) -> Bool { @is_lead and @may_work() }
+pub fn Viewer.may_reopen(self) -> Bool { @is_lead and not @may_work() }
 
 pub fn Viewer.is_user(self, user_id: Str) -> Bool { @user_id == user_id }
 
+pub fn Viewer.holds(self, line: Line) -> Bool { line.is_held_by(@user_id) }
+
 // Whether the viewer may release this person's claims and correct their results.
-pub fn Viewer.answers_for(self, user_id: Str) -> Bool { @is_lead or @is_user(user_id) }
+pub fn Viewer.answers_for(self, user_id: Str) -> Bool {
+  @may_work() and (@is_lead or @is_user(user_id))
+}
+
+// ## What a viewer may read
+
+pub fn Viewer.audit_id(self) -> Str { @reader.owner }
 
 pub fn Viewer.open<T: Copy + Owned>(self, stored: Private<T>) -> T {
   stored.read(@reader) else panic("that row is another audit's")

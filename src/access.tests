@@ -1,14 +1,15 @@
 import calls { Edit, Seen }
 import server/access_test { Customer }
-import server/scenarios { anonymous }
+import server/scenarios { TestClient, anonymous }
 import server/two_worlds
 import ./account { joined, signed_in }
 import ./audits { Subject }
 import ./claiming
-import ./firm { check_named, claim_named, details, line_named }
+import ./firm { check_named, claim_named, details, line_named, set_allowance, sign }
 import ./lines { ChosenLine }
 import ./main { play }
 import ./people { invited }
+import ./results { Finding }
 import ./team
 
 // This fails if a user can see or change what's another's, or use what's only for staff. It finds
@@ -24,7 +25,7 @@ test "each route keeps users apart" with scenarios {
 
 const audit_routes = """
   /_calls/audits/* /_calls/board/* /_calls/claiming/*
-  /_calls/history/* /_calls/lines/* /_calls/results/* /_calls/team/*
+  /_calls/history/* /_calls/lines/* /_calls/results/* /_calls/signing/* /_calls/team/*
   """
 
 test "each route keeps audit teams apart, and assistants from a lead's work" with scenarios {
@@ -72,7 +73,7 @@ fn set_up_users(name: Str) -> Customer {
 }
 
 const only_for_leads = """
-  /_calls/audits/* /_calls/lines/* /_calls/team/*
+  /_calls/audits/* /_calls/lines/* /_calls/signing/* /_calls/team/*
   except /_calls/audits/list /_calls/audits/one /_calls/team/list
   """
 
@@ -80,20 +81,37 @@ fn set_up_team(name: Str) -> Customer {
   (lead, _) = invited("lead-{name}", :lead)
   (assistant, assistant_id) = invited(name)
   (leaver, leaver_id) = invited("left-{name}", :lead)
-  id = lead.send(Server.audits.start(Subject { company: "{name} Ltd", period: "2026" }, 100))
-  lead.send(Server.team.add(id, [assistant_id, leaver_id]))
-  lead.send(Server.lines.add(id, List.filled_by(9, i => details("{name} kiln {i}", 500 + i))))
-  (kiln, renamed) = (details("{name} kiln 0", 500), details("{name} old kiln", 500))
-  _ = lead.send(Server.lines.update(id, 1, Edit.of(kiln, renamed)))
-  lead.send(Server.lines.remove(id, Seen.of([ChosenLine { number: 1, details: renamed }])))
-  for i in 1..=4 { claim_named(assistant, id, "{name} kiln {i}") }
-  check_named(assistant, id, "{name} kiln 5", 490, note: "{name}'s invoices")
-  handed_back = line_named(assistant, id, "{name} kiln 1")
-  assistant.send(Server.claiming.release(id, handed_back.number, handed_back.hold_id))
+  ids = ["2026", "2025", "2024"].map(period => {
+    id = lead.send(Server.audits.start(Subject { company: "{name} Ltd", period }, 9_000))
+    lead.send(Server.team.add(id, [assistant_id, leaver_id]))
+    lead.send(Server.lines.add(id, List.filled_by(9, i => details("{name} kiln {i}", 500 + i))))
+    id
+  })
+
+  // The third is left ready to sign.
+  (busy, signed) = (ids[0], ids[1])
+  sign(lead, signed)
+  set_allowance(lead, busy, 100)
+  work_on(busy, name, lead, assistant)
   Customer {
     people: [copy lead, copy assistant],
     refused: [(assistant, only_for_leads)],
     // Leaving one team rightly keeps someone's other audits, so team.tests covers that.
     leavers: [(leaver, signed_in("admin").new_call(Server.people.set_disabled(leaver_id, true)))],
   }
+}
+
+// Sends the calls that the test can't make up by itself.
+fn work_on(id: Str, name: Str, lead: TestClient, assistant: TestClient) {
+  (kiln, renamed) = (details("{name} kiln 0", 500), details("{name} old kiln", 500))
+  _ = lead.send(Server.lines.update(id, 1, Edit.of(kiln, renamed)))
+  lead.send(Server.lines.remove(id, Seen.of([ChosenLine { number: 1, details: renamed }])))
+
+  for i in 1..=4 { claim_named(assistant, id, "{name} kiln {i}") }
+  handed_back = line_named(assistant, id, "{name} kiln 1")
+  assistant.send(Server.claiming.release(id, handed_back.number, handed_back.hold_id))
+
+  check_named(assistant, id, "{name} kiln 5", 490)
+  corrected = Finding { supported: 495, note: "{name}'s invoices" }
+  _ = assistant.send(Server.results.correct(id, 6, Edit.of(Finding { supported: 490 }, corrected)))
 }

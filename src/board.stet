@@ -49,7 +49,7 @@ pub fn shown_lines(db: State, viewer: Viewer) -> List<ShownLine> {
 
   var shown = viewer.lines(db).map((number, line) => {
     status: Status = if listed.has(number) { :to_check } else { :left_out }
-    as_open = ShownLine { number, details: line.details, status, may_change: viewer.is_lead }
+    as_open = ShownLine { number, details: line.details, status, may_change: viewer.may_manage() }
     match line.work {
       :open => as_open
       :claimed(hold) => ShownLine {

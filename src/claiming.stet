@@ -8,12 +8,12 @@ import ./history
 import ./state { Hold, Line, State }
 
 export mutation claim_line(user: User, edit db: State, edit tx: Tx, audit_id: Text, number: Int) {
-  hand_out(edit db, edit tx, access.viewer(db, user, audit_id), number)
+  hand_out(edit db, edit tx, access.worker(db, user, audit_id), number)
 }
 
 // Several people can ask at once, and each gets a different line.
 export mutation claim_largest(user: User, edit db: State, edit tx: Tx, audit_id: Text) {
-  viewer = access.viewer(db, user, audit_id)
+  viewer = access.worker(db, user, audit_id)
   plan = work_list(viewer.figures(db), viewer.audit.allowance)
   largest = plan.to_check.first() else fail calls.invalid("There's nothing left on the list.")
   hand_out(edit db, edit tx, viewer, largest.number)
@@ -46,7 +46,7 @@ export mutation release(
   number: Int,
   hold_id: Text,
 ) {
-  viewer = access.viewer(db, user, audit_id)
+  viewer = access.worker(db, user, audit_id)
   line = viewer.line(db, number)
   holder_id = current_hold(line, hold_id).user_id
   if not viewer.answers_for(holder_id) {

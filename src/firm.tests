@@ -1,4 +1,5 @@
 // The people and the audit that most scenes start from.
+import calls { Edit, Seen }
 import server/scenarios { TestClient }
 import ../share/figures { Tonnes }
 import ../share/line_details { LineDetails, Title }
@@ -8,6 +9,7 @@ import ./claiming
 import ./lines
 import ./people { invited }
 import ./results { Finding }
+import ./signing
 import ./state { Note }
 import ./team
 
@@ -30,6 +32,15 @@ pub fn acme_audit() -> Firm {
     details("Fleet", 50), details("Kilns", 500), details("Travel", 30), details("Freight", 120),
     details("Power", 300), details("Waste", 10),
   ]))
+  firm
+}
+
+// Ann has checked the three largest lines. With 10 t of errors, the allowance is met exactly.
+pub fn complete_audit() -> Firm {
+  firm = acme_audit()
+  check_named(firm.ann, firm.id, "Kilns", 496)
+  check_named(firm.ann, firm.id, "Power", 306)
+  check_named(firm.ann, firm.id, "Freight", 120)
   firm
 }
 
@@ -63,4 +74,13 @@ pub fn check_named(person: TestClient, id: Str, name: Str, supported: Tonnes, no
   claim_named(person, id, name)
   line = line_named(person, id, name)
   person.send(Server.results.enter(id, line.number, line.hold_id, Finding { supported, note }))
+}
+
+pub fn set_allowance(person: TestClient, id: Str, allowance: Tonnes) {
+  change = Edit.of(person.send(Server.audits.one(id)).tally.allowance, allowance)
+  _ = person.send(Server.audits.set_allowance(id, change, "Agreed with the client."))
+}
+
+pub fn sign(person: TestClient, id: Str) {
+  person.send(Server.signing.sign_off(id, Seen.of(person.send(Server.audits.one(id)).tally)))
 }

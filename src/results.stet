@@ -18,7 +18,7 @@ export mutation enter(
   hold_id: Text,
   finding: Finding,
 ) {
-  viewer = access.viewer(db, user, audit_id)
+  viewer = access.worker(db, user, audit_id)
   line = viewer.line(db, number)
   if not viewer.is_user(claiming.current_hold(line, hold_id).user_id) {
     fail calls.forbidden("Only the person who claimed a line can enter its result.")
@@ -38,7 +38,7 @@ export mutation correct(
   number: Int,
   change: Edit<Finding>,
 ) -> Finding {
-  viewer = access.viewer(db, user, audit_id)
+  viewer = access.worker(db, user, audit_id)
   line = viewer.line(db, number)
   :checked(outcome) = line.work else fail calls.invalid("{line.title()} hasn't been checked yet.")
   if not viewer.answers_for(outcome.user_id) {

@@ -11,6 +11,7 @@ import ./lines
 import ./people
 import ./reset
 import ./results
+import ./signing
 import ./state { database }
 import ./team
 
@@ -32,6 +33,7 @@ pub fn add(edit router: backend.Router) {
   people.add_routes(edit router)
   reset.add_routes(edit router)
   results.add_routes(edit router)
+  signing.add_routes(edit router)
   team.add_routes(edit router)
   backend.add_sign_out(edit router, database)
   router.background(() => account_mail.send_codes(database))

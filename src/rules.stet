@@ -71,6 +71,32 @@ fn figures_of(db: State, audit_id: Str) -> List<Figure> {
 
 fn line_in(row: Private<Line>?) -> Line? { inside(try row) }
 
+// ## Signing off
+
+fn only_complete_work_is_signed(before: State, after: State, tx: saved_state.Tx) -> Bool {
+  after.audits.all_changes(before.audits, (id, _, new_audit) => {
+    audit = new_audit else return true
+    signed = audit.sign_off else return true
+    lines = figures_of(after, id)
+    signed.user_id == tx.user_id
+      and tally(lines, audit.allowance).verdict is :complete
+      and not lines.any(line => line.progress is :claimed)
+  })
+}
+
+fn signed_audits_are_frozen(before: State, after: State) -> Bool {
+  is_at_most_reopened = after.audits.all_changes(before.audits, (_, old_audit, new_audit) => {
+    audit = old_audit else return true
+    audit.sign_off is none or new_audit == Audit { ..audit, sign_off: none }
+  })
+
+  is_at_most_reopened
+    and after.lines.all_changes(
+      before.lines,
+      (key, _, _) => before.audits.get(key.0)?.sign_off is none,
+    )
+}
+
 // ## The history
 
 fn changes_are_recorded(before: State, after: State) -> Bool {

@@ -6,7 +6,7 @@ import server/members
 import server/private_rows { Private, Reader }
 import server/saved_state
 import server/store
-import ../share/figures { Figure, Progress, Tonnes }
+import ../share/figures { Figure, Progress, Tonnes, tally }
 import ../share/line_details { LineDetails, Title }
 import ../share/work_list { is_listed }
 import ./roles { Role }
@@ -15,14 +15,24 @@ import ./roles { Role }
 pub type UserName = Text
   where not it.is_blank() and it.char_count() <= 100, "Enter a name of up to 100 characters."
 
+pub type Note = Text where it.char_count() <= 1_000, "Keep this to 1,000 characters."
+
+pub type Reason = Text
+  where not it.is_blank() and it.char_count() <= 1_000, "Give a reason, in up to 1,000 characters."
+
 // Whose report is being audited, and for when.
 pub data Subject { company: Title, period: Title }
+
+pub fn Subject.title(self) -> Text { "{@company}, {@period}" }
+
+pub data SignOff { user_id: Text, at: Moment }
 
 pub data Audit {
   subject: Subject,
   allowance: Tonnes,
   team: List<Text>,  // The ids of everyone who works on it, including its leads.
   last_line_number: Size = 0,
+  sign_off: SignOff? = none,
 }
 
 // Whether this person may see the audit and work on it.
@@ -32,8 +42,6 @@ pub fn Audit.admits(self, user_id: Str, rank: Int) -> Bool {
 
 // One person's claim on a line. `id` tells it from any earlier or later claim on the same line.
 pub data Hold { id: Text, user_id: Text, since: Moment }
-
-pub type Note = Text where it.char_count() <= 1_000, "Keep this to 1,000 characters."
 
 pub data Finding { supported: Tonnes, note: Note = "" }
 pub data Outcome { user_id: Text, at: Moment, finding: Finding }
@@ -155,6 +163,18 @@ pub State is saved_state.Stored {
       results_are_own(before, after, tx),
     )
     proved require kept_results
+
+    kept_signing = tx.keeps_rule(
+      "an audit is only signed off when it's complete and no line is held",
+      only_complete_work_is_signed(before, after, tx),
+    )
+    proved require kept_signing
+
+    kept_frozen = tx.keeps_rule(
+      "a signed audit doesn't change until it's reopened",
+      signed_audits_are_frozen(before, after),
+    )
+    proved require kept_frozen
 
     kept_record = tx.keeps_rule(
       "every change to an audit goes in its history",

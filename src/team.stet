@@ -13,7 +13,7 @@ export query list(user: User, db: State, audit_id: Text) -> List<Teammate> {
   viewer.audit.team.map(id => Teammate {
     id,
     name: account.name_of(db, id),
-    may_remove: viewer.is_lead and not viewer.is_user(id),
+    may_remove: viewer.may_manage() and not viewer.is_user(id),
   })
 }
 

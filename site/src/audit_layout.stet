@@ -22,7 +22,7 @@ pub view AuditLayout(id: Text, children: view()) at "/audits/{id}" in Shell {
   <header>
     <hgroup>
       <h1>{@audit.subject.company}</h1>
-      <p>"{@audit.subject.period} · {tonnes(@audit.allowance)} allowed"</p>
+      <p>"{@audit.subject.period} · {tonnes(@audit.tally.allowance)} allowed"</p>
     </hgroup>
   </header>
   <tabs.Tabs

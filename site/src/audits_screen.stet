@@ -41,7 +41,7 @@ view AuditCard(summary: Summary) {
       <h2><a href="/audits/{summary.id}">{summary.subject.company}</a></h2>
       <p>{summary.subject.period}</p>
     </hgroup>
-    <p>"{tonnes(summary.allowance)} allowed"</p>
+    <p>"{tonnes(summary.tally.allowance)} allowed"</p>
   </li>
 }
 

@@ -1,0 +1,40 @@
+// Signing an audit off, which freezes it, and reopening it.
+import calls { Seen }
+import server/backend { Tx, User }
+import ../share/figures { Tally, tally }
+import ../share/wording { tonnes }
+import ./access
+import ./history
+import ./state { Audit, Reason, SignOff, State }
+
+// The lead signs for the totals that they saw, so this is refused if those have changed.
+export mutation sign_off(
+  user: User,
+  edit db: State,
+  edit tx: Tx,
+  audit_id: Text,
+  seen: Seen<Tally>,
+) {
+  lead = access.lead(db, user, audit_id)
+  lines = lead.figures(db)
+  totals = tally(lines, lead.audit.allowance)
+  seen.check_unchanged(totals)
+  if totals.verdict is not :complete { fail calls.invalid("The work isn't complete yet.") }
+
+  // Its holder may be about to report an error.
+  if lines.any(line => line.progress is :claimed) {
+    fail calls.invalid("Someone still holds a line. Wait for its result, or take it back.")
+  }
+
+  signed = SignOff { user_id: tx.user_id, at: tx.now }
+  db.audits.put(audit_id, Audit { ..lead.audit, sign_off: signed })
+  deed =
+    "signed off, with {tonnes(totals.errors())} of errors and {tonnes(totals.unchecked)} unchecked"
+  history.record(edit db, edit tx, audit_id, deed)
+}
+
+export mutation reopen(user: User, edit db: State, edit tx: Tx, audit_id: Text, reason: Reason) {
+  audit = access.audit_to_reopen(db, user, audit_id)
+  db.audits.put(audit_id, Audit { ..audit, sign_off: none })
+  history.record(edit db, edit tx, audit_id, "reopened the audit", note: reason)
+}

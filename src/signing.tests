@@ -1,0 +1,73 @@
+import calls { Edit }
+import tasks
+import server/scenarios
+import ./audits { Subject }
+import ./firm {
+  Firm, acme_audit, check_named, claim_named, complete_audit, details, line_named, set_allowance,
+  sign,
+}
+import ./main { play }
+import ./results { Finding }
+import ./claiming
+import ./lines
+import ./team
+
+with scenarios
+
+test "an audit isn't signed off until the work is complete and every line is back" {
+  play(() => {
+    Firm { id, lena, ann, .. } = acme_audit()
+    check_named(ann, id, "Kilns", 500)
+    check_named(ann, id, "Power", 300)
+    claim_named(ann, id, "Freight")
+    expect sign(lena, id) fails e and e.message == "The work isn't complete yet."
+
+    set_allowance(lena, id, 210)
+    expect sign(lena, id) fails e and e.message.contains("still holds a line")
+    ann.send(Server.claiming.release(id, 4, line_named(ann, id, "Freight").hold_id))
+    expect sign(ann, id) fails e and e.kind is :forbidden
+    sign(lena, id)
+  })
+}
+
+test "nothing changes in a signed audit until a lead reopens it" {
+  play(() => {
+    Firm { id, lena, ann, ann_id, .. } = complete_audit()
+    sign(lena, id)
+    frozen = "This audit has been signed off. A lead has to reopen it first."
+    correcting = Server.results.correct(id, 2, worse_kilns())
+    acme = Subject { company: "Acme", period: "2026" }
+    renaming = Server.audits.rename(id, Edit.of(acme, Subject { ..acme, period: "2027" }))
+    expect ann.send(correcting) fails e and e.message == frozen
+    expect lena.send(renaming) fails e and e.message == frozen
+    expect set_allowance(lena, id, 5) fails e and e.message == frozen
+    expect lena.send(Server.lines.add(id, [details("Quarry", 9)])) fails e and e.message == frozen
+    expect sign(lena, id) fails e and e.message == frozen
+    expect lena.send(Server.team.remove(id, ann_id)) fails e and e.message == frozen
+
+    reopening = Server.signing.reopen(id, "A late invoice came.")
+    expect ann.send(reopening) fails e and e.kind is :forbidden
+    lena.send(reopening)
+    expect lena.send(reopening) fails e and e.message == "This audit is already open."
+    _ = ann.send(correcting)
+  })
+}
+
+test "of a sign-off and a correction that cross, only one is saved" {
+  play(() => {
+    Firm { id, lena, ann, .. } = complete_audit()
+    signing = Server.signing.sign_off(id, Seen.of(lena.send(Server.audits.one(id)).tally))
+    correcting = Server.results.correct(id, 2, worse_kilns())
+    replies = simulate(only: [], () => tasks.map_index(2, i => {
+      if i == 0 { lena.post_call(signing) } else { ann.post_call(correcting) }
+    }))
+
+    expect replies.count(reply => reply.status() == 200) == 1
+    audit = lena.send(Server.audits.one(id))
+    expect (audit.signature is not none) == (audit.tally.verdict is :complete)
+  })
+}
+
+fn worse_kilns() -> Edit<Finding> {
+  Edit.of(Finding { supported: 496 }, Finding { supported: 400, note: "Counted twice." })
+}
