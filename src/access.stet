@@ -98,4 +98,9 @@ pub fn Viewer.lines(self, db: State) -> Map<Int, Line> {
   Map.of(db.lines.all().under(@audit_id()).to_list(), ((key, stored)) => (key.1, @open(stored)))
 }
 
-pub fn Viewer.figures(self, db: State) -> List<Figure> { state.figures_in(db.lines, @reader) }
+pub fn Viewer.figures(self, db: State) -> List<Figure> {
+  // These are the very figures that `State.rules` goes by.
+  claim identical(result, state.figures_in(db.lines, private_rows.read_as(@audit_id())))
+
+  state.figures_in(db.lines, @reader)
+}

@@ -2,6 +2,7 @@
 import calls { Edit, Seen }
 import unicode
 import server/backend { Tx, User }
+import server/private_rows { Private }
 import ../share/line_details { LineDetails, Scope, max_lines }
 import ../share/wording { tonnes }
 import ./access { Viewer }
@@ -22,7 +23,7 @@ export mutation add(
 
   last_number = lead.audit.last_line_number
   for i, details in added {
-    invariant changes_only(audit_id, old db.lines, db.lines)
+    invariant changes_only_open_lines(audit_id, old db.lines, db.lines)
 
     db.add_line(audit_id, last_number + i + 1, details)
   }
@@ -62,32 +63,22 @@ export mutation remove(
   seen: Seen<List<ChosenLine>>,
 ) {
   lead = access.lead(db, user, audit_id)
-  numbers = seen.value.map(line => line.number)
-  if numbers.is_empty() or Set.of(numbers).size < numbers.size {
-    fail calls.invalid("Choose each line to remove once.")
-  }
+  if seen.value.is_empty() { fail calls.invalid("Choose the lines to remove.") }
 
-  chosen =
-    numbers.map(number => ChosenLine { number, details: unclaimed_details(db, lead, number) })
-  seen.check_unchanged(chosen)
-  for number in numbers {
-    invariant changes_only(audit_id, old db.lines, db.lines)
+  var chosen = List<ChosenLine>()
+  for number in seen.value.map(line => line.number) {
+    invariant changes_only_open_lines(audit_id, old db.lines, db.lines)
 
+    chosen.push(ChosenLine { number, details: unclaimed_details(db, lead, number) })
     db.lines.remove((audit_id, number))
   }
+
+  seen.check_unchanged(chosen)  // If this refuses, none of the removals is saved.
 
   // The history is the only place where these lines can still be read.
   removed = chosen.map(line => line.details)
   each_line = if removed.size > 1 { removed.map(describe).join(", ") } else { "" }
   history.record(edit db, edit tx, audit_id, "removed {summarize(removed)}", note: each_line)
-}
-
-// Each row that differs is under this audit, and is private to it.
-spec fn changes_only(audit_id: Str, before: Lines, after: Lines) -> Bool {
-  every key: (Text, Int) {
-    identical(before.row(key), after.row(key))
-      or (key.0 == audit_id and (after.row(key) is none or after.row(key)?.owner == audit_id))
-  }
 }
 
 fn unclaimed_details(db: State, lead: Viewer, number: Int) -> LineDetails {
@@ -123,4 +114,22 @@ fn describe(line: LineDetails) -> Text {
 fn summarize(lines: [LineDetails]) -> Text {
   if lines is [only] { return describe(only) }
   "{lines.size} lines, of {tonnes(lines.sum(line => line.reported))} in all"
+}
+
+// What the proofs of `State.rules` need to know about a batch.
+spec fn changes_only_open_lines(audit_id: Str, before: Lines, after: Lines) -> Bool {
+  every key: (Text, Int) {
+    identical(before.row(key), after.row(key))
+      or (key.0 == audit_id
+        and is_absent_or_open(before.row(key), audit_id)
+        and is_absent_or_open(after.row(key), audit_id))
+  }
+}
+
+spec fn is_absent_or_open(row: Private<Line>?, audit_id: Str) -> Bool {
+  if row is some(stored) {
+    stored.read(private_rows.read_as(audit_id))?.work is some(:open)
+  } else {
+    true
+  }
 }

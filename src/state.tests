@@ -8,16 +8,33 @@ const acme = Audit {
 }
 
 const open_line = 1
+const small_line = 2
+const claimed_line = 3
+const checked_line = 4
 const new_line = 9
 
 fn kilns(work: Work, reported: Tonnes = 500) -> Line {
   Line { details: LineDetails { name: "Kilns", reported }, work }
 }
 
+fn claimed_by(user_id: Str) -> Work { :claimed(Hold { id: "1", user_id, since: Moment.epoch() }) }
+
+fn checked_by(user_id: Str, supported: Tonnes = 500) -> Work {
+  :checked(Outcome { user_id, at: Moment.epoch(), finding: Finding { supported } })
+}
+
+fn signed_by(user_id: Str, allowance: Tonnes) -> Audit {
+  Audit { ..acme, allowance, sign_off: SignOff { user_id, at: Moment.epoch() } }
+}
+
+// Ann holds one line, and has found an error of 20 t in another. Lines of 500 t and 10 t are open.
 fn sample_state() -> State {
   var db = State {}
   db.audits.insert("acme", acme)
   db.put_line("acme", open_line, kilns(:open))
+  db.put_line("acme", small_line, kilns(:open, reported: 10))
+  db.put_line("acme", claimed_line, kilns(claimed_by("ann")))
+  db.put_line("acme", checked_line, kilns(checked_by("ann", supported: 520)))
   put_entry(edit db, "first", "lena")
   db
 }
@@ -28,9 +45,13 @@ fn put_entry(edit db: State, id: Str, user_id: Str, audit_id: Str = "acme") {
 }
 
 // Returns whether the rules let `user_id` make this edit. Lena and Mal are lead auditors.
-fn is_allowed(user_id: Str, is_recorded: Bool = true, make_edit: fn(edit State)) -> Bool {
+fn is_allowed(
+  user_id: Str,
+  is_recorded: Bool = true,
+  before: State = sample_state(),
+  make_edit: fn(edit State),
+) -> Bool {
   role = if user_id is "lena" | "mal" { Role.lead } else { Role.assistant }
-  before = sample_state()
   var after = copy before, tx = saved_state.fake_tx(user_id, Moment.epoch(), role.rank())
   make_edit(edit after)
   if is_recorded { put_entry(edit after, "latest", user_id) }
@@ -70,6 +91,72 @@ test "only a lead changes what was reported" {
   expect is_allowed(user_id, db => db.put_line("acme", number, kilns(:open, 5)))
     == (user_id == "lena")
   expect is_allowed(user_id, db => db.lines.remove(("acme", open_line))) == (user_id == "lena")
+}
+
+test "a claimed or checked line can't be edited or removed" {
+  expect not is_allowed("lena", db => db.lines.remove(("acme", each(claimed_line, checked_line))))
+  expect not is_allowed("lena", db => db.put_line("acme", claimed_line, kilns(:open, reported: 5)))
+  expect not is_allowed(
+    "lena",
+    db => db.put_line("acme", checked_line, kilns(checked_by("lena"), reported: 5)),
+  )
+}
+
+fn may_set(user_id: Str, number: Int, work: Work) -> Bool {
+  reported: Tonnes = if number == small_line { 10 } else { 500 }
+  is_allowed(user_id, db => db.put_line("acme", number, kilns(work, reported)))
+}
+
+test "a line is only claimed from the list, and for oneself" {
+  expect may_set("bo", open_line, claimed_by("bo"))
+  expect not may_set("lena", open_line, claimed_by("bo"))
+  expect not may_set("bo", each(small_line, claimed_line, checked_line), claimed_by("bo"))
+}
+
+test "a claim only ends when its holder or a lead ends it on purpose" {
+  expect may_set(each("ann", "lena"), claimed_line, :open)
+  expect not may_set("bo", claimed_line, :open)
+  expect not is_allowed("lena", db => {
+    db.audits.put("acme", Audit { ..acme, allowance: 9_000 })
+    db.put_line("acme", claimed_line, kilns(:open))
+  })
+
+  expect not is_allowed("lena", db => {
+    db.put_line("acme", checked_line, kilns(checked_by("lena")))
+    db.put_line("acme", claimed_line, kilns(:open))
+  })
+}
+
+test "a result is its author's own, and a checked line stays checked" {
+  expect may_set("ann", each(claimed_line, checked_line), checked_by("ann"))
+  expect may_set("lena", checked_line, checked_by("lena"))
+  expect not may_set("bo", each(open_line, claimed_line, checked_line), checked_by("bo"))
+  expect not may_set("lena", claimed_line, checked_by("lena"))
+  expect not may_set("lena", checked_line, each(checked_by("ann"), :open))
+}
+
+test "an audit is only signed off when it's complete and no line is held" {
+  expect not is_allowed("lena", db => db.audits.put("acme", signed_by("lena", 9_000)))
+  expect may_sign_once_released(signed_by("lena", 1_030))
+  expect not may_sign_once_released(each(signed_by("lena", 1_029), signed_by("ann", 1_030)))
+}
+
+fn may_sign_once_released(signed: Audit) -> Bool {
+  var before = sample_state()
+  before.put_line("acme", claimed_line, kilns(:open))
+  is_allowed("lena", before: before, db => db.audits.put("acme", signed))
+}
+
+test "a signed audit doesn't change until it's reopened" {
+  var signed = sample_state()
+  signed.audits.put("acme", signed_by("lena", acme.allowance))
+  expect is_allowed("lena", before: signed, db => db.audits.put("acme", acme))
+  expect not is_allowed("lena", before: signed, db => db.audits.put("acme", Audit {
+    ..acme,
+    allowance: 5,
+  }))
+
+  expect not is_allowed("lena", before: signed, db => db.put_line("acme", new_line, kilns(:open)))
 }
 
 test "every change to an audit goes in its history" {
