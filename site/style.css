@@ -31,3 +31,24 @@ fieldset[name=code] { display: contents }
 
 /* What someone wrote in their own words. */
 .note { color: var(--muted-foreground); font-style: italic; white-space: pre-line; overflow-wrap: anywhere }
+
+.audit-panel { --gap: 1.5rem }
+.audit-panel > * { --gap: initial; min-width: 0 }
+
+/* Each status has one color, in labels, legends and charts alike. */
+.is-to_check { --mark: light-dark(#dd9a1f, #e8b04a) }
+.is-claimed { --mark: light-dark(#3f7fc1, #6ea8e0) }
+.is-overstated, .is-understated, .is-error { --mark: light-dark(#c8452f, #ee7b66) }
+.is-agreed { --mark: light-dark(#2f8f6b, #55bd94) }
+.is-left_out { --mark: light-dark(#aaa59d, #77736d) }
+.keyed { white-space: nowrap }
+.keyed::before {
+  content: "";
+  display: inline-block;
+  width: 0.65em;
+  height: 0.65em;
+  margin-inline-end: 0.45em;
+  border-radius: 2px;
+  background: var(--mark);
+  print-color-adjust: exact;
+}

@@ -1,5 +1,6 @@
 // The people and the audit that most scenes start from.
 import calls { Edit, Seen }
+import test_tabs { BrowserTab, css }
 import server/scenarios { TestClient }
 import ../share/figures { Tonnes }
 import ../share/line_details { LineDetails, Title }
@@ -83,4 +84,13 @@ pub fn set_allowance(person: TestClient, id: Str, allowance: Tonnes) {
 
 pub fn sign(person: TestClient, id: Str) {
   person.send(Server.signing.sign_off(id, Seen.of(person.send(Server.audits.one(id)).tally)))
+}
+
+// The rows of the table on the screen, with a bar between the cells that aren't empty.
+pub fn rows(tab: BrowserTab) -> List<Text> {
+  List.filled_by(tab.count(css("tbody tr")), i => {
+    tab.texts(css("tbody tr:nth-child({i + 1}) > *"))
+      .filter(cell => not cell.is_blank())
+      .join(" | ")
+  })
 }

@@ -1,5 +1,6 @@
+import test_tabs { css }
 import server/scenarios
-import ./firm { Firm, acme_audit, details, listed }
+import ./firm { Firm, acme_audit, check_named, claim_named, details, empty_audit, listed, rows }
 import ./main { play }
 import ./board
 
@@ -59,5 +60,58 @@ test "a batch with a repeated name, or with too many lines, adds nothing" {
     ) fails e and e.message == "An audit can have up to 2,000 lines."
     expect lena.send(Server.board.lines(id)).size == 6
     lena.send(Server.lines.add(id, [LineDetails { name: "Kilns", scope: :scope_2, reported: 9 }]))
+  })
+}
+
+// ## Through the page
+
+test "a lead enters lines one after another, edits one and removes another" with test_tabs {
+  play(() => {
+    Firm { id, lena, .. } = empty_audit()
+    tab = lena.open_tab("/audits/{id}/lines")
+    expect tab.is_visible("No lines have been entered yet.")
+    tab.click("Add a line")
+    for (name, scope, amount) in [("Fleet", "scope_1", "80"), ("Power", "scope_2", "1200")] {
+      tab.type("Source of emissions", name)
+      tab.type("Which scope", scope)
+      tab.type("Reported tonnes", amount)
+      tab.click("Add")
+      expect tab.is_visible("Added “{name}”.") and tab.is_focused("Source of emissions")
+    }
+
+    tab.click("Close")
+    expect tab.is_visible("2 lines, 1,280 t reported")
+    expect rows(tab)
+      == ["Power | 2 | Scope 2 | 1,200 t | To check", "Fleet | 1 | Scope 1 | 80 t | Not needed"]
+
+    tab.click("Edit Fleet")
+    tab.type("Reported tonnes", "101")
+    tab.click("Save")
+    tab.click(css("tbody tr:nth-child(1) input"))
+    tab.click("Remove selected")
+    expect tab.is_visible("That takes 1,200 t out of the audit.")
+    tab.click("Remove")
+    expect rows(tab) == ["Fleet | 1 | Scope 1 | 101 t | To check"]
+  })
+}
+
+test "an assistant sees every line's status, and no way to change one" with test_tabs {
+  play(() => {
+    Firm { id, ann, bo, .. } = acme_audit()
+    check_named(ann, id, "Kilns", 492)
+    check_named(bo, id, "Power", 307)
+    check_named(bo, id, "Fleet", 50)
+    claim_named(ann, id, "Freight")
+    tab = bo.open_tab("/audits/{id}/lines")
+    expect rows(tab) == [
+      "Kilns | 2 | Scope 1 | 500 t | 492 t | 8 t | Overstated | ann",
+      "Power | 5 | Scope 1 | 300 t | 307 t | 7 t | Understated | bo",
+      "Freight | 4 | Scope 1 | 120 t | Claimed | ann",
+      "Fleet | 1 | Scope 1 | 50 t | 50 t | 0 t | Agreed | bo",
+      "Travel | 3 | Scope 1 | 30 t | Not needed",
+      "Waste | 6 | Scope 1 | 10 t | Not needed",
+    ]
+    expect not tab.is_visible("Add a line") and not tab.is_visible("Edit Waste")
+    expect tab.count(css("tbody input")) == 0
   })
 }

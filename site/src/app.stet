@@ -6,6 +6,7 @@ import ./layout { Layout }
 import ./account_screen
 import ./audits_screen
 import ./history_screen
+import ./lines_screen
 import ./people_screen
 import ./reset_screens
 import ./sign_in { Welcome }

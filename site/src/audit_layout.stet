@@ -6,6 +6,7 @@ import ../../src/audits
 import ./layout { Shell }
 
 table Section | title: Str {
+  lines       | "All lines"
   team        | "Team"
   history     | "History"
 }

@@ -1,0 +1,34 @@
+// The pieces of a line that several screens show.
+import ../../share/wording { tonnes }
+import ../../src/board { ShownLine, Status }
+
+pub table status_title(status: Status) -> Str {
+  :to_check    => "To check"
+  :claimed     => "Claimed"
+  :overstated  => "Overstated"
+  :understated => "Understated"
+  :agreed      => "Agreed"
+  :left_out    => "Not needed"
+}
+
+pub view StatusLabel(status: Status) {
+  <span class="keyed is-{status.name}">{status_title(status)}</span>
+}
+
+// What goes under a line's name.
+pub fn caption(line: ShownLine) -> Text { "Line {line.number} · {line.details.scope.title}" }
+
+// One field of a line, in a table.
+pub view LineCell(line: ShownLine, field: Str) {
+  match field {
+    "details.name" => <strong>{line.details.name}</strong>
+    "number" => "{line.number}"
+    "details.scope" => "{line.details.scope.title}"
+    "details.reported" => "{tonnes(line.details.reported)}"
+    "supported" => if line.supported is some(amount) { "{tonnes(amount)}" }
+    "error" => if line.error is some(size) { <span class.danger={size > 0}>{tonnes(size)}</span> }
+    "status" => <StatusLabel status={line.status}/>
+    "person" => "{line.person}"
+    else => {}
+  }
+}
