@@ -10,14 +10,14 @@ with scenarios
 test "someone sees an audit for just as long as they're on its team" with test_tabs {
   play(() => {
     Firm { id, lena, .. } = empty_audit()
-    (cy, tab) = (joined("cy").open_tab("/"), lena.open_tab("/audits/{id}"))
+    (cy, tab) = (joined("cy").open_tab("/"), lena.open_tab("/audits/{id}/team"))
     tab.type("People to add", "cy")
     tab.click("cy (cy@example.com)")
     tab.click("Add to the team")
     expect tab.texts(css(".list strong")) == ["lena", "ann", "bo", "cy"]
     expect becomes_true(5s, () => cy.is_visible("Acme"))
 
-    cy.visit("/audits/{id}")
+    cy.visit("/audits/{id}/team")
     expect not cy.is_visible("Add people") and not cy.is_visible("Remove ann")
     tab.click("Remove cy")
     expect becomes_true(

@@ -6,18 +6,19 @@ import ../../src/audits
 import ./layout { Shell }
 
 table Section | title: Str {
+  work        | "Work list"
   lines       | "All lines"
   team        | "Team"
   history     | "History"
 }
 
 fn Section.address(self, audit_id: Str) -> Href {
-  if self is :team { "/audits/{audit_id}" } else { "/audits/{audit_id}/{@name}" }
+  if self is :work { "/audits/{audit_id}" } else { "/audits/{audit_id}/{@name}" }
 }
 
 pub view AuditLayout(id: Text, children: view()) at "/audits/{id}" in Shell {
   live audit = await Server.audits.one(id)
-  live section = Section.from_name(router.segments().get(2) else "") else :team
+  live section = Section.from_name(router.segments().get(2) else "") else :work
 
   <title>"{@audit.subject.company}: {@section.title}"</title>
   <header>

@@ -7,7 +7,7 @@ import ../../src/people
 import ../../src/team { Teammate }
 import ./audit_layout { AuditLayout }
 
-view TeamScreen(id: Text) at "/audits/{id}" in AuditLayout {
+view TeamScreen(id: Text) at "/audits/{id}/team" in AuditLayout {
   live audit = await Server.audits.one(id)
   live teammates = await Server.team.list(id)
 

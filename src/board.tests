@@ -1,0 +1,97 @@
+// What the work list's screen shows, against answers that were worked out by hand.
+import test_tabs { BrowserTab, css }
+import server/scenarios { wait }
+import ./firm { Firm, acme_audit, check_named, claim_named, complete_audit, empty_audit, rows }
+import ./main { play }
+
+with scenarios
+
+fn standing(tab: BrowserTab) -> List<Text> { tab.texts(css(".standing h2, .standing dd")) }
+
+test "the list and the sum follow the team's work" with test_tabs {
+  play(() => {
+    Firm { id, lena, ann, .. } = acme_audit()
+    tab = lena.open_tab("/audits/{id}")
+    expect standing(tab)
+      == ["3 more lines to check", "0 t", "1,010 t", "1,010 t", "910 t too much", "100 t"]
+    expect rows(tab) == [
+      "Kilns | Scope 1 | 500 t | Claim",
+      "Power | Scope 1 | 300 t | Claim",
+      "Freight | Scope 1 | 120 t | Claim",
+    ]
+    expect tab.is_visible("3 other lines can stay unchecked, with 90 t in all.")
+
+    tab.click("Claim the largest")
+    check_named(ann, id, "Power", 325)
+    wait(2s)
+    expect standing(tab)
+      == ["2 more lines to check", "25 t", "710 t", "735 t", "635 t too much", "100 t"]
+    expect tab.is_visible(
+      "With the 1 claimed line, that will be enough, unless more errors turn up."
+    )
+    expect rows(tab) == ["Freight | Scope 1 | 120 t | Claim", "Fleet | Scope 1 | 50 t | Claim"]
+    expect tab.is_visible("2 other lines can stay unchecked, with 40 t in all.")
+  })
+}
+
+test "claiming every listed line doesn't complete the work" with test_tabs {
+  play(() => {
+    Firm { id, ann, .. } = acme_audit()
+    for name in ["Kilns", "Power", "Freight"] { claim_named(ann, id, name) }
+    tab = ann.open_tab("/audits/{id}")
+    expect standing(tab)
+      == ["Waiting for results", "0 t", "1,010 t", "1,010 t", "910 t too much", "100 t"]
+    expect tab.is_visible("There's nothing to claim.") and not tab.is_visible("Claim the largest")
+  })
+}
+
+test "an exact fit is complete" with test_tabs {
+  play(() => {
+    Firm { id, bo, .. } = complete_audit()
+    expect standing(bo.open_tab("/audits/{id}"))
+      == ["Enough has been checked", "10 t", "90 t", "100 t", "0 t to spare", "100 t"]
+  })
+}
+
+test "the lead sees when checking can't be enough, though the errors would net to 0"
+    with test_tabs {
+  play(() => {
+    Firm { id, lena, ann, .. } = acme_audit()
+    check_named(ann, id, "Kilns", 440)
+    check_named(ann, id, "Power", 360)
+    tab = lena.open_tab("/audits/{id}")
+    expect standing(tab) == [
+      "Checking alone can't finish this audit",
+      "120 t",
+      "210 t",
+      "330 t",
+      "230 t too much",
+      "100 t",
+    ]
+    expect tab.has_text(css(".standing"), "The errors by themselves are 20 t over the allowance.")
+    expect rows(tab).size == 4
+  })
+}
+
+test "someone who is beaten to a line is told who has it" with test_tabs {
+  play(() => {
+    Firm { id, ann, bo, .. } = acme_audit()
+    tab = bo.open_tab("/audits/{id}")
+    tab.set_network(:late_request(2s))
+    tab.click("Claim Kilns")
+    claim_named(ann, id, "Kilns")
+    wait(5s)
+    expect tab.is_visible("ann has already claimed “Kilns”.")
+  })
+}
+
+test "an audit with no lines says what to do first" with test_tabs {
+  play(() => {
+    Firm { id, lena, ann, .. } = empty_audit()
+    expect not ann.open_tab("/audits/{id}").is_visible("Enter the lines")
+    tab = lena.open_tab("/audits/{id}")
+    expect standing(tab) == ["No lines yet"]
+    tab.click("Enter the lines")
+    expect tab.is_visible("Add a line")
+  })
+}
