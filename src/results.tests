@@ -1,5 +1,8 @@
-import server/scenarios
-import ./firm { Firm, acme_audit, check_named, claim_named, held, line_named, listed }
+import test_tabs { css }
+import server/scenarios { kill, start, wait }
+import ./firm {
+  Firm, acme_audit, check_named, claim_named, held, line_named, listed, set_allowance,
+}
 import ./main { play }
 
 with scenarios
@@ -76,5 +79,80 @@ test "a result is saved once, even if the server crashes or its disk fails" {
     expect ann.send(Server.history.list(id, none)).entries
         .count(it => it.deed.starts_with("checked"))
       == 1
+  })
+}
+
+// ## Through the page
+
+test "an assistant sees what an amount will cost, and it's saved once on a bad network"
+    with test_tabs {
+  play(() => {
+    Firm { id, ann, .. } = acme_audit()
+    tab = ann.open_tab("/audits/{id}")
+    tab.click("Claim Power")
+    expect tab.texts(css(".my-line h3, .my-line strong")) == ["Power", "300 t"]
+    tab.click("Save result")
+    expect tab.count(css(".field-error")) == 1 and held(ann, id) == ["Power"]
+
+    tab.type("Supported tonnes", "300")
+    expect tab.is_visible("That agrees with the report.")
+    tab.type("Supported tonnes", "280")
+    expect tab.is_visible("The report overstates this by 20 t, which comes out of the allowance.")
+    tab.type("Supported tonnes", "315")
+    expect tab.is_visible("The report understates this by 15 t, which comes out of the allowance.")
+
+    tab.set_network(each(:ok, :lost_request(1), :lost_reply(1), :repeat(5s)))
+    tab.click("Save result")
+    wait(45s)
+    expect line_named(ann, id, "Power").supported == 315
+    expect not tab.is_visible("Your lines") and not tab.screen().contains("has ended")
+  })
+}
+
+test "a line and its typing stay through a shrinking list and a restart" with test_tabs {
+  play(() => {
+    Firm { id, lena, ann, .. } = acme_audit()
+    tab = ann.open_tab("/audits/{id}")
+    tab.click("Claim Freight")
+    tab.type("Supported tonnes", "118")
+    set_allowance(lena, id, 209)
+    wait(2s)
+    expect not tab.has_text(css(".my-line"), "no longer needs")
+    set_allowance(lena, id, 210)
+    kill()
+    start([])
+    wait(1m)
+    expect tab.has_text(css(".my-line"), "The list no longer needs this line. It's still yours")
+    tab.click("Save result")
+    expect line_named(ann, id, "Freight").error == 2
+  })
+}
+
+test "an assistant whose line was taken back is told that their result wasn't saved"
+    with test_tabs {
+  play(() => {
+    Firm { id, lena, ann, bo, .. } = acme_audit()
+    claim_named(ann, id, "Kilns")
+    (tab, leads_tab) = (ann.open_tab("/audits/{id}"), lena.open_tab("/audits/{id}"))
+    expect leads_tab.is_visible("500 t · ann") and not leads_tab.is_visible("Your lines")
+    expect not bo.open_tab("/audits/{id}").is_visible("Take back Kilns")
+
+    tab.type("Supported tonnes", "450")
+    tab.set_network(:late_request(5s))
+    tab.click("Save result")
+    leads_tab.click("Take back Kilns")
+    leads_tab.click("Take it back")
+    wait(8s)
+    expect tab.screen().contains("That claim on “Kilns” has ended, so nothing was saved.")
+    expect line_named(ann, id, "Kilns").status is :to_check
+  })
+}
+
+test "an assistant hands a line back" with test_tabs {
+  play(() => {
+    Firm { id, ann, .. } = acme_audit()
+    claim_named(ann, id, "Kilns")
+    ann.open_tab("/audits/{id}").click("Hand back")
+    expect listed(ann, id) == ["Kilns", "Power", "Freight"]
   })
 }

@@ -6,6 +6,7 @@ import ../../src/audits { Summary }
 import ../../src/board { ShownLine }
 import ../../src/claiming
 import ./audit_layout { AuditLayout }
+import ./held_lines { MyLines, OthersLines }
 import ./line_parts { LineCell }
 import ./standing { Standing }
 
@@ -20,7 +21,13 @@ view WorkScreen(id: Text) at "/audits/{id}" in AuditLayout {
   </Standing>
   if not @lines.is_empty() {
     <div class="work">
-      <div class="stack"><UpNext audit={@audit} lines={@lines}/></div>
+      <div class="stack">
+        <MyLines audit_id={id} lines={@lines}/>
+        <UpNext audit={@audit} lines={@lines}/>
+      </div>
+      <div class="stack">
+        <OthersLines audit_id={id} lines={@lines}/>
+      </div>
     </div>
   }
 }
