@@ -5,7 +5,8 @@
 :root { --font-heading: "Iowan Old Style", Charter, "Bitstream Charter", Georgia, serif }
 
 .form-dialog { width: 30rem }
-.form-dialog[open] { display: grid; gap: 1rem }
+.form-dialog > h2 { margin-bottom: 1rem; overflow-wrap: anywhere }
+.form-dialog form { max-width: none }
 
 .welcome {
   display: grid;
@@ -32,8 +33,10 @@ fieldset[name=code] { display: contents }
 /* What someone wrote in their own words. */
 .note { color: var(--muted-foreground); font-style: italic; white-space: pre-line; overflow-wrap: anywhere }
 
-.audit-panel { --gap: 1.5rem }
-.audit-panel > * { --gap: initial; min-width: 0 }
+.audit-panel { gap: 1.5rem }
+.audit-panel > * { min-width: 0 }
+.audit-panel section { gap: 0.75rem }
+main > header + [role=tablist] { margin-top: -0.75rem }
 
 /* Each status has one color, in labels, legends and charts alike. */
 .is-to_check { --mark: light-dark(#dd9a1f, #e8b04a) }

@@ -7,13 +7,14 @@
   border-radius: calc(var(--radius) * 1.5);
   background: var(--secondary);
 }
+.verdict-more_to_check { --muted-foreground: #c3dbd0; background: #143d31; color: white; print-color-adjust: exact }
 .verdict-complete { background: var(--success-soft) }
 .verdict-complete h2 { color: var(--success) }
 .verdict-out_of_reach { background: var(--destructive-soft) }
 .verdict-out_of_reach h2 { color: var(--destructive) }
 
 .answer { flex: 1 1 18rem; display: grid; gap: 0.9rem; justify-items: start }
-h2 { font-size: 1.75rem; line-height: 1.15; margin-bottom: 0.35rem }
+h2 { font-family: var(--font-heading); font-size: 2rem; line-height: 1.15; margin-bottom: 0.35rem }
 p, dt { color: var(--muted-foreground) }
 
 .sum { display: flex; flex-wrap: wrap; gap: 0.75rem 2.75rem; margin: 0 }
