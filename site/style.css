@@ -55,3 +55,14 @@ main > header + [role=tablist] { margin-top: -0.75rem }
   background: var(--mark);
   print-color-adjust: exact;
 }
+
+.bar {
+  position: relative;
+  display: flex;
+  height: 1.5rem;
+  overflow: hidden;
+  border-radius: 4px;
+  background: var(--accent);
+  print-color-adjust: exact;
+}
+.bar span { background: var(--mark); transition: width 0.3s }

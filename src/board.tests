@@ -1,7 +1,9 @@
 // What the work list's screen shows, against answers that were worked out by hand.
 import test_tabs { BrowserTab, css }
 import server/scenarios { wait }
-import ./firm { Firm, acme_audit, check_named, claim_named, complete_audit, empty_audit, rows }
+import ./firm {
+  Firm, acme_audit, check_named, claim_named, complete_audit, empty_audit, rows, set_allowance,
+}
 import ./main { play }
 
 with scenarios
@@ -93,5 +95,30 @@ test "an audit with no lines says what to do first" with test_tabs {
     expect standing(tab) == ["No lines yet"]
     tab.click("Enter the lines")
     expect tab.is_visible("Add a line")
+  })
+}
+
+fn styles(tab: BrowserTab, selectors: [Text]) -> List<Text> {
+  selectors.map(selector => tab.attribute(css(selector), "style") else "")
+}
+
+test "the drawings are to scale" with test_tabs {
+  play(() => {
+    Firm { id, lena, ann, .. } = acme_audit()
+    set_allowance(lena, id, 200)
+    check_named(ann, id, "Kilns", 450)
+    claim_named(ann, id, "Power")
+    tab = lena.open_tab("/audits/{id}")
+    expect tab.texts(css(".spending dd")) == ["50 t", "90 t", "60 t"]
+    expect styles(tab, [".bar .is-error", ".bar .is-left_out"]) == ["width: 25%;", "width: 45%;"]
+
+    statuses = ["overstated", "claimed", "to_check", "left_out", "left_out", "left_out"]
+    columns = List.filled_by(6, i => ".line-columns div:nth-child({i + 1}) .is-{statuses[i]}")
+    expect styles(tab, columns) == [100, 60, 24, 10, 6, 2].map(height => "height: {height}%;")
+
+    set_allowance(lena, id, 40)
+    wait(2s)
+    expect tab.texts(css(".spending .danger")) == ["Over the allowance", "10 t"]
+    expect styles(tab, [".bar .is-error", ".bar i"]) == ["width: 100%;", "left: 80%;"]
   })
 }

@@ -6,6 +6,7 @@ import ../../src/audits { Summary }
 import ../../src/board { ShownLine }
 import ../../src/claiming
 import ./audit_layout { AuditLayout }
+import ./charts { AllowanceBar, LineColumns }
 import ./held_lines { MyLines, OthersLines }
 import ./line_parts { LineCell }
 import ./standing { Standing }
@@ -26,6 +27,8 @@ view WorkScreen(id: Text) at "/audits/{id}" in AuditLayout {
         <UpNext audit={@audit} lines={@lines}/>
       </div>
       <div class="stack">
+        <AllowanceBar tally={@audit.tally} lines={@lines}/>
+        <LineColumns lines={@lines}/>
         <OthersLines audit_id={id} lines={@lines}/>
       </div>
     </div>
