@@ -1,6 +1,7 @@
 import test_tabs { css }
 import server/scenarios { anonymous }
 import ./account { joined }
+import ./firm { Firm, acme_audit, check_named, set_allowance }
 import ./main { play }
 import ./people { invited }
 
@@ -33,5 +34,49 @@ test "someone who has only joined can't start an audit, and sees none" with test
     expect not tab.is_visible("New audit") and not tab.is_visible("Acme")
     expect mal.send(starting) fails e and e.kind is :forbidden
     expect anonymous().send(Server.audits.list()) fails e and e.kind is :signed_out
+  })
+}
+
+test "a lead tries out allowances, saves one with a reason, and renames the audit" with test_tabs {
+  play(() => {
+    Firm { id, lena, ann, .. } = acme_audit()
+    check_named(ann, id, "Kilns", 480)
+    tab = lena.open_tab("/audits/{id}/history")
+    tab.click("Change allowance")
+    for (typed, forecast) in [
+      ("19", "That's 1.9% of the report. The errors by themselves would exceed it."),
+      ("530", "That's 52.5% of the report. The work would be complete."),
+      ("230", "That's 22.8% of the report. The list would have 1 line to claim."),
+    ] {
+      tab.type("Allowance in tonnes", typed)
+      expect tab.is_visible(forecast)
+    }
+
+    tab.click("Save")
+    expect tab.is_visible("Give a reason, in up to 1,000 characters.")
+    tab.type("Reason", "Agreed by letter.")
+    tab.click("Save")
+    tab.click("Rename")
+    tab.type("Reporting period", "2027")
+    tab.click("Save")
+    expect tab.is_visible("2027 · 230 t allowed") and tab.is_visible("Agreed by letter.")
+    expect tab.texts(css(".deed"))[..5] == [
+      "lena renamed the audit from “Acme, 2026” to “Acme, 2027”",
+      "lena changed the allowance from 100 t to 230 t",
+      "ann checked “Kilns”, and can support 480 t against 500 t reported",
+      "ann claimed “Kilns”",
+      "lena added 6 lines, of 1,010 t in all",
+    ]
+  })
+}
+
+test "neither an assistant nor a screen that's behind can change the allowance" with test_tabs {
+  play(() => {
+    Firm { id, lena, ann, .. } = acme_audit()
+    expect not ann.open_tab("/audits/{id}").is_visible("Change allowance")
+    expect set_allowance(ann, id, 900) fails e and e.kind is :forbidden
+    set_allowance(lena, id, 50)
+    late = Server.audits.set_allowance(id, Edit.of(100, 120), "Late.")
+    expect lena.send(late) fails e and e.code == "changed_elsewhere"
   })
 }

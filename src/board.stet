@@ -1,7 +1,7 @@
 // An audit's lines as its screens show them, each with its place in the work.
 import fields
 import server/backend { User }
-import ../share/figures { Tonnes, tally }
+import ../share/figures { Figure, Tonnes, tally }
 import ../share/line_details { LineDetails }
 import ../share/work_list { work_list }
 import ./access { Viewer }
@@ -37,6 +37,11 @@ pub ShownLine is fields.Fields
 
 export query lines(user: User, db: State, audit_id: Text) -> List<ShownLine> {
   shown_lines(db, access.viewer(db, user, audit_id))
+}
+
+// For the page to try out another allowance.
+export query bare_figures(user: User, db: State, audit_id: Text) -> List<Figure> {
+  access.viewer(db, user, audit_id).figures(db)
 }
 
 // Gives the largest line first.

@@ -1,6 +1,7 @@
 import calls { Edit }
 import tasks
-import server/scenarios
+import test_tabs { css }
+import server/scenarios { wait }
 import ./audits { Subject }
 import ./firm {
   Firm, acme_audit, check_named, claim_named, complete_audit, details, line_named, set_allowance,
@@ -70,4 +71,35 @@ test "of a sign-off and a correction that cross, only one is saved" {
 
 fn worse_kilns() -> Edit<Finding> {
   Edit.of(Finding { supported: 496 }, Finding { supported: 400, note: "Counted twice." })
+}
+
+test "a lead signs for the totals that they've seen, and can reopen the audit" with test_tabs {
+  play(() => {
+    Firm { id, lena, ann, .. } = complete_audit()
+    (tab, anns_tab) = (lena.open_tab("/audits/{id}"), ann.open_tab("/audits/{id}"))
+    expect not anns_tab.is_visible("Sign off")
+    tab.click("Sign off")
+    expect tab.is_visible(
+      "You're accepting 10 t of errors and 90 t unchecked, within an allowance of 100 t."
+    )
+
+    seen = Seen.of(lena.send(Server.audits.one(id)).tally)
+    closer = Edit.of(Finding { supported: 496 }, Finding { supported: 497, note: "Rounding." })
+    _ = ann.send(Server.results.correct(id, 2, closer))
+    expect lena.send(Server.signing.sign_off(id, seen)) fails e and e.code == "changed_elsewhere"
+    wait(2s)
+    tab.click("Sign")
+    expect tab.has_text(css("body"), "has changed since") and not tab.is_visible("Signed off")
+
+    tab.click("Sign off")
+    tab.click("Sign")
+    wait(2s)
+    expect anns_tab.has_text(css(".standing"), "lena signed this audit off on Mar 1, 2027.")
+    expect not anns_tab.is_visible("Reopen") and not tab.is_visible("Change allowance")
+
+    tab.click("Reopen")
+    tab.type("Reason", "A late invoice came.")
+    tab.click("Reopen it")
+    expect tab.is_visible("Enough has been checked")
+  })
 }

@@ -1,9 +1,11 @@
 // The heading and the tabs around each of an audit's screens.
+import icons { Icon }
 import router
 import widgets/tabs
 import ../../share/wording { tonnes }
-import ../../src/audits
+import ../../src/audits { Summary }
 import ./layout { Shell }
+import ./terms_dialogs { AllowanceDialog, RenameDialog }
 
 table Section | title: Str {
   work        | "Work list"
@@ -26,6 +28,7 @@ pub view AuditLayout(id: Text, children: view()) at "/audits/{id}" in Shell {
       <h1>{@audit.subject.company}</h1>
       <p>"{@audit.subject.period} · {tonnes(@audit.tally.allowance)} allowed"</p>
     </hgroup>
+    if @audit.may_manage { <TermsButtons audit={@audit}/> }
   </header>
   <tabs.Tabs
     id="sections"
@@ -37,4 +40,24 @@ pub view AuditLayout(id: Text, children: view()) at "/audits/{id}" in Shell {
     view label(tab) { {tab.title} }
   </tabs.Tabs>
   <tabs.Panel id="sections" class="stack audit-panel">children()</tabs.Panel>
+}
+
+view TermsButtons(audit: Summary) {
+  var is_renaming = false
+  var is_setting_allowance = false
+
+  <div class="row">
+    <button class="ghost" on.click={@is_renaming = true}>
+      <Icon name={icons.pencil}/>"Rename"
+    </button>
+    <button on.click={@is_setting_allowance = true}>
+      <Icon name={icons.sliders_horizontal}/>"Change allowance"
+    </button>
+  </div>
+  if @is_renaming {
+    <RenameDialog audit={audit} on.close={@is_renaming = false}/>
+  }
+  if @is_setting_allowance {
+    <AllowanceDialog audit={audit} on.close={@is_setting_allowance = false}/>
+  }
 }

@@ -9,6 +9,7 @@ import ./audit_layout { AuditLayout }
 import ./charts { AllowanceBar, LineColumns }
 import ./held_lines { MyLines, OthersLines }
 import ./line_parts { LineCell }
+import ./signing_buttons { ReopenButton, SignOffButton }
 import ./standing { Standing }
 
 view WorkScreen(id: Text) at "/audits/{id}" in AuditLayout {
@@ -18,6 +19,12 @@ view WorkScreen(id: Text) at "/audits/{id}" in AuditLayout {
   <Standing audit={@audit}>
     if @lines.is_empty() and @audit.may_manage {
       <a class="button primary" href="/audits/{id}/lines">"Enter the lines"</a>
+    } else if @audit.may_manage
+        and @audit.tally.verdict is :complete
+        and @audit.claimed_count == 0 {
+      <SignOffButton audit={@audit}/>
+    } else if @audit.may_reopen {
+      <ReopenButton audit_id={id}/>
     }
   </Standing>
   if not @lines.is_empty() {
