@@ -1,7 +1,7 @@
 import test_tabs { css }
 import server/scenarios { kill, start, wait }
 import ./firm {
-  Firm, acme_audit, check_named, claim_named, held, line_named, listed, set_allowance,
+  Firm, acme_audit, check_named, claim_named, held, line_named, listed, rows, set_allowance,
 }
 import ./main { play }
 
@@ -154,5 +154,32 @@ test "an assistant hands a line back" with test_tabs {
     claim_named(ann, id, "Kilns")
     ann.open_tab("/audits/{id}").click("Hand back")
     expect listed(ann, id) == ["Kilns", "Power", "Freight"]
+  })
+}
+
+test "results are listed by the size of their error, and their authors can correct them"
+    with test_tabs {
+  play(() => {
+    Firm { id, ann, bo, .. } = acme_audit()
+    check_named(ann, id, "Kilns", 492)
+    check_named(bo, id, "Power", 330)
+    claim_named(bo, id, "Freight")
+    tab = bo.open_tab("/audits/{id}")
+    tab.click("Results")
+    totals = css(".stats dt + dd")
+    expect tab.texts(totals) == ["800 t", "8 t", "30 t", "38 t"] and tab.is_visible("2 of 6 lines")
+    expect rows(tab) == [
+      "Power | 300 t | 330 t | 30 t | Understated | bo | Correct",
+      "Kilns | 500 t | 492 t | 8 t | Overstated | ann",
+    ]
+
+    tab.click("Correct Power")
+    tab.type("Supported tonnes", "303")
+    tab.click("Save correction")
+    expect tab.texts(css(".field-error")) == ["Say in the note why the result has changed."]
+    tab.type("Note, saying why it has changed", "Two digits were swapped.")
+    tab.click("Save correction")
+    expect tab.texts(totals) == ["800 t", "8 t", "3 t", "11 t"]
+    expect tab.is_visible("Two digits were swapped.")
   })
 }

@@ -9,6 +9,7 @@ import ./history_screen
 import ./lines_screen
 import ./people_screen
 import ./reset_screens
+import ./results_screen
 import ./sign_in { Welcome }
 import ./team_screen
 import ./work_screen

@@ -9,6 +9,7 @@ import ./terms_dialogs { AllowanceDialog, RenameDialog }
 
 table Section | title: Str {
   work        | "Work list"
+  results     | "Results"
   lines       | "All lines"
   team        | "Team"
   history     | "History"
