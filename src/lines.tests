@@ -115,3 +115,24 @@ test "an assistant sees every line's status, and no way to change one" with test
     expect tab.count(css("tbody input")) == 0
   })
 }
+
+test "a sheet is only imported once every row can be read, and never twice" with test_tabs {
+  play(() => {
+    Firm { id, lena, .. } = empty_audit()
+    tab = lena.open_tab("/audits/{id}/lines")
+    tab.click("Import")
+    tab.type("Rows", "Gas\t1\t1,200\nPower\t2\t40.5")
+    expect tab.has_text(css(".alert"), "Row 2: “40.5”") and tab.is_disabled("Add these lines")
+    tab.type("Rows", "Gas\t1\t1,200\nPower\t2\t40")
+    expect tab.is_visible("Found 2 lines, with 1,240 t in all.")
+    tab.click("Add these lines")
+
+    tab.click("Import")
+    tab.add_file("report.csv", "text/csv", "Source,Scope,Tonnes\nGas,1,1200\n")
+    tab.type(css("input[type=file]"), "report.csv")
+    tab.click("Add these lines")
+    expect tab.is_visible("Scope 1 already has a line called “Gas”.")
+    tab.click("Cancel")
+    expect tab.is_visible("2 lines, 1,240 t reported")
+  })
+}

@@ -9,10 +9,11 @@ import ../../src/audits
 import ../../src/board { ShownLine, Status }
 import ../../src/lines { ChosenLine }
 import ./audit_layout { AuditLayout }
+import ./import_dialog { ImportDialog }
 import ./line_dialogs { AddLineDialog, EditLineDialog }
 import ./line_parts { LineCell, status_title }
 
-type OpenDialog = add | change(number: Int)
+type OpenDialog = add | paste | change(number: Int)
 
 view LinesScreen(id: Text) at "/audits/{id}/lines" in AuditLayout {
   live audit = await Server.audits.one(id)
@@ -23,6 +24,9 @@ view LinesScreen(id: Text) at "/audits/{id}/lines" in AuditLayout {
     <h2>"{@shown.size.with_noun("line", "lines")}, {tonnes(@audit.tally.reported)} reported"</h2>
     if @audit.may_manage {
       <div class="row end">
+        <button on.click={@open_dialog = :paste}>
+          <Icon name={icons.clipboard_paste}/>"Import"
+        </button>
         <button class="primary" on.click={@open_dialog = :add}>
           <Icon name={icons.plus}/>"Add a line"
         </button>
@@ -36,6 +40,7 @@ view LinesScreen(id: Text) at "/audits/{id}/lines" in AuditLayout {
     on.choose={@open_dialog = :change(value)}
   />
   match @open_dialog {
+    some(:paste) => <ImportDialog audit_id={id} on.close={@open_dialog = none}/>
     some(:add) => <AddLineDialog audit_id={id} on.close={@open_dialog = none}/>
     some(:change(number)) => if @shown.first_where(it => it.number == number) is some(line) {
       <EditLineDialog audit_id={id} line={line} on.close={@open_dialog = none}/>

@@ -1,0 +1,34 @@
+test "cells can be separated by tabs, commas or semicolons, under a header or not" {
+  text = each(
+    "Gas, ovens\tScope 1\t12,500\n\t\t\nPower\t2\t40\n",
+    "\u{feff}Source,Scope,tCO2e\r\n\"Gas, ovens\",1,\"12,500\"\r\nPower, scope 2 , 40\r\n",
+    "Gas, ovens;1;12500\nPower;2;40",
+  )
+  expect read_sheet(text) == Sheet {
+    lines: [
+      LineDetails { name: "Gas, ovens", scope: :scope_1, reported: 12_500 },
+      LineDetails { name: "Power", scope: :scope_2, reported: 40 },
+    ],
+  }
+}
+
+test "an amount is never rounded or guessed at" {
+  amount = each("12.5", "1.500", "12,5", "0,500", "-3", "", "1e3", "10000000001")
+  expect read_sheet("Gas\t1\t{amount}")
+    == Sheet { problems: ["Row 1: “{amount}” isn't whole tonnes, from 0 to 10 billion."] }
+  expect read_sheet(each("Gas;1;1,500", "Gas,1,1,500")).lines.is_empty()
+}
+
+test "each bad row is named, even if it's the first" {
+  expect read_sheet("Gas\tScope\t9\n\n\t1\t9\nFleet\t9\n\"Power\t2\t9").problems == [
+    "Row 1: “Scope” isn't scope 1, 2 or 3.",
+    "Row 3: the source needs 1 to 120 characters.",
+    "Row 4: it needs just a source, a scope and the tonnes.",
+    "Row 5: a quote isn't closed.",
+  ]
+}
+
+test "any amount reads back as it's shown" (reported: Tonnes, scope: Scope) {
+  expect read_sheet("Gas\t{scope.title}\t{reported.with_commas()}").lines
+    == [LineDetails { name: "Gas", scope, reported }]
+}

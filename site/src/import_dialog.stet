@@ -1,0 +1,79 @@
+// Adding many lines at once, from a spreadsheet.
+import calls
+import icons { Icon }
+import uploads
+import ../../share/sheet { Sheet, read_sheet }
+import ../../share/wording { tonnes }
+import ../../src/lines
+import ./layout { FormDialog }
+
+const max_file_bytes = 1_000_000
+const max_problems_shown = 5
+
+pub view ImportDialog(audit_id: Text, on.close) {
+  var text = ""
+  live pasted = read_sheet(@text)
+
+  fn load(files: List<File>) {
+    file = files.first() else return
+    if Files.size(file) > max_file_bytes { fail calls.invalid("That file is over 1 MB.") }
+    bytes = await Files.read_bytes(file) else fail calls.invalid("That file can't be read.")
+    @text =
+      bytes.utf8() else fail calls.invalid("Save the sheet as “CSV UTF-8”, or paste its cells.")
+  }
+
+  <FormDialog title="Import from a spreadsheet" on.close={on.close()}>
+    <form
+      on.submit={
+        await Server.lines.add(audit_id, @pasted.lines)
+        on.close()
+      }
+    >
+      <label>
+        "Rows"
+        <textarea
+          aria-label="Rows"
+          value={edit @text}
+          placeholder="Natural gas, 1, 18420\nGrid electricity, 2, 9310"
+          autofocus
+        ></textarea>
+        <small>
+          "Paste three columns: the source, its scope and its whole tonnes. Leave out any totals."
+        </small>
+      </label>
+      <div>
+        <uploads.FileButton accept=".csv,.tsv,.txt" multiple={false} on.files={await load(value)}>
+          <Icon name={icons.file_up}/>"Choose a CSV file"
+        </uploads.FileButton>
+      </div>
+      <Preview pasted={@pasted}/>
+      <footer>
+        <button type="button" on.click={on.close()}>"Cancel"</button>
+        <button
+          class="primary"
+          disabled={@pasted.lines.is_empty() or not @pasted.problems.is_empty()}
+        >
+          "Add these lines"
+        </button>
+      </footer>
+    </form>
+  </FormDialog>
+}
+
+view Preview(pasted: Sheet) {
+  live hidden_count = pasted.problems.size - max_problems_shown
+
+  if not pasted.problems.is_empty() {
+    <div class="alert danger" role="status">
+      <div>
+        for i, problem in pasted.problems if i < max_problems_shown key i { <p>{problem}</p> }
+        if @hidden_count > 0 { <p>"And {@hidden_count} more."</p> }
+      </div>
+    </div>
+  } else if not pasted.lines.is_empty() {
+    total = pasted.lines.sum(line => line.reported)
+    <p class="alert success" role="status">
+      "Found {pasted.lines.size.with_noun("line", "lines")}, with {tonnes(total)} in all."
+    </p>
+  }
+}
