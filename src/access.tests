@@ -24,8 +24,8 @@ test "each route keeps users apart" with scenarios {
 }
 
 const audit_routes = """
-  /_calls/audits/* /_calls/board/* /_calls/claiming/*
-  /_calls/history/* /_calls/lines/* /_calls/results/* /_calls/signing/* /_calls/team/*
+  /_calls/audits/* /_calls/board/* /_calls/claiming/* /_calls/history/* /_calls/lines/*
+  /_calls/results/* /_calls/signing/* /_calls/team/* /_calls/working_paper/*
   """
 
 test "each route keeps audit teams apart, and assistants from a lead's work" with scenarios {

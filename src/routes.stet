@@ -14,6 +14,7 @@ import ./results
 import ./signing
 import ./state { database }
 import ./team
+import ./working_paper
 
 // To keep one user from filling the server, add `calls_per_tenant` (`stet doc OVERLOAD`).
 pub fn config() -> http.Config {
@@ -35,6 +36,7 @@ pub fn add(edit router: backend.Router) {
   results.add_routes(edit router)
   signing.add_routes(edit router)
   team.add_routes(edit router)
+  working_paper.add_routes(edit router)
   backend.add_sign_out(edit router, database)
   router.background(() => account_mail.send_codes(database))
   router.background(() => account_mail.send_links(database))

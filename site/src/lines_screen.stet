@@ -5,9 +5,10 @@ import extra/data_table { DataTable, FilterOption }
 import widgets/dialog
 import ../../share/line_details { Scope }
 import ../../share/wording { tonnes }
-import ../../src/audits
+import ../../src/audits { Summary }
 import ../../src/board { ShownLine, Status }
 import ../../src/lines { ChosenLine }
+import ../../src/working_paper
 import ./audit_layout { AuditLayout }
 import ./import_dialog { ImportDialog }
 import ./line_dialogs { AddLineDialog, EditLineDialog }
@@ -22,16 +23,21 @@ view LinesScreen(id: Text) at "/audits/{id}/lines" in AuditLayout {
 
   <div class="row">
     <h2>"{@shown.size.with_noun("line", "lines")}, {tonnes(@audit.tally.reported)} reported"</h2>
-    if @audit.may_manage {
-      <div class="row end">
+    <div class="row end">
+      if not @shown.is_empty() {
+        <button class="ghost" on.click={await download(@audit)}>
+          <Icon name={icons.download}/>"Download"
+        </button>
+      }
+      if @audit.may_manage {
         <button on.click={@open_dialog = :paste}>
           <Icon name={icons.clipboard_paste}/>"Import"
         </button>
         <button class="primary" on.click={@open_dialog = :add}>
           <Icon name={icons.plus}/>"Add a line"
         </button>
-      </div>
-    }
+      }
+    </div>
   </div>
   <LinesTable
     audit_id={id}
@@ -47,6 +53,12 @@ view LinesScreen(id: Text) at "/audits/{id}/lines" in AuditLayout {
     }
     none => {}
   }
+}
+
+fn download(audit: Summary) {
+  text = await Server.working_paper.as_csv(audit.id)
+  name = "{audit.subject.company} {audit.subject.period}.csv"
+  Files.download(Files.from_bytes(name, "text/csv", text))
 }
 
 fn columns(may_manage: Bool) -> List<data_table.Column> {

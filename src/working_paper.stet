@@ -1,0 +1,41 @@
+// An audit as a spreadsheet, for the firm's files.
+import csv
+import server/backend { User }
+import ../share/figures { tally }
+import ./access
+import ./board { ShownLine }
+import ./state { State }
+
+export query as_csv(user: User, db: State, audit_id: Text) -> Text {
+  viewer = access.viewer(db, user, audit_id)
+  var sheet = csv.Writer.for_people(',')
+  sheet.write_row([
+    "Line", "Source", "Scope", "Reported (t)", "Supported (t)", "Error (t)", "Status", "Who",
+    "Note",
+  ])
+  for line in board.shown_lines(db, viewer) { sheet.write_row(cells(line)) }
+
+  totals = tally(viewer.figures(db), viewer.audit.allowance)
+  sheet.write_row(["", ""])
+  sheet.write_row(["Errors found (t)", "{totals.errors()}"])
+  sheet.write_row(["Unchecked (t)", "{totals.unchecked}"])
+  sheet.write_row(["In doubt (t)", "{totals.in_doubt()}"])
+  sheet.write_row(["Allowance (t)", "{totals.allowance}"])
+
+  // Without the byte-order mark, Excel garbles accents.
+  "\u{feff}{sheet.take_text()}"
+}
+
+fn cells(line: ShownLine) -> List<Text> {
+  [
+    "{line.number}",
+    line.details.name,
+    line.details.scope.title,
+    "{line.details.reported}",
+    if line.supported is some(amount) { "{amount}" } else { "" },
+    if line.error is some(size) { "{size}" } else { "" },
+    line.status.name.replace("_", " "),
+    line.person,
+    line.note,
+  ]
+}

@@ -1,0 +1,25 @@
+import server/scenarios
+import ./firm { Firm, acme_audit, check_named, claim_named }
+import ./main { play }
+
+test "the working paper has every line and the totals, and no note can run as a formula"
+    with scenarios {
+  play(() => {
+    Firm { id, ann, bo, .. } = acme_audit()
+    check_named(ann, id, "Kilns", 520, note: "=1+1")
+    claim_named(bo, id, "Power")
+    expect bo.send(Server.working_paper.as_csv(id)).lines()[1..] == [
+      `"2","Kilns","Scope 1","500","520","20","understated","ann","'=1+1"`,
+      "5,Power,Scope 1,300,,,claimed,bo,",
+      "4,Freight,Scope 1,120,,,to check,,",
+      "1,Fleet,Scope 1,50,,,to check,,",
+      "3,Travel,Scope 1,30,,,left out,,",
+      "6,Waste,Scope 1,10,,,left out,,",
+      ",",
+      "Errors found (t),20",
+      "Unchecked (t),510",
+      "In doubt (t),530",
+      "Allowance (t),100",
+    ]
+  })
+}
