@@ -1,7 +1,7 @@
 import test_tabs { css }
 import server/scenarios { anonymous }
 import ./account { joined }
-import ./firm { Firm, acme_audit, check_named, set_allowance }
+import ./firm { Firm, acme_audit, check_named, claim_named, set_allowance }
 import ./main { play }
 import ./people { invited }
 
@@ -78,5 +78,25 @@ test "neither an assistant nor a screen that's behind can change the allowance" 
     set_allowance(lena, id, 50)
     late = Server.audits.set_allowance(id, Edit.of(100, 120), "Late.")
     expect lena.send(late) fails e and e.code == "changed_elsewhere"
+  })
+}
+
+test "the first screen says where each audit stands, and the team's says who has done what"
+    with test_tabs {
+  play(() => {
+    Firm { id, ann, bo, .. } = acme_audit()
+    check_named(ann, id, "Kilns", 480)
+    for name in ["Power", "Fleet"] { claim_named(bo, id, name) }
+    claim_named(ann, id, "Freight")
+    tab = bo.open_tab("/")
+    expect tab.texts(css(".card strong, .card .badge, .card dd"))
+      == ["Waiting for results", "You hold 2", "49%", "530 t", "100 t"]
+    tab.click("Acme")
+    tab.click("Team")
+    expect tab.texts(css(".list small")) == [
+      "Holds 0 lines, and has checked 0",
+      "Holds 1 line, and has checked 1",
+      "Holds 2 lines, and has checked 0",
+    ]
   })
 }

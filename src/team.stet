@@ -6,13 +6,24 @@ import ./account
 import ./history
 import ./state { State }
 
-pub data Teammate { key id: Text, name: Text, may_remove: Bool }
+pub data Teammate {
+  key id: Text,
+  name: Text,
+  held_count: Int,
+  checked_count: Int,
+  may_remove: Bool,
+}
 
 export query list(user: User, db: State, audit_id: Text) -> List<Teammate> {
   viewer = access.viewer(db, user, audit_id)
+  lines = viewer.lines(db)
   viewer.audit.team.map(id => Teammate {
     id,
     name: account.name_of(db, id),
+    held_count: lines.count((_, line) => line.is_held_by(id)),
+    checked_count: lines.count(
+      (_, line) => line.work is :checked(outcome) and outcome.user_id == id
+    ),
     may_remove: viewer.may_manage() and not viewer.is_user(id),
   })
 }

@@ -4,7 +4,9 @@ import router
 import ../../share/wording { tonnes }
 import ../../src/account
 import ../../src/audits { Summary }
+import ./charts { percent }
 import ./layout { Field, FormButtons, FormDialog, Shell }
+import ./standing { headline }
 
 view AuditsScreen() at "/" in Shell {
   live summaries = await Server.audits.list()
@@ -36,12 +38,33 @@ view AuditsScreen() at "/" in Shell {
 }
 
 view AuditCard(summary: Summary) {
+  live totals = summary.tally
+  live checked_percent = percent(@totals.reported - @totals.unchecked, @totals.reported)
+
   <li class="card stack">
     <hgroup>
       <h2><a href="/audits/{summary.id}">{summary.subject.company}</a></h2>
       <p>{summary.subject.period}</p>
     </hgroup>
-    <p>"{tonnes(summary.tally.allowance)} allowed"</p>
+    <p class="row">
+      <strong
+        class.success={@totals.verdict is :complete}
+        class.danger={@totals.verdict is :out_of_reach}
+      >
+        {headline(summary)}
+      </strong>
+      if summary.my_count > 0 {
+        <span class="badge primary end">"You hold {summary.my_count}"</span>
+      }
+    </p>
+    <div class="bar" aria-hidden="true">
+      <span class="is-agreed" style.width="{@checked_percent}%"></span>
+    </div>
+    <dl>
+      <div><dt>"Checked"</dt><dd>"{@checked_percent.floor().to_fixed(0)}%"</dd></div>
+      <div><dt>"In doubt"</dt><dd>{tonnes(@totals.in_doubt())}</dd></div>
+      <div><dt>"Allowance"</dt><dd>{tonnes(@totals.allowance)}</dd></div>
+    </dl>
   </li>
 }
 

@@ -24,7 +24,12 @@ view TeamScreen(id: Text) at "/audits/{id}/team" in AuditLayout {
 view TeammateRow(audit_id: Text, teammate: Teammate) {
   <li>
     <Avatar name={teammate.name}/>
-    <div><strong>{teammate.name}</strong></div>
+    <div>
+      <strong>{teammate.name}</strong>
+      <small>
+        "Holds {teammate.held_count.with_noun("line", "lines")}, and has checked {teammate.checked_count}"
+      </small>
+    </div>
     if teammate.may_remove {
       <button
         class="ghost"
