@@ -36,6 +36,8 @@ fieldset[name=code] { display: contents }
 .audit-panel { gap: 1.5rem }
 .audit-panel > * { min-width: 0 }
 .audit-panel section { gap: 0.75rem }
+.audit-panel section > * { margin-block: 0 }
+.history p { max-width: none; overflow-wrap: anywhere }
 main > header + [role=tablist] { margin-top: -0.75rem }
 
 /* Each status has one color, in labels, legends and charts alike. */

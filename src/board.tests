@@ -50,8 +50,11 @@ test "claiming every listed line doesn't complete the work" with test_tabs {
 test "an exact fit is complete" with test_tabs {
   play(() => {
     Firm { id, bo, .. } = complete_audit()
-    expect standing(bo.open_tab("/audits/{id}"))
+    tab = bo.open_tab("/audits/{id}")
+    expect standing(tab)
       == ["Enough has been checked", "10 t", "90 t", "100 t", "0 t to spare", "100 t"]
+    expect rows(tab)
+      == ["Fleet | Scope 1 | 50 t", "Travel | Scope 1 | 30 t", "Waste | Scope 1 | 10 t"]
   })
 }
 
@@ -112,9 +115,10 @@ test "the drawings are to scale" with test_tabs {
     expect tab.texts(css(".spending dd")) == ["50 t", "90 t", "60 t"]
     expect styles(tab, [".bar .is-error", ".bar .is-left_out"]) == ["width: 25%;", "width: 45%;"]
 
-    statuses = ["overstated", "claimed", "to_check", "left_out", "left_out", "left_out"]
+    statuses = ["agreed", "claimed", "to_check", "left_out", "left_out", "left_out"]
     columns = List.filled_by(6, i => ".line-columns div:nth-child({i + 1}) .is-{statuses[i]}")
     expect styles(tab, columns) == [100, 60, 24, 10, 6, 2].map(height => "height: {height}%;")
+    expect styles(tab, [".line-columns .is-error"]) == ["height: 10%;"]
 
     set_allowance(lena, id, 40)
     wait(2s)

@@ -169,10 +169,11 @@ test "results are listed by the size of their error, and their authors can corre
     totals = css(".stats dt + dd")
     expect tab.texts(totals) == ["800 t", "8 t", "30 t", "38 t"] and tab.is_visible("2 of 6 lines")
     expect rows(tab) == [
-      "Power | 300 t | 330 t | 30 t | Understated | bo | Correct",
+      "Power | 300 t | 330 t | 30 t | Understated | bo",
       "Kilns | 500 t | 492 t | 8 t | Overstated | ann",
     ]
 
+    expect not tab.is_visible("Correct Kilns")
     tab.click("Correct Power")
     tab.type("Supported tonnes", "303")
     tab.click("Save correction")

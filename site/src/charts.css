@@ -8,6 +8,6 @@
 .line-columns { display: flex; gap: 2px; height: 8rem; border-bottom: 1px solid var(--input) }
 .line-columns div { flex: 1; display: flex; align-items: end }
 .line-columns div:hover { background: var(--secondary) }
-.line-columns span { flex: 1; min-height: 2px; border-radius: 2px 2px 0 0; background: var(--mark); print-color-adjust: exact }
+.line-columns span { display: block; flex: 1; min-height: 2px; border-radius: 2px 2px 0 0; background: var(--mark); print-color-adjust: exact }
 
 .legend { display: flex; flex-wrap: wrap; gap: 0.15rem 0.6rem; font-size: 0.75rem; color: var(--muted-foreground) }

@@ -1,7 +1,7 @@
 // The drawings beside the work list.
 import ../../share/figures { Tally }
 import ../../share/wording { tonnes }
-import ../../src/board { ShownLine }
+import ../../src/board { ShownLine, Status }
 import ./line_parts { StatusLabel, status_title }
 
 pub fn percent(part: Int, whole: Int) -> F64 {
@@ -53,21 +53,28 @@ pub view LineColumns(lines: List<ShownLine>) {
       role="img"
       aria-label="Each line's size and status. “All lines” has them as a table."
     >
-      for line in @drawn {
-        <div data-tip="{line.details.name}: {tonnes(line.details.reported)}, {status_title(line.status).lower_ascii()}">
-          <span
-            class="is-{line.status.name}"
-            style.height="{percent(line.details.reported, @largest)}%"
-          ></span>
-        </div>
-      }
+      for line in @drawn { <LineColumn line={line} largest={@largest}/> }
     </div>
     <p class="legend">
-      <StatusLabel status={:agreed}/>
+      <span class="keyed is-agreed">"Checked"</span>
       <span class="keyed is-error">"Error"</span>
       <StatusLabel status={:claimed}/>
       <StatusLabel status={:to_check}/>
       <StatusLabel status={:left_out}/>
     </p>
   </section>
+}
+
+// A checked line is only red for as much of its height as its error.
+view LineColumn(line: ShownLine, largest: Int) {
+  live reported = line.details.reported
+  live shade: Status = if line.error is none { line.status } else { :agreed }
+
+  <div data-tip="{line.details.name}: {tonnes(@reported)}, {status_title(line.status).lower_ascii()}">
+    <span class="is-{@shade.name}" style.height="{percent(@reported, largest)}%">
+      if line.error is some(error) and error > 0 {
+        <span class="is-error" style.height="{percent(min(error, @reported), @reported)}%"></span>
+      }
+    </span>
+  </div>
 }

@@ -37,17 +37,17 @@ pub view Shell(children: view()) in Layout {
   <div class="shell">
     <header>
       <a class="brand" href="/"><Icon name={icons.scale}/>"How Much More to Check"</a>
-      <nav>
-        <a href="/" aria-current={if @section == "audits" { "page" }}>
-          <Icon name={icons.clipboard_check}/>"Audits"
-        </a>
-        if @is_lead {
+      if @is_lead {
+        <nav>
+          <a href="/" aria-current={if @section == "audits" { "page" }}>
+            <Icon name={icons.clipboard_check}/>"Audits"
+          </a>
           <a href="/people" aria-current={if @section == "people" { "page" }}>
             <Icon name={icons.users}/>"People"
           </a>
-        }
-      </nav>
-      <menus.Menu class="ghost" aria-label="Account menu">
+        </nav>
+      }
+      <menus.Menu class="ghost end" aria-label="Account menu">
         view label() {
           <Avatar name={@name}/> <span class="wide-only">{@name}</span>
         }

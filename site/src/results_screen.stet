@@ -1,5 +1,6 @@
 // The lines that have been checked, with the errors that they turned up.
 import editing { Draft }
+import icons { Icon }
 import extra/data_table { DataTable }
 import ../../share/wording { tonnes }
 import ../../src/audits
@@ -58,7 +59,7 @@ view ResultsTable(lines: List<ShownLine>, on.choose: Int) {
     data_table.column("error", "Error"),
     data_table.column("status", "Result"),
     data_table.column("person", "Entered by", filter: true),
-    data_table.actions_column("Actions", width: 96),
+    data_table.actions_column("Actions"),
   ]
   live table = data_table.table(lines, line => "{line.number}", @columns, default_sort: "-error")
 
@@ -68,11 +69,12 @@ view ResultsTable(lines: List<ShownLine>, on.choose: Int) {
         <LineCell line={line} field={field}/>
       } else if line.may_change {
         <button
-          class="ghost small"
+          class="ghost icon"
+          data-tip="Correct this result"
           aria-label="Correct {line.details.name}"
           on.click={on.choose(line.number)}
         >
-          "Correct"
+          <Icon name={icons.pencil}/>
         </button>
       }
       if field == "details.name" and not line.note.is_blank() { <p class="note">{line.note}</p> }

@@ -31,7 +31,11 @@ view WorkScreen(id: Text) at "/audits/{id}" in AuditLayout {
     <div class="work">
       <div class="stack">
         <MyLines audit_id={id} lines={@lines}/>
-        <UpNext audit={@audit} lines={@lines}/>
+        if @audit.tally.verdict is :complete {
+          <LeftUnchecked lines={@lines}/>
+        } else {
+          <UpNext audit={@audit} lines={@lines}/>
+        }
       </div>
       <div class="stack">
         <AllowanceBar tally={@audit.tally} lines={@lines}/>
@@ -77,7 +81,7 @@ view ListedLines(audit_id: Text, listed: List<ShownLine>) {
   // The order is the point of this list, so it can't be changed.
   live columns = [
     data_table.column("details.name", "Source", sortable: false, cell_class: "wrap"),
-    data_table.column("details.scope", "Scope", sortable: false),
+    data_table.column("details.scope", "Scope", sortable: false, cell_class: "wide-only"),
     data_table.column("details.reported", "Reported", sortable: false),
     data_table.actions_column("Actions", width: 88),
   ]
@@ -99,4 +103,23 @@ view ListedLines(audit_id: Text, listed: List<ShownLine>) {
     }
   </data_table.Table>
   if @table.page_count > 1 { <data_table.Footer table={@table}/> }
+}
+
+// What the lead accepts unseen by signing off.
+view LeftUnchecked(lines: List<ShownLine>) {
+  live left_out = lines.filter(line => line.status is :left_out)
+  live columns = [
+    data_table.column("details.name", "Source", cell_class: "wrap"),
+    data_table.column("details.scope", "Scope", cell_class: "wide-only"),
+    data_table.column("details.reported", "Reported"),
+  ]
+  live table = data_table.table(@left_out, line => "{line.number}", @columns)
+
+  <section class="stack">
+    <h2>"Left unchecked"</h2>
+    <data_table.Table table={@table} label="Lines left unchecked" empty="No line was left out.">
+      view cell(line, field) { <LineCell line={line} field={field}/> }
+    </data_table.Table>
+    if @table.page_count > 1 { <data_table.Footer table={@table}/> }
+  </section>
 }
