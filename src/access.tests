@@ -5,12 +5,15 @@ import server/two_worlds
 import ./account { joined, signed_in }
 import ./audits { Subject }
 import ./claiming
-import ./firm { check_named, claim_named, details, line_named, set_allowance, sign }
+import ./firm {
+  Firm, acme_audit, check_named, claim_named, details, line_named, set_allowance, sign,
+}
 import ./lines { ChosenLine }
 import ./main { play }
 import ./people { invited }
 import ./results { Finding }
 import ./team
+import ./signing
 
 // This fails if a user can see or change what's another's, or use what's only for staff. It finds
 // each export by itself.
@@ -47,6 +50,49 @@ test "only a lead can tell what a member's email address is" with scenarios {
       () => admin.post_call(Server.people.invite("Ann", "ann@example.com", :assistant)),
       () => admin.post_call(Server.people.invite("Ann", "amy@example.com", :assistant)),
     )
+  })
+}
+
+test "nobody outside the team can tell what an audit has found" with scenarios {
+  set_time_limit(5m)
+  two_worlds.run(play, worlds => {
+    Firm { id, ann, .. } = acme_audit()
+    (mal, _) = invited("mal", :lead)
+    claim_named(ann, id, "Kilns")
+    hold_id = line_named(ann, id, "Kilns").hold_id
+    _ = worlds.secretly_either(
+      owner: ann,
+      outsiders: [mal, anonymous()],
+      () => ann.post_call(Server.results.enter(id, 2, hold_id, Finding { supported: 500 })),
+      () => ann.post_call(Server.results.enter(id, 2, hold_id, Finding { supported: 900 })),
+    )
+  })
+}
+
+test "someone who has been taken off the team can't use what they knew" with scenarios {
+  play(() => {
+    Firm { id, lena, ann, bo, ann_id } = acme_audit()
+    check_named(ann, id, "Kilns", 500)
+    claim_named(bo, id, "Power")
+    (hold_id, totals) =
+      (line_named(ann, id, "Power").hold_id, ann.send(Server.audits.one(id)).tally)
+    lena.send(Server.team.remove(id, ann_id))
+
+    wrong = Finding { supported: 0, note: "Out of spite." }
+    for call in [
+      Server.claiming.claim_largest(id),
+      Server.claiming.claim_line(id, 4),
+      Server.claiming.release(id, 5, hold_id),
+      Server.results.enter(id, 5, hold_id, wrong),
+      Server.signing.sign_off(id, Seen.of(totals)),
+      Server.signing.reopen(id, "Out of spite."),
+    ] {
+      expect ann.send(call) fails e and e.kind is :not_found
+    }
+
+    expect ann.send(
+      Server.results.correct(id, 2, Edit.of(Finding { supported: 500 }, wrong))
+    ) fails e and e.kind is :not_found
   })
 }
 
