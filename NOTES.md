@@ -12,7 +12,7 @@ Each has the answer that the app gives today.
 ## Rules that always hold
 
 ### Who may see and do what
-- A visitor sees no audit. Nor does someone who has joined and isn't on its team.
+- A visitor sees no audit. Nor does someone who isn't on its team, unless they're an admin.
 - An **assistant** sees all of each audit whose team they're on. They claim lines, hand them back, enter the amounts that they can support, and correct their own results.
 - A **lead auditor** can also start an audit. On an audit whose team they're on, they enter the lines, set the allowance, choose the team, take a line back, correct any result, and sign off or reopen it. Nobody else can.
 - An **admin** gives out roles, and can lead every audit, so that none is stranded when its lead leaves.
@@ -31,3 +31,18 @@ Each has the answer that the app gives today.
 - A line that's claimed or checked can't be edited or removed, and a checked line stays checked. So an error can't be made to vanish, except by a correction that's on the record.
 - An audit is only signed off when the work is complete and nobody holds a line. Nothing in it then changes until it's reopened.
 - Every change to an audit goes in its history, under the name of whoever made it, and the history is never rewritten.
+
+## Other rules that a user would notice
+- Of two lines of the same size, the one that was entered first is listed first. A line of 0 t is never listed.
+- An audit with no lines isn't complete.
+- An audit has up to 2,000 lines, and an amount is at most 10,000,000,000 t.
+- Each line is in scope 1, 2 or 3. Two lines in one scope can't share a name, whatever its case.
+- An import adds all of its rows or none, and never rounds. Its columns are the source, the scope and the tonnes.
+- A removed line's number isn't used again.
+- Leads can claim lines too, and anyone can hold several.
+- A claimed line is marked as no longer needed when handing it back would add nothing to the list.
+- Correcting a result, changing the allowance and reopening an audit each need a reason. A corrected result is in the corrector's name.
+- Nobody is taken off a team while they hold a line, and a lead can't take themselves off.
+- A signed audit's team is frozen with the rest of it. To shut someone out, reopen it or disable their account.
+- An audit can be renamed, but not deleted.
+- Leads and admins see everyone's email address. Assistants see only names.

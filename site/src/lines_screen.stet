@@ -96,6 +96,8 @@ view LinesTable(audit_id: Text, shown: List<ShownLine>, may_manage: Bool, on.cho
     detail = "That takes {tonnes(chosen.sum(line => line.details.reported))} out of the audit."
     if await dialog.confirm(question, detail: detail, accept: "Remove", is_destructive: true) {
       @table.clear_selection()
+
+      // allow(unchecked-edit): These are the rows as they were when ticked, which no refresh changes.
       await Server.lines.remove(audit_id, Seen.of(chosen))
     }
   }
