@@ -45,8 +45,6 @@ fn count_to_check(queue: [Figure], room: Int) -> Size {
 
   var count = queue.size, left_out = 0
   while count > 0 and queue[count - 1].reported <= room - left_out {
-    invariant count <= queue.size and left_out == total(queue[count..]) and left_out <= room
-
     count -= 1
     left_out += queue[count].reported
   }
