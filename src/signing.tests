@@ -103,3 +103,14 @@ test "a lead signs for the totals that they've seen, and can reopen the audit" w
     expect tab.is_visible("Enough has been checked")
   })
 }
+
+test "Sign off isn't offered while a line is held, and the page says why" with test_tabs {
+  play(() => {
+    Firm { id, lena, ann, .. } = acme_audit()
+    claim_named(ann, id, "Kilns")
+    set_allowance(lena, id, 2_000)
+    tab = lena.open_tab("/audits/{id}")
+    expect tab.has_text(css(".standing"), "finished or handed back the 1 claimed line")
+    expect not tab.is_visible("Sign off")
+  })
+}
