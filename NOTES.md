@@ -37,7 +37,7 @@ Each has the answer that the app gives today.
 - An audit with no lines isn't complete.
 - An audit has up to 2,000 lines, and an amount is at most 10,000,000,000 t.
 - Each line is in scope 1, 2 or 3. Two lines in one scope can't share a name, whatever its case.
-- An import adds all of its rows or none, and never rounds. Its columns are the source, the scope and the tonnes.
+- An import adds all of its rows or none, and never rounds. Its columns are the source, the scope and the tonnes. Only its first row can be headings, and the dialog then quotes that row.
 - A removed line's number isn't used again.
 - Leads can claim lines too, and anyone can hold several.
 - A claimed line is marked as no longer needed when handing it back would add nothing to the list.

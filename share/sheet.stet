@@ -4,31 +4,55 @@ import unicode
 import ./figures { Tonnes }
 import ./line_details { LineDetails, Scope, Title }
 
-// Every row that isn't blank or the header gives either a line or a problem, since a row that was
-// dropped unseen would never be audited.
-pub data Sheet { lines: List<LineDetails> = [], problems: List<Text> = [] }
+// Every row that isn't blank gives the header, a line or a problem, and the page shows all three,
+// since a row that was dropped unseen would never be audited.
+pub data Sheet { header: Text? = none, lines: List<LineDetails> = [], problems: List<Text> = [] }
+
+// `number` is the one that a spreadsheet shows.
+data Row { number: Int, cells: List<Text> }
 
 data BadRow { reason: Text }
 
 pub fn read_sheet(text: Str) -> Sheet {
   separator: csv.Separator = if text.has('\t') { '\t' } else { csv.guess_separator(text) }
-  var sheet = Sheet {}, reader = csv.reader(text, separator)
+  var rows = List<Row>(), unreadable = List<Text>(), reader = csv.reader(text, separator)
   loop {
     has_row = reader.next() catch error {
-      sheet.problems.push("Row {error.line}: {error.kind.message()}.")
+      unreadable.push("Row {error.line}: {error.kind.message()}.")
       false
     }
 
-    if not has_row { return sheet }
+    if not has_row { break }
     cells = reader.row.map(cell => Text(unicode.trim(cell)))
-    if cells.all(cell => cell.is_empty()) or is_header(cells) { continue }
+    if cells.any(cell => not cell.is_empty()) {
+      rows.push(Row { number: reader.row_number, cells })
+    }
+  }
 
-    // Where semicolons separate the cells, "1,500" usually means one and a half.
-    sheet.lines.push(read_row(cells, allows_commas: separator != ';') catch bad {
-      sheet.problems.push("Row {reader.row_number}: {bad.reason}.")
+  // Where semicolons separate the cells, "1,500" usually means one and a half.
+  var sheet = read_rows(rows, allows_commas: separator != ';')
+  sheet.problems.append(unreadable)
+  sheet
+}
+
+fn read_rows(rows: [Row], allows_commas: Bool) -> Sheet {
+  claim result.lines.size + result.problems.size
+    == if result.header is none { rows.size } else { rows.size - 1 }
+
+  var sheet = Sheet {}
+  for i, row in rows {
+    if i == 0 and is_header(row.cells) {
+      sheet.header = row.cells.join(", ")
+      continue
+    }
+
+    sheet.lines.push(read_row(row.cells, allows_commas) catch bad {
+      sheet.problems.push("Row {row.number}: {bad.reason}.")
       continue
     })
   }
+
+  sheet
 }
 
 fn is_header(cells: [Text]) -> Bool {

@@ -1,10 +1,14 @@
 test "cells can be separated by tabs, commas or semicolons, under a header or not" {
-  text = each(
-    "Gas, ovens\tScope 1\t12,500\n\t\t\nPower\t2\t40\n",
-    "\u{feff}Source,Scope,tCO2e\r\n\"Gas, ovens\",1,\"12,500\"\r\nPower, scope 2 , 40\r\n",
-    "Gas, ovens;1;12500\nPower;2;40",
+  (text, header): (Str, Text?) = each(
+    ("Gas, ovens\tScope 1\t12,500\n\t\t\nPower\t2\t40\n", none),
+    (
+      "\u{feff}Source,Scope,tCO2e\r\n\"Gas, ovens\",1,\"12,500\"\r\nPower, scope 2 , 40\r\n",
+      "Source, Scope, tCO2e",
+    ),
+    ("Gas, ovens;1;12500\nPower;2;40", none),
   )
   expect read_sheet(text) == Sheet {
+    header,
     lines: [
       LineDetails { name: "Gas, ovens", scope: :scope_1, reported: 12_500 },
       LineDetails { name: "Power", scope: :scope_2, reported: 40 },
@@ -31,4 +35,31 @@ test "each bad row is named, even if it's the first" {
 test "any amount reads back as it's shown" (reported: Tonnes, scope: Scope) {
   expect read_sheet("Gas\t{scope.title}\t{reported.with_commas()}").lines
     == [LineDetails { name: "Gas", scope, reported }]
+}
+
+test "only the first row can be the header" {
+  expect read_sheet("Oil,1,4\nGas,Scope,n/a\nCoal,1,7").problems
+    == ["Row 2: “Scope” isn't scope 1, 2 or 3."]
+  expect read_sheet("\nSource,Scope,Tonnes\nSource,Scope,Tonnes\nCoal,1,7").problems
+    == ["Row 3: “Scope” isn't scope 1, 2 or 3."]
+}
+
+type SampleRow = good(reported: Tonnes) | bad | like_a_header | blank
+
+test "no row of a sheet goes missing" (samples: List<SampleRow>) {
+  separator = each("\t", ",", ";")
+  texts = samples.map(sample => match sample {
+    :good(reported) => "Gas|1|{reported}"
+    :bad => "Gas|1|n/a"
+    :like_a_header => "Gas|Scope|n/a"
+    :blank => "||"
+  })
+
+  sheet = read_sheet(texts.join("\n").replace("|", separator))
+  has_header = samples.first_where(sample => sample is not :blank) is some(:like_a_header)
+  expect (sheet.header is not none) == has_header
+  expect sheet.lines.map(line => SampleRow.good(line.reported))
+    == samples.filter(sample => sample is :good(_))
+  expect sheet.problems.size + (if has_header { 1 } else { 0 })
+    == samples.count(sample => sample is :bad | :like_a_header)
 }

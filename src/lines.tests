@@ -123,6 +123,8 @@ test "a sheet is only imported once every row can be read, and never twice" with
     tab.click("Import")
     tab.type("Rows", "Gas\t1\t1,200\nPower\t2\t40.5")
     expect tab.has_text(css(".alert"), "Row 2: “40.5”") and tab.is_disabled("Add these lines")
+    tab.type("Rows", "Oil,1,4\nGas,Scope,n/a\nCoal,1,7")
+    expect tab.has_text(css(".alert"), "Row 2: “Scope”") and tab.is_disabled("Add these lines")
     tab.type("Rows", "Gas\t1\t1,200\nPower\t2\t40")
     expect tab.is_visible("Found 2 lines, with 1,240 t in all.")
     tab.click("Add these lines")
@@ -130,6 +132,9 @@ test "a sheet is only imported once every row can be read, and never twice" with
     tab.click("Import")
     tab.add_file("report.csv", "text/csv", "Source,Scope,Tonnes\nGas,1,1200\n")
     tab.type(css("input[type=file]"), "report.csv")
+    expect tab.is_visible(
+      "The first row, “Source, Scope, Tonnes”, is read as headings, and won't be added."
+    )
     tab.click("Add these lines")
     expect tab.is_visible("Scope 1 already has a line called “Gas”.")
     tab.click("Cancel")

@@ -63,6 +63,9 @@ pub view ImportDialog(audit_id: Text, on.close) {
 view Preview(pasted: Sheet) {
   live hidden_count = pasted.problems.size - max_problems_shown
 
+  if pasted.header is some(header) {
+    <p class="muted">"The first row, “{header}”, is read as headings, and won't be added."</p>
+  }
   if not pasted.problems.is_empty() {
     <div class="alert danger" role="status">
       <div>
