@@ -95,7 +95,11 @@ pub fn Viewer.line(self, db: State, number: Int) -> Line {
 
 // By number.
 pub fn Viewer.lines(self, db: State) -> Map<Int, Line> {
-  Map.of(db.lines.all().under(@audit_id()).to_list(), ((key, stored)) => (key.1, @open(stored)))
+  claim every number: Int {
+    result.get(number) == state.saved_line(db.lines, @audit_id(), number)
+  }
+
+  Map.of(state.rows_under(db.lines, @audit_id()), ((key, stored)) => (key.1, @open(stored)))
 }
 
 pub fn Viewer.figures(self, db: State) -> List<Figure> {

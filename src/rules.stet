@@ -13,6 +13,28 @@ fn leads_change_audits(before: State, after: State, tx: saved_state.Tx) -> Bool 
   })
 }
 
+fn audits_are_kept(before: State, after: State) -> Bool {
+  after.audits.all_changes(before.audits, (_, _, new_audit) => new_audit is not none)
+}
+
+// Someone who is off the team can't reach their lines, so that would be a way to take one from
+// them.
+fn holders_stay_on_team(before: State, after: State, tx: saved_state.Tx) -> Bool {
+  after.audits.all_changes(before.audits, (id, old_audit, new_audit) => {
+    (some(earlier), some(audit)) = (old_audit, new_audit) else return true
+    earlier.team.all(person_id => {
+      audit.team.has(person_id)
+        or (person_id != tx.user_id and not holds_a_line(after, id, person_id))
+    })
+  })
+}
+
+fn holds_a_line(db: State, audit_id: Str, person_id: Str) -> Bool {
+  rows_under(db.lines, audit_id).any(((_, row)) => {
+    inside(row).work is :claimed(hold) and hold.user_id == person_id
+  })
+}
+
 // ## Lines
 
 fn team_touches_lines(before: State, after: State, tx: saved_state.Tx) -> Bool {
@@ -26,7 +48,9 @@ fn leads_enter_figures(before: State, after: State, tx: saved_state.Tx) -> Bool 
   after.lines.all_changes(before.lines, (_, old_row, new_row) => {
     (old_line, new_line) = (line_in(old_row), line_in(new_row))
     old_line?.details == new_line?.details
-      or (tx.role >= Role.lead.rank() and old_line?.work is none | some(:open))
+      or (tx.role >= Role.lead.rank()
+        and old_line?.work is none | some(:open)
+        and new_line?.work is none | some(:open))
   })
 }
 

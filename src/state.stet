@@ -70,9 +70,26 @@ fn Line.figure(self, number: Int) -> Figure {
 
 pub type Lines = store.Table<(Text, Int), Private<Line>>
 
+// What claims mean by one of an audit's lines.
+pub spec fn saved_line(lines: Lines, audit_id: Str, number: Int) -> Line? {
+  (try lines.row((audit_id, number))).read(private_rows.read_as(audit_id))
+}
+
+// All of one audit's rows, once each, and no other's.
+pub fn rows_under(lines: Lines, audit_id: Str) -> List<((Text, Int), Private<Line>)> {
+  claim every (key, row) in result { key.0 == audit_id and identical(lines.row(key), some(row)) }
+  claim every number: Int {
+    lines.row((audit_id, number)) is none or any (key, _) in result { key.1 == number }
+  }
+
+  claim result.all_distinct(((key, _)) => key.1)
+
+  lines.all().under(audit_id).to_list()
+}
+
 // The figures of the audit that `reader` is for.
 pub fn figures_in(lines: Lines, reader: Reader) -> List<Figure> {
-  lines.all().under(reader.owner).to_list().map(((key, stored)) => {
+  rows_under(lines, reader.owner).map(((key, stored)) => {
     line = stored.read(reader) else panic("a line is kept under its own audit")
     line.figure(key.1)
   })
@@ -135,6 +152,15 @@ pub State is saved_state.Stored {
       leads_change_audits(before, after, tx),
     )
     proved require kept_leads
+
+    kept_audits = tx.keeps_rule("an audit is never deleted", audits_are_kept(before, after))
+    proved require kept_audits
+
+    kept_holders = tx.keeps_rule(
+      "nobody is taken off a team while they hold a line, or takes themselves off",
+      holders_stay_on_team(before, after, tx),
+    )
+    proved require kept_holders
 
     kept_team =
       tx.keeps_rule("only an audit's team touches its lines", team_touches_lines(before, after, tx))

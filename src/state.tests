@@ -78,6 +78,29 @@ test "only a lead starts an audit, or changes one that they're on" {
   expect may_start == (starter == "mal")
 }
 
+test "an audit is never deleted" {
+  expect not is_allowed("lena", db => db.audits.remove("acme"))
+
+  var bare = State {}
+  bare.audits.insert("acme", acme)
+  expect not is_allowed("lena", before: bare, db => db.audits.remove("acme"))
+}
+
+fn without(person_id: Str) -> Audit {
+  Audit { ..acme, team: acme.team.filter(id => id != person_id) }
+}
+
+test "nobody is taken off a team while they hold a line, or takes themselves off" {
+  expect is_allowed("lena", db => db.audits.put("acme", without("bo")))
+  expect not is_allowed("lena", db => db.audits.put("acme", without(each("ann", "lena"))))
+
+  // Her checked line doesn't keep her there, and nor does a line of another audit.
+  var released = sample_state()
+  released.put_line("acme", claimed_line, kilns(:open))
+  released.put_line("acme2", claimed_line, kilns(claimed_by("ann")))
+  expect is_allowed("lena", before: released, db => db.audits.put("acme", without("ann")))
+}
+
 test "only an audit's team touches its lines" {
   expect not is_allowed("mal", db => db.put_line("acme", new_line, kilns(:open)))
   expect not is_allowed(
@@ -94,6 +117,7 @@ test "only a lead changes what was reported" {
 }
 
 test "a claimed or checked line can't be edited or removed" {
+  expect not is_allowed("lena", db => db.put_line("acme", open_line, kilns(claimed_by("lena"), 5)))
   expect not is_allowed("lena", db => db.lines.remove(("acme", each(claimed_line, checked_line))))
   expect not is_allowed("lena", db => db.put_line("acme", claimed_line, kilns(:open, reported: 5)))
   expect not is_allowed(
