@@ -47,7 +47,7 @@ export mutation correct(
 
   finding = change.over(outcome.finding)
   if finding == outcome.finding { return finding }
-  if finding.note.is_blank() or finding.note == outcome.finding.note {
+  if finding.note.is_blank() or finding.note.trim() == outcome.finding.note.trim() {
     fail calls.invalid("Say in the note why the result has changed.", field: "note")
   }
 

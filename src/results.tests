@@ -65,6 +65,19 @@ test "a correction needs a reason, the right person and an up-to-date screen" {
   })
 }
 
+test "the note that a result already had isn't a reason to correct it" {
+  play(() => {
+    Firm { id, ann, .. } = acme_audit()
+    check_named(ann, id, "Kilns", 50, note: "Invoices.")
+    first = Finding { supported: 50, note: "Invoices." }
+    for note in ["Invoices.", "Invoices. ", " ", ""] {
+      wiping_out = Edit.of(first, Finding { supported: 500, note })
+      expect ann.send(Server.results.correct(id, 2, wiping_out)) fails e
+        and e.message == "Say in the note why the result has changed."
+    }
+  })
+}
+
 test "a result is saved once, even if the server crashes or its disk fails" {
   set_time_limit(2m)
   play(() => {

@@ -132,6 +132,35 @@ fn has_new_entry(before: State, after: State, audit_id: Str) -> Bool {
   after.history.count_under(audit_id) > before.history.count_under(audit_id)
 }
 
+// A correction can wipe out an error, so the note that the result already had won't do.
+fn corrections_have_reasons(before: State, after: State) -> Bool {
+  after.lines.all_changes(before.lines, (key, old_row, new_row) => {
+    some(:checked(earlier)) = line_in(old_row)?.work else return true
+    some(:checked(outcome)) = line_in(new_row)?.work else return true
+    reason = outcome.finding.note
+    not reason.is_blank()
+      and reason.trim() != earlier.finding.note.trim()
+      and is_recorded_with(before, after, key.0, note => note == reason)
+  })
+}
+
+fn new_terms_have_reasons(before: State, after: State) -> Bool {
+  after.audits.all_changes(before.audits, (id, old_audit, new_audit) => {
+    (some(earlier), some(audit)) = (old_audit, new_audit) else return true
+    is_reopened = earlier.sign_off is not none and audit.sign_off is none
+    (audit.allowance == earlier.allowance and not is_reopened)
+      or is_recorded_with(before, after, id, note => not note.is_blank())
+  })
+}
+
+// Whether the change adds to this audit's history, and all that it adds has such a note.
+fn is_recorded_with(before: State, after: State, audit_id: Str, fits: fn(Str) -> Bool) -> Bool {
+  has_new_entry(before, after, audit_id)
+    and after.history.all_changes(before.history, (key, _, new_row) => {
+      key.0 != audit_id or (new_row is some(row) and fits(inside(row).note))
+    })
+}
+
 fn history_only_grows(before: State, after: State, tx: saved_state.Tx) -> Bool {
   after.history.all_changes(before.history, (key, old_row, new_row) => {
     old_row is none

@@ -208,6 +208,18 @@ pub State is saved_state.Stored {
     )
     proved require kept_record
 
+    kept_corrections = tx.keeps_rule(
+      "a correction has a reason of its own, which goes in the history",
+      corrections_have_reasons(before, after),
+    )
+    proved require kept_corrections
+
+    kept_terms = tx.keeps_rule(
+      "a new allowance and a reopening each have a reason in the history",
+      new_terms_have_reasons(before, after),
+    )
+    proved require kept_terms
+
     kept_history = tx.keeps_rule(
       "the history only grows, and only in one's own name",
       history_only_grows(before, after, tx),

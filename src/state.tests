@@ -19,8 +19,10 @@ fn kilns(work: Work, reported: Tonnes = 500) -> Line {
 
 fn claimed_by(user_id: Str) -> Work { :claimed(Hold { id: "1", user_id, since: Moment.epoch() }) }
 
-fn checked_by(user_id: Str, supported: Tonnes = 500) -> Work {
-  :checked(Outcome { user_id, at: Moment.epoch(), finding: Finding { supported } })
+const good_reason = "Misread."
+
+fn checked_by(user_id: Str, supported: Tonnes = 500, note: Note = good_reason) -> Work {
+  :checked(Outcome { user_id, at: Moment.epoch(), finding: Finding { supported, note } })
 }
 
 fn signed_by(user_id: Str, allowance: Tonnes) -> Audit {
@@ -34,13 +36,13 @@ fn sample_state() -> State {
   db.put_line("acme", open_line, kilns(:open))
   db.put_line("acme", small_line, kilns(:open, reported: 10))
   db.put_line("acme", claimed_line, kilns(claimed_by("ann")))
-  db.put_line("acme", checked_line, kilns(checked_by("ann", supported: 520)))
+  db.put_line("acme", checked_line, kilns(checked_by("ann", supported: 520, note: "Invoices.")))
   put_entry(edit db, "first", "lena")
   db
 }
 
-fn put_entry(edit db: State, id: Str, user_id: Str, audit_id: Str = "acme") {
-  entry = Entry { user_id, name: user_id, at: Moment.epoch(), deed: "did something", note: "" }
+fn put_entry(edit db: State, id: Str, user_id: Str, audit_id: Str = "acme", note: Str = "") {
+  entry = Entry { user_id, name: user_id, at: Moment.epoch(), deed: "did something", note }
   db.history.put((audit_id, id), Private(audit_id, entry))
 }
 
@@ -48,13 +50,14 @@ fn put_entry(edit db: State, id: Str, user_id: Str, audit_id: Str = "acme") {
 fn is_allowed(
   user_id: Str,
   is_recorded: Bool = true,
+  note: Str = good_reason,
   before: State = sample_state(),
   make_edit: fn(edit State),
 ) -> Bool {
   role = if user_id is "lena" | "mal" { Role.lead } else { Role.assistant }
   var after = copy before, tx = saved_state.fake_tx(user_id, Moment.epoch(), role.rank())
   make_edit(edit after)
-  if is_recorded { put_entry(edit after, "latest", user_id) }
+  if is_recorded { put_entry(edit after, "latest", user_id, note: note) }
   saved_state.run_rules(before, after, edit tx)
   tx.broken_rule is none
 }
@@ -189,6 +192,27 @@ test "every change to an audit goes in its history" {
     ..acme,
     allowance: 900,
   }))
+}
+
+fn may_wipe_out_error(on_line: Note, in_history: Str) -> Bool {
+  corrected = kilns(checked_by("ann", note: on_line))
+  is_allowed("ann", note: in_history, db => db.put_line("acme", checked_line, corrected))
+}
+
+test "a correction has a reason of its own, which goes in the history" {
+  expect may_wipe_out_error(good_reason, good_reason)
+  expect not may_wipe_out_error(good_reason, each("", "Something else."))
+
+  no_reason: Note = each("", " ", "Invoices.", "Invoices. ")
+  expect not may_wipe_out_error(no_reason, no_reason)
+}
+
+test "a new allowance and a reopening each have a reason in the history" {
+  var before = sample_state()
+  before.audits.put("acme", each(Audit { ..acme, allowance: 5 }, signed_by("lena", acme.allowance)))
+  note = each(good_reason, "", " ")
+  expect is_allowed("lena", note: note, before: before, db => db.audits.put("acme", acme))
+    == (note == good_reason)
 }
 
 test "the history only grows, and only in one's own name" {
