@@ -8,6 +8,7 @@ Each has the answer that the app gives today.
 - **Does an error stop counting if the company corrects its report?** No, since the brief has no such exception. The lead agrees a larger allowance, or starts a new audit of the corrected report.
 - **Can a line be negative, as a removal or an offset is?** No. Enter its size, which is what's at stake while it's unchecked.
 - **Can the lead take a line back from an assistant?** Yes, on purpose and one line at a time, or an absent assistant would block the audit. The list never does so.
+- **Can two people have the same name?** No, since work is shown under names alone. The second is asked to add an initial. So anyone who joins can find out that a name is in use, or take it first. Accounts that already share a name keep it. A look-alike from another alphabet isn't refused.
 
 ## Rules that always hold
 
@@ -28,6 +29,7 @@ Each has the answer that the app gives today.
 - Only a line that's on the list can be claimed, and a line has one holder at a time.
 - However the list grows or shrinks, a claimed line stays with its holder.
 - Nobody claims a line or enters a result in someone else's name, and only its holder enters a line's first result.
+- Nobody takes a name that someone else has, whatever its case, spacing or invisible characters.
 - A line that's claimed or checked can't be edited or removed, and a checked line stays checked. So an error can't be made to vanish, except by a correction that's on the record.
 - An audit is only signed off when the work is complete and nobody holds a line. Nothing in it then changes until it's reopened.
 - Every change to an audit goes in its history, under the name of whoever made it, and the history is never rewritten.
@@ -41,8 +43,10 @@ Each has the answer that the app gives today.
 - A removed line's number isn't used again.
 - Leads can claim lines too, and anyone can hold several.
 - A claimed line is marked as no longer needed when handing it back would add nothing to the list.
-- Correcting a result, changing the allowance and reopening an audit each need a reason. A corrected result is in the corrector's name.
+- Correcting a result, changing the allowance and reopening an audit each need a reason. The note that a result already had isn't one. A corrected result is in the corrector's name.
 - Nobody is taken off a team while they hold a line, and a lead can't take themselves off.
 - A signed audit's team is frozen with the rest of it. To shut someone out, reopen it or disable their account.
 - An audit can be renamed, but not deleted.
+- If someone's name has changed since an entry in the history, it shows both, as in "Ann (now Ann Whitlock)".
+- A further admin from the settings is called "Admin 2", and so on.
 - Leads and admins see everyone's email address. Assistants see only names.

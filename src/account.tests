@@ -1,4 +1,5 @@
 // Scenes get their users from `joined`, `signed_in` and `join_by_form`, and from people.tests.
+import tasks
 import test_tabs { BrowserTab, open_tab }
 import server/scenarios {
   Checkpoint, Reply, TestClient, anonymous, as_user, becomes_true, checkpoint, last_as_reply,
@@ -90,5 +91,47 @@ test "someone changes their name, and signs out" with scenarios, test_tabs {
     tab.click("Account menu")
     tab.click("Sign out")
     expect tab.is_visible("Sign in")
+  })
+}
+
+const name_refusal = "Someone else has that name. Add an initial, or a middle name."
+
+test "a name that someone else has is refused, and the form can be sent again"
+    with scenarios, test_tabs {
+  play(() => {
+    (ann, since) = (joined("ann").open_tab("/account"), checkpoint())
+    ann.type("Your name", "admin")
+    ann.click("Change name")
+    expect ann.is_visible(name_refusal)
+
+    inviting = Server.people.invite("Ann", "cy@example.com", :assistant)
+    expect signed_in("admin").send(inviting) fails e and e.message == name_refusal
+    if not anyone_may_join { return }
+
+    bo = open_tab("/")
+    bo.click("Create an account")
+    bo.type("Email", "bo@example.com")
+    bo.type("Name", "Ann")
+    bo.type("Password", "a-password")
+    bo.click("Join")
+    bo.type("Code", mailed_code("bo", since))
+    bo.click("Join")
+    expect bo.is_visible(name_refusal)
+    bo.type("Name", "Ann B.")
+    bo.click("Join")
+    expect bo.has_text("Account menu", "Ann B.")
+  })
+}
+
+test "of two people who take one name at once, only one gets it" with scenarios {
+  play(() => {
+    (everyone, names): (List<TestClient>, List<UserName>) =
+      ([joined("ann"), joined("bo")], ["ann", "bo"])
+    replies = simulate(only: [], () => tasks.map_index(2, i => {
+      everyone[i].post_call(Server.account.rename(Edit.of(names[i], "Cy")))
+    }))
+
+    expect replies.map(reply => reply.status()).sorted() == [200, 400]
+    expect everyone.count(person => person.send(Server.account.my_name()) == "Cy") == 1
   })
 }

@@ -12,7 +12,17 @@ pub fn record(edit db: State, edit tx: Tx, audit_id: Str, deed: Str, note: Str =
   db.history.insert((audit_id, tx.new_id()), Private(audit_id, entry))
 }
 
-pub data ShownEntry { key id: Text, name: Text, at: Moment, deed: Text, note: Text }
+pub data ShownEntry {
+  key id: Text,
+  name: Text,
+
+  // Its maker's name today, if that has changed. So a name that was borrowed for a while can't
+  // pass for its owner's.
+  new_name: Text?,
+  at: Moment,
+  deed: Text,
+  note: Text,
+}
 
 // `next` is what to pass as `before` for the following page, if there is one.
 pub data HistoryPage { entries: List<ShownEntry>, next: Text? }
@@ -24,8 +34,10 @@ export query list(user: User, db: State, audit_id: Text, before: Text?) -> Histo
   viewer = access.viewer(db, user, audit_id)
   newest_first = db.history.all().under(audit_id).reversed()
   page = newest_first.page(before else "", page_size, (key, stored) => {
-    Entry { name, at, deed, note, .. } = viewer.open(stored)
-    ShownEntry { id: key.1, name, at, deed, note }
+    Entry { user_id, name, at, deed, note } = viewer.open(stored)
+    today = account.name_of(db, user_id)
+    new_name: Text? = if today == name { none } else { today }
+    ShownEntry { id: key.1, name, new_name, at, deed, note }
   })
 
   HistoryPage { entries: page.items, next: page.next }

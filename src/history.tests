@@ -1,7 +1,8 @@
 import calls
 import test_tabs { css }
 import server/scenarios
-import ./firm { Firm, empty_audit }
+import ./account
+import ./firm { Firm, acme_audit, claim_named, empty_audit }
 import ./main { play }
 import ./team
 
@@ -11,8 +12,26 @@ test "the history is newest first, and keeps the names that people had" with tes
   play(() => {
     Firm { id, lena, ann, .. } = empty_audit()
     _ = lena.send(Server.account.rename(calls.Edit.of("lena", "someone else")))
-    expect ann.open_tab("/audits/{id}/history").texts(css(".deed"))
-      == ["lena added ann, bo to the team", "lena started the audit, with an allowance of 100 t"]
+    expect ann.open_tab("/audits/{id}/history").texts(css(".deed")) == [
+      "lena (now someone else) added ann, bo to the team",
+      "lena (now someone else) started the audit, with an allowance of 100 t",
+    ]
+  })
+}
+
+test "an assistant can't leave the lead's name on what she did" with test_tabs {
+  play(() => {
+    Firm { id, lena, ann, .. } = acme_audit()
+    expect ann.send(Server.account.rename(calls.Edit.of("ann", "lena"))) fails e
+      and e.kind is :invalid
+
+    // This one has a Cyrillic letter, so it isn't refused.
+    look_alike: account.UserName = "l\u{435}na"
+    _ = ann.send(Server.account.rename(calls.Edit.of("ann", look_alike)))
+    claim_named(ann, id, "Kilns")
+    _ = ann.send(Server.account.rename(calls.Edit.of(look_alike, "ann")))
+    expect lena.open_tab("/audits/{id}/history").texts(css(".deed"))[..2]
+      == ["{look_alike} (now ann) claimed “Kilns”", "lena added 6 lines, of 1,010 t in all"]
   })
 }
 

@@ -23,8 +23,19 @@ pub fn add_first_admin() {
     "ADMIN_PASSWORD",
     database,
     Role.admin.rank(),
-    (draft, admin) => { draft.state.names.insert(admin.id, "Admin") },
+    (draft, admin) => { name_admin(edit draft.state, admin.id) },
   )
+}
+
+// A name that's taken mustn't keep the server from starting.
+fn name_admin(edit db: State, id: Str) {
+  var name: UserName = "Admin", count = 1
+  while state.is_name_taken(db.names, name, id) {
+    count += 1
+    name = UserName.of("Admin {count}") else panic("that's a short name")
+  }
+
+  db.names.insert(id, name)
 }
 
 pub data Person {
@@ -67,7 +78,7 @@ Invitation is backend.Change {
     if @role is not :assistant { roles.check_at_least(staff.role, :admin) }
     member = password_reset.invite(edit tx, @email, members.as_staff(staff), database)
     members.set_role(edit tx, member.id, @role.rank(), members.as_staff(staff), database)
-    db.names.put(member.id, @name)
+    account.set_name(edit db, member.id, @name)
   }
 }
 

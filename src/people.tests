@@ -61,3 +61,11 @@ test "an admin can disable another, even the first, but not themselves" with sce
     expect ann.send(Server.people.set_disabled(ann_id, true)) fails e and e.kind is :forbidden
   })
 }
+
+test "a further admin from the settings gets a name that's free" {
+  var db = State {}
+  db.names.put("first", "Admin")
+  db.names.put("stranger", "admin 2")
+  name_admin(edit db, "new")
+  expect db.names.get("new") == "Admin 3"
+}

@@ -7,6 +7,13 @@ fn names_are_own(before: State, after: State, tx: saved_state.Tx) -> Bool {
     or after.names.all_changes(before.names, (id, _, _) => id == tx.user_id)
 }
 
+fn new_names_are_free(before: State, after: State) -> Bool {
+  after.names.all_changes(before.names, (id, _, new_name) => {
+    name = new_name else return true
+    not is_name_taken(after.names, name, id)
+  })
+}
+
 fn leads_change_audits(before: State, after: State, tx: saved_state.Tx) -> Bool {
   after.audits.all_changes(before.audits, (_, old_audit, _) => {
     tx.role >= Role.lead.rank() and old_audit?.admits(tx.user_id, tx.role) != false
@@ -163,10 +170,12 @@ fn is_recorded_with(before: State, after: State, audit_id: Str, fits: fn(Str) ->
 
 fn history_only_grows(before: State, after: State, tx: saved_state.Tx) -> Bool {
   after.history.all_changes(before.history, (key, old_row, new_row) => {
-    old_row is none
-      and new_row is some(row)
-      and row.owner == key.0
-      and inside(row).user_id == tx.user_id
+    (none, some(row)) = (old_row, new_row) else return false
+    entry = inside(row)
+    row.owner == key.0
+      and entry.user_id == tx.user_id
+      and entry.at == tx.now
+      and (before.names.get(tx.user_id) else entry.name) == entry.name
   })
 }
 

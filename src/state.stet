@@ -2,6 +2,7 @@
 // synced to a log on disk before the reply is sent.
 part rules
 
+import unicode
 import server/members
 import server/private_rows { Private, Reader }
 import server/saved_state
@@ -14,6 +15,23 @@ import ./roles { Role }
 // A form shows the message that follows each `where`.
 pub type UserName = Text
   where not it.is_blank() and it.char_count() <= 100, "Enter a name of up to 100 characters."
+
+// Work is shown under people's names, so nobody may take one that reads like someone else's.
+pub fn is_name_taken(names: store.Table<Text, UserName>, name: Str, user_id: Str) -> Bool {
+  claim result == any other_id: Text {
+    other_id != user_id and names.row(other_id) is some(other) and as_read(other) == as_read(name)
+  }
+
+  wanted = as_read(name)
+  names.all().to_list().any(((id, other)) => id != user_id and as_read(other) == wanted)
+}
+
+// Leaves out what a reader wouldn't notice: case, spacing, invisible characters and letters'
+// widths.
+fn as_read(name: Str) -> Text {
+  visible = unicode.split_where(unicode.nfkc(name), unicode.is_default_ignorable).join("")
+  unicode.name_key(unicode.words(visible).join(" "))
+}
 
 pub type Note = Text where it.char_count() <= 1_000, "Keep this to 1,000 characters."
 
@@ -146,6 +164,10 @@ pub State is saved_state.Stored {
     kept_names =
       tx.keeps_rule("only a lead can set someone else's name", names_are_own(before, after, tx))
     proved require kept_names
+
+    kept_distinct =
+      tx.keeps_rule("nobody takes a name that someone else has", new_names_are_free(before, after))
+    proved require kept_distinct
 
     kept_leads = tx.keeps_rule(
       "only a lead starts an audit, or changes one that they're on",

@@ -32,6 +32,8 @@ fn signed_by(user_id: Str, allowance: Tonnes) -> Audit {
 // Ann holds one line, and has found an error of 20 t in another. Lines of 500 t and 10 t are open.
 fn sample_state() -> State {
   var db = State {}
+  db.names.put("ann", "ann")
+  db.names.put("lena", "Lena Okafor")
   db.audits.insert("acme", acme)
   db.put_line("acme", open_line, kilns(:open))
   db.put_line("acme", small_line, kilns(:open, reported: 10))
@@ -42,7 +44,14 @@ fn sample_state() -> State {
 }
 
 fn put_entry(edit db: State, id: Str, user_id: Str, audit_id: Str = "acme", note: Str = "") {
-  entry = Entry { user_id, name: user_id, at: Moment.epoch(), deed: "did something", note }
+  entry = Entry {
+    user_id,
+    name: db.names.get(user_id) else user_id,
+    at: Moment.epoch(),
+    deed: "did something",
+    note,
+  }
+
   db.history.put((audit_id, id), Private(audit_id, entry))
 }
 
@@ -56,8 +65,8 @@ fn is_allowed(
 ) -> Bool {
   role = if user_id is "lena" | "mal" { Role.lead } else { Role.assistant }
   var after = copy before, tx = saved_state.fake_tx(user_id, Moment.epoch(), role.rank())
-  make_edit(edit after)
   if is_recorded { put_entry(edit after, "latest", user_id, note: note) }
+  make_edit(edit after)
   saved_state.run_rules(before, after, edit tx)
   tx.broken_rule is none
 }
@@ -65,6 +74,20 @@ fn is_allowed(
 test "only a lead can set someone else's name" {
   expect is_allowed(each("ann", "lena"), db => db.names.put("ann", "Ann"))
   expect not is_allowed("bo", db => db.names.put("ann", "Ann"))
+}
+
+test "nobody takes a name that someone else has" {
+  name: UserName = each(
+    "Lena Okafor",
+    "LENA okafor",
+    " Lena  Okafor ",
+    "Lena\u{a0}Okafor",
+    "Le\u{200b}na Okafor\u{ad}",
+    "\u{ff2c}ena Okafor",
+  )
+  expect not is_allowed(each("ann", "mal"), db => db.names.put("ann", name))
+  expect is_allowed("lena", db => db.names.put("lena", name))
+  expect is_allowed("ann", db => db.names.put("ann", "Lena J. Okafor"))
 }
 
 test "only a lead starts an audit, or changes one that they're on" {
@@ -220,4 +243,10 @@ test "the history only grows, and only in one's own name" {
   expect not is_allowed("ann", db => put_entry(edit db, "second", "bo"))
   expect not is_allowed("ann", db => put_entry(edit db, "first", "ann"))
   expect not is_allowed("lena", db => db.history.remove(("acme", "first")))
+
+  honest = Entry { user_id: "ann", name: "ann", at: Moment.epoch(), deed: "claimed", note: "" }
+  entry =
+    each(honest, Entry { ..honest, name: "Lena Okafor" }, Entry { ..honest, at: honest.at + 1h })
+  expect is_allowed("ann", db => db.history.put(("acme", "second"), Private("acme", entry)))
+    == (entry == honest)
 }

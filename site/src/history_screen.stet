@@ -10,9 +10,15 @@ view HistoryScreen(id: Text, before: Text? = none) at "/audits/{id}/history" in 
   <ol class="list history">
     for entry in @page.entries {
       <li>
-        <Avatar name={entry.name}/>
+        <Avatar name={entry.new_name else entry.name}/>
         <div>
-          <p class="deed"><strong>{entry.name}</strong>" {entry.deed}"</p>
+          <p class="deed">
+            <strong><bdi>{entry.name}</bdi></strong>
+            if entry.new_name is some(new_name) {
+              " (now " <strong><bdi>{new_name}</bdi></strong> ")"
+            }
+            " {entry.deed}"
+          </p>
           if not entry.note.is_blank() { <p class="note">{entry.note}</p> }
           <small>{locale.date_time(entry.at)}</small>
         </div>
