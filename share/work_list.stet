@@ -11,7 +11,11 @@ pub fn work_list(lines: [Figure], allowance: Tonnes) -> WorkList {
   spec unclaimed = lines.filter(line => line.progress is :open)
   spec may_remain = max(0, allowance - total_error(lines))
   claim is_permutation(result.to_check + result.left_out, unclaimed)
-  claim is_largest_first(result.to_check + result.left_out)
+  claim is_in_order(result.to_check + result.left_out)
+  claim every line in result.to_check { is_needed(lines, allowance, line) and line.reported > 0 }
+  claim every line in lines {
+    if is_needed(lines, allowance, line) { result.to_check.has(line) }
+  }
 
   // The list is long enough, and no shorter choice of lines is, whichever they are.
   claim total(result.left_out) <= may_remain
@@ -30,10 +34,22 @@ pub fn work_list(lines: [Figure], allowance: Tonnes) -> WorkList {
     if count_picked(queue, picked) < count { largest_leave_least(queue, picked, count - 1) }
   }
 
+  prove every i in 0..count { total_from(queue, queue[i]) > may_remain } by {
+    from_listed(queue, count - 1, queue[i])
+  }
+
+  prove every line in queue {
+    queue[..count].has(line) or total_from(queue, line) <= may_remain
+  } by {
+    if not queue[..count].has(line) { from_left_out(queue, count, line) }
+  }
+
   WorkList { to_check: queue[..count], left_out: queue[count..] }
 }
 
 pub fn is_listed(lines: [Figure], allowance: Tonnes, number: Int) -> Bool {
+  claim result == any line in lines { line.number == number and is_needed(lines, allowance, line) }
+
   work_list(lines, allowance).to_check.any(line => line.number == number)
 }
 
@@ -53,6 +69,28 @@ fn count_to_check(queue: [Figure], room: Int) -> Size {
 }
 
 // ## For the claims
+
+// What it is to be on the list, with no list in it. A free line is needed if it and the free lines
+// that come after it wouldn't fit in what the errors have left of the allowance.
+pub spec fn is_needed(lines: [Figure], allowance: Tonnes, line: Figure) -> Bool {
+  line.progress is :open
+    and total_from(lines.filter(other => other.progress is :open), line)
+      > max(0, allowance - total_error(lines))
+}
+
+spec fn comes_before(a: Figure, b: Figure) -> Bool {
+  a.reported > b.reported or (a.reported == b.reported and a.number < b.number)
+}
+
+spec fn is_in_order(lines: [Figure]) -> Bool {
+  every j in 0..lines.size {
+    every i in 0..j { not comes_before(lines[j], lines[i]) }
+  }
+}
+
+spec fn total_from(lines: [Figure], first: Figure) -> Int {
+  lines.sum(line => if comes_before(line, first) { 0 } else { line.reported })
+}
 
 spec fn total(lines: [Figure]) -> Int { lines.sum(line => line.reported) }
 
@@ -79,4 +117,18 @@ proof fn largest_leave_least(queue: [Figure], picked: Set<Int>, count: Int) {
   } else {
     largest_leave_least(queue[1..], picked, count)
   }
+}
+
+proof fn from_listed(queue: [Figure], at: Int, first: Figure) {
+  require 0 <= at <= queue.size, every line in queue[at..] { not comes_before(line, first) }
+  claim total_from(queue, first) >= total(queue[at..])
+
+  if queue.size > 0 { from_listed(queue[1..], max(0, at - 1), first) }
+}
+
+proof fn from_left_out(queue: [Figure], at: Int, first: Figure) {
+  require 0 <= at <= queue.size, every line in queue[..at] { comes_before(line, first) }
+  claim total_from(queue, first) <= total(queue[at..])
+
+  if queue.size > 0 { from_left_out(queue[1..], max(0, at - 1), first) }
 }

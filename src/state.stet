@@ -107,10 +107,29 @@ pub fn rows_under(lines: Lines, audit_id: Str) -> List<((Text, Int), Private<Lin
 
 // The figures of the audit that `reader` is for.
 pub fn figures_in(lines: Lines, reader: Reader) -> List<Figure> {
+  // The rules and the mutations both go by these, so only these claims would notice a slip here.
+  claim every figure in result {
+    saved_line(lines, reader.owner, figure.number) is some(line) and stands_for(figure, line)
+  }
+
+  claim every number: Int {
+    lines.row((reader.owner, number)) is none or any figure in result { figure.number == number }
+  }
+
+  claim result.all_distinct(figure => figure.number)
+
   rows_under(lines, reader.owner).map(((key, stored)) => {
     line = stored.read(reader) else panic("a line is kept under its own audit")
     line.figure(key.1)
   })
+}
+
+spec fn stands_for(figure: Figure, line: Line) -> Bool {
+  figure.reported == line.details.reported and match figure.progress {
+    :open => line.work is :open
+    :claimed => line.work is :claimed(_)
+    :checked(supported) => line.work is :checked(outcome) and outcome.finding.supported == supported
+  }
 }
 
 // One change to an audit. It's kept in words, with the name that its maker had then, so that later
