@@ -12,7 +12,10 @@ pub fn work_list(lines: [Figure], allowance: Tonnes) -> WorkList {
   spec may_remain = max(0, allowance - total_error(lines))
   claim is_permutation(result.to_check + result.left_out, unclaimed)
   claim is_in_order(result.to_check + result.left_out)
-  claim every line in result.to_check { is_needed(lines, allowance, line) and line.reported > 0 }
+  claim every line in result.to_check {
+    lines.has(line) and is_needed(lines, allowance, line) and line.reported > 0
+  }
+
   claim every line in lines {
     if is_needed(lines, allowance, line) { result.to_check.has(line) }
   }

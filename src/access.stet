@@ -8,7 +8,12 @@ import ./roles { Role }
 import ./state { Audit, Line, State }
 
 // Someone who has been let into one audit. Only this module can make one.
-pub check Viewer { reader: Reader, user_id: Text, is_lead: Bool, pub readonly audit: Audit }
+pub check Viewer {
+  reader: Reader,
+  pub readonly user_id: Text,
+  is_lead: Bool,
+  pub readonly audit: Audit,
+}
 
 // A stranger gets the same answer whether or not the audit exists.
 pub fn viewer(db: State, user: User, audit_id: Str) -> Viewer {
@@ -27,12 +32,23 @@ pub fn viewer(db: State, user: User, audit_id: Str) -> Viewer {
 
 // One for each audit that the user may see, newest first.
 pub fn viewers(db: State, user: User) -> List<Viewer> {
+  claim if succeeds {
+    every found in result { is_let_in(found, db, user) }
+  }
+
   var found = List<Viewer>()
   for row in db.audits.all().reversed() {
+    invariant every earlier in found { is_let_in(earlier, db, user) }
+
     if row.value().admits(user.id, user.role) { found.push(viewer(db, user, row.key())) }
   }
 
   found
+}
+
+spec fn is_let_in(found: Viewer, db: State, user: User) -> Bool {
+  identical(db.audits.row(found.reader.owner), some(found.audit))
+    and (found.audit.team.has(user.id) or user.role >= Role.admin.rank())
 }
 
 // For a change that anyone on the team may make.

@@ -26,6 +26,8 @@ pub data Summary {
 }
 
 fn summary(db: State, viewer: Viewer) -> Summary {
+  claim result.id == viewer.audit_id() and is_true_to(result, db, viewer.audit)
+
   (audit, lines) = (viewer.audit, viewer.figures(db))
   Summary {
     id: viewer.audit_id(),
@@ -43,11 +45,33 @@ fn summary(db: State, viewer: Viewer) -> Summary {
   }
 }
 
+// Whether it has the proved totals, verdict and list, for the lines and the allowance that are
+// saved.
+spec fn is_true_to(shown: Summary, db: State, audit: Audit) -> Bool {
+  figures = state.saved_figures(db, shown.id)
+  shown.tally == tally(figures, audit.allowance)
+    and shown.listed_count == work_list(figures, audit.allowance).to_check.size
+    and shown.claimed_count == figures.count(figure => figure.progress is :claimed)
+    and (shown.signature is none) == (audit.sign_off is none)
+}
+
 export query list(user: User, db: State) -> List<Summary> {
+  claim if succeeds {
+    every shown in result {
+      db.audits.row(shown.id) is some(audit) and is_true_to(shown, db, audit)
+    }
+  }
+
   access.viewers(db, user).map(viewer => summary(db, viewer))
 }
 
 export query one(user: User, db: State, audit_id: Text) -> Summary {
+  claim if succeeds {
+    result.id == audit_id
+      and db.audits.row(audit_id) is some(audit)
+      and is_true_to(result, db, audit)
+  }
+
   summary(db, access.viewer(db, user, audit_id))
 }
 

@@ -3,10 +3,10 @@ import fields
 import server/backend { User }
 import ../share/figures { Figure, Tonnes, tally }
 import ../share/line_details { LineDetails }
-import ../share/work_list { work_list }
+import ../share/work_list { is_needed, work_list }
 import ./access { Viewer }
 import ./account
-import ./state { Note, State }
+import ./state { Line, Note, State }
 
 pub type Status = to_check | claimed | overstated | understated | agreed | left_out
 
@@ -36,47 +36,92 @@ pub data ShownLine {
 pub ShownLine is fields.Fields
 
 export query lines(user: User, db: State, audit_id: Text) -> List<ShownLine> {
+  claim if succeeds {
+    db.audits.row(audit_id) is some(audit)
+      and shows_audit(result, db, audit_id, audit.allowance, user.id)
+  }
+
   shown_lines(db, access.viewer(db, user, audit_id))
 }
 
 // For the page to try out another allowance.
 export query bare_figures(user: User, db: State, audit_id: Text) -> List<Figure> {
+  claim if succeeds { result == state.saved_figures(db, audit_id) }
+
   access.viewer(db, user, audit_id).figures(db)
 }
 
 // Gives the largest line first.
 pub fn shown_lines(db: State, viewer: Viewer) -> List<ShownLine> {
+  claim shows_audit(result, db, viewer.audit_id(), viewer.audit.allowance, viewer.user_id)
+
   (figures, allowance) = (viewer.figures(db), viewer.audit.allowance)
   plan = work_list(figures, allowance)
   listed = Set.of(plan.to_check.map(figure => figure.number))
   to_spare =
     allowance - tally(figures, allowance).errors() - plan.left_out.sum(figure => figure.reported)
 
-  var shown = viewer.lines(db).map((number, line) => {
-    status: Status = if listed.has(number) { :to_check } else { :left_out }
-    as_open = ShownLine { number, details: line.details, status, may_change: viewer.may_manage() }
-    match line.work {
-      :open => as_open
-      :claimed(hold) => ShownLine {
-        ..credited(db, viewer, as_open, hold.user_id),
-        status: :claimed,
-        since: hold.since,
-        hold_id: hold.id,
-        is_spare: line.details.reported <= to_spare,
-      }
-      :checked(outcome) => ShownLine {
-        ..credited(db, viewer, as_open, outcome.user_id),
-        status: compare(line.details.reported, outcome.finding.supported),
-        since: outcome.at,
-        supported: outcome.finding.supported,
-        error: (line.details.reported - outcome.finding.supported).abs(),
-        note: outcome.finding.note,
-      }
+  saved = viewer.lines(db)
+  prove every figure in figures {
+    every other in plan.to_check { other.number != figure.number or other == figure }
+  }
+
+  prove every figure in figures {
+    listed.has(figure.number) == is_needed(figures, allowance, figure)
+  }
+
+  prove every number, line in saved {
+    if line.work is :open {
+      figures.has(Figure { number, reported: line.details.reported })
     }
-  })
+  }
+
+  var shown =
+    saved.map((number, line) => shown_line(db, viewer, number, line, listed.has(number), to_spare))
+  prove shown.all_distinct(line => line.number)
+  prove every number, _ in saved {
+    any line in shown { line.number == number }
+  }
+
+  prove every line in shown {
+    saved.get(line.number) is some(source)
+      and shows_line(line, source, listed.has(line.number), viewer.user_id)
+  }
 
   shown.sort_by(line => (-line.details.reported, line.number))
   shown
+}
+
+fn shown_line(
+  db: State,
+  viewer: Viewer,
+  number: Int,
+  line: Line,
+  is_listed: Bool,
+  to_spare: Int,
+) -> ShownLine {
+  claim result.number == number and shows_line(result, line, is_listed, viewer.user_id)
+
+  status: Status = if is_listed { :to_check } else { :left_out }
+  as_open = ShownLine { number, details: line.details, status, may_change: viewer.may_manage() }
+  match line.work {
+    :open => as_open
+    :claimed(hold) => ShownLine {
+      ..credited(db, viewer, as_open, hold.user_id),
+      status: :claimed,
+      since: hold.since,
+      hold_id: hold.id,
+      is_spare: line.details.reported <= to_spare,
+    }
+    :checked(outcome) => ShownLine {
+      ..credited(db, viewer, as_open, outcome.user_id),
+      status: compare(line.details.reported, outcome.finding.supported),
+      since: outcome.at,
+      supported: outcome.finding.supported,
+      error: (line.details.reported - outcome.finding.supported).abs(),
+      note: outcome.finding.note,
+    }
+  }
 }
 
 fn credited(db: State, viewer: Viewer, line: ShownLine, user_id: Str) -> ShownLine {
@@ -95,5 +140,43 @@ fn compare(reported: Tonnes, supported: Tonnes) -> Status {
     :understated
   } else {
     :agreed
+  }
+}
+
+// ## For the claims
+
+// Whether `shown` has each of the audit's saved lines once, largest first, and just as it stands.
+spec fn shows_audit(
+  shown: [ShownLine],
+  db: State,
+  audit_id: Str,
+  allowance: Tonnes,
+  user_id: Str,
+) -> Bool {
+  figures = state.saved_figures(db, audit_id)
+  shown.all_distinct(line => line.number)
+    and (every number: Int {
+      state.saved_line(db.lines, audit_id, number) is none
+        or any line in shown { line.number == number }
+    })
+    and (every i in 1..shown.size { shown[i - 1].details.reported >= shown[i].details.reported })
+    and (every line in shown {
+      figure = Figure { number: line.number, reported: line.details.reported }
+      state.saved_line(db.lines, audit_id, line.number) is some(saved)
+        and shows_line(line, saved, is_needed(figures, allowance, figure), user_id)
+    })
+}
+
+spec fn shows_line(shown: ShownLine, saved: Line, is_listed: Bool, user_id: Str) -> Bool {
+  reported = saved.details.reported
+  shown.details == saved.details and match saved.work {
+    :open => if is_listed { shown.status is :to_check } else { shown.status is :left_out }
+    :claimed(hold) => shown.status is :claimed
+      and shown.is_mine == (hold.user_id == user_id)
+      and shown.hold_id == hold.id
+    :checked(outcome) => shown.status is :overstated | :understated | :agreed
+      and shown.supported == outcome.finding.supported
+      and shown.error is some(error)
+      and error == (reported - outcome.finding.supported).abs()
   }
 }

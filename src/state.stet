@@ -124,6 +124,11 @@ pub fn figures_in(lines: Lines, reader: Reader) -> List<Figure> {
   })
 }
 
+// What claims mean by an audit's figures.
+pub spec fn saved_figures(db: State, audit_id: Str) -> [Figure] {
+  figures_in(db.lines, private_rows.read_as(audit_id))
+}
+
 spec fn stands_for(figure: Figure, line: Line) -> Bool {
   figure.reported == line.details.reported and match figure.progress {
     :open => line.work is :open
