@@ -1,7 +1,8 @@
 import calls { Edit, Seen }
 import server/access_test { Customer }
-import server/scenarios { TestClient, anonymous }
+import server/scenarios { Reply, TestClient, anonymous }
 import server/two_worlds
+import ../share/figures { Tonnes }
 import ./account { joined, signed_in }
 import ./audits { Subject }
 import ./claiming
@@ -53,20 +54,46 @@ test "only a lead can tell what a member's email address is" with scenarios {
   })
 }
 
-test "nobody outside the team can tell what an audit has found" with scenarios {
+test "nobody outside the team can tell an audit's findings, allowance, name or lines"
+    with scenarios {
   set_time_limit(5m)
   two_worlds.run(play, worlds => {
-    Firm { id, ann, .. } = acme_audit()
+    Firm { id, lena, .. } = acme_audit()
+    claim_named(lena, id, "Kilns")
+    (hold_id, totals) =
+      (line_named(lena, id, "Kilns").hold_id, lena.send(Server.audits.one(id)).tally)
+
+    // Mal has an audit of his own, whose replies mustn't depend on this one either.
     (mal, _) = invited("mal", :lead)
-    claim_named(ann, id, "Kilns")
-    hold_id = line_named(ann, id, "Kilns").hold_id
+    own_id = mal.send(Server.audits.start(Subject { company: "Mal Ltd", period: "2026" }, 10))
+    mal.send(Server.lines.add(own_id, [details("Boiler", 70)]))
+
     _ = worlds.secretly_either(
-      owner: ann,
-      outsiders: [mal, anonymous()],
-      () => ann.post_call(Server.results.enter(id, 2, hold_id, Finding { supported: 500 })),
-      () => ann.post_call(Server.results.enter(id, 2, hold_id, Finding { supported: 900 })),
+      owner: lena,
+      outsiders: [copy mal, anonymous()],
+      () => set_secrets(lena, id, hold_id, 500),
+      () => set_secrets(lena, id, hold_id, 900),
     )
+
+    // The test can't make these up by itself.
+    for audit_id in [id, own_id] {
+      _ = mal.post_call(Server.claiming.claim_largest(audit_id))
+      _ = mal.post_call(Server.signing.sign_off(audit_id, Seen.of(totals)))
+      _ = mal.post_call(Server.signing.reopen(audit_id, "To see."))
+    }
   })
+}
+
+fn set_secrets(lead: TestClient, id: Str, hold_id: Str, value: Tonnes) -> Reply {
+  acme = Subject { company: "Acme", period: "2026" }
+  _ = lead.send(Server.audits.rename(id, Edit.of(acme, Subject {
+    ..acme,
+    company: "Acme {value}",
+  })))
+
+  set_allowance(lead, id, value)
+  lead.send(Server.lines.add(id, [details("Quarry {value}", value)]))
+  lead.post_call(Server.results.enter(id, 2, hold_id, Finding { supported: value }))
 }
 
 test "someone who has been taken off the team can't use what they knew" with scenarios {

@@ -7,6 +7,7 @@ import ../share/work_list { work_list }
 import ./access { Viewer }
 import ./account
 import ./history
+import ./roles { Role }
 import ./state { Audit, Reason, State }
 
 pub type Subject = state.Subject
@@ -58,7 +59,9 @@ spec fn is_true_to(shown: Summary, db: State, audit: Audit) -> Bool {
 export query list(user: User, db: State) -> List<Summary> {
   claim if succeeds {
     every shown in result {
-      db.audits.row(shown.id) is some(audit) and is_true_to(shown, db, audit)
+      db.audits.row(shown.id) is some(audit)
+        and (audit.team.has(user.id) or user.role >= Role.admin.rank())
+        and is_true_to(shown, db, audit)
     }
   }
 
