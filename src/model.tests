@@ -1,0 +1,121 @@
+// A slow, plain audit, written from SPEC.md and NOTES.md. It shares no code with the server, so
+// that a slip can't be in both. random_runs.tests compares the two.
+
+pub type Person = lena | ann | bo  // Lena is the lead.
+
+pub type Kind =
+  | add
+  | change
+  | remove
+  | allow
+  | pick_up
+  | pick_largest
+  | release
+  | support
+  | correct
+  | sign
+  | reopen
+  | dismiss
+  | recruit
+
+// Something that `who` tries to do. Each kind reads only the fields that it needs.
+pub data Move { kind: Kind, who: Person, number: Int, other: Person, amount: Int }
+
+pub type Stage = free | held(by: Person) | checked(by: Person, supported: Int) | removed
+pub data ModelLine { number: Int, reported: Int, stage: Stage = :free }
+
+pub fn ModelLine.error(self) -> Int {
+  :checked(_, supported) = @stage else return 0
+  max(supported, @reported) - min(supported, @reported)
+}
+
+pub data Model {
+  allowance: Int,
+  lines: List<ModelLine> = [],  // A line's number is its place here, counting from 1.
+  team: List<Person> = [:lena, :ann, :bo],
+  is_signed: Bool = false,
+}
+
+// ## Where it stands
+
+// Largest first, and of equal lines, the earlier.
+pub fn Model.present(self) -> List<ModelLine> {
+  @lines.filter(line => line.stage is not :removed).sorted_by(line => -line.reported)
+}
+
+pub fn Model.errors(self) -> Int { @lines.sum(line => line.error()) }
+
+pub fn Model.unchecked(self) -> Int {
+  @lines.filter(line => line.stage is :free | :held(_)).sum(line => line.reported)
+}
+
+pub fn Model.verdict(self) -> Str {
+  if @present().is_empty() { return "no_lines" }
+  if @errors() + @unchecked() <= @allowance { return "complete" }
+  if @errors() <= @allowance { "more_to_check" } else { "out_of_reach" }
+}
+
+// The numbers of the lines on the list.
+pub fn Model.listed(self) -> List<Int> {
+  free = @present().filter(line => line.stage is :free)
+  count = fewest_to_check(free.map(line => line.reported), max(0, @allowance - @errors()))
+  free[..count].map(line => line.number)
+}
+
+// Tries every choice of lines.
+fn fewest_to_check(sizes: [Int], room: Int) -> Int {
+  first = sizes.first() else return 0
+  if_checked = 1 + fewest_to_check(sizes[1..], room)
+  if first > room { if_checked } else { min(if_checked, fewest_to_check(sizes[1..], room - first)) }
+}
+
+// Hands a held line back, to see whether the list grows.
+pub fn Model.can_spare(self, number: Int) -> Bool {
+  var handed_back = copy self
+  handed_back.lines[number - 1].stage = :free
+  handed_back.listed().size == @listed().size
+}
+
+// ## What may be done, and what comes of it
+
+pub fn Model.allows(self, move: Move) -> Bool {
+  if not @team.has(move.who) { return false }
+  is_lead = move.who is :lena
+  if @is_signed { return is_lead and move.kind is :reopen }
+
+  stage = @lines.get(move.number - 1)?.stage else :removed
+  match move.kind {
+    :add | :allow | :recruit => is_lead
+    :change | :remove => is_lead and stage is :free
+    :pick_up => @listed().has(move.number)
+    :pick_largest => not @listed().is_empty()
+    :release => stage is :held(by) and (by == move.who or is_lead)
+    :support => stage == :held(move.who)
+    :correct => stage is :checked(by, _) and (by == move.who or is_lead)
+    :sign => is_lead and @verdict() == "complete" and not @lines.any(line => line.stage is :held(_))
+    :reopen => false
+    :dismiss =>
+      is_lead and move.other != move.who and not @lines.any(line => line.stage == :held(move.other))
+  }
+}
+
+pub fn Model.apply(edit self, move: Move) {
+  at = move.number - 1
+  match move.kind {
+    :add => @lines.push(ModelLine { number: @lines.size + 1, reported: move.amount })
+    :change => @lines[at].reported = move.amount
+    :remove => @lines[at].stage = :removed
+    :allow => @allowance = move.amount
+    :pick_up => @lines[at].stage = :held(move.who)
+    :pick_largest => {
+      largest = @listed()[0]
+      @lines[largest - 1].stage = :held(move.who)
+    }
+    :release => @lines[at].stage = :free
+    :support | :correct => @lines[at].stage = :checked(move.who, move.amount)
+    :sign => @is_signed = true
+    :reopen => @is_signed = false
+    :dismiss => @team.retain(person => person != move.other)
+    :recruit => if not @team.has(move.other) { @team.push(move.other) }
+  }
+}

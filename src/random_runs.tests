@@ -1,0 +1,252 @@
+// Three people try all that can be done to an audit, in any order. After each try, the server has
+// to agree with model.tests on whether it was allowed, and on what everyone then sees.
+import calls { Edit, Seen }
+import random
+import server/scenarios { TestClient }
+import ../share/figures { Tonnes }
+import ../share/line_details { LineDetails, Title }
+import ./audits
+import ./board { ShownLine, Status }
+import ./claiming
+import ./firm { Firm, details, empty_audit, set_allowance, sign }
+import ./history
+import ./lines { ChosenLine }
+import ./main { play }
+import ./model { Kind, Model, ModelLine, Move, Person }
+import ./people
+import ./results { Finding }
+import ./signing
+import ./state { Note }
+import ./team
+
+with scenarios
+
+const move_count = 60
+
+test "any run of work agrees with a model that tries every choice of lines" (seed: u32) {
+  set_time_limit(5m)
+  play(() => {
+    office = empty_audit()
+    var rng = random.new(seed), model = Model { allowance: 100 }
+    for turn in 0..move_count {
+      take_turn(office, edit model, choose(edit rng, model, turn), turn)
+      for person in Person.all { compare(office, model, person) }
+    }
+  })
+}
+
+// The test above would still pass if its runs stopped getting anywhere.
+test "a few runs reach every move and every standing" {
+  var reached = Set<Text>()
+  for seed in 0..12 {
+    var rng = random.new(seed), model = Model { allowance: 100 }
+    for turn in 0..move_count {
+      move = choose(edit rng, model, turn)
+      reached.add("{move.kind.name} {model.allows(move)}")
+      if not model.allows(move) { continue }
+      if move.kind is :release and model.lines[move.number - 1].stage != :held(move.who) {
+        reached.add("taken back")
+      }
+
+      model.apply(move)
+      reached.add(model.verdict())
+      listed = model.listed().map(number => model.lines[number - 1])
+      for line in model.lines {
+        if line.stage is :held(_) { reached.add("spare {model.can_spare(line.number)}") }
+        if line.stage is :free
+            and not listed.has(line)
+            and listed.last()?.reported == line.reported {
+          reached.add("tie")
+        }
+      }
+    }
+  }
+
+  var wanted: List<Text> = [
+    "taken back", "complete", "more_to_check", "out_of_reach", "spare true", "spare false", "tie",
+  ]
+  for kind in Kind.all { wanted.append(["{kind.name} true", "{kind.name} false"]) }
+  expect wanted.filter(it => not reached.has(it)) == []
+}
+
+// ## Choosing a move
+
+const opening: List<Kind> = [:add, :add, :add, :add, :allow]
+
+// Few moves are allowed, so most turns look for one that is.
+fn choose(edit rng: random.Rng, model: Model, turn: Int) -> Move {
+  if turn < opening.size {
+    return Move { ..draw(edit rng, model, opening[turn]), who: :lena }
+  }
+
+  is_careless = rng.below(4) == 0
+  loop {
+    kind = Kind.all[rng.below(Kind.all.size)]
+    for _ in 0..20 {
+      move = draw(edit rng, model, kind)
+      if is_careless or model.allows(move) { return move }
+    }
+  }
+}
+
+// The amounts are small, so that ties and exact fits are common.
+fn draw(edit rng: random.Rng, model: Model, kind: Kind) -> Move {
+  Move {
+    kind,
+    who: Person.all[rng.below(3)],
+    number: 1 + rng.below(max(1, model.lines.size)),
+    other: Person.all[rng.below(3)],
+    amount: rng.below(if kind is :allow { 16 } else { 7 }),
+  }
+}
+
+// ## Making it
+
+fn take_turn(office: Firm, edit model: Model, move: Move, turn: Int) {
+  (earlier, last_entry) = (copy model, newest_entry(office))
+  if model.allows(move) {
+    send(office, move, turn)
+    model.apply(move)
+  } else {
+    // A mutation has to refuse by itself, and not leave that to the store's rules.
+    expect send(office, move, turn) fails e and e.kind is :invalid | :forbidden | :not_found
+  }
+
+  // A correction always has a new note, so it's recorded even if nothing else changes.
+  entry = newest_entry(office)
+  if model != earlier or (move.kind is :correct and earlier.allows(move)) {
+    expect entry != last_entry and entry.name == move.who.name
+  } else {
+    expect entry == last_entry
+  }
+}
+
+fn send(office: Firm, move: Move, turn: Int) {
+  (id, person, number, amount) =
+    (office.id, client(office, move.who), move.number, Tonnes(move.amount))
+  shown = office.lena.send(Server.board.lines(id)).first_where(line => line.number == number)
+  seen = shown?.details else details("Removed", 0)
+  hold_id = shown?.hold_id else ""
+  finding = Finding { supported: amount, note: Note("Turn {turn}") }
+  match move.kind {
+    :add => person.send(Server.lines.add(id, [details(Title("Turn {turn}"), amount)]))
+    :change => _ = person.send(Server.lines.update(id, number, Edit.of(seen, LineDetails {
+      ..seen,
+      reported: amount,
+    })))
+    :remove => person.send(Server.lines.remove(id, Seen.of([ChosenLine { number, details: seen }])))
+    :allow => set_allowance(person, id, amount)
+    :pick_up => person.send(Server.claiming.claim_line(id, number))
+    :pick_largest => person.send(Server.claiming.claim_largest(id))
+    :release => person.send(Server.claiming.release(id, number, hold_id))
+    :support => person.send(Server.results.enter(id, number, hold_id, finding))
+    :correct => {
+      earlier = Finding { supported: shown?.supported else 0, note: shown?.note else "" }
+      _ = person.send(Server.results.correct(id, number, Edit.of(earlier, finding)))
+    }
+    :sign => sign(person, id)
+    :reopen => person.send(Server.signing.reopen(id, "A late invoice came."))
+    :dismiss => person.send(Server.team.remove(id, id_of(office, move.other)))
+    :recruit => person.send(Server.team.add(id, [id_of(office, move.other)]))
+  }
+}
+
+fn client(office: Firm, person: Person) -> TestClient {
+  match person {
+    :lena => copy office.lena
+    :ann => copy office.ann
+    :bo => copy office.bo
+  }
+}
+
+fn id_of(office: Firm, person: Person) -> Text {
+  everyone = office.lena.send(Server.people.list())
+  copy (everyone.first_where(it => it.name == person.name) else panic("not listed")).id
+}
+
+fn newest_entry(office: Firm) -> history.ShownEntry {
+  office.lena.send(Server.history.list(office.id, none)).entries[0]
+}
+
+// ## Comparing
+
+fn compare(office: Firm, model: Model, person: Person) {
+  reader = client(office, person)
+  summaries = reader.send(Server.audits.list())
+  if not model.team.has(person) {
+    expect summaries.is_empty()
+    return
+  }
+
+  expect summaries.size == 1
+  audit = summaries[0]
+  expect (audit.tally.errors(), audit.tally.unchecked, audit.tally.allowance)
+    == (model.errors(), model.unchecked(), model.allowance)
+  expect audit.tally.verdict.name == model.verdict()
+  expect audit.listed_count == model.listed().size
+  expect audit.my_count == model.lines.count(line => line.stage == :held(person))
+  expect (audit.signature is not none) == model.is_signed
+  expect reader.send(Server.board.lines(office.id)).map(as_seen)
+    == model.present().map(line => as_expected(model, line, person))
+}
+
+// What one person sees of a line.
+data View {
+  number: Int,
+  reported: Int,
+  status: Status,
+  person: Text = "",
+  is_mine: Bool = false,
+  is_spare: Bool = false,
+  error: Int? = none,
+  may_change: Bool,
+}
+
+fn as_seen(line: ShownLine) -> View {
+  ShownLine { number, status, person, is_mine, is_spare, error, may_change, .. } = line
+  View {
+    number,
+    reported: line.details.reported,
+    status,
+    person,
+    is_mine,
+    is_spare,
+    error,
+    may_change,
+  }
+}
+
+fn as_expected(model: Model, line: ModelLine, reader: Person) -> View {
+  ModelLine { number, reported, stage } = line
+  kind: Kind = match stage {
+    :held(_) => :release
+    :checked(_, _) => :correct
+    else => :change
+  }
+
+  may_change = model.allows(Move { kind, who: reader, number, other: reader, amount: 0 })
+  plain = View { number, reported, status: :left_out, may_change }
+  match stage {
+    :held(by) => View {
+      ..plain,
+      status: :claimed,
+      person: by.name,
+      is_mine: by == reader,
+      is_spare: model.can_spare(number),
+    }
+    :checked(by, supported) => View {
+      ..plain,
+      status: if supported == reported {
+        :agreed
+      } else if supported < reported {
+        :overstated
+      } else {
+        :understated
+      },
+      person: by.name,
+      is_mine: by == reader,
+      error: line.error(),
+    }
+    else => if model.listed().has(number) { View { ..plain, status: :to_check } } else { plain }
+  }
+}
