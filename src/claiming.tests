@@ -1,8 +1,11 @@
 import tasks
 import server/scenarios
-import ./firm { Firm, acme_audit, claim_named, details, held, line_named, listed }
+import ./account { signed_in }
+import ./firm { Firm, acme_audit, check_named, claim_named, details, held, line_named, listed }
 import ./lines
 import ./main { play }
+import ./people
+import ./results { Finding }
 import ./team
 
 with scenarios
@@ -78,5 +81,58 @@ test "a claimed line can't be edited or removed, and its holder stays on the tea
     expect lena.send(Server.lines.update(id, 2, shrinking)) fails e and e.message == refusal
     expect lena.send(Server.team.remove(id, ann_id)) fails e
       and e.message == "ann still holds a line. Take it back first."
+  })
+}
+
+test "of a claim and its maker's removal from the team that cross, only one is saved" {
+  play(() => {
+    Firm { id, lena, ann, ann_id, .. } = acme_audit()
+    (claiming, removing) = (Server.claiming.claim_line(id, 2), Server.team.remove(id, ann_id))
+    statuses = simulate(only: [], () => tasks.map_index(2, i => {
+      if i == 0 { ann.post_call(claiming).status() } else { lena.post_call(removing).status() }
+    }))
+
+    is_held = line_named(lena, id, "Kilns").status is :claimed
+    expect statuses == if is_held { [200, 400] } else { [404, 200] }
+    expect lena.send(Server.team.list(id)).any(it => it.id == ann_id) == is_held
+  })
+}
+
+test "of a result and a take-back that cross, only one is saved" {
+  play(() => {
+    Firm { id, lena, ann, .. } = acme_audit()
+    claim_named(ann, id, "Kilns")
+    hold_id = line_named(ann, id, "Kilns").hold_id
+    entering = Server.results.enter(id, 2, hold_id, Finding { supported: 400 })
+    releasing = Server.claiming.release(id, 2, hold_id)
+    statuses = simulate(only: [], () => tasks.map_index(2, i => {
+      if i == 0 { ann.post_call(entering).status() } else { lena.post_call(releasing).status() }
+    }))
+
+    expect statuses.sorted() == [200, 400]
+    expect line_named(lena, id, "Kilns").status
+      == if statuses[0] == 200 { :overstated } else { :to_check }
+  })
+}
+
+test "someone who is disabled can't use their claim, which stays until a lead takes it back" {
+  play(() => {
+    Firm { id, lena, ann, ann_id, .. } = acme_audit()
+    check_named(ann, id, "Power", 300)
+    claim_named(ann, id, "Kilns")
+    hold_id = line_named(ann, id, "Kilns").hold_id
+    signed_in("admin").send(Server.people.set_disabled(ann_id, true))
+
+    (releasing, wrong) =
+      (Server.claiming.release(id, 2, hold_id), Finding { supported: 0, note: "Out of spite." })
+    for call in [releasing, Server.results.enter(id, 2, hold_id, wrong)] {
+      expect ann.send(call) fails e and e.kind is :signed_out
+    }
+
+    correcting = Server.results.correct(id, 5, calls.Edit.of(Finding { supported: 300 }, wrong))
+    expect ann.send(correcting) fails e and e.kind is :signed_out
+    expect line_named(lena, id, "Kilns").person == "ann"
+    lena.send(releasing)
+    expect listed(lena, id) == ["Kilns", "Freight"]
   })
 }

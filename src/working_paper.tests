@@ -1,4 +1,5 @@
-import server/scenarios
+import test_tabs
+import server/scenarios { wait }
 import ./firm { Firm, acme_audit, check_named, claim_named }
 import ./main { play }
 
@@ -21,5 +22,22 @@ test "the working paper has every line and the totals, and no note can run as a 
       "In doubt (t),530",
       "Allowance (t),100",
     ]
+  })
+}
+
+test "Download saves the audit as it stands now, in a file that Excel can read"
+    with scenarios, test_tabs {
+  play(() => {
+    Firm { id, ann, bo, .. } = acme_audit()
+    tab = bo.open_tab("/audits/{id}/lines")
+    check_named(ann, id, "Kilns", 520, note: "Müller’s invoices")
+    tab.click("Download")
+    wait(1s)
+    expect tab.downloads().map(file => file.name) == ["Acme 2026.csv"]
+    text = tab.downloads()[0].text()
+    expect text == bo.send(Server.working_paper.as_csv(id)) and text.contains("Müller’s invoices")
+    expect tab.downloads()[0].body.starts_with(
+      "\u{feff}Line,Source,Scope,Reported (t),Supported (t),Error (t),Status,Who,Note\r\n"
+    )
   })
 }
