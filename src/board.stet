@@ -145,7 +145,8 @@ fn compare(reported: Tonnes, supported: Tonnes) -> Status {
 
 // ## For the claims
 
-// Whether `shown` has each of the audit's saved lines once, largest first, and just as it stands.
+// Whether `shown` has each of the audit's saved lines once, in the list's order, and just as it
+// stands.
 spec fn shows_audit(
   shown: [ShownLine],
   db: State,
@@ -159,7 +160,10 @@ spec fn shows_audit(
       state.saved_line(db.lines, audit_id, number) is none
         or any line in shown { line.number == number }
     })
-    and (every i in 1..shown.size { shown[i - 1].details.reported >= shown[i].details.reported })
+    and (every i in 1..shown.size {
+      (-shown[i - 1].details.reported, shown[i - 1].number)
+        <= (-shown[i].details.reported, shown[i].number)
+    })
     and (every line in shown {
       figure = Figure { number: line.number, reported: line.details.reported }
       state.saved_line(db.lines, audit_id, line.number) is some(saved)

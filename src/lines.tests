@@ -25,6 +25,24 @@ test "the list follows the lines as they're added, edited and removed" {
   })
 }
 
+test "lines are removed all together or not at all, and the history keeps each" {
+  play(() => {
+    Firm { id, lena, ann, .. } = acme_audit()
+    claim_named(ann, id, "Kilns")
+    kilns = ChosenLine { number: 2, details: details("Kilns", 500) }
+    expect lena.send(Server.lines.remove(id, Seen.of([waste, kilns]))) fails e
+      and e.kind is :invalid
+    expect lena.send(Server.board.lines(id)).size == 6
+
+    fleet = ChosenLine { number: 1, details: details("Fleet", 50) }
+    lena.send(Server.lines.remove(id, Seen.of([waste, fleet])))
+    expect lena.send(Server.board.lines(id)).map(line => line.number) == [2, 5, 4, 3]
+    entry = lena.send(Server.history.list(id, none)).entries[0]
+    expect entry.deed == "removed 2 lines, of 60 t in all"
+    expect entry.note == "“Waste” (Scope 1, 10 t), “Fleet” (Scope 1, 50 t)"
+  })
+}
+
 test "an assistant can't change the lines" {
   play(() => {
     Firm { id, ann, .. } = acme_audit()

@@ -9,6 +9,7 @@ import ./firm {
 }
 import ./main { play }
 import ./results { Finding }
+import ./board
 import ./claiming
 import ./lines
 import ./team
@@ -39,6 +40,9 @@ test "nothing changes in a signed audit until a lead reopens it" {
     correcting = Server.results.correct(id, 2, worse_kilns())
     acme = Subject { company: "Acme", period: "2026" }
     renaming = Server.audits.rename(id, Edit.of(acme, Subject { ..acme, period: "2027" }))
+    expect [lena, ann].all(
+      person => person.send(Server.board.lines(id)).all(it => not it.may_change)
+    )
     expect ann.send(correcting) fails e and e.message == frozen
     expect lena.send(renaming) fails e and e.message == frozen
     expect set_allowance(lena, id, 5) fails e and e.message == frozen
