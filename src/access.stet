@@ -51,13 +51,6 @@ spec fn is_let_in(found: Viewer, db: State, user: User) -> Bool {
     and (found.audit.team.has(user.id) or user.role >= Role.admin.rank())
 }
 
-// For claims about when a change is accepted.
-pub spec fn can_work_on(db: State, user: User, audit_id: Str) -> Bool {
-  db.audits.row(audit_id) is some(audit)
-    and (audit.team.has(user.id) or user.role >= Role.admin.rank())
-    and audit.sign_off is none
-}
-
 // For a change that anyone on the team may make.
 pub fn worker(db: State, user: User, audit_id: Str) -> Viewer {
   found = viewer(db, user, audit_id)

@@ -8,16 +8,6 @@ import ./history
 import ./state { Hold, Line, State }
 
 export mutation claim_line(user: User, edit db: State, edit tx: Tx, audit_id: Text, number: Int) {
-  // A server that refused every claim would keep the store's rules, but not this.
-  claim succeeds
-    == (access.can_work_on(old db, user, audit_id)
-      and (old db).audits.row(audit_id) is some(audit)
-      and is_listed(state.saved_figures(old db, audit_id), audit.allowance, number))
-  claim if succeeds {
-    state.saved_line(db.lines, audit_id, number)?.work is some(:claimed(hold))
-      and hold.user_id == tx.user_id
-  }
-
   hand_out(edit db, edit tx, access.worker(db, user, audit_id), number)
 }
 

@@ -18,13 +18,6 @@ export mutation enter(
   hold_id: Text,
   finding: Finding,
 ) {
-  claim succeeds
-    == (access.can_work_on(old db, user, audit_id)
-      and state.saved_line(old db.lines, audit_id, number)?.work is some(:claimed(hold))
-      and hold.id == hold_id
-      and hold.user_id == user.id)
-  claim if succeeds { saved_finding(db, audit_id, number) == finding }
-
   viewer = access.worker(db, user, audit_id)
   line = viewer.line(db, number)
   if not viewer.is_user(claiming.current_hold(line, hold_id).user_id) {
@@ -45,11 +38,6 @@ export mutation correct(
   number: Int,
   change: Edit<Finding>,
 ) -> Finding {
-  claim if succeeds {
-    saved_finding(old db, audit_id, number) is some(earlier)
-      and saved_finding(db, audit_id, number) == change.over(earlier)
-  }
-
   viewer = access.worker(db, user, audit_id)
   line = viewer.line(db, number)
   :checked(outcome) = line.work else fail calls.invalid("{line.title()} hasn't been checked yet.")
@@ -78,9 +66,4 @@ export mutation correct(
 fn save(edit db: State, tx: Tx, audit_id: Str, number: Int, line: Line, finding: Finding) {
   outcome = Outcome { user_id: tx.user_id, at: tx.now, finding }
   db.put_line(audit_id, number, Line { ..line, work: :checked(outcome) })
-}
-
-spec fn saved_finding(db: State, audit_id: Str, number: Int) -> Finding? {
-  some(:checked(outcome)) = state.saved_line(db.lines, audit_id, number)?.work else return none
-  outcome.finding
 }

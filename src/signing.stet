@@ -5,7 +5,6 @@ import ../share/figures { Tally, tally }
 import ../share/wording { tonnes }
 import ./access
 import ./history
-import ./roles { Role }
 import ./state { Audit, Reason, SignOff, State }
 
 // The lead signs for the totals that they saw, so this is refused if those have changed.
@@ -16,16 +15,6 @@ export mutation sign_off(
   audit_id: Text,
   seen: Seen<Tally>,
 ) {
-  spec figures = state.saved_figures(old db, audit_id)
-  claim succeeds
-    == (access.can_work_on(old db, user, audit_id)
-      and user.role >= Role.lead.rank()
-      and (old db).audits.row(audit_id) is some(audit)
-      and seen.value == tally(figures, audit.allowance)
-      and seen.value.verdict is :complete
-      and not figures.any(line => line.progress is :claimed))
-  claim if succeeds { db.audits.row(audit_id)?.sign_off is not none }
-
   lead = access.lead(db, user, audit_id)
   lines = lead.figures(db)
   totals = tally(lines, lead.audit.allowance)

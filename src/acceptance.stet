@@ -1,0 +1,115 @@
+// Proves that valid work is accepted, and saved as it was sent. A server that refused everything
+// would keep `State.rules`, but not these. Nothing runs this code.
+//
+// These aren't claims on the mutations themselves, since the rules' proofs then go by those claims
+// and not by the code, and only sometimes pass.
+import calls { Edit, Seen }
+import server/backend { Tx, User }
+import ../share/figures { Tally, tally }
+import ../share/work_list { is_listed }
+import ./access
+import ./claiming
+import ./results
+import ./roles { Role }
+import ./signing
+import ./state { Finding, State, saved_line }
+
+pub fn listed_line_can_be_claimed(
+  user: User,
+  edit db: State,
+  edit tx: Tx,
+  id: Text,
+  number: Int,
+) -> ProofOnly<Bool> fails nothing {
+  claim result
+
+  viewer = access.viewer(db, user, id) catch _ { return proof_only(not can_work_on(db, user, id)) }
+  is_on_list = is_listed(viewer.figures(db), viewer.audit.allowance, number)
+  prove if is_on_list { saved_line(db.lines, id, number)?.work is some(:open) }
+  spec is_valid = can_work_on(db, user, id) and is_on_list
+  claiming.claim_line(user, edit db, edit tx, id, number) catch _ {
+    return proof_only(not is_valid)
+  }
+
+  proof_only(
+    is_valid
+      and saved_line(db.lines, id, number)?.work is some(:claimed(hold))
+      and hold.user_id == tx.user_id
+  )
+}
+
+pub fn holder_can_enter_result(
+  user: User,
+  edit db: State,
+  edit tx: Tx,
+  id: Text,
+  number: Int,
+  hold_id: Text,
+  finding: Finding,
+) -> ProofOnly<Bool> fails nothing {
+  claim result
+
+  spec is_valid = can_work_on(db, user, id)
+    and saved_line(db.lines, id, number)?.work is some(:claimed(hold))
+    and hold.id == hold_id
+    and hold.user_id == user.id
+  results.enter(user, edit db, edit tx, id, number, hold_id, finding) catch _ {
+    return proof_only(not is_valid)
+  }
+
+  proof_only(is_valid and saved_finding(db, id, number) == finding)
+}
+
+pub fn correction_is_saved_as_sent(
+  user: User,
+  edit db: State,
+  edit tx: Tx,
+  id: Text,
+  number: Int,
+  change: Edit<Finding>,
+) -> ProofOnly<Bool> fails nothing {
+  claim result
+
+  spec before = saved_finding(db, id, number)
+  _ = results.correct(user, edit db, edit tx, id, number, change) catch _ {
+    return proof_only(true)
+  }
+
+  proof_only(
+    before is some(earlier)
+      and change.over(earlier) returns sent
+      and saved_finding(db, id, number) == sent
+  )
+}
+
+pub fn complete_work_can_be_signed(
+  user: User,
+  edit db: State,
+  edit tx: Tx,
+  id: Text,
+  seen: Seen<Tally>,
+) -> ProofOnly<Bool> fails nothing {
+  claim result
+
+  viewer = access.viewer(db, user, id) catch _ { return proof_only(not can_work_on(db, user, id)) }
+  figures = viewer.figures(db)
+  totals = tally(figures, viewer.audit.allowance)
+  spec is_valid = can_work_on(db, user, id)
+    and user.role >= Role.lead.rank()
+    and seen.value == totals
+    and totals.verdict is :complete
+    and not figures.any(line => line.progress is :claimed)
+  signing.sign_off(user, edit db, edit tx, id, seen) catch _ { return proof_only(not is_valid) }
+  proof_only(is_valid and db.audits.row(id)?.sign_off is not none)
+}
+
+spec fn can_work_on(db: State, user: User, audit_id: Str) -> Bool {
+  db.audits.row(audit_id) is some(audit)
+    and (audit.team.has(user.id) or user.role >= Role.admin.rank())
+    and audit.sign_off is none
+}
+
+spec fn saved_finding(db: State, audit_id: Str, number: Int) -> Finding? {
+  some(:checked(outcome)) = saved_line(db.lines, audit_id, number)?.work else return none
+  outcome.finding
+}
