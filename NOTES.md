@@ -27,10 +27,10 @@ Each has the answer that the app gives today.
 
 ### The work
 - Only a line that's on the list can be claimed, and a line has one holder at a time.
-- However the list grows or shrinks, a claimed line stays with its holder.
+- However the list grows or shrinks, a claimed line stays with its holder. Nobody is taken off a team while they hold a line.
 - Nobody claims a line or enters a result in someone else's name, and only its holder enters a line's first result.
 - Nobody takes a name that someone else has, whatever its case, spacing or invisible characters.
-- A line that's claimed or checked can't be edited or removed, and a checked line stays checked. So an error can't be made to vanish, except by a correction that's on the record.
+- A line that's claimed or checked can't be edited or removed, and a checked line stays checked. So an error can't be made to vanish, except by a correction that's on the record, with its reason.
 - An audit is only signed off when the work is complete and nobody holds a line. Nothing in it then changes until it's reopened.
 - Every change to an audit goes in its history, under the name of whoever made it, and the history is never rewritten.
 
@@ -44,7 +44,7 @@ Each has the answer that the app gives today.
 - Leads can claim lines too, and anyone can hold several.
 - A claimed line is marked as no longer needed when handing it back would add nothing to the list.
 - Correcting a result, changing the allowance and reopening an audit each need a reason. The note that a result already had isn't one. A corrected result is in the corrector's name.
-- Nobody is taken off a team while they hold a line, and a lead can't take themselves off.
+- A lead can't take themselves off a team.
 - A signed audit's team is frozen with the rest of it. To shut someone out, reopen it or disable their account.
 - An audit can be renamed, but not deleted.
 - If someone's name has changed since an entry in the history, it shows both, as in "Ann (now Ann Whitlock)".

@@ -12,27 +12,44 @@ Sign in at http://127.0.0.1:8081 and start an audit. Invite colleagues under Peo
 NOTES.md has the rules and the open questions. In the code, start with share/figures.stet and share/work_list.stet for the arithmetic, src/state.stet and src/rules.stet for the data and its rules, and src/access.stet for who may do what. The screens are in site/src/.
 
 ## What's proved
-`stet prove` shows these for any lines and any allowance:
+`stet prove` shows all of this. The proofs take the store's and the sign-in library's word for what they do, and say nothing of a call that panics.
+
+**The arithmetic,** for any lines and any allowance (share/):
 - The errors' total is the sum of their sizes, so none cancels another.
 - The work is called complete exactly when there are lines, and the errors plus all unchecked tonnes, claimed or not, fit the allowance. It's called out of reach exactly when the errors alone exceed it.
-- The list takes the largest unclaimed lines first. Those that it leaves out fit in what the errors have left of the allowance, and no choice of fewer lines would do that.
+- The list takes the largest unclaimed lines first, the earlier of two equal ones, and none of 0 t. Those that it leaves out fit in what the errors have left of the allowance, and no choice of fewer lines would do that.
 
-It shows these for every change that the server can make:
+**What the server sends** (src/state.stet, src/audits.stet and src/board.stet):
+- The arithmetic is given each of an audit's saved lines once, with its saved amounts, and no other line. The rules below go by the same figures.
+- An audit's totals, verdict and count of lines to check are the proved ones, for its saved allowance.
+- Each saved line is sent once, in the list's order. It's marked to check exactly when it's on the list, as one's own claim exactly when one holds it, and with its true error. The proof stops at the reply, and doesn't cover the page or the spreadsheet.
+
+**Every change that the server can make** (src/rules.stet):
 - Only a lead on its team, or an admin, changes an audit's terms, team or reported lines. Nobody else outside the team changes its lines at all.
 - A line is only claimed from the list, and for oneself.
 - A claim ends only when its holder ends it or a lead takes the line back, in a change that touches no other line and no allowance. So a change in the list never takes a line away.
+- No audit is deleted. Nobody is taken off a team while they hold a line, or takes themselves off. A holder can still lose access, if their account is disabled or they were only there as an admin, and the line is then theirs until a lead takes it back.
 - Only its holder enters a line's first result, and only that result's author or a lead corrects it. A checked line stays checked, and what was reported can't change while a line is claimed or checked.
+- A correction has a new note that isn't blank, which goes in the history. A new allowance and a reopening each have a reason there too.
 - An audit is only signed off when it's complete and no line is held, and it can't then change until it's reopened.
-- Every change to an audit adds an entry to its history, under its maker's account, and no entry is edited or removed.
+- Every change to an audit adds an entry to its history, with its maker's account, their name at the time, and the time. No entry is edited or removed.
+- Nobody takes a name that counts as the same as someone else's. Which names count as the same is only tested.
 
-It also shows that only an audit's team and the admins are let in to read its lines and history.
+These rules are also checked as each change is saved. They don't look at rows that an earlier release saved.
+
+**That valid work is accepted** (src/acceptance.stet). While an audit is open, anyone on its team can claim a listed line, its holder can enter its result, and a lead who has seen the current totals can sign off complete work with no line held. A result or a correction is saved as it was sent.
+
+**Privacy.** Only an audit's team and the admins are let in to read its lines and history, or find it on their first screen. Anyone else who is signed in and names it, in any of the calls that src/privacy.stet lists, gets the refusal that they'd get if it didn't exist. That says nothing of timing.
+
+**Importing.** Each row that's read from a sheet gives a line or a problem, apart from at most one header. Splitting the text into rows, skipping blank ones, choosing the header and reading the cells are only tested.
 
 ## What's only tested
-- Gathering an audit's saved lines for the arithmetic, and passing the answers on to the page. The rules about claiming from the list and signing off rely on that gathering. Random runs of work are compared with a model that tries every choice of lines.
-- That the server accepts what it should, saves the amount that was sent, and words the history and each refusal rightly.
-- That a stranger learns nothing of an audit's name, allowance or findings from any reply.
-- Screens that are behind, people acting at once, lost replies, crashes and restarts.
-- All of the page, with its figures and drawings, and importing, the spreadsheet's contents and accounts. No test presses Download.
+- That the other changes are accepted when they should be, which line "Claim the largest" takes, which claims are marked as no longer needed, and which buttons someone is offered. In random runs, three people try every kind of move on an audit's lines, allowance, team and sign-off, allowed or not, against a model that tries every choice of lines (src/random_runs.tests).
+- The limit on an audit's lines, that their names differ, that a batch is added or removed whole, and that numbers aren't used again.
+- The wording of the history and of each refusal, and that the history shows someone's new name.
+- That no other reply, such as one about their own audit, tells a stranger of an audit's name, allowance, lines or findings.
+- Screens that are behind, lost replies, crashes and restarts, and people acting at once, in about ten orders for each race.
+- All of the page, with its figures and drawings, and the downloaded spreadsheet and accounts.
 
 `stet test --scripts` runs the tests, with an audit of the largest size through the built server. src/showcase.tests has a realistic audit for screenshots.
 
