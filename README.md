@@ -45,6 +45,7 @@ These rules are also checked as each change is saved. They don't look at rows th
 
 ## What's only tested
 - That the other changes are accepted when they should be, which line "Claim the largest" takes, which claims are marked as no longer needed, and which buttons someone is offered. In random runs, three people try every kind of move on an audit's lines, allowance, team and sign-off, allowed or not, against a model that tries every choice of lines (src/random_runs.tests).
+- The reported total, and how the errors divide into overstated and understated.
 - The limit on an audit's lines, that their names differ, that a batch is added or removed whole, and that numbers aren't used again.
 - The wording of the history and of each refusal, and that the history shows someone's new name.
 - That no other reply, such as one about their own audit, tells a stranger of an audit's name, allowance, lines or findings.
