@@ -1,7 +1,8 @@
 // What someone has entered and not yet saved outlasts a look at another screen.
 import test_tabs { BrowserTab, css }
-import server/scenarios
-import ./account { joined }
+import server/scenarios { wait }
+import ./account { joined, sign_in_by_form }
+import ./claiming
 import ./firm { Firm, acme_audit, claim_named, line_named }
 import ./main { play }
 import ./team
@@ -80,5 +81,37 @@ test "the people who were picked for a team stay picked, however its screen is l
     tab.click("Add to the team")
     expect lena.send(Server.team.list(id)).map(it => it.name) == ["lena", "ann", "bo", "cy"]
     expect tab.is_disabled("Add to the team")
+  })
+}
+
+test "what was typed for a line can still be read once the line has gone" {
+  play(() => {
+    Firm { id, lena, ann, .. } = acme_audit()
+    tab = ann.open_tab("/audits/{id}")
+    tab.click("Claim Kilns")
+    tab.type("Evidence (optional)", "Twelve invoices.")
+    is_handed_back = each(true, false)
+    if is_handed_back {
+      tab.click("Hand back")
+    } else {
+      lena.send(Server.claiming.release(id, 2, line_named(ann, id, "Kilns").hold_id))
+    }
+
+    wait(3s)
+    expect not tab.is_visible("Your lines") and tab.screen().contains("Twelve invoices.")
+  })
+}
+
+test "signing out erases an unsaved result" {
+  play(() => {
+    Firm { id, ann, .. } = acme_audit()
+    tab = ann.open_tab("/audits/{id}")
+    tab.click("Claim Kilns")
+    tab.type("Evidence (optional)", "Twelve invoices.")
+    tab.click("Account menu")
+    tab.click("Sign out")
+    sign_in_by_form(tab, "ann", "a-password")
+    tab.click("Acme")
+    expect tab.is_visible("Your lines") and not tab.screen().contains("Twelve invoices.")
   })
 }

@@ -14,8 +14,8 @@ import ./sign_in { Welcome }
 import ./team_screen
 import ./work_screen
 
-// The page's settings, which an ordinary app leaves as they are.
-const config = site.Config {}
+// An unsaved result is as private as a saved one, so it mustn't stay on a shared computer.
+const config = site.Config { erase_unsent_at_sign_out: true }
 
 // This takes a screen's place if there's no such address, or if a query that the screen awaits is
 // refused.

@@ -1,5 +1,6 @@
 // The lines that are claimed: one's own, each with its form, and everyone else's.
 import avatar { Avatar }
+import drafts
 import editing { Draft }
 import widgets/dialog
 import widgets/relative_time { RelativeTime }
@@ -52,6 +53,7 @@ view ResultForm(audit_id: Text, line: ShownLine) {
       note_label="Evidence (optional)"
       finding={edit @draft}
     />
+    <drafts.Autosave name="result {line.hold_id}"/>
     <footer>
       <button
         type="button"

@@ -1,5 +1,6 @@
 // The frame around the screens, and the pieces that they share.
 import avatar { Avatar }
+import drafts
 import icons { Icon }
 import router
 import widgets/dialog
@@ -55,7 +56,10 @@ pub view Shell(children: view()) in Layout {
         <menus.MenuItem on.click={Server.sign_out("/")}>"Sign out"</menus.MenuItem>
       </menus.Menu>
     </header>
-    <main class="flow">children()</main>
+    <main class="flow">
+      <drafts.UnsavedDrafts/>
+      children()
+    </main>
   </div>
 }
 

@@ -1,5 +1,7 @@
 // Who is on an audit's team. A lead adds and removes people here.
 import avatar { Avatar }
+import drafts
+import editing { Draft }
 import text_search
 import widgets/combobox
 import ../../src/audits
@@ -44,20 +46,23 @@ view TeammateRow(audit_id: Text, teammate: Teammate) {
 
 view AddForm(audit_id: Text, teammates: List<Teammate>) {
   var search = ""
-  var chosen = List<combobox.Option>()
+  var draft = Draft<List<Text>>.blank()  // The ids of those who have been picked.
   live everyone = Server.people.list()
 
   // Anyone can join under any name, so each choice has its confirmed address too.
-  live options = (@everyone else [])
+  live candidates = (@everyone else [])
     .filter(person => not person.is_disabled and not teammates.any(it => it.id == person.id))
     .map(person => combobox.Option { value: person.id, label: "{person.name} ({person.email})" })
-    .filter(option => text_search.contains(option.label, @search))
+  live options = @candidates.filter(option => text_search.contains(option.label, @search))
+  live chosen = @draft.flat_map(id => @candidates.filter(option => option.value == id.text()))
 
   <form
     class="card"
+    edits={edit @draft}
+    key={audit_id}
     on.submit={
       await Server.team.add(audit_id, @chosen.map(option => option.value))
-      @chosen = []
+      form.reset()
     }
   >
     <h2>"Add people"</h2>
@@ -67,8 +72,9 @@ view AddForm(audit_id: Text, teammates: List<Teammate>) {
       chosen={@chosen}
       options={@options}
       on.search={@search = value}
-      on.change={@chosen = value}
+      on.change={@draft.set(value.map(option => option.value))}
     />
+    <drafts.Autosave name="people to add"/>
     <p class="muted">
       "They'll see all of this audit. If someone is missing, "
       <a href="/people">"invite them"</a>
