@@ -63,3 +63,9 @@ test "no row of a sheet goes missing" (samples: List<SampleRow>) {
   expect sheet.problems.size + (if has_header { 1 } else { 0 })
     == samples.count(sample => sample is :bad | :like_a_header)
 }
+
+test "two ditto marks don't make one line out of two rows" {
+  sheet = read_sheet("Gas\t1\t100\n\"\t2\t50000\n\"\t3\t30")
+  expect sheet.lines == [LineDetails { name: "Gas", reported: 100 }]
+  expect sheet.problems == ["Row 2: a quote joins it to the next row."]
+}
