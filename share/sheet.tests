@@ -69,3 +69,25 @@ test "two ditto marks don't make one line out of two rows" {
   expect sheet.lines == [LineDetails { name: "Gas", reported: 100 }]
   expect sheet.problems == ["Row 2: a quote joins it to the next row."]
 }
+
+type Quotes = plain | opening | closing | around | ditto
+
+table Quotes.source(self) -> Str {
+  :plain   => "Gas"
+  :opening => `"Gas`
+  :closing => `Pipe 12"`
+  :around  => `"Gas"`
+  :ditto   => `"`
+}
+
+test "a sheet with no problem has every row's tonnes, wherever its quotes are" (
+  samples: [(Quotes, Tonnes); 3],
+) {
+  separator = each("\t", ",", ";", "|")
+  texts = samples.map(((quotes, reported)) => "{quotes.source()}{separator}1{separator}{reported}")
+  sheet = read_sheet(texts.join(each("\n", "\r\n")))
+  if samples.all(((quotes, _)) => quotes is :plain | :around) { expect sheet.problems == [] }
+  if sheet.problems.is_empty() {
+    expect sheet.lines.map(line => line.reported) == samples.map(((_, reported)) => reported)
+  }
+}
