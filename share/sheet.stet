@@ -9,7 +9,7 @@ import ./line_details { LineDetails, Scope, Title }
 pub data Sheet { header: Text? = none, lines: List<LineDetails> = [], problems: List<Text> = [] }
 
 // `number` is the one that a spreadsheet shows.
-data Row { number: Int, cells: List<Text> }
+data Row { number: Int, cells: List<Text>, is_joined: Bool }
 
 data BadRow { reason: Text }
 
@@ -25,7 +25,8 @@ pub fn read_sheet(text: Str) -> Sheet {
     if not has_row { break }
     cells = reader.row.map(cell => Text(unicode.trim(cell)))
     if cells.any(cell => not cell.is_empty()) {
-      rows.push(Row { number: reader.row_number, cells })
+      is_joined = reader.row.any(cell => holds_a_row(cell, separator))
+      rows.push(Row { number: reader.row_number, cells, is_joined })
     }
   }
 
@@ -33,6 +34,11 @@ pub fn read_sheet(text: Str) -> Sheet {
   var sheet = read_rows(rows, allows_commas: separator != ';')
   sheet.problems.append(unreadable)
   sheet
+}
+
+// All that's between two stray quotes, such as ditto marks, is read as one cell.
+fn holds_a_row(cell: Str, separator: csv.Separator) -> Bool {
+  cell.has('\n') and cell.cut_last('\n').0.bytes.count(byte => byte == separator) >= 2
 }
 
 fn read_rows(rows: [Row], allows_commas: Bool) -> Sheet {
@@ -46,7 +52,7 @@ fn read_rows(rows: [Row], allows_commas: Bool) -> Sheet {
       continue
     }
 
-    sheet.lines.push(read_row(row.cells, allows_commas) catch bad {
+    sheet.lines.push(read_row(row, allows_commas) catch bad {
       sheet.problems.push("Row {row.number}: {bad.reason}.")
       continue
     })
@@ -61,8 +67,9 @@ fn is_header(cells: [Text]) -> Bool {
     and amount.bytes.first()?.is_digit() == false
 }
 
-fn read_row(cells: [Text], allows_commas: Bool) -> LineDetails {
-  [name, scope, amount] = cells
+fn read_row(row: Row, allows_commas: Bool) -> LineDetails {
+  if row.is_joined { fail BadRow { reason: "a quote joins it to the next row" } }
+  [name, scope, amount] = row.cells
     else fail BadRow { reason: "it needs just a source, a scope and the tonnes" }
   LineDetails {
     name: Title.of(name) else fail BadRow { reason: "the source needs 1 to 120 characters" },

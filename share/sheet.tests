@@ -91,3 +91,8 @@ test "a sheet with no problem has every row's tonnes, wherever its quotes are" (
     expect sheet.lines.map(line => line.reported) == samples.map(((_, reported)) => reported)
   }
 }
+
+test "a source that's wrapped over two lines is still one row" {
+  expect read_sheet("\"Gas, ovens\nand kilns\",1,5")
+    == Sheet { lines: [LineDetails { name: "Gas, ovens\nand kilns", reported: 5 }] }
+}
