@@ -1,6 +1,7 @@
 import test_tabs
 import server/scenarios { wait }
-import ./firm { Firm, acme_audit, check_named, claim_named }
+import ./firm { Firm, acme_audit, check_named, claim_named, details }
+import ./lines
 import ./main { play }
 
 test "the working paper has every line and the totals, and no note can run as a formula"
@@ -39,5 +40,15 @@ test "Download saves the audit as it stands now, in a file that Excel can read"
     expect tab.downloads()[0].body.starts_with(
       "\u{feff}Line,Source,Scope,Reported (t),Supported (t),Error (t),Status,Who,Note\r\n"
     )
+  })
+}
+
+test "a spreadsheet won't take a source or a note for a number or a date" with scenarios {
+  play(() => {
+    Firm { id, lena, ann, .. } = acme_audit()
+    lena.send(Server.lines.add(id, [details("3-4", 900)]))
+    check_named(ann, id, "3-4", 900, note: "0040063813339312")
+    expect ann.send(Server.working_paper.as_csv(id)).lines()[1]
+      == "7,'3-4,Scope 1,900,900,0,agreed,ann,'0040063813339312"
   })
 }
