@@ -6,13 +6,23 @@ import ./access
 import ./board { ShownLine }
 import ./state { State }
 
+// What people typed is marked as words, so that a spreadsheet won't make a date or a number of it.
+const columns: List<(Str, csv.ColumnFormat)> = [
+  ("Line", :general),
+  ("Source", :words),
+  ("Scope", :general),
+  ("Reported (t)", :general),
+  ("Supported (t)", :general),
+  ("Error (t)", :general),
+  ("Status", :general),
+  ("Who", :words),
+  ("Note", :words),
+]
+
 export query as_csv(user: User, db: State, audit_id: Text) -> Text {
   viewer = access.viewer(db, user, audit_id)
-  var sheet = csv.Writer.for_people(',')
-  sheet.write_row([
-    "Line", "Source", "Scope", "Reported (t)", "Supported (t)", "Error (t)", "Status", "Who",
-    "Note",
-  ])
+  var sheet = csv.Writer.for_people(',', columns.map(((_, kind)) => kind))
+  sheet.write_row(columns.map(((heading, _)) => Text(heading)))
   for line in board.shown_lines(db, viewer) { sheet.write_row(cells(line)) }
 
   totals = tally(viewer.figures(db), viewer.audit.allowance)

@@ -49,6 +49,6 @@ test "a spreadsheet won't take a source or a note for a number or a date" with s
     lena.send(Server.lines.add(id, [details("3-4", 900)]))
     check_named(ann, id, "3-4", 900, note: "0040063813339312")
     expect ann.send(Server.working_paper.as_csv(id)).lines()[1]
-      == "7,'3-4,Scope 1,900,900,0,agreed,ann,'0040063813339312"
+      == `"7","'3-4","Scope 1","900","900","0","agreed","ann","'0040063813339312"`
   })
 }
