@@ -135,3 +135,15 @@ test "of two people who take one name at once, only one gets it" with scenarios 
     expect everyone.count(person => person.send(Server.account.my_name()) == "Cy") == 1
   })
 }
+
+test "hidden characters can't make a name read as someone else's, or as nothing" with scenarios {
+  play(() => {
+    (ann, _) = (joined("ann"), joined("lena"))
+
+    // A browser draws the first of these backwards.
+    disguises: List<UserName> = ["\u{202e}anel", "lena\u{2800}", "le\u{200a}na", "\u{3164}"]
+    for name in disguises {
+      expect ann.send(Server.account.rename(Edit.of("ann", name))) fails e and e.kind is :invalid
+    }
+  })
+}
