@@ -14,6 +14,13 @@ fn new_names_are_free(before: State, after: State) -> Bool {
   })
 }
 
+fn new_names_are_legible(before: State, after: State) -> Bool {
+  after.names.all_changes(before.names, (_, _, new_name) => {
+    name = new_name else return true
+    is_legible(name)
+  })
+}
+
 fn leads_change_audits(before: State, after: State, tx: saved_state.Tx) -> Bool {
   after.audits.all_changes(before.audits, (_, old_audit, _) => {
     tx.role >= Role.lead.rank() and old_audit?.admits(tx.user_id, tx.role) != false

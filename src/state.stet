@@ -8,6 +8,7 @@ import server/private_rows { Private, Reader }
 import server/saved_state
 import server/store
 import ../share/figures { Figure, Progress, Tonnes, tally }
+import ../share/legibility { is_legible }
 import ../share/line_details { LineDetails, Title }
 import ../share/work_list { is_listed }
 import ./roles { Role }
@@ -192,6 +193,9 @@ pub State is saved_state.Stored {
     kept_distinct =
       tx.keeps_rule("nobody takes a name that someone else has", new_names_are_free(before, after))
     proved require kept_distinct
+
+    kept_legible = tx.keeps_rule("a new name is legible", new_names_are_legible(before, after))
+    proved require kept_legible
 
     kept_leads = tx.keeps_rule(
       "only a lead starts an audit, or changes one that they're on",

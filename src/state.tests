@@ -90,6 +90,41 @@ test "nobody takes a name that someone else has" {
   expect is_allowed("ann", db => db.names.put("ann", "Lena J. Okafor"))
 }
 
+// Controls, spaces, joiners, direction marks, fillers, selectors, tags and blank symbols.
+const hidden_ranges: List<(u32, u32)> = [
+  (0x0, 0x20), (0x7f, 0xa0), (0xad, 0xad), (0x34f, 0x34f), (0x61c, 0x61c), (0x115f, 0x1160),
+  (0x2000, 0x200f), (0x2028, 0x202f), (0x205f, 0x206f), (0x2800, 0x2800), (0x3000, 0x3000),
+  (0x3164, 0x3164), (0xfe00, 0xfe0f), (0xfeff, 0xfeff), (0xfff9, 0xfffc), (0x1d159, 0x1d159),
+  (0xe0020, 0xe007f),
+]
+
+fn hidden_characters() -> List<Char> {
+  var found = List<Char>()
+  for (first, last) in hidden_ranges {
+    for code in first..=last { found.push(Char.of(code) else panic("not a character")) }
+  }
+
+  found
+}
+
+test "no hidden character makes a name, or makes a taken name free" {
+  for c in hidden_characters() {
+    for name in ["{c}", "{c}Lena Okafor", "Le{c}na Okafor", "Lena{c}Okafor", "Lena Okafor{c}"] {
+      if UserName.of(name) is some(valid) {
+        expect not is_allowed("ann", db => db.names.put("ann", valid))
+      }
+    }
+  }
+}
+
+test "a name can be in any script, but can't be drawn backwards" {
+  name: UserName = each("Zoë O’Neill", "李娜", "שרה", "علی\u{200c}رضا", "अनन्या")
+  expect is_allowed("ann", db => db.names.put("ann", name))
+
+  backwards: UserName = each("\u{202e}oB", "\u{200f}o\u{200f}B", "\u{2067}o\u{61c}B")
+  expect not is_allowed("ann", db => db.names.put("ann", backwards))
+}
+
 test "only a lead starts an audit, or changes one that they're on" {
   raised = Audit { ..acme, allowance: 900 }
   expect is_allowed("lena", db => db.audits.put("acme", raised))
