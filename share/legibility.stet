@@ -15,10 +15,24 @@ fn is_direction_mark(c: Char) -> Bool {
 }
 
 pub fn shows_something(text: Str) -> Bool {
-  not unicode.trim_where(text, c => not is_visible(c)).is_empty()
+  for c in text.chars {
+    if is_visible(c) { return true }
+  }
+
+  false
 }
 
-fn has_direction_mark(text: Str) -> Bool { unicode.split_where(text, is_direction_mark).size > 1 }
-
 // Whether it shows something, and in the order that it was typed.
-pub fn is_legible(text: Str) -> Bool { shows_something(text) and not has_direction_mark(text) }
+pub fn is_legible(text: Str) -> Bool {
+  for c in text.chars {
+    if is_direction_mark(c) { return false }
+  }
+
+  shows_something(text)
+}
+
+// For comparing two texts. It leaves out what a reader may not notice: case, spaces, invisible
+// characters and letters' widths.
+pub fn as_read(text: Str) -> Text {
+  unicode.name_key(unicode.split_where(unicode.nfkc(text), c => not is_visible(c)).join(""))
+}

@@ -3,6 +3,7 @@ import calls { Edit }
 import error
 import server/backend { Password, Session, User }
 import ../share/joining { anyone_may_join }
+import ../share/legibility { is_legible }
 import ./account_mail
 import ./roles { Role }
 import ./state { database, State }
@@ -11,14 +12,20 @@ pub type UserName = state.UserName
 
 pub fn name_of(db: State, user_id: Str) -> Text { db.names.get(user_id) else "A withdrawn invitee" }
 
-pub fn set_name(edit db: State, user_id: Str, name: UserName) {
+// Why this person can't have the name, if they can't.
+pub fn name_problem(db: State, user_id: Str, name: UserName) -> Literal? {
+  if not is_legible(name) { return "That name has hidden characters. Type it afresh." }
   if state.is_name_taken(db.names, name, user_id) {
+    return "Someone else has that name. Add an initial, or a middle name."
+  }
+
+  none
+}
+
+pub fn set_name(edit db: State, user_id: Str, name: UserName) {
+  if name_problem(db, user_id, name) is some(problem) {
     // Joining can't fail with a CallError, so this builds what the page is sent as one.
-    refusal = error.with_field(error.bad_request(), "name")
-    fail error.with_sentence(
-      refusal,
-      "Someone else has that name. Add an initial, or a middle name.",
-    )
+    fail error.with_sentence(error.with_field(error.bad_request(), "name"), problem)
   }
 
   db.names.put(user_id, name)

@@ -30,7 +30,7 @@ pub fn add_first_admin() {
 // A name that's taken mustn't keep the server from starting.
 fn name_admin(edit db: State, id: Str) {
   var name: UserName = "Admin", count = 1
-  while state.is_name_taken(db.names, name, id) {
+  while account.name_problem(db, id, name) is not none {
     count += 1
     name = UserName.of("Admin {count}") else panic("that's a short name")
   }

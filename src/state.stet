@@ -2,13 +2,12 @@
 // synced to a log on disk before the reply is sent.
 part rules
 
-import unicode
 import server/members
 import server/private_rows { Private, Reader }
 import server/saved_state
 import server/store
 import ../share/figures { Figure, Progress, Tonnes, tally }
-import ../share/legibility { is_legible }
+import ../share/legibility { as_read, is_legible }
 import ../share/line_details { LineDetails, Title }
 import ../share/work_list { is_listed }
 import ./roles { Role }
@@ -25,13 +24,6 @@ pub fn is_name_taken(names: store.Table<Text, UserName>, name: Str, user_id: Str
 
   wanted = as_read(name)
   names.all().to_list().any(((id, other)) => id != user_id and as_read(other) == wanted)
-}
-
-// Leaves out what a reader wouldn't notice: case, spacing, invisible characters and letters'
-// widths.
-fn as_read(name: Str) -> Text {
-  visible = unicode.split_where(unicode.nfkc(name), unicode.is_default_ignorable).join("")
-  unicode.name_key(unicode.words(visible).join(" "))
 }
 
 pub type Note = Text where it.char_count() <= 1_000, "Keep this to 1,000 characters."
