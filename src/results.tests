@@ -70,7 +70,7 @@ test "the note that a result already had isn't a reason to correct it" {
     Firm { id, ann, .. } = acme_audit()
     check_named(ann, id, "Kilns", 50, note: "Invoices.")
     first = Finding { supported: 50, note: "Invoices." }
-    for note in ["Invoices.", "Invoices. ", " ", ""] {
+    for note in ["Invoices.", "Invoices. ", " ", "", "Invoices.\u{a0}", "\u{ad}"] {
       wiping_out = Edit.of(first, Finding { supported: 500, note })
       expect ann.send(Server.results.correct(id, 2, wiping_out)) fails e
         and e.message == "Say in the note why the result has changed."

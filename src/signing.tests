@@ -73,6 +73,18 @@ test "of a sign-off and a correction that cross, only one is saved" {
   })
 }
 
+test "a reason that can't be seen isn't taken for a reopening" with test_tabs {
+  play(() => {
+    Firm { id, lena, .. } = complete_audit()
+    sign(lena, id)
+    tab = lena.open_tab("/audits/{id}")
+    tab.click("Reopen")
+    tab.type("Reason", "\u{200e}")
+    tab.click("Reopen it")
+    expect tab.is_visible("Give a reason, in up to 1,000 characters.")
+  })
+}
+
 fn worse_kilns() -> Edit<Finding> {
   Edit.of(Finding { supported: 496 }, Finding { supported: 400, note: "Counted twice." })
 }
