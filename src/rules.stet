@@ -152,8 +152,8 @@ fn corrections_have_reasons(before: State, after: State) -> Bool {
     some(:checked(earlier)) = line_in(old_row)?.work else return true
     some(:checked(outcome)) = line_in(new_row)?.work else return true
     reason = outcome.finding.note
-    not reason.is_blank()
-      and reason.trim() != earlier.finding.note.trim()
+    shows_something(reason)
+      and as_read(reason) != as_read(earlier.finding.note)
       and is_recorded_with(before, after, key.0, note => note == reason)
   })
 }
@@ -163,7 +163,7 @@ fn new_terms_have_reasons(before: State, after: State) -> Bool {
     (some(earlier), some(audit)) = (old_audit, new_audit) else return true
     is_reopened = earlier.sign_off is not none and audit.sign_off is none
     (audit.allowance == earlier.allowance and not is_reopened)
-      or is_recorded_with(before, after, id, note => not note.is_blank())
+      or is_recorded_with(before, after, id, note => shows_something(note))
   })
 }
 

@@ -7,7 +7,7 @@ import server/private_rows { Private, Reader }
 import server/saved_state
 import server/store
 import ../share/figures { Figure, Progress, Tonnes, tally }
-import ../share/legibility { as_read, is_legible }
+import ../share/legibility { as_read, is_legible, shows_something }
 import ../share/line_details { LineDetails, Title }
 import ../share/work_list { is_listed }
 import ./roles { Role }

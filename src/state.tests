@@ -265,6 +265,16 @@ test "a correction has a reason of its own, which goes in the history" {
   expect not may_wipe_out_error(no_reason, no_reason)
 }
 
+test "no hidden character is a reason, or makes one of the old note" {
+  raised = Audit { ..acme, allowance: 900 }
+  for c in hidden_characters() {
+    expect not is_allowed("lena", note: "{c}", db => db.audits.put("acme", raised))
+    for note in ["{c}", "Invoices.{c}", "In{c}voices."] {
+      expect not may_wipe_out_error(Note(note), note)
+    }
+  }
+}
+
 test "a new allowance and a reopening each have a reason in the history" {
   var before = sample_state()
   before.audits.put("acme", each(Audit { ..acme, allowance: 5 }, signed_by("lena", acme.allowance)))
