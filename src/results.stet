@@ -1,6 +1,7 @@
 // Entering the amount that the evidence supports, and correcting it.
 import calls { Edit }
 import server/backend { Tx, User }
+import ../share/legibility { as_read, shows_something }
 import ../share/wording { tonnes }
 import ./access
 import ./claiming
@@ -47,7 +48,7 @@ export mutation correct(
 
   finding = change.over(outcome.finding)
   if finding == outcome.finding { return finding }
-  if finding.note.is_blank() or finding.note.trim() == outcome.finding.note.trim() {
+  if not shows_something(finding.note) or as_read(finding.note) == as_read(outcome.finding.note) {
     fail calls.invalid("Say in the note why the result has changed.", field: "note")
   }
 
