@@ -2,7 +2,8 @@ import calls
 import test_tabs { css }
 import server/scenarios
 import ./account
-import ./firm { Firm, acme_audit, claim_named, empty_audit }
+import ./firm { Firm, acme_audit, check_named, claim_named, details, empty_audit }
+import ./lines
 import ./main { play }
 import ./team
 
@@ -48,5 +49,15 @@ test "the second page starts where the first one ends" with test_tabs {
     tab.click("Older")
     expect tab.texts(css(".deed"))
       == ["lena added ann, bo to the team", "lena started the audit, with an allowance of 100 t"]
+  })
+}
+
+test "a line's name can't turn the history's figures round" with test_tabs {
+  play(() => {
+    Firm { id, lena, .. } = acme_audit()
+    lena.send(Server.lines.add(id, [details("Quarry\u{202e}", 901)]))
+    check_named(lena, id, "Quarry\u{202e}", 850)
+    expect lena.open_tab("/audits/{id}/history").texts(css(".deed"))[0]
+      == "lena checked “Quarry”, and can support 850 t against 901 t reported"
   })
 }
