@@ -36,3 +36,8 @@ pub fn is_legible(text: Str) -> Bool {
 pub fn as_read(text: Str) -> Text {
   unicode.name_key(unicode.split_where(unicode.nfkc(text), c => not is_visible(c)).join(""))
 }
+
+// For text that shares a paragraph with a figure, which it could otherwise turn round.
+pub fn without_direction_marks(text: Str) -> Text {
+  unicode.split_where(text, is_direction_mark).join("")
+}

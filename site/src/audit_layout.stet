@@ -2,6 +2,7 @@
 import icons { Icon }
 import router
 import widgets/tabs
+import ../../share/legibility { without_direction_marks }
 import ../../share/wording { tonnes }
 import ../../src/audits { Summary }
 import ./layout { Shell }
@@ -21,13 +22,14 @@ fn Section.address(self, audit_id: Str) -> Href {
 
 pub view AuditLayout(id: Text, children: view()) at "/audits/{id}" in Shell {
   live audit = await Server.audits.one(id)
+  live period = without_direction_marks(@audit.subject.period)
   live section = Section.from_name(router.segments().get(2) else "") else :work
 
   <title>"{@audit.subject.company}: {@section.title}"</title>
   <header>
     <hgroup>
       <h1>{@audit.subject.company}</h1>
-      <p>"{@audit.subject.period} · {tonnes(@audit.tally.allowance)} allowed"</p>
+      <p>"{@period} · {tonnes(@audit.tally.allowance)} allowed"</p>
     </hgroup>
     if @audit.may_manage { <TermsButtons audit={@audit}/> }
   </header>

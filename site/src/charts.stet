@@ -1,5 +1,6 @@
 // The drawings beside the work list.
 import ../../share/figures { Tally }
+import ../../share/legibility { without_direction_marks }
 import ../../share/wording { tonnes }
 import ../../src/board { ShownLine, Status }
 import ./line_parts { StatusLabel, status_title }
@@ -67,10 +68,11 @@ pub view LineColumns(lines: List<ShownLine>) {
 
 // A checked line is only red for as much of its height as its error.
 view LineColumn(line: ShownLine, largest: Int) {
+  live name = without_direction_marks(line.details.name)
   live reported = line.details.reported
   live shade: Status = if line.error is none { line.status } else { :agreed }
 
-  <div data-tip="{line.details.name}: {tonnes(@reported)}, {status_title(line.status).lower_ascii()}">
+  <div data-tip="{@name}: {tonnes(@reported)}, {status_title(line.status).lower_ascii()}">
     <span class="is-{@shade.name}" style.height="{percent(@reported, largest)}%">
       if line.error is some(error) and error > 0 {
         <span class="is-error" style.height="{percent(min(error, @reported), @reported)}%"></span>

@@ -1,6 +1,7 @@
 // All that has been done to an audit, newest first.
 import avatar { Avatar }
 import locale
+import ../../share/legibility { without_direction_marks }
 import ../../src/history
 import ./audit_layout { AuditLayout }
 
@@ -17,9 +18,9 @@ view HistoryScreen(id: Text, before: Text? = none) at "/audits/{id}/history" in 
             if entry.new_name is some(new_name) {
               " (now " <strong><bdi>{new_name}</bdi></strong> ")"
             }
-            " {entry.deed}"
+            " {without_direction_marks(entry.deed)}"
           </p>
-          if not entry.note.is_blank() { <p class="note">{entry.note}</p> }
+          if not entry.note.is_blank() { <p class="note">{without_direction_marks(entry.note)}</p> }
           <small>{locale.date_time(entry.at)}</small>
         </div>
       </li>
