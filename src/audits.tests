@@ -1,6 +1,6 @@
 import test_tabs { css }
 import server/scenarios { anonymous }
-import ./account { joined }
+import ./account { joined, signed_in }
 import ./firm { Firm, acme_audit, check_named, claim_named, set_allowance }
 import ./main { play }
 import ./people { invited }
@@ -34,6 +34,16 @@ test "someone who has only joined can't start an audit, and sees none" with test
     expect not tab.is_visible("New audit") and not tab.is_visible("Acme")
     expect mal.send(starting) fails e and e.kind is :forbidden
     expect anonymous().send(Server.audits.list()) fails e and e.kind is :signed_out
+  })
+}
+
+test "an admin's first screen has every audit, and a lead's has their own, newest first" {
+  play(() => {
+    ((lena, _), (mal, _)) = (invited("lena", :lead), invited("mal", :lead))
+    starting = Server.audits.start(Subject { company: "Acme", period: "2026" }, 100)
+    (first, second, third) = (lena.send(starting), mal.send(starting), lena.send(starting))
+    expect lena.send(Server.audits.list()).map(it => it.id) == [third, first]
+    expect signed_in("admin").send(Server.audits.list()).map(it => it.id) == [third, second, first]
   })
 }
 

@@ -1,8 +1,14 @@
 import calls
 import test_tabs { css }
 import server/scenarios
+import ../share/line_details { LineDetails }
 import ./account
-import ./firm { Firm, acme_audit, check_named, claim_named, details, empty_audit }
+import ./firm {
+  Firm, acme_audit, check_named, claim_named, complete_audit, details, empty_audit, line_named,
+  set_allowance, sign,
+}
+import ./claiming
+import ./signing
 import ./lines
 import ./main { play }
 import ./team
@@ -59,5 +65,32 @@ test "a line's name can't turn the history's figures round" with test_tabs {
     check_named(lena, id, "Quarry\u{202e}", 850)
     expect lena.open_tab("/audits/{id}/history").texts(css(".deed"))[0]
       == "lena checked “Quarry”, and can support 850 t against 901 t reported"
+  })
+}
+
+test "the history says what a line was, who lost a claim, and what was signed for" {
+  play(() => {
+    Firm { id, lena, ann, .. } = complete_audit()
+    refuse = LineDetails { name: "Refuse", scope: :scope_3, reported: 15 }
+    _ = lena.send(Server.lines.update(id, 6, calls.Edit.of(details("Waste", 10), refuse)))
+    for person in [copy ann, copy lena] {
+      claim_named(ann, id, "Fleet")
+      person.send(Server.claiming.release(id, 1, line_named(ann, id, "Fleet").hold_id))
+    }
+
+    set_allowance(lena, id, 110)
+    sign(lena, id)
+    lena.send(Server.signing.reopen(id, "A late invoice came."))
+    expect ann.send(Server.history.list(id, none)).entries[..8].map(it => "{it.name} {it.deed}")
+      == [
+        "lena reopened the audit",
+        "lena signed off, with 10 t of errors and 95 t unchecked",
+        "lena changed the allowance from 100 t to 110 t",
+        "lena took “Fleet” back from ann",
+        "ann claimed “Fleet”",
+        "ann handed back “Fleet”",
+        "ann claimed “Fleet”",
+        "lena changed “Waste” (Scope 1, 10 t) to “Refuse” (Scope 3, 15 t)",
+      ]
   })
 }

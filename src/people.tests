@@ -62,6 +62,28 @@ test "an admin can disable another, even the first, but not themselves" with sce
   })
 }
 
+test "someone who is enabled again can sign in" with scenarios {
+  play(() => {
+    ((_, ann_id), admin) = (invited("ann"), signed_in("admin"))
+    for is_disabled in [true, false] { admin.send(Server.people.set_disabled(ann_id, is_disabled)) }
+    expect signed_in("ann").send(Server.account.my_name()) == "ann"
+  })
+}
+
+test "withdrawing an invitation ends its link, and frees its name and address" with scenarios {
+  play(() => {
+    (admin, since) = (signed_in("admin"), checkpoint())
+    admin.send(Server.people.invite("ann", "ann@example.com", :assistant))
+    code = mailed_code("ann", since)
+    admin.send(Server.people.withdraw(id_of(admin, "ann")))
+    expect anonymous().send(Server.reset.set_password(code, "a-password")) fails e
+      and e.kind is :invalid
+
+    (_, ann_id) = invited("ann")
+    expect admin.send(Server.people.withdraw(ann_id)) fails e and e.code == "in_use"
+  })
+}
+
 test "a further admin from the settings gets a name that's free" {
   var db = State {}
   db.names.put("first", "Admin")
