@@ -5,14 +5,17 @@
 // and not by the code, and only sometimes pass.
 import calls { Edit, Seen }
 import server/backend { Tx, User }
-import ../share/figures { Tally, tally }
+import ../share/figures { Tally, Tonnes, tally }
+import ../share/line_details { LineDetails }
 import ../share/work_list { is_listed }
 import ./access
+import ./audits
 import ./claiming
+import ./lines
 import ./results
 import ./roles { Role }
 import ./signing
-import ./state { Finding, State, saved_line }
+import ./state { Finding, Reason, State, saved_line }
 
 pub fn listed_line_can_be_claimed(
   user: User,
@@ -79,6 +82,47 @@ pub fn correction_is_saved_as_sent(
     before is some(earlier)
       and change.over(earlier) returns sent
       and saved_finding(db, id, number) == sent
+  )
+}
+
+pub fn edited_line_is_saved_as_sent(
+  user: User,
+  edit db: State,
+  edit tx: Tx,
+  id: Text,
+  number: Int,
+  change: Edit<LineDetails>,
+) -> ProofOnly<Bool> fails nothing {
+  claim result
+
+  spec before = saved_line(db.lines, id, number)?.details
+  _ = lines.update(user, edit db, edit tx, id, number, change) catch _ { return proof_only(true) }
+  proof_only(
+    before is some(earlier)
+      and change.over(earlier) returns sent
+      and saved_line(db.lines, id, number)?.details == sent
+  )
+}
+
+pub fn allowance_is_saved_as_sent(
+  user: User,
+  edit db: State,
+  edit tx: Tx,
+  id: Text,
+  change: Edit<Tonnes>,
+  reason: Reason,
+) -> ProofOnly<Bool> fails nothing {
+  claim result
+
+  spec before = db.audits.row(id)?.allowance
+  _ = audits.set_allowance(user, edit db, edit tx, id, change, reason) catch _ {
+    return proof_only(true)
+  }
+
+  proof_only(
+    before is some(earlier)
+      and change.over(earlier) returns sent
+      and db.audits.row(id)?.allowance == sent
   )
 }
 

@@ -29,7 +29,8 @@ pub fn is_name_taken(names: store.Table<Text, UserName>, name: Str, user_id: Str
 pub type Note = Text where it.char_count() <= 1_000, "Keep this to 1,000 characters."
 
 pub type Reason = Text
-  where shows_something(it) and it.char_count() <= 1_000, "Give a reason, in up to 1,000 characters."
+  where shows_something(it) and it.char_count() <= 1_000,
+    "Give a reason, in up to 1,000 characters."
 
 // Whose report is being audited, and for when.
 pub data Subject { company: Title, period: Title }
