@@ -30,14 +30,14 @@ NOTES.md has the rules and the open questions. In the code, start with share/fig
 - A claim ends only when its holder ends it or a lead takes the line back, in a change that touches no other line and no allowance. So a change in the list never takes a line away.
 - No audit is deleted. Nobody is taken off a team while they hold a line, or takes themselves off. A holder can still lose access, if their account is disabled or they were only there as an admin, and the line is then theirs until a lead takes it back.
 - Only its holder enters a line's first result, and only that result's author or a lead corrects it. A checked line stays checked, and what was reported can't change while a line is claimed or checked.
-- A correction has a new note that isn't blank, which goes in the history. A new allowance and a reopening each have a reason there too.
+- A correction has a note that can be seen and doesn't read like the old one, which goes in the history. A new allowance and a reopening each have a reason there that can be seen.
 - An audit is only signed off when it's complete and no line is held, and it can't then change until it's reopened.
 - Every change to an audit adds an entry to its history, with its maker's account, their name at the time, and the time. No entry is edited or removed.
-- Nobody takes a name that counts as the same as someone else's. Which names count as the same is only tested.
+- Nobody takes a name that reads like someone else's, or one that isn't legible.
 
-These rules are also checked as each change is saved. They don't look at rows that an earlier release saved.
+What can be seen, is legible or reads alike is decided in share/legibility.stet, which is only tested. These rules are also checked as each change is saved. They don't look at rows that an earlier release saved.
 
-**That valid work is accepted** (src/acceptance.stet). While an audit is open, anyone on its team can claim a listed line, its holder can enter its result, and a lead who has seen the current totals can sign off complete work with no line held. A result or a correction is saved as it was sent.
+**That valid work is accepted** (src/acceptance.stet). While an audit is open, anyone on its team can claim a listed line, its holder can enter its result, and a lead who has seen the current totals can sign off complete work with no line held. A result, a correction, an edited line or a new allowance is saved as it was sent.
 
 **Privacy.** Only an audit's team and the admins are let in to read its lines and history, or find it on their first screen. Anyone else who is signed in and names it, in any of the calls that src/privacy.stet lists, gets the refusal that they'd get if it didn't exist. That says nothing of timing.
 
@@ -45,17 +45,19 @@ These rules are also checked as each change is saved. They don't look at rows th
 
 ## What's only tested
 - That the other changes are accepted when they should be, which line "Claim the largest" takes, which claims are marked as no longer needed, and which buttons someone is offered. In random runs, three people try every kind of move on an audit's lines, allowance, team and sign-off, allowed or not, against a model that tries every choice of lines (src/random_runs.tests).
+- Who can give a role, or invite, withdraw or disable someone. The proofs take each person's role as given.
+- That a new audit and new lines are saved as they were sent, and that the first screen leaves out none of someone's audits.
 - The reported total, and how the errors divide into overstated and understated.
 - The limit on an audit's lines, that their names differ, that a batch is added or removed whole, and that numbers aren't used again.
 - The wording of the history and of each refusal, and that the history shows someone's new name.
 - That no other reply, such as one about their own audit, tells a stranger of an audit's name, allowance, lines or findings.
 - Screens that are behind, lost replies, crashes and restarts, and people acting at once, in about ten orders for each race.
-- All of the page, with its figures and drawings, and the downloaded spreadsheet and accounts.
+- All of the page, with its figures, its drawings and the typing that it keeps, and the downloaded spreadsheet and accounts.
 
 `stet test --scripts` runs the tests, with an audit of the largest size through the built server. src/showcase.tests has a realistic audit for screenshots.
 
 ## Stet's parts
-The page uses the starter's look, extra/data_table, dialogs, toasts, tabs, menus, tooltips, `MultiSelect`, uploads' file button, avatars and icons. It leaves out data_table's grid, since each edit to a figure should be a deliberate entry in the history, and uploads' queue, since a sheet is read in the browser. Nothing is ordered by hand, so there's no extra/sortable, and there are too few commands for shortcuts. There's no part for charts, so those are plain markup.
+The page uses the starter's look, extra/data_table, dialogs, toasts, tabs, menus, tooltips, `MultiSelect`, drafts, uploads' file button, avatars and icons. It leaves out data_table's grid, since each edit to a figure should be a deliberate entry in the history, and uploads' queue, since a sheet is read in the browser. Nothing is ordered by hand, so there's no extra/sortable, and there are too few commands for shortcuts. There's no part for charts, so those are plain markup.
 
 ## Putting it online
 Stet's pages are experimental, and `stet doc KNOWN.pages` lists their known bugs.
