@@ -22,8 +22,9 @@ pub fn is_name_taken(names: store.Table<Text, UserName>, name: Str, user_id: Str
     other_id != user_id and names.row(other_id) is some(other) and as_read(other) == as_read(name)
   }
 
-  wanted = as_read(name)
-  names.all().to_list().any(((id, other)) => id != user_id and as_read(other) == wanted)
+  (wanted, rows) = (as_read(name), names.all().to_list())
+  prove every (id, other) in rows { identical(names.row(id), some(other)) }
+  rows.any(((id, other)) => id != user_id and as_read(other) == wanted)
 }
 
 pub type Note = Text where it.char_count() <= 1_000, "Keep this to 1,000 characters."
