@@ -96,3 +96,18 @@ test "a source that's wrapped over two lines is still one row" {
   expect read_sheet("\"Gas, ovens\nand kilns\",1,5")
     == Sheet { lines: [LineDetails { name: "Gas, ovens\nand kilns", reported: 5 }] }
 }
+
+test "empty cells after the third are ignored, in the headings too" {
+  expect read_sheet("Source,Scope,Tonnes,,\nGas,1,100,,\nFleet,1,50") == Sheet {
+    header: "Source, Scope, Tonnes",
+    lines: [
+      LineDetails { name: "Gas", reported: 100 },
+      LineDetails { name: "Fleet", reported: 50 },
+    ],
+  }
+
+  expect read_sheet("Gas,1,100,,x")
+    == Sheet { problems: ["Row 1: it needs just a source, a scope and the tonnes."] }
+  expect read_sheet("Gas,1,,")
+    == Sheet { problems: ["Row 1: “” isn't whole tonnes, from 0 to 10 billion."] }
+}
