@@ -111,3 +111,18 @@ test "empty cells after the third are ignored, in the headings too" {
   expect read_sheet("Gas,1,,")
     == Sheet { problems: ["Row 1: “” isn't whole tonnes, from 0 to 10 billion."] }
 }
+
+type Padding = Int where 0 <= it <= 3
+
+test "a sheet reads the same, however many empty cells end each row" (paddings: [Padding; 3]) {
+  separator = each("\t", ",", ";", "|")
+  plain = [
+    each("Source|Scope|Tonnes", "Oil, heavy|1|7"),
+    "Gas, ovens|1|100",
+    each("Power, grid|2|40", "Power, grid|2|", "Power, grid|2|40||x"),
+  ].map(row => if separator == "," { row.replace(", ", " ") } else { Text(row) })
+  blank = each("|", "| ")
+  padded = List.filled_by(3, i => plain[i] + blank.repeat(paddings[i]))
+  expect read_sheet(padded.join("\n").replace("|", separator))
+    == read_sheet(plain.join("\n").replace("|", separator))
+}
