@@ -14,7 +14,7 @@ data Row { number: Int, cells: List<Text>, is_joined: Bool }
 data BadRow { reason: Text }
 
 pub fn read_sheet(text: Str) -> Sheet {
-  separator: csv.Separator = if text.has('\t') { '\t' } else { csv.guess_separator(text) }
+  separator = separator_in(text)
   var rows = List<Row>(), unreadable = List<Text>(), reader = csv.reader(text, separator)
   loop {
     has_row = reader.next() catch error {
@@ -23,7 +23,7 @@ pub fn read_sheet(text: Str) -> Sheet {
     }
 
     if not has_row { break }
-    cells = reader.row.map(cell => Text(unicode.trim(cell)))
+    cells = tidy(reader.row)
     if cells.any(cell => not cell.is_empty()) {
       is_joined = reader.row.any(cell => holds_a_row(cell, separator))
       rows.push(Row { number: reader.row_number, cells, is_joined })
@@ -34,6 +34,22 @@ pub fn read_sheet(text: Str) -> Sheet {
   var sheet = read_rows(rows, allows_commas: separator != ';')
   sheet.problems.append(unreadable)
   sheet
+}
+
+const padding = ascii_set(",;| ")
+
+// The guess goes by how many cells each row has, so it mustn't see the empty ones at the end.
+fn separator_in(text: Str) -> csv.Separator {
+  if text.has('\t') { return '\t' }
+  unpadded = text.lines().map(row => row.trim_end_chars(padding)).join("\n")
+  csv.guess_separator(if unpadded.is_blank() { text } else { unpadded })
+}
+
+// A spreadsheet often saves empty columns after its last one.
+fn tidy(row: [Text]) -> List<Text> {
+  var cells = row.map(cell => Text(unicode.trim(cell)))
+  while cells.size > 3 and cells.last() == "" { _ = cells.pop() }
+  cells
 }
 
 // All that's between two stray quotes, such as ditto marks, is read as one cell.
