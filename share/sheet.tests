@@ -126,3 +126,15 @@ test "a sheet reads the same, however many empty cells end each row" (paddings: 
   expect read_sheet(padded.join("\n").replace("|", separator))
     == read_sheet(plain.join("\n").replace("|", separator))
 }
+
+test "a quote inside a source is an ordinary character, but ditto marks are refused" {
+  expect read_sheet("12\" pipe\t1\t100\n6\" pipe\t1\t50") == Sheet {
+    lines: [
+      LineDetails { name: `12" pipe`, reported: 100 },
+      LineDetails { name: `6" pipe`, reported: 50 },
+    ],
+  }
+
+  expect read_sheet("\"\t1\t100\n\"\t1\t50")
+    == Sheet { problems: ["Row 1: a quote joins it to the next row."] }
+}
