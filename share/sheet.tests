@@ -138,3 +138,24 @@ test "a quote inside a source is an ordinary character, but ditto marks are refu
   expect read_sheet("\"\t1\t100\n\"\t1\t50")
     == Sheet { problems: ["Row 1: a quote joins it to the next row."] }
 }
+
+type Piece = word | quote | space
+
+table Piece.text(self) -> Str {
+  :word  => "pipe"
+  :quote => `"`
+  :space => " "
+}
+
+test "a source that doesn't begin with a quote is read as it's written" (
+  samples: [([Piece; 4], Tonnes); 3],
+) {
+  separator = each("\t", ",", ";", "|")
+  lines = samples.map(((pieces, reported)) => LineDetails {
+    name: Title("12{pieces.map(piece => piece.text()).join("")}".trim()),
+    reported,
+  })
+
+  texts = lines.map(line => "{line.name}{separator}1{separator}{line.reported}")
+  expect read_sheet(texts.join(each("\n", "\r\n"))) == Sheet { lines }
+}
