@@ -41,7 +41,8 @@ None.
 - An audit with no lines isn't complete.
 - An audit has up to 2,000 lines, and an amount is at most 10,000,000,000 t.
 - Each line is in scope 1, 2 or 3. Two lines in one scope can't share a name, whatever its case. Names that are spaced differently count as two.
-- An import adds all of its rows or none, and never rounds. Its columns are the source, the scope and the tonnes. Empty cells after those are ignored, and any other is a problem. Only its first row can be headings, and the dialog then quotes that row. A stray quote is refused, as are two that would join rows together.
+- An import adds all of its rows or none, and never rounds. Its columns are the source, the scope and the tonnes. Empty cells after those are ignored, and any other is a problem. Only its first row can be headings, and the dialog then quotes that row.
+- In an import, a quote is an ordinary character in a cell that doesn't begin with one. A quote that begins a cell has to close at its end, and is refused if it would join rows together, or if a space comes before it.
 - In an import, "1,500" is 1,500 t, unless semicolons separate the cells. It's then refused.
 - A removed line's number isn't used again.
 - Leads can claim lines too, and anyone can hold several.

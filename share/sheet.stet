@@ -8,32 +8,37 @@ import ./line_details { LineDetails, Scope, Title }
 // since a row that was dropped unseen would never be audited.
 pub data Sheet { header: Text? = none, lines: List<LineDetails> = [], problems: List<Text> = [] }
 
-// `number` is the one that a spreadsheet shows.
-data Row { number: Int, cells: List<Text>, is_joined: Bool }
+// `number` is the one that a spreadsheet shows. `flaw` says why its cells can't be told apart.
+data Row { number: Int, cells: List<Text> = [], flaw: Text? = none }
 
 data BadRow { reason: Text }
 
 pub fn read_sheet(text: Str) -> Sheet {
   separator = separator_in(text)
-  var rows = List<Row>(), unreadable = List<Text>(), reader = csv.reader(text, separator)
-  loop {
-    has_row = reader.next() catch error {
-      unreadable.push("Row {error.line}: {error.kind.message()}.")
-      false
-    }
+  rows = split_rows(text, separator)
+    .filter(row => row.flaw is not none or row.cells.any(cell => not cell.is_empty()))
 
-    if not has_row { break }
-    cells = tidy(reader.row)
-    if cells.any(cell => not cell.is_empty()) {
-      is_joined = reader.row.any(cell => holds_a_row(cell, separator))
-      rows.push(Row { number: reader.row_number, cells, is_joined })
+  // Where semicolons separate the cells, "1,500" usually means one and a half.
+  read_rows(rows, allows_commas: separator != ';')
+}
+
+fn split_rows(text: Str, separator: csv.Separator) -> List<Row> {
+  leniency = csv.Leniency { quotes: :allow_bare }  // as in 12" pipe
+  var rows = List<Row>(), reader = csv.line_reader_with(csv.Options { separator, leniency })
+  var number = 0
+  for line in text.split_inclusive('\n') {
+    if not reader.is_mid_row() { number += 1 }
+    match reader.add_line(line) {
+      :row if reader.row.any(cell => holds_a_row(cell, separator)) =>
+        rows.push(Row { number, flaw: "a quote joins it to the next row" })
+      :row => rows.push(Row { number, cells: tidy(reader.row) })
+      :invalid(kind) => rows.push(Row { number, flaw: "{kind.message()}" })
+      :need_input => {}
     }
   }
 
-  // Where semicolons separate the cells, "1,500" usually means one and a half.
-  var sheet = read_rows(rows, allows_commas: separator != ';')
-  sheet.problems.append(unreadable)
-  sheet
+  if reader.end() is :invalid(kind) { rows.push(Row { number, flaw: "{kind.message()}" }) }
+  rows
 }
 
 const padding = ascii_set(",;| ")
@@ -84,7 +89,7 @@ fn is_header(cells: [Text]) -> Bool {
 }
 
 fn read_row(row: Row, allows_commas: Bool) -> LineDetails {
-  if row.is_joined { fail BadRow { reason: "a quote joins it to the next row" } }
+  if row.flaw is some(reason) { fail BadRow { reason } }
   [name, scope, amount] = row.cells
     else fail BadRow { reason: "it needs just a source, a scope and the tonnes" }
   LineDetails {

@@ -86,7 +86,10 @@ test "a sheet with no problem has every row's tonnes, wherever its quotes are" (
   separator = each("\t", ",", ";", "|")
   texts = samples.map(((quotes, reported)) => "{quotes.source()}{separator}1{separator}{reported}")
   sheet = read_sheet(texts.join(each("\n", "\r\n")))
-  if samples.all(((quotes, _)) => quotes is :plain | :around) { expect sheet.problems == [] }
+  if samples.all(((quotes, _)) => quotes is :plain | :around | :closing) {
+    expect sheet.problems == []
+  }
+
   if sheet.problems.is_empty() {
     expect sheet.lines.map(line => line.reported) == samples.map(((_, reported)) => reported)
   }
@@ -158,4 +161,17 @@ test "a source that doesn't begin with a quote is read as it's written" (
 
   texts = lines.map(line => "{line.name}{separator}1{separator}{line.reported}")
   expect read_sheet(texts.join(each("\n", "\r\n"))) == Sheet { lines }
+}
+
+test "the rows after one that can't be split are still read, and no heading hides a row" {
+  expect read_sheet("\"Chef\" knife,1,5\n\"Gas\novens\",1,7\n \"Oil\",1,9") == Sheet {
+    lines: [LineDetails { name: "Gas\novens", reported: 7 }],
+    problems: [
+      "Row 1: there's text after a cell's closing quote.",
+      "Row 3: an unquoted cell contains a quote.",
+    ],
+  }
+
+  expect read_sheet("\"\t1\t100\n\"\tScope\tTonnes")
+    == Sheet { problems: ["Row 1: a quote joins it to the next row."] }
 }
