@@ -175,3 +175,8 @@ test "the rows after one that can't be split are still read, and no heading hide
   expect read_sheet("\"\t1\t100\n\"\tScope\tTonnes")
     == Sheet { problems: ["Row 1: a quote joins it to the next row."] }
 }
+
+test "two ditto marks don't hide a row that ends in a lone CR" {
+  expect read_sheet("\"\t2\t50000\r\"\t3\t30")
+    == Sheet { problems: ["Row 1: a quote joins it to the next row."] }
+}
