@@ -85,8 +85,9 @@ test "a sheet with no problem has every row's tonnes, wherever its quotes are" (
 ) {
   separator = each("\t", ",", ";", "|")
   texts = samples.map(((quotes, reported)) => "{quotes.source()}{separator}1{separator}{reported}")
-  sheet = read_sheet(texts.join(each("\n", "\r\n")))
-  if samples.all(((quotes, _)) => quotes is :plain | :around | :closing) {
+  line_end = each("\n", "\r\n", "\r")
+  sheet = read_sheet(texts.join(line_end))
+  if line_end != "\r" and samples.all(((quotes, _)) => quotes is :plain | :around | :closing) {
     expect sheet.problems == []
   }
 
