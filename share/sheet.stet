@@ -59,7 +59,8 @@ fn tidy(row: [Text]) -> List<Text> {
 
 // All that's between two stray quotes, such as ditto marks, is read as one cell.
 fn holds_a_row(cell: Str, separator: csv.Separator) -> Bool {
-  cell.has('\n') and cell.cut_last('\n').0.bytes.count(byte => byte == separator) >= 2
+  last_break = cell.bytes.find_last_where(byte => byte is '\n' | '\r') else return false
+  cell.bytes[..last_break].count(byte => byte == separator) >= 2
 }
 
 fn read_rows(rows: [Row], allows_commas: Bool) -> Sheet {
