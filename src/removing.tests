@@ -5,6 +5,7 @@ import server/scenarios { wait }
 import ./firm { Firm, acme_audit, claim_named, details }
 import ./lines { ChosenLine }
 import ./main { play }
+import ./board
 
 with scenarios, test_tabs
 
@@ -23,5 +24,45 @@ test "the ticks stay when a line is claimed before its removal is confirmed" {
     tab.click("Remove")
     expect tab.is_visible("“Power” has been claimed or checked, so it can't be changed.")
     expect ticked(tab) == ["Power", "Fleet"]
+  })
+}
+
+// What can happen to a ticked line, or to the network, before the lead confirms.
+type Mishap = claimed | edited | removed | offline
+
+test "whatever refuses a removal, the ticks that can stay do, and it can be sent again" {
+  play(() => {
+    Firm { id, lena, ann, .. } = acme_audit()
+    tab = lena.open_tab("/audits/{id}/lines")
+    for name in ["Power", "Fleet", "Waste"] { tab.click("Select {name}") }
+    tab.click("Remove selected")
+
+    (mishap, power) = (each(Mishap.all), details("Power", 300))
+    match mishap {
+      :claimed => claim_named(ann, id, "Power")
+      :edited => _ = lena.send(Server.lines.update(id, 5, Edit.of(power, details("Power", 400))))
+      :removed =>
+        lena.send(Server.lines.remove(id, Seen.of([ChosenLine { number: 5, details: power }])))
+      :offline => tab.set_network(:offline)
+    }
+
+    wait(each(0s, 3s))  // The page may or may not have heard of it.
+    tab.click("Remove")
+    wait(1m)
+    tab.set_network(:ok)
+    wait(1m)
+    kept: List<Text> = if mishap is :removed {
+      ["Fleet", "Waste"]
+    } else {
+      ["Power", "Fleet", "Waste"]
+    }
+
+    expect ticked(tab) == kept
+
+    if mishap is :claimed { tab.click("Select Power") }
+    tab.click("Remove selected")
+    tab.click("Remove")
+    expect ticked(tab) == []
+    expect lena.send(Server.board.lines(id)).size == if mishap is :claimed { 4 } else { 3 }
   })
 }
