@@ -69,6 +69,8 @@ export mutation remove(
   for number in seen.value.map(line => line.number) {
     invariant changes_only_open_lines(audit_id, old db.lines, db.lines)
 
+    // `check_unchanged` refuses this, so the page knows that the lead has been told of the change.
+    if not db.lines.has((audit_id, number)) { continue }
     chosen.push(ChosenLine { number, details: unclaimed_details(db, lead, number) })
     db.lines.remove((audit_id, number))
   }

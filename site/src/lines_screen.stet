@@ -1,5 +1,5 @@
 // Every line of the company's report. A lead enters, edits and removes them here.
-import calls { Seen }
+import calls
 import icons { Icon }
 import extra/data_table { DataTable, FilterOption }
 import widgets/dialog
@@ -89,16 +89,16 @@ view LinesTable(audit_id: Text, shown: List<ShownLine>, may_manage: Bool, on.cho
     selectable: may_manage,
   )
 
-  fn remove_selected() {
-    chosen = @table.rows_when_selected()
-      .map(line => ChosenLine { number: line.number, details: line.details })
-    question = "Remove {chosen.size.with_noun("line", "lines")}?"
-    detail = "That takes {tonnes(chosen.sum(line => line.details.reported))} out of the audit."
-    if await dialog.confirm(question, detail: detail, accept: "Remove", is_destructive: true) {
-      @table.clear_selection()
+  live chosen =
+    @table.selected_rows().map(line => ChosenLine { number: line.number, details: line.details })
+  live decision = calls.deciding_on(@chosen)
 
-      // allow(unchecked-edit): These are the rows as they were when ticked, which no refresh changes.
-      await Server.lines.remove(audit_id, Seen.of(chosen))
+  fn remove_selected() {
+    question = "Remove {@chosen.size.with_noun("line", "lines")}?"
+    detail = "That takes {tonnes(@chosen.sum(line => line.details.reported))} out of the audit."
+    if await dialog.confirm(question, detail: detail, accept: "Remove", is_destructive: true) {
+      await Server.lines.remove(audit_id, @decision.seen)
+      @table.clear_selection()
     }
   }
 
