@@ -3,8 +3,10 @@
 part of state
 
 fn names_are_own(before: State, after: State, tx: saved_state.Tx) -> Bool {
-  tx.role >= Role.lead.rank()
-    or after.names.all_changes(before.names, (id, _, _) => id == tx.user_id)
+  after.names.all_changes(before.names, (id, old_name, _) => {
+    least = if old_name is none { Role.lead } else { Role.admin }
+    id == tx.user_id or tx.role >= least.rank()
+  })
 }
 
 fn new_names_are_free(before: State, after: State) -> Bool {

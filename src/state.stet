@@ -180,8 +180,10 @@ pub State is saved_state.Stored {
     // A new table won't compile until it's listed here, so give it a rule then.
     State { names: _, audits: _, lines: _, history: _ } = after
 
-    kept_names =
-      tx.keeps_rule("only a lead can set someone else's name", names_are_own(before, after, tx))
+    kept_names = tx.keeps_rule(
+      "only a lead names someone else, and only an admin renames them",
+      names_are_own(before, after, tx),
+    )
     proved require kept_names
 
     kept_distinct =

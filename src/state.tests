@@ -63,7 +63,12 @@ fn is_allowed(
   before: State = sample_state(),
   make_edit: fn(edit State),
 ) -> Bool {
-  role = if user_id is "lena" | "mal" { Role.lead } else { Role.assistant }
+  role: Role = match user_id {
+    "admin" => :admin
+    "lena" | "mal" => :lead
+    else => :assistant
+  }
+
   var after = copy before, tx = saved_state.fake_tx(user_id, Moment.epoch(), role.rank())
   if is_recorded { put_entry(edit after, "latest", user_id, note: note) }
   make_edit(edit after)
@@ -71,9 +76,14 @@ fn is_allowed(
   tx.broken_rule is none
 }
 
-test "only a lead can set someone else's name" {
-  expect is_allowed(each("ann", "lena"), db => db.names.put("ann", "Ann"))
-  expect not is_allowed("bo", db => db.names.put("ann", "Ann"))
+test "only a lead names someone else, and only an admin renames them" {
+  expect is_allowed(each("lena", "admin"), db => db.names.put("dee", "Dee"))
+  expect not is_allowed("bo", db => db.names.put("dee", "Dee"))
+  expect is_allowed(each("ann", "admin"), db => db.names.put("ann", "Ann"))
+  expect not is_allowed(each("bo", "lena"), db => db.names.put("ann", "Ann"))
+
+  remover = each("bo", "lena", "admin")
+  expect is_allowed(remover, db => db.names.remove("ann")) == (remover == "admin")
 }
 
 test "nobody takes a name that someone else has" {
@@ -85,7 +95,8 @@ test "nobody takes a name that someone else has" {
     "Le\u{200b}na Okafor\u{ad}",
     "\u{ff2c}ena Okafor",
   )
-  expect not is_allowed(each("ann", "mal"), db => db.names.put("ann", name))
+  expect not is_allowed(each("ann", "admin"), db => db.names.put("ann", name))
+  expect not is_allowed("mal", db => db.names.put("dee", name))
   expect is_allowed("lena", db => db.names.put("lena", name))
   expect is_allowed("ann", db => db.names.put("ann", "Lena J. Okafor"))
 }

@@ -23,7 +23,7 @@ view PeopleScreen() at "/people" in Shell {
     data_table.column("email", "Email"),
     data_table.column("role", "Role"),
     data_table.actions_column("Actions"),
-  ]
+  ].filter(column => @is_admin or not column.is_actions)
   live table = data_table.table(@everyone, person => person.id, @columns, default_sort: "name")
   var is_inviting = false
 
@@ -42,7 +42,7 @@ view PeopleScreen() at "/people" in Shell {
       match field {
         "name" => <PersonName person={person}/>
         "role" => "{role_title(person.role)}"
-        "actions" => if person.may_change { <PersonMenu person={person} is_admin={@is_admin}/> }
+        "actions" => if person.may_change { <PersonMenu person={person}/> }
         else => "{person.email}"
       }
     }
@@ -61,10 +61,10 @@ view PersonName(person: Person) {
   </span>
 }
 
-view PersonMenu(person: Person, is_admin: Bool) {
+view PersonMenu(person: Person) {
   <menus.Menu class="ghost icon" aria-label="Manage {person.email}">
     view label() { <Icon name={icons.ellipsis}/> }
-    for role in Role.all.filter(it => is_admin and it != person.role) key role {
+    for role in Role.all.filter(it => it != person.role) key role {
       <menus.MenuItem on.click={await Server.people.set_role(person.id, role)}>
         "Make {role_title(role).lower_ascii()}"
       </menus.MenuItem>
@@ -101,6 +101,10 @@ view InviteDialog(is_admin: Bool, on.close) {
       </label>
       if is_admin {
         <p class="muted">"An admin can demote or disable any other admin, including you."</p>
+      } else {
+        <p class="muted">
+          "Someone who has already been invited gets a new link, and keeps their name."
+        </p>
       }
       <FormButtons submit="Invite" on.cancel={on.close()}/>
     </form>
