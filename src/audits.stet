@@ -18,6 +18,7 @@ pub data Summary {
   key id: Text,
   subject: Subject,
   tally: Tally,
+  has_begun: Bool,
   listed_count: Int,
   claimed_count: Int,
   my_count: Int,
@@ -34,6 +35,7 @@ fn summary(db: State, viewer: Viewer) -> Summary {
     id: viewer.audit_id(),
     subject: audit.subject,
     tally: tally(lines, audit.allowance),
+    has_begun: audit.has_begun(lines),
     listed_count: work_list(lines, audit.allowance).to_check.size,
     claimed_count: lines.count(line => line.progress is :claimed),
     my_count: viewer.lines(db).count((_, line) => viewer.holds(line)),

@@ -5,7 +5,7 @@ import ../share/work_list { is_listed, work_list }
 import ./access { Viewer }
 import ./account
 import ./history
-import ./state { Hold, Line, State }
+import ./state { Audit, Hold, Line, State }
 
 export mutation claim_line(user: User, edit db: State, edit tx: Tx, audit_id: Text, number: Int) {
   hand_out(edit db, edit tx, access.worker(db, user, audit_id), number)
@@ -34,6 +34,7 @@ fn hand_out(edit db: State, edit tx: Tx, viewer: Viewer, number: Int) {
 
   hold = Hold { id: tx.new_id(), user_id: tx.user_id, since: tx.now }
   db.put_line(viewer.audit_id(), number, Line { ..line, work: :claimed(hold) })
+  note_claim(edit db, viewer)
   history.record(edit db, edit tx, viewer.audit_id(), "claimed {line.title()}")
 }
 
@@ -54,6 +55,7 @@ export mutation release(
   }
 
   db.put_line(audit_id, number, Line { ..line, work: :open })
+  note_claim(edit db, viewer)  // The claim may have been made under an earlier release.
   deed = if viewer.is_user(holder_id) {
     "handed back {line.title()}"
   } else {
@@ -61,6 +63,11 @@ export mutation release(
   }
 
   history.record(edit db, edit tx, audit_id, deed)
+}
+
+fn note_claim(edit db: State, viewer: Viewer) {
+  if viewer.audit.has_had_claim { return }
+  db.audits.put(viewer.audit_id(), Audit { ..viewer.audit, has_had_claim: true })
 }
 
 // Refuses a call about an earlier claim on this line, as from a screen that's behind.

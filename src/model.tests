@@ -34,6 +34,7 @@ pub data Model {
   lines: List<ModelLine> = [],  // A line's number is its place here, counting from 1.
   team: List<Person> = [:lena, :ann, :bo],
   is_signed: Bool = false,
+  has_begun: Bool = false,
 }
 
 // ## Where it stands
@@ -101,6 +102,7 @@ pub fn Model.allows(self, move: Move) -> Bool {
 
 pub fn Model.apply(edit self, move: Move) {
   at = move.number - 1
+  if move.kind is :pick_up | :pick_largest { @has_begun = true }
   match move.kind {
     :add => @lines.push(ModelLine { number: @lines.size + 1, reported: move.amount })
     :change => @lines[at].reported = move.amount

@@ -183,6 +183,7 @@ fn compare(office: Firm, model: Model, person: Person) {
   expect (audit.tally.errors(), audit.tally.unchecked, audit.tally.allowance)
     == (model.errors(), model.unchecked(), model.allowance)
   expect audit.tally.verdict.name == model.verdict()
+  expect audit.has_begun == model.has_begun
   expect audit.listed_count == model.listed().size
   expect audit.my_count == model.lines.count(line => line.stage == :held(person))
   expect (audit.signature is not none) == model.is_signed

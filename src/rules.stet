@@ -24,9 +24,14 @@ fn new_names_are_legible(before: State, after: State) -> Bool {
 }
 
 fn leads_change_audits(before: State, after: State, tx: saved_state.Tx) -> Bool {
-  after.audits.all_changes(before.audits, (_, old_audit, _) => {
-    tx.role >= Role.lead.rank() and old_audit?.admits(tx.user_id, tx.role) != false
+  after.audits.all_changes(before.audits, (_, old_audit, new_audit) => {
+    (tx.role >= Role.lead.rank() or only_notes_a_claim(old_audit, new_audit))
+      and old_audit?.admits(tx.user_id, tx.role) != false
   })
+}
+
+fn only_notes_a_claim(old_audit: Audit?, new_audit: Audit?) -> Bool {
+  old_audit is some(audit) and new_audit == Audit { ..audit, has_had_claim: true }
 }
 
 fn audits_are_kept(before: State, after: State) -> Bool {
@@ -87,7 +92,22 @@ fn claims_end_on_purpose(before: State, after: State, tx: saved_state.Tx) -> Boo
     is_taken_back = tx.role >= Role.lead.rank() and line_in(new_row)?.work is some(:open)
     (hold.user_id == tx.user_id or is_taken_back)
       and after.lines.all_changes(before.lines, (other, _, _) => other == key)
-      and after.audits.all_changes(before.audits, (_, _, _) => false)
+      and after.audits.all_changes(before.audits, (_, old_audit, new_audit) => {
+        only_notes_a_claim(old_audit, new_audit)
+      })
+  })
+}
+
+// A checked line stays checked, so only a claim that ends with no result could undo a beginning.
+fn begun_work_stays_begun(before: State, after: State) -> Bool {
+  is_never_cleared = after.audits.all_changes(before.audits, (_, old_audit, new_audit) => {
+    old_audit?.has_had_claim != true or new_audit?.has_had_claim == true
+  })
+
+  is_never_cleared and after.lines.all_changes(before.lines, (key, old_row, new_row) => {
+    line_in(old_row)?.work is not some(:claimed(_))
+      or line_in(new_row)?.work is some(:checked(_))
+      or after.audits.get(key.0)?.has_had_claim == true
   })
 }
 

@@ -46,6 +46,12 @@ pub data Audit {
   team: List<Text>,  // The ids of everyone who works on it, including its leads.
   last_line_number: Size = 0,
   sign_off: SignOff? = none,
+  has_had_claim: Bool = false,  // Earlier releases didn't set this, so ask `has_begun`.
+}
+
+// Whether its work has begun, given its lines.
+pub fn Audit.has_begun(self, figures: [Figure]) -> Bool {
+  @has_had_claim or figures.any(figure => figure.progress is not :open)
 }
 
 // Whether this person may see the audit and work on it.
@@ -229,6 +235,10 @@ pub State is saved_state.Stored {
       claims_end_on_purpose(before, after, tx),
     )
     proved require kept_holds
+
+    kept_begun =
+      tx.keeps_rule("work that has begun stays begun", begun_work_stays_begun(before, after))
+    proved require kept_begun
 
     kept_results = tx.keeps_rule(
       "a result is its author's own, and a checked line stays checked",

@@ -5,6 +5,7 @@ const acme = Audit {
   subject: Subject { company: "Acme", period: "2026" },
   allowance: 100,
   team: ["lena", "ann", "bo"],
+  has_had_claim: true,
 }
 
 const open_line = 1
@@ -221,6 +222,33 @@ test "a claim only ends when its holder or a lead ends it on purpose" {
     db.put_line("acme", checked_line, kilns(checked_by("lena")))
     db.put_line("acme", claimed_line, kilns(:open))
   })
+}
+
+const unmarked = Audit { ..acme, has_had_claim: false }
+
+// The same audit as an earlier release would have saved it.
+fn older_state() -> State {
+  var db = sample_state()
+  db.audits.put("acme", unmarked)
+  db
+}
+
+test "work that has begun stays begun" {
+  expect not is_allowed("lena", db => db.audits.put("acme", unmarked))
+
+  is_marked = each(true, false)
+  may_hand_back = is_allowed("ann", before: older_state(), db => {
+    db.put_line("acme", claimed_line, kilns(:open))
+    if is_marked { db.audits.put("acme", acme) }
+  })
+
+  expect may_hand_back == is_marked
+}
+
+test "noting a claim lets an assistant change nothing else, and a stranger nothing at all" {
+  expect not is_allowed("cy", before: older_state(), db => db.audits.put("acme", acme))
+  raised = Audit { ..acme, allowance: 900 }
+  expect not is_allowed("ann", before: older_state(), db => db.audits.put("acme", raised))
 }
 
 test "a result is its author's own, and a checked line stays checked" {
