@@ -44,7 +44,7 @@ None.
 - An import adds all of its rows or none, and never rounds. Its columns are the source, the scope and the tonnes. Empty cells after those are ignored, and any other is a problem. Only its first row can be headings, and the dialog then quotes that row.
 - In an import, a quote is an ordinary character in a cell that doesn't begin with one. A quote that begins a cell has to close at its end, and is refused if it would join rows together, or if a space comes before it.
 - In an import, "1,500" is 1,500 t, unless semicolons separate the cells. It's then refused.
-- When a removal is refused, the lines that are still there stay ticked.
+- When a removal is refused, the lines that are still there stay ticked. A reason that was typed stays too, even if the dialog is closed to untick a line.
 - A removed line's number isn't used again.
 - Leads can claim lines too, and anyone can hold several.
 - A claimed line is marked as no longer needed when handing it back would add nothing to the list.

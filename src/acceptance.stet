@@ -92,11 +92,15 @@ pub fn edited_line_is_saved_as_sent(
   id: Text,
   number: Int,
   change: Edit<LineDetails>,
+  reason: Reason?,
 ) -> ProofOnly<Bool> fails nothing {
   claim result
 
   spec before = saved_line(db.lines, id, number)?.details
-  _ = lines.update(user, edit db, edit tx, id, number, change) catch _ { return proof_only(true) }
+  _ = lines.update(user, edit db, edit tx, id, number, change, reason) catch _ {
+    return proof_only(true)
+  }
+
   proof_only(
     before is some(earlier)
       and change.over(earlier) returns sent

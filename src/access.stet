@@ -124,3 +124,5 @@ pub fn Viewer.figures(self, db: State) -> List<Figure> {
 
   state.figures_in(db.lines, @reader)
 }
+
+pub fn Viewer.has_begun(self, db: State) -> Bool { @audit.has_begun(@figures(db)) }

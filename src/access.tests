@@ -174,8 +174,8 @@ fn set_up_team(name: Str) -> Customer {
 // Sends the calls that the test can't make up by itself.
 fn work_on(id: Str, name: Str, lead: TestClient, assistant: TestClient) {
   (kiln, renamed) = (details("{name} kiln 0", 500), details("{name} old kiln", 500))
-  _ = lead.send(Server.lines.update(id, 1, Edit.of(kiln, renamed)))
-  lead.send(Server.lines.remove(id, Seen.of([ChosenLine { number: 1, details: renamed }])))
+  _ = lead.send(Server.lines.update(id, 1, Edit.of(kiln, renamed), none))
+  lead.send(Server.lines.remove(id, Seen.of([ChosenLine { number: 1, details: renamed }]), none))
 
   for i in 1..=4 { claim_named(assistant, id, "{name} kiln {i}") }
   handed_back = line_named(assistant, id, "{name} kiln 1")

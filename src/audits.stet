@@ -19,6 +19,7 @@ pub data Summary {
   subject: Subject,
   tally: Tally,
   has_begun: Bool,
+  taken_out: Int,
   listed_count: Int,
   claimed_count: Int,
   my_count: Int,
@@ -36,6 +37,7 @@ fn summary(db: State, viewer: Viewer) -> Summary {
     subject: audit.subject,
     tally: tally(lines, audit.allowance),
     has_begun: audit.has_begun(lines),
+    taken_out: audit.taken_out,
     listed_count: work_list(lines, audit.allowance).to_check.size,
     claimed_count: lines.count(line => line.progress is :claimed),
     my_count: viewer.lines(db).count((_, line) => viewer.holds(line)),
@@ -53,6 +55,7 @@ fn summary(db: State, viewer: Viewer) -> Summary {
 spec fn is_true_to(shown: Summary, db: State, audit: Audit) -> Bool {
   figures = state.saved_figures(db, shown.id)
   shown.tally == tally(figures, audit.allowance)
+    and shown.taken_out == audit.taken_out
     and shown.listed_count == work_list(figures, audit.allowance).to_check.size
     and shown.claimed_count == figures.count(figure => figure.progress is :claimed)
     and (shown.signature is none) == (audit.sign_off is none)

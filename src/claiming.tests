@@ -75,10 +75,10 @@ test "a claimed line can't be edited or removed, and its holder stays on the tea
     claim_named(ann, id, "Kilns")
     kilns = lines.ChosenLine { number: 2, details: details("Kilns", 500) }
     refusal = "“Kilns” has been claimed or checked, so it can't be changed."
-    expect lena.send(Server.lines.remove(id, calls.Seen.of([kilns]))) fails e
+    expect lena.send(Server.lines.remove(id, calls.Seen.of([kilns]), none)) fails e
       and e.message == refusal
     shrinking = calls.Edit.of(kilns.details, details("Kilns", 5))
-    expect lena.send(Server.lines.update(id, 2, shrinking)) fails e and e.message == refusal
+    expect lena.send(Server.lines.update(id, 2, shrinking, none)) fails e and e.message == refusal
     expect lena.send(Server.team.remove(id, ann_id)) fails e
       and e.message == "ann still holds a line. Take it back first."
   })

@@ -20,7 +20,7 @@ test "no name can turn a figure round, on any of an audit's screens" with scenar
       ["Pit", "Mill", "Mine", "Port", "Quarry"].map(name => details(Title("{name}{mark}"), 901))
     lena.send(Server.lines.add(id, added))
     removed = List.filled_by(2, i => ChosenLine { number: 7 + i, details: added[i] })
-    lena.send(Server.lines.remove(id, Seen.of(removed)))
+    lena.send(Server.lines.remove(id, Seen.of(removed), none))
     check_named(ann, id, "Mine{mark}", 850)
     claim_named(ann, id, "Port{mark}")
     claim_named(lena, id, "Quarry{mark}")

@@ -72,7 +72,7 @@ test "the history says what a line was, who lost a claim, and what was signed fo
   play(() => {
     Firm { id, lena, ann, .. } = complete_audit()
     refuse = LineDetails { name: "Refuse", scope: :scope_3, reported: 15 }
-    _ = lena.send(Server.lines.update(id, 6, calls.Edit.of(details("Waste", 10), refuse)))
+    _ = lena.send(Server.lines.update(id, 6, calls.Edit.of(details("Waste", 10), refuse), none))
     for person in [copy ann, copy lena] {
       claim_named(ann, id, "Fleet")
       person.send(Server.claiming.release(id, 1, line_named(ann, id, "Fleet").hold_id))

@@ -9,6 +9,8 @@ import ./access { Viewer }
 import ./history
 import ./state { Audit, Line, Lines, State }
 
+pub type Reason = state.Reason
+
 // Adds all of the lines, or none of them.
 export mutation add(
   user: User,
@@ -39,6 +41,7 @@ export mutation update(
   audit_id: Text,
   number: Int,
   change: Edit<LineDetails>,
+  reason: Reason?,
 ) -> LineDetails {
   lead = access.lead(db, user, audit_id)
   saved = unclaimed_details(db, lead, number)
@@ -47,8 +50,13 @@ export mutation update(
   check_together(lead.lines(db)
     .map((other, line) => if other == number { details } else { line.details }))
 
+  if details.reported < saved.reported and lead.has_begun(db) {
+    take_out(edit db, lead, saved.reported - details.reported, reason)
+  }
+
   db.put_line(audit_id, number, Line { details })
-  history.record(edit db, edit tx, audit_id, "changed {describe(saved)} to {describe(details)}")
+  deed = "changed {describe(saved)} to {describe(details)}"
+  history.record(edit db, edit tx, audit_id, deed, note: reason else "")
   details
 }
 
@@ -61,10 +69,12 @@ export mutation remove(
   edit tx: Tx,
   audit_id: Text,
   seen: Seen<List<ChosenLine>>,
+  reason: Reason?,
 ) {
   lead = access.lead(db, user, audit_id)
   if seen.value.is_empty() { fail calls.invalid("Choose the lines to remove.") }
 
+  has_begun = lead.has_begun(db)
   var chosen = List<ChosenLine>()
   for number in seen.value.map(line => line.number) {
     invariant changes_only_open_lines(audit_id, old db.lines, db.lines)
@@ -77,10 +87,24 @@ export mutation remove(
 
   seen.check_unchanged(chosen)  // If this refuses, none of the removals is saved.
 
-  // The history is the only place where these lines can still be read.
   removed = chosen.map(line => line.details)
+  if has_begun {
+    take_out(edit db, lead, removed.sum(line => line.reported), reason)
+  }
+
+  // The history is the only place where these lines can still be read.
   each_line = if removed.size > 1 { removed.map(describe).join(", ") } else { "" }
-  history.record(edit db, edit tx, audit_id, "removed {summarize(removed)}", note: each_line)
+  deed = "removed {summarize(removed)}"
+  history.record(edit db, edit tx, audit_id, deed, detail: each_line, note: reason else "")
+}
+
+// Accounts for tonnes that leave an audit whose work has begun.
+fn take_out(edit db: State, lead: Viewer, amount: Int, reason: Reason?) {
+  if reason is none {
+    fail calls.invalid("Work has begun, so say why these tonnes are taken out.", field: "reason")
+  }
+
+  db.audits.put(lead.audit_id(), Audit { ..lead.audit, taken_out: lead.audit.taken_out + amount })
 }
 
 fn unclaimed_details(db: State, lead: Viewer, number: Int) -> LineDetails {

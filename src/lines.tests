@@ -12,11 +12,15 @@ test "the list follows the lines as they're added, edited and removed" {
   play(() => {
     Firm { id, lena, ann, .. } = acme_audit()
     expect listed(ann, id) == ["Kilns", "Power", "Freight"]
-    _ = lena.send(Server.lines.update(id, 6, Edit.of(waste.details, details("Waste", 21))))
+    _ = lena.send(Server.lines.update(id, 6, Edit.of(waste.details, details("Waste", 21)), none))
     expect listed(ann, id) == ["Kilns", "Power", "Freight", "Fleet"]
-    lena.send(Server.lines.remove(id, Seen.of([
-      ChosenLine { number: 6, details: details("Waste", 21) },
-    ])))
+    lena.send(
+      Server.lines.remove(
+        id,
+        Seen.of([ChosenLine { number: 6, details: details("Waste", 21) }]),
+        none,
+      )
+    )
     expect listed(ann, id) == ["Kilns", "Power", "Freight"]
 
     // A removed line's number isn't given to another, so a late call can't reach the wrong one.
@@ -30,16 +34,17 @@ test "lines are removed all together or not at all, and the history keeps each" 
     Firm { id, lena, ann, .. } = acme_audit()
     claim_named(ann, id, "Kilns")
     kilns = ChosenLine { number: 2, details: details("Kilns", 500) }
-    expect lena.send(Server.lines.remove(id, Seen.of([waste, kilns]))) fails e
+    expect lena.send(Server.lines.remove(id, Seen.of([waste, kilns]), "Sold.")) fails e
       and e.kind is :invalid
     expect lena.send(Server.board.lines(id)).size == 6
 
     fleet = ChosenLine { number: 1, details: details("Fleet", 50) }
-    lena.send(Server.lines.remove(id, Seen.of([waste, fleet])))
+    lena.send(Server.lines.remove(id, Seen.of([waste, fleet]), "Sold."))
     expect lena.send(Server.board.lines(id)).map(line => line.number) == [2, 5, 4, 3]
     entry = lena.send(Server.history.list(id, none)).entries[0]
     expect entry.deed == "removed 2 lines, of 60 t in all"
-    expect entry.note == "“Waste” (Scope 1, 10 t), “Fleet” (Scope 1, 50 t)"
+    expect entry.detail == "“Waste” (Scope 1, 10 t), “Fleet” (Scope 1, 50 t)"
+    expect entry.note == "Sold."
   })
 }
 
@@ -47,20 +52,22 @@ test "an assistant can't change the lines" {
   play(() => {
     Firm { id, ann, .. } = acme_audit()
     expect ann.send(Server.lines.add(id, [details("Quarry", 9)])) fails e and e.kind is :forbidden
-    expect ann.send(Server.lines.update(id, 6, Edit.of(waste.details, details("Waste", 0)))) fails e
+    expect ann.send(
+      Server.lines.update(id, 6, Edit.of(waste.details, details("Waste", 0)), none)
+    ) fails e and e.kind is :forbidden
+    expect ann.send(Server.lines.remove(id, Seen.of([waste]), none)) fails e
       and e.kind is :forbidden
-    expect ann.send(Server.lines.remove(id, Seen.of([waste]))) fails e and e.kind is :forbidden
   })
 }
 
 test "a screen that's behind can't overwrite or remove an edited line" {
   play(() => {
     Firm { id, lena, .. } = acme_audit()
-    _ = lena.send(Server.lines.update(id, 6, Edit.of(waste.details, details("Waste", 800))))
+    _ = lena.send(Server.lines.update(id, 6, Edit.of(waste.details, details("Waste", 800)), none))
     expect lena.send(
-      Server.lines.update(id, 6, Edit.of(waste.details, details("Refuse", 10)))
+      Server.lines.update(id, 6, Edit.of(waste.details, details("Refuse", 10)), none)
     ) fails e and e.code == "changed_elsewhere"
-    expect lena.send(Server.lines.remove(id, Seen.of([waste]))) fails e
+    expect lena.send(Server.lines.remove(id, Seen.of([waste]), none)) fails e
       and e.code == "changed_elsewhere"
   })
 }
@@ -71,7 +78,7 @@ test "a batch with a repeated name, or with too many lines, adds nothing" {
     expect lena.send(Server.lines.add(id, [details("Quarry", 9), details("KILNS", 9)])) fails e
       and e.message == "Scope 1 already has a line called “KILNS”."
     expect lena.send(
-      Server.lines.update(id, 6, Edit.of(waste.details, details("Kilns", 10)))
+      Server.lines.update(id, 6, Edit.of(waste.details, details("Kilns", 10)), none)
     ) fails e and e.message == "Scope 1 already has a line called “Kilns”."
     expect lena.send(
       Server.lines.add(id, List.filled_by(1_995, i => details("Site {i}", 1)))

@@ -19,7 +19,14 @@ pub type Kind =
   | recruit
 
 // Something that `who` tries to do. Each kind reads only the fields that it needs.
-pub data Move { kind: Kind, who: Person, number: Int, other: Person, amount: Int }
+pub data Move {
+  kind: Kind,
+  who: Person,
+  number: Int,
+  other: Person,
+  amount: Int,
+  has_reason: Bool = true,
+}
 
 pub type Stage = free | held(by: Person) | checked(by: Person, supported: Int) | removed
 pub data ModelLine { number: Int, reported: Int, stage: Stage = :free }
@@ -35,6 +42,7 @@ pub data Model {
   team: List<Person> = [:lena, :ann, :bo],
   is_signed: Bool = false,
   has_begun: Bool = false,
+  taken_out: Int = 0,
 }
 
 // ## Where it stands
@@ -87,7 +95,7 @@ pub fn Model.allows(self, move: Move) -> Bool {
   stage = @lines.get(move.number - 1)?.stage else :removed
   match move.kind {
     :add | :allow | :recruit => is_lead
-    :change | :remove => is_lead and stage is :free
+    :change | :remove => is_lead and stage is :free and (move.has_reason or not @needs_reason(move))
     :pick_up => @listed().has(move.number)
     :pick_largest => not @listed().is_empty()
     :release => stage is :held(by) and (by == move.who or is_lead)
@@ -100,13 +108,24 @@ pub fn Model.allows(self, move: Move) -> Bool {
   }
 }
 
+// For a change to a line that's there, or its removal.
+pub fn Model.needs_reason(self, move: Move) -> Bool {
+  @has_begun and (move.kind is :remove or move.amount < @lines[move.number - 1].reported)
+}
+
 pub fn Model.apply(edit self, move: Move) {
   at = move.number - 1
   if move.kind is :pick_up | :pick_largest { @has_begun = true }
   match move.kind {
     :add => @lines.push(ModelLine { number: @lines.size + 1, reported: move.amount })
-    :change => @lines[at].reported = move.amount
-    :remove => @lines[at].stage = :removed
+    :change => {
+      if @has_begun { @taken_out += max(0, @lines[at].reported - move.amount) }
+      @lines[at].reported = move.amount
+    }
+    :remove => {
+      if @has_begun { @taken_out += @lines[at].reported }
+      @lines[at].stage = :removed
+    }
     :allow => @allowance = move.amount
     :pick_up => @lines[at].stage = :held(move.who)
     :pick_largest => {

@@ -28,8 +28,8 @@ pub type Call =
   | release(Int, Text)
   | see_history(Text?)
   | add_lines(List<LineDetails>)
-  | update_line(Int, Edit<LineDetails>)
-  | remove_lines(Seen<List<ChosenLine>>)
+  | update_line(Int, Edit<LineDetails>, Reason?)
+  | remove_lines(Seen<List<ChosenLine>>, Reason?)
   | enter(Int, Text, Finding)
   | correct(Int, Edit<Finding>)
   | sign_off(Seen<Tally>)
@@ -84,8 +84,9 @@ fn send(edit db: State, user: User, edit tx: Tx, id: Text, call: Call) {
     :release(number, hold_id) => claiming.release(user, edit db, edit tx, id, number, hold_id)
     :see_history(before) => _ = history.list(user, db, id, before)
     :add_lines(added) => lines.add(user, edit db, edit tx, id, added)
-    :update_line(number, change) => _ = lines.update(user, edit db, edit tx, id, number, change)
-    :remove_lines(seen) => lines.remove(user, edit db, edit tx, id, seen)
+    :update_line(number, change, reason) =>
+      _ = lines.update(user, edit db, edit tx, id, number, change, reason)
+    :remove_lines(seen, reason) => lines.remove(user, edit db, edit tx, id, seen, reason)
     :enter(number, hold_id, finding) =>
       results.enter(user, edit db, edit tx, id, number, hold_id, finding)
     :correct(number, change) => _ = results.correct(user, edit db, edit tx, id, number, change)

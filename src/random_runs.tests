@@ -16,7 +16,7 @@ import ./model { Kind, Model, ModelLine, Move, Person }
 import ./people
 import ./results { Finding }
 import ./signing
-import ./state { Note }
+import ./state { Note, Reason }
 import ./team
 
 with scenarios
@@ -43,6 +43,10 @@ test "a few runs reach every move and every standing" {
     for turn in 0..move_count {
       move = choose(edit rng, model, turn)
       reached.add("{move.kind.name} {model.allows(move)}")
+      if move.kind is :change | :remove and model.allows(Move { ..move, has_reason: true }) {
+        reached.add("{move.kind.name}, needs {model.needs_reason(move)}, has {move.has_reason}")
+      }
+
       if not model.allows(move) { continue }
       if move.kind is :release and model.lines[move.number - 1].stage != :held(move.who) {
         reached.add("taken back")
@@ -66,6 +70,12 @@ test "a few runs reach every move and every standing" {
     "taken back", "complete", "more_to_check", "out_of_reach", "spare true", "spare false", "tie",
   ]
   for kind in Kind.all { wanted.append(["{kind.name} true", "{kind.name} false"]) }
+  for kind in ["change", "remove"] {
+    for case in ["true, has true", "true, has false", "false, has false"] {
+      wanted.push("{kind}, needs {case}")
+    }
+  }
+
   expect wanted.filter(it => not reached.has(it)) == []
 }
 
@@ -84,7 +94,7 @@ fn choose(edit rng: random.Rng, model: Model, turn: Int) -> Move {
     kind = Kind.all[rng.below(Kind.all.size)]
     for _ in 0..20 {
       move = draw(edit rng, model, kind)
-      if is_careless or model.allows(move) { return move }
+      if is_careless or model.allows(move) { return Move { ..move, has_reason: rng.below(3) > 0 } }
     }
   }
 }
@@ -116,6 +126,7 @@ fn take_turn(office: Firm, edit model: Model, move: Move, turn: Int) {
   entry = newest_entry(office)
   if model != earlier or (move.kind is :correct and earlier.allows(move)) {
     expect entry != last_entry and entry.name == move.who.name
+    if model.taken_out > earlier.taken_out { expect entry.note == "Turn {turn}" }
   } else {
     expect entry == last_entry
   }
@@ -128,13 +139,19 @@ fn send(office: Firm, move: Move, turn: Int) {
   seen = shown?.details else details("Removed", 0)
   hold_id = shown?.hold_id else ""
   finding = Finding { supported: amount, note: Note("Turn {turn}") }
+  reason: Reason? = if move.has_reason { Reason("Turn {turn}") } else { none }
   match move.kind {
     :add => person.send(Server.lines.add(id, [details(Title("Turn {turn}"), amount)]))
-    :change => _ = person.send(Server.lines.update(id, number, Edit.of(seen, LineDetails {
-      ..seen,
-      reported: amount,
-    })))
-    :remove => person.send(Server.lines.remove(id, Seen.of([ChosenLine { number, details: seen }])))
+    :change => _ = person.send(
+      Server.lines.update(
+        id,
+        number,
+        Edit.of(seen, LineDetails { ..seen, reported: amount }),
+        reason,
+      )
+    )
+    :remove =>
+      person.send(Server.lines.remove(id, Seen.of([ChosenLine { number, details: seen }]), reason))
     :allow => set_allowance(person, id, amount)
     :pick_up => person.send(Server.claiming.claim_line(id, number))
     :pick_largest => person.send(Server.claiming.claim_largest(id))
@@ -183,7 +200,7 @@ fn compare(office: Firm, model: Model, person: Person) {
   expect (audit.tally.errors(), audit.tally.unchecked, audit.tally.allowance)
     == (model.errors(), model.unchecked(), model.allowance)
   expect audit.tally.verdict.name == model.verdict()
-  expect audit.has_begun == model.has_begun
+  expect (audit.has_begun, audit.taken_out) == (model.has_begun, model.taken_out)
   expect audit.listed_count == model.listed().size
   expect audit.my_count == model.lines.count(line => line.stage == :held(person))
   expect (audit.signature is not none) == model.is_signed

@@ -1,8 +1,9 @@
-// What a lead has ticked outlasts a removal that's refused.
+// What a lead has ticked and typed outlasts a removal that's refused.
 import calls { Edit, Seen }
 import test_tabs { BrowserTab, css }
 import server/scenarios { wait }
 import ./firm { Firm, acme_audit, claim_named, details }
+import ./history
 import ./lines { ChosenLine }
 import ./main { play }
 import ./board
@@ -30,19 +31,23 @@ test "the ticks stay when a line is claimed before its removal is confirmed" {
 // What can happen to a ticked line, or to the network, before the lead confirms.
 type Mishap = claimed | edited | removed | offline
 
-test "whatever refuses a removal, the ticks that can stay do, and it can be sent again" {
+test "whatever refuses a removal, the ticks and the reason stay, and it can be sent again" {
   play(() => {
     Firm { id, lena, ann, .. } = acme_audit()
+    claim_named(ann, id, "Kilns")
     tab = lena.open_tab("/audits/{id}/lines")
     for name in ["Power", "Fleet", "Waste"] { tab.click("Select {name}") }
     tab.click("Remove selected")
+    tab.type("Reason", "Sold in January")
 
     (mishap, power) = (each(Mishap.all), details("Power", 300))
     match mishap {
       :claimed => claim_named(ann, id, "Power")
-      :edited => _ = lena.send(Server.lines.update(id, 5, Edit.of(power, details("Power", 400))))
-      :removed =>
-        lena.send(Server.lines.remove(id, Seen.of([ChosenLine { number: 5, details: power }])))
+      :edited =>
+        _ = lena.send(Server.lines.update(id, 5, Edit.of(power, details("Power", 400)), none))
+      :removed => lena.send(
+        Server.lines.remove(id, Seen.of([ChosenLine { number: 5, details: power }]), "Sold.")
+      )
       :offline => tab.set_network(:offline)
     }
 
@@ -57,12 +62,18 @@ test "whatever refuses a removal, the ticks that can stay do, and it can be sent
       ["Power", "Fleet", "Waste"]
     }
 
-    expect ticked(tab) == kept
+    expect ticked(tab) == kept and tab.value("Reason") == "Sold in January"
 
+    tab.click("Cancel")
     if mishap is :claimed { tab.click("Select Power") }
     tab.click("Remove selected")
     tab.click("Remove")
     expect ticked(tab) == []
     expect lena.send(Server.board.lines(id)).size == if mishap is :claimed { 4 } else { 3 }
+    expect lena.send(Server.history.list(id, none)).entries[0].note == "Sold in January"
+
+    tab.click("Select Travel")
+    tab.click("Remove selected")
+    expect tab.value("Reason") == ""
   })
 }

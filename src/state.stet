@@ -47,6 +47,7 @@ pub data Audit {
   last_line_number: Size = 0,
   sign_off: SignOff? = none,
   has_had_claim: Bool = false,  // Earlier releases didn't set this, so ask `has_begun`.
+  taken_out: Int = 0,           // The tonnes that have been removed or lowered since work began.
 }
 
 // Whether its work has begun, given its lines.
@@ -140,7 +141,7 @@ spec fn stands_for(figure: Figure, line: Line) -> Bool {
 
 // One change to an audit. It's kept in words, with the name that its maker had then, so that later
 // edits can't alter how it reads.
-pub data Entry { user_id: Text, name: Text, at: Moment, deed: Text, note: Text }
+pub data Entry { user_id: Text, name: Text, at: Moment, deed: Text, detail: Text = "", note: Text }
 
 // Each private row's owner is its audit, whose id also begins its key.
 pub type State {

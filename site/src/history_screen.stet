@@ -20,7 +20,9 @@ view HistoryScreen(id: Text, before: Text? = none) at "/audits/{id}/history" in 
             }
             " {without_direction_marks(entry.deed)}"
           </p>
-          if not entry.note.is_blank() { <p class="note">{without_direction_marks(entry.note)}</p> }
+          for i, text in [entry.detail, entry.note] if not text.is_blank() key i {
+            <p class="note">{without_direction_marks(text)}</p>
+          }
           <small>{locale.date_time(entry.at)}</small>
         </div>
       </li>

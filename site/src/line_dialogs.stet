@@ -1,8 +1,9 @@
-// The forms that add one line and edit one.
+// The forms that add one line, edit one, and remove several.
 import editing { Draft }
 import ../../share/line_details { LineDetails, Scope }
+import ../../share/wording { tonnes }
 import ../../src/board { ShownLine }
-import ../../src/lines
+import ../../src/lines { ChosenLine, Reason }
 import ./layout { Field, FormButtons, FormDialog }
 
 // This stays open, since a report's lines are entered one after another.
@@ -38,7 +39,7 @@ pub view AddLineDialog(audit_id: Text, on.close) {
   </FormDialog>
 }
 
-pub view EditLineDialog(audit_id: Text, line: ShownLine, on.close) {
+pub view EditLineDialog(audit_id: Text, line: ShownLine, has_begun: Bool, on.close) {
   var draft = Draft.of(line.details)
 
   <FormDialog title="Edit line {line.number}" on.close={on.close()}>
@@ -51,7 +52,46 @@ pub view EditLineDialog(audit_id: Text, line: ShownLine, on.close) {
       }
     >
       <LineFields line={edit @draft}/>
+      if has_begun {
+        <Field
+          label="Reason"
+          hint="Work has begun, so lowering the tonnes needs one. It goes in the history."
+          name="reason"
+          autocomplete="off"
+        />
+      }
       <FormButtons submit="Save" on.cancel={on.close()}/>
+    </form>
+  </FormDialog>
+}
+
+pub view RemoveLinesDialog(
+  chosen: List<ChosenLine>,
+  has_begun: Bool,
+  edit typed: Text,
+  on.remove: Reason?,
+  on.close,
+) {
+  fn remove(reason: Reason?) { await on.remove(reason) }
+
+  <FormDialog title="Remove {chosen.size.with_noun("line", "lines")}?" on.close={on.close()}>
+    <form on.submit={await remove(form)}>
+      <p>"That takes {tonnes(chosen.sum(line => line.details.reported))} out of the audit."</p>
+      if has_begun {
+        <Field
+          label="Reason"
+          hint="Work has begun, so this goes in the history."
+          name="reason"
+          value={edit @typed}
+          required
+          autofocus
+          autocomplete="off"
+        />
+      }
+      <footer>
+        <button type="button" on.click={on.close()}>"Cancel"</button>
+        <button class="danger">"Remove"</button>
+      </footer>
     </form>
   </FormDialog>
 }

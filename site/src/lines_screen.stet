@@ -2,16 +2,15 @@
 import calls
 import icons { Icon }
 import extra/data_table { DataTable, FilterOption }
-import widgets/dialog
 import ../../share/line_details { Scope }
 import ../../share/wording { tonnes }
 import ../../src/audits { Summary }
 import ../../src/board { ShownLine, Status }
-import ../../src/lines { ChosenLine }
+import ../../src/lines { ChosenLine, Reason }
 import ../../src/working_paper
 import ./audit_layout { AuditLayout }
 import ./import_dialog { ImportDialog }
-import ./line_dialogs { AddLineDialog, EditLineDialog }
+import ./line_dialogs { AddLineDialog, EditLineDialog, RemoveLinesDialog }
 import ./line_parts { LineCell, status_title }
 
 type OpenDialog = add | paste | change(number: Int)
@@ -39,17 +38,17 @@ view LinesScreen(id: Text) at "/audits/{id}/lines" in AuditLayout {
       }
     </div>
   </div>
-  <LinesTable
-    audit_id={id}
-    shown={@shown}
-    may_manage={@audit.may_manage}
-    on.choose={@open_dialog = :change(value)}
-  />
+  <LinesTable audit={@audit} shown={@shown} on.choose={@open_dialog = :change(value)}/>
   match @open_dialog {
     some(:paste) => <ImportDialog audit_id={id} on.close={@open_dialog = none}/>
     some(:add) => <AddLineDialog audit_id={id} on.close={@open_dialog = none}/>
     some(:change(number)) => if @shown.first_where(it => it.number == number) is some(line) {
-      <EditLineDialog audit_id={id} line={line} on.close={@open_dialog = none}/>
+      <EditLineDialog
+        audit_id={id}
+        line={line}
+        has_begun={@audit.has_begun}
+        on.close={@open_dialog = none}
+      />
     }
     none => {}
   }
@@ -79,33 +78,33 @@ fn columns(may_manage: Bool) -> List<data_table.Column> {
   all
 }
 
-view LinesTable(audit_id: Text, shown: List<ShownLine>, may_manage: Bool, on.choose: Int) {
-  live all_columns = columns(may_manage)
+view LinesTable(audit: Summary, shown: List<ShownLine>, on.choose: Int) {
+  live all_columns = columns(audit.may_manage)
   live table = data_table.table(
     shown,
     line => "{line.number}",
     @all_columns,
     default_sort: "-details.reported",
-    selectable: may_manage,
+    selectable: audit.may_manage,
   )
 
   live chosen =
     @table.selected_rows().map(line => ChosenLine { number: line.number, details: line.details })
   live decision = calls.deciding_on(@chosen)
 
-  fn remove_selected() {
-    question = "Remove {@chosen.size.with_noun("line", "lines")}?"
-    detail = "That takes {tonnes(@chosen.sum(line => line.details.reported))} out of the audit."
-    if await dialog.confirm(question, detail: detail, accept: "Remove", is_destructive: true) {
-      await Server.lines.remove(audit_id, @decision.seen)
-      @table.clear_selection()
-    }
+  var is_removing = false
+  var reason = ""  // This outlasts the dialog, which has to be closed to untick a line.
+
+  fn remove_selected(given: Reason?) {
+    await Server.lines.remove(audit.id, @decision.seen, given)
+    @table.clear_selection()
+    (@is_removing, @reason) = (false, "")
   }
 
   <DataTable table={@table} label="Reported lines" empty="No lines have been entered yet.">
     view buttons() {
       if @table.selected.size > 0 {
-        <button class="danger" on.click={await remove_selected()}>"Remove selected"</button>
+        <button class="danger" on.click={@is_removing = true}>"Remove selected"</button>
       }
     }
     view cell(line, field) {
@@ -122,4 +121,13 @@ view LinesTable(audit_id: Text, shown: List<ShownLine>, may_manage: Bool, on.cho
       }
     }
   </DataTable>
+  if @is_removing {
+    <RemoveLinesDialog
+      chosen={@chosen}
+      has_begun={audit.has_begun}
+      typed={edit @reason}
+      on.remove={await remove_selected(value)}
+      on.close={@is_removing = false}
+    />
+  }
 }
