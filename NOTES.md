@@ -51,7 +51,7 @@ None.
 - Correcting a result, changing the allowance and reopening an audit each need a reason. Invisible characters aren't one, and nor is the note that a result already had, whatever its case or spacing. A corrected result is in the corrector's name.
 - A lead can correct a result and sign off alone, since the lead answers for the audit.
 - Once work has begun, removing lines or lowering a line's tonnes needs the same kind of reason, even for a line of 0 t. One reason covers a batch. Adding a line, raising one, or changing only its name or scope needs none.
-- When the total taken out is above 0 t, the whole team sees it with the audit's totals, and it's in the sign-off's question and its entry in the history. A sign-off is refused if it has changed since the lead saw it. The download always has it, as its last row.
+- When the total taken out is above 0 t, the whole team sees it with the audit's totals, on the first screen, the work list and All lines, and it's in the sign-off's question and its entry in the history. A sign-off is refused if it has changed since the lead saw it. The download always has it, as its last row.
 - An unsaved result, and the people picked for a team, stay on the device until they're saved or discarded, or the person signs out. They may also go when a session expires. If a line is handed or taken back, what was typed for it is shown above the work list.
 - In the download, a source, a name or a note that a spreadsheet would take for a formula, a date such as 3-4 or a number such as 007 begins with an apostrophe.
 - A lead can't take themselves off a team.

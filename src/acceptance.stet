@@ -5,7 +5,7 @@
 // and not by the code, and only sometimes pass.
 import calls { Edit, Seen }
 import server/backend { Tx, User }
-import ../share/figures { Tally, Tonnes, tally }
+import ../share/figures { Tonnes, tally }
 import ../share/line_details { LineDetails }
 import ../share/work_list { is_listed }
 import ./access
@@ -14,7 +14,7 @@ import ./claiming
 import ./lines
 import ./results
 import ./roles { Role }
-import ./signing
+import ./signing { Totals }
 import ./state { Finding, Reason, State, saved_line }
 
 pub fn listed_line_can_be_claimed(
@@ -135,7 +135,7 @@ pub fn complete_work_can_be_signed(
   edit db: State,
   edit tx: Tx,
   id: Text,
-  seen: Seen<Tally>,
+  seen: Seen<Totals>,
 ) -> ProofOnly<Bool> fails nothing {
   claim result
 
@@ -144,7 +144,7 @@ pub fn complete_work_can_be_signed(
   totals = tally(figures, viewer.audit.allowance)
   spec is_valid = can_work_on(db, user, id)
     and user.role >= Role.lead.rank()
-    and seen.value == totals
+    and seen.value == Totals { tally: totals, taken_out: viewer.audit.taken_out }
     and totals.verdict is :complete
     and not figures.any(line => line.progress is :claimed)
   signing.sign_off(user, edit db, edit tx, id, seen) catch _ { return proof_only(not is_valid) }

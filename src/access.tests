@@ -7,7 +7,7 @@ import ./account { joined, signed_in }
 import ./audits { Subject }
 import ./claiming
 import ./firm {
-  Firm, acme_audit, check_named, claim_named, details, line_named, set_allowance, sign,
+  Firm, acme_audit, check_named, claim_named, details, line_named, seen_totals, set_allowance, sign,
 }
 import ./lines { ChosenLine }
 import ./main { play }
@@ -60,8 +60,7 @@ test "nobody outside the team can tell an audit's findings, allowance, name or l
   two_worlds.run(play, worlds => {
     Firm { id, lena, .. } = acme_audit()
     claim_named(lena, id, "Kilns")
-    (hold_id, totals) =
-      (line_named(lena, id, "Kilns").hold_id, lena.send(Server.audits.one(id)).tally)
+    (hold_id, totals) = (line_named(lena, id, "Kilns").hold_id, seen_totals(lena, id))
 
     // Mal has an audit of his own, whose replies mustn't depend on this one either.
     (mal, _) = invited("mal", :lead)
@@ -78,7 +77,7 @@ test "nobody outside the team can tell an audit's findings, allowance, name or l
     // The test can't make these up by itself.
     for audit_id in [id, own_id] {
       _ = mal.post_call(Server.claiming.claim_largest(audit_id))
-      _ = mal.post_call(Server.signing.sign_off(audit_id, Seen.of(totals)))
+      _ = mal.post_call(Server.signing.sign_off(audit_id, totals))
       _ = mal.post_call(Server.signing.reopen(audit_id, "To see."))
     }
   })
@@ -101,8 +100,7 @@ test "someone who has been taken off the team can't use what they knew" with sce
     Firm { id, lena, ann, bo, ann_id } = acme_audit()
     check_named(ann, id, "Kilns", 500)
     claim_named(bo, id, "Power")
-    (hold_id, totals) =
-      (line_named(ann, id, "Power").hold_id, ann.send(Server.audits.one(id)).tally)
+    (hold_id, totals) = (line_named(ann, id, "Power").hold_id, seen_totals(ann, id))
     lena.send(Server.team.remove(id, ann_id))
 
     wrong = Finding { supported: 0, note: "Out of spite." }
@@ -111,7 +109,7 @@ test "someone who has been taken off the team can't use what they knew" with sce
       Server.claiming.claim_line(id, 4),
       Server.claiming.release(id, 5, hold_id),
       Server.results.enter(id, 5, hold_id, wrong),
-      Server.signing.sign_off(id, Seen.of(totals)),
+      Server.signing.sign_off(id, totals),
       Server.signing.reopen(id, "Out of spite."),
     ] {
       expect ann.send(call) fails e and e.kind is :not_found

@@ -10,7 +10,7 @@ import ./claiming
 import ./lines
 import ./people { invited }
 import ./results { Finding }
-import ./signing
+import ./signing { Totals }
 import ./state { Note }
 import ./team
 
@@ -82,8 +82,14 @@ pub fn set_allowance(person: TestClient, id: Str, allowance: Tonnes) {
   _ = person.send(Server.audits.set_allowance(id, change, "Agreed with the client."))
 }
 
+// What the person would be signing for.
+pub fn seen_totals(person: TestClient, id: Str) -> Seen<Totals> {
+  audit = person.send(Server.audits.one(id))
+  Seen.of(Totals { tally: audit.tally, taken_out: audit.taken_out })
+}
+
 pub fn sign(person: TestClient, id: Str) {
-  person.send(Server.signing.sign_off(id, Seen.of(person.send(Server.audits.one(id)).tally)))
+  person.send(Server.signing.sign_off(id, seen_totals(person, id)))
 }
 
 // The rows of the table on the screen, with a bar between the cells that aren't empty.

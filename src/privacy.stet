@@ -2,7 +2,7 @@
 // Nothing runs this code.
 import calls { CallError, Edit, Seen }
 import server/backend { Tx, User }
-import ../share/figures { Tally, Tonnes }
+import ../share/figures { Tonnes }
 import ../share/line_details { LineDetails }
 import ./audits
 import ./board
@@ -11,7 +11,7 @@ import ./history
 import ./lines { ChosenLine }
 import ./results
 import ./roles { Role }
-import ./signing
+import ./signing { Totals }
 import ./state { Finding, Reason, State, Subject }
 import ./team
 import ./working_paper
@@ -32,7 +32,7 @@ pub type Call =
   | remove_lines(Seen<List<ChosenLine>>, Reason?)
   | enter(Int, Text, Finding)
   | correct(Int, Edit<Finding>)
-  | sign_off(Seen<Tally>)
+  | sign_off(Seen<Totals>)
   | reopen(Reason)
   | see_team
   | add_people(List<Text>)

@@ -7,18 +7,20 @@ import ./access
 import ./history
 import ./state { Audit, Reason, SignOff, State }
 
+pub data Totals { tally: Tally, taken_out: Int }
+
 // The lead signs for the totals that they saw, so this is refused if those have changed.
 export mutation sign_off(
   user: User,
   edit db: State,
   edit tx: Tx,
   audit_id: Text,
-  seen: Seen<Tally>,
+  seen: Seen<Totals>,
 ) {
   lead = access.lead(db, user, audit_id)
   lines = lead.figures(db)
   totals = tally(lines, lead.audit.allowance)
-  seen.check_unchanged(totals)
+  seen.check_unchanged(Totals { tally: totals, taken_out: lead.audit.taken_out })
   if totals.verdict is not :complete { fail calls.invalid("The work isn't complete yet.") }
 
   // Its holder may be about to report an error.
@@ -28,8 +30,12 @@ export mutation sign_off(
 
   signed = SignOff { user_id: tx.user_id, at: tx.now }
   db.audits.put(audit_id, Audit { ..lead.audit, sign_off: signed })
-  deed =
+  var deed: Text =
     "signed off, with {tonnes(totals.errors())} of errors and {tonnes(totals.unchecked)} unchecked"
+  if lead.audit.taken_out > 0 {
+    deed += ", and {tonnes(lead.audit.taken_out)} taken out since work began"
+  }
+
   history.record(edit db, edit tx, audit_id, deed)
 }
 

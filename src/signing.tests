@@ -4,8 +4,8 @@ import test_tabs { css }
 import server/scenarios { wait }
 import ./audits { Subject }
 import ./firm {
-  Firm, acme_audit, check_named, claim_named, complete_audit, details, line_named, set_allowance,
-  sign,
+  Firm, acme_audit, check_named, claim_named, complete_audit, details, line_named, seen_totals,
+  set_allowance, sign,
 }
 import ./main { play }
 import ./results { Finding }
@@ -61,7 +61,7 @@ test "nothing changes in a signed audit until a lead reopens it" {
 test "of a sign-off and a correction that cross, only one is saved" {
   play(() => {
     Firm { id, lena, ann, .. } = complete_audit()
-    signing = Server.signing.sign_off(id, Seen.of(lena.send(Server.audits.one(id)).tally))
+    signing = Server.signing.sign_off(id, seen_totals(lena, id))
     correcting = Server.results.correct(id, 2, worse_kilns())
     replies = simulate(only: [], () => tasks.map_index(2, i => {
       if i == 0 { lena.post_call(signing) } else { ann.post_call(correcting) }
@@ -99,7 +99,7 @@ test "a lead signs for the totals that they've seen, and can reopen the audit" w
       "You're accepting 10 t of errors and 90 t unchecked, within an allowance of 100 t."
     )
 
-    seen = Seen.of(lena.send(Server.audits.one(id)).tally)
+    seen = seen_totals(lena, id)
     closer = Edit.of(Finding { supported: 496 }, Finding { supported: 497, note: "Rounding." })
     _ = ann.send(Server.results.correct(id, 2, closer))
     expect lena.send(Server.signing.sign_off(id, seen)) fails e and e.code == "changed_elsewhere"

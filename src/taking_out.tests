@@ -2,14 +2,16 @@
 import calls { Edit, Seen }
 import tasks
 import test_tabs { BrowserTab, css }
-import server/scenarios { TestClient, wait }
+import server/scenarios { TestClient, kill, start, wait }
 import ../share/figures { Tonnes }
 import ./audits
 import ./claiming
-import ./firm { Firm, check_named, claim_named, details, empty_audit, line_named }
+import ./firm { Firm, check_named, claim_named, details, empty_audit, line_named, seen_totals }
 import ./lines { ChosenLine, Reason }
 import ./main { play }
 import ./removing { ticked }
+import ./signing
+import ./working_paper
 
 with scenarios, test_tabs
 
@@ -39,19 +41,30 @@ fn set_tonnes(firm: Firm, name: Str, reported: Tonnes, reason: Reason?) {
 
 fn taken_out(firm: Firm) -> Int { firm.ann.send(Server.audits.one(firm.id)).taken_out }
 
+fn last_row(firm: Firm) -> Text {
+  Text(firm.ann.send(Server.working_paper.as_csv(firm.id)).lines().last() else panic("no rows"))
+}
+
+// The total as an assistant sees it on each screen that has one.
+fn shown_totals(firm: Firm) -> List<Text> {
+  ["/", "/audits/{firm.id}", "/audits/{firm.id}/lines"].flat_map(
+    path => firm.ann.open_tab(path).texts(css(".taken-out"))
+  )
+}
+
 test "nothing needs a reason until the first claim, which counts even if it's handed back" {
   play(() => {
     firm = four_line_audit()
     Firm { id, lena, ann, .. } = firm
     lena.send(removal(firm, ["Fleet"], none))
     set_tonnes(firm, "Freight", 30, none)
-    expect taken_out(firm) == 0
+    expect shown_totals(firm) == [] and last_row(firm) == "Taken out since work began (t),0"
 
     claim_named(ann, id, "Gas")
     ann.send(Server.claiming.release(id, 1, line_named(ann, id, "Gas").hold_id))
     expect lena.send(removal(firm, ["Waste"], none)) fails e and e.message == no_reason
     lena.send(removal(firm, ["Waste"], "Counted under Gas"))
-    expect taken_out(firm) == 40
+    expect shown_totals(firm) == List.filled(3, Text("Taken out since work began: 40 t"))
   })
 }
 
@@ -160,5 +173,64 @@ test "removals that cross are each counted once, and so is one that's sent twice
     expect replies.count(reply => reply.status() == 200) == 2 and taken_out(firm) == 540
     expect firm.lena.send(removal(firm, ["Freight", "Freight"], "Sold")) fails _
     expect taken_out(firm) == 540
+  })
+}
+
+// Ann has found 20 t of errors, and Lena has taken out 770 t, which leaves 70 t unchecked.
+fn cut_down_audit() -> Firm {
+  firm = four_line_audit()
+  check_named(firm.ann, firm.id, "Gas", 880)
+  firm.lena.send(removal(firm, ["Fleet"], "Sold in January"))
+  set_tonnes(firm, "Freight", 30, "Typing slip")
+  firm
+}
+
+test "the sign-off and the download give the total, which outlasts a restart and a reopening" {
+  play(() => {
+    firm = cut_down_audit()
+    tab = firm.lena.open_tab("/audits/{firm.id}")
+    expect tab.is_visible("Enough has been checked")
+    tab.click("Sign off")
+    expect tab.is_visible(
+      "You're accepting 20 t of errors and 70 t unchecked, within an allowance of 100 t. Since work began, 770 t has been taken out."
+    )
+    tab.click("Sign")
+    tab.click("History")
+    expect tab.texts(css(".deed"))[0]
+      == "lena signed off, with 20 t of errors and 70 t unchecked, and 770 t taken out since work began"
+    expect last_row(firm) == "Taken out since work began (t),770"
+
+    kill()
+    start([])
+    firm.lena.send(Server.signing.reopen(firm.id, "A late invoice came."))
+    expect shown_totals(firm) == List.filled(3, Text("Taken out since work began: 770 t"))
+  })
+}
+
+test "a sign-off is refused if only the total taken out has changed" {
+  play(() => {
+    firm = cut_down_audit()
+    Firm { id, lena, .. } = firm
+    (tab, seen) = (lena.open_tab("/audits/{id}"), seen_totals(lena, id))
+    tab.click("Sign off")
+    set_tonnes(firm, "Waste", 10, "Typing slip")
+    set_tonnes(firm, "Waste", 40, none)
+    expect seen_totals(lena, id).value.tally == seen.value.tally
+    expect lena.send(Server.signing.sign_off(id, seen)) fails e and e.code == "changed_elsewhere"
+    wait(each(0s, 2s))
+    tab.click("Sign")
+    expect tab.has_text(css("body"), "has changed since") and not tab.is_visible("Signed off")
+  })
+}
+
+test "the total can still be seen and downloaded when every line has gone" {
+  play(() => {
+    firm = four_line_audit()
+    Firm { id, lena, ann, .. } = firm
+    claim_named(ann, id, "Gas")
+    ann.send(Server.claiming.release(id, 1, line_named(ann, id, "Gas").hold_id))
+    lena.send(removal(firm, ["Gas", "Fleet", "Freight", "Waste"], "The wrong year's report"))
+    expect shown_totals(firm) == List.filled(3, Text("Taken out since work began: 1,740 t"))
+    expect ann.open_tab("/audits/{id}/lines").is_visible("Download")
   })
 }

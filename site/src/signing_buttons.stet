@@ -4,14 +4,18 @@ import icons { Icon }
 import widgets/dialog
 import ../../share/wording { tonnes }
 import ../../src/audits { Summary }
-import ../../src/signing
+import ../../src/signing { Totals }
 import ./layout { Field, FormButtons, FormDialog }
 
 pub view SignOffButton(audit: Summary) {
-  live decision = calls.deciding_on(audit.tally)
+  live decision = calls.deciding_on(Totals { tally: audit.tally, taken_out: audit.taken_out })
 
   fn sign_off() {
-    detail = "You're accepting {tonnes(audit.tally.errors())} of errors and {tonnes(audit.tally.unchecked)} unchecked, within an allowance of {tonnes(audit.tally.allowance)}."
+    var detail: Text = "You're accepting {tonnes(audit.tally.errors())} of errors and {tonnes(audit.tally.unchecked)} unchecked, within an allowance of {tonnes(audit.tally.allowance)}."
+    if audit.taken_out > 0 {
+      detail += " Since work began, {tonnes(audit.taken_out)} has been taken out."
+    }
+
     if await dialog.confirm("Sign off {audit.subject.company}?", detail: detail, accept: "Sign") {
       await Server.signing.sign_off(audit.id, @decision.seen)
     }

@@ -46,7 +46,17 @@ pub view Standing(audit: Summary, children: view()) {
       children()
     </div>
     if audit.tally.verdict is not :no_lines { <Sum tally={audit.tally}/> }
+    <TakenOut audit={audit}/>
   </div>
+}
+
+// This stands apart from the sum, since it uses no allowance.
+pub view TakenOut(audit: Summary) {
+  if audit.taken_out > 0 {
+    <p class="taken-out">
+      "Taken out since work began: " <strong>{tonnes(audit.taken_out)}</strong>
+    </p>
+  }
 }
 
 view Sum(tally: Tally) {
