@@ -125,4 +125,8 @@ pub fn Viewer.figures(self, db: State) -> List<Figure> {
   state.figures_in(db.lines, @reader)
 }
 
-pub fn Viewer.has_begun(self, db: State) -> Bool { @audit.has_begun(@figures(db)) }
+pub fn Viewer.has_begun(self, db: State) -> Bool {
+  claim result == state.work_has_begun(@audit, db.lines, @audit_id())
+
+  @audit.has_begun(@figures(db))
+}

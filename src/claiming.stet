@@ -66,7 +66,6 @@ export mutation release(
 }
 
 fn note_claim(edit db: State, viewer: Viewer) {
-  if viewer.audit.has_had_claim { return }
   db.audits.put(viewer.audit_id(), Audit { ..viewer.audit, has_had_claim: true })
 }
 

@@ -3,11 +3,12 @@ import calls { Edit, Seen }
 import unicode
 import server/backend { Tx, User }
 import server/private_rows { Private }
+import ../share/legibility { shows_something }
 import ../share/line_details { LineDetails, Scope, max_lines }
 import ../share/wording { tonnes }
 import ./access { Viewer }
 import ./history
-import ./state { Audit, Line, Lines, State }
+import ./state { Audit, Line, Lines, State, reported_in }
 
 pub type Reason = state.Reason
 
@@ -26,6 +27,7 @@ export mutation add(
   last_number = lead.audit.last_line_number
   for i, details in added {
     invariant changes_only_open_lines(audit_id, old db.lines, db.lines)
+    invariant is_part_of(old db.lines, db.lines)
 
     db.add_line(audit_id, last_number + i + 1, details)
   }
@@ -50,13 +52,18 @@ export mutation update(
   check_together(lead.lines(db)
     .map((other, line) => if other == number { details } else { line.details }))
 
+  note: Text = reason else ""
   if details.reported < saved.reported and lead.has_begun(db) {
-    take_out(edit db, lead, saved.reported - details.reported, reason)
+    take_out(edit db, lead, saved.reported - details.reported, note)
   }
 
+  // The rule on the total taken out needs to know the row's tonnes, before and after.
+  prove db.lines.row((audit_id, number)) is some(row) and reported_in(row) == saved.reported
   db.put_line(audit_id, number, Line { details })
+  prove db.lines.row((audit_id, number)) is some(row) and reported_in(row) == details.reported
+
   deed = "changed {describe(saved)} to {describe(details)}"
-  history.record(edit db, edit tx, audit_id, deed, note: reason else "")
+  history.record(edit db, edit tx, audit_id, deed, note: note)
   details
 }
 
@@ -78,6 +85,8 @@ export mutation remove(
   var chosen = List<ChosenLine>()
   for number in seen.value.map(line => line.number) {
     invariant changes_only_open_lines(audit_id, old db.lines, db.lines)
+    invariant is_part_of(db.lines, old db.lines)
+    invariant has_lost(old db.lines, db.lines, chosen.sum(line => line.details.reported))
 
     // `check_unchanged` refuses this, so the page knows that the lead has been told of the change.
     if not db.lines.has((audit_id, number)) { continue }
@@ -87,20 +96,21 @@ export mutation remove(
 
   seen.check_unchanged(chosen)  // If this refuses, none of the removals is saved.
 
+  note: Text = reason else ""
   removed = chosen.map(line => line.details)
   if has_begun {
-    take_out(edit db, lead, removed.sum(line => line.reported), reason)
+    take_out(edit db, lead, removed.sum(line => line.reported), note)
   }
 
   // The history is the only place where these lines can still be read.
   each_line = if removed.size > 1 { removed.map(describe).join(", ") } else { "" }
   deed = "removed {summarize(removed)}"
-  history.record(edit db, edit tx, audit_id, deed, detail: each_line, note: reason else "")
+  history.record(edit db, edit tx, audit_id, deed, detail: each_line, note: note)
 }
 
 // Accounts for tonnes that leave an audit whose work has begun.
-fn take_out(edit db: State, lead: Viewer, amount: Int, reason: Reason?) {
-  if reason is none {
+fn take_out(edit db: State, lead: Viewer, amount: Int, reason: Str) {
+  if not shows_something(reason) {
     fail calls.invalid("Work has begun, so say why these tonnes are taken out.", field: "reason")
   }
 
@@ -149,6 +159,19 @@ spec fn changes_only_open_lines(audit_id: Str, before: Lines, after: Lines) -> B
       or (key.0 == audit_id
         and is_absent_or_open(before.row(key), audit_id)
         and is_absent_or_open(after.row(key), audit_id))
+  }
+}
+
+spec fn is_part_of(some_lines: Lines, all_lines: Lines) -> Bool {
+  every key: (Text, Int) {
+    some_lines.row(key) is none or identical(some_lines.row(key), all_lines.row(key))
+  }
+}
+
+// Whether the lines have lost just `amount` tonnes, and no line that has gone was larger.
+spec fn has_lost(before: Lines, after: Lines, amount: Int) -> Bool {
+  after.sum_change(before, reported_in) == -amount and every key: (Text, Int) {
+    if before.row(key) is some(row) and after.row(key) is none { reported_in(row) <= amount }
   }
 }
 

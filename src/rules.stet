@@ -208,6 +208,68 @@ fn history_only_grows(before: State, after: State, tx: saved_state.Tx) -> Bool {
   })
 }
 
+// ## Tonnes that are taken out
+// The first two find the audits that changed by their new entries, which `changes_are_recorded`
+// demands. So whether work has begun is worked out once, and not for each line of a batch.
+
+fn taking_out_has_reasons(before: State, after: State) -> Bool {
+  is_explained = after.history.all_changes(before.history, (key, _, new_row) => {
+    not is_under_way(before, key.0) or (new_row is some(row) and shows_something(inside(row).note))
+  })
+
+  after.lines.all_changes(
+    before.lines,
+    (_, old_row, new_row) => not is_removed_or_lowered(old_row, new_row) or is_explained,
+  )
+}
+
+// This says that the total goes up, and the next rule says by how much.
+fn taking_out_is_counted(before: State, after: State) -> Bool {
+  is_counted = after.history.all_changes(before.history, (key, _, _) => {
+    not is_under_way(before, key.0)
+      or total_taken_out(after, key.0) > total_taken_out(before, key.0)
+  })
+
+  after.lines.all_changes(before.lines, (_, old_row, new_row) => {
+    earlier = old_row else return true
+    is_counted or not is_removed_or_lowered(old_row, new_row) or reported_in(earlier) == 0
+  })
+}
+
+fn total_taken_out_is_exact(before: State, after: State) -> Bool {
+  after.audits.all_changes(before.audits, (id, old_audit, new_audit) => {
+    (old_audit?.taken_out else 0) == (new_audit?.taken_out else 0)
+      or (is_under_way(before, id) and counts_whole_loss(before, after, id))
+  })
+}
+
+fn is_under_way(db: State, audit_id: Str) -> Bool {
+  claim result
+    == (db.audits.row(audit_id) is some(audit) and work_has_begun(audit, db.lines, audit_id))
+
+  db.audits.get(audit_id) is some(audit) and audit.has_begun(figures_of(db, audit_id))
+}
+
+fn counts_whole_loss(before: State, after: State, audit_id: Str) -> Bool {
+  // Tonnes that were added in the same change would hide some of those that left.
+  only_loses = after.lines.all_changes(before.lines, (key, old_row, new_row) => {
+    key.0 == audit_id and is_removed_or_lowered(old_row, new_row)
+  })
+
+  counted = total_taken_out(after, audit_id) - total_taken_out(before, audit_id)
+  only_loses and counted == -after.lines.total_change(before.lines, reported_in)
+}
+
+fn is_removed_or_lowered(old_row: Private<Line>?, new_row: Private<Line>?) -> Bool {
+  earlier = old_row else return false
+  row = new_row else return true
+  reported_in(row) < reported_in(earlier)
+}
+
+pub fn reported_in(row: Private<Line>) -> Int { inside(row).details.reported }
+
+fn total_taken_out(db: State, audit_id: Str) -> Int { db.audits.get(audit_id)?.taken_out else 0 }
+
 // The rules look inside every audit's rows. A claim in main.stet keeps other code from using this.
 fn inside<T: Copy + Owned>(stored: Private<T>) -> T {
   stored.read(private_rows.read_as(stored.owner)) else never

@@ -131,6 +131,15 @@ pub spec fn saved_figures(db: State, audit_id: Str) -> [Figure] {
   figures_in(db.lines, private_rows.read_as(audit_id))
 }
 
+// What claims mean by an audit whose work has begun.
+pub spec fn work_has_begun(audit: Audit, lines: Lines, audit_id: Str) -> Bool {
+  opaque
+
+  audit.has_had_claim or any number: Int {
+    saved_line(lines, audit_id, number)?.work is some(:claimed(_) | :checked(_))
+  }
+}
+
 spec fn stands_for(figure: Figure, line: Line) -> Bool {
   figure.reported == line.details.reported and match figure.progress {
     :open => line.work is :open
@@ -224,6 +233,24 @@ pub State is saved_state.Stored {
       leads_enter_figures(before, after, tx),
     )
     proved require kept_figures
+
+    kept_removals = tx.keeps_rule(
+      "once work has begun, removing or lowering a line has a reason in the history",
+      taking_out_has_reasons(before, after),
+    )
+    proved require kept_removals
+
+    kept_total = tx.keeps_rule(
+      "once work has begun, tonnes that leave add to the total taken out",
+      taking_out_is_counted(before, after),
+    )
+    proved require kept_total
+
+    kept_exact = tx.keeps_rule(
+      "the total taken out only changes by exactly the tonnes that leave",
+      total_taken_out_is_exact(before, after),
+    )
+    proved require kept_exact
 
     kept_list = tx.keeps_rule(
       "a line is only claimed from the list, and for oneself",

@@ -184,9 +184,13 @@ test "only an audit's team touches its lines" {
 
 test "only a lead changes what was reported" {
   (user_id, number) = (each("lena", "ann"), each(open_line, new_line))
-  expect is_allowed(user_id, db => db.put_line("acme", number, kilns(:open, 5)))
+  expect is_allowed(
+    user_id,
+    before: fresh_state(),
+    db => db.put_line("acme", number, kilns(:open, 5)),
+  ) == (user_id == "lena")
+  expect is_allowed(user_id, before: fresh_state(), db => db.lines.remove(("acme", open_line)))
     == (user_id == "lena")
-  expect is_allowed(user_id, db => db.lines.remove(("acme", open_line))) == (user_id == "lena")
 }
 
 test "a claimed or checked line can't be edited or removed" {
@@ -230,6 +234,13 @@ const unmarked = Audit { ..acme, has_had_claim: false }
 fn older_state() -> State {
   var db = sample_state()
   db.audits.put("acme", unmarked)
+  db
+}
+
+// The same audit before any claim, with only its open lines.
+fn fresh_state() -> State {
+  var db = older_state()
+  for number in [claimed_line, checked_line] { db.lines.remove(("acme", number)) }
   db
 }
 
@@ -333,4 +344,84 @@ test "the history only grows, and only in one's own name" {
     each(honest, Entry { ..honest, name: "Lena Okafor" }, Entry { ..honest, at: honest.at + 1h })
   expect is_allowed("ann", db => db.history.put(("acme", "second"), Private("acme", entry)))
     == (entry == honest)
+}
+
+// The audit as it may be saved once its work has begun.
+type Beginning = marked | only_handed_back | older_claim | older_result
+
+fn begun_state(beginning: Beginning) -> State {
+  var db = if beginning is :marked { sample_state() } else { fresh_state() }
+  match beginning {
+    :marked => {}
+    :only_handed_back => db.audits.put("acme", acme)
+    :older_claim => db.put_line("acme", claimed_line, kilns(claimed_by("ann")))
+    :older_result => db.put_line("acme", checked_line, kilns(checked_by("ann")))
+  }
+
+  db
+}
+
+fn count_out(edit db: State, amount: Int) {
+  _ = db.audits.update("acme", audit => { audit.taken_out += amount })
+}
+
+test "once work has begun, removing or lowering a line has a reason in the history" {
+  var before = begun_state(each(Beginning.all))
+  before.put_line("acme", new_line, kilns(:open, reported: 0))
+  (note, way) = (each(good_reason, "", "\u{200b}"), each("remove", "lower", "remove 0 t", "raise"))
+  may_change = is_allowed("lena", note: note, before: before, db => match way {
+    "remove" => {
+      db.lines.remove(("acme", open_line))
+      count_out(edit db, 500)
+    }
+    "lower" => {
+      db.put_line("acme", open_line, kilns(:open, reported: 499))
+      count_out(edit db, 1)
+    }
+    "remove 0 t" => db.lines.remove(("acme", new_line))
+    else => db.put_line("acme", open_line, kilns(:open, reported: 501))
+  })
+
+  expect may_change == (note == good_reason or way == "raise")
+  expect is_allowed(
+    "lena",
+    note: "",
+    before: fresh_state(),
+    db => db.lines.remove(("acme", open_line)),
+  )
+}
+
+test "the total taken out grows by just the tonnes that leave once work has begun" {
+  counted = each(0, 10, 200, 210, 211)
+  beginning: Beginning? = each([none] + Beginning.all.map(it => some(it)))
+  before = if beginning is some(how) { begun_state(how) } else { fresh_state() }
+  may_change = is_allowed("lena", before: before, db => {
+    db.lines.remove(("acme", small_line))
+    db.put_line("acme", open_line, kilns(:open, reported: 300))
+    count_out(edit db, counted)
+  })
+
+  expect may_change == (counted == if beginning is none { 0 } else { 210 })
+}
+
+test "what's added doesn't make up for what leaves" {
+  expect not is_allowed("lena", db => {
+    db.lines.remove(("acme", open_line))
+    db.put_line("acme", each(new_line, small_line), kilns(:open, reported: 200))
+    count_out(edit db, each(0, 300, 310))
+  })
+
+  expect not is_allowed("lena", db => {
+    db.put_line("acme", open_line, kilns(:open, reported: 400))
+    db.put_line("acme", small_line, kilns(:open, reported: 110))
+  })
+}
+
+test "nothing reduces the total taken out" {
+  var before = sample_state()
+  count_out(edit before, 70)
+  expect not is_allowed("lena", before: before, db => {
+    db.put_line("acme", open_line, kilns(:open, reported: 570))
+    count_out(edit db, -70)
+  })
 }
