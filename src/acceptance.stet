@@ -1,10 +1,11 @@
 // Proves that valid work is accepted, and saved as it was sent. A server that refused everything
-// would keep `State.rules`, but not these. Nothing runs this code.
+// would keep `State.rules`, but not these. The last is about accounts, which the rules can't see.
+// Nothing runs this code.
 //
 // These aren't claims on the mutations themselves, since the rules' proofs then go by those claims
 // and not by the code, and only sometimes pass.
 import calls { Edit, Seen }
-import server/backend { Tx, User }
+import server/backend { Staff, Tx, User }
 import ../share/figures { Tonnes, tally }
 import ../share/line_details { LineDetails }
 import ../share/work_list { is_listed }
@@ -12,6 +13,7 @@ import ./access
 import ./audits
 import ./claiming
 import ./lines
+import ./people
 import ./results
 import ./roles { Role }
 import ./signing { Totals }
@@ -149,6 +151,29 @@ pub fn complete_work_can_be_signed(
     and not figures.any(line => line.progress is :claimed)
   signing.sign_off(user, edit db, edit tx, id, seen) catch _ { return proof_only(not is_valid) }
   proof_only(is_valid and db.audits.row(id)?.sign_off is not none)
+}
+
+pub fn only_admins_shut_out_or_let_in(
+  staff: Staff,
+  edit db: State,
+  edit tx: Tx,
+  id: Text,
+  is_withdrawing: Bool,
+  is_disabled: Bool,
+) -> ProofOnly<Bool> fails nothing {
+  claim result
+
+  {
+    if is_withdrawing {
+      people.withdraw(staff, edit db, edit tx, id)
+    } else {
+      people.set_disabled(staff, edit db, edit tx, id, is_disabled)
+    }
+  } catch _ {
+    return proof_only(true)
+  }
+
+  proof_only(staff.role >= Role.admin.rank())
 }
 
 spec fn can_work_on(db: State, user: User, audit_id: Str) -> Bool {

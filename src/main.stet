@@ -10,6 +10,7 @@ import server/compression
 import server/config
 import server/earlier_pages
 import server/http
+import server/members
 import server/private_rows
 import server/saved_state
 import ./acceptance
@@ -21,6 +22,13 @@ import ./state { database }
 
 // Apart from the rules, only someone who has been let into an audit can look inside its rows.
 claim never uses private_rows.read_as except [access.viewer, state.State.rules]
+
+// Only these two shut someone out or let them back in, and acceptance.stet proves that each takes
+// an admin.
+claim never uses members.disable except [people.set_disabled]
+claim never uses members.enable except [people.set_disabled]
+claim never uses members.withdraw_invitation except [people.withdraw]
+claim never uses members.remove_account except [people.withdraw]
 
 fn main() {
   system.private_file_modes()  // so that this machine's other users can't read what it saves
