@@ -1,6 +1,6 @@
 #!/usr/bin/env python3
 # Runs an audit of the most lines, with the longest names and amounts, through the built server.
-import http.cookiejar, json, os, subprocess, tempfile, time, urllib.request
+import http.cookiejar, json, os, subprocess, tempfile, time, urllib.error, urllib.request
 
 URL = os.environ["URL"]
 LINE_COUNT = 2_000
@@ -43,6 +43,26 @@ def run_audit():
     unchecked = call("audits/one", audit_id=audit)["tally"]["unchecked"]
     assert unchecked == sum(MOST_TONNES - i for i in range(LINE_COUNT))
     assert call("working_paper/as_csv", audit_id=audit).count("Scope 3") == LINE_COUNT
+    take_out_the_rest(audit)
+
+
+def take_out_the_rest(audit):
+    rest = [
+        {"number": line["number"], "details": line["details"]}
+        for line in call("board/lines", audit_id=audit)[1:]
+    ]
+    for reason in [None, "\u200b"]:
+        try:
+            call("lines/remove", audit_id=audit, seen=rest, reason=reason)
+            raise SystemExit("Lines were removed with no reason.")
+        except urllib.error.HTTPError as refusal:
+            assert refusal.code == 400
+
+    call("lines/remove", audit_id=audit, seen=rest, reason="🏭" * 1_000)
+    total = sum(MOST_TONNES - i for i in range(1, LINE_COUNT))
+    assert call("audits/one", audit_id=audit)["taken_out"] == total
+    assert call("history/list", audit_id=audit)["entries"][0]["detail"].count("Scope 3") == len(rest)
+    assert str(total) in call("working_paper/as_csv", audit_id=audit).splitlines()[-1]
 
 
 with tempfile.TemporaryDirectory() as folder:
