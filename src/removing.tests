@@ -77,3 +77,39 @@ test "whatever refuses a removal, the ticks and the reason stay, and it can be s
     expect tab.value("Reason") == ""
   })
 }
+
+test "a line that has changed since it was ticked isn't removed at the first press" {
+  play(() => {
+    Firm { id, lena, .. } = acme_audit()
+    tab = lena.open_tab("/audits/{id}/lines")
+    tab.click("Select Waste")
+    raising = Edit.of(details("Waste", 10), details("Waste", 800))
+    _ = lena.send(Server.lines.update(id, 6, raising, none))
+    wait(3s)
+    tab.click("Remove selected")
+    tab.click("Remove")
+    expect tab.has_text(css("dialog"), "has changed since") and ticked(tab) == ["Waste"]
+    expect tab.is_visible("That takes 800 t out of the audit.")
+    tab.click("Remove")
+    expect tab.is_visible("5 lines, 1,000 t reported")
+  })
+}
+
+test "a ticked line that a claim takes out of the filter doesn't block the others" {
+  play(() => {
+    Firm { id, lena, ann, .. } = acme_audit()
+    claim_named(ann, id, "Kilns")
+    tab = lena.open_tab("/audits/{id}/lines")
+    tab.type(css("input[type=search]"), "to check")
+    wait(1s)
+    for name in ["Power", "Freight"] { tab.click("Select {name}") }
+    tab.click("Remove selected")
+    tab.type("Reason", "Sold in January")
+    claim_named(ann, id, "Power")
+    wait(3s)
+    tab.click("Remove")
+    expect ticked(tab) == ["Freight"] and lena.send(Server.board.lines(id)).size == 6
+    tab.click("Remove")
+    expect tab.is_visible("5 lines, 890 t reported")
+  })
+}
