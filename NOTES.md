@@ -44,7 +44,7 @@ None.
 - An import adds all of its rows or none, and never rounds. Its columns are the source, the scope and the tonnes. Empty cells after those are ignored, and any other is a problem. Only its first row can be headings, and the dialog then quotes that row.
 - In an import, a quote is an ordinary character in a cell that doesn't begin with one. A quote that begins a cell has to close at its end, and is refused if it would join rows together, or if a space comes before it.
 - In an import, "1,500" is 1,500 t, unless semicolons separate the cells. It's then refused.
-- When a removal is refused, the lines that are still there stay ticked. A reason that was typed stays too, even if the dialog is closed to untick a line.
+- When a removal is refused, the lines that are still there stay ticked, unless the audit has been signed off. A reason that was typed stays too, even if the dialog is closed to untick a line.
 - A removed line's number isn't used again.
 - Leads can claim lines too, and anyone can hold several.
 - A claimed line is marked as no longer needed when handing it back would add nothing to the list.
@@ -55,10 +55,11 @@ None.
 - An unsaved result, and the people picked for a team, stay on the device until they're saved or discarded, or the person signs out. They may also go when a session expires. If a line is handed or taken back, what was typed for it is shown above the work list.
 - In the download, a source, a name or a note that a spreadsheet would take for a formula, a date such as 3-4 or a number such as 007 begins with an apostrophe.
 - A lead can't take themselves off a team.
-- A signed audit's team is frozen with the rest of it. To shut someone out, reopen it or disable their account.
+- A signed audit's team is frozen with the rest of it. To shut someone out, reopen it, or have an admin disable their account.
 - An audit can be renamed, but not deleted.
 - Work is shown under names alone, so someone who asks for a name that's taken is told to add an initial. Anyone who joins can therefore find out that a name is in use, or take it first. Accounts that already share a name keep it. A look-alike isn't refused, whether it's from another alphabet or has a capital I for a small l.
 - A lead can invite an assistant, and send an assistant's invitation again, which keeps the name that it had.
+- Withdrawing an invitation frees its address, so that person can join, or a lead can invite them afresh, on no team. To keep someone out, an admin disables them, and inviting them again is then refused.
 - A withdrawn invitee stays on their teams as "A withdrawn invitee", even on a signed audit. Changes to accounts don't go in an audit's history.
 - If someone's name has changed since an entry in the history, it shows both, as in "Ann (now Ann Whitlock)".
 - A further admin from the settings is called "Admin 2", and so on.

@@ -1,13 +1,19 @@
 # How Much More to Check
 
-A work list for carbon audits. A lead auditor enters or imports a company's reported emissions, and sets an allowance for what may remain unchecked or wrong. The app lists the fewest lines to check, largest first. Assistants claim them and enter what the evidence supports, and each error uses up allowance. When the errors and the unchecked tonnes fit, the lead signs off. Each audit keeps a history, and can be downloaded as a spreadsheet.
+A work list for carbon audits. A lead auditor enters or imports a company's reported emissions, and sets an allowance for what may remain unchecked or wrong. The app lists the fewest lines to check, largest first. Assistants claim them and enter what the evidence supports, and each error uses up allowance. When the errors and the unchecked tonnes fit, the lead signs off. Once work has begun, removing or lowering a line needs a reason, and adds to a total that the sign-off shows. Each audit keeps a history, and can be downloaded as a spreadsheet.
 
 ## Starting it
 This needs Node 22.15 or later.
 
     ADMIN_EMAIL=you@example.com ADMIN_PASSWORD=a-password stet run --watch
 
-Sign in at http://127.0.0.1:8081 and start an audit. Invite colleagues under People, and add them on the audit's Team tab. `stet run` prints the mail that it would send. Anyone can join, but sees nothing until they're on a team. Admins make people lead auditors, see every audit, and can demote or disable each other.
+Sign in at http://127.0.0.1:8081 and start an audit. Invite colleagues under People, and add them on the audit's Team tab. `stet run` prints the mail that it would send. Anyone can join, but sees nothing until they're on a team. Admins make people lead auditors, disable and enable accounts, withdraw invitations and see every audit. They can also demote or disable each other.
+
+It has two limits to know of:
+- A pasted "1,500" is 1,500 t, unless semicolons separate the cells. So cells from a sheet with a decimal comma and three decimals are read 1,000 times too large.
+- Look-alike names, such as "Iena" for "lena", aren't refused.
+
+For an audit that was saved before the app kept "Taken out since work began", that total starts at 0 t, whatever was removed or lowered earlier. Its work has begun if it has a claimed or checked line. Once this release has saved a change, going back to an earlier one takes a backup.
 
 NOTES.md has the rules and the open questions. In the code, start with share/figures.stet and share/work_list.stet for the arithmetic, src/state.stet and src/rules.stet for the data and its rules, and src/access.stet for who may do what. The screens are in site/src/.
 
@@ -21,7 +27,7 @@ NOTES.md has the rules and the open questions. In the code, start with share/fig
 
 **What the server sends** (src/state.stet, src/audits.stet and src/board.stet):
 - The arithmetic is given each of an audit's saved lines once, with its saved amounts, and no other line. The rules below go by the same figures.
-- An audit's totals, verdict and count of lines to check are the proved ones, for its saved allowance.
+- An audit's totals, verdict and count of lines to check are the proved ones, for its saved allowance, and its total taken out is the saved one.
 - Each saved line is sent once, in the list's order. It's marked to check exactly when it's on the list, as one's own claim exactly when one holds it, and with its true error. The proof stops at the reply, and doesn't cover the page or the spreadsheet.
 
 **Every change that the server can make** (src/rules.stet):
@@ -31,13 +37,16 @@ NOTES.md has the rules and the open questions. In the code, start with share/fig
 - No audit is deleted. Nobody is taken off a team while they hold a line, or takes themselves off. A holder can still lose access, if their account is disabled or they were only there as an admin, and the line is then theirs until a lead takes it back.
 - Only its holder enters a line's first result, and only that result's author or a lead corrects it. A checked line stays checked, and what was reported can't change while a line is claimed or checked.
 - A correction has a note that can be seen and doesn't read like the old one, which goes in the history. A new allowance and a reopening each have a reason there that can be seen.
+- An audit's work has begun once it has a claimed or checked line, and stays begun. From then on, a change that removes or lowers a line has a reason in the history that can be seen, and the total taken out grows by exactly the tonnes that left. Nothing else changes that total.
 - An audit is only signed off when it's complete and no line is held, and it can't then change until it's reopened.
 - Every change to an audit adds an entry to its history, with its maker's account, their name at the time, and the time. No entry is edited or removed.
-- Nobody takes a name that reads like someone else's, or one that isn't legible.
+- Nobody takes a name that reads like someone else's, or one that isn't legible. Only an admin changes or removes someone else's name.
 
 What can be seen, is legible or reads alike is decided in share/legibility.stet, which is only tested. These rules are also checked as each change is saved. They don't look at rows that an earlier release saved.
 
 **That valid work is accepted** (src/acceptance.stet). While an audit is open, anyone on its team can claim a listed line, its holder can enter its result, and a lead who has seen the current totals can sign off complete work with no line held. A result, a correction, an edited line or a new allowance is saved as it was sent.
+
+**Accounts** (src/main.stet and src/acceptance.stet). Only an admin's call disables or enables an account, or withdraws an invitation.
 
 **Privacy.** Only an audit's team and the admins are let in to read its lines and history, or find it on their first screen. Anyone else who is signed in and names it, in any of the calls that src/privacy.stet lists, gets the refusal that they'd get if it didn't exist. That says nothing of timing.
 
@@ -45,7 +54,8 @@ What can be seen, is legible or reads alike is decided in share/legibility.stet,
 
 ## What's only tested
 - That the other changes are accepted when they should be, which line "Claim the largest" takes, which claims are marked as no longer needed, and which buttons someone is offered. In random runs, three people try every kind of move on an audit's lines, allowance, team and sign-off, allowed or not, against a model that tries every choice of lines (src/random_runs.tests).
-- Who can give a role, or invite, withdraw or disable someone. The proofs take each person's role as given.
+- That work doesn't begin before the first claim, that the reason in the history is the one that was typed, and that the history keeps a removed or lowered line's old figures.
+- Who can give a role or invite someone, that an invitation which is sent again changes no role and enables nobody, and that an admin's changes to accounts are accepted. The proofs take each person's role as given.
 - That a new audit and new lines are saved as they were sent, and that the first screen leaves out none of someone's audits.
 - The reported total, and how the errors divide into overstated and understated.
 - The limit on an audit's lines, that their names differ, that a batch is added or removed whole, and that numbers aren't used again.
