@@ -79,6 +79,8 @@ test "nobody outside the team can tell an audit's findings, allowance, name or l
       _ = mal.post_call(Server.claiming.claim_largest(audit_id))
       _ = mal.post_call(Server.signing.sign_off(audit_id, totals))
       _ = mal.post_call(Server.signing.reopen(audit_id, "To see."))
+      guess = ChosenLine { number: 7, details: details("Quarry 500", 500) }
+      _ = mal.post_call(Server.lines.remove(audit_id, Seen.of([guess]), "To see."))
     }
   })
 }
