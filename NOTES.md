@@ -8,29 +8,35 @@ None.
 ### Who may see and do what
 - A visitor sees no audit. Nor does someone who isn't on its team, unless they're an admin.
 - An **assistant** sees all of each audit whose team they're on. They claim lines, hand them back, enter the amounts that they can support, and correct their own results.
-- A **lead auditor** can also start an audit. On an audit whose team they're on, they enter the lines, set the allowance, choose the team, take a line back, correct any result, and sign off or reopen it. Nobody else can.
+- A **lead auditor** can also start an audit. On an audit whose team they're on, they enter the lines, take in a revised report, set the allowance, choose the team, take a line back, correct any result, and sign off or reopen it. Nobody else can.
 - An **admin** gives out roles, and can lead every audit, so that none is stranded when its lead leaves.
 - Only an admin can shut someone out of the app, or let them back in. So only an admin disables or enables an account, withdraws an invitation, or changes an invitee's name or role.
 
 ### The figures
 - Every amount is a whole number of tonnes, and none is negative. A carbon removal or an offset is entered as its size, which is what's at stake while it's unchecked.
-- A line's error is the distance between what was reported and what can be supported. Errors in opposite directions never cancel.
+- A line's error is the distance between its present figure and what can be supported. Errors in opposite directions never cancel.
 - The work is complete only when the errors plus all unchecked tonnes fit the allowance. An exact fit is enough.
 - When errors alone exceed the allowance, the audit says that checking can't finish it.
 - The list has the fewest further lines that would be enough, largest first. It counts on the claimed lines being checked, though each counts as unchecked until its result is in.
-- An error still counts if the company corrects its report. The lead agrees a larger allowance, or starts a new audit of the corrected report.
+- An error only shrinks by a corrected result or a revised report, with its reason in the history.
+
+### Revised reports
+- Once a revised report is saved, the audit has exactly its lines and figures, apart from missing checked lines, which stay at 0 t. All of it is saved, or none.
+- A revised report never changes a result or the figure that it was first checked against, and never touches a claimed line.
+- It's only saved with a reason, and with the very differences that the lead saw. One entry in the history has the reason and each difference.
+- "Errors cleared by revisions" adds up how much smaller each checked line's error is than it would be against the figure first checked. A line that got worse counts as 0. The total follows corrected results, and uses no allowance.
 
 ### Tonnes that are taken out
 - An audit's work has begun from its first claim, for good, even if that line is handed back.
-- From then on, no reported tonne leaves the audit without a reason in its history and a place in its total, "Taken out since work began". That's the tonnes of each line removed, plus the size of each lowering.
-- Nothing reduces that total. It uses no allowance, and changes neither the list nor the verdict.
+- From then on, no reported tonne leaves the audit without a reason in its history and a place in its total, "Taken out since work began". That's the tonnes of each line removed, plus the size of each lowering, by hand or by a revised report, checked lines included.
+- Nothing reduces that total, or offsets it, not even what the same report adds or raises. It uses no allowance, and changes neither the list nor the verdict.
 
 ### The work
 - Only a line that's on the list can be claimed, and a line has one holder at a time.
 - However the list grows or shrinks, a claimed line stays with its holder. Nobody is taken off a team while they hold a line. A lead can take a line back, on purpose and one at a time, or an absent assistant would block the audit.
 - Nobody claims a line or enters a result in someone else's name, and only its holder enters a line's first result.
 - Nobody takes a name that someone else has, whatever its case, spacing or invisible characters. Nor do they take one that shows nothing, or that has marks which change the direction of text.
-- A line that's claimed or checked can't be edited or removed, and a checked line stays checked. So an error can't be made to vanish, except by a correction that's on the record, with its reason.
+- A line that's claimed or checked can't be edited by hand or removed, and a checked line stays checked.
 - An audit is only signed off when the work is complete and nobody holds a line. Nothing in it then changes until it's reopened.
 - Every change to an audit goes in its history, under the name of whoever made it, and the history is never rewritten.
 - Every row of an import that isn't blank gives the headings, a line or a problem.
@@ -44,6 +50,13 @@ None.
 - An import adds all of its rows or none, and never rounds. Its columns are the source, the scope and the tonnes. Empty cells after those are ignored, and any other is a problem. Only its first row can be headings, and the dialog then quotes that row.
 - In an import, a quote is an ordinary character in a cell that doesn't begin with one. A quote that begins a cell has to close at its end, and is refused if it would join rows together, or if a space comes before it.
 - In an import, "1,500" is 1,500 t, unless semicolons separate the cells. It's then refused.
+- A revised report is read as an import is. A row matches the line that it would duplicate, which keeps its number and spelling, and the other rows become new lines, in the report's order. A line that's neither claimed nor checked is removed if it's missing.
+- A revised report is refused if it changes or omits a claimed line, and the refusal names each such line and its holder. It's also refused if it changes nothing, has no lines, a problem or a duplicate, or would leave over 2,000 lines. It needs a reason even before work has begun. A refusal keeps the text and the reason.
+- Before saving a revised report, the lead sees each difference, how many lines are unchanged, and the totals and verdict that would follow. Missing checked lines come first, then the audit's other lines by number, and then the new ones. A missing checked line that's already at 0 t counts as unchanged.
+- A difference has changed if its line has since been renamed, edited or checked. Other work, such as a result for an unchanged line, doesn't stop the save, though it may move the totals.
+- The history folds away a list of more than 10 differences.
+- Results and All lines show the figure first checked wherever it differs from today's, and the download has it for every checked line, in its last column.
+- When errors alone exceed the allowance, the work list says how many lines would be listed if the company corrected them all, and offers a lead "Revised report". As ever, that count leaves out the claimed lines.
 - When a removal is refused, the lines that are still there stay ticked, unless the audit has been signed off. A reason that was typed stays too, even if the dialog is closed to untick a line.
 - A removed line's number isn't used again.
 - Leads can claim lines too, and anyone can hold several.
@@ -52,6 +65,7 @@ None.
 - A lead can correct a result and sign off alone, since the lead answers for the audit.
 - Once work has begun, removing lines or lowering a line's tonnes needs the same kind of reason, even for a line of 0 t. One reason covers a batch. Adding a line, raising one, or changing only its name or scope needs none.
 - When the total taken out is above 0 t, the whole team sees it with the audit's totals, on the first screen, the work list and All lines, and it's in the sign-off's question and its entry in the history. A sign-off is refused if it has changed since the lead saw it. The download always has it, as its last row.
+- The same goes for the errors cleared by revisions, which are also on Results, and just above the download's last row.
 - An unsaved result, and the people picked for a team, stay on the device until they're saved or discarded, or the person signs out. They may also go when a session expires. If a line is handed or taken back, what was typed for it is shown above the work list.
 - In the download, a source, a name or a note that a spreadsheet would take for a formula, a date such as 3-4 or a number such as 007 begins with an apostrophe.
 - A lead can't take themselves off a team.
