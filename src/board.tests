@@ -28,9 +28,7 @@ test "the list and the sum follow the team's work" with test_tabs {
     wait(2s)
     expect standing(tab)
       == ["2 more lines to check", "25 t", "710 t", "735 t", "635 t too much", "100 t"]
-    expect tab.is_visible(
-      "With the 1 claimed line, that will be enough, unless more errors turn up."
-    )
+    expect tab.is_visible("With the claimed line, that will be enough, unless more errors turn up.")
     expect rows(tab) == ["Freight | Scope 1 | 120 t | Claim", "Fleet | Scope 1 | 50 t | Claim"]
     expect tab.is_visible("2 other lines can stay unchecked, with 40 t in all.")
   })
@@ -43,6 +41,7 @@ test "claiming every listed line doesn't complete the work" with test_tabs {
     tab = ann.open_tab("/audits/{id}")
     expect standing(tab)
       == ["Waiting for results", "0 t", "1,010 t", "1,010 t", "910 t too much", "100 t"]
+    expect tab.is_visible("The 3 claimed lines will be enough, unless more errors turn up.")
     expect tab.is_visible("There's nothing to claim.") and not tab.is_visible("Claim the largest")
   })
 }

@@ -126,7 +126,7 @@ test "Sign off isn't offered while a line is held, and the page says why" with t
     claim_named(ann, id, "Kilns")
     set_allowance(lena, id, 2_000)
     tab = lena.open_tab("/audits/{id}")
-    expect tab.has_text(css(".standing"), "finished or handed back the 1 claimed line")
+    expect tab.has_text(css(".standing"), "finished or handed back the claimed line")
     expect not tab.is_visible("Sign off")
   })
 }

@@ -27,7 +27,7 @@ export query as_csv(user: User, db: State, audit_id: Text) -> Text {
 
   totals = tally(viewer.figures(db), viewer.audit.allowance)
   sheet.write_row(["", ""])
-  sheet.write_row(["Errors found (t)", "{totals.errors()}"])
+  sheet.write_row(["Errors remaining (t)", "{totals.errors()}"])
   sheet.write_row(["Unchecked (t)", "{totals.unchecked}"])
   sheet.write_row(["In doubt (t)", "{totals.in_doubt()}"])
   sheet.write_row(["Allowance (t)", "{totals.allowance}"])

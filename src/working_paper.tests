@@ -18,7 +18,7 @@ test "the working paper has every line and the totals, and no note can run as a 
       "3,Travel,Scope 1,30,,,left out,,",
       "6,Waste,Scope 1,10,,,left out,,",
       ",",
-      "Errors found (t),20",
+      "Errors remaining (t),20",
       "Unchecked (t),510",
       "In doubt (t),530",
       "Allowance (t),100",

@@ -23,7 +23,7 @@ pub view AllowanceBar(tally: Tally, lines: List<ShownLine>) {
       if @unspent < 0 { <i style.left="{percent(tally.allowance, @scale)}%"></i> }
     </div>
     <dl class="spending">
-      <dt class="keyed is-error">"Errors found"</dt><dd>{tonnes(tally.errors())}</dd>
+      <dt class="keyed is-error">"Errors remaining"</dt><dd>{tonnes(tally.errors())}</dd>
       <dt class="keyed is-left_out">"Lines that can stay unchecked"</dt><dd>{tonnes(@left_out)}</dd>
       if @unspent < 0 {
         <dt class="danger">"Over the allowance"</dt><dd class="danger">{tonnes(-@unspent)}</dd>

@@ -34,7 +34,7 @@ view ResultsScreen(id: Text) at "/audits/{id}/results" in AuditLayout {
       <dd>"Supported, but not reported"</dd>
     </div>
     <div>
-      <dt>"Errors found"</dt>
+      <dt>"Errors remaining"</dt>
       <dd>{tonnes(@audit.tally.errors())}</dd>
       <dd>"The two add up, and never cancel"</dd>
     </div>

@@ -15,12 +15,17 @@ pub fn headline(audit: Summary) -> Text {
   }
 }
 
+// This follows "the".
+fn claimed_lines(count: Int) -> Text {
+  if count == 1 { "claimed line" } else { "{count.with_commas()} claimed lines" }
+}
+
 fn explanation(audit: Summary) -> Text {
   if audit.signature is some(signature) {
     return "{signature.name} signed this audit off on {locale.moment_date(signature.at)}. Nothing in it can change unless it's reopened."
   }
 
-  claimed = audit.claimed_count.with_noun("claimed line", "claimed lines")
+  claimed = claimed_lines(audit.claimed_count)
   match audit.tally.verdict {
     :no_lines => "The list appears once a lead has entered the company's reported emissions."
     :more_to_check if audit.listed_count == 0 =>
@@ -63,7 +68,7 @@ view Sum(tally: Tally) {
   live excess = tally.in_doubt() - tally.allowance
 
   <dl class="sum">
-    <div><dt>"Errors found"</dt><dd>{tonnes(tally.errors())}</dd></div>
+    <div><dt>"Errors remaining"</dt><dd>{tonnes(tally.errors())}</dd></div>
     <div class="plus"><dt>"Unchecked"</dt><dd>{tonnes(tally.unchecked)}</dd></div>
     <div class="equals">
       <dt>"In doubt"</dt>
