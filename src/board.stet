@@ -27,6 +27,7 @@ pub data ShownLine {
   // For a checked line. An error is a size, whichever its direction.
   supported: Tonnes? = none,
   error: Int? = none,
+  first_checked: Tonnes? = none,
   note: Note = "",
 
   // Whether the user may edit it while it's open, release it, or correct its result.
@@ -119,6 +120,7 @@ fn shown_line(
       since: outcome.at,
       supported: outcome.finding.supported,
       error: (line.details.reported - outcome.finding.supported).abs(),
+      first_checked: line.first_checked(),
       note: outcome.finding.note,
     }
   }
@@ -180,6 +182,7 @@ spec fn shows_line(shown: ShownLine, saved: Line, is_listed: Bool, user_id: Str)
       and shown.hold_id == hold.id
     :checked(outcome) => shown.status is :overstated | :understated | :agreed
       and shown.supported == outcome.finding.supported
+      and shown.first_checked == (saved.checked_against else reported)
       and shown.error is some(error)
       and error == (reported - outcome.finding.supported).abs()
   }

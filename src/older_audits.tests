@@ -3,6 +3,7 @@
 import server/backend
 import server/saved_state
 import ./audits
+import ./board
 import ./claiming
 import ./state { Audit, Finding, Hold, Line, Outcome, State, Subject, Work }
 import ../share/line_details { LineDetails }
@@ -32,4 +33,10 @@ test "an older audit stays begun when its only claim is handed back" {
   claiming.release(ann, edit db, edit tx, "acme", 1, "1")
   audit = audits.one(ann, db, "acme")
   expect audit.claimed_count == 0 and audit.has_begun
+}
+
+test "an older result was first checked against the present figure" {
+  work = each(Work.open, claimed, checked)
+  line = board.lines(backend.fake_user("ann"), saved_with(work), "acme")[0]
+  expect line.first_checked == if work == checked { some(900) } else { none }
 }

@@ -25,7 +25,14 @@ export mutation enter(
     fail calls.forbidden("Only the person who claimed a line can enter its result.")
   }
 
-  save(edit db, tx, audit_id, number, line, finding)
+  save(
+    edit db,
+    tx,
+    audit_id,
+    number,
+    Line { ..line, checked_against: line.details.reported },
+    finding,
+  )
   deed = "checked {line.title()}, and can support {tonnes(finding.supported)} against {tonnes(line.details.reported)} reported"
   history.record(edit db, edit tx, audit_id, deed, note: finding.note)
 }

@@ -125,6 +125,14 @@ fn results_are_own(before: State, after: State, tx: saved_state.Tx) -> Bool {
   })
 }
 
+fn first_figures_are_kept(before: State, after: State) -> Bool {
+  after.lines.all_changes(before.lines, (_, old_row, new_row) => {
+    (some(earlier), some(line)) = (line_in(old_row), line_in(new_row)) else return true
+    line.first_checked() is none
+      or line.first_checked() == (earlier.first_checked() else earlier.details.reported)
+  })
+}
+
 fn figures_of(db: State, audit_id: Str) -> List<Figure> {
   figures_in(db.lines, private_rows.read_as(audit_id))
 }

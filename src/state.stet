@@ -69,7 +69,17 @@ pub data Outcome { user_id: Text, at: Moment, finding: Finding }
 // Whether a line is on the list isn't saved, so a change in the list has nothing to overwrite.
 pub type Work = open | claimed(Hold) | checked(Outcome)
 
-pub data Line { details: LineDetails, work: Work = :open }
+pub data Line {
+  details: LineDetails,
+  work: Work = :open,
+  checked_against: Tonnes? = none,  // Earlier releases didn't set this, so ask `first_checked`.
+}
+
+// The figure that the company had reported when the line's first result came in.
+pub fn Line.first_checked(self) -> Tonnes? {
+  if @work is not :checked(_) { return none }
+  @checked_against else @details.reported
+}
 
 // How a sentence refers to the line.
 pub fn Line.title(self) -> Text { "“{@details.name}”" }
@@ -273,6 +283,12 @@ pub State is saved_state.Stored {
       results_are_own(before, after, tx),
     )
     proved require kept_results
+
+    kept_first = tx.keeps_rule(
+      "a line keeps the figure that it was first checked against",
+      first_figures_are_kept(before, after),
+    )
+    proved require kept_first
 
     kept_signing = tx.keeps_rule(
       "an audit is only signed off when it's complete and no line is held",

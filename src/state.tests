@@ -270,6 +270,12 @@ test "a result is its author's own, and a checked line stays checked" {
   expect not may_set("lena", checked_line, each(checked_by("ann"), :open))
 }
 
+test "a line keeps the figure that it was first checked against" {
+  (number, figure) = (each(claimed_line, checked_line), each(Tonnes(500), 499))
+  line = Line { ..kilns(checked_by("ann")), checked_against: figure }
+  expect is_allowed("ann", db => db.put_line("acme", number, line)) == (figure == 500)
+}
+
 test "an audit is only signed off when it's complete and no line is held" {
   expect not is_allowed("lena", db => db.audits.put("acme", signed_by("lena", 9_000)))
   expect may_sign_once_released(signed_by("lena", 1_030))

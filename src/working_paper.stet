@@ -17,6 +17,7 @@ const columns: List<(Str, csv.ColumnFormat)> = [
   ("Status", :general),
   ("Who", :words),
   ("Note", :words),
+  ("First checked against (t)", :general),
 ]
 
 export query as_csv(user: User, db: State, audit_id: Text) -> Text {
@@ -48,5 +49,6 @@ fn cells(line: ShownLine) -> List<Text> {
     line.status.name.replace("_", " "),
     line.person,
     line.note,
+    if line.first_checked is some(amount) { "{amount}" } else { "" },
   ]
 }

@@ -11,12 +11,12 @@ test "the working paper has every line and the totals, and no note can run as a 
     check_named(ann, id, "Kilns", 520, note: "=1+1")
     claim_named(bo, id, "Power")
     expect bo.send(Server.working_paper.as_csv(id)).lines()[1..] == [
-      `"2","Kilns","Scope 1","500","520","20","understated","ann","'=1+1"`,
-      "5,Power,Scope 1,300,,,claimed,bo,",
-      "4,Freight,Scope 1,120,,,to check,,",
-      "1,Fleet,Scope 1,50,,,to check,,",
-      "3,Travel,Scope 1,30,,,left out,,",
-      "6,Waste,Scope 1,10,,,left out,,",
+      `"2","Kilns","Scope 1","500","520","20","understated","ann","'=1+1","500"`,
+      "5,Power,Scope 1,300,,,claimed,bo,,",
+      "4,Freight,Scope 1,120,,,to check,,,",
+      "1,Fleet,Scope 1,50,,,to check,,,",
+      "3,Travel,Scope 1,30,,,left out,,,",
+      "6,Waste,Scope 1,10,,,left out,,,",
       ",",
       "Errors remaining (t),20",
       "Unchecked (t),510",
@@ -39,7 +39,7 @@ test "Download saves the audit as it stands now, in a file that Excel can read"
     text = tab.downloads()[0].text()
     expect text == bo.send(Server.working_paper.as_csv(id)) and text.contains("Müller’s invoices")
     expect tab.downloads()[0].body.starts_with(
-      "\u{feff}Line,Source,Scope,Reported (t),Supported (t),Error (t),Status,Who,Note\r\n"
+      "\u{feff}Line,Source,Scope,Reported (t),Supported (t),Error (t),Status,Who,Note,First checked against (t)\r\n"
     )
   })
 }
@@ -50,6 +50,6 @@ test "a spreadsheet won't take a source or a note for a number or a date" with s
     lena.send(Server.lines.add(id, [details("3-4", 900)]))
     check_named(ann, id, "3-4", 900, note: "0040063813339312")
     expect ann.send(Server.working_paper.as_csv(id)).lines()[1]
-      == `"7","'3-4","Scope 1","900","900","0","agreed","ann","'0040063813339312"`
+      == `"7","'3-4","Scope 1","900","900","0","agreed","ann","'0040063813339312","900"`
   })
 }
