@@ -7,7 +7,12 @@ pub type Tonnes = Int
 pub type Progress = open | claimed | checked(supported: Tonnes)
 
 // One line of the company's report, with just what the arithmetic needs.
-pub data Figure { number: Int, reported: Tonnes, progress: Progress = :open }
+pub data Figure {
+  number: Int,
+  reported: Tonnes,
+  progress: Progress = :open,
+  first_checked: Tonnes? = none,  // What was reported when its first result came in.
+}
 
 // A claimed line is unchecked until its result is in.
 fn Figure.unchecked(self) -> Tonnes {
@@ -22,6 +27,11 @@ fn Figure.understated(self) -> Tonnes {
   if @progress is :checked(supported) { max(0, supported - @reported) } else { 0 }
 }
 
+fn Figure.cleared(self) -> Tonnes {
+  (:checked(supported), some(first)) = (@progress, @first_checked) else return 0
+  max(0, (first - supported).abs() - @overstated() - @understated())
+}
+
 // `:out_of_reach` means that no amount of checking can complete the work.
 pub type Verdict = no_lines | more_to_check | complete | out_of_reach
 
@@ -32,6 +42,7 @@ pub data Tally {
   unchecked: Int,
   overstated: Int,
   understated: Int,
+  cleared: Int,  // The errors that revised reports have cleared, which use no allowance.
   verdict: Verdict,
 }
 
@@ -44,6 +55,7 @@ pub fn tally(figures: [Figure], allowance: Tonnes) -> Tally {
   claim result.allowance == allowance
   claim result.overstated + result.understated == total_error(figures)
   claim result.unchecked == total_unchecked(figures)
+  claim result.cleared == figures.sum(error_cleared)
   claim (result.verdict is :complete)
     == (figures.size > 0 and total_error(figures) + total_unchecked(figures) <= allowance)
   claim (result.verdict is :out_of_reach) == (total_error(figures) > allowance)
@@ -72,7 +84,8 @@ pub fn tally(figures: [Figure], allowance: Tonnes) -> Tally {
   }
 
   reported = figures.sum(figure => figure.reported)
-  Tally { allowance, reported, unchecked, overstated, understated, verdict }
+  cleared = figures.sum(figure => figure.cleared())
+  Tally { allowance, reported, unchecked, overstated, understated, cleared, verdict }
 }
 
 // ## The brief's own terms, for claims
@@ -81,6 +94,12 @@ pub spec fn total_error(figures: [Figure]) -> Int { figures.sum(error_size) }
 
 spec fn error_size(figure: Figure) -> Int {
   if figure.progress is :checked(supported) { (figure.reported - supported).abs() } else { 0 }
+}
+
+// How much smaller its error is than it would be against the figure first checked.
+spec fn error_cleared(figure: Figure) -> Int {
+  as_first = Figure { ..figure, reported: figure.first_checked else figure.reported }
+  max(0, error_size(as_first) - error_size(figure))
 }
 
 spec fn total_unchecked(figures: [Figure]) -> Int {

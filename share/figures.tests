@@ -17,3 +17,13 @@ test "an exact fit is complete, and a tonne more isn't" {
 }
 
 test "an audit with no lines isn't complete" { expect tally([], each(0, 100)).verdict is :no_lines }
+
+test "a revision clears as much as it shrinks an error, and one that grew offsets nothing" {
+  (gas, cleared) = each((Tonnes(820), 80), (850, 50), (780, 40), (740, 0), (900, 0), (0, 0))
+  figures = [
+    Figure { ..checked(gas, 820), first_checked: 900 },
+    Figure { ..checked(400, 570), first_checked: 500 },
+  ]
+
+  expect tally(figures, 100).cleared == cleared
+}

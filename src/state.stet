@@ -95,7 +95,7 @@ fn Line.figure(self, number: Int) -> Figure {
     :checked(outcome) => :checked(outcome.finding.supported)
   }
 
-  Figure { number, reported: @details.reported, progress }
+  Figure { number, reported: @details.reported, progress, first_checked: @first_checked() }
 }
 
 pub type Lines = store.Table<(Text, Int), Private<Line>>
@@ -151,7 +151,7 @@ pub spec fn work_has_begun(audit: Audit, lines: Lines, audit_id: Str) -> Bool {
 }
 
 spec fn stands_for(figure: Figure, line: Line) -> Bool {
-  figure.reported == line.details.reported and match figure.progress {
+  figure.reported == line.details.reported and figure.first_checked == line.first_checked() and match figure.progress {
     :open => line.work is :open
     :claimed => line.work is :claimed(_)
     :checked(supported) => line.work is :checked(outcome) and outcome.finding.supported == supported

@@ -32,6 +32,7 @@ export query as_csv(user: User, db: State, audit_id: Text) -> Text {
   sheet.write_row(["Unchecked (t)", "{totals.unchecked}"])
   sheet.write_row(["In doubt (t)", "{totals.in_doubt()}"])
   sheet.write_row(["Allowance (t)", "{totals.allowance}"])
+  sheet.write_row(["Errors cleared by revisions (t)", "{totals.cleared}"])
   sheet.write_row(["Taken out since work began (t)", "{viewer.audit.taken_out}"])
 
   // Without the byte-order mark, Excel garbles accents.

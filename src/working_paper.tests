@@ -22,6 +22,7 @@ test "the working paper has every line and the totals, and no note can run as a 
       "Unchecked (t),510",
       "In doubt (t),530",
       "Allowance (t),100",
+      "Errors cleared by revisions (t),0",
       "Taken out since work began (t),0",
     ]
   })
