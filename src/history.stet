@@ -6,17 +6,18 @@ import ./account
 import ./state { Entry, State }
 
 // `deed` follows the person's name, as in "added Bo to the team". `detail` spells out what it
-// only sums up, and `note` is in their own words.
+// only sums up, as `differences` does for a revised report, and `note` is in their own words.
 pub fn record(
   edit db: State,
   edit tx: Tx,
   audit_id: Str,
   deed: Str,
   detail: Str = "",
+  take differences: List<Text> = [],
   note: Str = "",
 ) {
   name = account.name_of(db, tx.user_id)
-  entry = Entry { user_id: tx.user_id, name, at: tx.now, deed, detail, note }
+  entry = Entry { user_id: tx.user_id, name, at: tx.now, deed, detail, differences, note }
   db.history.insert((audit_id, tx.new_id()), Private(audit_id, entry))
 }
 
@@ -30,6 +31,7 @@ pub data ShownEntry {
   at: Moment,
   deed: Text,
   detail: Text,
+  differences: List<Text>,
   note: Text,
 }
 
@@ -43,10 +45,10 @@ export query list(user: User, db: State, audit_id: Text, before: Text?) -> Histo
   viewer = access.viewer(db, user, audit_id)
   newest_first = db.history.all().under(audit_id).reversed()
   page = newest_first.page(before else "", page_size, (key, stored) => {
-    Entry { user_id, name, at, deed, detail, note } = viewer.open(stored)
+    Entry { user_id, name, at, deed, detail, differences, note } = viewer.open(stored)
     today = account.name_of(db, user_id)
     new_name: Text? = if today == name { none } else { today }
-    ShownEntry { id: key.1, name, new_name, at, deed, detail, note }
+    ShownEntry { id: key.1, name, new_name, at, deed, detail, differences, note }
   })
 
   HistoryPage { entries: page.items, next: page.next }

@@ -69,10 +69,18 @@ fn leads_enter_figures(before: State, after: State, tx: saved_state.Tx) -> Bool 
   after.lines.all_changes(before.lines, (_, old_row, new_row) => {
     (old_line, new_line) = (line_in(old_row), line_in(new_row))
     old_line?.details == new_line?.details
-      or (tx.role >= Role.lead.rank()
-        and old_line?.work is none | some(:open)
-        and new_line?.work is none | some(:open))
+      or (tx.role >= Role.lead.rank() and is_edit_or_new_figure(old_line, new_line))
   })
+}
+
+fn is_edit_or_new_figure(old_line: Line?, new_line: Line?) -> Bool {
+  if old_line is some(earlier) and earlier.work is :checked(_) {
+    return new_line is some(line)
+      and line.work == earlier.work
+      and line.details == LineDetails { ..earlier.details, reported: line.details.reported }
+  }
+
+  old_line?.work is none | some(:open) and new_line?.work is none | some(:open)
 }
 
 fn claims_come_from_list(before: State, after: State, tx: saved_state.Tx) -> Bool {
@@ -117,6 +125,7 @@ fn results_are_own(before: State, after: State, tx: saved_state.Tx) -> Bool {
     some(:checked(outcome)) = line_in(new_row)?.work else return old_work is not some(:checked(_))
     may_enter = match old_work {
       some(:claimed(hold)) => hold.user_id == tx.user_id
+      some(:checked(earlier)) if earlier == outcome => return true
       some(:checked(earlier)) => earlier.user_id == tx.user_id or tx.role >= Role.lead.rank()
       some(:open) | none => false
     }
@@ -181,6 +190,7 @@ fn corrections_have_reasons(before: State, after: State) -> Bool {
   after.lines.all_changes(before.lines, (key, old_row, new_row) => {
     some(:checked(earlier)) = line_in(old_row)?.work else return true
     some(:checked(outcome)) = line_in(new_row)?.work else return true
+    if outcome == earlier { return true }
     reason = outcome.finding.note
     shows_something(reason)
       and as_read(reason) != as_read(earlier.finding.note)
@@ -214,6 +224,52 @@ fn history_only_grows(before: State, after: State, tx: saved_state.Tx) -> Bool {
       and entry.at == tx.now
       and (before.names.get(tx.user_id) else entry.name) == entry.name
   })
+}
+
+// ## Revised reports
+// These look at the new entries once, and not for each line of a report. `changes_are_recorded`
+// demands an entry for each audit that changed.
+
+fn checked_figures_need_revisions(before: State, after: State) -> Bool {
+  is_revision = all_new_entries(before, after, entry => {
+    not entry.differences.is_empty() and shows_something(entry.note)
+  })
+
+  after.lines.all_changes(before.lines, (_, old_row, new_row) => {
+    earlier = line_in(old_row) else return true
+    is_revision or earlier.work is not :checked(_) or line_in(new_row)?.details == earlier.details
+  })
+}
+
+fn revisions_leave_work_alone(before: State, after: State) -> Bool {
+  is_no_revision = all_new_entries(before, after, entry => entry.differences.is_empty())
+  after.lines.all_changes(before.lines, (_, old_row, new_row) => {
+    old_work = line_in(old_row)?.work else :open
+    is_no_revision
+      or (old_work is not :claimed(_) and old_work == (line_in(new_row)?.work else :open))
+  })
+}
+
+// Other rules cover each way that's known. This is about the harm, however it comes about.
+fn errors_shrink_on_record(before: State, after: State) -> Bool {
+  is_explained = all_new_entries(before, after, entry => shows_something(entry.note))
+  after.lines.all_changes(
+    before.lines,
+    (_, old_row, new_row) => is_explained or error_in(new_row) >= error_in(old_row),
+  )
+}
+
+fn error_in(row: Private<Line>?) -> Int {
+  line = line_in(row) else return 0
+  :checked(outcome) = line.work else return 0
+  (line.details.reported - outcome.finding.supported).abs()
+}
+
+fn all_new_entries(before: State, after: State, fits: fn(Entry) -> Bool) -> Bool {
+  after.history.all_changes(
+    before.history,
+    (_, _, new_row) => new_row is some(row) and fits(inside(row)),
+  )
 }
 
 // ## Tonnes that are taken out
@@ -259,13 +315,21 @@ fn is_under_way(db: State, audit_id: Str) -> Bool {
 }
 
 fn counts_whole_loss(before: State, after: State, audit_id: Str) -> Bool {
-  // Tonnes that were added in the same change would hide some of those that left.
   only_loses = after.lines.all_changes(before.lines, (key, old_row, new_row) => {
     key.0 == audit_id and is_removed_or_lowered(old_row, new_row)
   })
 
+  // In the net change, tonnes that were added would hide some of those that left. So a change that
+  // has both is counted line by line.
   counted = total_taken_out(after, audit_id) - total_taken_out(before, audit_id)
-  only_loses and counted == -after.lines.total_change(before.lines, reported_in)
+  (only_loses and counted == -after.lines.total_change(before.lines, reported_in))
+    or counted == tonnes_lost(before.lines, after.lines, audit_id)
+}
+
+pub fn tonnes_lost(before: Lines, after: Lines, audit_id: Str) -> Int {
+  rows_under(before, audit_id).sum(((key, row)) => {
+    max(0, reported_in(row) - (line_in(after.get(key))?.details.reported else 0))
+  })
 }
 
 fn is_removed_or_lowered(old_row: Private<Line>?, new_row: Private<Line>?) -> Bool {

@@ -151,16 +151,27 @@ pub spec fn work_has_begun(audit: Audit, lines: Lines, audit_id: Str) -> Bool {
 }
 
 spec fn stands_for(figure: Figure, line: Line) -> Bool {
-  figure.reported == line.details.reported and figure.first_checked == line.first_checked() and match figure.progress {
-    :open => line.work is :open
-    :claimed => line.work is :claimed(_)
-    :checked(supported) => line.work is :checked(outcome) and outcome.finding.supported == supported
-  }
+  figure.reported == line.details.reported
+    and figure.first_checked == line.first_checked()
+    and match figure.progress {
+      :open => line.work is :open
+      :claimed => line.work is :claimed(_)
+      :checked(supported) =>
+        line.work is :checked(outcome) and outcome.finding.supported == supported
+    }
 }
 
 // One change to an audit. It's kept in words, with the name that its maker had then, so that later
 // edits can't alter how it reads.
-pub data Entry { user_id: Text, name: Text, at: Moment, deed: Text, detail: Text = "", note: Text }
+pub data Entry {
+  user_id: Text,
+  name: Text,
+  at: Moment,
+  deed: Text,
+  detail: Text = "",
+  differences: List<Text> = [],  // Only a revised report has these.
+  note: Text,
+}
 
 // Each private row's owner is its audit, whose id also begins its key.
 pub type State {
@@ -239,10 +250,28 @@ pub State is saved_state.Stored {
     proved require kept_team
 
     kept_figures = tx.keeps_rule(
-      "only a lead changes what was reported, and never once it's claimed",
+      "only a lead changes what was reported, and once it's claimed, only a checked line's tonnes",
       leads_enter_figures(before, after, tx),
     )
     proved require kept_figures
+
+    kept_revised = tx.keeps_rule(
+      "a checked line's tonnes only change by a revised report, with its reason in the history",
+      checked_figures_need_revisions(before, after),
+    )
+    proved require kept_revised
+
+    kept_work = tx.keeps_rule(
+      "a revised report changes no result, and touches no claimed line",
+      revisions_leave_work_alone(before, after),
+    )
+    proved require kept_work
+
+    kept_errors = tx.keeps_rule(
+      "an error only shrinks with a reason in the history",
+      errors_shrink_on_record(before, after),
+    )
+    proved require kept_errors
 
     kept_removals = tx.keeps_rule(
       "once work has begun, removing or lowering a line has a reason in the history",

@@ -193,7 +193,7 @@ test "only a lead changes what was reported" {
     == (user_id == "lena")
 }
 
-test "a claimed or checked line can't be edited or removed" {
+test "a claimed or checked line can't be edited by hand, or removed" {
   expect not is_allowed("lena", db => db.put_line("acme", open_line, kilns(claimed_by("lena"), 5)))
   expect not is_allowed("lena", db => db.lines.remove(("acme", each(claimed_line, checked_line))))
   expect not is_allowed("lena", db => db.put_line("acme", claimed_line, kilns(:open, reported: 5)))
@@ -411,11 +411,14 @@ test "the total taken out grows by just the tonnes that leave once work has begu
 }
 
 test "what's added doesn't make up for what leaves" {
-  expect not is_allowed("lena", db => {
+  counted = each(0, 300, 310, 499, 500, 501)
+  may_change = is_allowed("lena", db => {
     db.lines.remove(("acme", open_line))
     db.put_line("acme", each(new_line, small_line), kilns(:open, reported: 200))
-    count_out(edit db, each(0, 300, 310))
+    count_out(edit db, counted)
   })
+
+  expect may_change == (counted == 500)
 
   expect not is_allowed("lena", db => {
     db.put_line("acme", open_line, kilns(:open, reported: 400))
@@ -430,4 +433,84 @@ test "nothing reduces the total taken out" {
     db.put_line("acme", open_line, kilns(:open, reported: 570))
     count_out(edit db, -70)
   })
+}
+
+// Returns whether the rules let this edit through as a revised report.
+fn may_revise(user_id: Str, note: Str = good_reason, make_edit: fn(edit State)) -> Bool {
+  is_allowed(user_id, is_recorded: false, db => {
+    name = db.names.get(user_id) else user_id
+    entry = Entry {
+      user_id,
+      name,
+      at: Moment.epoch(),
+      deed: "revised",
+      differences: ["Kilns"],
+      note,
+    }
+
+    db.history.put(("acme", "latest"), Private("acme", entry))
+    make_edit(edit db)
+  })
+}
+
+const anns_result = checked_by("ann", supported: 520, note: "Invoices.")
+
+fn revised_to(reported: Tonnes) -> Line {
+  Line { ..kilns(anns_result, reported), checked_against: 500 }
+}
+
+test "a checked line's tonnes only change by a lead's revised report, with its reason" {
+  (user_id, note) = (each("lena", "ann"), each(good_reason, "", "\u{200b}"))
+  line = revised_to(each(520, 600))
+  expect may_revise(user_id, note: note, db => db.put_line("acme", checked_line, line))
+    == (user_id == "lena" and note == good_reason)
+  expect not is_allowed("lena", db => db.put_line("acme", checked_line, line))
+}
+
+test "a revised report changes nothing in a checked line but its tonnes" {
+  line = revised_to(520)
+  spoiled = each(
+    Line { ..line, checked_against: none },
+    Line { ..line, checked_against: 520 },
+    Line { ..line, work: checked_by("lena") },
+    Line { ..line, work: :open },
+    Line { ..line, details: LineDetails { ..line.details, name: "KILNS" } },
+    Line { ..line, details: LineDetails { ..line.details, scope: :scope_2 } },
+    kilns(checked_by("lena")),
+  )
+
+  expect not may_revise("lena", db => db.put_line("acme", checked_line, spoiled))
+  expect not may_revise("lena", db => {
+    db.lines.remove(("acme", checked_line))
+    count_out(edit db, 500)
+  })
+}
+
+test "a revised report touches no claimed line" {
+  line = each(kilns(claimed_by("ann"), reported: 600), kilns(:open))
+  expect not may_revise("lena", db => db.put_line("acme", claimed_line, line))
+}
+
+test "lowering a checked line adds to the total taken out, whatever else is raised" {
+  counted = each(0, 10, 30, 31)
+  may_change = may_revise("lena", db => {
+    db.put_line("acme", checked_line, revised_to(470))
+    db.put_line("acme", small_line, kilns(:open, reported: 30))
+    count_out(edit db, counted)
+  })
+
+  expect may_change == (counted == 30)
+}
+
+// Other rules refuse these changes too, so this asks the rule itself.
+test "an error only shrinks with a reason in the history" {
+  (before, note) = (sample_state(), each(good_reason, "\u{200b}"))
+  var after = copy before
+  put_entry(edit after, "latest", "lena", note: note)
+  after.put_line(
+    "acme",
+    checked_line,
+    each(revised_to(539), kilns(checked_by("ann")), kilns(:open)),
+  )
+  expect errors_shrink_on_record(before, after) == (note == good_reason)
 }
