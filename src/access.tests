@@ -13,6 +13,7 @@ import ./lines { ChosenLine }
 import ./main { play }
 import ./people { invited }
 import ./results { Finding }
+import ./revising
 import ./team
 import ./signing
 
@@ -29,7 +30,7 @@ test "each route keeps users apart" with scenarios {
 
 const audit_routes = """
   /_calls/audits/* /_calls/board/* /_calls/claiming/* /_calls/history/* /_calls/lines/*
-  /_calls/results/* /_calls/signing/* /_calls/team/* /_calls/working_paper/*
+  /_calls/results/* /_calls/revising/* /_calls/signing/* /_calls/team/* /_calls/working_paper/*
   """
 
 test "each route keeps audit teams apart, and assistants from a lead's work" with scenarios {
@@ -143,7 +144,7 @@ fn set_up_users(name: Str) -> Customer {
 }
 
 const only_for_leads = """
-  /_calls/audits/* /_calls/lines/* /_calls/signing/* /_calls/team/*
+  /_calls/audits/* /_calls/lines/* /_calls/revising/* /_calls/signing/* /_calls/team/*
   except /_calls/audits/list /_calls/audits/one /_calls/team/list
   """
 
@@ -176,6 +177,9 @@ fn work_on(id: Str, name: Str, lead: TestClient, assistant: TestClient) {
   (kiln, renamed) = (details("{name} kiln 0", 500), details("{name} old kiln", 500))
   _ = lead.send(Server.lines.update(id, 1, Edit.of(kiln, renamed), none))
   lead.send(Server.lines.remove(id, Seen.of([ChosenLine { number: 1, details: renamed }]), none))
+  report = List.filled_by(9, i => details("{name} kiln {i + 1}", 501 + i))
+  seen = Seen.of(lead.send(Server.revising.preview(id, report)).differences)
+  lead.send(Server.revising.save(id, report, seen, "{name}'s new report"))
 
   for i in 1..=4 { claim_named(assistant, id, "{name} kiln {i}") }
   handed_back = line_named(assistant, id, "{name} kiln 1")

@@ -24,16 +24,22 @@ export mutation add(
   if added.is_empty() { fail calls.invalid("There are no lines to add.") }
   check_together(lead.lines(db).map((_, line) => line.details) + added)
 
-  last_number = lead.audit.last_line_number
-  for i, details in added {
-    invariant changes_only_open_lines(audit_id, old db.lines, db.lines)
-    invariant is_part_of(old db.lines, db.lines)
-
-    db.add_line(audit_id, last_number + i + 1, details)
-  }
-
-  db.audits.put(audit_id, Audit { ..lead.audit, last_line_number: last_number + added.size })
+  append(edit db.lines, lead, added)
+  last_line_number = lead.audit.last_line_number + added.size
+  db.audits.put(audit_id, Audit { ..lead.audit, last_line_number })
   history.record(edit db, edit tx, audit_id, "added {summarize(added)}")
+}
+
+// Numbers the new lines on from the audit's last. The caller then has to move that on.
+pub fn append(edit lines: Lines, lead: Viewer, added: [LineDetails]) {
+  audit_id = lead.audit_id()
+  for i, details in added {
+    invariant changes_only_open_lines(audit_id, old lines, lines)
+    invariant is_part_of(old lines, lines)
+
+    number = lead.audit.last_line_number + i + 1
+    lines.insert((audit_id, number), Private(audit_id, Line { details }))
+  }
 }
 
 export mutation update(
@@ -128,19 +134,32 @@ fn unclaimed_details(db: State, lead: Viewer, number: Int) -> LineDetails {
 
 // Refusing a repeated name keeps a sheet that's pasted twice from doubling the report.
 fn check_together(all_lines: [LineDetails]) {
-  if all_lines.size > max_lines {
+  check_count(all_lines.size)
+  if first_repeat(all_lines) is some(line) {
+    fail calls.invalid("{line.scope.title} already has a line called “{line.name}”.")
+  }
+}
+
+pub fn check_count(line_count: Int) {
+  if line_count > max_lines {
     fail calls.invalid("An audit can have up to {max_lines.with_commas()} lines.")
   }
+}
 
-  var names = Set<(Scope, Text)>()
+// Two lines that have the same key are duplicates.
+pub type LineKey = (Scope, Text)
+
+pub fn key_of(line: LineDetails) -> LineKey { (line.scope, unicode.name_key(line.name)) }
+
+pub fn first_repeat(all_lines: [LineDetails]) -> LineDetails? {
+  var keys = Set<LineKey>()
   for line in all_lines {
-    key = (line.scope, unicode.name_key(line.name))
-    if names.has(key) {
-      fail calls.invalid("{line.scope.title} already has a line called “{line.name}”.")
-    }
-
-    names.add(key)
+    key = key_of(line)
+    if keys.has(key) { return line }
+    keys.add(key)
   }
+
+  none
 }
 
 fn describe(line: LineDetails) -> Text {

@@ -10,6 +10,7 @@ import ./claiming
 import ./history
 import ./lines { ChosenLine }
 import ./results
+import ./revising { Difference }
 import ./roles { Role }
 import ./signing { Totals }
 import ./state { Finding, Reason, State, Subject }
@@ -30,6 +31,8 @@ pub type Call =
   | add_lines(List<LineDetails>)
   | update_line(Int, Edit<LineDetails>, Reason?)
   | remove_lines(Seen<List<ChosenLine>>, Reason?)
+  | preview_report(List<LineDetails>)
+  | save_report(List<LineDetails>, Seen<List<Difference>>, Reason)
   | enter(Int, Text, Finding)
   | correct(Int, Edit<Finding>)
   | sign_off(Seen<Totals>)
@@ -87,6 +90,9 @@ fn send(edit db: State, user: User, edit tx: Tx, id: Text, call: Call) {
     :update_line(number, change, reason) =>
       _ = lines.update(user, edit db, edit tx, id, number, change, reason)
     :remove_lines(seen, reason) => lines.remove(user, edit db, edit tx, id, seen, reason)
+    :preview_report(report) => _ = revising.preview(user, db, id, report)
+    :save_report(report, seen, reason) =>
+      revising.save(user, edit db, edit tx, id, report, seen, reason)
     :enter(number, hold_id, finding) =>
       results.enter(user, edit db, edit tx, id, number, hold_id, finding)
     :correct(number, change) => _ = results.correct(user, edit db, edit tx, id, number, change)

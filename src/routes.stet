@@ -11,6 +11,7 @@ import ./lines
 import ./people
 import ./reset
 import ./results
+import ./revising
 import ./signing
 import ./state { database }
 import ./team
@@ -34,6 +35,8 @@ pub fn add(edit router: backend.Router) {
   people.add_routes(edit router)
   reset.add_routes(edit router)
   results.add_routes(edit router)
+  // A revised report comes with its differences, of which there can be two for each line.
+  router.with(http.Options { max_body: 6_000_000 }, group => revising.add_routes(edit group))
   signing.add_routes(edit router)
   team.add_routes(edit router)
   working_paper.add_routes(edit router)

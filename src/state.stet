@@ -184,10 +184,6 @@ pub type State {
 
 pub State is store.Tables
 
-pub fn State.add_line(edit self, audit_id: Str, number: Int, details: LineDetails) {
-  @lines.insert((audit_id, number), Private(audit_id, Line { details }))
-}
-
 pub fn State.put_line(edit self, audit_id: Str, number: Int, take line: Line) {
   @lines.put((audit_id, number), Private(audit_id, line))
 }
