@@ -15,7 +15,7 @@ import ./people { invited }
 import ./results { Finding }
 import ./revising
 import ./team
-import ./signing
+import ./signing { Totals }
 
 // This fails if a user can see or change what's another's, or use what's only for staff. It finds
 // each export by itself.
@@ -52,6 +52,19 @@ test "only a lead can tell what a member's email address is" with scenarios {
       () => admin.post_call(Server.people.invite("Ann", "ann@example.com", :assistant)),
       () => admin.post_call(Server.people.invite("Ann", "amy@example.com", :assistant)),
     )
+
+    // Bo and Ann share an audit, so that his calls have her account within reach.
+    id = admin.send(Server.audits.start(Subject { company: "Acme", period: "2026" }, 10))
+    admin.send(Server.team.add(id, admin.send(Server.people.list()).map(person => person.id)))
+    admin.send(Server.lines.add(id, [details("Boiler", 70)]))
+    for outsider in [bo, anonymous()] {
+      try_hard_calls(
+        outsider,
+        id,
+        ChosenLine { number: 1, details: details("Boiler", 70) },
+        seen_totals(admin, id),
+      )
+    }
   })
 }
 
@@ -75,15 +88,19 @@ test "nobody outside the team can tell an audit's findings, allowance, name or l
       () => set_secrets(lena, id, hold_id, 900),
     )
 
-    // The test can't make these up by itself.
-    for audit_id in [id, own_id] {
-      _ = mal.post_call(Server.claiming.claim_largest(audit_id))
-      _ = mal.post_call(Server.signing.sign_off(audit_id, totals))
-      _ = mal.post_call(Server.signing.reopen(audit_id, "To see."))
-      guess = ChosenLine { number: 7, details: details("Quarry 500", 500) }
-      _ = mal.post_call(Server.lines.remove(audit_id, Seen.of([guess]), "To see."))
-    }
+    guess = ChosenLine { number: 7, details: details("Quarry 500", 500) }
+    for audit_id in [id, own_id] { try_hard_calls(mal, audit_id, guess, totals) }
   })
+}
+
+// Sends the calls that two_worlds can't make up by itself.
+fn try_hard_calls(outsider: TestClient, id: Str, guess: ChosenLine, totals: Seen<Totals>) {
+  _ = outsider.post_call(Server.claiming.claim_largest(id))
+  _ = outsider.post_call(Server.signing.sign_off(id, totals))
+  _ = outsider.post_call(Server.signing.reopen(id, "To see."))
+  _ = outsider.post_call(Server.lines.remove(id, Seen.of([guess]), "To see."))
+  _ = outsider.post_call(Server.revising.preview(id, [guess.details]))
+  _ = outsider.post_call(Server.revising.save(id, [guess.details], Seen.of([]), "To see."))
 }
 
 fn set_secrets(lead: TestClient, id: Str, hold_id: Str, value: Tonnes) -> Reply {
@@ -112,6 +129,7 @@ test "someone who has been taken off the team can't use what they knew" with sce
       Server.claiming.claim_line(id, 4),
       Server.claiming.release(id, 5, hold_id),
       Server.results.enter(id, 5, hold_id, wrong),
+      Server.revising.save(id, [details("Kilns", 0)], Seen.of([]), "Out of spite."),
       Server.signing.sign_off(id, totals),
       Server.signing.reopen(id, "Out of spite."),
     ] {
