@@ -7,6 +7,7 @@ pub type Kind =
   | add
   | change
   | remove
+  | revise
   | allow
   | pick_up
   | pick_largest
@@ -26,10 +27,14 @@ pub data Move {
   other: Person,
   amount: Int,
   has_reason: Bool = true,
+  report: List<ReportRow> = [],
 }
 
+// `number` is that of the line which has this row's name, if there is one.
+pub data ReportRow { number: Int?, amount: Int }
+
 pub type Stage = free | held(by: Person) | checked(by: Person, supported: Int) | removed
-pub data ModelLine { number: Int, reported: Int, stage: Stage = :free }
+pub data ModelLine { number: Int, reported: Int, stage: Stage = :free, first_checked: Int? = none }
 
 pub fn ModelLine.error(self) -> Int {
   :checked(_, supported) = @stage else return 0
@@ -53,6 +58,13 @@ pub fn Model.present(self) -> List<ModelLine> {
 }
 
 pub fn Model.errors(self) -> Int { @lines.sum(line => line.error()) }
+
+pub fn Model.cleared(self) -> Int {
+  @lines.sum(line => {
+    first = line.first_checked else return 0
+    max(0, ModelLine { ..line, reported: first }.error() - line.error())
+  })
+}
 
 pub fn Model.unchecked(self) -> Int {
   @lines.filter(line => line.stage is :free | :held(_)).sum(line => line.reported)
@@ -96,6 +108,13 @@ pub fn Model.allows(self, move: Move) -> Bool {
   match move.kind {
     :add | :allow | :recruit => is_lead
     :change | :remove => is_lead and stage is :free and (move.has_reason or not @needs_reason(move))
+    :revise => {
+      revised = @revised(move.report)
+      is_lead
+        and not move.report.is_empty()
+        and revised.lines != @lines
+        and @lines.all(line => line.stage is not :held(_) or revised.lines.has(line))
+    }
     :pick_up => @listed().has(move.number)
     :pick_largest => not @listed().is_empty()
     :release => stage is :held(by) and (by == move.who or is_lead)
@@ -113,9 +132,30 @@ pub fn Model.needs_reason(self, move: Move) -> Bool {
   @has_begun and (move.kind is :remove or move.amount < @lines[move.number - 1].reported)
 }
 
+fn Model.revised(self, report: [ReportRow]) -> Model {
+  var next = copy self
+  for edit line in next.lines {
+    if line.stage is :removed { continue }
+    row = report.first_where(it => it.number == line.number)
+    amount = row?.amount else 0
+    if @has_begun and amount < line.reported { next.taken_out += line.reported - amount }
+    line.reported = amount
+    if row is none and line.stage is not :checked(_, _) { line.stage = :removed }
+  }
+
+  for row in report {
+    if row.number is none {
+      next.lines.push(ModelLine { number: next.lines.size + 1, reported: row.amount })
+    }
+  }
+
+  next
+}
+
 pub fn Model.apply(edit self, move: Move) {
   at = move.number - 1
   if move.kind is :pick_up | :pick_largest { @has_begun = true }
+  if move.kind is :support { @lines[at].first_checked = @lines[at].reported }
   match move.kind {
     :add => @lines.push(ModelLine { number: @lines.size + 1, reported: move.amount })
     :change => {
@@ -126,6 +166,7 @@ pub fn Model.apply(edit self, move: Move) {
       if @has_begun { @taken_out += @lines[at].reported }
       @lines[at].stage = :removed
     }
+    :revise => self = @revised(move.report)
     :allow => @allowance = move.amount
     :pick_up => @lines[at].stage = :held(move.who)
     :pick_largest => {

@@ -12,9 +12,10 @@ import ./firm { Firm, details, empty_audit, set_allowance, sign }
 import ./history
 import ./lines { ChosenLine }
 import ./main { play }
-import ./model { Kind, Model, ModelLine, Move, Person }
+import ./model { Kind, Model, ModelLine, Move, Person, ReportRow }
 import ./people
 import ./results { Finding }
+import ./revising
 import ./signing
 import ./state { Note, Reason }
 import ./team
@@ -54,6 +55,7 @@ test "a few runs reach every move and every standing" {
 
       model.apply(move)
       reached.add(model.verdict())
+      if model.cleared() > 0 { reached.add("cleared, then {move.kind.name}") }
       listed = model.listed().map(number => model.lines[number - 1])
       for line in model.lines {
         if line.stage is :held(_) { reached.add("spare {model.can_spare(line.number)}") }
@@ -68,6 +70,7 @@ test "a few runs reach every move and every standing" {
 
   var wanted: List<Text> = [
     "taken back", "complete", "more_to_check", "out_of_reach", "spare true", "spare false", "tie",
+    "cleared, then revise", "cleared, then correct",
   ]
   for kind in Kind.all { wanted.append(["{kind.name} true", "{kind.name} false"]) }
   for kind in ["change", "remove"] {
@@ -107,7 +110,23 @@ fn draw(edit rng: random.Rng, model: Model, kind: Kind) -> Move {
     number: 1 + rng.below(max(1, model.lines.size)),
     other: Person.all[rng.below(3)],
     amount: rng.below(if kind is :allow { 16 } else { 7 }),
+    report: if kind is :revise { draw_report(edit rng, model) } else { [] },
   }
+}
+
+fn draw_report(edit rng: random.Rng, model: Model) -> List<ReportRow> {
+  var rows = List<ReportRow>()
+  for line in model.present() {
+    match rng.below(8) {
+      0 => {}
+      1..=3 => rows.push(ReportRow { number: line.number, amount: rng.below(7) })
+      else => rows.push(ReportRow { number: line.number, amount: line.reported })
+    }
+  }
+
+  for _ in 0..rng.below(3) { rows.push(ReportRow { number: none, amount: rng.below(7) }) }
+  rng.shuffle(edit rows)
+  rows
 }
 
 // ## Making it
@@ -152,6 +171,7 @@ fn send(office: Firm, move: Move, turn: Int) {
     )
     :remove =>
       person.send(Server.lines.remove(id, Seen.of([ChosenLine { number, details: seen }]), reason))
+    :revise => send_report(office, move, turn)
     :allow => set_allowance(person, id, amount)
     :pick_up => person.send(Server.claiming.claim_line(id, number))
     :pick_largest => person.send(Server.claiming.claim_largest(id))
@@ -166,6 +186,20 @@ fn send(office: Firm, move: Move, turn: Int) {
     :dismiss => person.send(Server.team.remove(id, id_of(office, move.other)))
     :recruit => person.send(Server.team.add(id, [id_of(office, move.other)]))
   }
+}
+
+fn send_report(office: Firm, move: Move, turn: Int) {
+  (id, person) = (office.id, client(office, move.who))
+  present = office.lena.send(Server.board.lines(id))
+  report = List.filled_by(move.report.size, i => {
+    row = move.report[i]
+    name = present.first_where(line => line.number == row.number)?.details.name
+    details(Title((name else "Turn {turn}, row {i}").upper_ascii()), Tonnes(row.amount))
+  })
+
+  // The save is sent even if the preview is refused, since it has to refuse for itself.
+  seen = office.lena.send(Server.revising.preview(id, report)).differences catch _ { [] }
+  person.send(Server.revising.save(id, report, Seen.of(seen), Reason("Turn {turn}")))
 }
 
 fn client(office: Firm, person: Person) -> TestClient {
@@ -201,6 +235,7 @@ fn compare(office: Firm, model: Model, person: Person) {
     == (model.errors(), model.unchecked(), model.allowance)
   expect audit.tally.verdict.name == model.verdict()
   expect (audit.has_begun, audit.taken_out) == (model.has_begun, model.taken_out)
+  expect audit.tally.cleared == model.cleared()
   expect audit.listed_count == model.listed().size
   expect audit.my_count == model.lines.count(line => line.stage == :held(person))
   expect (audit.signature is not none) == model.is_signed
@@ -217,6 +252,7 @@ data View {
   is_mine: Bool = false,
   is_spare: Bool = false,
   error: Int? = none,
+  first_checked: Int? = none,
   may_change: Bool,
 }
 
@@ -230,12 +266,13 @@ fn as_seen(line: ShownLine) -> View {
     is_mine,
     is_spare,
     error,
+    first_checked: line.first_checked.map(it => Int(it)),
     may_change,
   }
 }
 
 fn as_expected(model: Model, line: ModelLine, reader: Person) -> View {
-  ModelLine { number, reported, stage } = line
+  ModelLine { number, reported, stage, first_checked } = line
   kind: Kind = match stage {
     :held(_) => :release
     :checked(_, _) => :correct
@@ -243,7 +280,7 @@ fn as_expected(model: Model, line: ModelLine, reader: Person) -> View {
   }
 
   may_change = model.allows(Move { kind, who: reader, number, other: reader, amount: 0 })
-  plain = View { number, reported, status: :left_out, may_change }
+  plain = View { number, reported, status: :left_out, first_checked, may_change }
   match stage {
     :held(by) => View {
       ..plain,
