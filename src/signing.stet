@@ -32,6 +32,10 @@ export mutation sign_off(
   db.audits.put(audit_id, Audit { ..lead.audit, sign_off: signed })
   var deed: Text =
     "signed off, with {tonnes(totals.errors())} of errors and {tonnes(totals.unchecked)} unchecked"
+  if totals.cleared > 0 {
+    deed += ", and {tonnes(totals.cleared)} of errors cleared by revisions"
+  }
+
   if lead.audit.taken_out > 0 {
     deed += ", and {tonnes(lead.audit.taken_out)} taken out since work began"
   }

@@ -6,7 +6,7 @@ import ../../src/account
 import ../../src/audits { Summary }
 import ./charts { percent }
 import ./layout { Field, FormButtons, FormDialog, Shell }
-import ./standing { TakenOut, headline }
+import ./standing { SideTotals, headline }
 
 view AuditsScreen() at "/" in Shell {
   live summaries = await Server.audits.list()
@@ -65,7 +65,7 @@ view AuditCard(summary: Summary) {
       <div><dt>"In doubt"</dt><dd>{tonnes(@totals.in_doubt())}</dd></div>
       <div><dt>"Allowance"</dt><dd>{tonnes(@totals.allowance)}</dd></div>
     </dl>
-    <TakenOut audit={summary}/>
+    <SideTotals audit={summary}/>
   </li>
 }
 

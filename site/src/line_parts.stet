@@ -24,11 +24,18 @@ pub view LineCell(line: ShownLine, field: Str) {
     "details.name" => <strong>{line.details.name}</strong>
     "number" => "{line.number}"
     "details.scope" => "{line.details.scope.title}"
-    "details.reported" => "{tonnes(line.details.reported)}"
+    "details.reported" => <Reported line={line}/>
     "supported" => if line.supported is some(amount) { "{tonnes(amount)}" }
     "error" => if line.error is some(size) { <span class.danger={size > 0}>{tonnes(size)}</span> }
     "status" => <StatusLabel status={line.status}/>
     "person" => "{line.person}"
     else => {}
+  }
+}
+
+view Reported(line: ShownLine) {
+  "{tonnes(line.details.reported)}"
+  if line.first_checked is some(first) and first != line.details.reported {
+    <small class="first-checked muted">"First checked against {tonnes(first)}"</small>
   }
 }

@@ -12,7 +12,7 @@ import ./audit_layout { AuditLayout }
 import ./import_dialog { ImportDialog }
 import ./line_dialogs { AddLineDialog, EditLineDialog, RemoveLinesDialog }
 import ./line_parts { LineCell, status_title }
-import ./standing { TakenOut }
+import ./standing { SideTotals }
 
 type OpenDialog = add | paste | change(number: Int)
 
@@ -23,7 +23,7 @@ view LinesScreen(id: Text) at "/audits/{id}/lines" in AuditLayout {
 
   <div class="row">
     <h2>"{@shown.size.with_noun("line", "lines")}, {tonnes(@audit.tally.reported)} reported"</h2>
-    <TakenOut audit={@audit}/>
+    <SideTotals audit={@audit}/>
     <div class="row end">
       if not @shown.is_empty() or @audit.taken_out > 0 {
         <button class="ghost" on.click={await download(@audit)}>

@@ -38,6 +38,13 @@ view ResultsScreen(id: Text) at "/audits/{id}/results" in AuditLayout {
       <dd>{tonnes(@audit.tally.errors())}</dd>
       <dd>"The two add up, and never cancel"</dd>
     </div>
+    if @audit.tally.cleared > 0 {
+      <div>
+        <dt>"Errors cleared by revisions"</dt>
+        <dd>{tonnes(@audit.tally.cleared)}</dd>
+        <dd>"These use no allowance"</dd>
+      </div>
+    }
   </dl>
   <ResultsTable lines={@checked_lines} on.choose={@correcting = value}/>
   if @lines.first_where(it => it.number == @correcting) is some(line)

@@ -12,6 +12,10 @@ pub view SignOffButton(audit: Summary) {
 
   fn sign_off() {
     var detail: Text = "You're accepting {tonnes(audit.tally.errors())} of errors and {tonnes(audit.tally.unchecked)} unchecked, within an allowance of {tonnes(audit.tally.allowance)}."
+    if audit.tally.cleared > 0 {
+      detail += " Revisions have cleared {tonnes(audit.tally.cleared)} of errors."
+    }
+
     if audit.taken_out > 0 {
       detail += " Since work began, {tonnes(audit.taken_out)} has been taken out."
     }

@@ -17,7 +17,8 @@
 h2 { font-family: var(--font-heading); font-size: 2rem; line-height: 1.15; margin-bottom: 0.35rem }
 p, dt { color: var(--muted-foreground) }
 
-.standing .taken-out { flex-basis: 100%; max-width: none }
+.standing .cleared, .standing .taken-out { flex-basis: 100%; max-width: none }
+.standing .cleared + .taken-out { margin-top: -1rem }
 
 .sum { display: flex; flex-wrap: wrap; gap: 0.75rem 2.75rem; margin: 0 }
 .sum > div { position: relative }

@@ -51,12 +51,17 @@ pub view Standing(audit: Summary, children: view()) {
       children()
     </div>
     if audit.tally.verdict is not :no_lines { <Sum tally={audit.tally}/> }
-    <TakenOut audit={audit}/>
+    <SideTotals audit={audit}/>
   </div>
 }
 
-// This stands apart from the sum, since it uses no allowance.
-pub view TakenOut(audit: Summary) {
+// These stand apart from the sum, since they use no allowance.
+pub view SideTotals(audit: Summary) {
+  if audit.tally.cleared > 0 {
+    <p class="cleared">
+      "Errors cleared by revisions: " <strong>{tonnes(audit.tally.cleared)}</strong>
+    </p>
+  }
   if audit.taken_out > 0 {
     <p class="taken-out">
       "Taken out since work began: " <strong>{tonnes(audit.taken_out)}</strong>

@@ -1,0 +1,1 @@
+.first-checked { display: block }
