@@ -96,3 +96,23 @@ test "a sign-off is refused if the errors cleared have changed" {
     expect tab.has_text(css("body"), "has changed since") and not tab.is_visible("Signed off")
   })
 }
+
+test "the history has a row for each difference, and folds a long list away" {
+  play(() => {
+    firm = stuck_audit()
+    count = each(10, 11)
+    sites = List.filled_by(count - 1, i => "Site {i},3,{i}").join("\n")
+    revise(firm, "{gas_corrected}\n{sites}")
+    tab = firm.bo.open_tab("/audits/{firm.id}/history")
+    expect tab.texts(css(".history p"))[..2]
+      == ["lena took in a revised report, with {count} differences", "Reissued in March."]
+    if count == 11 {
+      expect tab.count(css(".differences li")) == 0
+      tab.click("Show the 11 differences")
+    }
+
+    shown = tab.texts(css(".differences li"))
+    expect shown.size == count
+    expect shown[..2] == ["“Gas” (Scope 1): from 900 t to 820 t", "“Site 0” (Scope 3): new, at 0 t"]
+  })
+}

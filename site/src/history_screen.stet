@@ -23,6 +23,7 @@ view HistoryScreen(id: Text, before: Text? = none) at "/audits/{id}/history" in 
           for i, text in [entry.detail, entry.note] if not text.is_blank() key i {
             <p class="note">{without_direction_marks(text)}</p>
           }
+          if not entry.differences.is_empty() { <Differences rows={entry.differences}/> }
           <small>{locale.date_time(entry.at)}</small>
         </div>
       </li>
@@ -34,4 +35,26 @@ view HistoryScreen(id: Text, before: Text? = none) at "/audits/{id}/history" in 
       <a href="/audits/{id}/history?before={next}" class="end">"Older"</a>
     }
   </nav>
+}
+
+const max_unfolded = 10
+
+view Differences(rows: List<Text>) {
+  var is_open = false
+
+  if rows.size <= max_unfolded {
+    <DifferenceRows rows={rows}/>
+  } else {
+    // An entry can have thousands of rows, so they're only drawn on request.
+    <button class="link" aria-expanded={@is_open} on.click={@is_open = not @is_open}>
+      "{if @is_open { "Hide" } else { "Show" }} the {rows.size.with_commas()} differences"
+    </button>
+    if @is_open { <DifferenceRows rows={rows}/> }
+  }
+}
+
+view DifferenceRows(rows: List<Text>) {
+  <ul class="differences">
+    for i, row in rows key i { <li>{without_direction_marks(row)}</li> }
+  </ul>
 }
