@@ -5,6 +5,7 @@
 :root { --font-heading: "Iowan Old Style", Charter, "Bitstream Charter", Georgia, serif }
 
 .form-dialog { width: 30rem }
+.form-dialog:has(.revision) { width: 48rem }
 .form-dialog > h2 { margin-bottom: 1rem; overflow-wrap: anywhere }
 .form-dialog form { max-width: none }
 

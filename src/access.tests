@@ -13,7 +13,7 @@ import ./lines { ChosenLine }
 import ./main { play }
 import ./people { invited }
 import ./results { Finding }
-import ./revising
+import ./revising { seen_differences }
 import ./team
 import ./signing { Totals }
 
@@ -196,7 +196,7 @@ fn work_on(id: Str, name: Str, lead: TestClient, assistant: TestClient) {
   _ = lead.send(Server.lines.update(id, 1, Edit.of(kiln, renamed), none))
   lead.send(Server.lines.remove(id, Seen.of([ChosenLine { number: 1, details: renamed }]), none))
   report = List.filled_by(9, i => details("{name} kiln {i + 1}", 501 + i))
-  seen = Seen.of(lead.send(Server.revising.preview(id, report)).differences)
+  seen = seen_differences(lead, id, report)
   lead.send(Server.revising.save(id, report, seen, "{name}'s new report"))
 
   for i in 1..=4 { claim_named(assistant, id, "{name} kiln {i}") }

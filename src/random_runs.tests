@@ -15,7 +15,7 @@ import ./main { play }
 import ./model { Kind, Model, ModelLine, Move, Person, ReportRow }
 import ./people
 import ./results { Finding }
-import ./revising
+import ./revising { seen_differences }
 import ./signing
 import ./state { Note, Reason }
 import ./team
@@ -198,8 +198,8 @@ fn send_report(office: Firm, move: Move, turn: Int) {
   })
 
   // The save is sent even if the preview is refused, since it has to refuse for itself.
-  seen = office.lena.send(Server.revising.preview(id, report)).differences catch _ { [] }
-  person.send(Server.revising.save(id, report, Seen.of(seen), Reason("Turn {turn}")))
+  seen = seen_differences(office.lena, id, report)
+  person.send(Server.revising.save(id, report, seen, Reason("Turn {turn}")))
 }
 
 fn client(office: Firm, person: Person) -> TestClient {

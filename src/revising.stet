@@ -1,5 +1,5 @@
 // Taking in the company's revised report, which is a lead's job.
-import calls { Seen }
+import calls { CallError, Seen }
 import fields
 import server/backend { Tx, User }
 import ../share/figures { Tonnes }
@@ -29,17 +29,28 @@ pub data Difference {
 pub Difference is fields.Fields
 
 // `outcome` is the audit as it would then stand.
-pub data Preview { differences: List<Difference>, unchanged_count: Int, outcome: Summary }
+pub data Comparison { differences: List<Difference>, unchanged_count: Int, outcome: Summary }
 
-// This tries the report on a copy, so it shows and refuses just what a save would.
+// A page goes on showing a query's last result if it later fails, as this would when someone claims
+// a line. So the reason that a report can't be saved is a result too.
+pub type Preview = ready(Comparison) | refused(Text)
+
 export query preview(user: User, db: State, audit_id: Text, report: List<LineDetails>) -> Preview {
+  :ready(try_out(user, db, audit_id, report) catch CallError(error) {
+    if error.kind is :invalid { return :refused(error.message) }
+    fail error
+  })
+}
+
+// This takes the report into a copy, so it shows and refuses just what a save would.
+fn try_out(user: User, db: State, audit_id: Text, report: [LineDetails]) -> Comparison {
   lead = access.lead(db, user, audit_id)
   var trial = copy db
 
   // allow(lost-edit): This is a dry run.
   differences = take_in(edit trial, lead, report)
   changed_count = differences.count(difference => difference.effect is not :added)
-  Preview {
+  Comparison {
     differences,
     unchanged_count: db.lines.count_under(audit_id) - changed_count,
     outcome: audits.one(user, trial, audit_id),

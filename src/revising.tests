@@ -44,8 +44,23 @@ pub fn stuck_audit() -> Firm {
   firm
 }
 
-fn look(firm: Firm, text: Str) -> Preview {
-  firm.lena.send(Server.revising.preview(firm.id, read_sheet(text).lines))
+fn look(firm: Firm, text: Str) -> Comparison {
+  match firm.lena.send(Server.revising.preview(firm.id, read_sheet(text).lines)) {
+    :ready(shown) => shown
+    :refused(_) => panic("the report can't be saved")
+  }
+}
+
+// What a lead would be saving, which is nothing if the report is refused.
+pub fn seen_differences(
+  lead: TestClient,
+  id: Str,
+  report: List<LineDetails>,
+) -> Seen<List<Difference>> {
+  match lead.send(Server.revising.preview(id, report)) {
+    :ready(shown) => Seen.of(shown.differences)
+    :refused(_) => Seen.of(List<Difference>())
+  }
 }
 
 // The call that saves a report, as Lena sees it now.

@@ -35,6 +35,7 @@ pub fn add(edit router: backend.Router) {
   people.add_routes(edit router)
   reset.add_routes(edit router)
   results.add_routes(edit router)
+
   // A revised report comes with its differences, of which there can be two for each line.
   router.with(http.Options { max_body: 6_000_000 }, group => revising.add_routes(edit group))
   signing.add_routes(edit router)

@@ -14,14 +14,6 @@ pub view ImportDialog(audit_id: Text, on.close) {
   var text = ""
   live pasted = read_sheet(@text)
 
-  fn load(files: List<File>) {
-    file = files.first() else return
-    if Files.size(file) > max_file_bytes { fail calls.invalid("That file is over 1 MB.") }
-    bytes = await Files.read_bytes(file) else fail calls.invalid("That file can't be read.")
-    @text =
-      bytes.utf8() else fail calls.invalid("Save the sheet as “CSV UTF-8”, or paste its cells.")
-  }
-
   <FormDialog title="Import from a spreadsheet" on.close={on.close()}>
     <form
       on.submit={
@@ -29,24 +21,8 @@ pub view ImportDialog(audit_id: Text, on.close) {
         on.close()
       }
     >
-      <label>
-        "Rows"
-        <textarea
-          aria-label="Rows"
-          value={edit @text}
-          placeholder="Natural gas, 1, 18420\nGrid electricity, 2, 9310"
-          autofocus
-        ></textarea>
-        <small>
-          "Paste three columns: the source, its scope and its whole tonnes. Leave out any totals."
-        </small>
-      </label>
-      <div>
-        <uploads.FileButton accept=".csv,.tsv,.txt" multiple={false} on.files={await load(value)}>
-          <Icon name={icons.file_up}/>"Choose a CSV file"
-        </uploads.FileButton>
-      </div>
-      <Preview pasted={@pasted}/>
+      <SheetField text={edit @text}/>
+      <SheetRemarks pasted={@pasted}/>
       <footer>
         <button type="button" on.click={on.close()}>"Cancel"</button>
         <button
@@ -60,7 +36,36 @@ pub view ImportDialog(audit_id: Text, on.close) {
   </FormDialog>
 }
 
-view Preview(pasted: Sheet) {
+// Where a report's rows are pasted, or loaded from a file.
+pub view SheetField(edit text: Text) {
+  fn load(files: List<File>) {
+    file = files.first() else return
+    if Files.size(file) > max_file_bytes { fail calls.invalid("That file is over 1 MB.") }
+    bytes = await Files.read_bytes(file) else fail calls.invalid("That file can't be read.")
+    @text =
+      bytes.utf8() else fail calls.invalid("Save the sheet as “CSV UTF-8”, or paste its cells.")
+  }
+
+  <label>
+    "Rows"
+    <textarea
+      aria-label="Rows"
+      value={edit @text}
+      placeholder="Natural gas, 1, 18420\nGrid electricity, 2, 9310"
+      autofocus
+    ></textarea>
+    <small>
+      "Paste three columns: the source, its scope and its whole tonnes. Leave out any totals."
+    </small>
+  </label>
+  <div>
+    <uploads.FileButton accept=".csv,.tsv,.txt" multiple={false} on.files={await load(value)}>
+      <Icon name={icons.file_up}/>"Choose a CSV file"
+    </uploads.FileButton>
+  </div>
+}
+
+pub view SheetRemarks(pasted: Sheet) {
   live hidden_count = pasted.problems.size - max_problems_shown
 
   if pasted.header is some(header) {

@@ -12,9 +12,10 @@ import ./audit_layout { AuditLayout }
 import ./import_dialog { ImportDialog }
 import ./line_dialogs { AddLineDialog, EditLineDialog, RemoveLinesDialog }
 import ./line_parts { LineCell, status_title }
+import ./revision_dialog { RevisionDialog }
 import ./standing { SideTotals }
 
-type OpenDialog = add | paste | change(number: Int)
+type OpenDialog = add | paste | revise | change(number: Int)
 
 view LinesScreen(id: Text) at "/audits/{id}/lines" in AuditLayout {
   live audit = await Server.audits.one(id)
@@ -31,6 +32,9 @@ view LinesScreen(id: Text) at "/audits/{id}/lines" in AuditLayout {
         </button>
       }
       if @audit.may_manage {
+        <button on.click={@open_dialog = :revise}>
+          <Icon name={icons.file_diff}/>"Revised report"
+        </button>
         <button on.click={@open_dialog = :paste}>
           <Icon name={icons.clipboard_paste}/>"Import"
         </button>
@@ -43,6 +47,7 @@ view LinesScreen(id: Text) at "/audits/{id}/lines" in AuditLayout {
   <LinesTable audit={@audit} shown={@shown} on.choose={@open_dialog = :change(value)}/>
   match @open_dialog {
     some(:paste) => <ImportDialog audit_id={id} on.close={@open_dialog = none}/>
+    some(:revise) => <RevisionDialog audit_id={id} on.close={@open_dialog = none}/>
     some(:add) => <AddLineDialog audit_id={id} on.close={@open_dialog = none}/>
     some(:change(number)) => if @shown.first_where(it => it.number == number) is some(line) {
       <EditLineDialog
