@@ -56,6 +56,12 @@ pub fn is_listed(lines: [Figure], allowance: Tonnes, number: Int) -> Bool {
   work_list(lines, allowance).to_check.any(line => line.number == number)
 }
 
+// How long the list would be if the company corrected every error.
+pub fn count_if_corrected(lines: [Figure], allowance: Tonnes) -> Int {
+  // A checked line with no error makes no difference to the list.
+  work_list(lines.filter(line => line.progress is not :checked(_)), allowance).to_check.size
+}
+
 // Leaves out lines from the small end for as long as they fit in `room`, and counts the rest.
 fn count_to_check(queue: [Figure], room: Int) -> Size {
   require room >= 0

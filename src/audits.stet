@@ -3,7 +3,7 @@ import calls { Edit }
 import server/backend { Staff, Tx, User }
 import ../share/figures { Tally, Tonnes, tally }
 import ../share/wording { tonnes }
-import ../share/work_list { work_list }
+import ../share/work_list { count_if_corrected, work_list }
 import ./access { Viewer }
 import ./account
 import ./history
@@ -21,6 +21,7 @@ pub data Summary {
   has_begun: Bool,
   taken_out: Int,
   listed_count: Int,
+  count_if_corrected: Int?,  // This is only given when the errors alone exceed the allowance.
   claimed_count: Int,
   my_count: Int,
   signature: Signature?,
@@ -32,13 +33,19 @@ fn summary(db: State, viewer: Viewer) -> Summary {
   claim result.id == viewer.audit_id() and is_true_to(result, db, viewer.audit)
 
   (audit, lines) = (viewer.audit, viewer.figures(db))
+  totals = tally(lines, audit.allowance)
   Summary {
     id: viewer.audit_id(),
     subject: audit.subject,
-    tally: tally(lines, audit.allowance),
+    tally: totals,
     has_begun: audit.has_begun(lines),
     taken_out: audit.taken_out,
     listed_count: work_list(lines, audit.allowance).to_check.size,
+    count_if_corrected: if totals.verdict is :out_of_reach {
+      count_if_corrected(lines, audit.allowance)
+    } else {
+      none
+    },
     claimed_count: lines.count(line => line.progress is :claimed),
     my_count: viewer.lines(db).count((_, line) => viewer.holds(line)),
     signature: audit.sign_off.map(it => Signature {

@@ -90,6 +90,16 @@ fn fewest_to_check(sizes: [Int], room: Int) -> Int {
   if first > room { if_checked } else { min(if_checked, fewest_to_check(sizes[1..], room - first)) }
 }
 
+// Gives each checked line its supported amount, and counts the list.
+pub fn Model.count_if_corrected(self) -> Int {
+  var corrected = copy self
+  for edit line in corrected.lines {
+    if line.stage is :checked(_, supported) { line.reported = supported }
+  }
+
+  corrected.listed().size
+}
+
 // Hands a held line back, to see whether the list grows.
 pub fn Model.can_spare(self, number: Int) -> Bool {
   var handed_back = copy self

@@ -237,6 +237,8 @@ fn compare(office: Firm, model: Model, person: Person) {
   expect (audit.has_begun, audit.taken_out) == (model.has_begun, model.taken_out)
   expect audit.tally.cleared == model.cleared()
   expect audit.listed_count == model.listed().size
+  expect audit.count_if_corrected
+    == if model.verdict() == "out_of_reach" { some(model.count_if_corrected()) } else { none }
   expect audit.my_count == model.lines.count(line => line.stage == :held(person))
   expect (audit.signature is not none) == model.is_signed
   expect reader.send(Server.board.lines(office.id)).map(as_seen)

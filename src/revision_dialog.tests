@@ -3,7 +3,7 @@ import calls { Edit }
 import test_tabs { BrowserTab, css }
 import server/scenarios { wait }
 import ./account { signed_in }
-import ./firm { Firm, check_named, claim_named, details, line_named, set_allowance, sign }
+import ./firm { Firm, check_named, claim_named, details, line_named, rows, set_allowance, sign }
 import ./lines
 import ./main { play }
 import ./revising { five_line_audit, gas_corrected, report_with, stuck_audit, totals }
@@ -177,6 +177,26 @@ test "a save whose reply is lost goes in once" {
 test "an assistant isn't offered a revised report" {
   play(() => {
     firm = stuck_audit()
-    expect not firm.ann.open_tab("/audits/{firm.id}/lines").is_visible("Revised report")
+    path = each("/audits/{firm.id}/lines", "/audits/{firm.id}")
+    expect not firm.ann.open_tab(path).is_visible("Revised report")
+  })
+}
+
+test "a work list that's out of reach says what corrections would leave, and offers a way on" {
+  play(() => {
+    firm = stuck_audit()
+    tab = firm.lena.open_tab("/audits/{firm.id}")
+    expect tab.is_visible("Checking alone can't finish this audit") and rows(tab).size == 3
+    expect tab.is_visible("If the company corrected every error, 1 line would be listed.")
+    claim_named(firm.bo, firm.id, "Freight")
+    wait(2s)
+    expect tab.is_visible("If the company corrected every error, no lines would be listed.")
+
+    tab.click("Revised report")
+    tab.type("Rows", gas_corrected)
+    tab.type("Reason", "Reissued in March.")
+    tab.click(save)
+    expect tab.texts(css(".standing dt, .standing dd"))[..2] == ["Errors remaining", "70 t"]
+    expect not tab.is_visible("Revised report") and not tab.screen().contains("corrected every")
   })
 }

@@ -15,6 +15,7 @@
 
 .answer { flex: 1 1 18rem; display: grid; gap: 0.9rem; justify-items: start }
 h2 { font-family: var(--font-heading); font-size: 2rem; line-height: 1.15; margin-bottom: 0.35rem }
+.forecast { margin-top: 0.5rem }
 p, dt { color: var(--muted-foreground) }
 
 .standing .cleared, .standing .taken-out { flex-basis: 100%; max-width: none }

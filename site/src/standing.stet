@@ -36,7 +36,7 @@ fn explanation(audit: Summary) -> Text {
     :complete if audit.claimed_count > 0 =>
       "A lead can sign off after the team has finished or handed back the {claimed}."
     :complete => "The errors and the unchecked tonnes fit the allowance, so a lead can sign off."
-    :out_of_reach => "The errors by themselves are {tonnes(audit.tally.errors() - audit.tally.allowance)} over the allowance. More checking will show how far they go, but it takes a larger allowance or a new report to finish."
+    :out_of_reach => "The errors by themselves are {tonnes(audit.tally.errors() - audit.tally.allowance)} over the allowance. More checking will show how far they go, but it takes a larger allowance or a revised report to finish."
   }
 }
 
@@ -47,6 +47,10 @@ pub view Standing(audit: Summary, children: view()) {
       <div role="status">
         <h2>{headline(audit)}</h2>
         <p>{explanation(audit)}</p>
+        if audit.count_if_corrected is some(count) {
+          listed: Text = if count == 0 { "no lines" } else { count.with_noun("line", "lines") }
+          <p class="forecast">"If the company corrected every error, {listed} would be listed."</p>
+        }
       </div>
       children()
     </div>

@@ -9,12 +9,14 @@ import ./audit_layout { AuditLayout }
 import ./charts { AllowanceBar, LineColumns }
 import ./held_lines { MyLines, OthersLines }
 import ./line_parts { LineCell }
+import ./revision_dialog { RevisionDialog }
 import ./signing_buttons { ReopenButton, SignOffButton }
 import ./standing { Standing }
 
 view WorkScreen(id: Text) at "/audits/{id}" in AuditLayout {
   live audit = await Server.audits.one(id)
   live lines = await Server.board.lines(id)
+  var is_revising = false
 
   <Standing audit={@audit}>
     if @lines.is_empty() and @audit.may_manage {
@@ -23,10 +25,15 @@ view WorkScreen(id: Text) at "/audits/{id}" in AuditLayout {
         and @audit.tally.verdict is :complete
         and @audit.claimed_count == 0 {
       <SignOffButton audit={@audit}/>
+    } else if @audit.may_manage and @audit.tally.verdict is :out_of_reach {
+      <button on.click={@is_revising = true}><Icon name={icons.file_diff}/>"Revised report"</button>
     } else if @audit.may_reopen {
       <ReopenButton audit_id={id}/>
     }
   </Standing>
+  if @is_revising {
+    <RevisionDialog audit_id={id} on.close={@is_revising = false}/>
+  }
   if not @lines.is_empty() {
     <div class="work">
       <div class="stack">
