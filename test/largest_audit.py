@@ -65,12 +65,54 @@ def take_out_the_rest(audit):
     assert str(total) in call("working_paper/as_csv", audit_id=audit).splitlines()[-1]
 
 
+# JSON spells a control character in six bytes, so these are the longest names to send.
+def report(mark, less=0):
+    return [
+        {"name": f"{mark}{i:04}" + "\x01" * 115, "scope": "scope_3", "reported": MOST_TONNES - i - less}
+        for i in range(LINE_COUNT)
+    ]
+
+
+def revise(audit, rows):
+    shown = call("revising/preview", audit_id=audit, report=rows)["ready"]
+    call("revising/save", audit_id=audit, report=rows, seen=shown["differences"], reason="🏭" * 1_000)
+    assert call("audits/one", audit_id=audit) == shown["outcome"]
+    entry = call("history/list", audit_id=audit)["entries"][0]
+    assert len(entry["differences"]) == len(shown["differences"])
+    return shown
+
+
+def run_revisions():
+    audit = call("audits/start", subject={"company": "Giant", "period": "2027"}, allowance=0)
+    call("lines/add", audit_id=audit, added=report("a"))
+    assert len(revise(audit, report("b"))["differences"]) == 2 * LINE_COUNT
+
+    call("claiming/claim_largest", audit_id=audit)
+    line = call("board/lines", audit_id=audit)[0]
+    call("results/enter", audit_id=audit, number=line["number"], hold_id=line["hold_id"], finding={"supported": 0})
+    shown = revise(audit, report("b", less=7))
+    assert len(shown["differences"]) == LINE_COUNT
+    assert (shown["outcome"]["tally"]["cleared"], shown["outcome"]["taken_out"]) == (7, 7 * LINE_COUNT)
+
+    # The checked line would stay, so swapping it for a new one would leave a line too many.
+    swapped = report("c")[:1] + report("b", less=7)[1:]
+    too_many = "An audit can have up to 2,000 lines."
+    assert call("revising/preview", audit_id=audit, report=swapped) == {"refused": too_many}
+    try:
+        call("revising/save", audit_id=audit, report=swapped, seen=[], reason="Swapped.")
+        raise SystemExit("An audit was left with too many lines.")
+    except urllib.error.HTTPError as refusal:
+        assert too_many in refusal.read().decode()
+    assert len(call("board/lines", audit_id=audit)) == LINE_COUNT
+
+
 with tempfile.TemporaryDirectory() as folder:
     settings = {"DATA": f"{folder}/data", "ADMIN_EMAIL": "admin@example.com", "ADMIN_PASSWORD": "a-password"}
     server = subprocess.Popen([os.environ["PROGRAM"]], env=os.environ | settings)
     try:
         wait_until_serving()
         run_audit()
+        run_revisions()
     finally:
         server.terminate()
         server.wait()
