@@ -12,7 +12,7 @@ pub data Figure {
   reported: Tonnes,
   progress: Progress = :open,
   first_checked: Tonnes? = none,  // What was reported when its first result came in.
-}
+} where first_checked is none or progress is :checked(_)
 
 // A claimed line is unchecked until its result is in.
 fn Figure.unchecked(self) -> Tonnes {

@@ -115,6 +115,10 @@ pub fn Viewer.lines(self, db: State) -> Map<Int, Line> {
     result.get(number) == state.saved_line(db.lines, @audit_id(), number)
   }
 
+  claim every number: Int {
+    db.lines.row((@audit_id(), number)) is none or result.has(number)
+  }
+
   Map.of(state.rows_under(db.lines, @audit_id()), ((key, stored)) => (key.1, @open(stored)))
 }
 

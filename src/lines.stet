@@ -32,6 +32,8 @@ export mutation add(
 
 // Numbers the new lines on from the audit's last. The caller then has to move that on.
 pub fn append(edit lines: Lines, lead: Viewer, added: [LineDetails]) {
+  claim changes_only_open_lines(lead.audit_id(), old lines, lines) and is_part_of(old lines, lines)
+
   audit_id = lead.audit_id()
   for i, details in added {
     invariant changes_only_open_lines(audit_id, old lines, lines)
@@ -194,7 +196,7 @@ spec fn has_lost(before: Lines, after: Lines, amount: Int) -> Bool {
   }
 }
 
-spec fn is_absent_or_open(row: Private<Line>?, audit_id: Str) -> Bool {
+pub spec fn is_absent_or_open(row: Private<Line>?, audit_id: Str) -> Bool {
   if row is some(stored) {
     stored.read(private_rows.read_as(audit_id))?.work is some(:open)
   } else {

@@ -2,6 +2,7 @@
 import calls { CallError, Seen }
 import fields
 import server/backend { Tx, User }
+import server/private_rows { Private }
 import ../share/figures { Tonnes }
 import ../share/line_details { LineDetails, Scope, Title }
 import ../share/wording { tonnes }
@@ -10,7 +11,10 @@ import ./account
 import ./audits { Summary }
 import ./history
 import ./lines { LineKey, check_count, first_repeat, key_of }
-import ./state { Audit, Line, State, rows_under }
+import ./state {
+  Audit, Line, Lines, State, lost_from, reported_in, rows_under, saved_line, total_lost,
+  work_has_begun,
+}
 
 pub type Reason = state.Reason
 
@@ -80,67 +84,83 @@ export mutation save(
   )
 }
 
-// A report's tonnes for each of its lines.
-type Amounts = Map<LineKey, Tonnes>
-
 // Gives the audit this report's lines and figures, and returns what that has changed.
 fn take_in(edit db: State, lead: Viewer, report: [LineDetails]) -> List<Difference> {
-  amounts = amounts_in(report)
-  saved = rows_under(db.lines, lead.audit_id()).map(((key, row)) => (key.1, lead.open(row)))
-  check_claimed_lines(db, saved, amounts)
-
-  known = Set.of(saved.map(((_, line)) => key_of(line.details)))
-  added = report.filter(row => not known.has(key_of(row)))
-  differences = list_differences(saved, amounts, added)
-  if differences.is_empty() { fail calls.invalid("This report changes nothing.") }
-  check_count(saved.count(((_, line)) => revised(line, amounts) is not none) + added.size)
-
-  var audit = lead.audit
-  if lead.has_begun(db) {
-    audit.taken_out += saved.sum(((_, line)) => loss(line, amounts))
+  // The proofs of `State.rules` go by these claims.
+  spec id = lead.audit_id()
+  claim identical(db.names, old db.names) and identical(db.history, old db.history)
+  claim if succeeds {
+    not result.is_empty() and changes_only_figures(id, old db.lines, db.lines)
   }
 
-  lines.append(edit db.lines, lead, added)
-  audit.last_line_number += added.size
-  db.audits.put(lead.audit_id(), audit)
+  claim if succeeds {
+    db.audits.differs_only_at(old db.audits, id)
+      and db.audits.row(id) is some(after)
+      and after == Audit {
+        ..lead.audit,
+        last_line_number: after.last_line_number,
+        taken_out: after.taken_out,
+      }
+      and if work_has_begun(lead.audit, old db.lines, id) {
+        is_whole_loss(after.taken_out - lead.audit.taken_out, id, old db.lines, db.lines)
+      } else {
+        after.taken_out == lead.audit.taken_out
+      }
+  }
 
-  for (number, line) in saved {
-    match revised(line, amounts) {
-      some(kept) => if kept != line { db.put_line(lead.audit_id(), number, kept) }
-      none => db.lines.remove((lead.audit_id(), number))
-    }
+  saved = lead.lines(db)
+  Matches { amounts, added } = match_rows(report, saved)
+  check_claimed_lines(db, saved, amounts)
+  differences = list_differences(saved, amounts, added)
+  if differences.is_empty() { fail calls.invalid("This report changes nothing.") }
+  check_count(
+    saved.count((number, line) => revised(line, amounts.get(number)) is not none) + added.size
+  )
+
+  taken_out = lead.audit.taken_out
+    + (if lead.has_begun(db) { tonnes_leaving(db.lines, lead, amounts) } else { 0 })
+  last_line_number = lead.audit.last_line_number + added.size
+  db.audits.put(lead.audit_id(), Audit { ..lead.audit, last_line_number, taken_out })
+
+  // New lines go in first, so that none can take the number of one that this removes.
+  lines.append(edit db.lines, lead, added)
+  revise_saved(edit db.lines, lead.audit_id(), saved, amounts)
+
+  prove follows_amounts(id, old db.lines, db.lines, amounts)
+  proof only_figures_change(id, old db.lines, db.lines, amounts)
+  proof if work_has_begun(lead.audit, old db.lines, id) {
+    all_losses_count(id, old db.lines, db.lines, amounts)
   }
 
   differences
 }
 
-fn amounts_in(report: [LineDetails]) -> Amounts {
+// The report's tonnes for each saved line that it has, by number.
+type Amounts = Map<Int, Tonnes>
+
+// `added` is the rows that match no saved line.
+data Matches { amounts: Amounts, added: List<LineDetails> }
+
+fn match_rows(report: [LineDetails], saved: Map<Int, Line>) -> Matches {
   if report.is_empty() { fail calls.invalid("This report has no lines.") }
   check_count(report.size)
   if first_repeat(report) is some(row) {
     fail calls.invalid("This report has “{row.name}” twice in {row.scope.title}.")
   }
 
-  Map.of(report, row => (key_of(row), row.reported))
-}
-
-fn check_claimed_lines(db: State, saved: [(Int, Line)], amounts: Amounts) {
-  var claimed = List<Text>()
-  for (_, line) in saved {
-    if line.work is :claimed(hold) and revised(line, amounts) != line {
-      holder = account.name_of(db, hold.user_id)
-      claimed.push("{holder} holds {line.title()} ({line.details.scope.title})")
-    }
+  in_report = Map.of(report, row => (key_of(row), row.reported))
+  var amounts = Map<Int, Tonnes>(), known = Set<LineKey>()
+  for number, line in saved {
+    key = key_of(line.details)
+    if in_report.get(key) is some(amount) { amounts[number] = amount }
+    known.add(key)
   }
 
-  if not claimed.is_empty() {
-    fail calls.invalid("A claimed line can't be changed or left out, and {claimed.join(", and ")}.")
-  }
+  Matches { amounts, added: report.filter(row => not known.has(key_of(row))) }
 }
 
-// What the report makes of a line, which is none if it's removed.
-fn revised(line: Line, amounts: Amounts) -> Line? {
-  amount = amounts.get(key_of(line.details))
+// What becomes of a line, given the report's tonnes for it. It's none if the line is removed.
+fn revised(line: Line, amount: Tonnes?) -> Line? {
   if amount is none and line.work is not :checked(_) { return none }
 
   details = LineDetails { ..line.details, reported: amount else 0 }
@@ -148,40 +168,101 @@ fn revised(line: Line, amounts: Amounts) -> Line? {
   Line { ..line, details, checked_against: line.first_checked() }
 }
 
-fn loss(line: Line, amounts: Amounts) -> Int {
-  max(0, line.details.reported - (amounts.get(key_of(line.details)) else 0))
+fn check_claimed_lines(db: State, saved: Map<Int, Line>, amounts: Amounts) {
+  claim if succeeds {
+    every number, line in saved { not disturbs_claim(line, amounts.get(number)) }
+  }
+
+  var held = List<Text>()
+  for number, line in saved {
+    invariant not held.is_empty() or every other, done in saved {
+      _rest.has(other) or not disturbs_claim(done, amounts.get(other))
+    }
+
+    if line.work is :claimed(hold) and revised(line, amounts.get(number)) != line {
+      holder = account.name_of(db, hold.user_id)
+      held.push("{holder} holds {line.title()} ({line.details.scope.title})")
+    }
+  }
+
+  if not held.is_empty() {
+    fail calls.invalid("A claimed line can't be changed or left out, and {held.join(", and ")}.")
+  }
+}
+
+fn tonnes_leaving(rows: Lines, lead: Viewer, amounts: Amounts) -> Int {
+  claim result == total_leaving(rows, lead.audit_id(), amounts)
+
+  rows_under(rows, lead.audit_id()).sum(((key, row)) => {
+    max(0, lead.open(row).details.reported - (amounts.get(key.1) else 0))
+  })
+}
+
+fn revise_saved(edit rows: Lines, audit_id: Str, saved: Map<Int, Line>, amounts: Amounts) {
+  claim every key: (Text, Int) {
+    identical(
+      rows.row(key),
+      if key.0 == audit_id and saved.get(key.1) is some(line) {
+        revised_row((old rows).row(key), audit_id, line, amounts.get(key.1))
+      } else {
+        (old rows).row(key)
+      },
+    )
+  }
+
+  for number, line in saved {
+    invariant every key: (Text, Int) {
+      identical(
+        rows.row(key),
+        if key.0 == audit_id and not _rest.has(key.1) and saved.get(key.1) is some(done) {
+          revised_row((old rows).row(key), audit_id, done, amounts.get(key.1))
+        } else {
+          (old rows).row(key)
+        },
+      )
+    }
+
+    match revised(line, amounts.get(number)) {
+      some(kept) => if kept != line { rows.put((audit_id, number), Private(audit_id, kept)) }
+      none => rows.remove((audit_id, number))
+    }
+  }
 }
 
 // ## The differences
 
 // A checked line that's missing comes first, since all that was supported becomes an error.
 fn list_differences(
-  saved: [(Int, Line)],
+  saved: Map<Int, Line>,
   amounts: Amounts,
   added: [LineDetails],
 ) -> List<Difference> {
-  var found = saved.filter_map(((number, line)) => difference_in(number, line, amounts))
+  var found = List<Difference>()
+  for number, line in saved {
+    if difference_in(number, line, amounts.get(number)) is some(difference) {
+      found.push(difference)
+    }
+  }
+
   found.sort_by(difference => difference.effect is not :checked_and_missing)
-  found + added.map(row => Difference {
-    effect: :added,
-    number: none,
-    name: row.name,
-    scope: row.scope,
-    was: none,
-    now: row.reported,
-  })
+  for row in added {
+    LineDetails { name, scope, reported } = row
+    found.push(Difference { effect: :added, number: none, name, scope, was: none, now: reported })
+  }
+
+  found
 }
 
-fn difference_in(number: Int, line: Line, amounts: Amounts) -> Difference? {
+fn difference_in(number: Int, line: Line, amount: Tonnes?) -> Difference? {
   LineDetails { name, scope, reported: was } = line.details
-  now = revised(line, amounts)?.details.reported
+  now = revised(line, amount)?.details.reported
   if now == was { return none }
 
-  effect: Effect = match (line.work is :checked(_), amounts.has(key_of(line.details))) {
-    (true, false) => :checked_and_missing
-    (true, true) => :checked_and_changed
-    (false, true) => :changed
-    (false, false) => :removed
+  effect: Effect = match (line.work, amount) {
+    (:checked(_), none) => :checked_and_missing
+    (:checked(_), some(_)) => :checked_and_changed
+    (_, some(_)) => :changed
+    (_, none) => :removed
   }
 
   Difference { effect, number, name, scope, was, now }
@@ -198,4 +279,93 @@ fn describe(difference: Difference) -> Text {
 
   remark = if effect is :checked_and_missing { ", as it's checked but missing" } else { "" }
   "“{name}” ({scope.title}): {change}{remark}"
+}
+
+// ## For the claims
+
+spec fn disturbs_claim(line: Line, amount: Tonnes?) -> Bool {
+  line.work is :claimed(_) and amount != line.details.reported
+}
+
+spec fn revised_row(
+  row: Private<Line>?,
+  audit_id: Str,
+  line: Line,
+  amount: Tonnes?,
+) -> Private<Line>? {
+  if revised(line, amount) == line { row } else { Private(audit_id, try revised(line, amount)) }
+}
+
+// Whether each of the audit's saved lines is what `revised` makes of it, and any new one is open.
+spec fn follows_amounts(audit_id: Str, before: Lines, after: Lines, amounts: Amounts) -> Bool {
+  every key: (Text, Int) {
+    if key.0 != audit_id {
+      identical(after.row(key), before.row(key))
+    } else if before.row(key) is none {
+      lines.is_absent_or_open(after.row(key), audit_id)
+    } else {
+      saved_line(before, audit_id, key.1) is some(line)
+        and not disturbs_claim(line, amounts.get(key.1))
+        and identical(
+          after.row(key),
+          revised_row(before.row(key), audit_id, line, amounts.get(key.1)),
+        )
+    }
+  }
+}
+
+// What the proofs of `State.rules` need to know about a report.
+spec fn changes_only_figures(audit_id: Str, before: Lines, after: Lines) -> Bool {
+  every key: (Text, Int) {
+    identical(before.row(key), after.row(key))
+      or (key.0 == audit_id
+        and (lines.is_absent_or_open(before.row(key), audit_id)
+            and lines.is_absent_or_open(after.row(key), audit_id)
+          or (saved_line(before, audit_id, key.1) is some(earlier)
+            and saved_line(after, audit_id, key.1) is some(line)
+            and has_new_figure(earlier, line))))
+  }
+}
+
+spec fn has_new_figure(earlier: Line, line: Line) -> Bool {
+  earlier.work is :checked(_)
+    and line.work == earlier.work
+    and line.first_checked() == earlier.first_checked()
+    and line.details == LineDetails { ..earlier.details, reported: line.details.reported }
+}
+
+spec fn leaving(row: Private<Line>, amount: Tonnes?) -> Int {
+  max(0, reported_in(row) - (amount else 0))
+}
+
+spec fn total_leaving(rows: Lines, audit_id: Str, amounts: Amounts) -> Int {
+  rows_under(rows, audit_id).sum(((key, row)) => leaving(row, amounts.get(key.1)))
+}
+
+// Whether `amount` is all that has left, which is something if any line has lost a tonne.
+spec fn is_whole_loss(amount: Int, audit_id: Str, before: Lines, after: Lines) -> Bool {
+  amount == total_lost(before, after, audit_id) and every key: (Text, Int) {
+    if before.row(key) is some(row) and lost_from(row, after.row(key)) > 0 { amount > 0 }
+  }
+}
+
+proof fn only_figures_change(audit_id: Str, before: Lines, after: Lines, amounts: Amounts) {
+  require follows_amounts(audit_id, before, after, amounts)
+  claim changes_only_figures(audit_id, before, after)
+}
+
+proof fn all_losses_count(audit_id: Str, before: Lines, after: Lines, amounts: Amounts) {
+  require follows_amounts(audit_id, before, after, amounts), rows_under(before, audit_id) returns _
+  claim is_whole_loss(total_leaving(before, audit_id, amounts), audit_id, before, after)
+
+  rows = rows_under(before, audit_id)
+  prove every (key, row) in rows {
+    lost_from(row, after.row(key)) == leaving(row, amounts.get(key.1))
+  }
+
+  sum_same(
+    rows,
+    ((key, row)) => leaving(row, amounts.get(key.1)),
+    ((key, row)) => lost_from(row, after.row(key)),
+  )
 }

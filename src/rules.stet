@@ -326,10 +326,19 @@ fn counts_whole_loss(before: State, after: State, audit_id: Str) -> Bool {
     or counted == tonnes_lost(before.lines, after.lines, audit_id)
 }
 
-pub fn tonnes_lost(before: Lines, after: Lines, audit_id: Str) -> Int {
-  rows_under(before, audit_id).sum(((key, row)) => {
-    max(0, reported_in(row) - (line_in(after.get(key))?.details.reported else 0))
-  })
+fn tonnes_lost(before: Lines, after: Lines, audit_id: Str) -> Int {
+  claim result == total_lost(before, after, audit_id)
+
+  rows_under(before, audit_id).sum(((key, row)) => lost_from(row, after.get(key)))
+}
+
+// What claims mean by the tonnes that have left an audit.
+pub spec fn total_lost(before: Lines, after: Lines, audit_id: Str) -> Int {
+  rows_under(before, audit_id).sum(((key, row)) => lost_from(row, after.row(key)))
+}
+
+pub fn lost_from(row: Private<Line>, new_row: Private<Line>?) -> Int {
+  max(0, reported_in(row) - (if new_row is some(kept) { reported_in(kept) } else { 0 }))
 }
 
 fn is_removed_or_lowered(old_row: Private<Line>?, new_row: Private<Line>?) -> Bool {

@@ -1,4 +1,4 @@
-.revision > p { margin: 0 }
+.revision > p { margin: 0; max-width: none }
 form > * { min-width: 0 }
 
 .outcome { padding: 1rem; border-radius: var(--radius); background: var(--secondary) }
