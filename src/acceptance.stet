@@ -15,6 +15,7 @@ import ./claiming
 import ./lines
 import ./people
 import ./results
+import ./revising { Difference }
 import ./roles { Role }
 import ./signing { Totals }
 import ./state { Finding, Reason, State, saved_line }
@@ -108,6 +109,24 @@ pub fn edited_line_is_saved_as_sent(
       and change.over(earlier) returns sent
       and saved_line(db.lines, id, number)?.details == sent
   )
+}
+
+pub fn revised_report_is_saved_as_sent(
+  user: User,
+  edit db: State,
+  edit tx: Tx,
+  id: Text,
+  report: List<LineDetails>,
+  seen: Seen<List<Difference>>,
+  reason: Reason,
+) -> ProofOnly<Bool> fails nothing {
+  claim result
+
+  revising.save(user, edit db, edit tx, id, report, seen, reason) catch _ {
+    return proof_only(true)
+  }
+
+  proof_only(revising.has_just(report, db.lines, id))
 }
 
 pub fn allowance_is_saved_as_sent(

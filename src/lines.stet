@@ -8,7 +8,7 @@ import ../share/line_details { LineDetails, Scope, max_lines }
 import ../share/wording { tonnes }
 import ./access { Viewer }
 import ./history
-import ./state { Audit, Line, Lines, State, reported_in }
+import ./state { Audit, Line, Lines, State, reported_in, saved_line }
 
 pub type Reason = state.Reason
 
@@ -33,11 +33,13 @@ export mutation add(
 // Numbers the new lines on from the audit's last. The caller then has to move that on.
 pub fn append(edit lines: Lines, lead: Viewer, added: [LineDetails]) {
   claim changes_only_open_lines(lead.audit_id(), old lines, lines) and is_part_of(old lines, lines)
+  claim has_gained(lead.audit_id(), old lines, lines, lead.audit.last_line_number, added)
 
   audit_id = lead.audit_id()
   for i, details in added {
     invariant changes_only_open_lines(audit_id, old lines, lines)
     invariant is_part_of(old lines, lines)
+    invariant has_gained(audit_id, old lines, lines, lead.audit.last_line_number, added[..i])
 
     number = lead.audit.last_line_number + i + 1
     lines.insert((audit_id, number), Private(audit_id, Line { details }))
@@ -154,6 +156,8 @@ pub type LineKey = (Scope, Text)
 pub fn key_of(line: LineDetails) -> LineKey { (line.scope, unicode.name_key(line.name)) }
 
 pub fn first_repeat(all_lines: [LineDetails]) -> LineDetails? {
+  claim if result is none { all_lines.all_distinct(key_of) }
+
   var keys = Set<LineKey>()
   for line in all_lines {
     key = key_of(line)
@@ -186,6 +190,24 @@ spec fn changes_only_open_lines(audit_id: Str, before: Lines, after: Lines) -> B
 spec fn is_part_of(some_lines: Lines, all_lines: Lines) -> Bool {
   every key: (Text, Int) {
     some_lines.row(key) is none or identical(some_lines.row(key), all_lines.row(key))
+  }
+}
+
+// Whether the audit's new lines are just those in `added`, numbered in order after `last`.
+pub spec fn has_gained(
+  audit_id: Str,
+  before: Lines,
+  after: Lines,
+  last: Int,
+  added: [LineDetails],
+) -> Bool {
+  every number: Int {
+    if last < number <= last + added.size {
+      before.row((audit_id, number)) is none
+        and saved_line(after, audit_id, number) == Line { details: added[number - last - 1] }
+    } else {
+      before.row((audit_id, number)) is not none or after.row((audit_id, number)) is none
+    }
   }
 }
 

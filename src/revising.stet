@@ -1,4 +1,6 @@
 // Taking in the company's revised report, which is a lead's job.
+part revising_proofs
+
 import calls { CallError, Seen }
 import fields
 import server/backend { Tx, User }
@@ -108,8 +110,11 @@ fn take_in(edit db: State, lead: Viewer, report: [LineDetails]) -> List<Differen
       }
   }
 
+  claim if succeeds { has_just(report, db.lines, id) }
+
   saved = lead.lines(db)
-  Matches { amounts, added } = match_rows(report, saved)
+  matches = match_rows(report, saved)
+  Matches { amounts, added } = matches
   check_claimed_lines(db, saved, amounts)
   differences = list_differences(saved, amounts, added)
   if differences.is_empty() { fail calls.invalid("This report changes nothing.") }
@@ -127,6 +132,16 @@ fn take_in(edit db: State, lead: Viewer, report: [LineDetails]) -> List<Differen
   revise_saved(edit db.lines, lead.audit_id(), saved, amounts)
 
   prove follows_amounts(id, old db.lines, db.lines, amounts)
+  prove lines.has_gained(id, old db.lines, db.lines, lead.audit.last_line_number, added)
+  proof report_is_followed(
+    report,
+    saved,
+    matches,
+    id,
+    old db.lines,
+    db.lines,
+    lead.audit.last_line_number,
+  )
   proof only_figures_change(id, old db.lines, db.lines, amounts)
   proof if work_has_begun(lead.audit, old db.lines, id) {
     all_losses_count(id, old db.lines, db.lines, amounts)
@@ -142,6 +157,8 @@ type Amounts = Map<Int, Tonnes>
 data Matches { amounts: Amounts, added: List<LineDetails> }
 
 fn match_rows(report: [LineDetails], saved: Map<Int, Line>) -> Matches {
+  claim if succeeds { is_matched(report, saved, result) }
+
   if report.is_empty() { fail calls.invalid("This report has no lines.") }
   check_count(report.size)
   if first_repeat(report) is some(row) {
@@ -149,8 +166,22 @@ fn match_rows(report: [LineDetails], saved: Map<Int, Line>) -> Matches {
   }
 
   in_report = Map.of(report, row => (key_of(row), row.reported))
+  prove every row in report { in_report.get(key_of(row)) == row.reported }
+  prove every key, amount in in_report {
+    any row in report { key_of(row) == key and row.reported == amount }
+  }
+
   var amounts = Map<Int, Tonnes>(), known = Set<LineKey>()
   for number, line in saved {
+    invariant every other, done in saved {
+      amounts.get(other)
+        == if _rest.has(other) { none } else { in_report.get(key_of(done.details)) }
+    }
+
+    invariant every key in known {
+      any other, done in saved { not _rest.has(other) and key_of(done.details) == key }
+    }
+
     key = key_of(line.details)
     if in_report.get(key) is some(amount) { amounts[number] = amount }
     known.add(key)
@@ -279,93 +310,4 @@ fn describe(difference: Difference) -> Text {
 
   remark = if effect is :checked_and_missing { ", as it's checked but missing" } else { "" }
   "“{name}” ({scope.title}): {change}{remark}"
-}
-
-// ## For the claims
-
-spec fn disturbs_claim(line: Line, amount: Tonnes?) -> Bool {
-  line.work is :claimed(_) and amount != line.details.reported
-}
-
-spec fn revised_row(
-  row: Private<Line>?,
-  audit_id: Str,
-  line: Line,
-  amount: Tonnes?,
-) -> Private<Line>? {
-  if revised(line, amount) == line { row } else { Private(audit_id, try revised(line, amount)) }
-}
-
-// Whether each of the audit's saved lines is what `revised` makes of it, and any new one is open.
-spec fn follows_amounts(audit_id: Str, before: Lines, after: Lines, amounts: Amounts) -> Bool {
-  every key: (Text, Int) {
-    if key.0 != audit_id {
-      identical(after.row(key), before.row(key))
-    } else if before.row(key) is none {
-      lines.is_absent_or_open(after.row(key), audit_id)
-    } else {
-      saved_line(before, audit_id, key.1) is some(line)
-        and not disturbs_claim(line, amounts.get(key.1))
-        and identical(
-          after.row(key),
-          revised_row(before.row(key), audit_id, line, amounts.get(key.1)),
-        )
-    }
-  }
-}
-
-// What the proofs of `State.rules` need to know about a report.
-spec fn changes_only_figures(audit_id: Str, before: Lines, after: Lines) -> Bool {
-  every key: (Text, Int) {
-    identical(before.row(key), after.row(key))
-      or (key.0 == audit_id
-        and (lines.is_absent_or_open(before.row(key), audit_id)
-            and lines.is_absent_or_open(after.row(key), audit_id)
-          or (saved_line(before, audit_id, key.1) is some(earlier)
-            and saved_line(after, audit_id, key.1) is some(line)
-            and has_new_figure(earlier, line))))
-  }
-}
-
-spec fn has_new_figure(earlier: Line, line: Line) -> Bool {
-  earlier.work is :checked(_)
-    and line.work == earlier.work
-    and line.first_checked() == earlier.first_checked()
-    and line.details == LineDetails { ..earlier.details, reported: line.details.reported }
-}
-
-spec fn leaving(row: Private<Line>, amount: Tonnes?) -> Int {
-  max(0, reported_in(row) - (amount else 0))
-}
-
-spec fn total_leaving(rows: Lines, audit_id: Str, amounts: Amounts) -> Int {
-  rows_under(rows, audit_id).sum(((key, row)) => leaving(row, amounts.get(key.1)))
-}
-
-// Whether `amount` is all that has left, which is something if any line has lost a tonne.
-spec fn is_whole_loss(amount: Int, audit_id: Str, before: Lines, after: Lines) -> Bool {
-  amount == total_lost(before, after, audit_id) and every key: (Text, Int) {
-    if before.row(key) is some(row) and lost_from(row, after.row(key)) > 0 { amount > 0 }
-  }
-}
-
-proof fn only_figures_change(audit_id: Str, before: Lines, after: Lines, amounts: Amounts) {
-  require follows_amounts(audit_id, before, after, amounts)
-  claim changes_only_figures(audit_id, before, after)
-}
-
-proof fn all_losses_count(audit_id: Str, before: Lines, after: Lines, amounts: Amounts) {
-  require follows_amounts(audit_id, before, after, amounts), rows_under(before, audit_id) returns _
-  claim is_whole_loss(total_leaving(before, audit_id, amounts), audit_id, before, after)
-
-  rows = rows_under(before, audit_id)
-  prove every (key, row) in rows {
-    lost_from(row, after.row(key)) == leaving(row, amounts.get(key.1))
-  }
-
-  sum_same(
-    rows,
-    ((key, row)) => leaving(row, amounts.get(key.1)),
-    ((key, row)) => lost_from(row, after.row(key)),
-  )
 }
