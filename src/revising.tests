@@ -263,3 +263,14 @@ test "of two saves and a claim that cross, the report is saved once or not at al
       | (0, 300, (150, 0, 0))
   })
 }
+
+test "a result that an earlier release saved keeps the figure that its line had then" {
+  outcome = state.Outcome {
+    user_id: "ann",
+    at: Moment.epoch(),
+    finding: Finding { supported: 880 },
+  }
+
+  older = Line { details: details("Gas", 900), work: :checked(outcome) }
+  expect revised(older, each(some(Tonnes(880)), none))?.first_checked() == 900
+}

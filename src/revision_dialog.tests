@@ -2,10 +2,14 @@
 import calls { Edit }
 import test_tabs { BrowserTab, css }
 import server/scenarios { wait }
+import ../share/line_details { Title }
 import ./account { signed_in }
-import ./firm { Firm, check_named, claim_named, details, line_named, rows, set_allowance, sign }
+import ./firm {
+  Firm, check_named, claim_named, details, empty_audit, line_named, rows, set_allowance, sign,
+}
 import ./lines
 import ./main { play }
+import ./results { Finding }
 import ./revising { five_line_audit, gas_corrected, report_with, stuck_audit, totals }
 import ./signing
 import ./claiming
@@ -198,5 +202,43 @@ test "a work list that's out of reach says what corrections would leave, and off
     tab.click(save)
     expect tab.texts(css(".standing dt, .standing dd"))[..2] == ["Errors remaining", "70 t"]
     expect not tab.is_visible("Revised report") and not tab.screen().contains("corrected every")
+  })
+}
+
+test "a report can come from a file, and one that can't be read says so" {
+  play(() => {
+    firm = stuck_audit()
+    tab = begin(firm, "")
+    tab.add_file("latin.csv", "text/csv", [0xff, 0xfe])
+    tab.type(css("input[type=file]"), "latin.csv")
+    expect tab.is_visible("Save the sheet as “CSV UTF-8”, or paste its cells.")
+    tab.add_file("report.csv", "text/csv", "Source,Scope,Tonnes\n{gas_corrected}")
+    tab.type(css("input[type=file]"), "report.csv")
+    tab.click(save)
+    expect totals(firm) == (70, 80, 80)
+  })
+}
+
+test "a report that changes the most lines follows other people's work, and is saved" {
+  set_time_limit(5m)
+  play(() => {
+    firm = empty_audit()
+    names = List.filled_by(2_000, i => Title("{i.zero_pad(4)}{"🏭".repeat(116)}"))
+    firm.lena.send(Server.lines.add(firm.id, names.map(name => details(name, 10))))
+    tab = begin(firm, "")
+    tab.add_file("report.csv", "text/csv", names.map(name => "{name},1,9").join("\n"))
+    tab.type(css("input[type=file]"), "report.csv")
+    expect tab.is_visible("2,000 differences, and 0 unchanged lines")
+    firm.ann.send(Server.claiming.claim_largest(firm.id))
+    wait(2s)
+    expect tab.has_text(css("dialog"), "ann holds “0000")
+
+    hold_id = line_named(firm.ann, firm.id, names[0]).hold_id
+    firm.ann.send(Server.results.enter(firm.id, 1, hold_id, Finding { supported: 9 }))
+    wait(2s)
+    tab.click(save)
+    expect tab.has_text(css("dialog"), "has changed since")
+    tab.click(save)
+    expect totals(firm) == (0, 1, 2_000)
   })
 }
