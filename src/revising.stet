@@ -75,15 +75,8 @@ export mutation save(
   differences = take_in(edit db, access.lead(db, user, audit_id), report)
   seen.check_unchanged(differences)  // If this refuses, none of the report is saved.
 
-  deed = "took in a revised report, with {differences.size.with_noun("difference", "differences")}"
-  history.record(
-    edit db,
-    edit tx,
-    audit_id,
-    deed,
-    differences: differences.map(describe),
-    note: reason,
-  )
+  (deed, rows) = in_words(differences)
+  history.record(edit db, edit tx, audit_id, deed, differences: rows, note: reason)
 }
 
 // Gives the audit this report's lines and figures, and returns what that has changed.
@@ -297,6 +290,14 @@ fn difference_in(number: Int, line: Line, amount: Tonnes?) -> Difference? {
   }
 
   Difference { effect, number, name, scope, was, now }
+}
+
+// What the history says was done, and its row for each difference.
+fn in_words(differences: [Difference]) -> (Text, List<Text>) {
+  claim result.1.size == differences.size
+
+  count = differences.size.with_noun("difference", "differences")
+  ("took in a revised report, with {count}", differences.map(describe))
 }
 
 fn describe(difference: Difference) -> Text {

@@ -62,6 +62,8 @@ spec fn total_leaving(rows: Lines, audit_id: Str, amounts: Amounts) -> Int {
 
 // Whether `amount` is all that has left, which is something if any line has lost a tonne.
 spec fn is_whole_loss(amount: Int, audit_id: Str, before: Lines, after: Lines) -> Bool {
+  opaque
+
   amount == total_lost(before, after, audit_id) and every key: (Text, Int) {
     if before.row(key) is some(row) and lost_from(row, after.row(key)) > 0 { amount > 0 }
   }
