@@ -1,23 +1,23 @@
 # Notes
 
 ## Open questions
-None.
+- Should asking for a spot check be able to take another line off the list? Today it can, since the list is still the fewest lines that would be enough. With 50 t of allowance and lines of 40 t and 30 t, a spot check on the 30 t line lists it in place of the 40 t one. Otherwise the larger line would stay listed only until someone claimed the smaller.
 
 ## Rules that always hold
 
 ### Who may see and do what
 - A visitor sees no audit. Nor does someone who isn't on its team, unless they're an admin.
 - An **assistant** sees all of each audit whose team they're on. They claim lines, hand them back, enter the amounts that they can support, and correct their own results.
-- A **lead auditor** can also start an audit. On an audit whose team they're on, they enter the lines, take in a revised report, set the allowance, choose the team, take a line back, correct any result, and sign off or reopen it. Nobody else can.
+- A **lead auditor** can also start an audit. On an audit whose team they're on, they enter the lines, take in a revised report, ask for or withdraw a spot check, set the allowance, choose the team, take a line back, correct any result, and sign off or reopen it. Nobody else can.
 - An **admin** gives out roles, and can lead every audit, so that none is stranded when its lead leaves.
 - Only an admin can shut someone out of the app, or let them back in. So only an admin disables or enables an account, withdraws an invitation, or changes an invitee's name or role.
 
 ### The figures
 - Every amount is a whole number of tonnes, and none is negative. A carbon removal or an offset is entered as its size, which is what's at stake while it's unchecked.
 - A line's error is the distance between its present figure and what can be supported. Errors in opposite directions never cancel.
-- The work is complete only when the errors plus all unchecked tonnes fit the allowance. An exact fit is enough.
+- The work is complete only when the errors plus all unchecked tonnes fit the allowance, and no spot check stands. An exact fit is enough.
 - When errors alone exceed the allowance, the audit says that checking can't finish it.
-- The list has the fewest further lines that would be enough, largest first. It counts on the claimed lines being checked, though each counts as unchecked until its result is in.
+- The list has every unclaimed spot check, and the fewest further lines that would be enough, all largest first. It counts on the spot checks and the claimed lines being checked, though each counts as unchecked until its result is in.
 - An error only shrinks by a corrected result or a revised report, with its reason in the history.
 
 ### Revised reports
@@ -25,6 +25,11 @@ None.
 - A revised report never changes a result or the figure that it was first checked against, and never touches a claimed line.
 - It's only saved with a reason, and with the very differences that the lead saw. One entry in the history has the reason and each difference.
 - "Errors cleared by revisions" adds up how much smaller each checked line's error is than it would be against the figure first checked. A line that got worse counts as 0. The total follows corrected results, and uses no allowance.
+
+### Spot checks
+- A spot check is only asked for on a line that's neither claimed nor checked and has none, and with a reason in the history. Asking changes none of the totals.
+- It stands until its line has a result, or a lead withdraws it with a reason in the history. So it stays through claims, edits and revised reports, and its line can't be removed.
+- No audit is signed off while a spot check stands.
 
 ### Tonnes that are taken out
 - An audit's work has begun from its first claim, for good, even if that line is handed back.
@@ -42,7 +47,7 @@ None.
 - Every row of an import that isn't blank gives the headings, a line or a problem.
 
 ## Other rules that a user would notice
-- Of two lines of the same size, the one that was entered first is listed first. A line of 0 t is never listed.
+- Of two lines of the same size, the one that was entered first is listed first. A line of 0 t is only listed as a spot check.
 - Once errors alone exceed the allowance, every unclaimed line above 0 t is listed, so that the team can find out how far the errors go.
 - An audit with no lines isn't complete.
 - An audit has up to 2,000 lines, and an amount is at most 10,000,000,000 t.
@@ -53,15 +58,18 @@ None.
 - A revised report is read as an import is. A row matches the line that it would duplicate, which keeps its number and spelling, and the other rows become new lines, in the report's order. A line that's neither claimed nor checked is removed if it's missing.
 - A revised report is refused if it changes or omits a claimed line, and the refusal names each such line and its holder. It's also refused if it changes nothing, has no lines, a problem or a duplicate, or would leave over 2,000 lines. It needs a reason even before work has begun. A refusal keeps the text and the reason.
 - Before saving a revised report, the lead sees each difference, how many lines are unchanged, and the totals and verdict that would follow. Missing checked lines come first, then the audit's other lines by number, and then the new ones. A missing checked line that's already at 0 t counts as unchanged.
-- A difference has changed if its line has since been renamed, edited or checked. Other work, such as a result for an unchanged line, doesn't stop the save, though it may move the totals. If a claim or a sign-off has blocked the report while it was on the screen, the first try after that is refused too.
+- A difference has changed if its line has since been renamed, edited or checked. Other work, such as a result for an unchanged line, doesn't stop the save, though it may move the totals. If a claim, a spot check or a sign-off has blocked the report while it was on the screen, the first try after that is refused too.
 - The history folds away a list of more than 10 differences.
 - Results and All lines show the figure first checked wherever it differs from today's, and the download has it for every checked line, in its last column.
-- When errors alone exceed the allowance, the work list says how many lines would be listed if the company corrected them all, and offers a lead "Revised report". As ever, that count leaves out the claimed lines.
+- When errors alone exceed the allowance, the work list says how many lines would be listed if the company corrected them all, and offers a lead "Revised report". As ever, that count has the spot checks, and leaves out the claimed lines.
 - When a removal is refused, the lines that are still there stay ticked, unless the audit has been signed off. A reason that was typed stays too, even if the dialog is closed to untick a line.
 - A removed line's number isn't used again.
 - Leads can claim lines too, and anyone can hold several.
-- A claimed line is marked as no longer needed when handing it back would add nothing to the list.
-- Correcting a result, changing the allowance and reopening an audit each need a reason. Invisible characters aren't one, and nor is the note that a result already had, whatever its case or spacing. A corrected result is in the corrector's name.
+- A claimed line is marked as no longer needed when handing it back would add nothing to the list, so never while it has a spot check.
+- A spot check's line is labelled "Spot check", with the reason, on the work list and All lines, also while it's claimed. The history gives the line's name and scope, and the reason, for asking and for withdrawing. The download doesn't mark it.
+- A spot check can be withdrawn while its line is claimed, and the line then stays with its holder. A withdrawal is refused if the spot check's reason isn't the one that the lead saw. Asking doesn't begin an audit's work.
+- A removal or a revised report that would remove lines with spot checks is refused whole, and names each of them.
+- Correcting a result, changing the allowance, asking for or withdrawing a spot check and reopening an audit each need a reason. Invisible characters aren't one, and nor is the note that a result already had, whatever its case or spacing. A corrected result is in the corrector's name.
 - A lead can correct a result and sign off alone, since the lead answers for the audit.
 - Once work has begun, removing lines or lowering a line's tonnes needs the same kind of reason, even for a line of 0 t. One reason covers a batch. Adding a line, raising one, or changing only its name or scope needs none.
 - When the total taken out is above 0 t, the whole team sees it with the audit's totals, on the first screen, the work list and All lines, and it's in the sign-off's question and its entry in the history. A sign-off is refused if it has changed since the lead saw it. The download always has it, as its last row.
