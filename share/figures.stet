@@ -12,7 +12,8 @@ pub data Figure {
   reported: Tonnes,
   progress: Progress = :open,
   first_checked: Tonnes? = none,  // What was reported when its first result came in.
-} where first_checked is none or progress is :checked(_)
+  has_spot_check: Bool = false,   // Whether a lead wants it checked, whatever its size.
+} where if progress is :checked(_) { not has_spot_check } else { first_checked is none }
 
 // A claimed line is unchecked until its result is in.
 fn Figure.unchecked(self) -> Tonnes {
@@ -57,7 +58,9 @@ pub fn tally(figures: [Figure], allowance: Tonnes) -> Tally {
   claim result.unchecked == total_unchecked(figures)
   claim result.cleared == figures.sum(error_cleared)
   claim (result.verdict is :complete)
-    == (figures.size > 0 and total_error(figures) + total_unchecked(figures) <= allowance)
+    == (figures.size > 0
+      and total_error(figures) + total_unchecked(figures) <= allowance
+      and every figure in figures { not figure.has_spot_check })
   claim (result.verdict is :out_of_reach) == (total_error(figures) > allowance)
 
   // However the other lines turned out, they can't hide one that's too large to pass by itself.
@@ -77,7 +80,8 @@ pub fn tally(figures: [Figure], allowance: Tonnes) -> Tally {
     :no_lines
   } else if overstated + understated > allowance {
     :out_of_reach
-  } else if overstated + understated + unchecked > allowance {
+  } else if overstated + understated + unchecked > allowance
+      or figures.any(figure => figure.has_spot_check) {
     :more_to_check
   } else {
     :complete

@@ -27,3 +27,10 @@ test "a revision clears as much as it shrinks an error, and one that grew offset
 
   expect tally(figures, 100).cleared == cleared
 }
+
+test "a spot check keeps the work from being complete, and changes no total" {
+  small = Figure { number: 2, reported: each(0, 30), progress: each(:open, :claimed) }
+  (supported, verdict) = each((Tonnes(500), Verdict.more_to_check), (399, :out_of_reach))
+  expect tally([checked(500, supported), Figure { ..small, has_spot_check: true }], 100)
+    == Tally { ..tally([checked(500, supported), small], 100), verdict }
+}

@@ -5,30 +5,34 @@ import ./figures { Figure, Tonnes, tally, total_error }
 // The lines that nobody has claimed or checked, in two parts. Each has its largest line first.
 pub data WorkList { to_check: List<Figure>, left_out: List<Figure> }
 
-// This counts on the claimed lines being checked, and on no more errors turning up. Of two equal
-// lines, the one with the lower number is listed first.
+// This counts on the spot checks and the claimed lines being checked, and on no more errors turning
+// up. Of two equal lines, the one with the lower number is listed first.
 pub fn work_list(lines: [Figure], allowance: Tonnes) -> WorkList {
   spec unclaimed = lines.filter(line => line.progress is :open)
   spec may_remain = max(0, allowance - total_error(lines))
   claim is_permutation(result.to_check + result.left_out, unclaimed)
-  claim is_in_order(result.to_check + result.left_out)
+  claim is_in_order(result.to_check) and is_in_order(result.left_out)
   claim every line in result.to_check {
-    lines.has(line) and is_needed(lines, allowance, line) and line.reported > 0
+    lines.has(line)
+      and is_needed(lines, allowance, line)
+      and (line.has_spot_check
+        or (line.reported > 0 and every other in result.left_out { not comes_before(other, line) }))
   }
 
   claim every line in lines {
     if is_needed(lines, allowance, line) { result.to_check.has(line) }
   }
 
-  // The list is long enough, and no shorter choice of lines is, whichever they are.
+  // The list is long enough, and no shorter choice of lines that has the spot checks is.
   claim total(result.left_out) <= may_remain
+  claim every line in result.left_out { not line.has_spot_check }
   claim every picked: Set<Int> {
-    if total_except(unclaimed, picked) <= may_remain {
+    if total_except(unclaimed, picked) <= may_remain and has_spot_checks(unclaimed, picked) {
       count_picked(unclaimed, picked) >= result.to_check.size
     }
   }
 
-  var queue = lines.filter(line => line.progress is :open)
+  var queue = lines.filter(line => line.progress is :open and not line.has_spot_check)
   queue.sort_by(line => (-line.reported, line.number))
   count = count_to_check(queue, max(0, allowance - tally(lines, allowance).errors()))
   prove every picked: Set<Int> {
@@ -47,7 +51,10 @@ pub fn work_list(lines: [Figure], allowance: Tonnes) -> WorkList {
     if not queue[..count].has(line) { from_left_out(queue, count, line) }
   }
 
-  WorkList { to_check: queue[..count], left_out: queue[count..] }
+  var to_check = lines.filter(line => line.progress is :open and line.has_spot_check)
+  to_check.extend(queue[..count])
+  to_check.sort_by(line => (-line.reported, line.number))
+  WorkList { to_check, left_out: queue[count..] }
 }
 
 pub fn is_listed(lines: [Figure], allowance: Tonnes, number: Int) -> Bool {
@@ -79,12 +86,13 @@ fn count_to_check(queue: [Figure], room: Int) -> Size {
 
 // ## For the claims
 
-// What it is to be on the list, with no list in it. A free line is needed if it and the free lines
-// that come after it wouldn't fit in what the errors have left of the allowance.
+// What it is to be on the list, with no list in it. A free line is needed if it has a spot check.
+// Any other is needed if it and the others that come after it wouldn't fit in what the errors have
+// left of the allowance.
 pub spec fn is_needed(lines: [Figure], allowance: Tonnes, line: Figure) -> Bool {
+  others = lines.filter(other => other.progress is :open and not other.has_spot_check)
   line.progress is :open
-    and total_from(lines.filter(other => other.progress is :open), line)
-      > max(0, allowance - total_error(lines))
+    and (line.has_spot_check or total_from(others, line) > max(0, allowance - total_error(lines)))
 }
 
 spec fn comes_before(a: Figure, b: Figure) -> Bool {
@@ -109,6 +117,10 @@ spec fn total_except(lines: [Figure], picked: Set<Int>) -> Int {
 
 spec fn count_picked(lines: [Figure], picked: Set<Int>) -> Int {
   lines.count(line => picked.has(line.number))
+}
+
+spec fn has_spot_checks(lines: [Figure], picked: Set<Int>) -> Bool {
+  every line in lines { not line.has_spot_check or picked.has(line.number) }
 }
 
 spec fn is_largest_first(lines: [Figure]) -> Bool {

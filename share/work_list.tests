@@ -37,13 +37,36 @@ test "once errors exceed the allowance, every line is listed but those of 0 t" {
   expect listed([(500, :checked(0)), (0, :open), (1, :open), (9, :open)], 100) == [4, 3]
 }
 
+fn with_spot_checks(sizes: [Tonnes], asked: [Int]) -> List<Figure> {
+  numbered(sizes.map(size => (size, Progress.open)))
+    .map(line => Figure { ..line, has_spot_check: asked.has(line.number) })
+}
+
+fn listed_with(sizes: [Tonnes], asked: [Int], allowance: Tonnes) -> List<Int> {
+  work_list(with_spot_checks(sizes, asked), allowance).to_check.map(line => line.number)
+}
+
+test "a spot check is listed whatever its size, once, and in its usual place" {
+  sizes: [Tonnes] = [0, 500, 30, 900, 500]
+  expect listed_with(sizes, [1], 100) == [4, 2, 5, 1]
+  expect listed_with(sizes, each([2], [4], [5]), 100) == [4, 2, 5]
+  expect listed_with(sizes, [1, 3], 9_000) == [3, 1]
+}
+
+test "a spot check is counted on, so it can stand in for a larger line" {
+  expect listed_with([40, 30], [], 50) == [1]
+  expect listed_with([40, 30], [2], 40) == [2]
+  expect listed_with([40, 30], [2], 39) == [1, 2]
+}
+
 type Small = Int where 0 <= it <= 40
 
 test "claiming a listed line leaves the rest of the list alone" (
   sizes: List<Small>,
+  asked: List<Small>,
   allowance: Small,
 ) {
-  lines = numbered(sizes.map(size => (Tonnes(size), Progress.open)))
+  lines = with_spot_checks(sizes.map(size => Tonnes(size)), asked.map(number => Int(number)))
   before = work_list(lines, allowance).to_check
   for chosen in before {
     var after = copy lines
