@@ -30,7 +30,8 @@ test "each route keeps users apart" with scenarios {
 
 const audit_routes = """
   /_calls/audits/* /_calls/board/* /_calls/claiming/* /_calls/history/* /_calls/lines/*
-  /_calls/results/* /_calls/revising/* /_calls/signing/* /_calls/team/* /_calls/working_paper/*
+  /_calls/results/* /_calls/revising/* /_calls/signing/* /_calls/spot_checks/* /_calls/team/*
+  /_calls/working_paper/*
   """
 
 test "each route keeps audit teams apart, and assistants from a lead's work" with scenarios {
@@ -162,8 +163,8 @@ fn set_up_users(name: Str) -> Customer {
 }
 
 const only_for_leads = """
-  /_calls/audits/* /_calls/lines/* /_calls/revising/* /_calls/signing/* /_calls/team/*
-  except /_calls/audits/list /_calls/audits/one /_calls/team/list
+  /_calls/audits/* /_calls/lines/* /_calls/revising/* /_calls/signing/* /_calls/spot_checks/*
+  /_calls/team/* except /_calls/audits/list /_calls/audits/one /_calls/team/list
   """
 
 fn set_up_team(name: Str) -> Customer {

@@ -14,6 +14,7 @@ pub data ShownLine {
   key number: Int,
   details: LineDetails,
   status: Status,
+  spot_check: Note? = none,  // The reason for one that stands.
 
   // Who has claimed or checked it, and when.
   person: Text = "",
@@ -73,7 +74,7 @@ pub fn shown_lines(db: State, viewer: Viewer) -> List<ShownLine> {
 
   prove every number, line in saved {
     if line.work is :open {
-      figures.has(Figure { number, reported: line.details.reported })
+      figures.has(as_free(number, line))
     }
   }
 
@@ -104,7 +105,7 @@ fn shown_line(
   claim result.number == number and shows_line(result, line, is_listed, viewer.user_id)
 
   status: Status = if is_listed { :to_check } else { :left_out }
-  as_open = ShownLine { number, details: line.details, status, may_change: viewer.may_manage() }
+  as_open = ShownLine { number, details: line.details, status, spot_check: line.spot_check, may_change: viewer.may_manage() }
   match line.work {
     :open => as_open
     :claimed(hold) => ShownLine {
@@ -112,7 +113,7 @@ fn shown_line(
       status: :claimed,
       since: hold.since,
       hold_id: hold.id,
-      is_spare: line.details.reported <= to_spare,
+      is_spare: line.spot_check is none and line.details.reported <= to_spare,
     }
     :checked(outcome) => ShownLine {
       ..credited(db, viewer, as_open, outcome.user_id),
@@ -167,19 +168,24 @@ spec fn shows_audit(
         <= (-shown[i].details.reported, shown[i].number)
     })
     and (every line in shown {
-      figure = Figure { number: line.number, reported: line.details.reported }
       state.saved_line(db.lines, audit_id, line.number) is some(saved)
-        and shows_line(line, saved, is_needed(figures, allowance, figure), user_id)
+        and shows_line(line, saved, is_needed(figures, allowance, as_free(line.number, saved)), user_id)
     })
+}
+
+// The line's figure, if nobody had claimed or checked it.
+spec fn as_free(number: Int, line: Line) -> Figure {
+  Figure { number, reported: line.details.reported, has_spot_check: line.spot_check is not none }
 }
 
 spec fn shows_line(shown: ShownLine, saved: Line, is_listed: Bool, user_id: Str) -> Bool {
   reported = saved.details.reported
-  shown.details == saved.details and match saved.work {
+  shown.details == saved.details and shown.spot_check == saved.spot_check and match saved.work {
     :open => if is_listed { shown.status is :to_check } else { shown.status is :left_out }
     :claimed(hold) => shown.status is :claimed
       and shown.is_mine == (hold.user_id == user_id)
       and shown.hold_id == hold.id
+      and (saved.spot_check is none or not shown.is_spare)
     :checked(outcome) => shown.status is :overstated | :understated | :agreed
       and shown.supported == outcome.finding.supported
       and shown.first_checked == (saved.checked_against else reported)

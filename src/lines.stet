@@ -69,7 +69,7 @@ export mutation update(
 
   // The rule on the total taken out needs to know the row's tonnes, before and after.
   prove db.lines.row((audit_id, number)) is some(row) and reported_in(row) == saved.reported
-  db.put_line(audit_id, number, Line { details })
+  db.put_line(audit_id, number, Line { ..lead.line(db, number), details })
   prove db.lines.row((audit_id, number)) is some(row) and reported_in(row) == details.reported
 
   deed = "changed {describe(saved)} to {describe(details)}"

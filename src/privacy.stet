@@ -13,6 +13,7 @@ import ./results
 import ./revising { Difference }
 import ./roles { Role }
 import ./signing { Totals }
+import ./spot_checks
 import ./state { Finding, Reason, State, Subject }
 import ./team
 import ./working_paper
@@ -33,6 +34,7 @@ pub type Call =
   | remove_lines(Seen<List<ChosenLine>>, Reason?)
   | preview_report(List<LineDetails>)
   | save_report(List<LineDetails>, Seen<List<Difference>>, Reason)
+  | ask_spot_check(Int, Reason)
   | enter(Int, Text, Finding)
   | correct(Int, Edit<Finding>)
   | sign_off(Seen<Totals>)
@@ -93,6 +95,7 @@ fn send(edit db: State, user: User, edit tx: Tx, id: Text, call: Call) {
     :preview_report(report) => _ = revising.preview(user, db, id, report)
     :save_report(report, seen, reason) =>
       revising.save(user, edit db, edit tx, id, report, seen, reason)
+    :ask_spot_check(number, reason) => spot_checks.ask(user, edit db, edit tx, id, number, reason)
     :enter(number, hold_id, finding) =>
       results.enter(user, edit db, edit tx, id, number, hold_id, finding)
     :correct(number, change) => _ = results.correct(user, edit db, edit tx, id, number, change)

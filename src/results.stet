@@ -77,5 +77,5 @@ export mutation correct(
 
 fn save(edit db: State, tx: Tx, audit_id: Str, number: Int, line: Line, finding: Finding) {
   outcome = Outcome { user_id: tx.user_id, at: tx.now, finding }
-  db.put_line(audit_id, number, Line { ..line, work: :checked(outcome) })
+  db.put_line(audit_id, number, Line { ..line, work: :checked(outcome), spot_check: none })
 }

@@ -205,7 +205,7 @@ fn check_claimed_lines(db: State, saved: Map<Int, Line>, amounts: Amounts) {
 
     if line.work is :claimed(hold) and revised(line, amounts.get(number)) != line {
       holder = account.name_of(db, hold.user_id)
-      held.push("{holder} holds {line.title()} ({line.details.scope.title})")
+      held.push("{holder} holds {line.full_title()}")
     }
   }
 

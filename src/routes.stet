@@ -13,6 +13,7 @@ import ./reset
 import ./results
 import ./revising
 import ./signing
+import ./spot_checks
 import ./state { database }
 import ./team
 import ./working_paper
@@ -39,6 +40,7 @@ pub fn add(edit router: backend.Router) {
   // A revised report comes with its differences, of which there can be two for each line.
   router.with(http.Options { max_body: 6_000_000 }, group => revising.add_routes(edit group))
   signing.add_routes(edit router)
+  spot_checks.add_routes(edit router)
   team.add_routes(edit router)
   working_paper.add_routes(edit router)
   backend.add_sign_out(edit router, database)

@@ -73,7 +73,8 @@ pub data Line {
   details: LineDetails,
   work: Work = :open,
   checked_against: Tonnes? = none,  // Earlier releases didn't set this, so ask `first_checked`.
-}
+  spot_check: Note? = none,  // While one stands, this is the reason that a lead gave for it.
+} where spot_check is none or work is not :checked(_)
 
 // The figure that the company had reported when the line's first result came in.
 pub fn Line.first_checked(self) -> Tonnes? {
@@ -83,6 +84,9 @@ pub fn Line.first_checked(self) -> Tonnes? {
 
 // How a sentence refers to the line.
 pub fn Line.title(self) -> Text { "“{@details.name}”" }
+
+// Lines in different scopes can share a name, and this tells them apart.
+pub fn Line.full_title(self) -> Text { "{@title()} ({@details.scope.title})" }
 
 pub fn Line.is_held_by(self, user_id: Str) -> Bool {
   @work is :claimed(hold) and hold.user_id == user_id
@@ -95,7 +99,7 @@ fn Line.figure(self, number: Int) -> Figure {
     :checked(outcome) => :checked(outcome.finding.supported)
   }
 
-  Figure { number, reported: @details.reported, progress, first_checked: @first_checked() }
+  Figure { number, reported: @details.reported, progress, first_checked: @first_checked(), has_spot_check: @spot_check is not none }
 }
 
 pub type Lines = store.Table<(Text, Int), Private<Line>>
@@ -153,6 +157,7 @@ pub spec fn work_has_begun(audit: Audit, lines: Lines, audit_id: Str) -> Bool {
 spec fn stands_for(figure: Figure, line: Line) -> Bool {
   figure.reported == line.details.reported
     and figure.first_checked == line.first_checked()
+    and figure.has_spot_check == (line.spot_check is not none)
     and match figure.progress {
       :open => line.work is :open
       :claimed => line.work is :claimed(_)

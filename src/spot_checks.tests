@@ -1,0 +1,174 @@
+// What a spot check does to an audit, and when it's refused.
+import calls { Edit }
+import server/scenarios { TestClient, kill, start }
+import ../share/figures { Tally }
+import ./audits { Summary }
+import ./board { ShownLine }
+import ./claiming
+import ./firm {
+  Firm, check_named, claim_named, details, empty_audit, held, line_named, listed, seen_totals, sign,
+}
+import ./history { HistoryPage }
+import ./lines
+import ./main { play }
+import ./people { invited }
+import ./results { Finding }
+import ./signing
+import ./working_paper
+
+with scenarios
+
+pub const gas = 1
+pub const fleet = 2
+pub const waste = 3
+pub const travel = 4
+pub const leaks = 5
+
+pub const suspicion = "Half of last year's"
+
+// The allowance is 100 t, so Gas and Fleet are listed.
+pub fn leaky_audit() -> Firm {
+  firm = empty_audit()
+  firm.lena.send(Server.lines.add(firm.id, [
+    details("Gas", 900), details("Fleet", 500), details("Waste", 40), details("Travel", 30),
+    details("Leaks", 0),
+  ]))
+  firm
+}
+
+// The same with Gas and Fleet agreed, so that the work is complete.
+pub fn agreed_audit() -> Firm {
+  firm = leaky_audit()
+  check_named(firm.ann, firm.id, "Gas", 900)
+  check_named(firm.ann, firm.id, "Fleet", 500)
+  firm
+}
+
+pub fn ask_for(firm: Firm, number: Int) {
+  firm.lena.send(Server.spot_checks.ask(firm.id, number, suspicion))
+}
+
+fn summary(firm: Firm) -> Summary { firm.bo.send(Server.audits.one(firm.id)) }
+
+fn entries(firm: Firm) -> List<(Text, Text)> {
+  firm.bo.send(Server.history.list(firm.id, none)).entries.map(it => (it.deed, it.note))
+}
+
+fn everything(firm: Firm) -> (Summary, List<ShownLine>, HistoryPage) {
+  (
+    summary(firm),
+    firm.bo.send(Server.board.lines(firm.id)),
+    firm.bo.send(Server.history.list(firm.id, none)),
+  )
+}
+
+test "a spot check is listed, changes no total, and outlasts a restart and a claim" {
+  play(() => {
+    firm = leaky_audit()
+    Firm { id, ann, bo, .. } = firm
+    (before, earlier) = (summary(firm), entries(firm))
+    ask_for(firm, travel)
+    kill()
+    start([])
+    expect listed(ann, id) == ["Gas", "Fleet", "Travel"]
+    expect summary(firm) == Summary { ..before, listed_count: 3 }
+    expect before.tally.unchecked == 1_470
+    expect line_named(ann, id, "Travel").spot_check == suspicion
+    expect entries(firm)[0] == ("asked for a spot check on “Travel” (Scope 1)", suspicion)
+    expect entries(firm)[1..] == earlier
+
+    claim_named(bo, id, "Travel")
+    line = line_named(bo, id, "Travel")
+    expect line.spot_check == suspicion and not line.is_spare
+    bo.send(Server.claiming.release(id, travel, line.hold_id))
+    expect listed(ann, id) == ["Gas", "Fleet", "Travel"]
+    expect line_named(ann, id, "Travel").spot_check == suspicion
+  })
+}
+
+test "a spot check holds up the sign-off until its result, whose error counts like any other" {
+  play(() => {
+    firm = agreed_audit()
+    Firm { id, lena, ann, .. } = firm
+    seen = seen_totals(lena, id)
+    ask_for(firm, leaks)
+    expect summary(firm).tally == Tally { ..seen.value.tally, verdict: :more_to_check }
+    expect sign(lena, id) fails e and e.message == "The work isn't complete yet."
+    expect lena.send(Server.signing.sign_off(id, seen)) fails e and e.code == "changed_elsewhere"
+
+    ann.send(Server.claiming.claim_largest(id))
+    expect held(ann, id) == ["Leaks"] and summary(firm).tally.verdict is :more_to_check
+    (hold_id, finding) = (line_named(ann, id, "Leaks").hold_id, Finding { supported: each(45, 0) })
+    ann.send(Server.results.enter(id, leaks, hold_id, finding))
+    expect line_named(ann, id, "Leaks").spot_check is none
+    if finding.supported == 45 {
+      expect summary(firm).tally.errors() == 45 and listed(ann, id) == ["Waste"]
+    } else {
+      sign(lena, id)
+      expect entries(firm)[0].0 == "signed off, with 0 t of errors and 70 t unchecked"
+    }
+  })
+}
+
+test "a spot check is listed and counted when checking alone can't finish the audit" {
+  play(() => {
+    firm = leaky_audit()
+    check_named(firm.ann, firm.id, "Gas", 750)
+    ask_for(firm, leaks)
+    expect listed(firm.ann, firm.id) == ["Fleet", "Waste", "Travel", "Leaks"]
+    audit = summary(firm)
+    expect audit.tally.verdict is :out_of_reach
+    expect (audit.listed_count, audit.count_if_corrected) == (4, some(2))
+  })
+}
+
+test "a spot check stays with its line through an edit, and the download only lists the line" {
+  play(() => {
+    firm = leaky_audit()
+    Firm { id, lena, .. } = firm
+    before = lena.send(Server.working_paper.as_csv(id))
+    ask_for(firm, travel)
+    expect lena.send(Server.working_paper.as_csv(id))
+      == before.replace("30,,,left out", "30,,,to check")
+
+    change = Edit.of(details("Travel", 30), details("Flights", 3))
+    _ = lena.send(Server.lines.update(id, travel, change, none))
+    expect listed(lena, id) == ["Gas", "Fleet", "Flights"]
+    expect line_named(lena, id, "Flights").spot_check == suspicion
+  })
+}
+
+test "only a lead on the team asks for a spot check, on a free line of an open audit" {
+  play(() => {
+    firm = agreed_audit()
+    Firm { id, lena, ann, bo, .. } = firm
+    (mal, _) = invited("mal", :lead)
+    for number in [waste, travel] { ask_for(firm, number) }
+    claim_named(bo, id, "Waste")
+
+    before = everything(firm)
+    asking = Server.spot_checks.ask(id, leaks, suspicion)
+    expect ann.send(asking) fails e and e.kind is :forbidden
+    expect mal.send(asking) fails e and e.kind is :not_found
+    for (number, why) in [
+      (waste, "“Waste” has already been claimed or checked."),
+      (gas, "“Gas” has already been claimed or checked."),
+      (travel, "“Travel” already has a spot check."),
+      (6, "That line has been removed."),
+    ] {
+      expect ask_for(firm, number) fails e and e.message == why
+    }
+
+    expect everything(firm) == before
+  })
+}
+
+test "a signed audit takes no spot check" {
+  play(() => {
+    firm = agreed_audit()
+    sign(firm.lena, firm.id)
+    before = everything(firm)
+    expect ask_for(firm, leaks) fails e and e.message.contains("has been signed off")
+    expect everything(firm) == before
+  })
+}
