@@ -14,6 +14,8 @@ import ./main { play }
 import ./people { invited }
 import ./results { Finding }
 import ./revising { seen_differences }
+import ./spot_checks
+import ./state { Note, Reason }
 import ./team
 import ./signing { Totals }
 
@@ -102,6 +104,10 @@ fn try_hard_calls(outsider: TestClient, id: Str, guess: ChosenLine, totals: Seen
   _ = outsider.post_call(Server.lines.remove(id, Seen.of([guess]), "To see."))
   _ = outsider.post_call(Server.revising.preview(id, [guess.details]))
   _ = outsider.post_call(Server.revising.save(id, [guess.details], Seen.of([]), "To see."))
+  _ = outsider.post_call(Server.spot_checks.ask(id, guess.number, "To see."))
+  _ = outsider.post_call(
+    Server.spot_checks.withdraw(id, guess.number, Seen.of(Note("Low")), "To see.")
+  )
 }
 
 fn set_secrets(lead: TestClient, id: Str, hold_id: Str, value: Tonnes) -> Reply {
@@ -113,6 +119,7 @@ fn set_secrets(lead: TestClient, id: Str, hold_id: Str, value: Tonnes) -> Reply 
 
   set_allowance(lead, id, value)
   lead.send(Server.lines.add(id, [details("Quarry {value}", value)]))
+  lead.send(Server.spot_checks.ask(id, 7, Reason("Last year's was {value}")))
   lead.post_call(Server.results.enter(id, 2, hold_id, Finding { supported: value }))
 }
 
@@ -133,6 +140,8 @@ test "someone who has been taken off the team can't use what they knew" with sce
       Server.revising.save(id, [details("Kilns", 0)], Seen.of([]), "Out of spite."),
       Server.signing.sign_off(id, totals),
       Server.signing.reopen(id, "Out of spite."),
+      Server.spot_checks.ask(id, 6, "Out of spite."),
+      Server.spot_checks.withdraw(id, 6, Seen.of(Note("Low")), "Out of spite."),
     ] {
       expect ann.send(call) fails e and e.kind is :not_found
     }
@@ -199,6 +208,10 @@ fn work_on(id: Str, name: Str, lead: TestClient, assistant: TestClient) {
   report = List.filled_by(9, i => details("{name} kiln {i + 1}", 501 + i))
   seen = seen_differences(lead, id, report)
   lead.send(Server.revising.save(id, report, seen, "{name}'s new report"))
+
+  doubt = Note("{name}'s doubt")
+  for number in 7..=9 { lead.send(Server.spot_checks.ask(id, number, Reason(doubt))) }
+  lead.send(Server.spot_checks.withdraw(id, 7, Seen.of(doubt), "{name}'s second thoughts"))
 
   for i in 1..=4 { claim_named(assistant, id, "{name} kiln {i}") }
   handed_back = line_named(assistant, id, "{name} kiln 1")

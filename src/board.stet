@@ -60,8 +60,8 @@ pub fn shown_lines(db: State, viewer: Viewer) -> List<ShownLine> {
   (figures, allowance) = (viewer.figures(db), viewer.audit.allowance)
   plan = work_list(figures, allowance)
   listed = Set.of(plan.to_check.map(figure => figure.number))
-  to_spare =
-    allowance - tally(figures, allowance).errors() - plan.left_out.sum(figure => figure.reported)
+  may_remain = max(0, allowance - tally(figures, allowance).errors())
+  to_spare = may_remain - plan.left_out.sum(figure => figure.reported)
 
   saved = viewer.lines(db)
   prove every figure in figures {
@@ -73,9 +73,7 @@ pub fn shown_lines(db: State, viewer: Viewer) -> List<ShownLine> {
   }
 
   prove every number, line in saved {
-    if line.work is :open {
-      figures.has(as_free(number, line))
-    }
+    if line.work is :open { figures.has(as_free(number, line)) }
   }
 
   var shown =
@@ -105,7 +103,14 @@ fn shown_line(
   claim result.number == number and shows_line(result, line, is_listed, viewer.user_id)
 
   status: Status = if is_listed { :to_check } else { :left_out }
-  as_open = ShownLine { number, details: line.details, status, spot_check: line.spot_check, may_change: viewer.may_manage() }
+  as_open = ShownLine {
+    number,
+    details: line.details,
+    status,
+    spot_check: line.spot_check,
+    may_change: viewer.may_manage(),
+  }
+
   match line.work {
     :open => as_open
     :claimed(hold) => ShownLine {
@@ -169,7 +174,12 @@ spec fn shows_audit(
     })
     and (every line in shown {
       state.saved_line(db.lines, audit_id, line.number) is some(saved)
-        and shows_line(line, saved, is_needed(figures, allowance, as_free(line.number, saved)), user_id)
+        and shows_line(
+          line,
+          saved,
+          is_needed(figures, allowance, as_free(line.number, saved)),
+          user_id,
+        )
     })
 }
 

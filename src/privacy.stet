@@ -14,7 +14,7 @@ import ./revising { Difference }
 import ./roles { Role }
 import ./signing { Totals }
 import ./spot_checks
-import ./state { Finding, Reason, State, Subject }
+import ./state { Finding, Note, Reason, State, Subject }
 import ./team
 import ./working_paper
 
@@ -35,6 +35,7 @@ pub type Call =
   | preview_report(List<LineDetails>)
   | save_report(List<LineDetails>, Seen<List<Difference>>, Reason)
   | ask_spot_check(Int, Reason)
+  | withdraw_spot_check(Int, Seen<Note>, Reason)
   | enter(Int, Text, Finding)
   | correct(Int, Edit<Finding>)
   | sign_off(Seen<Totals>)
@@ -96,6 +97,8 @@ fn send(edit db: State, user: User, edit tx: Tx, id: Text, call: Call) {
     :save_report(report, seen, reason) =>
       revising.save(user, edit db, edit tx, id, report, seen, reason)
     :ask_spot_check(number, reason) => spot_checks.ask(user, edit db, edit tx, id, number, reason)
+    :withdraw_spot_check(number, seen, reason) =>
+      spot_checks.withdraw(user, edit db, edit tx, id, number, seen, reason)
     :enter(number, hold_id, finding) =>
       results.enter(user, edit db, edit tx, id, number, hold_id, finding)
     :correct(number, change) => _ = results.correct(user, edit db, edit tx, id, number, change)

@@ -84,8 +84,9 @@ fn is_edit_or_new_figure(old_line: Line?, new_line: Line?) -> Bool {
 }
 
 fn claims_come_from_list(before: State, after: State, tx: saved_state.Tx) -> Bool {
-  after.lines.all_changes(before.lines, (key, _, new_row) => {
+  after.lines.all_changes(before.lines, (key, old_row, new_row) => {
     some(:claimed(hold)) = line_in(new_row)?.work else return true
+    if only_loses_spot_check(old_row, new_row) { return true }
     hold.user_id == tx.user_id
       and before.audits.get(key.0) is some(audit)
       and is_listed(figures_of(before, key.0), audit.allowance, key.1)
@@ -97,6 +98,7 @@ fn claims_come_from_list(before: State, after: State, tx: saved_state.Tx) -> Boo
 fn claims_end_on_purpose(before: State, after: State, tx: saved_state.Tx) -> Bool {
   after.lines.all_changes(before.lines, (key, old_row, new_row) => {
     some(:claimed(hold)) = line_in(old_row)?.work else return true
+    if only_loses_spot_check(old_row, new_row) { return true }
     is_taken_back = tx.role >= Role.lead.rank() and line_in(new_row)?.work is some(:open)
     (hold.user_id == tx.user_id or is_taken_back)
       and after.lines.all_changes(before.lines, (other, _, _) => other == key)
@@ -114,7 +116,7 @@ fn begun_work_stays_begun(before: State, after: State) -> Bool {
 
   is_never_cleared and after.lines.all_changes(before.lines, (key, old_row, new_row) => {
     line_in(old_row)?.work is not some(:claimed(_))
-      or line_in(new_row)?.work is some(:checked(_))
+      or line_in(new_row)?.work is some(:claimed(_) | :checked(_))
       or after.audits.get(key.0)?.has_had_claim == true
   })
 }
@@ -147,6 +149,14 @@ fn figures_of(db: State, audit_id: Str) -> List<Figure> {
 }
 
 fn line_in(row: Private<Line>?) -> Line? { inside(try row) }
+
+// ## Spot checks
+
+fn only_loses_spot_check(old_row: Private<Line>?, new_row: Private<Line>?) -> Bool {
+  line_in(old_row) is some(earlier)
+    and earlier.spot_check is not none
+    and line_in(new_row) == Line { ..earlier, spot_check: none }
+}
 
 // ## Signing off
 

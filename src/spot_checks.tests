@@ -1,7 +1,9 @@
 // What a spot check does to an audit, and when it's refused.
 import calls { Edit }
+import tasks
 import server/scenarios { TestClient, kill, start }
 import ../share/figures { Tally }
+import ./account { signed_in }
 import ./audits { Summary }
 import ./board { ShownLine }
 import ./claiming
@@ -46,6 +48,10 @@ pub fn agreed_audit() -> Firm {
 
 pub fn ask_for(firm: Firm, number: Int) {
   firm.lena.send(Server.spot_checks.ask(firm.id, number, suspicion))
+}
+
+pub fn withdrawing(firm: Firm, number: Int) -> calls.ExportCall<()> {
+  Server.spot_checks.withdraw(firm.id, number, Seen.of(Note(suspicion)), "They sold the jet.")
 }
 
 fn summary(firm: Firm) -> Summary { firm.bo.send(Server.audits.one(firm.id)) }
@@ -170,5 +176,92 @@ test "a signed audit takes no spot check" {
     before = everything(firm)
     expect ask_for(firm, leaks) fails e and e.message.contains("has been signed off")
     expect everything(firm) == before
+  })
+}
+
+test "a withdrawn spot check leaves nothing but its two reasons in the history" {
+  play(() => {
+    firm = agreed_audit()
+    (audit, shown, _) = everything(firm)
+    ask_for(firm, travel)
+    firm.lena.send(withdrawing(firm, travel))
+    expect summary(firm) == audit and everything(firm).1 == shown
+    expect audit.tally.verdict is :complete and listed(firm.ann, firm.id) == []
+    expect claim_named(firm.ann, firm.id, "Travel") fails e
+      and e.message.contains("isn't on the list")
+    expect entries(firm)[..2] == [
+      ("withdrew the spot check on “Travel” (Scope 1)", "They sold the jet."),
+      ("asked for a spot check on “Travel” (Scope 1)", suspicion),
+    ]
+  })
+}
+
+test "a claimed line stays with its holder when its spot check is withdrawn" {
+  play(() => {
+    firm = leaky_audit()
+    Firm { id, lena, ann, bo, .. } = firm
+    check_named(ann, id, "Gas", each(900, 750))  // Even past the allowance, 0 t isn't needed.
+    ask_for(firm, leaks)
+    claim_named(bo, id, "Leaks")
+    line = line_named(bo, id, "Leaks")
+    lena.send(withdrawing(firm, leaks))
+    expect line_named(bo, id, "Leaks") == ShownLine { ..line, spot_check: none, is_spare: true }
+    bo.send(Server.results.enter(id, leaks, line.hold_id, Finding { supported: 5 }))
+  })
+}
+
+test "only a lead on the team withdraws a spot check, and only the one that they saw standing" {
+  play(() => {
+    firm = leaky_audit()
+    Firm { id, lena, ann, .. } = firm
+    (mal, _) = invited("mal", :lead)
+    for number in [gas, travel] { ask_for(firm, number) }
+    check_named(ann, id, "Gas", 900)
+    claim_named(ann, id, "Travel")
+    lena.send(Server.spot_checks.ask(id, leaks, "The chillers were refilled."))
+
+    before = everything(firm)
+    expect ann.send(withdrawing(firm, travel)) fails e and e.kind is :forbidden
+    expect mal.send(withdrawing(firm, travel)) fails e and e.kind is :not_found
+    expect lena.send(withdrawing(firm, gas)) fails e and e.message == "“Gas” has no spot check."
+    expect lena.send(withdrawing(firm, waste)) fails e and e.message == "“Waste” has no spot check."
+    expect lena.send(withdrawing(firm, leaks)) fails e and e.code == "changed_elsewhere"
+    expect everything(firm) == before
+  })
+}
+
+test "of a sign-off and a spot check that cross, only one is saved" {
+  play(() => {
+    firm = agreed_audit()
+    Firm { id, lena, .. } = firm
+    admin = signed_in("admin")
+    signing = Server.signing.sign_off(id, seen_totals(lena, id))
+    asking = Server.spot_checks.ask(id, leaks, suspicion)
+    replies = simulate(only: [], () => tasks.map_index(2, i => {
+      if i == 0 { lena.post_call(signing) } else { admin.post_call(asking) }
+    }))
+
+    expect replies.count(reply => reply.status() == 200) == 1
+    expect (summary(firm).signature is none)
+      == (line_named(lena, id, "Leaks").spot_check is not none)
+  })
+}
+
+test "a result is saved whether or not a withdrawal gets there first" {
+  play(() => {
+    firm = agreed_audit()
+    Firm { id, lena, ann, .. } = firm
+    ask_for(firm, leaks)
+    claim_named(ann, id, "Leaks")
+    hold_id = line_named(ann, id, "Leaks").hold_id
+    entering = Server.results.enter(id, leaks, hold_id, Finding { supported: 45 })
+    replies = simulate(only: [], () => tasks.map_index(2, i => {
+      if i == 0 { lena.post_call(withdrawing(firm, leaks)) } else { ann.post_call(entering) }
+    }))
+
+    line = line_named(ann, id, "Leaks")
+    expect line.error == 45 and line.spot_check is none
+    expect entries(firm).any(((deed, _)) => deed.starts_with("withdrew"))
+      == (replies[0].status() == 200)
   })
 }

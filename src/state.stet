@@ -73,7 +73,7 @@ pub data Line {
   details: LineDetails,
   work: Work = :open,
   checked_against: Tonnes? = none,  // Earlier releases didn't set this, so ask `first_checked`.
-  spot_check: Note? = none,  // While one stands, this is the reason that a lead gave for it.
+  spot_check: Note? = none,         // While one stands, this is the reason that a lead gave for it.
 } where spot_check is none or work is not :checked(_)
 
 // The figure that the company had reported when the line's first result came in.
@@ -99,7 +99,13 @@ fn Line.figure(self, number: Int) -> Figure {
     :checked(outcome) => :checked(outcome.finding.supported)
   }
 
-  Figure { number, reported: @details.reported, progress, first_checked: @first_checked(), has_spot_check: @spot_check is not none }
+  Figure {
+    number,
+    reported: @details.reported,
+    progress,
+    first_checked: @first_checked(),
+    has_spot_check: @spot_check is not none,
+  }
 }
 
 pub type Lines = store.Table<(Text, Int), Private<Line>>

@@ -514,3 +514,23 @@ test "an error only shrinks with a reason in the history" {
   )
   expect errors_shrink_on_record(before, after) == (note == good_reason)
 }
+
+fn doubted(line: Line) -> Line { Line { ..line, spot_check: good_reason } }
+
+// The same audit with a spot check on each line that isn't checked.
+fn doubting_state() -> State {
+  var db = sample_state()
+  db.put_line("acme", open_line, doubted(kilns(:open)))
+  db.put_line("acme", small_line, doubted(kilns(:open, reported: 10)))
+  db.put_line("acme", claimed_line, doubted(kilns(claimed_by("ann"))))
+  db
+}
+
+test "withdrawing a claimed line's spot check doesn't give it to someone else" {
+  holder = each("ann", "lena", "bo")
+  expect is_allowed(
+    "lena",
+    before: doubting_state(),
+    db => db.put_line("acme", claimed_line, kilns(claimed_by(holder))),
+  ) == (holder == "ann")
+}
