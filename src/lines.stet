@@ -91,9 +91,12 @@ export mutation remove(
   lead = access.lead(db, user, audit_id)
   if seen.value.is_empty() { fail calls.invalid("Choose the lines to remove.") }
 
+  numbers = seen.value.map(line => line.number)
+  check_no_spot_checks(lead.lines(db), Set.of(numbers))
+
   has_begun = lead.has_begun(db)
   var chosen = List<ChosenLine>()
-  for number in seen.value.map(line => line.number) {
+  for number in numbers {
     invariant changes_only_open_lines(audit_id, old db.lines, db.lines)
     invariant is_part_of(db.lines, old db.lines)
     invariant has_lost(old db.lines, db.lines, chosen.sum(line => line.details.reported))
@@ -116,6 +119,18 @@ export mutation remove(
   each_line = if removed.size > 1 { removed.map(describe).join(", ") } else { "" }
   deed = "removed {summarize(removed)}"
   history.record(edit db, edit tx, audit_id, deed, detail: each_line, note: note)
+}
+
+fn check_no_spot_checks(saved: Map<Int, Line>, numbers: Set<Int>) {
+  doubted = saved.filter((number, line) => numbers.has(number) and line.spot_check is not none)
+  if not doubted.is_empty() {
+    fail calls.invalid(spot_check_refusal(doubted.map((_, line) => line.full_title())))
+  }
+}
+
+// Why the lines that have these titles can't be removed.
+pub fn spot_check_refusal(titles: [Text]) -> Text {
+  "A line can't be removed until its spot check is withdrawn, and there's one on {titles.join(", and ")}."
 }
 
 // Accounts for tonnes that leave an audit whose work has begun.

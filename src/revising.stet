@@ -108,7 +108,7 @@ fn take_in(edit db: State, lead: Viewer, report: [LineDetails]) -> List<Differen
   saved = lead.lines(db)
   matches = match_rows(report, saved)
   Matches { amounts, added } = matches
-  check_claimed_lines(db, saved, amounts)
+  check_work_in_hand(db, saved, amounts)
   differences = list_differences(saved, amounts, added)
   if differences.is_empty() { fail calls.invalid("This report changes nothing.") }
   check_count(
@@ -192,26 +192,33 @@ fn revised(line: Line, amount: Tonnes?) -> Line? {
   Line { ..line, details, checked_against: line.first_checked() }
 }
 
-fn check_claimed_lines(db: State, saved: Map<Int, Line>, amounts: Amounts) {
+// One refusal names every claim and spot check that's in the way.
+fn check_work_in_hand(db: State, saved: Map<Int, Line>, amounts: Amounts) {
   claim if succeeds {
-    every number, line in saved { not disturbs_claim(line, amounts.get(number)) }
+    every number, line in saved { not disturbs_work(line, amounts.get(number)) }
   }
 
-  var held = List<Text>()
+  var held = List<Text>(), doubted = List<Text>()
   for number, line in saved {
-    invariant not held.is_empty() or every other, done in saved {
-      _rest.has(other) or not disturbs_claim(done, amounts.get(other))
+    invariant not held.is_empty() or not doubted.is_empty() or every other, done in saved {
+      _rest.has(other) or not disturbs_work(done, amounts.get(other))
     }
 
     if line.work is :claimed(hold) and revised(line, amounts.get(number)) != line {
       holder = account.name_of(db, hold.user_id)
       held.push("{holder} holds {line.full_title()}")
     }
+
+    if line.spot_check is not none and not amounts.has(number) { doubted.push(line.full_title()) }
   }
 
+  var sentences = List<Text>()
   if not held.is_empty() {
-    fail calls.invalid("A claimed line can't be changed or left out, and {held.join(", and ")}.")
+    sentences.push("A claimed line can't be changed or left out, and {held.join(", and ")}.")
   }
+
+  if not doubted.is_empty() { sentences.push(lines.spot_check_refusal(doubted)) }
+  if not sentences.is_empty() { fail calls.invalid(sentences.join(" ")) }
 }
 
 fn tonnes_leaving(rows: Lines, lead: Viewer, amounts: Amounts) -> Int {

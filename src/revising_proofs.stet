@@ -1,8 +1,9 @@
 // The terms that revising.stet's claims use, and their lemmas. Nothing runs this code.
 part of revising
 
-spec fn disturbs_claim(line: Line, amount: Tonnes?) -> Bool {
-  line.work is :claimed(_) and amount != line.details.reported
+spec fn disturbs_work(line: Line, amount: Tonnes?) -> Bool {
+  (line.work is :claimed(_) and amount != line.details.reported)
+    or (line.spot_check is not none and amount is none)
 }
 
 spec fn revised_row(
@@ -23,7 +24,7 @@ spec fn follows_amounts(audit_id: Str, before: Lines, after: Lines, amounts: Amo
       lines.is_absent_or_open(after.row(key), audit_id)
     } else {
       saved_line(before, audit_id, key.1) is some(line)
-        and not disturbs_claim(line, amounts.get(key.1))
+        and not disturbs_work(line, amounts.get(key.1))
         and identical(
           after.row(key),
           revised_row(before.row(key), audit_id, line, amounts.get(key.1)),

@@ -3,6 +3,7 @@ import calls { Edit }
 import tasks
 import server/scenarios { TestClient, kill, start }
 import ../share/figures { Tally }
+import ../share/sheet { read_sheet }
 import ./account { signed_in }
 import ./audits { Summary }
 import ./board { ShownLine }
@@ -11,10 +12,11 @@ import ./firm {
   Firm, check_named, claim_named, details, empty_audit, held, line_named, listed, seen_totals, sign,
 }
 import ./history { HistoryPage }
-import ./lines
+import ./lines { ChosenLine }
 import ./main { play }
 import ./people { invited }
 import ./results { Finding }
+import ./revising { revise, seen_differences }
 import ./signing
 import ./working_paper
 
@@ -263,5 +265,79 @@ test "a result is saved whether or not a withdrawal gets there first" {
     expect line.error == 45 and line.spot_check is none
     expect entries(firm).any(((deed, _)) => deed.starts_with("withdrew"))
       == (replies[0].status() == 200)
+  })
+}
+
+const not_removable =
+  "A line can't be removed until its spot check is withdrawn, and there's one on"
+
+fn removing(firm: Firm, names: [Str]) -> calls.ExportCall<()> {
+  chosen = names
+    .map(name => line_named(firm.lena, firm.id, name))
+    .map(line => ChosenLine { number: line.number, details: line.details })
+  Server.lines.remove(firm.id, Seen.of(chosen), "Sold.")
+}
+
+fn expect_refusal(firm: Firm, text: Str, why: Str) {
+  (id, report, before) = (firm.id, read_sheet(text).lines, everything(firm))
+  expect firm.lena.send(Server.revising.preview(id, report)) == :refused(why)
+  saving = Server.revising.save(id, report, seen_differences(firm.lena, id, report), "Reissued.")
+  expect firm.lena.send(saving) fails e and e.message == why
+  expect everything(firm) == before
+}
+
+test "a spot check keeps its line from being removed, and stays with it through a revised report" {
+  play(() => {
+    firm = leaky_audit()
+    Firm { id, lena, .. } = firm
+    ask_for(firm, fleet)
+    expect listed(lena, id) == ["Gas", "Fleet"]
+
+    (others, why) =
+      ("Gas,1,900\nWaste,1,40\nTravel,1,30\nLeaks,1,0", "{not_removable} “Fleet” (Scope 1).")
+    expect_refusal(firm, others, why)
+    before = everything(firm)
+    expect lena.send(removing(firm, ["Waste", "Fleet"])) fails e and e.message == why
+    expect everything(firm) == before
+
+    revise(firm, "{others}\nFleet,1,5")
+    expect summary(firm).taken_out == 0 and listed(lena, id) == ["Gas", "Fleet"]
+    _ = lena.send(
+      Server.lines.update(id, fleet, Edit.of(details("Fleet", 5), details("Vans", 5)), none)
+    )
+    expect listed(lena, id) == ["Gas", "Vans"]
+
+    lena.send(withdrawing(firm, fleet))
+    if each(true, false) { revise(firm, others) } else { lena.send(removing(firm, ["Vans"])) }
+    expect lena.send(Server.board.lines(id)).size == 4
+  })
+}
+
+test "a refused removal names every spot check, and a refused report every claim too" {
+  play(() => {
+    firm = leaky_audit()
+    for number in [travel, leaks] { ask_for(firm, number) }
+    claim_named(firm.ann, firm.id, "Gas")
+    why = "{not_removable} “Travel” (Scope 1), and “Leaks” (Scope 1)."
+    expect firm.lena.send(removing(firm, ["Travel", "Leaks"])) fails e and e.message == why
+    expect_refusal(
+      firm,
+      "Fleet,1,500\nLeaks,2,0",
+      "A claimed line can't be changed or left out, and ann holds “Gas” (Scope 1). {why}",
+    )
+  })
+}
+
+test "of a removal and a spot check that cross, only one is saved" {
+  play(() => {
+    firm = leaky_audit()
+    (admin, removal) = (signed_in("admin"), removing(firm, ["Leaks"]))
+    asking = Server.spot_checks.ask(firm.id, leaks, suspicion)
+    replies = simulate(only: [], () => tasks.map_index(2, i => {
+      if i == 0 { firm.lena.post_call(removal) } else { admin.post_call(asking) }
+    }))
+
+    expect replies.count(reply => reply.status() == 200) == 1
+    expect listed(firm.ann, firm.id).has("Leaks") == (replies[1].status() == 200)
   })
 }
