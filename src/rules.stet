@@ -152,6 +152,42 @@ fn line_in(row: Private<Line>?) -> Line? { inside(try row) }
 
 // ## Spot checks
 
+fn leads_ask_for_spot_checks(before: State, after: State, tx: saved_state.Tx) -> Bool {
+  after.lines.all_changes(before.lines, (key, old_row, new_row) => {
+    line = line_in(new_row) else return true
+    reason = line.spot_check else return true
+    earlier = line_in(old_row) else return false
+    if earlier.spot_check is some(standing) { return reason == standing }
+    tx.role >= Role.lead.rank()
+      and earlier.work is :open
+      and line == Line { ..earlier, spot_check: reason }
+      and shows_something(reason)
+      and is_recorded_with(before, after, key.0, note => note == reason)
+  })
+}
+
+// A withdrawal may touch no other line. So no spot check is lost to an edit, a removal or a revised
+// report, though those can be a lead's and have a reason too.
+fn spot_checks_stand(before: State, after: State, tx: saved_state.Tx) -> Bool {
+  after.lines.all_changes(before.lines, (key, old_row, new_row) => {
+    if line_in(old_row)?.spot_check is none { return true }
+    line = line_in(new_row) else return false
+    if line.spot_check is not none or line.work is :checked(_) { return true }
+    tx.role >= Role.lead.rank()
+      and only_loses_spot_check(old_row, new_row)
+      and after.lines.all_changes(before.lines, (other, _, _) => other == key)
+      and is_recorded_with(before, after, key.0, note => shows_something(note))
+  })
+}
+
+// The verdict covers this too. This is about the harm, so it looks at the rows themselves.
+fn signed_audits_have_no_spot_checks(before: State, after: State) -> Bool {
+  after.audits.all_changes(before.audits, (id, _, new_audit) => {
+    new_audit?.sign_off is none
+      or rows_under(after.lines, id).all(((_, row)) => inside(row).spot_check is none)
+  })
+}
+
 fn only_loses_spot_check(old_row: Private<Line>?, new_row: Private<Line>?) -> Bool {
   line_in(old_row) is some(earlier)
     and earlier.spot_check is not none

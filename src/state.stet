@@ -326,6 +326,24 @@ pub State is saved_state.Stored {
     )
     proved require kept_first
 
+    kept_asking = tx.keeps_rule(
+      "only a lead asks for a spot check, on a free line and with its reason in the history",
+      leads_ask_for_spot_checks(before, after, tx),
+    )
+    proved require kept_asking
+
+    kept_standing = tx.keeps_rule(
+      "a spot check stands until its result, or a lead withdraws it with a reason in the history",
+      spot_checks_stand(before, after, tx),
+    )
+    proved require kept_standing
+
+    kept_unsigned = tx.keeps_rule(
+      "no audit is signed off while a spot check stands",
+      signed_audits_have_no_spot_checks(before, after),
+    )
+    proved require kept_unsigned
+
     kept_signing = tx.keeps_rule(
       "an audit is only signed off when it's complete and no line is held",
       only_complete_work_is_signed(before, after, tx),

@@ -534,3 +534,87 @@ test "withdrawing a claimed line's spot check doesn't give it to someone else" {
     db => db.put_line("acme", claimed_line, kilns(claimed_by(holder))),
   ) == (holder == "ann")
 }
+
+test "only a lead asks for a spot check, on a free line and with its reason in the history" {
+  (user_id, note) = (each("lena", "ann"), each(good_reason, "Something else."))
+  expect is_allowed(
+    user_id,
+    note: note,
+    db => db.put_line("acme", open_line, doubted(kilns(:open))),
+  ) == (user_id == "lena" and note == good_reason)
+
+  unseen = Line { ..kilns(:open), spot_check: "\u{200b}" }
+  expect not is_allowed("lena", note: "\u{200b}", db => db.put_line("acme", open_line, unseen))
+}
+
+// Other rules refuse some of these too, so this asks the rule itself.
+test "a spot check isn't put on a claimed line, a new one, one that changes, or over another" {
+  (before, number, line) = each(
+    (sample_state(), claimed_line, doubted(kilns(claimed_by("ann")))),
+    (sample_state(), new_line, doubted(kilns(:open))),
+    (sample_state(), open_line, doubted(kilns(:open, reported: 600))),
+    (doubting_state(), open_line, Line { ..kilns(:open), spot_check: "Something else." }),
+  )
+
+  var after = copy before
+  put_entry(edit after, "latest", "lena", note: line.spot_check else "")
+  after.put_line("acme", number, line)
+  expect not leads_ask_for_spot_checks(
+    before,
+    after,
+    saved_state.fake_tx("lena", Moment.epoch(), Role.lead.rank()),
+  )
+}
+
+test "a spot check ends with its result, or when a lead withdraws it with a reason" {
+  before = doubting_state()
+  expect is_allowed(
+    "ann",
+    note: "",
+    before: before,
+    db => db.put_line("acme", claimed_line, kilns(checked_by("ann"))),
+  )
+
+  (user_id, note) = (each("lena", "ann"), each(good_reason, "", "\u{200b}"))
+  (number, work) = each((open_line, Work.open), (claimed_line, claimed_by("ann")))
+  expect is_allowed(
+    user_id,
+    note: note,
+    before: before,
+    db => db.put_line("acme", number, kilns(work)),
+  ) == (user_id == "lena" and note == good_reason)
+}
+
+test "no spot check is lost to an edit, a claim, a release, a removal or a batch" {
+  (number, line) = each(
+    (open_line, kilns(:open, reported: 600)),
+    (open_line, kilns(claimed_by("lena"))),
+    (claimed_line, kilns(:open)),
+  )
+
+  before = doubting_state()
+  expect is_allowed("lena", before: before, db => db.put_line("acme", number, doubted(line)))
+  expect not is_allowed("lena", before: before, db => db.put_line("acme", number, line))
+  expect not is_allowed("lena", before: before, db => {
+    db.lines.remove(("acme", open_line))
+    count_out(edit db, 500)
+  })
+
+  expect not is_allowed("lena", before: before, db => {
+    db.put_line("acme", open_line, kilns(:open))
+    db.put_line("acme", new_line, kilns(:open))
+  })
+}
+
+// The rule on complete work refuses this too, so this also asks the rule itself.
+test "no audit is signed off while a spot check stands" {
+  (has_spot_check, signed) = (each(true, false), signed_by("lena", 9_000))
+  line = kilns(:open, reported: 0)
+  var before = fresh_state()
+  before.put_line("acme", new_line, if has_spot_check { doubted(line) } else { line })
+  expect is_allowed("lena", before: before, db => db.audits.put("acme", signed)) != has_spot_check
+
+  var after = copy before
+  after.audits.put("acme", signed)
+  expect signed_audits_have_no_spot_checks(before, after) != has_spot_check
+}
