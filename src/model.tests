@@ -9,6 +9,8 @@ pub type Kind =
   | remove
   | revise
   | allow
+  | ask
+  | withdraw
   | pick_up
   | pick_largest
   | release
@@ -34,7 +36,14 @@ pub data Move {
 pub data ReportRow { number: Int?, amount: Int }
 
 pub type Stage = free | held(by: Person) | checked(by: Person, supported: Int) | removed
-pub data ModelLine { number: Int, reported: Int, stage: Stage = :free, first_checked: Int? = none }
+
+pub data ModelLine {
+  number: Int,
+  reported: Int,
+  stage: Stage = :free,
+  first_checked: Int? = none,
+  has_spot_check: Bool = false,
+}
 
 pub fn ModelLine.error(self) -> Int {
   :checked(_, supported) = @stage else return 0
@@ -72,22 +81,27 @@ pub fn Model.unchecked(self) -> Int {
 
 pub fn Model.verdict(self) -> Str {
   if @present().is_empty() { return "no_lines" }
-  if @errors() + @unchecked() <= @allowance { return "complete" }
+  if @errors() + @unchecked() <= @allowance and not @lines.any(line => line.has_spot_check) {
+    return "complete"
+  }
+
   if @errors() <= @allowance { "more_to_check" } else { "out_of_reach" }
 }
 
 // The numbers of the lines on the list.
 pub fn Model.listed(self) -> List<Int> {
   free = @present().filter(line => line.stage is :free)
-  count = fewest_to_check(free.map(line => line.reported), max(0, @allowance - @errors()))
-  free[..count].map(line => line.number)
+  count = fewest_to_check(free, max(0, @allowance - @errors()))
+  chosen = free.sorted_by(line => not line.has_spot_check)[..count]
+  free.filter(line => chosen.has(line)).map(line => line.number)
 }
 
-// Tries every choice of lines.
-fn fewest_to_check(sizes: [Int], room: Int) -> Int {
-  first = sizes.first() else return 0
-  if_checked = 1 + fewest_to_check(sizes[1..], room)
-  if first > room { if_checked } else { min(if_checked, fewest_to_check(sizes[1..], room - first)) }
+// Tries every choice of lines that has the spot checks.
+fn fewest_to_check(free: [ModelLine], room: Int) -> Int {
+  first = free.first() else return 0
+  if_checked = 1 + fewest_to_check(free[1..], room)
+  if first.has_spot_check or first.reported > room { return if_checked }
+  min(if_checked, fewest_to_check(free[1..], room - first.reported))
 }
 
 // Gives each checked line its supported amount, and counts the list.
@@ -115,7 +129,11 @@ pub fn Model.allows(self, move: Move) -> Bool {
   if @is_signed { return is_lead and move.kind is :reopen }
 
   stage = @lines.get(move.number - 1)?.stage else :removed
+  has_spot_check = @lines.get(move.number - 1)?.has_spot_check == true
   match move.kind {
+    :ask => is_lead and stage is :free and not has_spot_check
+    :withdraw => is_lead and has_spot_check
+    :remove if has_spot_check => false
     :add | :allow | :recruit => is_lead
     :change | :remove => is_lead and stage is :free and (move.has_reason or not @needs_reason(move))
     :revise => {
@@ -124,6 +142,7 @@ pub fn Model.allows(self, move: Move) -> Bool {
         and not move.report.is_empty()
         and revised.lines != @lines
         and @lines.all(line => line.stage is not :held(_) or revised.lines.has(line))
+        and not revised.lines.any(line => line.has_spot_check and line.stage is :removed)
     }
     :pick_up => @listed().has(move.number)
     :pick_largest => not @listed().is_empty()
@@ -165,7 +184,11 @@ fn Model.revised(self, report: [ReportRow]) -> Model {
 pub fn Model.apply(edit self, move: Move) {
   at = move.number - 1
   if move.kind is :pick_up | :pick_largest { @has_begun = true }
-  if move.kind is :support { @lines[at].first_checked = @lines[at].reported }
+  if move.kind is :support {
+    @lines[at].first_checked = @lines[at].reported
+    @lines[at].has_spot_check = false
+  }
+
   match move.kind {
     :add => @lines.push(ModelLine { number: @lines.size + 1, reported: move.amount })
     :change => {
@@ -178,6 +201,8 @@ pub fn Model.apply(edit self, move: Move) {
     }
     :revise => self = @revised(move.report)
     :allow => @allowance = move.amount
+    :ask => @lines[at].has_spot_check = true
+    :withdraw => @lines[at].has_spot_check = false
     :pick_up => @lines[at].stage = :held(move.who)
     :pick_largest => {
       largest = @listed()[0]

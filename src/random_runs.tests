@@ -17,6 +17,7 @@ import ./people
 import ./results { Finding }
 import ./revising { seen_differences }
 import ./signing
+import ./spot_checks
 import ./state { Note, Reason }
 import ./team
 
@@ -48,6 +49,14 @@ test "a few runs reach every move and every standing" {
         reached.add("{move.kind.name}, needs {model.needs_reason(move)}, has {move.has_reason}")
       }
 
+      if model.lines.get(move.number - 1) is some(line) and line.has_spot_check {
+        reached.add("spot check, {move.kind.name} {model.allows(move)}")
+        if line.stage is :held(_) and model.allows(move) {
+          reached.add("held spot check, {move.kind.name}")
+        }
+      }
+
+      if is_stopped_by_spot_check(model, move) { reached.add("spot check stops {move.kind.name}") }
       if not model.allows(move) { continue }
       if move.kind is :release and model.lines[move.number - 1].stage != :held(move.who) {
         reached.add("taken back")
@@ -70,8 +79,10 @@ test "a few runs reach every move and every standing" {
 
   var wanted: List<Text> = [
     "taken back", "complete", "more_to_check", "out_of_reach", "spare true", "spare false", "tie",
-    "cleared, then revise", "cleared, then correct",
+    "cleared, then revise", "cleared, then correct", "spot check, change true",
+    "held spot check, release", "held spot check, support", "held spot check, withdraw",
   ]
+  for kind in ["remove", "revise", "sign"] { wanted.push("spot check stops {kind}") }
   for kind in Kind.all { wanted.append(["{kind.name} true", "{kind.name} false"]) }
   for kind in ["change", "remove"] {
     for case in ["true, has true", "true, has false", "false, has false"] {
@@ -86,7 +97,7 @@ test "a few runs reach every move and every standing" {
 
 const opening: List<Kind> = [:add, :add, :add, :add, :allow]
 
-// Few moves are allowed, so most turns look for one that is.
+// Few moves are allowed, so most turns look for one that is, or that only a spot check stops.
 fn choose(edit rng: random.Rng, model: Model, turn: Int) -> Move {
   if turn < opening.size {
     return Move { ..draw(edit rng, model, opening[turn]), who: :lena }
@@ -97,9 +108,18 @@ fn choose(edit rng: random.Rng, model: Model, turn: Int) -> Move {
     kind = Kind.all[rng.below(Kind.all.size)]
     for _ in 0..20 {
       move = draw(edit rng, model, kind)
-      if is_careless or model.allows(move) { return Move { ..move, has_reason: rng.below(3) > 0 } }
+      if is_careless or model.allows(move) or is_stopped_by_spot_check(model, move) {
+        return Move { ..move, has_reason: rng.below(3) > 0 }
+      }
     }
   }
+}
+
+fn is_stopped_by_spot_check(model: Model, move: Move) -> Bool {
+  lines = model.lines.map(line => ModelLine { ..line, has_spot_check: false })
+  move.kind is :remove | :revise | :sign
+    and not model.allows(move)
+    and Model { ..model, lines }.allows(move)
 }
 
 // The amounts are small, so that ties and exact fits are common.
@@ -145,7 +165,9 @@ fn take_turn(office: Firm, edit model: Model, move: Move, turn: Int) {
   entry = newest_entry(office)
   if model != earlier or (move.kind is :correct and earlier.allows(move)) {
     expect entry != last_entry and entry.name == move.who.name
-    if model.taken_out > earlier.taken_out { expect entry.note == "Turn {turn}" }
+    if model.taken_out > earlier.taken_out or move.kind is :ask | :withdraw {
+      expect entry.note == "Turn {turn}"
+    }
   } else {
     expect entry == last_entry
   }
@@ -173,6 +195,11 @@ fn send(office: Firm, move: Move, turn: Int) {
       person.send(Server.lines.remove(id, Seen.of([ChosenLine { number, details: seen }]), reason))
     :revise => send_report(office, move, turn)
     :allow => set_allowance(person, id, amount)
+    :ask => person.send(Server.spot_checks.ask(id, number, Reason("Turn {turn}")))
+    :withdraw => {
+      standing = Seen.of(Note(shown?.spot_check else ""))
+      person.send(Server.spot_checks.withdraw(id, number, standing, Reason("Turn {turn}")))
+    }
     :pick_up => person.send(Server.claiming.claim_line(id, number))
     :pick_largest => person.send(Server.claiming.claim_largest(id))
     :release => person.send(Server.claiming.release(id, number, hold_id))
@@ -250,6 +277,7 @@ data View {
   number: Int,
   reported: Int,
   status: Status,
+  has_spot_check: Bool,
   person: Text = "",
   is_mine: Bool = false,
   is_spare: Bool = false,
@@ -264,6 +292,7 @@ fn as_seen(line: ShownLine) -> View {
     number,
     reported: line.details.reported,
     status,
+    has_spot_check: line.spot_check is not none,
     person,
     is_mine,
     is_spare,
@@ -274,7 +303,7 @@ fn as_seen(line: ShownLine) -> View {
 }
 
 fn as_expected(model: Model, line: ModelLine, reader: Person) -> View {
-  ModelLine { number, reported, stage, first_checked } = line
+  ModelLine { number, reported, stage, first_checked, has_spot_check } = line
   kind: Kind = match stage {
     :held(_) => :release
     :checked(_, _) => :correct
@@ -282,7 +311,7 @@ fn as_expected(model: Model, line: ModelLine, reader: Person) -> View {
   }
 
   may_change = model.allows(Move { kind, who: reader, number, other: reader, amount: 0 })
-  plain = View { number, reported, status: :left_out, first_checked, may_change }
+  plain = View { number, reported, status: :left_out, has_spot_check, first_checked, may_change }
   match stage {
     :held(by) => View {
       ..plain,
