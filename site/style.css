@@ -41,6 +41,9 @@ fieldset[name=code] { display: contents }
 .history p { max-width: none; overflow-wrap: anywhere }
 main > header + [role=tablist] { margin-top: -0.75rem }
 
+/* A line's buttons stay in view when its table is too wide for the window. */
+td:has(.line-buttons button) { position: sticky; inset-inline-end: 0 }
+
 /* Each status has one color, in labels, legends and charts alike. */
 .is-to_check { --mark: light-dark(#dd9a1f, #e8b04a) }
 .is-claimed { --mark: light-dark(#3f7fc1, #6ea8e0) }

@@ -106,8 +106,10 @@ test "a lead enters lines one after another, edits one and removes another" with
 
     tab.click("Close")
     expect tab.is_visible("2 lines, 1,280 t reported")
-    expect rows(tab)
-      == ["Power | 2 | Scope 2 | 1,200 t | To check", "Fleet | 1 | Scope 1 | 80 t | Not needed"]
+    expect rows(tab) == [
+      "Power | 2 | Scope 2 | 1,200 t | To check | Spot check",
+      "Fleet | 1 | Scope 1 | 80 t | Not needed | Spot check",
+    ]
 
     tab.click("Edit Fleet")
     tab.type("Reported tonnes", "101")
@@ -116,7 +118,7 @@ test "a lead enters lines one after another, edits one and removes another" with
     tab.click("Remove selected")
     expect tab.is_visible("That takes 1,200 t out of the audit.")
     tab.click("Remove")
-    expect rows(tab) == ["Fleet | 1 | Scope 1 | 101 t | To check"]
+    expect rows(tab) == ["Fleet | 1 | Scope 1 | 101 t | To check | Spot check"]
   })
 }
 

@@ -9,6 +9,7 @@ import ./account
 import ./audits { Subject }
 import ./firm { Firm, check_named, claim_named, complete_audit }
 import ./lines
+import ./spot_checks
 import ./team
 
 const report: [(Title, Scope, Tonnes)] = [
@@ -64,6 +65,7 @@ pub fn showcase() -> Firm {
   check_named(bo, id, "Dairy ingredients", 13_180, note: "They used the 2023 factor for butter.")
   claim_named(ann, id, "Grid electricity, Leeds")
   claim_named(bo, id, "Delivery fleet diesel")
+  lena.send(Server.spot_checks.ask(id, 14, "Last year's was 2,900 t, and nobody flew less."))
   wait(40m)
   Firm { id, lena, ann, bo, ann_id }
 }

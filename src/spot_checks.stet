@@ -3,8 +3,9 @@ import calls { Seen }
 import server/backend { Tx, User }
 import ./access
 import ./history
-import ./state { Line, Note, State }
+import ./state { Line, State }
 
+pub type Note = state.Note
 pub type Reason = state.Reason
 
 export mutation ask(

@@ -10,7 +10,7 @@ import ../../src/board { ShownLine }
 import ../../src/claiming
 import ../../src/results { Finding }
 import ./finding_fields { FindingFields }
-import ./line_parts { caption }
+import ./line_parts { SpotCheckLabel, caption }
 
 pub view MyLines(audit_id: Text, lines: List<ShownLine>) {
   live mine = lines.filter(line => line.status is :claimed and line.is_mine)
@@ -43,6 +43,7 @@ view ResultForm(audit_id: Text, line: ShownLine) {
       </div>
       <p><strong>{tonnes(line.details.reported)}</strong><small class="muted">"reported"</small></p>
     </div>
+    <SpotCheckLabel line={line}/>
     if line.is_spare {
       <p class="alert">
         "The list no longer needs this line. It's still yours, to finish or to hand back."
@@ -97,6 +98,7 @@ view OthersLine(audit_id: Text, line: ShownLine) {
       if line.since is some(since) {
         <small>"Claimed " <RelativeTime at={since} is_past={true}/></small>
       }
+      <SpotCheckLabel line={line}/>
       if line.is_spare { <small class="warning">"No longer needed"</small> }
     </div>
     if line.may_change {

@@ -1,4 +1,5 @@
 // The pieces of a line that several screens show.
+import ../../share/legibility { without_direction_marks }
 import ../../share/wording { tonnes }
 import ../../src/board { ShownLine, Status }
 
@@ -18,10 +19,22 @@ pub view StatusLabel(status: Status) {
 // What goes under a line's name.
 pub fn caption(line: ShownLine) -> Text { "Line {line.number} · {line.details.scope.title}" }
 
+pub view SpotCheckLabel(line: ShownLine) {
+  if line.spot_check is some(reason) {
+    <p class="spot-check">
+      <span class="badge warning">"Spot check"</span> " "
+      <span class="note">{without_direction_marks(reason)}</span>
+    </p>
+  }
+}
+
 // One field of a line, in a table.
 pub view LineCell(line: ShownLine, field: Str) {
   match field {
-    "details.name" => <strong>{line.details.name}</strong>
+    "details.name" => {
+      <strong>{line.details.name}</strong>
+      <SpotCheckLabel line={line}/>
+    }
     "number" => "{line.number}"
     "details.scope" => "{line.details.scope.title}"
     "details.reported" => <Reported line={line}/>

@@ -13,9 +13,11 @@ import ./import_dialog { ImportDialog }
 import ./line_dialogs { AddLineDialog, EditLineDialog, RemoveLinesDialog }
 import ./line_parts { LineCell, status_title }
 import ./revision_dialog { RevisionDialog }
+import ./spot_check_dialogs { AskSpotCheckDialog, WithdrawSpotCheckDialog }
 import ./standing { SideTotals }
 
-type OpenDialog = add | paste | revise | change(number: Int)
+type LineAction = change | ask_spot_check | withdraw_spot_check
+type OpenDialog = add | paste | revise | for_line(LineAction, number: Int)
 
 view LinesScreen(id: Text) at "/audits/{id}/lines" in AuditLayout {
   live audit = await Server.audits.one(id)
@@ -44,18 +46,31 @@ view LinesScreen(id: Text) at "/audits/{id}/lines" in AuditLayout {
       }
     </div>
   </div>
-  <LinesTable audit={@audit} shown={@shown} on.choose={@open_dialog = :change(value)}/>
+  <LinesTable audit={@audit} shown={@shown} on.choose={@open_dialog = value}/>
   match @open_dialog {
     some(:paste) => <ImportDialog audit_id={id} on.close={@open_dialog = none}/>
     some(:revise) => <RevisionDialog audit_id={id} on.close={@open_dialog = none}/>
     some(:add) => <AddLineDialog audit_id={id} on.close={@open_dialog = none}/>
-    some(:change(number)) => if @shown.first_where(it => it.number == number) is some(line) {
-      <EditLineDialog
-        audit_id={id}
-        line={line}
-        has_begun={@audit.has_begun}
-        on.close={@open_dialog = none}
-      />
+    some(:for_line(chosen, number)) => if @shown.first_where(it => it.number == number)
+        is some(line) {
+      match chosen {
+        :change => <EditLineDialog
+          audit_id={id}
+          line={line}
+          has_begun={@audit.has_begun}
+          on.close={@open_dialog = none}
+        />
+        :ask_spot_check => <AskSpotCheckDialog
+          audit_id={id}
+          line={line}
+          on.close={@open_dialog = none}
+        />
+        :withdraw_spot_check => <WithdrawSpotCheckDialog
+          audit_id={id}
+          line={line}
+          on.close={@open_dialog = none}
+        />
+      }
     }
     none => {}
   }
@@ -71,7 +86,7 @@ fn columns(may_manage: Bool) -> List<data_table.Column> {
   scopes = Scope.all.map(it => FilterOption { value: it.name, label: it.title })
   statuses = Status.all.map(it => FilterOption { value: it.name, label: status_title(it) })
   var all: List<data_table.Column> = [
-    data_table.column("details.name", "Source", cell_class: "wrap"),
+    data_table.column("details.name", "Source", cell_class: "wrap", also_shows: ["spot_check"]),
     data_table.column("number", "Line", cell_class: "wide-only"),
     data_table.column("details.scope", "Scope", options: scopes),
     data_table.column("details.reported", "Reported"),
@@ -81,11 +96,11 @@ fn columns(may_manage: Bool) -> List<data_table.Column> {
     data_table.column("person", "Who"),
   ]
 
-  if may_manage { all.push(data_table.actions_column("Actions")) }
+  if may_manage { all.push(data_table.actions_column("Actions", width: 160)) }
   all
 }
 
-view LinesTable(audit: Summary, shown: List<ShownLine>, on.choose: Int) {
+view LinesTable(audit: Summary, shown: List<ShownLine>, on.choose: OpenDialog) {
   live all_columns = columns(audit.may_manage)
   live table = data_table.table(
     shown,
@@ -117,14 +132,8 @@ view LinesTable(audit: Summary, shown: List<ShownLine>, on.choose: Int) {
     view cell(line, field) {
       if field != "actions" {
         <LineCell line={line} field={field}/>
-      } else if line.status is :to_check | :left_out {
-        <button
-          class="ghost icon"
-          aria-label="Edit {line.details.name}"
-          on.click={on.choose(line.number)}
-        >
-          <Icon name={icons.pencil}/>
-        </button>
+      } else {
+        <LineButtons line={line} on.choose={on.choose(:for_line(value, line.number))}/>
       }
     }
   </DataTable>
@@ -137,4 +146,37 @@ view LinesTable(audit: Summary, shown: List<ShownLine>, on.choose: Int) {
       on.close={@is_removing = false}
     />
   }
+}
+
+view LineButtons(line: ShownLine, on.choose: LineAction) {
+  live is_free = line.status is :to_check | :left_out
+
+  <div class="line-buttons">
+    if line.spot_check is not none {
+      <button
+        class="small"
+        aria-label="Withdraw the spot check on {line.details.name}"
+        on.click={on.choose(:withdraw_spot_check)}
+      >
+        "Withdraw"
+      </button>
+    } else if @is_free {
+      <button
+        class="small"
+        aria-label="Spot check {line.details.name}"
+        on.click={on.choose(:ask_spot_check)}
+      >
+        "Spot check"
+      </button>
+    }
+    if @is_free {
+      <button
+        class="ghost icon"
+        aria-label="Edit {line.details.name}"
+        on.click={on.choose(:change)}
+      >
+        <Icon name={icons.pencil}/>
+      </button>
+    }
+  </div>
 }
