@@ -10,13 +10,14 @@ browser = urllib.request.build_opener(
 )
 
 
-def call(name, **arguments):
+def call(name, is_timed=True, **arguments):
     body = json.dumps(arguments, ensure_ascii=False).encode()
     headers = {"content-type": "application/json", "origin": URL}
     started = time.monotonic()
     with browser.open(urllib.request.Request(f"{URL}/_calls/{name}", body, headers), timeout=60) as reply:
         result = json.load(reply)
-    print(f"{name}: {time.monotonic() - started:.3f} s")
+    if is_timed:
+        print(f"{name}: {time.monotonic() - started:.3f} s")
     return result
 
 
@@ -106,6 +107,40 @@ def run_revisions():
     assert len(call("board/lines", audit_id=audit)) == LINE_COUNT
 
 
+def refusal_of(name, **arguments):
+    try:
+        call(name, **arguments)
+    except urllib.error.HTTPError as refusal:
+        assert refusal.code == 400
+        return refusal.read().decode()
+    raise SystemExit(f"{name} wasn't refused.")
+
+
+def run_spot_checks():
+    audit = call("audits/start", subject={"company": "Giant", "period": "2028"}, allowance=0)
+    rows = [{"name": f"{i:04}" + "🏭" * 116, "scope": "scope_3", "reported": 0} for i in range(LINE_COUNT)]
+    call("lines/add", audit_id=audit, added=rows)
+    reason, non_reasons = "🏭" * 1_000, [None, "", "\u200b"]
+    for unseen in non_reasons:
+        refusal_of("spot_checks/ask", audit_id=audit, number=1, reason=unseen)
+    for number in range(1, LINE_COUNT + 1):
+        call("spot_checks/ask", is_timed=number == LINE_COUNT, audit_id=audit, number=number, reason=reason)
+    for unseen in non_reasons:
+        refusal_of("spot_checks/withdraw", audit_id=audit, number=1, seen=reason, reason=unseen)
+
+    lines = call("board/lines", audit_id=audit)
+    assert [(line["status"], line["spot_check"]) for line in lines] == [("to_check", reason)] * LINE_COUNT
+    chosen = [{"number": line["number"], "details": line["details"]} for line in lines]
+    assert refusal_of("lines/remove", audit_id=audit, seen=chosen, reason=None).count("Scope 3") == LINE_COUNT
+    assert call("revising/preview", audit_id=audit, report=report("a"))["refused"].count("Scope 3") == LINE_COUNT
+
+    revise(audit, [row | {"reported": MOST_TONNES} for row in rows])
+    revise(audit, rows)
+    call("claiming/claim_largest", audit_id=audit)
+    call("spot_checks/withdraw", audit_id=audit, number=2, seen=reason, reason=reason)
+    assert call("audits/one", audit_id=audit)["listed_count"] == LINE_COUNT - 2
+
+
 with tempfile.TemporaryDirectory() as folder:
     settings = {"DATA": f"{folder}/data", "ADMIN_EMAIL": "admin@example.com", "ADMIN_PASSWORD": "a-password"}
     server = subprocess.Popen([os.environ["PROGRAM"]], env=os.environ | settings)
@@ -113,6 +148,7 @@ with tempfile.TemporaryDirectory() as folder:
         wait_until_serving()
         run_audit()
         run_revisions()
+        run_spot_checks()
     finally:
         server.terminate()
         server.wait()
