@@ -52,6 +52,18 @@ pub fn work_list(lines: [Figure], allowance: Tonnes) -> WorkList {
   }
 
   var to_check = lines.filter(line => line.progress is :open and line.has_spot_check)
+  prove every picked: Set<Int> {
+    not has_spot_checks(unclaimed, picked)
+      or (count_picked(unclaimed, picked) == count_picked(queue, picked) + to_check.size
+        and total_except(unclaimed, picked) == total_except(queue, picked))
+  } by {
+    if has_spot_checks(unclaimed, picked) { spot_checks_stand_apart(lines, picked) }
+  }
+
+  prove every line in lines {
+    if is_needed(lines, allowance, line) { to_check.has(line) or queue[..count].has(line) }
+  }
+
   to_check.extend(queue[..count])
   to_check.sort_by(line => (-line.reported, line.number))
   WorkList { to_check, left_out: queue[count..] }
@@ -152,4 +164,20 @@ proof fn from_left_out(queue: [Figure], at: Int, first: Figure) {
   claim total_from(queue, first) <= total(queue[at..])
 
   if queue.size > 0 { from_left_out(queue[1..], max(0, at - 1), first) }
+}
+
+// A choice that has the spot checks is those, and a choice among the other free lines.
+proof fn spot_checks_stand_apart(lines: [Figure], picked: Set<Int>) {
+  spec unclaimed = lines.filter(line => line.progress is :open)
+  spec asked = lines.filter(line => line.progress is :open and line.has_spot_check)
+  spec others = lines.filter(line => line.progress is :open and not line.has_spot_check)
+
+  require every line in lines {
+    line.progress is not :open or not line.has_spot_check or picked.has(line.number)
+  }
+
+  claim count_picked(unclaimed, picked) == count_picked(others, picked) + asked.size
+  claim total_except(unclaimed, picked) == total_except(others, picked)
+
+  if lines.size > 0 { spot_checks_stand_apart(lines[1..], picked) }
 }

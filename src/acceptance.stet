@@ -18,7 +18,8 @@ import ./results
 import ./revising { Difference }
 import ./roles { Role }
 import ./signing { Totals }
-import ./state { Finding, Reason, State, saved_line }
+import ./spot_checks
+import ./state { Finding, Line, Note, Reason, State, saved_line }
 
 pub fn listed_line_can_be_claimed(
   user: User,
@@ -32,15 +33,32 @@ pub fn listed_line_can_be_claimed(
   viewer = access.viewer(db, user, id) catch _ { return proof_only(not can_work_on(db, user, id)) }
   is_on_list = is_listed(viewer.figures(db), viewer.audit.allowance, number)
   prove if is_on_list { saved_line(db.lines, id, number)?.work is some(:open) }
+  prove if is_on_list {
+    state.line_in(db.lines.row((id, number)))?.work is some(:open)
+  }
+
   spec is_valid = can_work_on(db, user, id) and is_on_list
   claiming.claim_line(user, edit db, edit tx, id, number) catch _ {
+    prove not is_valid
     return proof_only(not is_valid)
   }
 
+  prove is_valid
+  proof_only(is_valid)
+}
+
+pub fn claim_is_saved_as_sent(
+  user: User,
+  edit db: State,
+  edit tx: Tx,
+  id: Text,
+  number: Int,
+) -> ProofOnly<Bool> fails nothing {
+  claim result
+
+  claiming.claim_line(user, edit db, edit tx, id, number) catch _ { return proof_only(true) }
   proof_only(
-    is_valid
-      and saved_line(db.lines, id, number)?.work is some(:claimed(hold))
-      and hold.user_id == tx.user_id
+    saved_line(db.lines, id, number)?.work is some(:claimed(hold)) and hold.user_id == tx.user_id
   )
 }
 
@@ -127,6 +145,56 @@ pub fn revised_report_is_saved_as_sent(
   }
 
   proof_only(revising.has_just(report, db.lines, id))
+}
+
+pub fn lead_can_ask_for_spot_check(
+  user: User,
+  edit db: State,
+  edit tx: Tx,
+  id: Text,
+  number: Int,
+  reason: Reason,
+) -> ProofOnly<Bool> fails nothing {
+  claim result
+
+  spec before = saved_line(db.lines, id, number)
+  spec is_valid = can_work_on(db, user, id)
+    and user.role >= Role.lead.rank()
+    and before is some(Line { work: :open, spot_check: none, .. })
+  spot_checks.ask(user, edit db, edit tx, id, number, reason) catch _ {
+    return proof_only(not is_valid)
+  }
+
+  proof_only(
+    is_valid
+      and before is some(line)
+      and saved_line(db.lines, id, number) == Line { ..line, spot_check: reason }
+  )
+}
+
+pub fn lead_can_withdraw_spot_check(
+  user: User,
+  edit db: State,
+  edit tx: Tx,
+  id: Text,
+  number: Int,
+  seen: Seen<Note>,
+  reason: Reason,
+) -> ProofOnly<Bool> fails nothing {
+  claim result
+
+  spec before = saved_line(db.lines, id, number)
+  spec is_valid =
+    can_work_on(db, user, id) and user.role >= Role.lead.rank() and before?.spot_check == seen.value
+  spot_checks.withdraw(user, edit db, edit tx, id, number, seen, reason) catch _ {
+    return proof_only(not is_valid)
+  }
+
+  proof_only(
+    is_valid
+      and before is some(line)
+      and saved_line(db.lines, id, number) == Line { ..line, spot_check: none }
+  )
 }
 
 pub fn allowance_is_saved_as_sent(

@@ -106,7 +106,9 @@ pub fn Viewer.open<T: Copy + Owned>(self, stored: Private<T>) -> T {
 pub fn Viewer.line(self, db: State, number: Int) -> Line {
   stored =
     db.lines.get((@audit_id(), number)) else fail calls.not_found("That line has been removed.")
-  @open(stored)
+  line = @open(stored)
+  prove identical(state.line_in(db.lines.row((@audit_id(), number))), some(line))
+  line
 }
 
 // By number.

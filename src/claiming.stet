@@ -14,13 +14,31 @@ export mutation claim_line(user: User, edit db: State, edit tx: Tx, audit_id: Te
 // Several people can ask at once, and each gets a different line.
 export mutation claim_largest(user: User, edit db: State, edit tx: Tx, audit_id: Text) {
   viewer = access.worker(db, user, audit_id)
+  hand_out(edit db, edit tx, viewer, largest_listed(db, viewer))
+}
+
+// With a loop here, the rules' proofs go by this claim alone. They get lost in the list's own.
+fn largest_listed(db: State, viewer: Viewer) -> Int {
+  claim if succeeds { db.lines.row((viewer.audit_id(), result)) is not none }
+
   plan = work_list(viewer.figures(db), viewer.audit.allowance)
-  largest = plan.to_check.first() else fail calls.invalid("There's nothing left on the list.")
-  hand_out(edit db, edit tx, viewer, largest.number)
+  for line in plan.to_check { return line.number }
+  fail calls.invalid("There's nothing left on the list.")
 }
 
 fn hand_out(edit db: State, edit tx: Tx, viewer: Viewer, number: Int) {
   line = viewer.line(db, number)
+  check_claimable(db, viewer, number, line)
+
+  hold = Hold { id: tx.new_id(), user_id: tx.user_id, since: tx.now }
+  db.put_line(viewer.audit_id(), number, Line { ..line, work: :claimed(hold) })
+  note_claim(edit db, viewer)
+  history.record(edit db, edit tx, viewer.audit_id(), "claimed {line.title()}")
+}
+
+fn check_claimable(db: State, viewer: Viewer, number: Int, line: Line) {
+  claim if succeeds { line.work is :open }  // This is all that most rules' proofs need.
+
   match line.work {
     :open => {}
     :checked(_) => fail calls.invalid("{line.title()} has already been checked.")
@@ -31,11 +49,6 @@ fn hand_out(edit db: State, edit tx: Tx, viewer: Viewer, number: Int) {
   if not is_listed(viewer.figures(db), viewer.audit.allowance, number) {
     fail calls.invalid("{line.title()} isn't on the list now, so it needn't be checked.")
   }
-
-  hold = Hold { id: tx.new_id(), user_id: tx.user_id, since: tx.now }
-  db.put_line(viewer.audit_id(), number, Line { ..line, work: :claimed(hold) })
-  note_claim(edit db, viewer)
-  history.record(edit db, edit tx, viewer.audit_id(), "claimed {line.title()}")
 }
 
 // The holder hands a line back, or a lead takes it back.

@@ -56,21 +56,19 @@ export mutation update(
   reason: Reason?,
 ) -> LineDetails {
   lead = access.lead(db, user, audit_id)
-  saved = unclaimed_details(db, lead, number)
+  line = unclaimed_line(db, lead, number)
+  saved = line.details
   details = change.over(saved)
   if details == saved { return details }
   check_together(lead.lines(db)
-    .map((other, line) => if other == number { details } else { line.details }))
+    .map((other, it) => if other == number { details } else { it.details }))
 
   note: Text = reason else ""
   if details.reported < saved.reported and lead.has_begun(db) {
     take_out(edit db, lead, saved.reported - details.reported, note)
   }
 
-  // The rule on the total taken out needs to know the row's tonnes, before and after.
-  prove db.lines.row((audit_id, number)) is some(row) and reported_in(row) == saved.reported
-  db.put_line(audit_id, number, Line { ..lead.line(db, number), details })
-  prove db.lines.row((audit_id, number)) is some(row) and reported_in(row) == details.reported
+  db.put_line(audit_id, number, Line { ..line, details })
 
   deed = "changed {describe(saved)} to {describe(details)}"
   history.record(edit db, edit tx, audit_id, deed, note: note)
@@ -103,7 +101,7 @@ export mutation remove(
 
     // `check_unchanged` refuses this, so the page knows that the lead has been told of the change.
     if not db.lines.has((audit_id, number)) { continue }
-    chosen.push(ChosenLine { number, details: unclaimed_details(db, lead, number) })
+    chosen.push(ChosenLine { number, details: unclaimed_line(db, lead, number).details })
     db.lines.remove((audit_id, number))
   }
 
@@ -142,13 +140,13 @@ fn take_out(edit db: State, lead: Viewer, amount: Int, reason: Str) {
   db.audits.put(lead.audit_id(), Audit { ..lead.audit, taken_out: lead.audit.taken_out + amount })
 }
 
-fn unclaimed_details(db: State, lead: Viewer, number: Int) -> LineDetails {
+fn unclaimed_line(db: State, lead: Viewer, number: Int) -> Line {
   line = lead.line(db, number)
   if line.work is not :open {
     fail calls.invalid("{line.title()} has been claimed or checked, so it can't be changed.")
   }
 
-  line.details
+  line
 }
 
 // Refusing a repeated name keeps a sheet that's pasted twice from doubling the report.

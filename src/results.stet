@@ -6,7 +6,7 @@ import ../share/wording { tonnes }
 import ./access
 import ./claiming
 import ./history
-import ./state { Line, Outcome, State, reported_in }
+import ./state { Line, Outcome, State }
 
 pub type Finding = state.Finding
 
@@ -59,10 +59,7 @@ export mutation correct(
     fail calls.invalid("Say in the note why the result has changed.", field: "note")
   }
 
-  // The rule on the total taken out needs to know that the row's tonnes stay as they are.
-  prove db.lines.row((audit_id, number)) is some(row) and reported_in(row) == line.details.reported
   save(edit db, tx, audit_id, number, line, finding)
-  prove db.lines.row((audit_id, number)) is some(row) and reported_in(row) == line.details.reported
 
   (was, now) = (outcome.finding.supported, finding.supported)
   deed = if was == now {

@@ -85,7 +85,9 @@ fn take_in(edit db: State, lead: Viewer, report: [LineDetails]) -> List<Differen
   spec id = lead.audit_id()
   claim identical(db.names, old db.names) and identical(db.history, old db.history)
   claim if succeeds {
-    not result.is_empty() and changes_only_figures(id, old db.lines, db.lines)
+    not result.is_empty()
+      and changes_only_figures(id, old db.lines, db.lines)
+      and keeps_spot_checks(id, old db.lines, db.lines)
   }
 
   claim if succeeds {

@@ -22,6 +22,7 @@ spec fn follows_amounts(audit_id: Str, before: Lines, after: Lines, amounts: Amo
       identical(after.row(key), before.row(key))
     } else if before.row(key) is none {
       lines.is_absent_or_open(after.row(key), audit_id)
+        and saved_line(after, audit_id, key.1)?.spot_check is none
     } else {
       saved_line(before, audit_id, key.1) is some(line)
         and not disturbs_work(line, amounts.get(key.1))
@@ -43,6 +44,15 @@ spec fn changes_only_figures(audit_id: Str, before: Lines, after: Lines) -> Bool
           or (saved_line(before, audit_id, key.1) is some(earlier)
             and saved_line(after, audit_id, key.1) is some(line)
             and has_new_figure(earlier, line))))
+  }
+}
+
+spec fn keeps_spot_checks(audit_id: Str, before: Lines, after: Lines) -> Bool {
+  opaque
+
+  every number: Int {
+    saved_line(after, audit_id, number)?.spot_check
+      == saved_line(before, audit_id, number)?.spot_check
   }
 }
 
@@ -72,7 +82,7 @@ spec fn is_whole_loss(amount: Int, audit_id: Str, before: Lines, after: Lines) -
 
 proof fn only_figures_change(audit_id: Str, before: Lines, after: Lines, amounts: Amounts) {
   require follows_amounts(audit_id, before, after, amounts)
-  claim changes_only_figures(audit_id, before, after)
+  claim changes_only_figures(audit_id, before, after) and keeps_spot_checks(audit_id, before, after)
 }
 
 proof fn all_losses_count(audit_id: Str, before: Lines, after: Lines, amounts: Amounts) {

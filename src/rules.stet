@@ -148,7 +148,7 @@ fn figures_of(db: State, audit_id: Str) -> List<Figure> {
   figures_in(db.lines, private_rows.read_as(audit_id))
 }
 
-fn line_in(row: Private<Line>?) -> Line? { inside(try row) }
+pub fn line_in(row: Private<Line>?) -> Line? { inside(try row) }
 
 // ## Spot checks
 

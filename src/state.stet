@@ -196,7 +196,11 @@ pub type State {
 pub State is store.Tables
 
 pub fn State.put_line(edit self, audit_id: Str, number: Int, take line: Line) {
+  spec given = line
   @lines.put((audit_id, number), Private(audit_id, line))
+
+  // This and the step in `Viewer.line` tell the rules' proofs what a row held, before and after.
+  prove identical(line_in(@lines.row((audit_id, number))), some(given))
 }
 
 pub const database = saved_state.Database<State>.new()
