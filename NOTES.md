@@ -68,7 +68,7 @@
 - A claimed line is marked as no longer needed when handing it back would add nothing to the list, so never while it has a spot check.
 - A spot check's line is labelled "Spot check", with the reason, on the work list and All lines, also while it's claimed. The history gives the line's name and scope, and the reason, for asking and for withdrawing. The download doesn't mark it.
 - A spot check can be withdrawn while its line is claimed, and the line then stays with its holder. A withdrawal is refused if the spot check's reason isn't the one that the lead saw. Asking doesn't begin an audit's work.
-- A removal or a revised report that would remove lines with spot checks is refused whole, and names each of them.
+- A removal or a revised report that would remove lines with spot checks is refused whole, and names each of them with its scope. Searching All lines also finds a spot check's reason.
 - Correcting a result, changing the allowance, asking for or withdrawing a spot check and reopening an audit each need a reason. Invisible characters aren't one, and nor is the note that a result already had, whatever its case or spacing. A corrected result is in the corrector's name.
 - A lead can correct a result and sign off alone, since the lead answers for the audit.
 - Once work has begun, removing lines or lowering a line's tonnes needs the same kind of reason, even for a line of 0 t. One reason covers a batch. Adding a line, raising one, or changing only its name or scope needs none.

@@ -7,6 +7,7 @@ import ./audits { Subject }
 import ./firm { Firm, acme_audit, check_named, claim_named, details }
 import ./lines { ChosenLine }
 import ./main { play }
+import ./spot_checks { Reason }
 
 test "no name can turn a figure round, on any of an audit's screens" with scenarios, test_tabs {
   mark = each("\u{202e}", "\u{202b}", "\u{2067}")
@@ -21,6 +22,10 @@ test "no name can turn a figure round, on any of an audit's screens" with scenar
     lena.send(Server.lines.add(id, added))
     removed = List.filled_by(2, i => ChosenLine { number: 7 + i, details: added[i] })
     lena.send(Server.lines.remove(id, Seen.of(removed), none))
+    for number in [6, 10, 11] {
+      lena.send(Server.spot_checks.ask(id, number, Reason("Was{mark} 12 t")))
+    }
+
     check_named(ann, id, "Mine{mark}", 850)
     claim_named(ann, id, "Port{mark}")
     claim_named(lena, id, "Quarry{mark}")
@@ -30,7 +35,9 @@ test "no name can turn a figure round, on any of an audit's screens" with scenar
     var paragraphs: List<Text> = [tip]
     for screen in ["Work list", "Results", "All lines", "Team", "History", "Audits"] {
       tab.click(screen)
-      paragraphs.append(tab.texts(css("h1, h2, h3, p, small, dd, td, th")))
+
+      // A spot check's label is a paragraph of its own, which the name above it can't reach.
+      paragraphs.append(tab.texts(css("h1, h2, h3, p, small, dd, td:not(:has(p.spot-check)), th")))
     }
 
     expect paragraphs.filter(text => has_figure_after(text, mark)) == []

@@ -118,6 +118,9 @@ test "a lead is offered just the spot checks that can be asked for or withdrawn"
       == ["Spot check", "Withdraw", "Withdraw"]
     anns = ann.open_tab("/audits/{id}/lines")
     expect anns.count(offered) == 0 and labels(anns) == [label, label]
+    anns.type(css("input[type=search]"), "last year")
+    wait(1s)
+    expect listed_names(anns) == ["Travel", "Leaks"]
   })
 }
 
