@@ -38,3 +38,41 @@ README.md or NOTES.md names all but the last two, so they may be deliberate.
 - **An older audit whose only claim was handed back hasn't begun.** After the upgrade, its 900 t line was removed with no reason, and "Taken out" stayed at 0 t.
 - **Two lines with one name can't be told apart on Results, or in the history of claims and results.** With "Gas" at 900 t in scopes 1 and 3, neither place gives the scope or the line's number, so a lead could correct the wrong one.
 - **A file whose rows end in a lone CR is refused,** with "a CR isn't followed by an LF", though the Rows box shows it as good rows.
+
+## 2027-01-09, a second review, at 549832b
+The code is the same as in the review above, so its four bugs are still open.
+
+### What was tried
+All of it was on the built server, with the page in Chromium, apart from the random steps, which were in scenes.
+- **Accounts and mail:** two admins demoting or disabling each other at once, joining with a taken name or an invited address, an `ADMIN_EMAIL` that's already a member's, an invitation queued while the relay was down and the server was killed, and being removed, demoted or disabled with a screen open.
+- **The saved data:** a journal that's cut short, damaged, emptied or missing, a second server on one folder, an upgrade from 1ae6b8e under a half-typed result, and going back, which is rightly refused.
+- **The page:** nine windows on one audit, 45 seconds offline, plain HTTP by a local name, Back after signing out, two corrections at once, amounts typed in four locales, the tables' search, filters and pages, dark mode, long and Arabic names, and up to 4,800 random steps.
+- **Size:** every page of a history of 150 entries and of one with three 4,000-difference reports, 50 revised reports in a row, and sheets of 30,000 rows and of 240,000 blank ones. Holding 300 lines is quick. With all 2,000 in one person's hands, their work list took about 9 s to draw and 15 s to take an amount.
+- **Not tried:** `stet deploy docker` and its backup, whose tool isn't on this machine. `stet release` passed, but couldn't verify.
+
+No saved work was lost without a warning, and nothing was wrong in the list, the totals or who may do what. The three bugs are small, and none saves a wrong figure.
+
+### Bugs, worst first
+Below, `\n` and `\t` stand for LF and a tab.
+
+1. **A valid sheet with no headings is refused if every name has another separator in it.**
+   - Input: import `Gas; Leeds,1,900\nPower; Leeds,2,500\n`.
+   - Right: two lines, of 1,400 t in all. It's valid CSV, headings are optional, and the same rows are accepted under `Source,Scope,Tonnes`.
+   - Seen: each row "needs just a source, a scope and the tonnes", which it has. `Travel, air, rail, taxi;3;120\nGas, ovens;1;900\n` gets the same. `Travel | Air | Long haul,3,120\nFuel | Gas | Ovens,1,900\n` gets "“Air” isn't scope 1, 2 or 3".
+2. **On a phone, the work list loses the last digits of a very large "Unchecked".**
+   - Input: an audit with lines of 1,250,000,000 t and 900 t and an allowance of 62,500,000 t, in a window 360 px wide.
+   - Right: "1,250,000,900 t". That's about the size of an oil company's report, and well within the limits.
+   - Seen: it reads "1,250,000,9". The rest runs off the green panel, white on off-white, and past the window's edge. The figure also overruns the panel at 390 px, and at 320 px it does with 2,500,900 t.
+3. **"Scope 1" is refused if its space is a no-break one.**
+   - Input: import `Gas\tScope 1\t900`, with U+00A0 after "Scope", as in a table copied from a document.
+   - Right: one line in scope 1, or at least a reason that the lead can act on.
+   - Seen: "Row 1: “Scope 1” isn't scope 1, 2 or 3."
+
+### For the owner to decide
+README.md or NOTES.md names or allows the first five, so they may be deliberate.
+- **A difference in a name that nobody can see makes a checked line "missing".** Check "Natural gas" at 900 t and agree it. Then take in a revised report that has the same figure, with two spaces in the name, or a no-break space, a zero-width space or a soft hyphen. The preview has "Natural gas" as both "Checked, but missing" and "New", and shows nothing to tell the two apart. Saving gives 900 t of false errors, and 900 t taken out for good. This is the harm of the earlier bug 1, from much commoner text, and is the one to decide first.
+- **A signed audit's names can still change.** After the sign-off, the lead renamed herself, and the audit said "Max Partner signed this audit off", beside "Nothing in it can change". Two assistants swapped names, and the download then gave each one's result under the other's old name. The history did show both names.
+- **Sending an invitation again can demote the invitee.** The only way to resend is "Invite someone", whose role starts as Assistant. An admin who left that alone turned an invited lead into an assistant, with no warning.
+- **Nothing in an audit says that a line's holder has been disabled.** It goes on "Waiting for results", and neither the work list nor Team marks them.
+- **Two claimed lines can both be "no longer needed" when one of them is.** With 50 t allowed and claims on 40 t and 30 t, both holders are told so, though the two together don't fit.
+- **Escape closes "The revised report" without asking,** and its rows are gone when it's opened again.
