@@ -1,7 +1,7 @@
 # Notes
 
 ## Open questions
-- Should asking for a spot check be able to take another line off the list? Today it can, since the list is still the fewest lines that would be enough. With 50 t of allowance and lines of 40 t and 30 t, a spot check on the 30 t line lists it in place of the 40 t one. Otherwise the larger line would stay listed only until someone claimed the smaller.
+None.
 
 ## Rules that always hold
 
@@ -48,12 +48,13 @@
 
 ## Other rules that a user would notice
 - Of two lines of the same size, the one that was entered first is listed first. A line of 0 t is only listed as a spot check.
+- A spot check may take another line off the list, which is still the fewest lines that would be enough. With 50 t of allowance and lines of 40 t and 30 t, a spot check on the 30 t line lists it in place of the 40 t one.
 - Once errors alone exceed the allowance, every unclaimed line above 0 t is listed, so that the team can find out how far the errors go.
 - An audit with no lines isn't complete.
 - An audit has up to 2,000 lines, and an amount is at most 10,000,000,000 t.
 - Each line is in scope 1, 2 or 3. Two lines in one scope can't share a name, whatever its case. Names that are spaced differently count as two.
 - An import adds all of its rows or none, and never rounds. Its columns are the source, the scope and the tonnes. Empty cells after those are ignored, and any other is a problem. Only its first row can be headings, and the dialog then quotes that row.
-- In an import, a quote is an ordinary character in a cell that doesn't begin with one. A quote that begins a cell has to close at its end, and is refused if it would join rows together, or if a space comes before it.
+- In an import, a quote is an ordinary character in a cell that doesn't begin with one. A quote that begins a cell has to close at its end, and is refused if it would join rows together, or if a space comes before it. A wrapped name with two separators before its break is taken for joined rows, so it's refused too.
 - In an import, "1,500" is 1,500 t, unless semicolons separate the cells. It's then refused.
 - A revised report is read as an import is. A row matches the line that it would duplicate, which keeps its number and spelling, and the other rows become new lines, in the report's order. A line that's neither claimed nor checked is removed if it's missing.
 - A revised report is refused if it changes or omits a claimed line, and the refusal names each such line and its holder. It's also refused if it changes nothing, has no lines, a problem or a duplicate, or would leave over 2,000 lines. It needs a reason even before work has begun. A refusal keeps the text and the reason.
@@ -75,7 +76,7 @@
 - When the total taken out is above 0 t, the whole team sees it with the audit's totals, on the first screen, the work list and All lines, and it's in the sign-off's question and its entry in the history. A sign-off is refused if it has changed since the lead saw it. The download always has it, as its last row.
 - The same goes for the errors cleared by revisions, which are also on Results, and just above the download's last row.
 - An unsaved result, and the people picked for a team, stay on the device until they're saved or discarded, or the person signs out. They may also go when a session expires. If a line is handed or taken back, what was typed for it is shown above the work list.
-- In the download, a source, a name or a note that a spreadsheet would take for a formula, a date such as 3-4 or a number such as 007 begins with an apostrophe.
+- In the download, a source, a name or a note that a spreadsheet would take for a formula, a date such as 3-4 or a number such as 007 begins with an apostrophe. A date with a month's name, such as Mar 1, isn't marked.
 - A lead can't take themselves off a team.
 - A signed audit's team is frozen with the rest of it. To shut someone out, reopen it, or have an admin disable their account.
 - An audit can be renamed, but not deleted.
