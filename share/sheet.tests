@@ -181,3 +181,8 @@ test "two ditto marks don't hide a row that ends in a lone CR" {
   expect read_sheet("\"\t2\t50000\r\"\t3\t30")
     == Sheet { problems: ["Row 1: a quote joins it to the next row."] }
 }
+
+test "a scope may have a no-break space" {
+  expect read_sheet("Gas\tScope\u{a0}1\t900")
+    == Sheet { lines: [LineDetails { name: "Gas", scope: :scope_1, reported: 900 }] }
+}

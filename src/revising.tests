@@ -44,7 +44,7 @@ pub fn stuck_audit() -> Firm {
   firm
 }
 
-fn look(firm: Firm, text: Str) -> Comparison {
+pub fn look(firm: Firm, text: Str) -> Comparison {
   match firm.lena.send(Server.revising.preview(firm.id, read_sheet(text).lines)) {
     :ready(shown) => shown
     :refused(_) => panic("the report can't be saved")
