@@ -1,9 +1,11 @@
 // Lines whose names differ only in ways that nobody can see.
 import calls { Edit }
+import random
 import test_tabs { css }
+import unicode
 import server/scenarios
-import ../share/line_details { LineDetails, Title }
-import ../share/sheet { read_sheet }
+import ../share/line_details { LineDetails, Scope, Title }
+import ../share/sheet { Sheet, read_sheet }
 import ./board
 import ./firm { Firm, check_named, details, empty_audit }
 import ./lines
@@ -88,4 +90,80 @@ test "a name with an extra space is a duplicate, but only in its own scope" {
     moving = Edit.of(LineDetails { ..twin, scope: :scope_3 }, twin)
     expect lena.send(Server.lines.update(id, 3, moving, none)) fails e and e.message == why
   })
+}
+
+// ## Any spelling
+// These lists come from Unicode, and not from the code that compares names.
+
+// All that have the property White_Space.
+const spaces: List<Str> = [
+  "\t", "\n", "\u{b}", "\u{c}", "\r", " ", "\u{85}", "\u{a0}", "\u{1680}", "\u{2000}", "\u{2001}",
+  "\u{2002}", "\u{2003}", "\u{2004}", "\u{2005}", "\u{2006}", "\u{2007}", "\u{2008}", "\u{2009}",
+  "\u{200a}", "\u{2028}", "\u{2029}", "\u{202f}", "\u{205f}", "\u{3000}",
+]
+
+// Controls, a soft hyphen, joiners, direction marks, selectors, a byte-order mark and a tag.
+const invisibles: List<Str> = [
+  "\u{1}", "\u{7f}", "\u{ad}", "\u{34f}", "\u{61c}", "\u{180e}", "\u{200b}", "\u{200c}", "\u{200d}",
+  "\u{200e}", "\u{202a}", "\u{2060}", "\u{2066}", "\u{fe0f}", "\u{feff}", "\u{e0041}",
+]
+
+// Anyone can tell these apart, though some differ only in a space, a hyphen or one letter's form.
+const plain_names: List<Str> = [
+  "natural gas", "naturalgas", "natural-gas", "boiler 1 12", "boiler 11 2", "co₂ leaks",
+  "co2 leaks", "café", "cafe",
+]
+
+// The same text to a reader, apart from its case.
+fn respell(edit rng: random.Rng, plain: Str) -> Text {
+  var text = ""
+  for c in (if rng.below(2) == 0 { unicode.nfc(plain) } else { unicode.nfd(plain) }).chars {
+    for _ in 0..if c == ' ' { 1 + rng.below(3) } else { 1 } {
+      if rng.below(4) == 0 { text.add(invisibles[rng.below(invisibles.size)]) }
+      if c == ' ' {
+        text.add(spaces[rng.below(spaces.size)])
+      } else {
+        text.push_char(if rng.below(2) == 0 { c } else { unicode.upper_char(c) })
+      }
+    }
+  }
+
+  text
+}
+
+fn draw_line(edit rng: random.Rng, plain: Str) -> LineDetails {
+  padding = " ".repeat(rng.below(2))
+  details(Title(respell(edit rng, "{padding}{plain}{padding}")), 900)
+}
+
+test "two names are one line exactly when they read the same, however they're spelled" (seed: u32) {
+  set_time_limit(2m)
+  play(() => {
+    Firm { id, lena, .. } = empty_audit()
+    var rng = random.new(seed)
+    fleet = details("Fleet", 500)
+    lena.send(Server.lines.add(id, [fleet]))
+
+    // Each is accepted beside all of the others.
+    saved = plain_names.map(plain => draw_line(edit rng, plain))
+    lena.send(Server.lines.add(id, saved))
+
+    respelled = plain_names.map(plain => draw_line(edit rng, plain))
+    expect lena.send(Server.revising.preview(id, [fleet] + respelled))
+      == :refused("This report changes nothing.")
+    for i, twin in respelled {
+      expect lena.send(Server.revising.preview(id, [saved[i], twin]))
+        == :refused("This report has “{twin.name}” twice in Scope 1.")
+      why = "Scope 1 already has a line called “{twin.name}”."
+      expect lena.send(Server.lines.add(id, [twin])) fails e and e.message == why
+      expect lena.send(Server.lines.update(id, 1, Edit.of(fleet, twin), none)) fails e
+        and e.message == why
+    }
+  })
+}
+
+test "a scope is read however it's spelled" (seed: u32, scope: Scope) {
+  var rng = random.new(seed)
+  expect read_sheet("Gas,\"{respell(edit rng, scope.title)}\",900")
+    == Sheet { lines: [LineDetails { name: "Gas", scope, reported: 900 }] }
 }
