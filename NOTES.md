@@ -22,6 +22,7 @@ None.
 
 ### Revised reports
 - Once a revised report is saved, the audit has exactly its lines and figures, apart from missing checked lines, which stay at 0 t. All of it is saved, or none.
+- A revised report never calls a line missing over a difference in its name that nobody can see.
 - A revised report never changes a result or the figure that it was first checked against, and never touches a claimed line.
 - It's only saved with a reason, and with the very differences that the lead saw. One entry in the history has the reason and each difference.
 - "Errors cleared by revisions" adds up how much smaller each checked line's error is than it would be against the figure first checked. A line that got worse counts as 0. The total follows corrected results, and uses no allowance.
@@ -52,12 +53,12 @@ None.
 - Once errors alone exceed the allowance, every unclaimed line above 0 t is listed, so that the team can find out how far the errors go.
 - An audit with no lines isn't complete.
 - An audit has up to 2,000 lines, and an amount is at most 10,000,000,000 t.
-- Each line is in scope 1, 2 or 3. Two lines in one scope can't share a name, whatever its case. Names that are spaced differently count as two.
+- Each line is in scope 1, 2 or 3. Two lines in one scope can't share a name. Names are the same if they differ only in case, in invisible characters, or in the kind or amount of white space where both have some. So "Naturalgas" isn't "Natural gas", and "m²" isn't "m2". A blank symbol such as U+2800 counts as a space, and space at either end is ignored. A scope in a sheet is read in the same way.
 - An import adds all of its rows or none, and never rounds. Its columns are the source, the scope and the tonnes. Empty cells after those are ignored, and any other is a problem. Only its first row can be headings, and the dialog then quotes that row.
 - In an import, a quote is an ordinary character in a cell that doesn't begin with one. A quote that begins a cell has to close at its end, and is refused if it would join rows together, or if a space comes before it. A wrapped name with two separators before its break is taken for joined rows, so it's refused too.
 - In an import, "1,500" is 1,500 t, unless semicolons separate the cells. It's then refused.
 - A revised report is read as an import is. A row matches the line that it would duplicate, which keeps its number and spelling, and the other rows become new lines, in the report's order. A line that's neither claimed nor checked is removed if it's missing.
-- A revised report is refused if it changes or omits a claimed line, and the refusal names each such line and its holder. It's also refused if it changes nothing, has no lines, a problem or a duplicate, or would leave over 2,000 lines. It needs a reason even before work has begun. A refusal keeps the text and the reason.
+- A revised report is refused if it changes or omits a claimed line, and the refusal names each such line and its holder. It's also refused if it changes nothing, has no lines, a problem or a duplicate, or would leave over 2,000 lines. So is any report for an older audit in which two lines share a name, and that refusal gives the numbers of each such pair. It needs a reason even before work has begun. A refusal keeps the text and the reason.
 - Before saving a revised report, the lead sees each difference, how many lines are unchanged, and the totals and verdict that would follow. Missing checked lines come first, then the audit's other lines by number, and then the new ones. A missing checked line that's already at 0 t counts as unchanged.
 - A difference has changed if its line has since been renamed, edited or checked. Other work, such as a result for an unchanged line, doesn't stop the save, though it may move the totals. If a claim, a spot check or a sign-off has blocked the report while it was on the screen, the first try after that is refused too.
 - The history folds away a list of more than 10 differences.

@@ -9,9 +9,10 @@ This needs Node 22.15 or later.
 
 Sign in at http://127.0.0.1:8081 and start an audit. Invite colleagues under People, and add them on the audit's Team tab. `stet run` prints the mail that it would send. Anyone can join, but sees nothing until they're on a team. Admins make people lead auditors, disable and enable accounts, withdraw invitations and see every audit. They can also demote or disable each other.
 
-It has two limits to know of:
+It has three limits to know of:
 - A pasted "1,500" is 1,500 t, unless semicolons separate the cells. So cells from a sheet with a decimal comma and three decimals are read 1,000 times too large.
 - Look-alike names, such as "Iena" for "lena", aren't refused.
+- An earlier release may have saved two lines in one scope whose names differ only in spacing or invisible characters. Such an audit works as before, but refuses a revised report, giving both lines' numbers, until one is renamed or removed. A checked line can't be, so if both are checked, it can't take a revised report at all.
 
 For an audit that was saved before the app kept "Taken out since work began", that total starts at 0 t, whatever was removed or lowered earlier. Its work has begun if it has a claimed or checked line. A result that was saved before the app took revised reports counts as first checked against the figure that its line had then. Once this release has saved a change, going back to an earlier one takes a backup.
 
@@ -58,7 +59,7 @@ Those rules are also checked as each change is saved, but not on rows that an ea
 - A lead who has seen the current totals can sign off complete work, if no line is held.
 - A result, a correction, a spot check, an edited line or a new allowance is saved as it was sent.
 
-**Revised reports** (src/acceptance.stet and src/revising_proofs.stet). Once one is saved, each of its rows has a matching line with its figure. Every other line is a checked one that the report left out, and is at 0 t. That rows are matched to the right lines, by scope and name, is only tested. So is that a good report is accepted, and that no row gives two lines.
+**Revised reports** (src/acceptance.stet and src/revising_proofs.stet). Once one is saved, each of its rows has a matching line with its figure. Every other line is a checked one that the report left out, and is at 0 t. That rows are matched to the right lines, by scope and name, is only tested, on names drawn with every kind of white space and many invisible characters. So is that a good report is accepted, and that no row gives two lines.
 
 **Accounts** (src/main.stet and src/acceptance.stet). Only an admin's call disables or enables an account, or withdraws an invitation.
 
@@ -79,7 +80,7 @@ Those rules are also checked as each change is saved, but not on rows that an ea
 - Screens that are behind, lost replies, crashes and restarts, and people acting at once, in about ten orders for each race.
 - All of the page, with its figures, its drawings and the typing that it keeps, and the downloaded spreadsheet and accounts.
 
-`stet test --scripts` runs the tests, with an audit, revised reports and spot checks of the largest size through the built server. src/showcase.tests has a realistic audit for screenshots.
+`stet test --scripts` runs the tests, with an audit, revised reports and spot checks of the largest size through the built server, which it also starts on data from an earlier release. src/showcase.tests has a realistic audit for screenshots.
 
 ## Stet's parts
 The page uses the starter's look, extra/data_table, dialogs, toasts, tabs, menus, tooltips, `MultiSelect`, drafts, uploads' file button, avatars and icons. It leaves out data_table's grid, since each edit to a figure should be a deliberate entry in the history, and uploads' queue, since a sheet is read in the browser. A revised report's differences are figures matched by scope and name, so they're in a data table, and not extra/diff_view, which compares text. Nothing is ordered by hand, so there's no extra/sortable, and there are too few commands for shortcuts. There's no part for charts, so those are plain markup.

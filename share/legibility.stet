@@ -4,9 +4,10 @@ import unicode
 // These count as symbols, but are drawn as a gap.
 fn is_blank_symbol(c: Char) -> Bool { c is '\u{2800}' | '\u{fffc}' | '\u{1d159}' }
 
+fn is_gap(c: Char) -> Bool { c.is_space() or is_blank_symbol(c) }
+
 fn is_visible(c: Char) -> Bool {
-  unicode.is_printable(c)
-    and not (c.is_space() or unicode.is_default_ignorable(c) or is_blank_symbol(c))
+  unicode.is_printable(c) and not (is_gap(c) or unicode.is_default_ignorable(c))
 }
 
 // Unicode's Bidi_Control characters, which can make a browser draw other text backwards.
@@ -35,6 +36,21 @@ pub fn is_legible(text: Str) -> Bool {
 // characters and letters' widths.
 pub fn as_read(text: Str) -> Text {
   unicode.name_key(unicode.split_where(unicode.nfkc(text), c => not is_visible(c)).join(""))
+}
+
+// A stricter comparison, for text in which "1 12" isn't "11 2", and "m²" isn't "m2". It leaves out
+// case and invisible characters, and has one plain space between each word and the next.
+pub fn as_words(text: Str) -> Text {
+  var words = ""
+  for c in text.chars {
+    if is_visible(c) {
+      words.push_char(c)
+    } else if is_gap(c) and not words.ends_with(" ") {
+      words.push(' ')
+    }
+  }
+
+  unicode.name_key(words)
 }
 
 // For text that shares a paragraph with a figure, which it could otherwise turn round.

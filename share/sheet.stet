@@ -2,6 +2,7 @@
 import csv
 import unicode
 import ./figures { Tonnes }
+import ./legibility { as_words }
 import ./line_details { LineDetails, Scope, Title }
 
 // Every row that isn't blank gives the header, a line or a problem, and the page shows all three,
@@ -102,8 +103,8 @@ fn read_row(row: Row, allows_commas: Bool) -> LineDetails {
 }
 
 fn read_scope(cell: Str) -> Scope? {
-  lower = cell.lower_ascii()
-  Scope.from_name("scope_{(lower.strip_prefix("scope") else lower).trim()}")
+  words = as_words(cell)
+  Scope.from_name("scope_{(words.strip_prefix("scope") else words).trim()}")
 }
 
 fn read_tonnes(cell: Str, allows_commas: Bool) -> Tonnes? {

@@ -3,7 +3,7 @@ import calls { Edit, Seen }
 import unicode
 import server/backend { Tx, User }
 import server/private_rows { Private }
-import ../share/legibility { shows_something }
+import ../share/legibility { as_words, shows_something }
 import ../share/line_details { LineDetails, Scope, max_lines }
 import ../share/wording { tonnes }
 import ./access { Viewer }
@@ -22,7 +22,9 @@ export mutation add(
 ) {
   lead = access.lead(db, user, audit_id)
   if added.is_empty() { fail calls.invalid("There are no lines to add.") }
-  check_together(lead.lines(db).map((_, line) => line.details) + added)
+  others = lead.lines(db).map((_, line) => line.details)
+  check_count(others.size + added.size)
+  check_names_are_free(added, others)
 
   append(edit db.lines, lead, added)
   last_line_number = lead.audit.last_line_number + added.size
@@ -60,8 +62,10 @@ export mutation update(
   saved = line.details
   details = change.over(saved)
   if details == saved { return details }
-  check_together(lead.lines(db)
-    .map((other, it) => if other == number { details } else { it.details }))
+  if details.scope != saved.scope or not unicode.equals_no_case(details.name, saved.name) {
+    others = lead.lines(db).filter((other, _) => other != number).map((_, it) => it.details)
+    check_names_are_free([details], others)
+  }
 
   note: Text = reason else ""
   if details.reported < saved.reported and lead.has_begun(db) {
@@ -149,10 +153,10 @@ fn unclaimed_line(db: State, lead: Viewer, number: Int) -> Line {
   line
 }
 
-// Refusing a repeated name keeps a sheet that's pasted twice from doubling the report.
-fn check_together(all_lines: [LineDetails]) {
-  check_count(all_lines.size)
-  if first_repeat(all_lines) is some(line) {
+// Refusing a repeated name keeps a sheet that's pasted twice from doubling the report. `others` may
+// have repeats of their own, since earlier releases let in names that only look the same.
+fn check_names_are_free(named: [LineDetails], others: [LineDetails]) {
+  if first_repeat(named, taken: Set.of(others.map(key_of))) is some(line) {
     fail calls.invalid("{line.scope.title} already has a line called “{line.name}”.")
   }
 }
@@ -166,16 +170,16 @@ pub fn check_count(line_count: Int) {
 // Two lines that have the same key are duplicates.
 pub type LineKey = (Scope, Text)
 
-pub fn key_of(line: LineDetails) -> LineKey { (line.scope, unicode.name_key(line.name)) }
+pub fn key_of(line: LineDetails) -> LineKey { (line.scope, as_words(line.name)) }
 
-pub fn first_repeat(all_lines: [LineDetails]) -> LineDetails? {
+// The first line whose key is taken, or is an earlier line's.
+pub fn first_repeat(all_lines: [LineDetails], take taken: Set<LineKey> = Set()) -> LineDetails? {
   claim if result is none { all_lines.all_distinct(key_of) }
 
-  var keys = Set<LineKey>()
   for line in all_lines {
     key = key_of(line)
-    if keys.has(key) { return line }
-    keys.add(key)
+    if taken.has(key) { return line }
+    taken.add(key)
   }
 
   none

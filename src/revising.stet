@@ -108,6 +108,7 @@ fn take_in(edit db: State, lead: Viewer, report: [LineDetails]) -> List<Differen
   claim if succeeds { has_just(report, db.lines, id) }
 
   saved = lead.lines(db)
+  check_no_look_alikes(saved)
   matches = match_rows(report, saved)
   Matches { amounts, added } = matches
   check_work_in_hand(db, saved, amounts)
@@ -143,6 +144,23 @@ fn take_in(edit db: State, lead: Viewer, report: [LineDetails]) -> List<Differen
   }
 
   differences
+}
+
+// Earlier releases let in names that only look the same, and one row would match all such lines.
+fn check_no_look_alikes(saved: Map<Int, Line>) {
+  var first_numbers = Map<LineKey, Int>(), pairs = List<Text>()
+  for number, line in saved {
+    first = first_numbers.get_or_insert(key_of(line.details), number)
+    if first != number {
+      pairs.push("lines {first} and {number} are both {line.full_title()}")
+    }
+  }
+
+  if not pairs.is_empty() {
+    fail calls.invalid(
+      "A report can't be matched to lines that share a name, and {pairs.join(", and ")}. Rename or remove one first."
+    )
+  }
 }
 
 // The report's tonnes for each saved line that it has, by number.

@@ -1,37 +1,13 @@
 #!/usr/bin/env python3
 # Runs an audit of the most lines, with the longest names and amounts, through the built server.
-import http.cookiejar, json, os, subprocess, tempfile, time, urllib.error, urllib.request
+import tempfile, urllib.error
+from built_server import call, refusal_of, serving
 
-URL = os.environ["URL"]
 LINE_COUNT = 2_000
 MOST_TONNES = 10_000_000_000
-browser = urllib.request.build_opener(
-    urllib.request.ProxyHandler({}), urllib.request.HTTPCookieProcessor(http.cookiejar.CookieJar())
-)
-
-
-def call(name, is_timed=True, **arguments):
-    body = json.dumps(arguments, ensure_ascii=False).encode()
-    headers = {"content-type": "application/json", "origin": URL}
-    started = time.monotonic()
-    with browser.open(urllib.request.Request(f"{URL}/_calls/{name}", body, headers), timeout=60) as reply:
-        result = json.load(reply)
-    if is_timed:
-        print(f"{name}: {time.monotonic() - started:.3f} s")
-    return result
-
-
-def wait_until_serving():
-    for _ in range(300):
-        try:
-            return browser.open(f"{URL}/healthz", timeout=5).close()
-        except OSError:
-            time.sleep(0.1)
-    raise SystemExit("The server didn't start.")
 
 
 def run_audit():
-    call("account/sign_in", email="admin@example.com", password="a-password")
     audit = call("audits/start", subject={"company": "Giant", "period": "2026"}, allowance=MOST_TONNES)
     call("lines/add", audit_id=audit, added=[
         {"name": f"{i:04}" + "🏭" * 116, "scope": "scope_3", "reported": MOST_TONNES - i}
@@ -107,15 +83,6 @@ def run_revisions():
     assert len(call("board/lines", audit_id=audit)) == LINE_COUNT
 
 
-def refusal_of(name, **arguments):
-    try:
-        call(name, **arguments)
-    except urllib.error.HTTPError as refusal:
-        assert refusal.code == 400
-        return refusal.read().decode()
-    raise SystemExit(f"{name} wasn't refused.")
-
-
 def run_spot_checks():
     audit = call("audits/start", subject={"company": "Giant", "period": "2028"}, allowance=0)
     rows = [{"name": f"{i:04}" + "🏭" * 116, "scope": "scope_3", "reported": 0} for i in range(LINE_COUNT)]
@@ -141,14 +108,7 @@ def run_spot_checks():
     assert call("audits/one", audit_id=audit)["listed_count"] == LINE_COUNT - 2
 
 
-with tempfile.TemporaryDirectory() as folder:
-    settings = {"DATA": f"{folder}/data", "ADMIN_EMAIL": "admin@example.com", "ADMIN_PASSWORD": "a-password"}
-    server = subprocess.Popen([os.environ["PROGRAM"]], env=os.environ | settings)
-    try:
-        wait_until_serving()
-        run_audit()
-        run_revisions()
-        run_spot_checks()
-    finally:
-        server.terminate()
-        server.wait()
+with tempfile.TemporaryDirectory() as folder, serving(f"{folder}/data"):
+    run_audit()
+    run_revisions()
+    run_spot_checks()
