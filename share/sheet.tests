@@ -186,3 +186,40 @@ test "a scope may have a no-break space" {
   expect read_sheet("Gas\tScope\u{a0}1\t900")
     == Sheet { lines: [LineDetails { name: "Gas", scope: :scope_1, reported: 900 }] }
 }
+
+test "a good sheet is accepted, though its cells have another separator in them" {
+  (text, names, total): (Str, List<Text>, Int) = each(
+    (
+      "Source,Scope,Tonnes\r\n\"3.1\tPurchased goods\",3,120\r\nOil,1,50\r\n",
+      ["3.1\tPurchased goods", "Oil"],
+      170,
+    ),
+    ("Gas; Leeds,1,900\nPower; Leeds,2,500\n", ["Gas; Leeds", "Power; Leeds"], 1_400),
+    (
+      "Travel, air, rail, taxi;3;120\nGas, ovens;1;900\n",
+      ["Travel, air, rail, taxi", "Gas, ovens"],
+      1_020,
+    ),
+    (
+      "Travel | Air | Long haul,3,120\nFuel | Gas | Ovens,1,900\n",
+      ["Travel | Air | Long haul", "Fuel | Gas | Ovens"],
+      1_020,
+    ),
+    ("Gas,\"Scope\t2\",900\n\t\n", ["Gas"], 900),
+  )
+
+  sheet = read_sheet(text)
+  expect sheet.problems == [] and sheet.lines.map(line => Text(line.name)) == names
+  expect sheet.lines.sum(line => line.reported) == total
+}
+
+test "a tab after an amount doesn't hide a sheet's real problem" {
+  expect read_sheet("Gas,1,900\t\nOil,4,50\n").problems == ["Row 2: “4” isn't scope 1, 2 or 3."]
+}
+
+test "a sheet that gives no line is told what's wrong with its likeliest cells" {
+  expect read_sheet("Gas;1;1,500\nOil;1;2,500").problems == [
+    "Row 1: “1,500” isn't whole tonnes, from 0 to 10 billion.",
+    "Row 2: “2,500” isn't whole tonnes, from 0 to 10 billion.",
+  ]
+}
