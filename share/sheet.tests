@@ -223,3 +223,35 @@ test "a sheet that gives no line is told what's wrong with its likeliest cells" 
     "Row 2: “2,500” isn't whole tonnes, from 0 to 10 billion.",
   ]
 }
+
+// What a name may have between its words.
+type Joint = space | tab | comma | semicolon | bar
+
+table Joint.text(self) -> Str {
+  :space     => " "
+  :tab       => "\t"
+  :comma     => ", "
+  :semicolon => "; "
+  :bar       => " | "
+}
+
+data SheetRow { joints: [Joint; 3], scope: Scope, reported: Tonnes, is_quoted: Bool, has_tab: Bool }
+
+test "any well-formed sheet reads back as it was written, whatever its names have in them" (
+  first: SheetRow,
+  rest: List<SheetRow>,
+  has_header: Bool,
+) {
+  separator = each("\t", ",", ";", "|")
+  var texts = List<Text>(), lines = List<LineDetails>()
+  if has_header { texts.push(["Source", "Scope", "Tonnes"].join(separator)) }
+  for SheetRow { joints, scope, reported, is_quoted, has_tab } in [first] + rest {
+    name = Title("Gas{joints.map(joint => "{joint.text()}Leeds").join("")}")
+    cell: Text = if is_quoted or name.contains(separator) { "\"{name}\"" } else { name }
+    texts.push([cell, scope.title, "{reported}{if has_tab { "\t" } else { "" }}"].join(separator))
+    lines.push(LineDetails { name, scope, reported })
+  }
+
+  sheet = read_sheet(texts.join(each("\n", "\r\n")))
+  expect sheet.problems == [] and sheet.lines == lines and (sheet.header is not none) == has_header
+}
