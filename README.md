@@ -9,7 +9,9 @@ This needs Node 22.15 or later.
 
 Sign in at http://127.0.0.1:8081 and start an audit. Invite colleagues under People, and add them on the audit's Team tab. `stet run` prints the mail that it would send. Anyone can join, but sees nothing until they're on a team. Admins make people lead auditors, disable and enable accounts, withdraw invitations and see every audit. They can also demote or disable each other.
 
-It has three limits to know of:
+An import or a revised report is split by whichever of tab, comma, semicolon and bar turns the most rows into lines, and by the earliest of those on a tie. If none gives a line, the problems are those of the likeliest one.
+
+The app has three limits to know of:
 - A pasted "1,500" is 1,500 t, unless semicolons separate the cells. So cells from a sheet with a decimal comma and three decimals are read 1,000 times too large.
 - Look-alike names, such as "Iena" for "lena", aren't refused.
 - An earlier release may have saved two lines in one scope whose names differ only in spacing or invisible characters. Such an audit works as before, but refuses a revised report, giving both lines' numbers, until one is renamed or removed. A checked line can't be, so if both are checked, it can't take a revised report at all.
@@ -65,7 +67,7 @@ Those rules are also checked as each change is saved, but not on rows that an ea
 
 **Privacy.** Only an audit's team and the admins are let in to read its lines and history, or find it on their first screen. Anyone else who is signed in and names it, in any of the calls that src/privacy.stet lists, gets the refusal that they'd get if it didn't exist. That says nothing of timing.
 
-**Importing.** Each row that's read from a sheet gives a line or a problem, apart from at most one header. That doesn't show that a good sheet is accepted, or read rightly. Splitting the text into rows, skipping blank ones, choosing the header and reading the cells are only tested, and REVIEWS.md has sheets that go wrong.
+**Importing.** Each row that's read from a sheet gives a line or a problem, apart from at most one header. That doesn't show that a good sheet is accepted, or read rightly. Choosing the separator, splitting the text into rows, skipping blank ones, choosing the header and reading the cells are only tested.
 
 ## What's only tested
 - That the other changes are accepted when they should be, which line "Claim the largest" takes, which other claims are marked as no longer needed, and which buttons someone is offered. In random runs, three people try every kind of move on an audit's lines, spot checks, revised reports, allowance, team and sign-off, allowed or not, against a model that tries every choice of lines (src/random_runs.tests).

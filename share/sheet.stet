@@ -14,8 +14,21 @@ data Row { number: Int, cells: List<Text> = [], flaw: Text? = none }
 
 data BadRow { reason: Text }
 
+const separators: List<csv.Separator> = ['\t', ',', ';', '|']
+
+// Goes by the separator that gives the most lines, and on a tie, by the earlier one.
 pub fn read_sheet(text: Str) -> Sheet {
-  separator = separator_in(text)
+  var best = Sheet {}
+  for separator in separators {
+    if not text.has(separator) { continue }
+    sheet = read_with(text, separator)
+    if sheet.lines.size > best.lines.size { best = sheet }
+  }
+
+  if best.lines.is_empty() { read_with(text, likely_separator(text)) } else { best }
+}
+
+fn read_with(text: Str, separator: csv.Separator) -> Sheet {
   rows = split_rows(text, separator)
     .filter(row => row.flaw is not none or row.cells.any(cell => not cell.is_empty()))
 
@@ -44,8 +57,9 @@ fn split_rows(text: Str, separator: csv.Separator) -> List<Row> {
 
 const padding = ascii_set(",;| ")
 
-// The guess goes by how many cells each row has, so it mustn't see the empty ones at the end.
-fn separator_in(text: Str) -> csv.Separator {
+// For saying what's wrong with a sheet that gives no line. The guess goes by how many cells each
+// row has, so it mustn't see the empty ones at the end.
+fn likely_separator(text: Str) -> csv.Separator {
   if text.has('\t') { return '\t' }
   unpadded = text.lines().map(row => row.trim_end_chars(padding)).join("\n")
   csv.guess_separator(if unpadded.is_blank() { text } else { unpadded })

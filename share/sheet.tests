@@ -255,3 +255,14 @@ test "any well-formed sheet reads back as it was written, whatever its names hav
   sheet = read_sheet(texts.join(each("\n", "\r\n")))
   expect sheet.problems == [] and sheet.lines == lines and (sheet.header is not none) == has_header
 }
+
+test "the separator is the one that gives the most lines, and on a tie, the earlier" {
+  (earlier, later) = each(("\t", ","), (",", ";"), (";", "|"))
+  (oil, gas) = (["Oil", "1", "5"].join(later), ["Gas", "1", "9"].join(earlier))
+  expect read_sheet("{oil}\n{gas}") == Sheet {
+    lines: [LineDetails { name: "Gas", reported: 9 }],
+    problems: ["Row 1: it needs just a source, a scope and the tonnes."],
+  }
+
+  expect read_sheet("{gas}\n{oil}\n{oil}").lines.map(line => Text(line.name)) == ["Oil", "Oil"]
+}
