@@ -4,7 +4,7 @@ import calls { Edit, Seen }
 import random
 import server/scenarios { TestClient }
 import ../share/figures { Tonnes }
-import ../share/line_details { LineDetails, Title }
+import ../share/line_details { LineDetails, Scope, Title }
 import ./audits
 import ./board { ShownLine, Status }
 import ./claiming
@@ -152,7 +152,7 @@ fn draw_report(edit rng: random.Rng, model: Model) -> List<ReportRow> {
 // ## Making it
 
 fn take_turn(office: Firm, edit model: Model, move: Move, turn: Int) {
-  (earlier, last_entry) = (copy model, newest_entry(office))
+  (earlier, last_entry, earlier_lines) = (copy model, newest_entry(office), all_details(office))
   if model.allows(move) {
     send(office, move, turn)
     model.apply(move)
@@ -165,12 +165,25 @@ fn take_turn(office: Firm, edit model: Model, move: Move, turn: Int) {
   entry = newest_entry(office)
   if model != earlier or (move.kind is :correct and earlier.allows(move)) {
     expect entry != last_entry and entry.name == move.who.name
+    check_scopes_are_given(entry, earlier_lines + all_details(office))
     if model.taken_out > earlier.taken_out or move.kind is :ask | :withdraw {
       expect entry.note == "Turn {turn}"
     }
   } else {
     expect entry == last_entry
   }
+}
+
+// Wherever an entry names a line, its scope comes next.
+fn check_scopes_are_given(entry: history.ShownEntry, named: [LineDetails]) {
+  words = "{entry.deed} {entry.detail} {entry.differences.join(" ")}"
+  for line in named {
+    expect not words.replace("“{line.name}” ({line.scope.title}", "").contains("“{line.name}”")
+  }
+}
+
+fn new_line(name: Title, amount: Tonnes, turn: Int) -> LineDetails {
+  LineDetails { name, scope: Scope.all[turn % 3], reported: amount }
 }
 
 fn send(office: Firm, move: Move, turn: Int) {
@@ -182,7 +195,7 @@ fn send(office: Firm, move: Move, turn: Int) {
   finding = Finding { supported: amount, note: Note("Turn {turn}") }
   reason: Reason? = if move.has_reason { Reason("Turn {turn}") } else { none }
   match move.kind {
-    :add => person.send(Server.lines.add(id, [details(Title("Turn {turn}"), amount)]))
+    :add => person.send(Server.lines.add(id, [new_line(Title("Turn {turn}"), amount, turn)]))
     :change => _ = person.send(
       Server.lines.update(
         id,
@@ -220,8 +233,9 @@ fn send_report(office: Firm, move: Move, turn: Int) {
   present = office.lena.send(Server.board.lines(id))
   report = List.filled_by(move.report.size, i => {
     row = move.report[i]
-    name = present.first_where(line => line.number == row.number)?.details.name
-    details(Title((name else "Turn {turn}, row {i}").upper_ascii()), Tonnes(row.amount))
+    known = present.first_where(line => line.number == row.number)?.details
+      else new_line(Title("Turn {turn}, row {i}"), 0, turn)
+    LineDetails { ..known, name: Title(known.name.upper_ascii()), reported: Tonnes(row.amount) }
   })
 
   // The save is sent even if the preview is refused, since it has to refuse for itself.
@@ -240,6 +254,10 @@ fn client(office: Firm, person: Person) -> TestClient {
 fn id_of(office: Firm, person: Person) -> Text {
   everyone = office.lena.send(Server.people.list())
   copy (everyone.first_where(it => it.name == person.name) else panic("not listed")).id
+}
+
+fn all_details(office: Firm) -> List<LineDetails> {
+  office.lena.send(Server.board.lines(office.id)).map(line => line.details)
 }
 
 fn newest_entry(office: Firm) -> history.ShownEntry {
