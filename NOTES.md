@@ -61,6 +61,7 @@ None.
 - A revised report is refused if it changes or omits a claimed line, and the refusal names each such line and its holder. It's also refused if it changes nothing, has no lines, a problem or a duplicate, or would leave over 2,000 lines. So is any report for an older audit in which two lines share a name, and that refusal gives the numbers of each such pair. It needs a reason even before work has begun. A refusal keeps the text and the reason.
 - Before saving a revised report, the lead sees each difference, how many lines are unchanged, and the totals and verdict that would follow. Missing checked lines come first, then the audit's other lines by number, and then the new ones. A missing checked line that's already at 0 t counts as unchanged.
 - A difference has changed if its line has since been renamed, edited or checked. Other work, such as a result for an unchanged line, doesn't stop the save, though it may move the totals. If a claim, a spot check or a sign-off has blocked the report while it was on the screen, the first try after that is refused too.
+- Results, its correction dialog and the claimed lines on the work list give each line's number and scope. Every new entry in the history that names a line gives its scope, and older entries stay as they were written.
 - The history folds away a list of more than 10 differences.
 - Results and All lines show the figure first checked wherever it differs from today's, and the download has it for every checked line, in its last column.
 - When errors alone exceed the allowance, the work list says how many lines would be listed if the company corrected them all, and offers a lead "Revised report". As ever, that count has the spot checks, and leaves out the claimed lines.

@@ -77,7 +77,7 @@ Those rules are also checked as each change is saved, but not on rows that an ea
 - That a new audit and new lines are saved as they were sent, and that the first screen leaves out none of someone's audits.
 - The reported total, how the errors divide into overstated and understated, and the name and note that are shown with a line.
 - The limit on an audit's lines, that their names differ, that a batch is added or removed whole, and that numbers aren't used again.
-- The wording of the history and of each refusal, with the lines that they name, and that the History tab shows every entry, and someone's new name.
+- The wording of the history and of each refusal, with the lines and scopes that they name, and that the History tab shows every entry, and someone's new name.
 - That no other reply, such as one about their own audit, tells a stranger of an audit's name, allowance, lines or findings.
 - Screens that are behind, lost replies, crashes and restarts, and people acting at once, in about ten orders for each race.
 - All of the page, with its figures, its drawings and the typing that it keeps, and the downloaded spreadsheet and accounts.

@@ -73,8 +73,8 @@ test "a lead tries out allowances, saves one with a reason, and renames the audi
     expect tab.texts(css(".deed"))[..5] == [
       "lena renamed the audit from “Acme, 2026” to “Acme, 2027”",
       "lena changed the allowance from 100 t to 230 t",
-      "ann checked “Kilns”, and can support 480 t against 500 t reported",
-      "ann claimed “Kilns”",
+      "ann checked “Kilns” (Scope 1), and can support 480 t against 500 t reported",
+      "ann claimed “Kilns” (Scope 1)",
       "lena added 6 lines, of 1,010 t in all",
     ]
   })

@@ -33,7 +33,7 @@ fn hand_out(edit db: State, edit tx: Tx, viewer: Viewer, number: Int) {
   hold = Hold { id: tx.new_id(), user_id: tx.user_id, since: tx.now }
   db.put_line(viewer.audit_id(), number, Line { ..line, work: :claimed(hold) })
   note_claim(edit db, viewer)
-  history.record(edit db, edit tx, viewer.audit_id(), "claimed {line.title()}")
+  history.record(edit db, edit tx, viewer.audit_id(), "claimed {line.full_title()}")
 }
 
 fn check_claimable(db: State, viewer: Viewer, number: Int, line: Line) {
@@ -70,9 +70,9 @@ export mutation release(
   db.put_line(audit_id, number, Line { ..line, work: :open })
   note_claim(edit db, viewer)  // The claim may have been made under an earlier release.
   deed = if viewer.is_user(holder_id) {
-    "handed back {line.title()}"
+    "handed back {line.full_title()}"
   } else {
-    "took {line.title()} back from {account.name_of(db, holder_id)}"
+    "took {line.full_title()} back from {account.name_of(db, holder_id)}"
   }
 
   history.record(edit db, edit tx, audit_id, deed)

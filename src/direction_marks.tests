@@ -36,8 +36,10 @@ test "no name can turn a figure round, on any of an audit's screens" with scenar
     for screen in ["Work list", "Results", "All lines", "Team", "History", "Audits"] {
       tab.click(screen)
 
-      // A spot check's label is a paragraph of its own, which the name above it can't reach.
-      paragraphs.append(tab.texts(css("h1, h2, h3, p, small, dd, td:not(:has(p.spot-check)), th")))
+      // A caption or a spot check's label is a paragraph, which the name above it can't reach.
+      paragraphs.append(
+        tab.texts(css("h1, h2, h3, p, small, dd, td:not(:has(p.spot-check, p.caption)), th"))
+      )
     }
 
     expect paragraphs.filter(text => has_figure_after(text, mark)) == []

@@ -37,8 +37,10 @@ test "an assistant can't leave the lead's name on what she did" with test_tabs {
     _ = ann.send(Server.account.rename(calls.Edit.of("ann", look_alike)))
     claim_named(ann, id, "Kilns")
     _ = ann.send(Server.account.rename(calls.Edit.of(look_alike, "ann")))
-    expect lena.open_tab("/audits/{id}/history").texts(css(".deed"))[..2]
-      == ["{look_alike} (now ann) claimed “Kilns”", "lena added 6 lines, of 1,010 t in all"]
+    expect lena.open_tab("/audits/{id}/history").texts(css(".deed"))[..2] == [
+      "{look_alike} (now ann) claimed “Kilns” (Scope 1)",
+      "lena added 6 lines, of 1,010 t in all",
+    ]
   })
 }
 
@@ -64,7 +66,7 @@ test "a line's name can't turn the history's figures round" with test_tabs {
     lena.send(Server.lines.add(id, [details("Quarry\u{202e}", 901)]))
     check_named(lena, id, "Quarry\u{202e}", 850)
     expect lena.open_tab("/audits/{id}/history").texts(css(".deed"))[0]
-      == "lena checked “Quarry”, and can support 850 t against 901 t reported"
+      == "lena checked “Quarry” (Scope 1), and can support 850 t against 901 t reported"
   })
 }
 
@@ -86,10 +88,10 @@ test "the history says what a line was, who lost a claim, and what was signed fo
         "lena reopened the audit",
         "lena signed off, with 10 t of errors and 95 t unchecked",
         "lena changed the allowance from 100 t to 110 t",
-        "lena took “Fleet” back from ann",
-        "ann claimed “Fleet”",
-        "ann handed back “Fleet”",
-        "ann claimed “Fleet”",
+        "lena took “Fleet” (Scope 1) back from ann",
+        "ann claimed “Fleet” (Scope 1)",
+        "ann handed back “Fleet” (Scope 1)",
+        "ann claimed “Fleet” (Scope 1)",
         "lena changed “Waste” (Scope 1, 10 t) to “Refuse” (Scope 3, 15 t)",
       ]
   })

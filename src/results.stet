@@ -33,7 +33,7 @@ export mutation enter(
     Line { ..line, checked_against: line.details.reported },
     finding,
   )
-  deed = "checked {line.title()}, and can support {tonnes(finding.supported)} against {tonnes(line.details.reported)} reported"
+  deed = "checked {line.full_title()}, and can support {tonnes(finding.supported)} against {tonnes(line.details.reported)} reported"
   history.record(edit db, edit tx, audit_id, deed, note: finding.note)
 }
 
@@ -63,9 +63,9 @@ export mutation correct(
 
   (was, now) = (outcome.finding.supported, finding.supported)
   deed = if was == now {
-    "changed the note on {line.title()}"
+    "changed the note on {line.full_title()}"
   } else {
-    "corrected {line.title()} from {tonnes(was)} to {tonnes(now)}"
+    "corrected {line.full_title()} from {tonnes(was)} to {tonnes(now)}"
   }
 
   history.record(edit db, edit tx, audit_id, deed, note: finding.note)

@@ -58,7 +58,7 @@ test "a correction needs a reason, the right person and an up-to-date screen" {
     _ = lena.send(Server.results.correct(id, 2, correction))
     expect line_named(ann, id, "Kilns").person == "lena"
     expect ann.send(Server.history.list(id, none)).entries[0].deed
-      == "corrected “Kilns” from 50 t to 500 t"
+      == "corrected “Kilns” (Scope 1) from 50 t to 500 t"
 
     late = Server.results.correct(id, 2, Edit.of(first, Finding { supported: 5, note: "Late." }))
     expect lena.send(late) fails e and e.code == "changed_elsewhere"
@@ -182,8 +182,8 @@ test "results are listed by the size of their error, and their authors can corre
     totals = css(".stats dt + dd")
     expect tab.texts(totals) == ["800 t", "8 t", "30 t", "38 t"] and tab.is_visible("2 of 6 lines")
     expect rows(tab) == [
-      "Power | 300 t | 330 t | 30 t | Understated | bo",
-      "Kilns | 500 t | 492 t | 8 t | Overstated | ann",
+      "Power Line 5 · Scope 1 | 300 t | 330 t | 30 t | Understated | bo",
+      "Kilns Line 2 · Scope 1 | 500 t | 492 t | 8 t | Overstated | ann",
     ]
 
     expect not tab.is_visible("Correct Kilns")

@@ -6,13 +6,17 @@ import ../share/figures { Tonnes }
 import ../share/line_details { LineDetails }
 import ./board
 import ./claiming
-import ./firm { Firm, details, empty_audit, rows }
-import ./history
+import ./firm { Firm, empty_audit, rows }
 import ./lines
 import ./main { play }
 import ./results { Finding }
 
 with scenarios, test_tabs
+
+const both_gases: List<LineDetails> = [
+  LineDetails { name: "Gas", scope: :scope_1, reported: 900 },
+  LineDetails { name: "Gas", scope: :scope_3, reported: 900 },
+]
 
 // Returns the new claim's id.
 fn pick_up(person: TestClient, id: Str, number: Int) -> Text {
@@ -24,8 +28,7 @@ fn pick_up(person: TestClient, id: Str, number: Int) -> Text {
 fn two_gases() -> Firm {
   firm = empty_audit()
   Firm { id, lena, ann, bo, .. } = firm
-  gas = details("Gas", 900)
-  lena.send(Server.lines.add(id, [gas, LineDetails { ..gas, scope: :scope_3 }]))
+  lena.send(Server.lines.add(id, both_gases))
   ann.send(Server.claiming.release(id, 2, pick_up(ann, id, 2)))
   lena.send(Server.claiming.release(id, 2, pick_up(bo, id, 2)))
   for number in [1, 2] {
@@ -76,5 +79,17 @@ test "each entry in the history gives its line's scope" {
       "lena corrected “Gas” (Scope 3) from 900 t to 880 t",
       "lena changed the note on “Gas” (Scope 1)",
     ]
+  })
+}
+
+test "a lead can see which line they're taking back" {
+  play(() => {
+    Firm { id, lena, ann, .. } = empty_audit()
+    lena.send(Server.lines.add(id, both_gases))
+    for number in [1, 2] { _ = pick_up(ann, id, number) }
+    tab = lena.open_tab("/audits/{id}")
+    tab.click(in_row("Line 2 · Scope 3", "Take back Gas"))
+    tab.click("Take it back")
+    expect ann.send(Server.board.lines(id)).map(line => line.status) == [:claimed, :to_check]
   })
 }

@@ -82,10 +82,10 @@ pub fn Line.first_checked(self) -> Tonnes? {
   @checked_against else @details.reported
 }
 
-// How a sentence refers to the line.
+// How a refusal refers to the line that someone has just chosen.
 pub fn Line.title(self) -> Text { "“{@details.name}”" }
 
-// Lines in different scopes can share a name, and this tells them apart.
+// Lines in different scopes can share a name, and this tells them apart, as the history must.
 pub fn Line.full_title(self) -> Text { "{@title()} ({@details.scope.title})" }
 
 pub fn Line.is_held_by(self, user_id: Str) -> Bool {

@@ -94,6 +94,7 @@ view OthersLine(audit_id: Text, line: ShownLine) {
     <Avatar name={line.person}/>
     <div>
       <strong>{line.details.name}</strong>
+      <small>{caption(line)}</small>
       <small>"{tonnes(line.details.reported)} · {line.person}"</small>
       if line.since is some(since) {
         <small>"Claimed " <RelativeTime at={since} is_past={true}/></small>

@@ -9,7 +9,7 @@ import ../../src/results { Finding }
 import ./audit_layout { AuditLayout }
 import ./finding_fields { FindingFields }
 import ./layout { FormButtons, FormDialog }
-import ./line_parts { LineCell }
+import ./line_parts { LineCell, caption }
 
 view ResultsScreen(id: Text) at "/audits/{id}/results" in AuditLayout {
   live audit = await Server.audits.one(id)
@@ -79,12 +79,16 @@ view ResultsTable(lines: List<ShownLine>, on.choose: Int) {
           class="ghost icon"
           data-tip="Correct this result"
           aria-label="Correct {line.details.name}"
+          aria-description={caption(line)}
           on.click={on.choose(line.number)}
         >
           <Icon name={icons.pencil}/>
         </button>
       }
-      if field == "details.name" and not line.note.is_blank() { <p class="note">{line.note}</p> }
+      if field == "details.name" {
+        <p class="caption"><small class="muted">{caption(line)}</small></p>
+        if not line.note.is_blank() { <p class="note">{line.note}</p> }
+      }
     }
   </DataTable>
 }
@@ -101,6 +105,7 @@ view CorrectionDialog(audit_id: Text, line: ShownLine, finding: Finding, on.clos
         on.close()
       }
     >
+      <p class="caption">{caption(line)}</p>
       <p class="muted">
         "The company reported {tonnes(line.details.reported)}. The result will be in your name, and the history keeps the earlier one."
       </p>

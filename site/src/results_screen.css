@@ -1,0 +1,2 @@
+.caption { margin: 0 }
+.caption + p { margin-top: 0 }
