@@ -1,11 +1,12 @@
 import calls { Edit }
 import tasks
 import test_tabs { css }
-import server/scenarios { wait }
+import server/scenarios { kill, start, wait }
+import ./account { signed_in }
 import ./audits { Subject }
 import ./firm {
-  Firm, acme_audit, check_named, claim_named, complete_audit, details, line_named, seen_totals,
-  set_allowance, sign,
+  Firm, acme_audit, check_named, claim_named, complete_audit, details, empty_audit, line_named,
+  rows, seen_totals, set_allowance, sign,
 }
 import ./main { play }
 import ./results { Finding }
@@ -13,6 +14,7 @@ import ./board
 import ./claiming
 import ./lines
 import ./team
+import ./working_paper
 
 with scenarios
 
@@ -128,5 +130,74 @@ test "Sign off isn't offered while a line is held, and the page says why" with t
     tab = lena.open_tab("/audits/{id}")
     expect tab.has_text(css(".standing"), "finished or handed back the claimed line")
     expect not tab.is_visible("Sign off")
+  })
+}
+
+// Lena becomes "Max Partner", and Ann and Bo swap names.
+fn change_names(firm: Firm) {
+  _ = firm.lena.send(Server.account.rename(Edit.of("lena", "Max Partner")))
+  _ = firm.ann.send(Server.account.rename(Edit.of("ann", "for now")))
+  _ = firm.bo.send(Server.account.rename(Edit.of("bo", "ann")))
+  _ = firm.ann.send(Server.account.rename(Edit.of("for now", "bo")))
+}
+
+// Expects each screen to give Gas and Fleet to these names, and the lead to go by the first.
+fn check_names(firm: Firm, lead: Str, gas: Str, fleet: Str) {
+  tab = firm.bo.open_tab("/audits/{firm.id}/results")
+  expect rows(tab) == [
+    "Gas Line 1 · Scope 1 | 900 t | 900 t | 0 t | Agreed | {gas}",
+    "Fleet Line 2 · Scope 1 | 500 t | 500 t | 0 t | Agreed | {fleet}",
+  ]
+  tab.click("All lines")
+  expect rows(tab) == [
+    "Gas | 1 | Scope 1 | 900 t | 900 t | 0 t | Agreed | {gas}",
+    "Fleet | 2 | Scope 1 | 500 t | 500 t | 0 t | Agreed | {fleet}",
+  ]
+  tab.click("Team")
+  expect tab.texts(css("main li strong")).join(", ") == "{lead}, {gas}, {fleet}"
+}
+
+test "a signed audit keeps its people's names until it's reopened" with test_tabs {
+  play(() => {
+    firm = empty_audit()
+    Firm { id, lena, ann, bo, .. } = firm
+    lena.send(Server.lines.add(id, [details("Gas", 900), details("Fleet", 500)]))
+    check_named(ann, id, "Gas", 900)
+    check_named(bo, id, "Fleet", 500)
+    sign(lena, id)
+    download = lena.send(Server.working_paper.as_csv(id))
+    change_names(firm)
+    if each(false, true) {
+      kill()
+      start([])
+    }
+
+    expect lena.send(Server.working_paper.as_csv(id)) == download
+    check_names(firm, "lena", "ann", "bo")
+    tab = ann.open_tab("/audits/{id}")
+    expect tab.has_text(css(".standing"), "lena signed this audit off")
+    tab.click("History")
+    expect tab.texts(css(".deed"))[0].starts_with("lena (now Max Partner) signed off")
+
+    lena.send(Server.signing.reopen(id, "A late invoice came."))
+    check_names(firm, "Max Partner", "bo", "ann")
+    sign(lena, id)
+    _ = lena.send(Server.account.rename(Edit.of("Max Partner", "lena")))
+    _ = ann.send(Server.account.rename(Edit.of("bo", "Ann Whitlock")))
+    check_names(firm, "Max Partner", "bo", "ann")
+    expect ann.open_tab("/audits/{id}").has_text(css(".standing"), "Max Partner signed this audit")
+  })
+}
+
+test "a signed audit keeps the names of people who aren't on its team" {
+  play(() => {
+    Firm { id, lena, ann, ann_id, .. } = complete_audit()
+    admin = signed_in("admin")
+    lena.send(Server.team.remove(id, ann_id))
+    sign(admin, id)
+    _ = ann.send(Server.account.rename(Edit.of("ann", "Ann Whitlock")))
+    _ = admin.send(Server.account.rename(Edit.of("Admin", "Max Partner")))
+    expect line_named(lena, id, "Kilns").person == "ann"
+    expect lena.send(Server.audits.one(id)).signature?.name == "Admin"
   })
 }
