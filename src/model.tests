@@ -20,6 +20,7 @@ pub type Kind =
   | reopen
   | dismiss
   | recruit
+  | rename
 
 // Something that `who` tries to do. Each kind reads only the fields that it needs.
 pub data Move {
@@ -31,6 +32,9 @@ pub data Move {
   has_reason: Bool = true,
   report: List<ReportRow> = [],
 }
+
+// There are few names to take, so that one often passes from one person to another.
+pub fn Move.new_name(self) -> Text { Text(["lena", "ann", "bo", "Max"][@amount % 4]) }
 
 // `number` is that of the line which has this row's name, if there is one.
 pub data ReportRow { number: Int?, amount: Int }
@@ -54,12 +58,19 @@ pub data Model {
   allowance: Int,
   lines: List<ModelLine> = [],  // A line's number is its place here, counting from 1.
   team: List<Person> = [:lena, :ann, :bo],
+  names: List<Text> = ["lena", "ann", "bo"],  // Today's, in the order of `Person`.
   is_signed: Bool = false,
+  signed_names: List<Text> = [],  // What `names` was at the last sign-off.
   has_begun: Bool = false,
   taken_out: Int = 0,
 }
 
 // ## Where it stands
+
+// The name that the audit gives its signer, or someone who has claimed or checked a line.
+pub fn Model.shown_name(self, person: Person) -> Text {
+  if @is_signed { @signed_names[Int(person)] } else { @names[Int(person)] }
+}
 
 // Largest first, and of equal lines, the earlier.
 pub fn Model.present(self) -> List<ModelLine> {
@@ -124,6 +135,10 @@ pub fn Model.can_spare(self, number: Int) -> Bool {
 // ## What may be done, and what comes of it
 
 pub fn Model.allows(self, move: Move) -> Bool {
+  if move.kind is :rename {
+    return Person.all.all(other => other == move.who or @names[Int(other)] != move.new_name())
+  }
+
   if not @team.has(move.who) { return false }
   is_lead = move.who is :lena
   if @is_signed { return is_lead and move.kind is :reopen }
@@ -150,7 +165,7 @@ pub fn Model.allows(self, move: Move) -> Bool {
     :support => stage == :held(move.who)
     :correct => stage is :checked(by, _) and (by == move.who or is_lead)
     :sign => is_lead and @verdict() == "complete" and not @lines.any(line => line.stage is :held(_))
-    :reopen => false
+    :reopen | :rename => false
     :dismiss =>
       is_lead and move.other != move.who and not @lines.any(line => line.stage == :held(move.other))
   }
@@ -210,9 +225,10 @@ pub fn Model.apply(edit self, move: Move) {
     }
     :release => @lines[at].stage = :free
     :support | :correct => @lines[at].stage = :checked(move.who, move.amount)
-    :sign => @is_signed = true
+    :sign => (@is_signed, @signed_names) = (true, @names)
     :reopen => @is_signed = false
     :dismiss => @team.retain(person => person != move.other)
     :recruit => if not @team.has(move.other) { @team.push(move.other) }
+    :rename => @names[Int(move.who)] = move.new_name()
   }
 }

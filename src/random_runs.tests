@@ -5,6 +5,7 @@ import random
 import server/scenarios { TestClient }
 import ../share/figures { Tonnes }
 import ../share/line_details { LineDetails, Scope, Title }
+import ./account { UserName }
 import ./audits
 import ./board { ShownLine, Status }
 import ./claiming
@@ -20,6 +21,7 @@ import ./signing
 import ./spot_checks
 import ./state { Note, Reason }
 import ./team
+import ./working_paper
 
 with scenarios
 
@@ -64,9 +66,14 @@ test "a few runs reach every move and every standing" {
 
       model.apply(move)
       reached.add(model.verdict())
+      if model.shown_name(:lena) != model.names[0] { reached.add("signer renamed") }
       if model.cleared() > 0 { reached.add("cleared, then {move.kind.name}") }
       listed = model.listed().map(number => model.lines[number - 1])
       for line in model.lines {
+        if line.stage is :checked(by, _) and model.shown_name(by) != model.names[Int(by)] {
+          reached.add("signed result's author renamed")
+        }
+
         if line.stage is :held(_) { reached.add("spare {model.can_spare(line.number)}") }
         if line.stage is :free
             and not listed.has(line)
@@ -81,6 +88,7 @@ test "a few runs reach every move and every standing" {
     "taken back", "complete", "more_to_check", "out_of_reach", "spare true", "spare false", "tie",
     "cleared, then revise", "cleared, then correct", "spot check, change true",
     "held spot check, release", "held spot check, support", "held spot check, withdraw",
+    "signer renamed", "signed result's author renamed",
   ]
   for kind in ["remove", "revise", "sign"] { wanted.push("spot check stops {kind}") }
   for kind in Kind.all { wanted.append(["{kind.name} true", "{kind.name} false"]) }
@@ -102,6 +110,11 @@ fn choose(edit rng: random.Rng, model: Model, turn: Int) -> Move {
   if turn < opening.size {
     return Move { ..draw(edit rng, model, opening[turn]), who: :lena }
   }
+
+  // Work that has results is seldom ready to sign, so the lead mustn't let many chances go.
+  signing_off = Move { ..draw(edit rng, model, :sign), who: :lena }
+  has_result = model.lines.any(line => line.stage is :checked(_, _))
+  if has_result and model.allows(signing_off) and rng.below(3) == 0 { return signing_off }
 
   is_careless = rng.below(4) == 0
   loop {
@@ -153,6 +166,7 @@ fn draw_report(edit rng: random.Rng, model: Model) -> List<ReportRow> {
 
 fn take_turn(office: Firm, edit model: Model, move: Move, turn: Int) {
   (earlier, last_entry, earlier_lines) = (copy model, newest_entry(office), all_details(office))
+  signed_download: Text? = if model.is_signed { download(office) } else { none }
   if model.allows(move) {
     send(office, move, turn)
     model.apply(move)
@@ -161,10 +175,14 @@ fn take_turn(office: Firm, edit model: Model, move: Move, turn: Int) {
     expect send(office, move, turn) fails e and e.kind is :invalid | :forbidden | :not_found
   }
 
+  if model.is_signed and signed_download is some(text) { expect download(office) == text }
+
   // A correction always has a new note, so it's recorded even if nothing else changes.
   entry = newest_entry(office)
-  if model != earlier or (move.kind is :correct and earlier.allows(move)) {
-    expect entry != last_entry and entry.name == move.who.name
+  if move.kind is :rename {
+    expect entry == history.ShownEntry { ..last_entry, new_name: entry.new_name }
+  } else if model != earlier or (move.kind is :correct and earlier.allows(move)) {
+    expect entry != last_entry and entry.name == model.names[Int(move.who)]
     check_scopes_are_given(entry, earlier_lines + all_details(office))
     if model.taken_out > earlier.taken_out or move.kind is :ask | :withdraw {
       expect entry.note == "Turn {turn}"
@@ -225,6 +243,10 @@ fn send(office: Firm, move: Move, turn: Int) {
     :reopen => person.send(Server.signing.reopen(id, "A late invoice came."))
     :dismiss => person.send(Server.team.remove(id, id_of(office, move.other)))
     :recruit => person.send(Server.team.add(id, [id_of(office, move.other)]))
+    :rename => {
+      change = Edit.of(person.send(Server.account.my_name()), UserName(move.new_name()))
+      _ = person.send(Server.account.rename(change))
+    }
   }
 }
 
@@ -253,8 +275,11 @@ fn client(office: Firm, person: Person) -> TestClient {
 
 fn id_of(office: Firm, person: Person) -> Text {
   everyone = office.lena.send(Server.people.list())
-  copy (everyone.first_where(it => it.name == person.name) else panic("not listed")).id
+  copy (everyone.first_where(it => it.email.starts_with("{person.name}@"))
+    else panic("not listed")).id
 }
+
+fn download(office: Firm) -> Text { office.lena.send(Server.working_paper.as_csv(office.id)) }
 
 fn all_details(office: Firm) -> List<LineDetails> {
   office.lena.send(Server.board.lines(office.id)).map(line => line.details)
@@ -285,7 +310,7 @@ fn compare(office: Firm, model: Model, person: Person) {
   expect audit.count_if_corrected
     == if model.verdict() == "out_of_reach" { some(model.count_if_corrected()) } else { none }
   expect audit.my_count == model.lines.count(line => line.stage == :held(person))
-  expect (audit.signature is not none) == model.is_signed
+  expect audit.signature?.name == if model.is_signed { some(model.shown_name(:lena)) } else { none }
   expect reader.send(Server.board.lines(office.id)).map(as_seen)
     == model.present().map(line => as_expected(model, line, person))
 }
@@ -334,7 +359,7 @@ fn as_expected(model: Model, line: ModelLine, reader: Person) -> View {
     :held(by) => View {
       ..plain,
       status: :claimed,
-      person: by.name,
+      person: model.shown_name(by),
       is_mine: by == reader,
       is_spare: model.can_spare(number),
     }
@@ -347,7 +372,7 @@ fn as_expected(model: Model, line: ModelLine, reader: Person) -> View {
       } else {
         :understated
       },
-      person: by.name,
+      person: model.shown_name(by),
       is_mine: by == reader,
       error: line.error(),
     }
