@@ -43,7 +43,8 @@ None.
 - Nobody claims a line or enters a result in someone else's name, and only its holder enters a line's first result.
 - Nobody takes a name that someone else has, whatever its case, spacing or invisible characters. Nor do they take one that shows nothing, or that has marks which change the direction of text.
 - A line that's claimed or checked can't be edited by hand or removed, and a checked line stays checked.
-- An audit is only signed off when the work is complete and nobody holds a line. Nothing in it then changes until it's reopened.
+- An audit is only signed off when the work is complete and nobody holds a line. Nothing in it then changes until it's reopened, and its download stays the same.
+- Until then, its signer and whoever entered each result are shown by the names that they had at the sign-off, on screen and in the download.
 - Every change to an audit goes in its history, under the name of whoever made it, and the history is never rewritten.
 - Every row of an import that isn't blank gives the headings, a line or a problem.
 
@@ -80,6 +81,7 @@ None.
 - An unsaved result, and the people picked for a team, stay on the device until they're saved or discarded, or the person signs out. They may also go when a session expires. If a line is handed or taken back, what was typed for it is shown above the work list.
 - In the download, a source, a name or a note that a spreadsheet would take for a formula, a date such as 3-4 or a number such as 007 begins with an apostrophe. A date with a month's name, such as Mar 1, isn't marked.
 - A lead can't take themselves off a team.
+- A signed audit's Team tab also has the names that the sign-off kept, and today's name for anyone else.
 - A signed audit's team is frozen with the rest of it. To shut someone out, reopen it, or have an admin disable their account.
 - An audit can be renamed, but not deleted.
 - Work is shown under names alone, so someone who asks for a name that's taken is told to add an initial. Anyone who joins can therefore find out that a name is in use, or take it first. Accounts that already share a name keep it. A look-alike isn't refused, whether it's from another alphabet or has a capital I for a small l.

@@ -16,7 +16,7 @@ The app has three limits to know of:
 - Look-alike names, such as "Iena" for "lena", aren't refused.
 - An earlier release may have saved two lines in one scope whose names differ only in spacing or invisible characters. Such an audit works as before, but refuses a revised report, giving both lines' numbers, until one is renamed or removed. A checked line can't be, so if both are checked, it can't take a revised report at all.
 
-For an audit that was saved before the app kept "Taken out since work began", that total starts at 0 t, whatever was removed or lowered earlier. Its work has begun if it has a claimed or checked line. A result that was saved before the app took revised reports counts as first checked against the figure that its line had then. Once this release has saved a change, going back to an earlier one takes a backup.
+For an audit that was saved before the app kept "Taken out since work began", that total starts at 0 t, whatever was removed or lowered earlier. Its work has begun if it has a claimed or checked line. A result that was saved before the app took revised reports counts as first checked against the figure that its line had then. An audit that was signed before the app kept its people's names shows today's names, also in its download, until it's reopened and signed again. Once this release has saved a change, going back to an earlier one takes a backup.
 
 NOTES.md has the rules and the open questions. In the code, start with share/figures.stet and share/work_list.stet for the arithmetic, src/state.stet and src/rules.stet for the data and its rules, and src/access.stet for who may do what. The screens are in site/src/.
 

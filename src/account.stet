@@ -6,11 +6,16 @@ import ../share/joining { anyone_may_join }
 import ../share/legibility { is_legible }
 import ./account_mail
 import ./roles { Role }
-import ./state { database, State }
+import ./state { database, Audit, State }
 
 pub type UserName = state.UserName
 
 pub fn name_of(db: State, user_id: Str) -> Text { db.names.get(user_id) else "A withdrawn invitee" }
+
+// What an audit's screens and its download call someone, which a sign-off may have fixed.
+pub fn name_in(db: State, audit: Audit, user_id: Str) -> Text {
+  audit.sign_off?.names.get(user_id) else name_of(db, user_id)
+}
 
 // Why this person can't have the name, if they can't.
 pub fn name_problem(db: State, user_id: Str, name: UserName) -> Literal? {

@@ -49,7 +49,7 @@ fn summary(db: State, viewer: Viewer) -> Summary {
     claimed_count: lines.count(line => line.progress is :claimed),
     my_count: viewer.lines(db).count((_, line) => viewer.holds(line)),
     signature: audit.sign_off.map(it => Signature {
-      name: account.name_of(db, it.user_id),
+      name: account.name_in(db, audit, it.user_id),
       at: it.at,
     }),
     may_manage: viewer.may_manage(),
@@ -66,6 +66,9 @@ spec fn is_true_to(shown: Summary, db: State, audit: Audit) -> Bool {
     and shown.listed_count == work_list(figures, audit.allowance).to_check.size
     and shown.claimed_count == figures.count(figure => figure.progress is :claimed)
     and (shown.signature is none) == (audit.sign_off is none)
+    and if audit.sign_off is some(signed) and signed.names.get(signed.user_id) is some(name) {
+      shown.signature?.name == name
+    }
 }
 
 export query list(user: User, db: State) -> List<Summary> {

@@ -6,7 +6,7 @@ import ../share/line_details { LineDetails }
 import ../share/work_list { is_needed, work_list }
 import ./access { Viewer }
 import ./account
-import ./state { Line, Note, State }
+import ./state { Audit, Line, Note, State }
 
 pub type Status = to_check | claimed | overstated | understated | agreed | left_out
 
@@ -39,8 +39,7 @@ pub ShownLine is fields.Fields
 
 export query lines(user: User, db: State, audit_id: Text) -> List<ShownLine> {
   claim if succeeds {
-    db.audits.row(audit_id) is some(audit)
-      and shows_audit(result, db, audit_id, audit.allowance, user.id)
+    db.audits.row(audit_id) is some(audit) and shows_audit(result, db, audit_id, audit, user.id)
   }
 
   shown_lines(db, access.viewer(db, user, audit_id))
@@ -55,7 +54,7 @@ export query bare_figures(user: User, db: State, audit_id: Text) -> List<Figure>
 
 // Gives the largest line first.
 pub fn shown_lines(db: State, viewer: Viewer) -> List<ShownLine> {
-  claim shows_audit(result, db, viewer.audit_id(), viewer.audit.allowance, viewer.user_id)
+  claim shows_audit(result, db, viewer.audit_id(), viewer.audit, viewer.user_id)
 
   (figures, allowance) = (viewer.figures(db), viewer.audit.allowance)
   plan = work_list(figures, allowance)
@@ -85,7 +84,7 @@ pub fn shown_lines(db: State, viewer: Viewer) -> List<ShownLine> {
 
   prove every line in shown {
     saved.get(line.number) is some(source)
-      and shows_line(line, source, listed.has(line.number), viewer.user_id)
+      and shows_line(line, source, listed.has(line.number), viewer.audit, viewer.user_id)
   }
 
   shown.sort_by(line => (-line.details.reported, line.number))
@@ -100,7 +99,8 @@ fn shown_line(
   is_listed: Bool,
   to_spare: Int,
 ) -> ShownLine {
-  claim result.number == number and shows_line(result, line, is_listed, viewer.user_id)
+  claim result.number == number
+    and shows_line(result, line, is_listed, viewer.audit, viewer.user_id)
 
   status: Status = if is_listed { :to_check } else { :left_out }
   as_open = ShownLine {
@@ -135,7 +135,7 @@ fn shown_line(
 fn credited(db: State, viewer: Viewer, line: ShownLine, user_id: Str) -> ShownLine {
   ShownLine {
     ..line,
-    person: account.name_of(db, user_id),
+    person: account.name_in(db, viewer.audit, user_id),
     is_mine: viewer.is_user(user_id),
     may_change: viewer.answers_for(user_id),
   }
@@ -159,7 +159,7 @@ spec fn shows_audit(
   shown: [ShownLine],
   db: State,
   audit_id: Str,
-  allowance: Tonnes,
+  audit: Audit,
   user_id: Str,
 ) -> Bool {
   figures = state.saved_figures(db, audit_id)
@@ -177,7 +177,8 @@ spec fn shows_audit(
         and shows_line(
           line,
           saved,
-          is_needed(figures, allowance, as_free(line.number, saved)),
+          is_needed(figures, audit.allowance, as_free(line.number, saved)),
+          audit,
           user_id,
         )
     })
@@ -188,7 +189,13 @@ spec fn as_free(number: Int, line: Line) -> Figure {
   Figure { number, reported: line.details.reported, has_spot_check: line.spot_check is not none }
 }
 
-spec fn shows_line(shown: ShownLine, saved: Line, is_listed: Bool, user_id: Str) -> Bool {
+spec fn shows_line(
+  shown: ShownLine,
+  saved: Line,
+  is_listed: Bool,
+  audit: Audit,
+  user_id: Str,
+) -> Bool {
   reported = saved.details.reported
   shown.details == saved.details and shown.spot_check == saved.spot_check and match saved.work {
     :open => if is_listed { shown.status is :to_check } else { shown.status is :left_out }
@@ -201,5 +208,6 @@ spec fn shows_line(shown: ShownLine, saved: Line, is_listed: Bool, user_id: Str)
       and shown.first_checked == (saved.checked_against else reported)
       and shown.error is some(error)
       and error == (reported - outcome.finding.supported).abs()
+      and if audit.sign_off?.names.get(outcome.user_id) is some(name) { shown.person == name }
   }
 }

@@ -207,6 +207,20 @@ fn only_complete_work_is_signed(before: State, after: State, tx: saved_state.Tx)
   })
 }
 
+fn sign_offs_keep_names(before: State, after: State) -> Bool {
+  after.audits.all_changes(before.audits, (id, _, new_audit) => {
+    signed = new_audit?.sign_off else return true
+    keeps_name(signed, after, signed.user_id) and rows_under(after.lines, id).all(((_, row)) => {
+      :checked(outcome) = inside(row).work else return true
+      keeps_name(signed, after, outcome.user_id)
+    })
+  })
+}
+
+fn keeps_name(signed: SignOff, db: State, user_id: Str) -> Bool {
+  signed.names.get(user_id) is some(kept) and (db.names.get(user_id) else kept) == kept
+}
+
 fn signed_audits_are_frozen(before: State, after: State) -> Bool {
   is_at_most_reopened = after.audits.all_changes(before.audits, (_, old_audit, new_audit) => {
     audit = old_audit else return true

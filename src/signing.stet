@@ -3,7 +3,8 @@ import calls { Seen }
 import server/backend { Tx, User }
 import ../share/figures { Tally, tally }
 import ../share/wording { tonnes }
-import ./access
+import ./access { Viewer }
+import ./account
 import ./history
 import ./state { Audit, Reason, SignOff, State }
 
@@ -28,7 +29,7 @@ export mutation sign_off(
     fail calls.invalid("Someone still holds a line. Wait for its result, or take it back.")
   }
 
-  signed = SignOff { user_id: tx.user_id, at: tx.now }
+  signed = SignOff { user_id: tx.user_id, at: tx.now, names: names_to_keep(db, lead, tx.user_id) }
   db.audits.put(audit_id, Audit { ..lead.audit, sign_off: signed })
   var deed: Text =
     "signed off, with {tonnes(totals.errors())} of errors and {tonnes(totals.unchecked)} unchecked"
@@ -41,6 +42,16 @@ export mutation sign_off(
   }
 
   history.record(edit db, edit tx, audit_id, deed)
+}
+
+// People can rename themselves at any time, and that mustn't change whose work was signed for.
+fn names_to_keep(db: State, lead: Viewer, signer_id: Str) -> Map<Text, Text> {
+  var ids: List<Text> = [signer_id]
+  for _, line in lead.lines(db) {
+    if line.work is :checked(outcome) { ids.push(outcome.user_id) }
+  }
+
+  Map.of(ids, id => (id, account.name_of(db, id)))
 }
 
 export mutation reopen(user: User, edit db: State, edit tx: Tx, audit_id: Text, reason: Reason) {

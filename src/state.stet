@@ -38,7 +38,9 @@ pub data Subject { company: Title, period: Title }
 
 pub fn Subject.title(self) -> Text { "{@company}, {@period}" }
 
-pub data SignOff { user_id: Text, at: Moment }
+// `names` has what the signer, and whoever entered each result, were called then, by user id.
+// Earlier releases left it empty.
+pub data SignOff { user_id: Text, at: Moment, names: Map<Text, Text> = Map() }
 
 pub data Audit {
   subject: Subject,
@@ -353,6 +355,12 @@ pub State is saved_state.Stored {
       only_complete_work_is_signed(before, after, tx),
     )
     proved require kept_signing
+
+    kept_credits = tx.keeps_rule(
+      "a sign-off keeps the names of its signer, and of whoever entered each result",
+      sign_offs_keep_names(before, after),
+    )
+    proved require kept_credits
 
     kept_frozen = tx.keeps_rule(
       "a signed audit doesn't change until it's reopened",

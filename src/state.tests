@@ -26,8 +26,11 @@ fn checked_by(user_id: Str, supported: Tonnes = 500, note: Note = good_reason) -
   :checked(Outcome { user_id, at: Moment.epoch(), finding: Finding { supported, note } })
 }
 
-fn signed_by(user_id: Str, allowance: Tonnes) -> Audit {
-  Audit { ..acme, allowance, sign_off: SignOff { user_id, at: Moment.epoch() } }
+const true_names: List<(Text, Text)> = [("ann", "ann"), ("lena", "Lena Okafor")]
+
+fn signed_by(user_id: Str, allowance: Tonnes, kept: [(Text, Text)] = true_names) -> Audit {
+  names = Map.of(kept, pair => pair)
+  Audit { ..acme, allowance, sign_off: SignOff { user_id, at: Moment.epoch(), names } }
 }
 
 // Ann holds one line, and has found an error of 20 t in another. Lines of 500 t and 10 t are open.
@@ -280,6 +283,12 @@ test "an audit is only signed off when it's complete and no line is held" {
   expect not is_allowed("lena", db => db.audits.put("acme", signed_by("lena", 9_000)))
   expect may_sign_once_released(signed_by("lena", 1_030))
   expect not may_sign_once_released(each(signed_by("lena", 1_029), signed_by("ann", 1_030)))
+}
+
+test "a sign-off keeps the names of its signer, and of whoever entered each result" {
+  (ann, lena) = (true_names[0], true_names[1])
+  kept: List<(Text, Text)> = each([ann], [lena], [ann, ("lena", "Max")], [("ann", "bo"), lena])
+  expect not may_sign_once_released(signed_by("lena", 1_030, kept: kept))
 }
 
 fn may_sign_once_released(signed: Audit) -> Bool {

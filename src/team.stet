@@ -19,7 +19,7 @@ export query list(user: User, db: State, audit_id: Text) -> List<Teammate> {
   lines = viewer.lines(db)
   viewer.audit.team.map(id => Teammate {
     id,
-    name: account.name_of(db, id),
+    name: account.name_in(db, viewer.audit, id),
     held_count: lines.count((_, line) => line.is_held_by(id)),
     checked_count: lines.count(
       (_, line) => line.work is :checked(outcome) and outcome.user_id == id

@@ -45,8 +45,25 @@ def run_look_alikes():
     assert saved == [line("Natural gas", 900), line("Fleet", 45)]
 
 
+def run_signed_audit():
+    audit = audit_of("Signed")
+
+    def names():
+        return call("audits/one", audit_id=audit)["signature"]["name"], call("board/lines", audit_id=audit)[0]["person"]
+
+    call("account/rename", name={"was": "Admin", "now": "Lena"})
+    assert names() == ("Lena", "Lena")
+    assert call("history/list", audit_id=audit)["entries"][2]["deed"] == "claimed “Gas”"
+
+    call("signing/reopen", audit_id=audit, reason="To keep the names.")
+    call("signing/sign_off", audit_id=audit, seen={"tally": call("audits/one", audit_id=audit)["tally"], "taken_out": 0})
+    call("account/rename", name={"was": "Lena", "now": "Max Partner"})
+    assert names() == ("Lena", "Lena")
+
+
 with tempfile.TemporaryDirectory() as folder:
     with tarfile.open(pathlib.Path(__file__).with_name("older_release.tar.gz")) as archive:
         archive.extractall(folder)
     with serving(folder):
         run_look_alikes()
+        run_signed_audit()
