@@ -33,6 +33,7 @@ NOTES.md has the rules and the open questions. In the code, start with share/fig
 **What the server sends** (src/state.stet, src/audits.stet and src/board.stet). These proofs stop at the reply, and don't cover the page or the download.
 - An audit's errors, unchecked tonnes, errors cleared, verdict and count of lines to check come from that arithmetic, on its saved allowance and each of its saved lines once. The rules below go by the same figures. Its total taken out is the saved one.
 - Each saved line is sent once, in the list's order, with its true error, the figure that it was first checked against, and any spot check's reason.
+- A signed audit's signer, and each result's author, are sent under the names that its sign-off saved.
 - A line is marked to check exactly when it's on the list, and as one's own claim exactly when one holds it. A claimed line that has a spot check is never marked as no longer needed.
 
 **Every change that the server can make** (src/rules.stet):
@@ -48,6 +49,7 @@ NOTES.md has the rules and the open questions. In the code, start with share/fig
 - Only a lead asks for a spot check, on a free line, and its reason goes in the history. Asking changes nothing else in that line.
 - A spot check stands, with its reason, until its line has a result or a lead withdraws it with a reason in the history. Until then the line can't be removed, though its name, scope and tonnes can change. Withdrawing changes nothing else in any line.
 - An audit is only signed off when it's complete, no line is held and no spot check stands, and it can't then change until it's reopened.
+- A sign-off saves the names that its signer, and whoever entered each result, had then.
 - Every change to an audit adds an entry to its history, with its maker's account, their name at the time, and the time. No entry is edited or removed.
 - Nobody takes a name that someone else has, or one that isn't legible. Look-alike letters count as different. Only an admin changes or removes someone else's name.
 
@@ -75,7 +77,8 @@ Those rules are also checked as each change is saved, but not on rows that an ea
 - The differences, counts and totals that a lead sees before saving a revised report, that it's refused if the differences have changed or there are none, that the history lists them all, and the order of the new lines. So is the count of lines that would be listed if every error were corrected.
 - Who can give a role or invite someone, that an invitation which a lead sends again changes no role and enables nobody, and that an admin's changes to accounts are accepted. The proofs take each person's role as given.
 - That a new audit and new lines are saved as they were sent, and that the first screen leaves out none of someone's audits.
-- The reported total, how the errors divide into overstated and understated, and the name and note that are shown with a line.
+- The reported total, how the errors divide into overstated and understated, the note that's shown with a line, and any name that no sign-off has saved.
+- That a signed audit's download stays the same, and that its Team tab has the saved names. The random runs have people rename themselves, and compare the download after each move.
 - The limit on an audit's lines, that their names differ, that a batch is added or removed whole, and that numbers aren't used again.
 - The wording of the history and of each refusal, with the lines and scopes that they name, and that the History tab shows every entry, and someone's new name.
 - That no other reply, such as one about their own audit, tells a stranger of an audit's name, allowance, lines or findings.

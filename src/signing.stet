@@ -6,7 +6,7 @@ import ../share/wording { tonnes }
 import ./access { Viewer }
 import ./account
 import ./history
-import ./state { Audit, Reason, SignOff, State }
+import ./state { Audit, Reason, SignOff, State, saved_line }
 
 pub data Totals { tally: Tally, taken_out: Int }
 
@@ -46,12 +46,22 @@ export mutation sign_off(
 
 // People can rename themselves at any time, and that mustn't change whose work was signed for.
 fn names_to_keep(db: State, lead: Viewer, signer_id: Str) -> Map<Text, Text> {
-  var ids: List<Text> = [signer_id]
-  for _, line in lead.lines(db) {
-    if line.work is :checked(outcome) { ids.push(outcome.user_id) }
+  claim result.has(signer_id) and every id, name in result { (db.names.row(id) else name) == name }
+  claim every number: Int {
+    if saved_line(db.lines, lead.audit_id(), number)?.work is some(:checked(outcome)) {
+      result.has(outcome.user_id)
+    }
   }
 
-  Map.of(ids, id => (id, account.name_of(db, id)))
+  var names = Map<Text, Text>()
+  names[signer_id] = account.name_of(db, signer_id)
+  for _, line in lead.lines(db) {
+    if line.work is :checked(outcome) {
+      names[outcome.user_id] = account.name_of(db, outcome.user_id)
+    }
+  }
+
+  names
 }
 
 export mutation reopen(user: User, edit db: State, edit tx: Tx, audit_id: Text, reason: Reason) {
