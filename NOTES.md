@@ -79,6 +79,7 @@ None.
 - When the total taken out is above 0 t, the whole team sees it with the audit's totals, on the first screen, the work list and All lines, and it's in the sign-off's question and its entry in the history. A sign-off is refused if it has changed since the lead saw it. The download always has it, as its last row.
 - The same goes for the errors cleared by revisions, which are also on Results, and just above the download's last row.
 - An unsaved result, and the people picked for a team, stay on the device until they're saved or discarded, or the person signs out. They may also go when a session expires. If a line is handed or taken back, what was typed for it is shown above the work list.
+- Each of an audit's totals is whole on screen from 320 px up, and plain digits in the download, at any size that the limits allow.
 - In the download, a source, a name or a note that a spreadsheet would take for a formula, a date such as 3-4 or a number such as 007 begins with an apostrophe. A date with a month's name, such as Mar 1, isn't marked.
 - A lead can't take themselves off a team.
 - A signed audit's Team tab also has the names that the sign-off kept, and today's name for anyone else.

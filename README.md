@@ -83,9 +83,9 @@ Those rules are also checked as each change is saved, but not on rows that an ea
 - The wording of the history and of each refusal, with the lines and scopes that they name, and that the History tab shows every entry, and someone's new name.
 - That no other reply, such as one about their own audit, tells a stranger of an audit's name, allowance, lines or findings.
 - Screens that are behind, lost replies, crashes and restarts, and people acting at once, in about ten orders for each race.
-- All of the page, with its figures, its drawings and the typing that it keeps, and the downloaded spreadsheet and accounts.
+- All of the page, with its figures, its drawings and the typing that it keeps, and the downloaded spreadsheet and accounts. That large totals fit the screen is measured in Chromium, at six widths from 320 px.
 
-`stet test --scripts` runs the tests, with an audit, revised reports and spot checks of the largest size through the built server, which it also starts on data from an earlier release. src/showcase.tests has a realistic audit for screenshots.
+`stet test --scripts` runs the tests, some of which need Chromium, with an audit, revised reports and spot checks of the largest size through the built server, which it also starts on data from an earlier release. src/showcase.tests has a realistic audit for screenshots.
 
 ## Stet's parts
 The page uses the starter's look, extra/data_table, dialogs, toasts, tabs, menus, tooltips, `MultiSelect`, drafts, uploads' file button, avatars and icons. It leaves out data_table's grid, since each edit to a figure should be a deliberate entry in the history, and uploads' queue, since a sheet is read in the browser. A revised report's differences are figures matched by scope and name, so they're in a data table, and not extra/diff_view, which compares text. Nothing is ordered by hand, so there's no extra/sortable, and there are too few commands for shortcuts. There's no part for charts, so those are plain markup.

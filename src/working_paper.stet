@@ -26,17 +26,19 @@ export query as_csv(user: User, db: State, audit_id: Text) -> Text {
   sheet.write_row(columns.map(((heading, _)) => Text(heading)))
   for line in board.shown_lines(db, viewer) { sheet.write_row(cells(line)) }
 
+  // The totals go under Source, so `sheet` would mark a long one as words.
   totals = tally(viewer.figures(db), viewer.audit.allowance)
-  sheet.write_row(["", ""])
-  sheet.write_row(["Errors remaining (t)", "{totals.errors()}"])
-  sheet.write_row(["Unchecked (t)", "{totals.unchecked}"])
-  sheet.write_row(["In doubt (t)", "{totals.in_doubt()}"])
-  sheet.write_row(["Allowance (t)", "{totals.allowance}"])
-  sheet.write_row(["Errors cleared by revisions (t)", "{totals.cleared}"])
-  sheet.write_row(["Taken out since work began (t)", "{viewer.audit.taken_out}"])
+  var foot = csv.Writer.for_people(',')
+  foot.write_row(["", ""])
+  foot.write_row(["Errors remaining (t)", "{totals.errors()}"])
+  foot.write_row(["Unchecked (t)", "{totals.unchecked}"])
+  foot.write_row(["In doubt (t)", "{totals.in_doubt()}"])
+  foot.write_row(["Allowance (t)", "{totals.allowance}"])
+  foot.write_row(["Errors cleared by revisions (t)", "{totals.cleared}"])
+  foot.write_row(["Taken out since work began (t)", "{viewer.audit.taken_out}"])
 
   // Without the byte-order mark, Excel garbles accents.
-  "\u{feff}{sheet.take_text()}"
+  "\u{feff}{sheet.take_text()}{foot.take_text()}"
 }
 
 fn cells(line: ShownLine) -> List<Text> {

@@ -1,5 +1,6 @@
-.spending { display: grid; grid-template-columns: 1fr auto; gap: 0.35rem 1rem; margin: 0 }
-.spending dd { margin: 0; text-align: end; font-weight: 600; font-variant-numeric: tabular-nums }
+.spending { display: grid; grid-template-columns: 1fr auto; align-items: baseline; gap: 0.35rem 1rem; margin: 0 }
+.spending dt { white-space: normal }
+.spending dd { margin: 0; text-align: end; white-space: nowrap; font-weight: 600; font-variant-numeric: tabular-nums }
 .is-unspent { --mark: var(--accent) }
 
 /* This marks the allowance on a bar of errors that runs past it. */

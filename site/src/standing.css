@@ -21,10 +21,11 @@ p, dt { color: var(--muted-foreground) }
 .standing .cleared, .standing .taken-out { flex-basis: 100%; max-width: none }
 .standing .cleared + .taken-out { margin-top: -1rem }
 
-.sum { display: flex; flex-wrap: wrap; gap: 0.75rem 2.75rem; margin: 0 }
+/* A total that doesn't fit starts a new row, where the sign before it is clipped. */
+.sum { display: flex; flex-wrap: wrap; gap: 0.75rem 2.75rem; margin: 0; overflow-x: clip }
 .sum > div { position: relative }
 dt { font-size: 0.8125rem }
-dd { margin: 0; font-size: 1.4rem; font-weight: 600; font-variant-numeric: tabular-nums; white-space: nowrap }
+dd { margin: 0; font-size: min(1.4rem, 6.25vw); font-weight: 600; font-variant-numeric: tabular-nums; white-space: nowrap }
 dd.margin { font-size: 0.8125rem; font-weight: 500 }
 
 .sum > div::before {
@@ -43,6 +44,6 @@ dd.margin { font-size: 0.8125rem; font-weight: 500 }
 @media (width < 40rem) {
   .standing { padding: 1.1rem }
   h2 { font-size: 1.45rem }
-  .sum { display: grid; grid-template-columns: 1fr 1fr; width: 100% }
-  .equals::before { content: none }
+  .sum { width: 100% }
+  .sum > div { flex: 1 0 calc(50% - 1.5rem) }
 }
