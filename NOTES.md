@@ -1,7 +1,7 @@
 # Notes
 
 ## Open questions
-None.
+- Should two lines' names be the same if they differ only by a look-alike character, such as a Cyrillic "а" or a non-breaking hyphen? Today they aren't, since only case, invisible characters and white space are ignored. So a revised report with such a name still calls the line missing, though a reader may see no difference.
 
 ## Rules that always hold
 
@@ -22,7 +22,7 @@ None.
 
 ### Revised reports
 - Once a revised report is saved, the audit has exactly its lines and figures, apart from missing checked lines, which stay at 0 t. All of it is saved, or none.
-- A revised report never calls a line missing over a difference in its name that nobody can see.
+- A revised report never calls a line missing over a difference in its name that nobody can see, apart from the look-alike characters in the open question.
 - A revised report never changes a result or the figure that it was first checked against, and never touches a claimed line.
 - It's only saved with a reason, and with the very differences that the lead saw. One entry in the history has the reason and each difference.
 - "Errors cleared by revisions" adds up how much smaller each checked line's error is than it would be against the figure first checked. A line that got worse counts as 0. The total follows corrected results, and uses no allowance.
@@ -55,6 +55,7 @@ None.
 - An audit with no lines isn't complete.
 - An audit has up to 2,000 lines, and an amount is at most 10,000,000,000 t.
 - Each line is in scope 1, 2 or 3. Two lines in one scope can't share a name. Names are the same if they differ only in case, in invisible characters, or in the kind or amount of white space where both have some. So "Naturalgas" isn't "Natural gas", and "m²" isn't "m2". A blank symbol such as U+2800 counts as a space, and space at either end is ignored. A scope in a sheet is read in the same way.
+- In an older audit that has two lines with one name, either one's tonnes or case can still be changed. Any other new name has to be free.
 - An import adds all of its rows or none, and never rounds. Its columns are the source, the scope and the tonnes. Empty cells after those are ignored, and any other is a problem. Only its first row can be headings, and the dialog then quotes that row.
 - In an import, a quote is an ordinary character in a cell that doesn't begin with one. A quote that begins a cell has to close at its end, and is refused if it would join rows together, or if a space comes before it. A wrapped name with two separators before its break is taken for joined rows, so it's refused too.
 - In an import, "1,500" is 1,500 t, unless semicolons separate the cells. It's then refused.

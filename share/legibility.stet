@@ -38,8 +38,8 @@ pub fn as_read(text: Str) -> Text {
   unicode.name_key(unicode.split_where(unicode.nfkc(text), c => not is_visible(c)).join(""))
 }
 
-// A stricter comparison, for text in which "1 12" isn't "11 2", and "m²" isn't "m2". It leaves out
-// case and invisible characters, and has one plain space between each word and the next.
+// For comparing texts in which "1 12" isn't "11 2", and "m²" isn't "m2". It leaves out only case
+// and invisible characters, and has one plain space between each word and the next.
 pub fn as_words(text: Str) -> Text {
   var words = ""
   for c in text.chars {

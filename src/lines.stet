@@ -62,6 +62,8 @@ export mutation update(
   saved = line.details
   details = change.over(saved)
   if details == saved { return details }
+
+  // An older audit may have another line with this name, which mustn't stop other edits.
   if details.scope != saved.scope or not unicode.equals_no_case(details.name, saved.name) {
     others = lead.lines(db).filter((other, _) => other != number).map((_, it) => it.details)
     check_names_are_free([details], others)
