@@ -41,16 +41,9 @@ pub fn as_read(text: Str) -> Text {
 // For comparing texts in which "1 12" isn't "11 2", and "m²" isn't "m2". It leaves out only case
 // and invisible characters, and has one plain space between each word and the next.
 pub fn as_words(text: Str) -> Text {
-  var words = ""
-  for c in text.chars {
-    if is_visible(c) {
-      words.push_char(c)
-    } else if is_gap(c) and not words.ends_with(" ") {
-      words.push(' ')
-    }
-  }
-
-  unicode.name_key(words)
+  shown = unicode.split_where(text, c => not (is_visible(c) or is_gap(c))).join("")
+  words = unicode.split_where(shown, is_gap).filter(word => not word.is_empty())
+  unicode.name_key(words.join(" "))
 }
 
 // For text that shares a paragraph with a figure, which it could otherwise turn round.

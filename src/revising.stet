@@ -6,6 +6,7 @@ import fields
 import server/backend { Tx, User }
 import server/private_rows { Private }
 import ../share/figures { Tonnes }
+import ../share/legibility { shows_something }
 import ../share/line_details { LineDetails, Scope, Title }
 import ../share/wording { tonnes }
 import ./access { Viewer }
@@ -72,7 +73,21 @@ export mutation save(
   seen: Seen<List<Difference>>,
   reason: Reason,
 ) {
-  differences = take_in(edit db, access.lead(db, user, audit_id), report)
+  spec before = db.lines
+  lead = access.lead(db, user, audit_id)
+  differences = take_in(edit db, lead, report)
+
+  // These two steady the proofs of the rules about tonnes that are taken out.
+  prove shows_something(reason)
+  prove every key: (Text, Int) {
+    if before.row(key) is some(row) and lost_from(row, db.lines.row(key)) > 0 {
+      key.0 == audit_id
+        and if work_has_begun(lead.audit, before, audit_id) {
+          db.audits.row(audit_id) is some(after) and after.taken_out > lead.audit.taken_out
+        }
+    }
+  }
+
   seen.check_unchanged(differences)  // If this refuses, none of the report is saved.
 
   (deed, rows) = in_words(differences)
