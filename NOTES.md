@@ -1,7 +1,7 @@
 # Notes
 
 ## Open questions
-- Should two lines' names be the same if they differ only by a look-alike character, such as a Cyrillic "а" or a non-breaking hyphen? Today they aren't, since only case, invisible characters and white space are ignored. So a revised report with such a name still calls the line missing, though a reader may see no difference.
+There are none.
 
 ## Rules that always hold
 
@@ -22,7 +22,7 @@
 
 ### Revised reports
 - Once a revised report is saved, the audit has exactly its lines and figures, apart from missing checked lines, which stay at 0 t. All of it is saved, or none.
-- A revised report never calls a line missing over a difference in its name that nobody can see, apart from the look-alike characters in the open question.
+- A revised report never calls a line missing over a difference of case, spacing or invisible characters in its name.
 - A revised report never changes a result or the figure that it was first checked against, and never touches a claimed line.
 - It's only saved with a reason, and with the very differences that the lead saw. One entry in the history has the reason and each difference.
 - "Errors cleared by revisions" adds up how much smaller each checked line's error is than it would be against the figure first checked. A line that got worse counts as 0. The total follows corrected results, and uses no allowance.

@@ -13,7 +13,7 @@ An import or a revised report is split by whichever of tab, comma, semicolon and
 
 The app has three limits to know of:
 - A pasted "1,500" is 1,500 t, unless semicolons separate the cells. So cells from a sheet with a decimal comma and three decimals are read 1,000 times too large.
-- Look-alike names, such as "Iena" for "lena", aren't refused. In a line's name too, a look-alike letter counts as different.
+- Look-alike names, such as "Iena" for "lena", aren't refused. A letter from another alphabet, or another kind of hyphen, also makes a different name for a line, so a revised report then calls that line missing.
 - An earlier release may have saved two lines in one scope whose names differ only in spacing or invisible characters. Such an audit works as before, but refuses a revised report, giving both lines' numbers, until one is renamed or removed. A checked line can't be, so if both are checked, it can't take a revised report at all.
 
 For an audit that was saved before the app kept "Taken out since work began", that total starts at 0 t, whatever was removed or lowered earlier. Its work has begun if it has a claimed or checked line. A result that was saved before the app took revised reports counts as first checked against the figure that its line had then. An audit that was signed before the app kept its people's names shows today's names, also in its download, until it's reopened and signed again. Once this release has saved a change, going back to an earlier one takes a backup.
