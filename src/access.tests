@@ -7,7 +7,8 @@ import ./account { joined, signed_in }
 import ./audits { Subject }
 import ./claiming
 import ./firm {
-  Firm, acme_audit, check_named, claim_named, details, line_named, seen_totals, set_allowance, sign,
+  Firm, acme_audit, check_named, claim_named, details, line_named, release_named, seen_totals,
+  set_allowance, sign,
 }
 import ./lines { ChosenLine }
 import ./main { play }
@@ -214,8 +215,7 @@ fn work_on(id: Str, name: Str, lead: TestClient, assistant: TestClient) {
   lead.send(Server.spot_checks.withdraw(id, 7, Seen.of(doubt), "{name}'s second thoughts"))
 
   for i in 1..=4 { claim_named(assistant, id, "{name} kiln {i}") }
-  handed_back = line_named(assistant, id, "{name} kiln 1")
-  assistant.send(Server.claiming.release(id, handed_back.number, handed_back.hold_id))
+  release_named(assistant, id, "{name} kiln 1")
 
   check_named(assistant, id, "{name} kiln 5", 490)
   corrected = Finding { supported: 495, note: "{name}'s invoices" }

@@ -1,5 +1,7 @@
-// The people and the audit that most scenes start from.
-import calls { Edit, Seen }
+// What the scenes share: the people, the audits that they start from, and the things that they do.
+// An audit that only suits one feature is kept with that feature's tests, and built by
+// `audit_with`.
+import calls { Edit, ExportCall, Seen }
 import test_tabs { BrowserTab, css }
 import server/scenarios { TestClient }
 import ../share/figures { Tonnes }
@@ -7,12 +9,15 @@ import ../share/line_details { LineDetails, Title }
 import ./audits { Subject }
 import ./board { ShownLine }
 import ./claiming
-import ./lines
+import ./history { ShownEntry }
+import ./lines { ChosenLine }
 import ./people { invited }
 import ./results { Finding }
 import ./signing { Totals }
-import ./state { Note }
+import ./state { Note, Reason }
 import ./team
+
+// ## Audits to start from
 
 // Lena leads the audit whose id is `id`, and Ann and Bo assist her.
 pub data Firm { id: Text, lena: TestClient, ann: TestClient, bo: TestClient, ann_id: Text }
@@ -25,15 +30,20 @@ pub fn empty_audit() -> Firm {
   Firm { id, lena, ann, bo, ann_id }
 }
 
-// The same with six lines, of 1,010 t in all. They're out of order, so that a list which follows
-// their numbers is wrong. The three smallest come to 90 t, which leaves 10 t to spare.
-pub fn acme_audit() -> Firm {
+// The same with these lines, which are numbered from 1.
+pub fn audit_with(added: List<LineDetails>) -> Firm {
   firm = empty_audit()
-  firm.lena.send(Server.lines.add(firm.id, [
+  firm.lena.send(Server.lines.add(firm.id, added))
+  firm
+}
+
+// Six lines, of 1,010 t in all. They're out of order, so that a list which follows their numbers is
+// wrong. The three smallest come to 90 t, which leaves 10 t to spare.
+pub fn acme_audit() -> Firm {
+  audit_with([
     details("Fleet", 50), details("Kilns", 500), details("Travel", 30), details("Freight", 120),
     details("Power", 300), details("Waste", 10),
-  ]))
-  firm
+  ])
 }
 
 // Ann has checked the three largest lines. With 10 t of errors, the allowance is met exactly.
@@ -46,6 +56,8 @@ pub fn complete_audit() -> Firm {
 }
 
 pub fn details(name: Title, reported: Tonnes) -> LineDetails { LineDetails { name, reported } }
+
+// ## What someone sees
 
 // The names of the lines that are waiting to be claimed.
 pub fn listed(person: TestClient, id: Str) -> List<Text> {
@@ -66,8 +78,20 @@ pub fn line_named(person: TestClient, id: Str, name: Str) -> ShownLine {
     else panic("no such line")
 }
 
+pub fn newest_entry(person: TestClient, id: Str) -> ShownEntry {
+  person.send(Server.history.list(id, none)).entries[0]
+}
+
+// ## What someone does
+
 pub fn claim_named(person: TestClient, id: Str, name: Str) {
   person.send(Server.claiming.claim_line(id, line_named(person, id, name).number))
+}
+
+// Its holder hands the line back, or a lead takes it back.
+pub fn release_named(person: TestClient, id: Str, name: Str) {
+  line = line_named(person, id, name)
+  person.send(Server.claiming.release(id, line.number, line.hold_id))
 }
 
 // Claims the line and enters its result.
@@ -75,6 +99,14 @@ pub fn check_named(person: TestClient, id: Str, name: Str, supported: Tonnes, no
   claim_named(person, id, name)
   line = line_named(person, id, name)
   person.send(Server.results.enter(id, line.number, line.hold_id, Finding { supported, note }))
+}
+
+// The call that removes these lines, as Lena sees them now.
+pub fn removal(firm: Firm, names: [Str], reason: Reason?) -> ExportCall<()> {
+  chosen = names
+    .map(name => line_named(firm.lena, firm.id, name))
+    .map(line => ChosenLine { number: line.number, details: line.details })
+  Server.lines.remove(firm.id, Seen.of(chosen), reason)
 }
 
 pub fn set_allowance(person: TestClient, id: Str, allowance: Tonnes) {
@@ -91,6 +123,8 @@ pub fn seen_totals(person: TestClient, id: Str) -> Seen<Totals> {
 pub fn sign(person: TestClient, id: Str) {
   person.send(Server.signing.sign_off(id, seen_totals(person, id)))
 }
+
+// ## What a screen shows
 
 // The rows of the table on the screen, with a bar between the cells that aren't empty.
 pub fn rows(tab: BrowserTab) -> List<Text> {

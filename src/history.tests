@@ -4,10 +4,9 @@ import server/scenarios
 import ../share/line_details { LineDetails }
 import ./account
 import ./firm {
-  Firm, acme_audit, check_named, claim_named, complete_audit, details, empty_audit, line_named,
+  Firm, acme_audit, check_named, claim_named, complete_audit, details, empty_audit, release_named,
   set_allowance, sign,
 }
-import ./claiming
 import ./signing
 import ./lines
 import ./main { play }
@@ -77,7 +76,7 @@ test "the history says what a line was, who lost a claim, and what was signed fo
     _ = lena.send(Server.lines.update(id, 6, calls.Edit.of(details("Waste", 10), refuse), none))
     for person in [copy ann, copy lena] {
       claim_named(ann, id, "Fleet")
-      person.send(Server.claiming.release(id, 1, line_named(ann, id, "Fleet").hold_id))
+      release_named(person, id, "Fleet")
     }
 
     set_allowance(lena, id, 110)

@@ -2,9 +2,9 @@
 import test_tabs { BoundingBox, BrowserTab, css }
 import server/scenarios
 import ../share/figures { Tonnes }
-import ../share/line_details { Title }
+import ../share/line_details { LineDetails, Title }
 import ./audits
-import ./firm { Firm, check_named, details, empty_audit, set_allowance }
+import ./firm { Firm, audit_with, check_named, details, set_allowance }
 import ./lines
 import ./main { play }
 import ./revising { revise }
@@ -14,11 +14,9 @@ with scenarios, test_tabs
 
 const most: Tonnes = 10_000_000_000
 
-fn audit_of(amounts: [Tonnes]) -> Firm {
-  firm = empty_audit()
-  added = List.filled_by(amounts.size, i => details(Title("Site {i}"), amounts[i]))
-  firm.lena.send(Server.lines.add(firm.id, added))
-  firm
+// A line for each amount, from "Site 0" on.
+fn sites(amounts: [Tonnes]) -> List<LineDetails> {
+  List.filled_by(amounts.size, i => details(Title("Site {i}"), amounts[i]))
 }
 
 fn is_within(inner: BoundingBox, outer: BoundingBox) -> Bool {
@@ -33,7 +31,7 @@ test "every digit of the work list's totals is inside their panel on a phone" {
   )
 
   play(() => {
-    Firm { id, lena, .. } = audit_of(amounts)
+    Firm { id, lena, .. } = audit_with(sites(amounts))
     set_allowance(lena, id, 62_500_000)
     tab = lena.open_tab("/audits/{id}")
     for width in [320, 360, 390] {
@@ -48,7 +46,7 @@ test "every digit of the work list's totals is inside their panel on a phone" {
 
 test "the largest totals are plain digits in the download, and a source still isn't" {
   play(() => {
-    Firm { id, lena, .. } = audit_of(List.filled(1_999, most))
+    Firm { id, lena, .. } = audit_with(sites(List.filled(1_999, most)))
     lena.send(Server.lines.add(id, [details("007", most)]))
     rows = lena.send(Server.working_paper.as_csv(id)).lines().map(row => Text(row))
     expect rows[2_003..2_005] == ["Unchecked (t),20000000000000", "In doubt (t),20000000000000"]
@@ -67,7 +65,7 @@ fn report_of(amount: Tonnes, count: Int) -> Text {
 
 // It has errors in both directions, some that a revision has cleared, and tonnes taken out.
 fn busy_audit(amount: Tonnes, count: Int) -> Firm {
-  firm = audit_of(List.filled(count, amount))
+  firm = audit_with(sites(List.filled(count, amount)))
   for i in 0..6 {
     check_named(firm.ann, firm.id, "Site {i}", if i < 3 { 0 } else { amount })
   }

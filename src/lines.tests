@@ -1,6 +1,8 @@
 import test_tabs { css }
 import server/scenarios
-import ./firm { Firm, acme_audit, check_named, claim_named, details, empty_audit, listed, rows }
+import ./firm {
+  Firm, acme_audit, check_named, claim_named, details, empty_audit, listed, newest_entry, rows,
+}
 import ./main { play }
 import ./board
 
@@ -41,7 +43,7 @@ test "lines are removed all together or not at all, and the history keeps each" 
     fleet = ChosenLine { number: 1, details: details("Fleet", 50) }
     lena.send(Server.lines.remove(id, Seen.of([waste, fleet]), "Sold."))
     expect lena.send(Server.board.lines(id)).map(line => line.number) == [2, 5, 4, 3]
-    entry = lena.send(Server.history.list(id, none)).entries[0]
+    entry = newest_entry(lena, id)
     expect entry.deed == "removed 2 lines, of 60 t in all"
     expect entry.detail == "“Waste” (Scope 1, 10 t), “Fleet” (Scope 1, 50 t)"
     expect entry.note == "Sold."

@@ -7,7 +7,7 @@ import server/scenarios
 import ../share/line_details { LineDetails, Scope, Title }
 import ../share/sheet { Sheet, read_sheet }
 import ./board
-import ./firm { Firm, check_named, details, empty_audit }
+import ./firm { Firm, audit_with, check_named, details, empty_audit }
 import ./lines
 import ./main { play }
 import ./revising { look, revise, totals }
@@ -16,8 +16,7 @@ with scenarios
 
 // Ann has agreed the first of its two lines.
 fn gas_audit() -> Firm {
-  firm = empty_audit()
-  firm.lena.send(Server.lines.add(firm.id, [details("Natural gas", 900), details("Fleet", 500)]))
+  firm = audit_with([details("Natural gas", 900), details("Fleet", 500)])
   check_named(firm.ann, firm.id, "Natural gas", 900)
   firm
 }
@@ -139,10 +138,9 @@ fn draw_line(edit rng: random.Rng, plain: Str) -> LineDetails {
 test "two names are one line exactly when they read the same, however they're spelled" (seed: u32) {
   set_time_limit(2m)
   play(() => {
-    Firm { id, lena, .. } = empty_audit()
-    var rng = random.new(seed)
     fleet = details("Fleet", 500)
-    lena.send(Server.lines.add(id, [fleet]))
+    Firm { id, lena, .. } = audit_with([fleet])
+    var rng = random.new(seed)
 
     // Each is accepted beside all of the others.
     saved = plain_names.map(plain => draw_line(edit rng, plain))

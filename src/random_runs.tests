@@ -9,7 +9,7 @@ import ./account { UserName }
 import ./audits
 import ./board { ShownLine, Status }
 import ./claiming
-import ./firm { Firm, details, empty_audit, set_allowance, sign }
+import ./firm { Firm, details, empty_audit, held, newest_entry, set_allowance, sign }
 import ./history
 import ./lines { ChosenLine }
 import ./main { play }
@@ -165,7 +165,8 @@ fn draw_report(edit rng: random.Rng, model: Model) -> List<ReportRow> {
 // ## Making it
 
 fn take_turn(office: Firm, edit model: Model, move: Move, turn: Int) {
-  (earlier, last_entry, earlier_lines) = (copy model, newest_entry(office), all_details(office))
+  (earlier, last_entry, earlier_lines) =
+    (copy model, newest_entry(office.lena, office.id), all_details(office))
   signed_download: Text? = if model.is_signed { download(office) } else { none }
   if model.allows(move) {
     send(office, move, turn)
@@ -178,7 +179,7 @@ fn take_turn(office: Firm, edit model: Model, move: Move, turn: Int) {
   if model.is_signed and signed_download is some(text) { expect download(office) == text }
 
   // A correction always has a new note, so it's recorded even if nothing else changes.
-  entry = newest_entry(office)
+  entry = newest_entry(office.lena, office.id)
   if move.kind is :rename {
     expect entry == history.ShownEntry { ..last_entry, new_name: entry.new_name }
   } else if model != earlier or (move.kind is :correct and earlier.allows(move)) {
@@ -283,10 +284,6 @@ fn download(office: Firm) -> Text { office.lena.send(Server.working_paper.as_csv
 
 fn all_details(office: Firm) -> List<LineDetails> {
   office.lena.send(Server.board.lines(office.id)).map(line => line.details)
-}
-
-fn newest_entry(office: Firm) -> history.ShownEntry {
-  office.lena.send(Server.history.list(office.id, none)).entries[0]
 }
 
 // ## Comparing

@@ -2,8 +2,7 @@
 import calls { Edit, Seen }
 import test_tabs { BrowserTab, css }
 import server/scenarios { wait }
-import ./firm { Firm, acme_audit, claim_named, details }
-import ./history
+import ./firm { Firm, acme_audit, claim_named, details, newest_entry }
 import ./lines { ChosenLine }
 import ./main { play }
 import ./board
@@ -70,7 +69,7 @@ test "whatever refuses a removal, the ticks and the reason stay, and it can be s
     tab.click("Remove")
     expect ticked(tab) == []
     expect lena.send(Server.board.lines(id)).size == if mishap is :claimed { 4 } else { 3 }
-    expect lena.send(Server.history.list(id, none)).entries[0].note == "Sold in January"
+    expect newest_entry(lena, id).note == "Sold in January"
 
     tab.click("Select Travel")
     tab.click("Remove selected")

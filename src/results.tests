@@ -1,7 +1,8 @@
 import test_tabs { css }
 import server/scenarios { kill, start, wait }
 import ./firm {
-  Firm, acme_audit, check_named, claim_named, held, line_named, listed, rows, set_allowance,
+  Firm, acme_audit, check_named, claim_named, held, line_named, listed, newest_entry, rows,
+  set_allowance,
 }
 import ./main { play }
 
@@ -57,8 +58,7 @@ test "a correction needs a reason, the right person and an up-to-date screen" {
       and e.message == "“Power” hasn't been checked yet."
     _ = lena.send(Server.results.correct(id, 2, correction))
     expect line_named(ann, id, "Kilns").person == "lena"
-    expect ann.send(Server.history.list(id, none)).entries[0].deed
-      == "corrected “Kilns” (Scope 1) from 50 t to 500 t"
+    expect newest_entry(ann, id).deed == "corrected “Kilns” (Scope 1) from 50 t to 500 t"
 
     late = Server.results.correct(id, 2, Edit.of(first, Finding { supported: 5, note: "Late." }))
     expect lena.send(late) fails e and e.code == "changed_elsewhere"

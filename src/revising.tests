@@ -5,7 +5,9 @@ import server/scenarios { TestClient }
 import ../share/sheet { read_sheet }
 import ./account { signed_in }
 import ./board
-import ./firm { Firm, check_named, claim_named, details, empty_audit, line_named, listed, sign }
+import ./firm {
+  Firm, audit_with, check_named, claim_named, details, line_named, listed, newest_entry, sign,
+}
 import ./main { play }
 import ./people { invited }
 import ./results { Finding }
@@ -30,11 +32,7 @@ pub const gas_corrected: Text = report_with([("Gas", "GAS,1,820")])
 pub const six_changes = "Gas,1,820\nFleet,1,570\nFreight,1,250\nWaste,1,60\nSteam,2,20"
 
 // The allowance is 100 t.
-pub fn five_line_audit() -> Firm {
-  firm = empty_audit()
-  firm.lena.send(Server.lines.add(firm.id, read_sheet(first_report).lines))
-  firm
-}
+pub fn five_line_audit() -> Firm { audit_with(read_sheet(first_report).lines) }
 
 // Ann has found 150 t of errors.
 pub fn stuck_audit() -> Firm {
@@ -81,10 +79,6 @@ pub fn totals(firm: Firm) -> (Int, Int, Int) {
   (audit.tally.errors(), audit.tally.cleared, audit.taken_out)
 }
 
-fn newest_entry(firm: Firm) -> history.ShownEntry {
-  firm.ann.send(Server.history.list(firm.id, none)).entries[0]
-}
-
 // Expects the save to be refused with nothing changed, and returns why.
 fn refusal(
   firm: Firm,
@@ -92,9 +86,14 @@ fn refusal(
   report: List<LineDetails>,
   seen: List<Difference> = [],
 ) -> Text {
-  before = (firm.ann.send(Server.board.lines(firm.id)), totals(firm), newest_entry(firm))
+  before =
+    (firm.ann.send(Server.board.lines(firm.id)), totals(firm), newest_entry(firm.ann, firm.id))
   sender.send(Server.revising.save(firm.id, report, Seen.of(seen), "Reissued.")) catch error {
-    expect (firm.ann.send(Server.board.lines(firm.id)), totals(firm), newest_entry(firm)) == before
+    expect (
+      firm.ann.send(Server.board.lines(firm.id)),
+      totals(firm),
+      newest_entry(firm.ann, firm.id),
+    ) == before
     return error.message
   }
 
@@ -124,7 +123,7 @@ test "one entry has the reason and every difference, and a signed audit takes no
     revise(firm, six_changes)
     expect line_named(ann, id, "Steam").number == 6 and listed(ann, id) == ["Freight"]
     expect totals(firm) == (0, 150, 160) and ann.send(Server.audits.one(id)).tally.unchecked == 330
-    entry = newest_entry(firm)
+    entry = newest_entry(ann, id)
     expect (entry.deed, entry.note)
       == ("took in a revised report, with 6 differences", "Reissued in March.")
     expect entry.differences == [
@@ -164,7 +163,7 @@ test "a missing checked line stays at 0 t, and what's cleared follows a correcti
     no_fleet = report_with([("Fleet", "")])
     revise(firm, no_fleet)
     expect line_named(ann, id, "Fleet").details.reported == 0 and totals(firm) == (650, 0, 500)
-    expect newest_entry(firm).differences
+    expect newest_entry(ann, id).differences
       == ["“Fleet” (Scope 1): from 500 t to 0 t, as it's checked but missing"]
     expect refusal(firm, lena, read_sheet(no_fleet).lines) == "This report changes nothing."
 

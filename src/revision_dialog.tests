@@ -5,7 +5,7 @@ import server/scenarios { wait }
 import ../share/line_details { Title }
 import ./account { signed_in }
 import ./firm {
-  Firm, check_named, claim_named, details, empty_audit, line_named, rows, set_allowance, sign,
+  Firm, audit_with, claim_named, details, line_named, release_named, rows, set_allowance, sign,
 }
 import ./lines
 import ./main { play }
@@ -150,13 +150,11 @@ test "a claim or a sign-off that comes before the save keeps the text and the re
     expect tab.has_text(css("dialog"), if is_signed { "signed off" } else { "bo holds “Waste”" })
     expect still_has(tab, text) and not tab.is_visible(save) and totals(firm) == (150, 0, 0)
 
-    firm.lena.send(
-      if is_signed {
-        Server.signing.reopen(firm.id, "They've reissued it.")
-      } else {
-        Server.claiming.release(firm.id, 4, line_named(firm.bo, firm.id, "Waste").hold_id)
-      }
-    )
+    if is_signed {
+      firm.lena.send(Server.signing.reopen(firm.id, "They've reissued it."))
+    } else {
+      release_named(firm.lena, firm.id, "Waste")
+    }
 
     // The differences have gone and come back, so the page has her look again.
     wait(2s)
@@ -222,9 +220,8 @@ test "a report can come from a file, and one that can't be read says so" {
 test "a report that changes the most lines follows other people's work, and is saved" {
   set_time_limit(5m)
   play(() => {
-    firm = empty_audit()
     names = List.filled_by(2_000, i => Title("{i.zero_pad(4)}{"🏭".repeat(116)}"))
-    firm.lena.send(Server.lines.add(firm.id, names.map(name => details(name, 10))))
+    firm = audit_with(names.map(name => details(name, 10)))
     tab = begin(firm, "")
     tab.add_file("report.csv", "text/csv", names.map(name => "{name},1,9").join("\n"))
     tab.type(css("input[type=file]"), "report.csv")

@@ -6,8 +6,7 @@ import ../share/figures { Tonnes }
 import ../share/line_details { LineDetails }
 import ./board
 import ./claiming
-import ./firm { Firm, empty_audit, rows }
-import ./lines
+import ./firm { Firm, audit_with, rows }
 import ./main { play }
 import ./results { Finding }
 
@@ -26,9 +25,8 @@ fn pick_up(person: TestClient, id: Str, number: Int) -> Text {
 
 // Line 2 has been handed back and taken back, and Ann has then agreed both lines.
 fn two_gases() -> Firm {
-  firm = empty_audit()
+  firm = audit_with(both_gases)
   Firm { id, lena, ann, bo, .. } = firm
-  lena.send(Server.lines.add(id, both_gases))
   ann.send(Server.claiming.release(id, 2, pick_up(ann, id, 2)))
   lena.send(Server.claiming.release(id, 2, pick_up(bo, id, 2)))
   for number in [1, 2] {
@@ -84,8 +82,7 @@ test "each entry in the history gives its line's scope" {
 
 test "a lead can see which line they're taking back" {
   play(() => {
-    Firm { id, lena, ann, .. } = empty_audit()
-    lena.send(Server.lines.add(id, both_gases))
+    Firm { id, lena, ann, .. } = audit_with(both_gases)
     for number in [1, 2] { _ = pick_up(ann, id, number) }
     tab = lena.open_tab("/audits/{id}")
     tab.click(in_row("Line 2 · Scope 3", "Take back Gas"))

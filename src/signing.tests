@@ -5,13 +5,12 @@ import server/scenarios { kill, start, wait }
 import ./account { signed_in }
 import ./audits { Subject }
 import ./firm {
-  Firm, acme_audit, check_named, claim_named, complete_audit, details, empty_audit, line_named,
-  rows, seen_totals, set_allowance, sign,
+  Firm, acme_audit, audit_with, check_named, claim_named, complete_audit, details, line_named,
+  release_named, rows, seen_totals, set_allowance, sign,
 }
 import ./main { play }
 import ./results { Finding }
 import ./board
-import ./claiming
 import ./lines
 import ./team
 import ./working_paper
@@ -28,7 +27,7 @@ test "an audit isn't signed off until the work is complete and every line is bac
 
     set_allowance(lena, id, 210)
     expect sign(lena, id) fails e and e.message.contains("still holds a line")
-    ann.send(Server.claiming.release(id, 4, line_named(ann, id, "Freight").hold_id))
+    release_named(ann, id, "Freight")
     expect sign(ann, id) fails e and e.kind is :forbidden
     sign(lena, id)
   })
@@ -159,9 +158,8 @@ fn check_names(firm: Firm, lead: Str, gas: Str, fleet: Str) {
 
 test "a signed audit keeps its people's names until it's reopened" with test_tabs {
   play(() => {
-    firm = empty_audit()
+    firm = audit_with([details("Gas", 900), details("Fleet", 500)])
     Firm { id, lena, ann, bo, .. } = firm
-    lena.send(Server.lines.add(id, [details("Gas", 900), details("Fleet", 500)]))
     check_named(ann, id, "Gas", 900)
     check_named(bo, id, "Fleet", 500)
     sign(lena, id)

@@ -1,7 +1,7 @@
 // What a spot check does to an audit, and when it's refused.
 import calls { Edit }
 import tasks
-import server/scenarios { TestClient, kill, start }
+import server/scenarios { kill, start }
 import ../share/figures { Tally }
 import ../share/sheet { read_sheet }
 import ./account { signed_in }
@@ -9,10 +9,11 @@ import ./audits { Summary }
 import ./board { ShownLine }
 import ./claiming
 import ./firm {
-  Firm, check_named, claim_named, details, empty_audit, held, line_named, listed, seen_totals, sign,
+  Firm, audit_with, check_named, claim_named, details, held, line_named, listed, release_named,
+  removal, seen_totals, sign,
 }
 import ./history { HistoryPage }
-import ./lines { ChosenLine }
+import ./lines
 import ./main { play }
 import ./people { invited }
 import ./results { Finding }
@@ -32,12 +33,10 @@ pub const suspicion = "Half of last year's"
 
 // The allowance is 100 t, so Gas and Fleet are listed.
 pub fn leaky_audit() -> Firm {
-  firm = empty_audit()
-  firm.lena.send(Server.lines.add(firm.id, [
+  audit_with([
     details("Gas", 900), details("Fleet", 500), details("Waste", 40), details("Travel", 30),
     details("Leaks", 0),
-  ]))
-  firm
+  ])
 }
 
 // The same with Gas and Fleet agreed, so that the work is complete.
@@ -88,7 +87,7 @@ test "a spot check is listed, changes no total, and outlasts a restart and a cla
     claim_named(bo, id, "Travel")
     line = line_named(bo, id, "Travel")
     expect line.spot_check == suspicion and not line.is_spare
-    bo.send(Server.claiming.release(id, travel, line.hold_id))
+    release_named(bo, id, "Travel")
     expect listed(ann, id) == ["Gas", "Fleet", "Travel"]
     expect line_named(ann, id, "Travel").spot_check == suspicion
   })
@@ -271,13 +270,6 @@ test "a result is saved whether or not a withdrawal gets there first" {
 const not_removable =
   "A line can't be removed until its spot check is withdrawn, and there's one on"
 
-fn removing(firm: Firm, names: [Str]) -> calls.ExportCall<()> {
-  chosen = names
-    .map(name => line_named(firm.lena, firm.id, name))
-    .map(line => ChosenLine { number: line.number, details: line.details })
-  Server.lines.remove(firm.id, Seen.of(chosen), "Sold.")
-}
-
 fn expect_refusal(firm: Firm, text: Str, why: Str) {
   (id, report, before) = (firm.id, read_sheet(text).lines, everything(firm))
   expect firm.lena.send(Server.revising.preview(id, report)) == :refused(why)
@@ -297,7 +289,7 @@ test "a spot check keeps its line from being removed, and stays with it through 
       ("Gas,1,900\nWaste,1,40\nTravel,1,30\nLeaks,1,0", "{not_removable} “Fleet” (Scope 1).")
     expect_refusal(firm, others, why)
     before = everything(firm)
-    expect lena.send(removing(firm, ["Waste", "Fleet"])) fails e and e.message == why
+    expect lena.send(removal(firm, ["Waste", "Fleet"], "Sold.")) fails e and e.message == why
     expect everything(firm) == before
 
     revise(firm, "{others}\nFleet,1,5")
@@ -308,7 +300,12 @@ test "a spot check keeps its line from being removed, and stays with it through 
     expect listed(lena, id) == ["Gas", "Vans"]
 
     lena.send(withdrawing(firm, fleet))
-    if each(true, false) { revise(firm, others) } else { lena.send(removing(firm, ["Vans"])) }
+    if each(true, false) {
+      revise(firm, others)
+    } else {
+      lena.send(removal(firm, ["Vans"], "Sold."))
+    }
+
     expect lena.send(Server.board.lines(id)).size == 4
   })
 }
@@ -319,7 +316,7 @@ test "a refused removal names every spot check, and a refused report every claim
     for number in [travel, leaks] { ask_for(firm, number) }
     claim_named(firm.ann, firm.id, "Gas")
     why = "{not_removable} “Travel” (Scope 1), and “Leaks” (Scope 1)."
-    expect firm.lena.send(removing(firm, ["Travel", "Leaks"])) fails e and e.message == why
+    expect firm.lena.send(removal(firm, ["Travel", "Leaks"], "Sold.")) fails e and e.message == why
     expect_refusal(
       firm,
       "Fleet,1,500\nLeaks,2,0",
@@ -331,10 +328,10 @@ test "a refused removal names every spot check, and a refused report every claim
 test "of a removal and a spot check that cross, only one is saved" {
   play(() => {
     firm = leaky_audit()
-    (admin, removal) = (signed_in("admin"), removing(firm, ["Leaks"]))
+    (admin, removing) = (signed_in("admin"), removal(firm, ["Leaks"], "Sold."))
     asking = Server.spot_checks.ask(firm.id, leaks, suspicion)
     replies = simulate(only: [], () => tasks.map_index(2, i => {
-      if i == 0 { firm.lena.post_call(removal) } else { admin.post_call(asking) }
+      if i == 0 { firm.lena.post_call(removing) } else { admin.post_call(asking) }
     }))
 
     expect replies.count(reply => reply.status() == 200) == 1

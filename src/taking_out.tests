@@ -1,13 +1,15 @@
 // Tonnes that are removed or lowered once an audit's work has begun.
-import calls { Edit, Seen }
+import calls { Edit }
 import tasks
-import test_tabs { BrowserTab, css }
-import server/scenarios { TestClient, kill, start, wait }
+import test_tabs { css }
+import server/scenarios { kill, start, wait }
 import ../share/figures { Tonnes }
 import ./audits
-import ./claiming
-import ./firm { Firm, check_named, claim_named, details, empty_audit, line_named, seen_totals }
-import ./lines { ChosenLine, Reason }
+import ./firm {
+  Firm, audit_with, check_named, claim_named, details, line_named, release_named, removal,
+  seen_totals,
+}
+import ./lines { Reason }
 import ./main { play }
 import ./removing { ticked }
 import ./signing
@@ -19,18 +21,9 @@ const no_reason = "Work has begun, so say why these tonnes are taken out."
 
 // The allowance is 100 t.
 fn four_line_audit() -> Firm {
-  firm = empty_audit()
-  firm.lena.send(Server.lines.add(firm.id, [
+  audit_with([
     details("Gas", 900), details("Fleet", 500), details("Freight", 300), details("Waste", 40),
-  ]))
-  firm
-}
-
-fn removal(firm: Firm, names: [Str], reason: Reason?) -> calls.ExportCall<()> {
-  chosen = names
-    .map(name => line_named(firm.lena, firm.id, name))
-    .map(line => ChosenLine { number: line.number, details: line.details })
-  Server.lines.remove(firm.id, Seen.of(chosen), reason)
+  ])
 }
 
 fn set_tonnes(firm: Firm, name: Str, reported: Tonnes, reason: Reason?) {
@@ -61,7 +54,7 @@ test "nothing needs a reason until the first claim, which counts even if it's ha
     expect shown_totals(firm) == [] and last_row(firm) == "Taken out since work began (t),0"
 
     claim_named(ann, id, "Gas")
-    ann.send(Server.claiming.release(id, 1, line_named(ann, id, "Gas").hold_id))
+    release_named(ann, id, "Gas")
     expect lena.send(removal(firm, ["Waste"], none)) fails e and e.message == no_reason
     lena.send(removal(firm, ["Waste"], "Counted under Gas"))
     expect shown_totals(firm) == List.filled(3, Text("Taken out since work began: 40 t"))
@@ -228,7 +221,7 @@ test "the total can still be seen and downloaded when every line has gone" {
     firm = four_line_audit()
     Firm { id, lena, ann, .. } = firm
     claim_named(ann, id, "Gas")
-    ann.send(Server.claiming.release(id, 1, line_named(ann, id, "Gas").hold_id))
+    release_named(ann, id, "Gas")
     lena.send(removal(firm, ["Gas", "Fleet", "Freight", "Waste"], "The wrong year's report"))
     expect shown_totals(firm) == List.filled(3, Text("Taken out since work began: 1,740 t"))
     expect ann.open_tab("/audits/{id}/lines").is_visible("Download")

@@ -2,8 +2,7 @@
 import test_tabs { BrowserTab, css }
 import server/scenarios { wait }
 import ./account { joined, sign_in_by_form }
-import ./claiming
-import ./firm { Firm, acme_audit, claim_named, line_named }
+import ./firm { Firm, acme_audit, claim_named, line_named, release_named }
 import ./main { play }
 import ./team
 
@@ -91,11 +90,7 @@ test "what was typed for a line can still be read once the line has gone" {
     tab.click("Claim Kilns")
     tab.type("Evidence (optional)", "Twelve invoices.")
     is_handed_back = each(true, false)
-    if is_handed_back {
-      tab.click("Hand back")
-    } else {
-      lena.send(Server.claiming.release(id, 2, line_named(ann, id, "Kilns").hold_id))
-    }
+    if is_handed_back { tab.click("Hand back") } else { release_named(lena, id, "Kilns") }
 
     wait(3s)
     expect not tab.is_visible("Your lines") and tab.screen().contains("Twelve invoices.")
