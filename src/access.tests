@@ -7,14 +7,14 @@ import ./account { joined, signed_in }
 import ./audits { Subject }
 import ./claiming
 import ./firm {
-  Firm, acme_audit, check_named, claim_named, details, line_named, release_named, seen_totals,
-  set_allowance, sign,
+  Firm, acme_audit, check_named, claim_named, details, line_named, release_named, seen_differences,
+  seen_totals, set_allowance, sign,
 }
 import ./lines { ChosenLine }
 import ./main { play }
 import ./people { invited }
 import ./results { Finding }
-import ./revising { seen_differences }
+import ./revising
 import ./spot_checks
 import ./state { Note, Reason }
 import ./team

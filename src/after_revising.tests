@@ -3,21 +3,13 @@ import calls { Edit, Seen }
 import test_tabs { css }
 import server/scenarios { kill, start, wait }
 import ../share/figures { Tally }
-import ./firm { Firm, check_named, rows, seen_totals }
+import ./firm { Firm, check_named, download, revise, rows, seen_totals, side_totals }
 import ./main { play }
-import ./revising { gas_corrected, report_with, revise, six_changes, stuck_audit }
+import ./revising { gas_corrected, report_with, six_changes, stuck_audit }
 import ./results { Finding }
 import ./signing { Totals }
-import ./working_paper
 
 with scenarios, test_tabs
-
-// The totals as an assistant sees them on each screen that has both.
-fn side_totals(firm: Firm) -> List<Text> {
-  ["/", "/audits/{firm.id}", "/audits/{firm.id}/lines"].map(
-    path => firm.bo.open_tab(path).texts(css(".cleared, .taken-out")).join(". ")
-  )
-}
 
 test "the errors cleared and the figure first checked are shown once a report has changed them" {
   play(() => {
@@ -58,7 +50,7 @@ test "the sign-off and the download give both totals, which outlast a restart" {
     start([])
     expect ann.open_tab("/audits/{id}/history").texts(css(".deed"))[0]
       == "lena signed off, with 0 t of errors and 80 t unchecked, and 150 t of errors cleared by revisions, and 160 t taken out since work began"
-    expect ann.send(Server.working_paper.as_csv(id)).lines()[1..] == [
+    expect download(ann, id).lines()[1..] == [
       "1,Gas,Scope 1,820,820,0,agreed,ann,Twelve bills.,900",
       "2,Fleet,Scope 1,570,570,0,agreed,ann,,500",
       "3,Freight,Scope 1,250,250,0,agreed,ann,,250",

@@ -6,16 +6,19 @@ import test_tabs { BrowserTab, css }
 import server/scenarios { TestClient }
 import ../share/figures { Tonnes }
 import ../share/line_details { LineDetails, Title }
-import ./audits { Subject }
+import ../share/sheet { read_sheet }
+import ./audits { Subject, Summary }
 import ./board { ShownLine }
 import ./claiming
-import ./history { ShownEntry }
+import ./history { HistoryPage, ShownEntry }
 import ./lines { ChosenLine }
 import ./people { invited }
 import ./results { Finding }
+import ./revising { Comparison, Difference }
 import ./signing { Totals }
 import ./state { Note, Reason }
 import ./team
+import ./working_paper
 
 // ## Audits to start from
 
@@ -82,6 +85,28 @@ pub fn newest_entry(person: TestClient, id: Str) -> ShownEntry {
   person.send(Server.history.list(id, none)).entries[0]
 }
 
+pub fn download(person: TestClient, id: Str) -> Text {
+  person.send(Server.working_paper.as_csv(id))
+}
+
+// Where the audit stands, as an assistant sees it.
+pub fn summary(firm: Firm) -> Summary { firm.bo.send(Server.audits.one(firm.id)) }
+
+// The errors remaining, the errors cleared and the tonnes taken out.
+pub fn totals(firm: Firm) -> (Int, Int, Int) {
+  audit = summary(firm)
+  (audit.tally.errors(), audit.tally.cleared, audit.taken_out)
+}
+
+// For checking that something has changed nothing.
+pub fn everything(firm: Firm) -> (Summary, List<ShownLine>, HistoryPage) {
+  (
+    summary(firm),
+    firm.bo.send(Server.board.lines(firm.id)),
+    firm.bo.send(Server.history.list(firm.id, none)),
+  )
+}
+
 // ## What someone does
 
 pub fn claim_named(person: TestClient, id: Str, name: Str) {
@@ -124,6 +149,61 @@ pub fn sign(person: TestClient, id: Str) {
   person.send(Server.signing.sign_off(id, seen_totals(person, id)))
 }
 
+// Expects the call to be refused with nothing changed, and returns why.
+pub fn refusal(firm: Firm, sender: TestClient, call: ExportCall<()>) -> Text {
+  before = everything(firm)
+  sender.send(call) catch error {
+    expect everything(firm) == before
+    return error.message
+  }
+
+  panic("it was saved")
+}
+
+// ## Revised reports
+// A report's `text` is its rows, as they'd be pasted.
+
+// What Lena is shown before she saves the report.
+pub fn look(firm: Firm, text: Str) -> Comparison {
+  match firm.lena.send(Server.revising.preview(firm.id, read_sheet(text).lines)) {
+    :ready(shown) => shown
+    :refused(_) => panic("the report can't be saved")
+  }
+}
+
+// What a lead would be saving, which is nothing if the report is refused.
+pub fn seen_differences(
+  lead: TestClient,
+  id: Str,
+  report: List<LineDetails>,
+) -> Seen<List<Difference>> {
+  match lead.send(Server.revising.preview(id, report)) {
+    :ready(shown) => Seen.of(shown.differences)
+    :refused(_) => Seen.of(List<Difference>())
+  }
+}
+
+// The call that saves a report, as Lena sees it now.
+pub fn saving(firm: Firm, text: Str) -> ExportCall<()> {
+  seen = Seen.of(look(firm, text).differences)
+  Server.revising.save(firm.id, read_sheet(text).lines, seen, "Reissued in March.")
+}
+
+// Lena saves the report, and the audit has to end up as she was shown that it would.
+pub fn revise(firm: Firm, text: Str) {
+  shown = look(firm, text).outcome
+  firm.lena.send(saving(firm, text))
+  expect firm.lena.send(Server.audits.one(firm.id)) == shown
+}
+
+// The `refusal` of a report that Lena's preview refuses too, in the same words.
+pub fn report_refusal(firm: Firm, text: Str) -> Text {
+  report = read_sheet(text).lines
+  why = refusal(firm, firm.lena, Server.revising.save(firm.id, report, Seen.of([]), "Reissued."))
+  expect firm.lena.send(Server.revising.preview(firm.id, report)) == :refused(why)
+  why
+}
+
 // ## What a screen shows
 
 // The rows of the table on the screen, with a bar between the cells that aren't empty.
@@ -133,4 +213,17 @@ pub fn rows(tab: BrowserTab) -> List<Text> {
       .filter(cell => not cell.is_blank())
       .join(" | ")
   })
+}
+
+// The names of the lines that are ticked.
+pub fn ticked(tab: BrowserTab) -> List<Text> {
+  tab.texts(css("tbody tr:has(input:checked) strong"))
+}
+
+// The errors cleared and the tonnes taken out, as an assistant sees them on the first screen, the
+// work list and All lines. A screen that shows neither gives "".
+pub fn side_totals(firm: Firm) -> List<Text> {
+  ["/", "/audits/{firm.id}", "/audits/{firm.id}/lines"].map(
+    path => firm.bo.open_tab(path).texts(css(".cleared, .taken-out")).join(". ")
+  )
 }

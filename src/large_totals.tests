@@ -4,11 +4,9 @@ import server/scenarios
 import ../share/figures { Tonnes }
 import ../share/line_details { LineDetails, Title }
 import ./audits
-import ./firm { Firm, audit_with, check_named, details, set_allowance }
+import ./firm { Firm, audit_with, check_named, details, download, revise, set_allowance }
 import ./lines
 import ./main { play }
-import ./revising { revise }
-import ./working_paper
 
 with scenarios, test_tabs
 
@@ -48,7 +46,7 @@ test "the largest totals are plain digits in the download, and a source still is
   play(() => {
     Firm { id, lena, .. } = audit_with(sites(List.filled(1_999, most)))
     lena.send(Server.lines.add(id, [details("007", most)]))
-    rows = lena.send(Server.working_paper.as_csv(id)).lines().map(row => Text(row))
+    rows = download(lena, id).lines().map(row => Text(row))
     expect rows[2_003..2_005] == ["Unchecked (t),20000000000000", "In doubt (t),20000000000000"]
     expect rows[2_000].contains("'007")
   })
@@ -89,7 +87,7 @@ test "each total in the download is plain digits, whatever its size" {
       tally.cleared,
       taken_out,
     ]
-    rows = lena.send(Server.working_paper.as_csv(id)).lines()[count + 2..].map(row => Text(row))
+    rows = download(lena, id).lines()[count + 2..].map(row => Text(row))
     expect rows.map(row => Text(row.cut(',').1 else "")) == totals.map(total => "{total}")
   })
 }

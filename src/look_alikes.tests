@@ -7,10 +7,10 @@ import server/scenarios
 import ../share/line_details { LineDetails, Scope, Title }
 import ../share/sheet { Sheet, read_sheet }
 import ./board
-import ./firm { Firm, audit_with, check_named, details, empty_audit }
+import ./firm { Firm, audit_with, check_named, details, empty_audit, look, revise, totals }
 import ./lines
 import ./main { play }
-import ./revising { look, revise, totals }
+import ./revising
 
 with scenarios
 

@@ -9,19 +9,20 @@ import ./account { UserName }
 import ./audits
 import ./board { ShownLine, Status }
 import ./claiming
-import ./firm { Firm, details, empty_audit, held, newest_entry, set_allowance, sign }
+import ./firm {
+  Firm, details, download, empty_audit, held, newest_entry, seen_differences, set_allowance, sign,
+}
 import ./history
 import ./lines { ChosenLine }
 import ./main { play }
 import ./model { Kind, Model, ModelLine, Move, Person, ReportRow }
 import ./people
 import ./results { Finding }
-import ./revising { seen_differences }
+import ./revising
 import ./signing
 import ./spot_checks
 import ./state { Note, Reason }
 import ./team
-import ./working_paper
 
 with scenarios
 
@@ -167,7 +168,7 @@ fn draw_report(edit rng: random.Rng, model: Model) -> List<ReportRow> {
 fn take_turn(office: Firm, edit model: Model, move: Move, turn: Int) {
   (earlier, last_entry, earlier_lines) =
     (copy model, newest_entry(office.lena, office.id), all_details(office))
-  signed_download: Text? = if model.is_signed { download(office) } else { none }
+  signed_download: Text? = if model.is_signed { download(office.lena, office.id) } else { none }
   if model.allows(move) {
     send(office, move, turn)
     model.apply(move)
@@ -176,7 +177,9 @@ fn take_turn(office: Firm, edit model: Model, move: Move, turn: Int) {
     expect send(office, move, turn) fails e and e.kind is :invalid | :forbidden | :not_found
   }
 
-  if model.is_signed and signed_download is some(text) { expect download(office) == text }
+  if model.is_signed and signed_download is some(text) {
+    expect download(office.lena, office.id) == text
+  }
 
   // A correction always has a new note, so it's recorded even if nothing else changes.
   entry = newest_entry(office.lena, office.id)
@@ -279,8 +282,6 @@ fn id_of(office: Firm, person: Person) -> Text {
   copy (everyone.first_where(it => it.email.starts_with("{person.name}@"))
     else panic("not listed")).id
 }
-
-fn download(office: Firm) -> Text { office.lena.send(Server.working_paper.as_csv(office.id)) }
 
 fn all_details(office: Firm) -> List<LineDetails> {
   office.lena.send(Server.board.lines(office.id)).map(line => line.details)

@@ -1,18 +1,13 @@
 // What a lead has ticked and typed outlasts a removal that's refused.
 import calls { Edit, Seen }
-import test_tabs { BrowserTab, css }
+import test_tabs { css }
 import server/scenarios { wait }
-import ./firm { Firm, acme_audit, claim_named, details, newest_entry }
+import ./firm { Firm, acme_audit, claim_named, details, newest_entry, ticked }
 import ./lines { ChosenLine }
 import ./main { play }
 import ./board
 
 with scenarios, test_tabs
-
-// The names of the lines that are ticked.
-pub fn ticked(tab: BrowserTab) -> List<Text> {
-  tab.texts(css("tbody tr:has(input:checked) strong"))
-}
 
 test "the ticks stay when a line is claimed before its removal is confirmed" {
   play(() => {

@@ -1,12 +1,13 @@
 // What a revised report does to an audit, and when it's refused.
 import calls { Edit }
 import tasks
-import server/scenarios { TestClient }
+import server/scenarios
 import ../share/sheet { read_sheet }
 import ./account { signed_in }
 import ./board
 import ./firm {
-  Firm, audit_with, check_named, claim_named, details, line_named, listed, newest_entry, sign,
+  Firm, audit_with, check_named, claim_named, details, line_named, listed, look, newest_entry,
+  refusal, report_refusal, revise, saving, sign, summary, totals,
 }
 import ./main { play }
 import ./people { invited }
@@ -42,68 +43,10 @@ pub fn stuck_audit() -> Firm {
   firm
 }
 
-pub fn look(firm: Firm, text: Str) -> Comparison {
-  match firm.lena.send(Server.revising.preview(firm.id, read_sheet(text).lines)) {
-    :ready(shown) => shown
-    :refused(_) => panic("the report can't be saved")
-  }
-}
-
-// What a lead would be saving, which is nothing if the report is refused.
-pub fn seen_differences(
-  lead: TestClient,
-  id: Str,
-  report: List<LineDetails>,
-) -> Seen<List<Difference>> {
-  match lead.send(Server.revising.preview(id, report)) {
-    :ready(shown) => Seen.of(shown.differences)
-    :refused(_) => Seen.of(List<Difference>())
-  }
-}
-
-// The call that saves a report, as Lena sees it now.
-fn saving(firm: Firm, text: Str) -> calls.ExportCall<()> {
-  seen = Seen.of(look(firm, text).differences)
-  Server.revising.save(firm.id, read_sheet(text).lines, seen, "Reissued in March.")
-}
-
-pub fn revise(firm: Firm, text: Str) {
-  shown = look(firm, text).outcome
-  firm.lena.send(saving(firm, text))
-  expect firm.lena.send(Server.audits.one(firm.id)) == shown
-}
-
-// The errors remaining, the errors cleared and the tonnes taken out.
-pub fn totals(firm: Firm) -> (Int, Int, Int) {
-  audit = firm.ann.send(Server.audits.one(firm.id))
-  (audit.tally.errors(), audit.tally.cleared, audit.taken_out)
-}
-
-// Expects the save to be refused with nothing changed, and returns why.
-fn refusal(
-  firm: Firm,
-  sender: TestClient,
-  report: List<LineDetails>,
-  seen: List<Difference> = [],
-) -> Text {
-  before =
-    (firm.ann.send(Server.board.lines(firm.id)), totals(firm), newest_entry(firm.ann, firm.id))
-  sender.send(Server.revising.save(firm.id, report, Seen.of(seen), "Reissued.")) catch error {
-    expect (
-      firm.ann.send(Server.board.lines(firm.id)),
-      totals(firm),
-      newest_entry(firm.ann, firm.id),
-    ) == before
-    return error.message
-  }
-
-  panic("it was saved")
-}
-
 test "a checked line takes its new figure, and keeps its number, spelling and result" {
   play(() => {
     firm = stuck_audit()
-    Firm { id, lena, ann, .. } = firm
+    Firm { id, ann, .. } = firm
     (before, shown) = (line_named(ann, id, "Gas"), look(firm, gas_corrected))
     expect (shown.differences.size, shown.unchanged_count) == (1, 4) and totals(firm) == (150, 0, 0)
 
@@ -112,7 +55,7 @@ test "a checked line takes its new figure, and keeps its number, spelling and re
       == board.ShownLine { ..before, details: details("Gas", 820), status: :agreed, error: 0 }
     expect before.first_checked == 900
     expect totals(firm) == (70, 80, 80) and listed(ann, id) == ["Freight", "Waste"]
-    expect refusal(firm, lena, read_sheet(gas_corrected).lines) == "This report changes nothing."
+    expect report_refusal(firm, gas_corrected) == "This report changes nothing."
   })
 }
 
@@ -136,9 +79,9 @@ test "one entry has the reason and every difference, and a signed audit takes no
     ]
 
     check_named(ann, id, "Freight", 250)
-    seen = look(firm, first_report).differences
+    call = saving(firm, first_report)
     sign(lena, id)
-    expect refusal(firm, lena, read_sheet(first_report).lines, seen: seen).contains("signed off")
+    expect refusal(firm, lena, call).contains("signed off")
     lena.send(Server.signing.reopen(id, "They've reissued it again."))
     revise(firm, first_report)
     expect line_named(ann, id, "Travel").number == 7
@@ -150,7 +93,7 @@ test "a line that gets worse clears nothing, and going back gives back nothing t
     firm = stuck_audit()
     revise(firm, report_with([("Gas", "Gas,1,780"), ("Fleet", "Fleet,1,400")]))
     expect totals(firm) == (210, 40, 220)
-    expect firm.ann.send(Server.audits.one(firm.id)).tally.understated == 210
+    expect summary(firm).tally.understated == 210
     revise(firm, first_report)
     expect totals(firm) == (150, 0, 220)
   })
@@ -159,13 +102,13 @@ test "a line that gets worse clears nothing, and going back gives back nothing t
 test "a missing checked line stays at 0 t, and what's cleared follows a correction" {
   play(() => {
     firm = stuck_audit()
-    Firm { id, lena, ann, .. } = firm
+    Firm { id, ann, .. } = firm
     no_fleet = report_with([("Fleet", "")])
     revise(firm, no_fleet)
     expect line_named(ann, id, "Fleet").details.reported == 0 and totals(firm) == (650, 0, 500)
     expect newest_entry(ann, id).differences
       == ["“Fleet” (Scope 1): from 500 t to 0 t, as it's checked but missing"]
-    expect refusal(firm, lena, read_sheet(no_fleet).lines) == "This report changes nothing."
+    expect report_refusal(firm, no_fleet) == "This report changes nothing."
 
     change = Edit.of(Finding { supported: 570 }, Finding { supported: 0, note: "It was sold." })
     _ = ann.send(Server.results.correct(id, 2, change))
@@ -181,19 +124,18 @@ test "a row in another scope is another line" {
     expect gas.map(line => (line.number, Int(line.details.reported), line.status))
       == [(6, 900, :to_check), (1, 0, :understated)]
     expect totals(firm) == (890, 0, 900)
-    expect firm.ann.send(Server.audits.one(firm.id)).tally.unchecked == 1_270
+    expect summary(firm).tally.unchecked == 1_270
   })
 }
 
 test "a report can't change or omit a claimed line, which stays with its holder" {
   play(() => {
     firm = stuck_audit()
-    Firm { id, lena, bo, .. } = firm
+    Firm { id, bo, .. } = firm
     claim_named(bo, id, "Travel")
     hold_id = line_named(bo, id, "Travel").hold_id
     for travel in ["Travel,1,35", ""] {
-      report = read_sheet(report_with([("Gas", "Gas,1,820"), ("Travel", travel)])).lines
-      expect refusal(firm, lena, report)
+      expect report_refusal(firm, report_with([("Gas", "Gas,1,820"), ("Travel", travel)]))
         == "A claimed line can't be changed or left out, and bo holds “Travel” (Scope 1)."
     }
 
@@ -206,12 +148,12 @@ test "a report can't change or omit a claimed line, which stays with its holder"
 test "only a lead on the team revises, with a report that has lines and no duplicate" {
   play(() => {
     firm = stuck_audit()
-    (report, seen) = (read_sheet(gas_corrected).lines, look(firm, gas_corrected).differences)
+    call = saving(firm, gas_corrected)
     (mal, _) = invited("mal", :lead)
-    expect refusal(firm, firm.ann, report, seen: seen) == "Only a lead auditor can do that."
-    expect refusal(firm, mal, report, seen: seen).contains("you aren't on its team")
-    expect refusal(firm, firm.lena, []) == "This report has no lines."
-    expect refusal(firm, firm.lena, report + [details("waste", 40)], seen: seen)
+    expect refusal(firm, firm.ann, call) == "Only a lead auditor can do that."
+    expect refusal(firm, mal, call).contains("you aren't on its team")
+    expect report_refusal(firm, "") == "This report has no lines."
+    expect report_refusal(firm, "{gas_corrected}\nwaste,1,40")
       == "This report has “waste” twice in Scope 1."
   })
 }
@@ -221,7 +163,7 @@ test "a report is refused if its differences have changed, but not for other wor
     firm = stuck_audit()
     Firm { id, lena, ann, .. } = firm
     no_waste = report_with([("Waste", "")])
-    seen = look(firm, no_waste).differences
+    stale = saving(firm, no_waste)
     waste = each(details("Waste", 45), details("Refuse", 40), details("Waste", 40))
     if waste == details("Waste", 40) {
       check_named(ann, id, "Waste", 40)
@@ -230,7 +172,7 @@ test "a report is refused if its differences have changed, but not for other wor
         .send(Server.lines.update(id, 4, Edit.of(details("Waste", 40), waste), none))
     }
 
-    expect refusal(firm, lena, read_sheet(no_waste).lines, seen: seen).contains("changed")
+    expect refusal(firm, lena, stale).contains("changed")
     call = saving(firm, no_waste)
     check_named(ann, id, "Freight", 300)
     lena.send(call)
@@ -242,7 +184,7 @@ test "before any claim, a report takes nothing out" {
   play(() => {
     firm = five_line_audit()
     revise(firm, report_with([("Gas", "Gas,1,800"), ("Fleet", "")]))
-    audit = firm.ann.send(Server.audits.one(firm.id))
+    audit = summary(firm)
     expect (audit.tally.reported, audit.taken_out, audit.has_begun) == (1_170, 0, false)
   })
 }

@@ -6,11 +6,12 @@ import ../share/line_details { Title }
 import ./account { signed_in }
 import ./firm {
   Firm, audit_with, claim_named, details, line_named, release_named, rows, set_allowance, sign,
+  totals,
 }
 import ./lines
 import ./main { play }
 import ./results { Finding }
-import ./revising { five_line_audit, gas_corrected, report_with, stuck_audit, totals }
+import ./revising { five_line_audit, gas_corrected, report_with, stuck_audit }
 import ./signing
 import ./claiming
 

@@ -5,15 +5,14 @@ import server/scenarios { kill, start, wait }
 import ./account { signed_in }
 import ./audits { Subject }
 import ./firm {
-  Firm, acme_audit, audit_with, check_named, claim_named, complete_audit, details, line_named,
-  release_named, rows, seen_totals, set_allowance, sign,
+  Firm, acme_audit, audit_with, check_named, claim_named, complete_audit, details, download,
+  line_named, release_named, rows, seen_totals, set_allowance, sign,
 }
 import ./main { play }
 import ./results { Finding }
 import ./board
 import ./lines
 import ./team
-import ./working_paper
 
 with scenarios
 
@@ -163,14 +162,14 @@ test "a signed audit keeps its people's names until it's reopened" with test_tab
     check_named(ann, id, "Gas", 900)
     check_named(bo, id, "Fleet", 500)
     sign(lena, id)
-    download = lena.send(Server.working_paper.as_csv(id))
+    as_signed = download(lena, id)
     change_names(firm)
     if each(false, true) {
       kill()
       start([])
     }
 
-    expect lena.send(Server.working_paper.as_csv(id)) == download
+    expect download(lena, id) == as_signed
     check_names(firm, "lena", "ann", "bo")
     tab = ann.open_tab("/audits/{id}")
     expect tab.has_text(css(".standing"), "lena signed this audit off")

@@ -3,23 +3,20 @@ import calls { Edit }
 import tasks
 import server/scenarios { kill, start }
 import ../share/figures { Tally }
-import ../share/sheet { read_sheet }
 import ./account { signed_in }
 import ./audits { Summary }
 import ./board { ShownLine }
 import ./claiming
 import ./firm {
-  Firm, audit_with, check_named, claim_named, details, held, line_named, listed, release_named,
-  removal, seen_totals, sign,
+  Firm, audit_with, check_named, claim_named, details, download, everything, held, line_named,
+  listed, refusal, release_named, removal, report_refusal, revise, seen_totals, sign, summary,
 }
-import ./history { HistoryPage }
+import ./history
 import ./lines
 import ./main { play }
 import ./people { invited }
 import ./results { Finding }
-import ./revising { revise, seen_differences }
 import ./signing
-import ./working_paper
 
 with scenarios
 
@@ -55,18 +52,8 @@ pub fn withdrawing(firm: Firm, number: Int) -> calls.ExportCall<()> {
   Server.spot_checks.withdraw(firm.id, number, Seen.of(Note(suspicion)), "They sold the jet.")
 }
 
-fn summary(firm: Firm) -> Summary { firm.bo.send(Server.audits.one(firm.id)) }
-
 fn entries(firm: Firm) -> List<(Text, Text)> {
   firm.bo.send(Server.history.list(firm.id, none)).entries.map(it => (it.deed, it.note))
-}
-
-fn everything(firm: Firm) -> (Summary, List<ShownLine>, HistoryPage) {
-  (
-    summary(firm),
-    firm.bo.send(Server.board.lines(firm.id)),
-    firm.bo.send(Server.history.list(firm.id, none)),
-  )
 }
 
 test "a spot check is listed, changes no total, and outlasts a restart and a claim" {
@@ -133,10 +120,9 @@ test "a spot check stays with its line through an edit, and the download only li
   play(() => {
     firm = leaky_audit()
     Firm { id, lena, .. } = firm
-    before = lena.send(Server.working_paper.as_csv(id))
+    before = download(lena, id)
     ask_for(firm, travel)
-    expect lena.send(Server.working_paper.as_csv(id))
-      == before.replace("30,,,left out", "30,,,to check")
+    expect download(lena, id) == before.replace("30,,,left out", "30,,,to check")
 
     change = Edit.of(details("Travel", 30), details("Flights", 3))
     _ = lena.send(Server.lines.update(id, travel, change, none))
@@ -270,14 +256,6 @@ test "a result is saved whether or not a withdrawal gets there first" {
 const not_removable =
   "A line can't be removed until its spot check is withdrawn, and there's one on"
 
-fn expect_refusal(firm: Firm, text: Str, why: Str) {
-  (id, report, before) = (firm.id, read_sheet(text).lines, everything(firm))
-  expect firm.lena.send(Server.revising.preview(id, report)) == :refused(why)
-  saving = Server.revising.save(id, report, seen_differences(firm.lena, id, report), "Reissued.")
-  expect firm.lena.send(saving) fails e and e.message == why
-  expect everything(firm) == before
-}
-
 test "a spot check keeps its line from being removed, and stays with it through a revised report" {
   play(() => {
     firm = leaky_audit()
@@ -287,10 +265,8 @@ test "a spot check keeps its line from being removed, and stays with it through 
 
     (others, why) =
       ("Gas,1,900\nWaste,1,40\nTravel,1,30\nLeaks,1,0", "{not_removable} “Fleet” (Scope 1).")
-    expect_refusal(firm, others, why)
-    before = everything(firm)
-    expect lena.send(removal(firm, ["Waste", "Fleet"], "Sold.")) fails e and e.message == why
-    expect everything(firm) == before
+    expect report_refusal(firm, others) == why
+    expect refusal(firm, lena, removal(firm, ["Waste", "Fleet"], "Sold.")) == why
 
     revise(firm, "{others}\nFleet,1,5")
     expect summary(firm).taken_out == 0 and listed(lena, id) == ["Gas", "Fleet"]
@@ -317,11 +293,8 @@ test "a refused removal names every spot check, and a refused report every claim
     claim_named(firm.ann, firm.id, "Gas")
     why = "{not_removable} “Travel” (Scope 1), and “Leaks” (Scope 1)."
     expect firm.lena.send(removal(firm, ["Travel", "Leaks"], "Sold.")) fails e and e.message == why
-    expect_refusal(
-      firm,
-      "Fleet,1,500\nLeaks,2,0",
-      "A claimed line can't be changed or left out, and ann holds “Gas” (Scope 1). {why}",
-    )
+    expect report_refusal(firm, "Fleet,1,500\nLeaks,2,0")
+      == "A claimed line can't be changed or left out, and ann holds “Gas” (Scope 1). {why}"
   })
 }
 

@@ -4,16 +4,13 @@ import tasks
 import test_tabs { css }
 import server/scenarios { kill, start, wait }
 import ../share/figures { Tonnes }
-import ./audits
 import ./firm {
-  Firm, audit_with, check_named, claim_named, details, line_named, release_named, removal,
-  seen_totals,
+  Firm, audit_with, check_named, claim_named, details, download, line_named, release_named, removal,
+  seen_totals, side_totals, summary, ticked,
 }
 import ./lines { Reason }
 import ./main { play }
-import ./removing { ticked }
 import ./signing
-import ./working_paper
 
 with scenarios, test_tabs
 
@@ -32,17 +29,10 @@ fn set_tonnes(firm: Firm, name: Str, reported: Tonnes, reason: Reason?) {
   _ = firm.lena.send(Server.lines.update(firm.id, line.number, change, reason))
 }
 
-fn taken_out(firm: Firm) -> Int { firm.ann.send(Server.audits.one(firm.id)).taken_out }
+fn taken_out(firm: Firm) -> Int { summary(firm).taken_out }
 
 fn last_row(firm: Firm) -> Text {
-  Text(firm.ann.send(Server.working_paper.as_csv(firm.id)).lines().last() else panic("no rows"))
-}
-
-// The total as an assistant sees it on each screen that has one.
-fn shown_totals(firm: Firm) -> List<Text> {
-  ["/", "/audits/{firm.id}", "/audits/{firm.id}/lines"].flat_map(
-    path => firm.ann.open_tab(path).texts(css(".taken-out"))
-  )
+  Text(download(firm.ann, firm.id).lines().last() else panic("no rows"))
 }
 
 test "nothing needs a reason until the first claim, which counts even if it's handed back" {
@@ -51,13 +41,14 @@ test "nothing needs a reason until the first claim, which counts even if it's ha
     Firm { id, lena, ann, .. } = firm
     lena.send(removal(firm, ["Fleet"], none))
     set_tonnes(firm, "Freight", 30, none)
-    expect shown_totals(firm) == [] and last_row(firm) == "Taken out since work began (t),0"
+    expect side_totals(firm) == ["", "", ""]
+      and last_row(firm) == "Taken out since work began (t),0"
 
     claim_named(ann, id, "Gas")
     release_named(ann, id, "Gas")
     expect lena.send(removal(firm, ["Waste"], none)) fails e and e.message == no_reason
     lena.send(removal(firm, ["Waste"], "Counted under Gas"))
-    expect shown_totals(firm) == List.filled(3, Text("Taken out since work began: 40 t"))
+    expect side_totals(firm) == List.filled(3, Text("Taken out since work began: 40 t"))
   })
 }
 
@@ -196,7 +187,7 @@ test "the sign-off and the download give the total, which outlasts a restart and
     kill()
     start([])
     firm.lena.send(Server.signing.reopen(firm.id, "A late invoice came."))
-    expect shown_totals(firm) == List.filled(3, Text("Taken out since work began: 770 t"))
+    expect side_totals(firm) == List.filled(3, Text("Taken out since work began: 770 t"))
   })
 }
 
@@ -223,7 +214,7 @@ test "the total can still be seen and downloaded when every line has gone" {
     claim_named(ann, id, "Gas")
     release_named(ann, id, "Gas")
     lena.send(removal(firm, ["Gas", "Fleet", "Freight", "Waste"], "The wrong year's report"))
-    expect shown_totals(firm) == List.filled(3, Text("Taken out since work began: 1,740 t"))
+    expect side_totals(firm) == List.filled(3, Text("Taken out since work began: 1,740 t"))
     expect ann.open_tab("/audits/{id}/lines").is_visible("Download")
   })
 }

@@ -1,6 +1,6 @@
 #!/usr/bin/env python3
 # Runs an audit of the most lines, with the longest names and amounts, through the built server.
-import tempfile, urllib.error
+import tempfile
 from built_server import call, refusal_of, serving
 
 LINE_COUNT = 2_000
@@ -29,11 +29,7 @@ def take_out_the_rest(audit):
         for line in call("board/lines", audit_id=audit)[1:]
     ]
     for reason in [None, "\u200b"]:
-        try:
-            call("lines/remove", audit_id=audit, seen=rest, reason=reason)
-            raise SystemExit("Lines were removed with no reason.")
-        except urllib.error.HTTPError as refusal:
-            assert refusal.code == 400
+        refusal_of("lines/remove", audit_id=audit, seen=rest, reason=reason)
 
     call("lines/remove", audit_id=audit, seen=rest, reason="🏭" * 1_000)
     total = sum(MOST_TONNES - i for i in range(1, LINE_COUNT))
@@ -75,11 +71,7 @@ def run_revisions():
     swapped = report("c")[:1] + report("b", less=7)[1:]
     too_many = "An audit can have up to 2,000 lines."
     assert call("revising/preview", audit_id=audit, report=swapped) == {"refused": too_many}
-    try:
-        call("revising/save", audit_id=audit, report=swapped, seen=[], reason="Swapped.")
-        raise SystemExit("An audit was left with too many lines.")
-    except urllib.error.HTTPError as refusal:
-        assert too_many in refusal.read().decode()
+    assert too_many in refusal_of("revising/save", audit_id=audit, report=swapped, seen=[], reason="Swapped.")
     assert len(call("board/lines", audit_id=audit)) == LINE_COUNT
 
 
