@@ -2,7 +2,8 @@
 import test_tabs { BrowserTab, css }
 import server/scenarios { wait }
 import ./firm {
-  Firm, acme_audit, check_named, claim_named, complete_audit, empty_audit, rows, set_allowance,
+  Firm, acme_audit, audit_with, check_named, claim_named, complete_audit, details, empty_audit,
+  rows, set_allowance,
 }
 import ./main { play }
 
@@ -123,5 +124,14 @@ test "the drawings are to scale" with test_tabs {
     wait(2s)
     expect tab.texts(css(".spending .danger")) == ["Over the allowance", "10 t"]
     expect styles(tab, [".bar .is-error", ".bar i"]) == ["width: 100%;", "left: 80%;"]
+  })
+}
+
+test "the chart has a column for each line, up to the 48 largest" with test_tabs {
+  (count, heading) = each((48, "The report, largest first"), (49, "The 48 largest lines"))
+  play(() => {
+    Firm { id, lena, .. } = audit_with(List.filled_by(count, i => details("Site {i}", 10)))
+    tab = lena.open_tab("/audits/{id}")
+    expect tab.is_visible(heading) and tab.count(css(".line-columns > div")) == 48
   })
 }

@@ -91,6 +91,14 @@ test "a name with an extra space is a duplicate, but only in its own scope" {
   })
 }
 
+test "a raised digit makes another name, and a blank symbol counts as a space" {
+  play(() => {
+    Firm { id, lena, .. } = audit_with([details("Area m²", 9), details("Area m2", 9)])
+    expect lena.send(Server.lines.add(id, [details("Area\u{2800}m2", 9)])) fails e
+      and e.message == "Scope 1 already has a line called “Area\u{2800}m2”."
+  })
+}
+
 // ## Any spelling
 // These lists come from Unicode, and not from the code that compares names.
 

@@ -1,11 +1,15 @@
 // What the team sees of a spot check, and how a lead asks for one and withdraws it.
+import calls { Edit }
 import test_tabs { BrowserTab, css }
 import server/scenarios { wait }
-import ./firm { Firm, check_named, claim_named, line_named, rows }
+import ./account
+import ./firm {
+  Firm, audit_with, check_named, claim_named, details, line_named, release_named, rows, sign,
+}
 import ./history
 import ./main { play }
 import ./spot_checks {
-  agreed_audit, ask_for, fleet, leaks, leaky_audit, suspicion, travel, withdrawing,
+  agreed_audit, ask_for, fleet, leaks, leaky_audit, suspicion, travel, waste, withdrawing,
 }
 
 with scenarios, test_tabs
@@ -81,6 +85,45 @@ test "a lead withdraws a spot check on All lines, and the history shows both rea
       "lena asked for a spot check on “Travel” (Scope 1)",
       suspicion,
     ]
+  })
+}
+
+// Ann has agreed Gas, and Bo holds Waste for a spot check that the list doesn't otherwise need.
+fn held_spot_check() -> Firm {
+  firm = audit_with([details("Gas", 900), details("Fleet", 50), details("Waste", 10)])
+  check_named(firm.ann, firm.id, "Gas", 900)
+  ask_for(firm, waste)
+  claim_named(firm.bo, firm.id, "Waste")
+  firm
+}
+
+test "a lead who withdraws a claimed spot check sees that the line stays, and isn't needed" {
+  play(() => {
+    Firm { id, lena, .. } = held_spot_check()
+    tab = lena.open_tab("/audits/{id}")
+    expect tab.texts(css(".others strong, .others small.warning")) == ["Waste"]
+    tab.click("All lines")
+    tab.click("Withdraw the spot check on Waste")
+    expect tab.is_visible("The line stays with bo.")
+    tab.type("Reason", "Explained.")
+    tab.click("Withdraw it")
+    tab.click("Work list")
+    expect tab.is_visible("With the team")
+    expect tab.texts(css(".others strong, .others small.warning")) == ["Waste", "No longer needed"]
+  })
+}
+
+test "once that's signed off, the Team tab only keeps the name of someone who entered a result" {
+  play(() => {
+    firm = held_spot_check()
+    Firm { id, lena, ann, bo, .. } = firm
+    lena.send(withdrawing(firm, waste))
+    release_named(lena, id, "Waste")
+    sign(lena, id)
+    _ = ann.send(Server.account.rename(Edit.of("ann", "Ann Whitlock")))
+    _ = bo.send(Server.account.rename(Edit.of("bo", "Bo Lindqvist")))
+    expect lena.open_tab("/audits/{id}/team").texts(css("main li strong"))
+      == ["lena", "ann", "Bo Lindqvist"]
   })
 }
 

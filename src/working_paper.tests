@@ -1,6 +1,6 @@
 import test_tabs
 import server/scenarios { wait }
-import ./firm { Firm, acme_audit, check_named, claim_named, details }
+import ./firm { Firm, acme_audit, audit_with, check_named, claim_named, details, download }
 import ./lines
 import ./main { play }
 
@@ -52,5 +52,12 @@ test "a spreadsheet won't take a source or a note for a number or a date" with s
     check_named(ann, id, "3-4", 900, note: "0040063813339312")
     expect ann.send(Server.working_paper.as_csv(id)).lines()[1]
       == `"7","'3-4","Scope 1","900","900","0","agreed","ann","'0040063813339312","900"`
+  })
+}
+
+test "a date that has a month's name isn't marked" with scenarios {
+  play(() => {
+    Firm { id, ann, .. } = audit_with([details("Mar 1", 900)])
+    expect download(ann, id).lines()[1] == "1,Mar 1,Scope 1,900,,,to check,,,"
   })
 }

@@ -45,6 +45,21 @@ def run_look_alikes():
     assert saved == [line("Natural gas", 900), line("Fleet", 45)]
 
 
+def run_renaming():
+    audit = audit_of("Twins")
+
+    def rename(was, now):
+        call("lines/update", audit_id=audit, number=2, change={"was": line(was, 500), "now": line(now, 500)})
+
+    report = [line("Natural gas", 880), line("Boiler gas", 500)]
+    rename("Natural  gas", "NATURAL  GAS")
+    assert "lines 1 and 2 are both" in call("revising/preview", audit_id=audit, report=report)["refused"]
+
+    rename("NATURAL  GAS", "Boiler gas")
+    shown = call("revising/preview", audit_id=audit, report=report)["ready"]
+    assert (len(shown["differences"]), shown["unchanged_count"]) == (1, 1)
+
+
 def run_signed_audit():
     audit = audit_of("Signed")
 
@@ -61,9 +76,10 @@ def run_signed_audit():
     assert names() == ("Lena", "Lena")
 
 
-with tempfile.TemporaryDirectory() as folder:
-    with tarfile.open(pathlib.Path(__file__).with_name("older_release.tar.gz")) as archive:
-        archive.extractall(folder)
-    with serving(folder):
-        run_look_alikes()
-        run_signed_audit()
+# Each run starts from the data as it was saved.
+for run in [run_look_alikes, run_renaming, run_signed_audit]:
+    with tempfile.TemporaryDirectory() as folder:
+        with tarfile.open(pathlib.Path(__file__).with_name("older_release.tar.gz")) as archive:
+            archive.extractall(folder)
+        with serving(folder):
+            run()
