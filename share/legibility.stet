@@ -32,15 +32,15 @@ pub fn is_legible(text: Str) -> Bool {
   shows_something(text)
 }
 
-// For comparing two texts. It leaves out what a reader may not notice: case, spaces, invisible
-// characters and letters' widths.
-pub fn as_read(text: Str) -> Text {
+// Two people's names, or two notes, are the same if they have the same key. It leaves out all that
+// someone could hide behind: case, spaces, invisible characters and letters' widths.
+pub fn person_or_note_key(text: Str) -> Text {
   unicode.name_key(unicode.split_where(unicode.nfkc(text), c => not is_visible(c)).join(""))
 }
 
-// For comparing texts in which "1 12" isn't "11 2", and "m²" isn't "m2". It leaves out only case
-// and invisible characters, and has one plain space between each word and the next.
-pub fn as_words(text: Str) -> Text {
+// The same for a line's name or scope, in which "1 12" isn't "11 2", and "m²" isn't "m2". It leaves
+// out only case and invisible characters, and has one plain space between each word and the next.
+pub fn line_text_key(text: Str) -> Text {
   shown = unicode.split_where(text, c => not (is_visible(c) or is_gap(c))).join("")
   words = unicode.split_where(shown, is_gap).filter(word => not word.is_empty())
   unicode.name_key(words.join(" "))

@@ -2,7 +2,7 @@
 import csv
 import unicode
 import ./figures { Tonnes }
-import ./legibility { as_words }
+import ./legibility { line_text_key }
 import ./line_details { LineDetails, Scope, Title }
 
 // Every row that isn't blank gives the header, a line or a problem, and the page shows all three,
@@ -117,7 +117,7 @@ fn read_row(row: Row, allows_commas: Bool) -> LineDetails {
 }
 
 fn read_scope(cell: Str) -> Scope? {
-  words = as_words(cell)
+  words = line_text_key(cell)
   Scope.from_name("scope_{(words.strip_prefix("scope") else words).trim()}")
 }
 

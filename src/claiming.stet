@@ -33,7 +33,7 @@ fn hand_out(edit db: State, edit tx: Tx, viewer: Viewer, number: Int) {
   hold = Hold { id: tx.new_id(), user_id: tx.user_id, since: tx.now }
   db.put_line(viewer.audit_id(), number, Line { ..line, work: :claimed(hold) })
   note_claim(edit db, viewer)
-  history.record(edit db, edit tx, viewer.audit_id(), "claimed {line.full_title()}")
+  history.record(edit db, edit tx, viewer.audit_id(), "claimed {line.details.name_and_scope()}")
 }
 
 fn check_claimable(db: State, viewer: Viewer, number: Int, line: Line) {
@@ -41,13 +41,16 @@ fn check_claimable(db: State, viewer: Viewer, number: Int, line: Line) {
 
   match line.work {
     :open => {}
-    :checked(_) => fail calls.invalid("{line.title()} has already been checked.")
-    :claimed(hold) =>
-      fail calls.invalid("{account.name_of(db, hold.user_id)} has already claimed {line.title()}.")
+    :checked(_) => fail calls.invalid("{line.details.quoted_name()} has already been checked.")
+    :claimed(hold) => fail calls.invalid(
+      "{account.name_of(db, hold.user_id)} has already claimed {line.details.quoted_name()}."
+    )
   }
 
   if not is_listed(viewer.figures(db), viewer.audit.allowance, number) {
-    fail calls.invalid("{line.title()} isn't on the list now, so it needn't be checked.")
+    fail calls.invalid(
+      "{line.details.quoted_name()} isn't on the list now, so it needn't be checked."
+    )
   }
 }
 
@@ -70,9 +73,9 @@ export mutation release(
   db.put_line(audit_id, number, Line { ..line, work: :open })
   note_claim(edit db, viewer)  // The claim may have been made under an earlier release.
   deed = if viewer.is_user(holder_id) {
-    "handed back {line.full_title()}"
+    "handed back {line.details.name_and_scope()}"
   } else {
-    "took {line.full_title()} back from {account.name_of(db, holder_id)}"
+    "took {line.details.name_and_scope()} back from {account.name_of(db, holder_id)}"
   }
 
   history.record(edit db, edit tx, audit_id, deed)
@@ -85,5 +88,5 @@ fn note_claim(edit db: State, viewer: Viewer) {
 // Refuses a call about an earlier claim on this line, as from a screen that's behind.
 pub fn current_hold(line: Line, hold_id: Str) -> Hold {
   if line.work is :claimed(hold) and hold.id == hold_id { return hold }
-  fail calls.invalid("That claim on {line.title()} has ended, so nothing was saved.")
+  fail calls.invalid("That claim on {line.details.quoted_name()} has ended, so nothing was saved.")
 }

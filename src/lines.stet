@@ -3,7 +3,7 @@ import calls { Edit, Seen }
 import unicode
 import server/backend { Tx, User }
 import server/private_rows { Private }
-import ../share/legibility { as_words, shows_something }
+import ../share/legibility { line_text_key, shows_something }
 import ../share/line_details { LineDetails, Scope, max_lines }
 import ../share/wording { tonnes }
 import ./access { Viewer }
@@ -76,7 +76,7 @@ export mutation update(
 
   db.put_line(audit_id, number, Line { ..line, details })
 
-  deed = "changed {describe(saved)} to {describe(details)}"
+  deed = "changed {saved.name_scope_and_tonnes()} to {details.name_scope_and_tonnes()}"
   history.record(edit db, edit tx, audit_id, deed, note: note)
   details
 }
@@ -120,7 +120,12 @@ export mutation remove(
   }
 
   // The history is the only place where these lines can still be read.
-  each_line = if removed.size > 1 { removed.map(describe).join(", ") } else { "" }
+  each_line = if removed.size > 1 {
+    removed.map(line => line.name_scope_and_tonnes()).join(", ")
+  } else {
+    ""
+  }
+
   deed = "removed {summarize(removed)}"
   history.record(edit db, edit tx, audit_id, deed, detail: each_line, note: note)
 }
@@ -128,13 +133,14 @@ export mutation remove(
 fn check_no_spot_checks(saved: Map<Int, Line>, numbers: Set<Int>) {
   doubted = saved.filter((number, line) => numbers.has(number) and line.spot_check is not none)
   if not doubted.is_empty() {
-    fail calls.invalid(spot_check_refusal(doubted.map((_, line) => line.full_title())))
+    fail calls.invalid(spot_check_refusal(doubted.map((_, line) => line.details)))
   }
 }
 
-// Why the lines that have these titles can't be removed.
-pub fn spot_check_refusal(titles: [Text]) -> Text {
-  "A line can't be removed until its spot check is withdrawn, and there's one on {titles.join(", and ")}."
+// Why these lines, which have spot checks, can't be removed.
+pub fn spot_check_refusal(doubted: [LineDetails]) -> Text {
+  named = doubted.map(line => line.name_and_scope())
+  "A line can't be removed until its spot check is withdrawn, and there's one on {named.join(", and ")}."
 }
 
 // Accounts for tonnes that leave an audit whose work has begun.
@@ -149,17 +155,19 @@ fn take_out(edit db: State, lead: Viewer, amount: Int, reason: Str) {
 fn unclaimed_line(db: State, lead: Viewer, number: Int) -> Line {
   line = lead.line(db, number)
   if line.work is not :open {
-    fail calls.invalid("{line.title()} has been claimed or checked, so it can't be changed.")
+    fail calls.invalid(
+      "{line.details.quoted_name()} has been claimed or checked, so it can't be changed."
+    )
   }
 
   line
 }
 
 // Refusing a repeated name keeps a sheet that's pasted twice from doubling the report. `others` may
-// have repeats of their own, since earlier releases let in names that only look the same.
+// have duplicates of their own, since earlier releases let some in.
 fn check_names_are_free(named: [LineDetails], others: [LineDetails]) {
   if first_repeat(named, taken: Set.of(others.map(key_of))) is some(line) {
-    fail calls.invalid("{line.scope.title} already has a line called “{line.name}”.")
+    fail calls.invalid("{line.scope.title} already has a line called {line.quoted_name()}.")
   }
 }
 
@@ -172,7 +180,7 @@ pub fn check_count(line_count: Int) {
 // Two lines that have the same key are duplicates.
 pub type LineKey = (Scope, Text)
 
-pub fn key_of(line: LineDetails) -> LineKey { (line.scope, as_words(line.name)) }
+pub fn key_of(line: LineDetails) -> LineKey { (line.scope, line_text_key(line.name)) }
 
 // The first line whose key is taken, or is an earlier line's.
 pub fn first_repeat(all_lines: [LineDetails], take taken: Set<LineKey> = Set()) -> LineDetails? {
@@ -187,12 +195,8 @@ pub fn first_repeat(all_lines: [LineDetails], take taken: Set<LineKey> = Set()) 
   none
 }
 
-fn describe(line: LineDetails) -> Text {
-  "“{line.name}” ({line.scope.title}, {tonnes(line.reported)})"
-}
-
 fn summarize(lines: [LineDetails]) -> Text {
-  if lines is [only] { return describe(only) }
+  if lines is [only] { return only.name_scope_and_tonnes() }
   "{lines.size} lines, of {tonnes(lines.sum(line => line.reported))} in all"
 }
 

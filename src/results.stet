@@ -1,7 +1,7 @@
 // Entering the amount that the evidence supports, and correcting it.
 import calls { Edit }
 import server/backend { Tx, User }
-import ../share/legibility { as_read, shows_something }
+import ../share/legibility { person_or_note_key, shows_something }
 import ../share/wording { tonnes }
 import ./access
 import ./claiming
@@ -33,7 +33,7 @@ export mutation enter(
     Line { ..line, checked_against: line.details.reported },
     finding,
   )
-  deed = "checked {line.full_title()}, and can support {tonnes(finding.supported)} against {tonnes(line.details.reported)} reported"
+  deed = "checked {line.details.name_and_scope()}, and can support {tonnes(finding.supported)} against {tonnes(line.details.reported)} reported"
   history.record(edit db, edit tx, audit_id, deed, note: finding.note)
 }
 
@@ -48,14 +48,16 @@ export mutation correct(
 ) -> Finding {
   viewer = access.worker(db, user, audit_id)
   line = viewer.line(db, number)
-  :checked(outcome) = line.work else fail calls.invalid("{line.title()} hasn't been checked yet.")
+  :checked(outcome) =
+    line.work else fail calls.invalid("{line.details.quoted_name()} hasn't been checked yet.")
   if not viewer.answers_for(outcome.user_id) {
     fail calls.forbidden("Only a lead or the person who entered a result can correct it.")
   }
 
   finding = change.over(outcome.finding)
   if finding == outcome.finding { return finding }
-  if not shows_something(finding.note) or as_read(finding.note) == as_read(outcome.finding.note) {
+  if not shows_something(finding.note)
+      or person_or_note_key(finding.note) == person_or_note_key(outcome.finding.note) {
     fail calls.invalid("Say in the note why the result has changed.", field: "note")
   }
 
@@ -63,9 +65,9 @@ export mutation correct(
 
   (was, now) = (outcome.finding.supported, finding.supported)
   deed = if was == now {
-    "changed the note on {line.full_title()}"
+    "changed the note on {line.details.name_and_scope()}"
   } else {
-    "corrected {line.full_title()} from {tonnes(was)} to {tonnes(now)}"
+    "corrected {line.details.name_and_scope()} from {tonnes(was)} to {tonnes(now)}"
   }
 
   history.record(edit db, edit tx, audit_id, deed, note: finding.note)

@@ -7,7 +7,7 @@ import server/backend { Tx, User }
 import server/private_rows { Private }
 import ../share/figures { Tonnes }
 import ../share/legibility { shows_something }
-import ../share/line_details { LineDetails, Scope, Title }
+import ../share/line_details { LineDetails, Scope, Title, name_in_scope }
 import ../share/wording { tonnes }
 import ./access { Viewer }
 import ./account
@@ -123,7 +123,7 @@ fn take_in(edit db: State, lead: Viewer, report: [LineDetails]) -> List<Differen
   claim if succeeds { has_just(report, db.lines, id) }
 
   saved = lead.lines(db)
-  check_no_look_alikes(saved)
+  check_no_duplicates(saved)
   matches = match_rows(report, saved)
   Matches { amounts, added } = matches
   check_work_in_hand(db, saved, amounts)
@@ -161,13 +161,13 @@ fn take_in(edit db: State, lead: Viewer, report: [LineDetails]) -> List<Differen
   differences
 }
 
-// Earlier releases let in names that only look the same, and one row would match all such lines.
-fn check_no_look_alikes(saved: Map<Int, Line>) {
+// Earlier releases let in some duplicates, and one row would match them all.
+fn check_no_duplicates(saved: Map<Int, Line>) {
   var first_numbers = Map<LineKey, Int>(), pairs = List<Text>()
   for number, line in saved {
     first = first_numbers.get_or_insert(key_of(line.details), number)
     if first != number {
-      pairs.push("lines {first} and {number} are both {line.full_title()}")
+      pairs.push("lines {first} and {number} are both {line.details.name_and_scope()}")
     }
   }
 
@@ -190,7 +190,7 @@ fn match_rows(report: [LineDetails], saved: Map<Int, Line>) -> Matches {
   if report.is_empty() { fail calls.invalid("This report has no lines.") }
   check_count(report.size)
   if first_repeat(report) is some(row) {
-    fail calls.invalid("This report has “{row.name}” twice in {row.scope.title}.")
+    fail calls.invalid("This report has {row.quoted_name()} twice in {row.scope.title}.")
   }
 
   in_report = Map.of(report, row => (key_of(row), row.reported))
@@ -233,7 +233,7 @@ fn check_work_in_hand(db: State, saved: Map<Int, Line>, amounts: Amounts) {
     every number, line in saved { not disturbs_work(line, amounts.get(number)) }
   }
 
-  var held = List<Text>(), doubted = List<Text>()
+  var held = List<Text>(), doubted = List<LineDetails>()
   for number, line in saved {
     invariant not held.is_empty() or not doubted.is_empty() or every other, done in saved {
       _rest.has(other) or not disturbs_work(done, amounts.get(other))
@@ -241,10 +241,10 @@ fn check_work_in_hand(db: State, saved: Map<Int, Line>, amounts: Amounts) {
 
     if line.work is :claimed(hold) and revised(line, amounts.get(number)) != line {
       holder = account.name_of(db, hold.user_id)
-      held.push("{holder} holds {line.full_title()}")
+      held.push("{holder} holds {line.details.name_and_scope()}")
     }
 
-    if line.spot_check is not none and not amounts.has(number) { doubted.push(line.full_title()) }
+    if line.spot_check is not none and not amounts.has(number) { doubted.push(line.details) }
   }
 
   var sentences = List<Text>()
@@ -339,10 +339,10 @@ fn in_words(differences: [Difference]) -> (Text, List<Text>) {
   claim result.1.size == differences.size
 
   count = differences.size.with_noun("difference", "differences")
-  ("took in a revised report, with {count}", differences.map(describe))
+  ("took in a revised report, with {count}", differences.map(history_row))
 }
 
-fn describe(difference: Difference) -> Text {
+fn history_row(difference: Difference) -> Text {
   Difference { effect, name, scope, was, now, .. } = difference
   change: Text = match (was, now) {
     (some(from), some(to)) => "from {tonnes(from)} to {tonnes(to)}"
@@ -352,5 +352,5 @@ fn describe(difference: Difference) -> Text {
   }
 
   remark = if effect is :checked_and_missing { ", as it's checked but missing" } else { "" }
-  "“{name}” ({scope.title}): {change}{remark}"
+  "{name_in_scope(name, scope)}: {change}{remark}"
 }

@@ -253,7 +253,7 @@ fn corrections_have_reasons(before: State, after: State) -> Bool {
     if outcome == earlier { return true }
     reason = outcome.finding.note
     shows_something(reason)
-      and as_read(reason) != as_read(earlier.finding.note)
+      and person_or_note_key(reason) != person_or_note_key(earlier.finding.note)
       and is_recorded_with(before, after, key.0, note => note == reason)
   })
 }

@@ -18,15 +18,15 @@ export mutation ask(
 ) {
   line = access.lead(db, user, audit_id).line(db, number)
   if line.work is not :open {
-    fail calls.invalid("{line.title()} has already been claimed or checked.")
+    fail calls.invalid("{line.details.quoted_name()} has already been claimed or checked.")
   }
 
   if line.spot_check is not none {
-    fail calls.invalid("{line.title()} already has a spot check.")
+    fail calls.invalid("{line.details.quoted_name()} already has a spot check.")
   }
 
   db.put_line(audit_id, number, Line { ..line, spot_check: reason })
-  deed = "asked for a spot check on {line.full_title()}"
+  deed = "asked for a spot check on {line.details.name_and_scope()}"
   history.record(edit db, edit tx, audit_id, deed, note: reason)
 }
 
@@ -42,9 +42,11 @@ export mutation withdraw(
   reason: Reason,
 ) {
   line = access.lead(db, user, audit_id).line(db, number)
-  seen.check_unchanged(line.spot_check else fail calls.invalid("{line.title()} has no spot check."))
+  seen.check_unchanged(
+    line.spot_check else fail calls.invalid("{line.details.quoted_name()} has no spot check.")
+  )
 
   db.put_line(audit_id, number, Line { ..line, spot_check: none })
-  deed = "withdrew the spot check on {line.full_title()}"
+  deed = "withdrew the spot check on {line.details.name_and_scope()}"
   history.record(edit db, edit tx, audit_id, deed, note: reason)
 }

@@ -7,7 +7,7 @@ import server/private_rows { Private, Reader }
 import server/saved_state
 import server/store
 import ../share/figures { Figure, Progress, Tonnes, tally }
-import ../share/legibility { as_read, is_legible, shows_something }
+import ../share/legibility { is_legible, person_or_note_key, shows_something }
 import ../share/line_details { LineDetails, Title }
 import ../share/work_list { is_listed }
 import ./roles { Role }
@@ -19,12 +19,14 @@ pub type UserName = Text
 // Work is shown under people's names, so nobody may take one that reads like someone else's.
 pub fn is_name_taken(names: store.Table<Text, UserName>, name: Str, user_id: Str) -> Bool {
   claim result == any other_id: Text {
-    other_id != user_id and names.row(other_id) is some(other) and as_read(other) == as_read(name)
+    other_id != user_id
+      and names.row(other_id) is some(other)
+      and person_or_note_key(other) == person_or_note_key(name)
   }
 
-  (wanted, rows) = (as_read(name), names.all().to_list())
+  (wanted, rows) = (person_or_note_key(name), names.all().to_list())
   prove every (id, other) in rows { identical(names.row(id), some(other)) }
-  rows.any(((id, other)) => id != user_id and as_read(other) == wanted)
+  rows.any(((id, other)) => id != user_id and person_or_note_key(other) == wanted)
 }
 
 pub type Note = Text where it.char_count() <= 1_000, "Keep this to 1,000 characters."
@@ -83,12 +85,6 @@ pub fn Line.first_checked(self) -> Tonnes? {
   if @work is not :checked(_) { return none }
   @checked_against else @details.reported
 }
-
-// How a refusal refers to the line that someone has just chosen.
-pub fn Line.title(self) -> Text { "“{@details.name}”" }
-
-// Lines in different scopes can share a name, and this tells them apart, as the history must.
-pub fn Line.full_title(self) -> Text { "{@title()} ({@details.scope.title})" }
 
 pub fn Line.is_held_by(self, user_id: Str) -> Bool {
   @work is :claimed(hold) and hold.user_id == user_id

@@ -15,7 +15,7 @@ def line(name, reported):
     return {"name": name, "scope": "scope_1", "reported": reported}
 
 
-def run_look_alikes():
+def run_duplicates():
     audit = audit_of("Twins")
     twin = line("Natural  gas", 600)
     call("lines/add", audit_id=audit, added=[line("Fleet", 50)])
@@ -77,7 +77,7 @@ def run_signed_audit():
 
 
 # Each run starts from the data as it was saved.
-for run in [run_look_alikes, run_renaming, run_signed_audit]:
+for run in [run_duplicates, run_renaming, run_signed_audit]:
     with tempfile.TemporaryDirectory() as folder:
         with tarfile.open(pathlib.Path(__file__).with_name("older_release.tar.gz")) as archive:
             archive.extractall(folder)

@@ -1,4 +1,4 @@
-// Lines whose names differ only in ways that nobody can see.
+// Lines are duplicates if their names differ only in case, spacing or invisible characters.
 import calls { Edit }
 import random
 import test_tabs { css }
