@@ -12,8 +12,10 @@ import ../share/wording { tonnes }
 import ./access { Viewer }
 import ./account
 import ./audits { Summary }
+import ./duplicates { LineKey, check_no_duplicates, first_repeat, key_of }
 import ./history
-import ./lines { LineKey, check_count, first_repeat, key_of }
+import ./line_changes { append, check_count, spot_check_refusal }
+import ./line_proofs { has_gained, is_absent_or_open }
 import ./state {
   Audit, Line, Lines, State, lost_from, reported_in, rows_under, saved_line, total_lost,
   work_has_begun,
@@ -135,15 +137,14 @@ fn take_in(edit db: State, lead: Viewer, report: [LineDetails]) -> List<Differen
 
   taken_out = lead.audit.taken_out
     + (if lead.has_begun(db) { tonnes_leaving(db.lines, lead, amounts) } else { 0 })
-  last_line_number = lead.audit.last_line_number + added.size
-  db.audits.put(lead.audit_id(), Audit { ..lead.audit, last_line_number, taken_out })
+  db.audits.put(lead.audit_id(), Audit { ..lead.audit, taken_out })
 
   // New lines go in first, so that none can take the number of one that this removes.
-  lines.append(edit db.lines, lead, added)
+  append(edit db, lead, added)
   revise_saved(edit db.lines, lead.audit_id(), saved, amounts)
 
   prove follows_amounts(id, old db.lines, db.lines, amounts)
-  prove lines.has_gained(id, old db.lines, db.lines, lead.audit.last_line_number, added)
+  prove has_gained(id, old db.lines, db.lines, lead.audit.last_line_number, added)
   proof report_is_followed(
     report,
     saved,
@@ -159,23 +160,6 @@ fn take_in(edit db: State, lead: Viewer, report: [LineDetails]) -> List<Differen
   }
 
   differences
-}
-
-// Earlier releases let in some duplicates, and one row would match them all.
-fn check_no_duplicates(saved: Map<Int, Line>) {
-  var first_numbers = Map<LineKey, Int>(), pairs = List<Text>()
-  for number, line in saved {
-    first = first_numbers.get_or_insert(key_of(line.details), number)
-    if first != number {
-      pairs.push("lines {first} and {number} are both {line.details.name_and_scope()}")
-    }
-  }
-
-  if not pairs.is_empty() {
-    fail calls.invalid(
-      "A report can't be matched to lines that share a name, and {pairs.join(", and ")}. Rename or remove one first."
-    )
-  }
 }
 
 // The report's tonnes for each saved line that it has, by number.
@@ -252,7 +236,7 @@ fn check_work_in_hand(db: State, saved: Map<Int, Line>, amounts: Amounts) {
     sentences.push("A claimed line can't be changed or left out, and {held.join(", and ")}.")
   }
 
-  if not doubted.is_empty() { sentences.push(lines.spot_check_refusal(doubted)) }
+  if not doubted.is_empty() { sentences.push(spot_check_refusal(doubted)) }
   if not sentences.is_empty() { fail calls.invalid(sentences.join(" ")) }
 }
 

@@ -14,6 +14,7 @@ import ./people { invited }
 import ./results { Finding }
 import ./signing
 import ./claiming
+import ./lines
 
 with scenarios
 

@@ -21,7 +21,7 @@ spec fn follows_amounts(audit_id: Str, before: Lines, after: Lines, amounts: Amo
     if key.0 != audit_id {
       identical(after.row(key), before.row(key))
     } else if before.row(key) is none {
-      lines.is_absent_or_open(after.row(key), audit_id)
+      is_absent_or_open(after.row(key), audit_id)
         and saved_line(after, audit_id, key.1)?.spot_check is none
     } else {
       saved_line(before, audit_id, key.1) is some(line)
@@ -39,8 +39,8 @@ spec fn changes_only_figures(audit_id: Str, before: Lines, after: Lines) -> Bool
   every key: (Text, Int) {
     identical(before.row(key), after.row(key))
       or (key.0 == audit_id
-        and (lines.is_absent_or_open(before.row(key), audit_id)
-            and lines.is_absent_or_open(after.row(key), audit_id)
+        and (is_absent_or_open(before.row(key), audit_id)
+            and is_absent_or_open(after.row(key), audit_id)
           or (saved_line(before, audit_id, key.1) is some(earlier)
             and saved_line(after, audit_id, key.1) is some(line)
             and has_new_figure(earlier, line))))
@@ -156,7 +156,7 @@ proof fn report_is_followed(
   require is_matched(report, saved, matches)
   require every number: Int { saved.get(number) == saved_line(before, audit_id, number) }
   require follows_amounts(audit_id, before, after, matches.amounts)
-  require lines.has_gained(audit_id, before, after, last, matches.added)
+  require has_gained(audit_id, before, after, last, matches.added)
   claim has_just(report, after, audit_id)
 
   prove every i in 0..matches.added.size {
