@@ -107,58 +107,15 @@ fn take_in(edit db: State, lead: Viewer, report: [LineDetails]) -> List<Differen
       and keeps_spot_checks(id, old db.lines, db.lines)
   }
 
-  claim if succeeds {
-    db.audits.differs_only_at(old db.audits, id)
-      and db.audits.row(id) is some(after)
-      and after == Audit {
-        ..lead.audit,
-        last_line_number: after.last_line_number,
-        taken_out: after.taken_out,
-      }
-      and if work_has_begun(lead.audit, old db.lines, id) {
-        is_whole_loss(after.taken_out - lead.audit.taken_out, id, old db.lines, db.lines)
-      } else {
-        after.taken_out == lead.audit.taken_out
-      }
-  }
-
+  claim if succeeds { changes_only_counts(lead.audit, id, old db, db) }
   claim if succeeds { has_just(report, db.lines, id) }
 
   saved = lead.lines(db)
-  check_no_duplicates(saved)
-  matches = match_rows(report, saved)
-  Matches { amounts, added } = matches
-  check_work_in_hand(db, saved, amounts)
-  differences = list_differences(saved, amounts, added)
-  if differences.is_empty() { fail calls.invalid("This report changes nothing.") }
-  check_count(
-    saved.count((number, line) => revised(line, amounts.get(number)) is not none) + added.size
-  )
+  (matches, differences) = check_report(db, saved, report)
+  write_report(edit db, lead, saved, matches)
 
-  taken_out = lead.audit.taken_out
-    + (if lead.has_begun(db) { tonnes_leaving(db.lines, lead, amounts) } else { 0 })
-  db.audits.put(lead.audit_id(), Audit { ..lead.audit, taken_out })
-
-  // New lines go in first, so that none can take the number of one that this removes.
-  append(edit db, lead, added)
-  revise_saved(edit db.lines, lead.audit_id(), saved, amounts)
-
-  prove follows_amounts(id, old db.lines, db.lines, amounts)
-  prove has_gained(id, old db.lines, db.lines, lead.audit.last_line_number, added)
-  proof report_is_followed(
-    report,
-    saved,
-    matches,
-    id,
-    old db.lines,
-    db.lines,
-    lead.audit.last_line_number,
-  )
-  proof only_figures_change(id, old db.lines, db.lines, amounts)
-  proof if work_has_begun(lead.audit, old db.lines, id) {
-    all_losses_count(id, old db.lines, db.lines, amounts)
-  }
-
+  spec last = lead.audit.last_line_number
+  proof report_is_taken_in(report, saved, matches, id, old db.lines, db.lines, last)
   differences
 }
 
@@ -167,6 +124,36 @@ type Amounts = Map<Int, Tonnes>
 
 // `added` is the rows that match no saved line.
 data Matches { amounts: Amounts, added: List<LineDetails> }
+
+// What becomes of a line, given the report's tonnes for it. It's none if the line is removed.
+fn revised(line: Line, amount: Tonnes?) -> Line? {
+  if amount is none and line.work is not :checked(_) { return none }
+
+  details = LineDetails { ..line.details, reported: amount else 0 }
+  if details == line.details { return line }
+  Line { ..line, details, checked_against: line.first_checked() }
+}
+
+// ## The refusals
+
+// Every refusal of a report is here, and the lead is told of the first. This changes nothing.
+fn check_report(
+  db: State,
+  saved: Map<Int, Line>,
+  report: [LineDetails],
+) -> (Matches, List<Difference>) {
+  check_no_duplicates(saved)
+  matches = match_rows(report, saved)
+  Matches { amounts, added } = matches
+  check_work_in_hand(db, saved, amounts)
+
+  differences = list_differences(saved, amounts, added)
+  if differences.is_empty() { fail calls.invalid("This report changes nothing.") }
+
+  kept_count = saved.count((number, line) => revised(line, amounts.get(number)) is not none)
+  check_count(kept_count + added.size)
+  (matches, differences)
+}
 
 fn match_rows(report: [LineDetails], saved: Map<Int, Line>) -> Matches {
   claim if succeeds { is_matched(report, saved, result) }
@@ -202,15 +189,6 @@ fn match_rows(report: [LineDetails], saved: Map<Int, Line>) -> Matches {
   Matches { amounts, added: report.filter(row => not known.has(key_of(row))) }
 }
 
-// What becomes of a line, given the report's tonnes for it. It's none if the line is removed.
-fn revised(line: Line, amount: Tonnes?) -> Line? {
-  if amount is none and line.work is not :checked(_) { return none }
-
-  details = LineDetails { ..line.details, reported: amount else 0 }
-  if details == line.details { return line }
-  Line { ..line, details, checked_against: line.first_checked() }
-}
-
 // One refusal names every claim and spot check that's in the way.
 fn check_work_in_hand(db: State, saved: Map<Int, Line>, amounts: Amounts) {
   claim if succeeds {
@@ -238,6 +216,19 @@ fn check_work_in_hand(db: State, saved: Map<Int, Line>, amounts: Amounts) {
 
   if not doubted.is_empty() { sentences.push(spot_check_refusal(doubted)) }
   if not sentences.is_empty() { fail calls.invalid(sentences.join(" ")) }
+}
+
+// ## The writes
+
+fn write_report(edit db: State, lead: Viewer, saved: Map<Int, Line>, matches: Matches) {
+  Matches { amounts, added } = matches
+  taken_out = lead.audit.taken_out
+    + (if lead.has_begun(db) { tonnes_leaving(db.lines, lead, amounts) } else { 0 })
+  db.audits.put(lead.audit_id(), Audit { ..lead.audit, taken_out })
+
+  // New lines go in first, so that none can take the number of one that this removes.
+  append(edit db, lead, added)
+  revise_saved(edit db.lines, lead.audit_id(), saved, amounts)
 }
 
 fn tonnes_leaving(rows: Lines, lead: Viewer, amounts: Amounts) -> Int {

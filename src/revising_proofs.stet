@@ -80,6 +80,20 @@ spec fn is_whole_loss(amount: Int, audit_id: Str, before: Lines, after: Lines) -
   }
 }
 
+// Whether all that has changed in the audits is this one's last number and its total taken out,
+// which has grown by just what has left if its work had begun.
+spec fn changes_only_counts(audit: Audit, audit_id: Str, before: State, after: State) -> Bool {
+  after.audits.differs_only_at(before.audits, audit_id)
+    and after.audits.row(audit_id) is some(saved)
+    and saved
+      == Audit { ..audit, last_line_number: saved.last_line_number, taken_out: saved.taken_out }
+    and if work_has_begun(audit, before.lines, audit_id) {
+      is_whole_loss(saved.taken_out - audit.taken_out, audit_id, before.lines, after.lines)
+    } else {
+      saved.taken_out == audit.taken_out
+    }
+}
+
 proof fn only_figures_change(audit_id: Str, before: Lines, after: Lines, amounts: Amounts) {
   require follows_amounts(audit_id, before, after, amounts)
   claim changes_only_figures(audit_id, before, after) and keeps_spot_checks(audit_id, before, after)
@@ -166,4 +180,27 @@ proof fn report_is_followed(
   prove every number, line in saved {
     saved_line(after, audit_id, number) == revised(line, matches.amounts.get(number))
   }
+}
+
+// This takes `take_in` from what its writes did, row by row, to what it claims.
+proof fn report_is_taken_in(
+  report: [LineDetails],
+  saved: Map<Int, Line>,
+  matches: Matches,
+  audit_id: Str,
+  before: Lines,
+  after: Lines,
+  last: Size,
+) {
+  require is_matched(report, saved, matches), rows_under(before, audit_id) returns _
+  require every number: Int { saved.get(number) == saved_line(before, audit_id, number) }
+  require follows_amounts(audit_id, before, after, matches.amounts)
+  require has_gained(audit_id, before, after, last, matches.added)
+  claim has_just(report, after, audit_id)
+  claim changes_only_figures(audit_id, before, after) and keeps_spot_checks(audit_id, before, after)
+  claim is_whole_loss(total_leaving(before, audit_id, matches.amounts), audit_id, before, after)
+
+  report_is_followed(report, saved, matches, audit_id, before, after, last)
+  only_figures_change(audit_id, before, after, matches.amounts)
+  all_losses_count(audit_id, before, after, matches.amounts)
 }
