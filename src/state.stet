@@ -220,172 +220,194 @@ pub State is saved_state.Stored {
   staff_role = Role.lead.rank()  // The lowest rank for an export that takes `Staff`.
 
   // This runs after every change, whichever mutation, job or sign-up made it, and nothing is saved
-  // if a rule is broken. It's also proved that none of them can break one. rules.stet spells them
-  // out.
+  // if a rule is broken. It's also proved that none of them can break one. Under the same
+  // headings, rules.stet spells each one out, and state.tests breaks it on purpose.
   fn rules(before: State, after: State, edit tx: saved_state.Tx) {
     // A new table won't compile until it's listed here, so give it a rule then.
     State { names: _, audits: _, lines: _, history: _ } = after
 
-    kept_names = tx.keeps_rule(
+    // ## People's names
+
+    kept_names_are_own = tx.keeps_rule(
       "only a lead names someone else, and only an admin renames them",
       names_are_own(before, after, tx),
     )
-    proved require kept_names
+    proved require kept_names_are_own
 
-    kept_distinct =
+    kept_new_names_are_free =
       tx.keeps_rule("nobody takes a name that someone else has", new_names_are_free(before, after))
-    proved require kept_distinct
+    proved require kept_new_names_are_free
 
-    kept_legible = tx.keeps_rule("a new name is legible", new_names_are_legible(before, after))
-    proved require kept_legible
+    kept_new_names_are_legible =
+      tx.keeps_rule("a new name is legible", new_names_are_legible(before, after))
+    proved require kept_new_names_are_legible
 
-    kept_leads = tx.keeps_rule(
+    // ## Audits and their teams
+
+    kept_leads_change_audits = tx.keeps_rule(
       "only a lead starts an audit, or changes one that they're on",
       leads_change_audits(before, after, tx),
     )
-    proved require kept_leads
+    proved require kept_leads_change_audits
 
-    kept_audits = tx.keeps_rule("an audit is never deleted", audits_are_kept(before, after))
-    proved require kept_audits
+    kept_audits_are_kept =
+      tx.keeps_rule("an audit is never deleted", audits_are_kept(before, after))
+    proved require kept_audits_are_kept
 
-    kept_holders = tx.keeps_rule(
+    kept_holders_stay_on_team = tx.keeps_rule(
       "nobody is taken off a team while they hold a line, or takes themselves off",
       holders_stay_on_team(before, after, tx),
     )
-    proved require kept_holders
+    proved require kept_holders_stay_on_team
 
-    kept_team =
+    // ## Reported lines
+
+    kept_team_touches_lines =
       tx.keeps_rule("only an audit's team touches its lines", team_touches_lines(before, after, tx))
-    proved require kept_team
+    proved require kept_team_touches_lines
 
-    kept_figures = tx.keeps_rule(
+    kept_leads_enter_figures = tx.keeps_rule(
       "only a lead changes what was reported, and once it's claimed, only a checked line's tonnes",
       leads_enter_figures(before, after, tx),
     )
-    proved require kept_figures
+    proved require kept_leads_enter_figures
 
-    kept_revised = tx.keeps_rule(
-      "a checked line's tonnes only change by a revised report, with its reason in the history",
-      checked_figures_need_revisions(before, after),
-    )
-    proved require kept_revised
+    // ## Claiming lines
 
-    kept_work = tx.keeps_rule(
-      "a revised report changes no result, and touches no claimed line",
-      revisions_leave_work_alone(before, after),
-    )
-    proved require kept_work
-
-    kept_errors = tx.keeps_rule(
-      "an error only shrinks with a reason in the history",
-      errors_shrink_on_record(before, after),
-    )
-    proved require kept_errors
-
-    kept_removals = tx.keeps_rule(
-      "once work has begun, removing or lowering a line has a reason in the history",
-      taking_out_has_reasons(before, after),
-    )
-    proved require kept_removals
-
-    kept_total = tx.keeps_rule(
-      "once work has begun, tonnes that leave add to the total taken out",
-      taking_out_is_counted(before, after),
-    )
-    proved require kept_total
-
-    kept_exact = tx.keeps_rule(
-      "the total taken out only changes by exactly the tonnes that leave",
-      total_taken_out_is_exact(before, after),
-    )
-    proved require kept_exact
-
-    kept_list = tx.keeps_rule(
+    kept_claims_come_from_list = tx.keeps_rule(
       "a line is only claimed from the list, and for oneself",
       claims_come_from_list(before, after, tx),
     )
-    proved require kept_list
+    proved require kept_claims_come_from_list
 
-    kept_holds = tx.keeps_rule(
+    kept_claims_end_on_purpose = tx.keeps_rule(
       "a claim only ends when its holder or a lead ends it on purpose",
       claims_end_on_purpose(before, after, tx),
     )
-    proved require kept_holds
+    proved require kept_claims_end_on_purpose
 
-    kept_begun =
-      tx.keeps_rule("work that has begun stays begun", begun_work_stays_begun(before, after))
-    proved require kept_begun
+    // ## Results
 
-    kept_results = tx.keeps_rule(
+    kept_results_are_own = tx.keeps_rule(
       "a result is its author's own, and a checked line stays checked",
       results_are_own(before, after, tx),
     )
-    proved require kept_results
+    proved require kept_results_are_own
 
-    kept_first = tx.keeps_rule(
+    kept_first_figures_are_kept = tx.keeps_rule(
       "a line keeps the figure that it was first checked against",
       first_figures_are_kept(before, after),
     )
-    proved require kept_first
+    proved require kept_first_figures_are_kept
 
-    kept_asking = tx.keeps_rule(
-      "only a lead asks for a spot check, on a free line and with its reason in the history",
-      leads_ask_for_spot_checks(before, after, tx),
-    )
-    proved require kept_asking
-
-    kept_standing = tx.keeps_rule(
-      "a spot check stands until its result, or a lead withdraws it with a reason in the history",
-      spot_checks_stand(before, after, tx),
-    )
-    proved require kept_standing
-
-    kept_unsigned = tx.keeps_rule(
-      "no audit is signed off while a spot check stands",
-      signed_audits_have_no_spot_checks(before, after),
-    )
-    proved require kept_unsigned
-
-    kept_signing = tx.keeps_rule(
-      "an audit is only signed off when it's complete and no line is held",
-      only_complete_work_is_signed(before, after, tx),
-    )
-    proved require kept_signing
-
-    kept_credits = tx.keeps_rule(
-      "a sign-off keeps the names of its signer, and of whoever entered each result",
-      sign_offs_keep_names(before, after),
-    )
-    proved require kept_credits
-
-    kept_frozen = tx.keeps_rule(
-      "a signed audit doesn't change until it's reopened",
-      signed_audits_are_frozen(before, after),
-    )
-    proved require kept_frozen
-
-    kept_record = tx.keeps_rule(
-      "every change to an audit goes in its history",
-      changes_are_recorded(before, after),
-    )
-    proved require kept_record
-
-    kept_corrections = tx.keeps_rule(
+    kept_corrections_have_reasons = tx.keeps_rule(
       "a correction has a reason of its own, which goes in the history",
       corrections_have_reasons(before, after),
     )
-    proved require kept_corrections
+    proved require kept_corrections_have_reasons
 
-    kept_terms = tx.keeps_rule(
+    // ## Revised reports
+
+    kept_checked_figures_need_revisions = tx.keeps_rule(
+      "a checked line's tonnes only change by a revised report, with its reason in the history",
+      checked_figures_need_revisions(before, after),
+    )
+    proved require kept_checked_figures_need_revisions
+
+    kept_revisions_leave_work_alone = tx.keeps_rule(
+      "a revised report changes no result, and touches no claimed line",
+      revisions_leave_work_alone(before, after),
+    )
+    proved require kept_revisions_leave_work_alone
+
+    // ## Tonnes that are taken out
+
+    kept_begun_work_stays_begun =
+      tx.keeps_rule("work that has begun stays begun", begun_work_stays_begun(before, after))
+    proved require kept_begun_work_stays_begun
+
+    kept_taking_out_has_reasons = tx.keeps_rule(
+      "once work has begun, removing or lowering a line has a reason in the history",
+      taking_out_has_reasons(before, after),
+    )
+    proved require kept_taking_out_has_reasons
+
+    kept_taking_out_is_counted = tx.keeps_rule(
+      "once work has begun, tonnes that leave add to the total taken out",
+      taking_out_is_counted(before, after),
+    )
+    proved require kept_taking_out_is_counted
+
+    kept_total_taken_out_is_exact = tx.keeps_rule(
+      "the total taken out only changes by exactly the tonnes that leave",
+      total_taken_out_is_exact(before, after),
+    )
+    proved require kept_total_taken_out_is_exact
+
+    // ## Spot checks
+
+    kept_leads_ask_for_spot_checks = tx.keeps_rule(
+      "only a lead asks for a spot check, on a free line and with its reason in the history",
+      leads_ask_for_spot_checks(before, after, tx),
+    )
+    proved require kept_leads_ask_for_spot_checks
+
+    kept_spot_checks_stand = tx.keeps_rule(
+      "a spot check stands until its result, or a lead withdraws it with a reason in the history",
+      spot_checks_stand(before, after, tx),
+    )
+    proved require kept_spot_checks_stand
+
+    kept_signed_audits_have_no_spot_checks = tx.keeps_rule(
+      "no audit is signed off while a spot check stands",
+      signed_audits_have_no_spot_checks(before, after),
+    )
+    proved require kept_signed_audits_have_no_spot_checks
+
+    // ## Signing off
+
+    kept_only_complete_work_is_signed = tx.keeps_rule(
+      "an audit is only signed off when it's complete and no line is held",
+      only_complete_work_is_signed(before, after, tx),
+    )
+    proved require kept_only_complete_work_is_signed
+
+    kept_sign_offs_keep_names = tx.keeps_rule(
+      "a sign-off keeps the names of its signer, and of whoever entered each result",
+      sign_offs_keep_names(before, after),
+    )
+    proved require kept_sign_offs_keep_names
+
+    kept_signed_audits_are_frozen = tx.keeps_rule(
+      "a signed audit doesn't change until it's reopened",
+      signed_audits_are_frozen(before, after),
+    )
+    proved require kept_signed_audits_are_frozen
+
+    // ## The history
+
+    kept_changes_are_recorded = tx.keeps_rule(
+      "every change to an audit goes in its history",
+      changes_are_recorded(before, after),
+    )
+    proved require kept_changes_are_recorded
+
+    kept_new_terms_have_reasons = tx.keeps_rule(
       "a new allowance and a reopening each have a reason in the history",
       new_terms_have_reasons(before, after),
     )
-    proved require kept_terms
+    proved require kept_new_terms_have_reasons
 
-    kept_history = tx.keeps_rule(
+    kept_errors_shrink_on_record = tx.keeps_rule(
+      "an error only shrinks with a reason in the history",
+      errors_shrink_on_record(before, after),
+    )
+    proved require kept_errors_shrink_on_record
+
+    kept_history_only_grows = tx.keeps_rule(
       "the history only grows, and only in one's own name",
       history_only_grows(before, after, tx),
     )
-    proved require kept_history
+    proved require kept_history_only_grows
   }
 }
