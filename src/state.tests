@@ -1,5 +1,8 @@
-// These tests break each rule in `State.rules` on purpose. The mutations never do, so nothing else
-// would notice if a rule were weakened or removed.
+// These tests break each rule in `State.rules` on purpose, in the same order and under the same
+// headings. The mutations never do, so nothing else would notice if a rule were weakened or
+// removed.
+
+// ## Values to build from
 
 const acme = Audit {
   subject: Subject { company: "Acme", period: "2026" },
@@ -7,6 +10,8 @@ const acme = Audit {
   team: ["lena", "ann", "bo"],
   has_had_claim: true,
 }
+
+const unmarked = Audit { ..acme, has_had_claim: false }
 
 const open_line = 1
 const small_line = 2
@@ -26,12 +31,39 @@ fn checked_by(user_id: Str, supported: Tonnes = 500, note: Note = good_reason) -
   :checked(Outcome { user_id, at: Moment.epoch(), finding: Finding { supported, note } })
 }
 
+const anns_result = checked_by("ann", supported: 520, note: "Invoices.")
+
+fn revised_to(reported: Tonnes) -> Line {
+  Line { ..kilns(anns_result, reported), checked_against: 500 }
+}
+
+fn doubted(line: Line) -> Line { Line { ..line, spot_check: good_reason } }
+
 const true_names: List<(Text, Text)> = [("ann", "ann"), ("lena", "Lena Okafor")]
 
 fn signed_by(user_id: Str, allowance: Tonnes, kept: [(Text, Text)] = true_names) -> Audit {
   names = Map.of(kept, pair => pair)
   Audit { ..acme, allowance, sign_off: SignOff { user_id, at: Moment.epoch(), names } }
 }
+
+// Controls, spaces, joiners, direction marks, fillers, selectors, tags and blank symbols.
+const hidden_ranges: List<(u32, u32)> = [
+  (0x0, 0x20), (0x7f, 0xa0), (0xad, 0xad), (0x34f, 0x34f), (0x61c, 0x61c), (0x115f, 0x1160),
+  (0x2000, 0x200f), (0x2028, 0x202f), (0x205f, 0x206f), (0x2800, 0x2800), (0x3000, 0x3000),
+  (0x3164, 0x3164), (0xfe00, 0xfe0f), (0xfeff, 0xfeff), (0xfff9, 0xfffc), (0x1d159, 0x1d159),
+  (0xe0020, 0xe007f),
+]
+
+fn hidden_characters() -> List<Char> {
+  var found = List<Char>()
+  for (first, last) in hidden_ranges {
+    for code in first..=last { found.push(Char.of(code) else panic("not a character")) }
+  }
+
+  found
+}
+
+// ## States to start from
 
 // Ann holds one line, and has found an error of 20 t in another. Lines of 500 t and 10 t are open.
 fn sample_state() -> State {
@@ -47,17 +79,30 @@ fn sample_state() -> State {
   db
 }
 
-fn put_entry(edit db: State, id: Str, user_id: Str, audit_id: Str = "acme", note: Str = "") {
-  entry = Entry {
-    user_id,
-    name: db.names.get(user_id) else user_id,
-    at: Moment.epoch(),
-    deed: "did something",
-    note,
-  }
-
-  db.history.put((audit_id, id), Private(audit_id, entry))
+// The same audit as an earlier release would have saved it.
+fn older_state() -> State {
+  var db = sample_state()
+  db.audits.put("acme", unmarked)
+  db
 }
+
+// The same audit before any claim, with only its open lines.
+fn fresh_state() -> State {
+  var db = older_state()
+  for number in [claimed_line, checked_line] { db.lines.remove(("acme", number)) }
+  db
+}
+
+// The same audit with a spot check on each line that isn't checked.
+fn doubting_state() -> State {
+  var db = sample_state()
+  db.put_line("acme", open_line, doubted(kilns(:open)))
+  db.put_line("acme", small_line, doubted(kilns(:open, reported: 10)))
+  db.put_line("acme", claimed_line, doubted(kilns(claimed_by("ann"))))
+  db
+}
+
+// ## Trying a change
 
 // Returns whether the rules let `user_id` make this edit. Lena and Mal are lead auditors.
 fn is_allowed(
@@ -79,6 +124,48 @@ fn is_allowed(
   saved_state.run_rules(before, after, edit tx)
   tx.broken_rule is none
 }
+
+// Returns whether the rules let `user_id` give a line of the sample this work, and nothing else.
+fn may_set(user_id: Str, number: Int, work: Work) -> Bool {
+  reported: Tonnes = if number == small_line { 10 } else { 500 }
+  is_allowed(user_id, db => db.put_line("acme", number, kilns(work, reported)))
+}
+
+// Returns whether the rules let this edit through as a revised report.
+fn may_revise(user_id: Str, note: Str = good_reason, make_edit: fn(edit State)) -> Bool {
+  is_allowed(user_id, is_recorded: false, db => {
+    name = db.names.get(user_id) else user_id
+    entry = Entry {
+      user_id,
+      name,
+      at: Moment.epoch(),
+      deed: "revised",
+      differences: ["Kilns"],
+      note,
+    }
+
+    db.history.put(("acme", "latest"), Private("acme", entry))
+    make_edit(edit db)
+  })
+}
+
+fn put_entry(edit db: State, id: Str, user_id: Str, audit_id: Str = "acme", note: Str = "") {
+  entry = Entry {
+    user_id,
+    name: db.names.get(user_id) else user_id,
+    at: Moment.epoch(),
+    deed: "did something",
+    note,
+  }
+
+  db.history.put((audit_id, id), Private(audit_id, entry))
+}
+
+fn count_out(edit db: State, amount: Int) {
+  _ = db.audits.update("acme", audit => { audit.taken_out += amount })
+}
+
+// ## People's names
 
 test "only a lead names someone else, and only an admin renames them" {
   expect is_allowed(each("lena", "admin"), db => db.names.put("dee", "Dee"))
@@ -105,23 +192,6 @@ test "nobody takes a name that someone else has" {
   expect is_allowed("ann", db => db.names.put("ann", "Lena J. Okafor"))
 }
 
-// Controls, spaces, joiners, direction marks, fillers, selectors, tags and blank symbols.
-const hidden_ranges: List<(u32, u32)> = [
-  (0x0, 0x20), (0x7f, 0xa0), (0xad, 0xad), (0x34f, 0x34f), (0x61c, 0x61c), (0x115f, 0x1160),
-  (0x2000, 0x200f), (0x2028, 0x202f), (0x205f, 0x206f), (0x2800, 0x2800), (0x3000, 0x3000),
-  (0x3164, 0x3164), (0xfe00, 0xfe0f), (0xfeff, 0xfeff), (0xfff9, 0xfffc), (0x1d159, 0x1d159),
-  (0xe0020, 0xe007f),
-]
-
-fn hidden_characters() -> List<Char> {
-  var found = List<Char>()
-  for (first, last) in hidden_ranges {
-    for code in first..=last { found.push(Char.of(code) else panic("not a character")) }
-  }
-
-  found
-}
-
 test "no hidden character makes a name, or makes a taken name free" {
   for c in hidden_characters() {
     for name in ["{c}", "{c}Lena Okafor", "Le{c}na Okafor", "Lena{c}Okafor", "Lena Okafor{c}"] {
@@ -140,6 +210,8 @@ test "a name can be in any script, but can't be drawn backwards" {
   expect not is_allowed("ann", db => db.names.put("ann", backwards))
 }
 
+// ## Audits and their teams
+
 test "only a lead starts an audit, or changes one that they're on" {
   raised = Audit { ..acme, allowance: 900 }
   expect is_allowed("lena", db => db.audits.put("acme", raised))
@@ -152,6 +224,12 @@ test "only a lead starts an audit, or changes one that they're on" {
   })
 
   expect may_start == (starter == "mal")
+}
+
+test "noting a claim lets an assistant change nothing else, and a stranger nothing at all" {
+  expect not is_allowed("cy", before: older_state(), db => db.audits.put("acme", acme))
+  raised = Audit { ..acme, allowance: 900 }
+  expect not is_allowed("ann", before: older_state(), db => db.audits.put("acme", raised))
 }
 
 test "an audit is never deleted" {
@@ -176,6 +254,8 @@ test "nobody is taken off a team while they hold a line, or takes themselves off
   released.put_line("acme2", claimed_line, kilns(claimed_by("ann")))
   expect is_allowed("lena", before: released, db => db.audits.put("acme", without("ann")))
 }
+
+// ## Reported lines
 
 test "only an audit's team touches its lines" {
   expect not is_allowed("mal", db => db.put_line("acme", new_line, kilns(:open)))
@@ -206,15 +286,21 @@ test "a claimed or checked line can't be edited by hand, or removed" {
   )
 }
 
-fn may_set(user_id: Str, number: Int, work: Work) -> Bool {
-  reported: Tonnes = if number == small_line { 10 } else { 500 }
-  is_allowed(user_id, db => db.put_line("acme", number, kilns(work, reported)))
-}
+// ## Claiming lines
 
 test "a line is only claimed from the list, and for oneself" {
   expect may_set("bo", open_line, claimed_by("bo"))
   expect not may_set("lena", open_line, claimed_by("bo"))
   expect not may_set("bo", each(small_line, claimed_line, checked_line), claimed_by("bo"))
+}
+
+test "withdrawing a claimed line's spot check doesn't give it to someone else" {
+  holder = each("ann", "lena", "bo")
+  expect is_allowed(
+    "lena",
+    before: doubting_state(),
+    db => db.put_line("acme", claimed_line, kilns(claimed_by(holder))),
+  ) == (holder == "ann")
 }
 
 test "a claim only ends when its holder or a lead ends it on purpose" {
@@ -231,39 +317,7 @@ test "a claim only ends when its holder or a lead ends it on purpose" {
   })
 }
 
-const unmarked = Audit { ..acme, has_had_claim: false }
-
-// The same audit as an earlier release would have saved it.
-fn older_state() -> State {
-  var db = sample_state()
-  db.audits.put("acme", unmarked)
-  db
-}
-
-// The same audit before any claim, with only its open lines.
-fn fresh_state() -> State {
-  var db = older_state()
-  for number in [claimed_line, checked_line] { db.lines.remove(("acme", number)) }
-  db
-}
-
-test "work that has begun stays begun" {
-  expect not is_allowed("lena", db => db.audits.put("acme", unmarked))
-
-  is_marked = each(true, false)
-  may_hand_back = is_allowed("ann", before: older_state(), db => {
-    db.put_line("acme", claimed_line, kilns(:open))
-    if is_marked { db.audits.put("acme", acme) }
-  })
-
-  expect may_hand_back == is_marked
-}
-
-test "noting a claim lets an assistant change nothing else, and a stranger nothing at all" {
-  expect not is_allowed("cy", before: older_state(), db => db.audits.put("acme", acme))
-  raised = Audit { ..acme, allowance: 900 }
-  expect not is_allowed("ann", before: older_state(), db => db.audits.put("acme", raised))
-}
+// ## Results
 
 test "a result is its author's own, and a checked line stays checked" {
   expect may_set("ann", each(claimed_line, checked_line), checked_by("ann"))
@@ -277,44 +331,6 @@ test "a line keeps the figure that it was first checked against" {
   (number, figure) = (each(claimed_line, checked_line), each(Tonnes(500), 499))
   line = Line { ..kilns(checked_by("ann")), checked_against: figure }
   expect is_allowed("ann", db => db.put_line("acme", number, line)) == (figure == 500)
-}
-
-test "an audit is only signed off when it's complete and no line is held" {
-  expect not is_allowed("lena", db => db.audits.put("acme", signed_by("lena", 9_000)))
-  expect may_sign_once_released(signed_by("lena", 1_030))
-  expect not may_sign_once_released(each(signed_by("lena", 1_029), signed_by("ann", 1_030)))
-}
-
-test "a sign-off keeps the names of its signer, and of whoever entered each result" {
-  (ann, lena) = (true_names[0], true_names[1])
-  kept: List<(Text, Text)> = each([ann], [lena], [ann, ("lena", "Max")], [("ann", "bo"), lena])
-  expect not may_sign_once_released(signed_by("lena", 1_030, kept: kept))
-}
-
-fn may_sign_once_released(signed: Audit) -> Bool {
-  var before = sample_state()
-  before.put_line("acme", claimed_line, kilns(:open))
-  is_allowed("lena", before: before, db => db.audits.put("acme", signed))
-}
-
-test "a signed audit doesn't change until it's reopened" {
-  var signed = sample_state()
-  signed.audits.put("acme", signed_by("lena", acme.allowance))
-  expect is_allowed("lena", before: signed, db => db.audits.put("acme", acme))
-  expect not is_allowed("lena", before: signed, db => db.audits.put("acme", Audit {
-    ..acme,
-    allowance: 5,
-  }))
-
-  expect not is_allowed("lena", before: signed, db => db.put_line("acme", new_line, kilns(:open)))
-}
-
-test "every change to an audit goes in its history" {
-  expect not is_allowed("lena", is_recorded: false, db => db.lines.remove(("acme", open_line)))
-  expect not is_allowed("lena", is_recorded: false, db => db.audits.put("acme", Audit {
-    ..acme,
-    allowance: 900,
-  }))
 }
 
 fn may_wipe_out_error(on_line: Note, in_history: Str) -> Bool {
@@ -340,25 +356,52 @@ test "no hidden character is a reason, or makes one of the old note" {
   }
 }
 
-test "a new allowance and a reopening each have a reason in the history" {
-  var before = sample_state()
-  before.audits.put("acme", each(Audit { ..acme, allowance: 5 }, signed_by("lena", acme.allowance)))
-  note = each(good_reason, "", " ")
-  expect is_allowed("lena", note: note, before: before, db => db.audits.put("acme", acme))
-    == (note == good_reason)
+// ## Revised reports
+
+test "a checked line's tonnes only change by a lead's revised report, with its reason" {
+  (user_id, note) = (each("lena", "ann"), each(good_reason, "", "\u{200b}"))
+  line = revised_to(each(520, 600))
+  expect may_revise(user_id, note: note, db => db.put_line("acme", checked_line, line))
+    == (user_id == "lena" and note == good_reason)
+  expect not is_allowed("lena", db => db.put_line("acme", checked_line, line))
 }
 
-test "the history only grows, and only in one's own name" {
-  expect is_allowed("ann", db => put_entry(edit db, "second", "ann"))
-  expect not is_allowed("ann", db => put_entry(edit db, "second", "bo"))
-  expect not is_allowed("ann", db => put_entry(edit db, "first", "ann"))
-  expect not is_allowed("lena", db => db.history.remove(("acme", "first")))
+test "a revised report changes nothing in a checked line but its tonnes" {
+  line = revised_to(520)
+  spoiled = each(
+    Line { ..line, checked_against: none },
+    Line { ..line, checked_against: 520 },
+    Line { ..line, work: checked_by("lena") },
+    Line { ..line, work: :open },
+    Line { ..line, details: LineDetails { ..line.details, name: "KILNS" } },
+    Line { ..line, details: LineDetails { ..line.details, scope: :scope_2 } },
+    kilns(checked_by("lena")),
+  )
 
-  honest = Entry { user_id: "ann", name: "ann", at: Moment.epoch(), deed: "claimed", note: "" }
-  entry =
-    each(honest, Entry { ..honest, name: "Lena Okafor" }, Entry { ..honest, at: honest.at + 1h })
-  expect is_allowed("ann", db => db.history.put(("acme", "second"), Private("acme", entry)))
-    == (entry == honest)
+  expect not may_revise("lena", db => db.put_line("acme", checked_line, spoiled))
+  expect not may_revise("lena", db => {
+    db.lines.remove(("acme", checked_line))
+    count_out(edit db, 500)
+  })
+}
+
+test "a revised report touches no claimed line" {
+  line = each(kilns(claimed_by("ann"), reported: 600), kilns(:open))
+  expect not may_revise("lena", db => db.put_line("acme", claimed_line, line))
+}
+
+// ## Tonnes that are taken out
+
+test "work that has begun stays begun" {
+  expect not is_allowed("lena", db => db.audits.put("acme", unmarked))
+
+  is_marked = each(true, false)
+  may_hand_back = is_allowed("ann", before: older_state(), db => {
+    db.put_line("acme", claimed_line, kilns(:open))
+    if is_marked { db.audits.put("acme", acme) }
+  })
+
+  expect may_hand_back == is_marked
 }
 
 // The audit as it may be saved once its work has begun.
@@ -374,10 +417,6 @@ fn begun_state(beginning: Beginning) -> State {
   }
 
   db
-}
-
-fn count_out(edit db: State, amount: Int) {
-  _ = db.audits.update("acme", audit => { audit.taken_out += amount })
 }
 
 test "once work has begun, removing or lowering a line has a reason in the history" {
@@ -435,71 +474,6 @@ test "what's added doesn't make up for what leaves" {
   })
 }
 
-test "nothing reduces the total taken out" {
-  var before = sample_state()
-  count_out(edit before, 70)
-  expect not is_allowed("lena", before: before, db => {
-    db.put_line("acme", open_line, kilns(:open, reported: 570))
-    count_out(edit db, -70)
-  })
-}
-
-// Returns whether the rules let this edit through as a revised report.
-fn may_revise(user_id: Str, note: Str = good_reason, make_edit: fn(edit State)) -> Bool {
-  is_allowed(user_id, is_recorded: false, db => {
-    name = db.names.get(user_id) else user_id
-    entry = Entry {
-      user_id,
-      name,
-      at: Moment.epoch(),
-      deed: "revised",
-      differences: ["Kilns"],
-      note,
-    }
-
-    db.history.put(("acme", "latest"), Private("acme", entry))
-    make_edit(edit db)
-  })
-}
-
-const anns_result = checked_by("ann", supported: 520, note: "Invoices.")
-
-fn revised_to(reported: Tonnes) -> Line {
-  Line { ..kilns(anns_result, reported), checked_against: 500 }
-}
-
-test "a checked line's tonnes only change by a lead's revised report, with its reason" {
-  (user_id, note) = (each("lena", "ann"), each(good_reason, "", "\u{200b}"))
-  line = revised_to(each(520, 600))
-  expect may_revise(user_id, note: note, db => db.put_line("acme", checked_line, line))
-    == (user_id == "lena" and note == good_reason)
-  expect not is_allowed("lena", db => db.put_line("acme", checked_line, line))
-}
-
-test "a revised report changes nothing in a checked line but its tonnes" {
-  line = revised_to(520)
-  spoiled = each(
-    Line { ..line, checked_against: none },
-    Line { ..line, checked_against: 520 },
-    Line { ..line, work: checked_by("lena") },
-    Line { ..line, work: :open },
-    Line { ..line, details: LineDetails { ..line.details, name: "KILNS" } },
-    Line { ..line, details: LineDetails { ..line.details, scope: :scope_2 } },
-    kilns(checked_by("lena")),
-  )
-
-  expect not may_revise("lena", db => db.put_line("acme", checked_line, spoiled))
-  expect not may_revise("lena", db => {
-    db.lines.remove(("acme", checked_line))
-    count_out(edit db, 500)
-  })
-}
-
-test "a revised report touches no claimed line" {
-  line = each(kilns(claimed_by("ann"), reported: 600), kilns(:open))
-  expect not may_revise("lena", db => db.put_line("acme", claimed_line, line))
-}
-
 test "lowering a checked line adds to the total taken out, whatever else is raised" {
   counted = each(0, 10, 30, 31)
   may_change = may_revise("lena", db => {
@@ -511,38 +485,16 @@ test "lowering a checked line adds to the total taken out, whatever else is rais
   expect may_change == (counted == 30)
 }
 
-// Other rules refuse these changes too, so this asks the rule itself.
-test "an error only shrinks with a reason in the history" {
-  (before, note) = (sample_state(), each(good_reason, "\u{200b}"))
-  var after = copy before
-  put_entry(edit after, "latest", "lena", note: note)
-  after.put_line(
-    "acme",
-    checked_line,
-    each(revised_to(539), kilns(checked_by("ann")), kilns(:open)),
-  )
-  expect errors_shrink_on_record(before, after) == (note == good_reason)
+test "nothing reduces the total taken out" {
+  var before = sample_state()
+  count_out(edit before, 70)
+  expect not is_allowed("lena", before: before, db => {
+    db.put_line("acme", open_line, kilns(:open, reported: 570))
+    count_out(edit db, -70)
+  })
 }
 
-fn doubted(line: Line) -> Line { Line { ..line, spot_check: good_reason } }
-
-// The same audit with a spot check on each line that isn't checked.
-fn doubting_state() -> State {
-  var db = sample_state()
-  db.put_line("acme", open_line, doubted(kilns(:open)))
-  db.put_line("acme", small_line, doubted(kilns(:open, reported: 10)))
-  db.put_line("acme", claimed_line, doubted(kilns(claimed_by("ann"))))
-  db
-}
-
-test "withdrawing a claimed line's spot check doesn't give it to someone else" {
-  holder = each("ann", "lena", "bo")
-  expect is_allowed(
-    "lena",
-    before: doubting_state(),
-    db => db.put_line("acme", claimed_line, kilns(claimed_by(holder))),
-  ) == (holder == "ann")
-}
+// ## Spot checks
 
 test "only a lead asks for a spot check, on a free line and with its reason in the history" {
   (user_id, note) = (each("lena", "ann"), each(good_reason, "Something else."))
@@ -626,4 +578,80 @@ test "no audit is signed off while a spot check stands" {
   var after = copy before
   after.audits.put("acme", signed)
   expect signed_audits_have_no_spot_checks(before, after) != has_spot_check
+}
+
+// ## Signing off
+
+fn may_sign_once_released(signed: Audit) -> Bool {
+  var before = sample_state()
+  before.put_line("acme", claimed_line, kilns(:open))
+  is_allowed("lena", before: before, db => db.audits.put("acme", signed))
+}
+
+test "an audit is only signed off when it's complete and no line is held" {
+  expect not is_allowed("lena", db => db.audits.put("acme", signed_by("lena", 9_000)))
+  expect may_sign_once_released(signed_by("lena", 1_030))
+  expect not may_sign_once_released(each(signed_by("lena", 1_029), signed_by("ann", 1_030)))
+}
+
+test "a sign-off keeps the names of its signer, and of whoever entered each result" {
+  (ann, lena) = (true_names[0], true_names[1])
+  kept: List<(Text, Text)> = each([ann], [lena], [ann, ("lena", "Max")], [("ann", "bo"), lena])
+  expect not may_sign_once_released(signed_by("lena", 1_030, kept: kept))
+}
+
+test "a signed audit doesn't change until it's reopened" {
+  var signed = sample_state()
+  signed.audits.put("acme", signed_by("lena", acme.allowance))
+  expect is_allowed("lena", before: signed, db => db.audits.put("acme", acme))
+  expect not is_allowed("lena", before: signed, db => db.audits.put("acme", Audit {
+    ..acme,
+    allowance: 5,
+  }))
+
+  expect not is_allowed("lena", before: signed, db => db.put_line("acme", new_line, kilns(:open)))
+}
+
+// ## The history
+
+test "every change to an audit goes in its history" {
+  expect not is_allowed("lena", is_recorded: false, db => db.lines.remove(("acme", open_line)))
+  expect not is_allowed("lena", is_recorded: false, db => db.audits.put("acme", Audit {
+    ..acme,
+    allowance: 900,
+  }))
+}
+
+test "a new allowance and a reopening each have a reason in the history" {
+  var before = sample_state()
+  before.audits.put("acme", each(Audit { ..acme, allowance: 5 }, signed_by("lena", acme.allowance)))
+  note = each(good_reason, "", " ")
+  expect is_allowed("lena", note: note, before: before, db => db.audits.put("acme", acme))
+    == (note == good_reason)
+}
+
+// Other rules refuse these changes too, so this asks the rule itself.
+test "an error only shrinks with a reason in the history" {
+  (before, note) = (sample_state(), each(good_reason, "\u{200b}"))
+  var after = copy before
+  put_entry(edit after, "latest", "lena", note: note)
+  after.put_line(
+    "acme",
+    checked_line,
+    each(revised_to(539), kilns(checked_by("ann")), kilns(:open)),
+  )
+  expect errors_shrink_on_record(before, after) == (note == good_reason)
+}
+
+test "the history only grows, and only in one's own name" {
+  expect is_allowed("ann", db => put_entry(edit db, "second", "ann"))
+  expect not is_allowed("ann", db => put_entry(edit db, "second", "bo"))
+  expect not is_allowed("ann", db => put_entry(edit db, "first", "ann"))
+  expect not is_allowed("lena", db => db.history.remove(("acme", "first")))
+
+  honest = Entry { user_id: "ann", name: "ann", at: Moment.epoch(), deed: "claimed", note: "" }
+  entry =
+    each(honest, Entry { ..honest, name: "Lena Okafor" }, Entry { ..honest, at: honest.at + 1h })
+  expect is_allowed("ann", db => db.history.put(("acme", "second"), Private("acme", entry)))
+    == (entry == honest)
 }
