@@ -75,25 +75,19 @@ export mutation save(
   seen: Seen<List<Difference>>,
   reason: Reason,
 ) {
-  spec before = db.lines
+  spec before = db
   lead = access.lead(db, user, audit_id)
   differences = take_in(edit db, lead, report)
 
-  // These two steady the proofs of the rules about tonnes that are taken out.
+  // The proofs of the rules about tonnes that are taken out get lost without these three steps.
   prove shows_something(reason)
-  prove every key: (Text, Int) {
-    if before.row(key) is some(row) and lost_from(row, db.lines.row(key)) > 0 {
-      key.0 == audit_id
-        and if work_has_begun(lead.audit, before, audit_id) {
-          db.audits.row(audit_id) is some(after) and after.taken_out > lead.audit.taken_out
-        }
-    }
-  }
+  prove losses_raise_total(lead.audit, audit_id, before, db)
 
   seen.check_unchanged(differences)  // If this refuses, none of the report is saved.
 
   (deed, rows) = in_words(differences)
   history.record(edit db, edit tx, audit_id, deed, differences: rows, note: reason)
+  prove new_entries_give(reason, before, db)
 }
 
 // Gives the audit this report's lines and figures, and returns what that has changed.
@@ -136,7 +130,7 @@ fn revised(line: Line, amount: Tonnes?) -> Line? {
 
 // ## The refusals
 
-// Every refusal of a report is here, and the lead is told of the first. This changes nothing.
+// Refuses a report for the first of its faults, and changes nothing.
 fn check_report(
   db: State,
   saved: Map<Int, Line>,

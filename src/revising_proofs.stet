@@ -94,6 +94,27 @@ spec fn changes_only_counts(audit: Audit, audit_id: Str, before: State, after: S
     }
 }
 
+spec fn new_entries_give(reason: Str, before: State, after: State) -> Bool {
+  every key: (Text, Text) {
+    identical(after.history.row(key), before.history.row(key))
+      or (after.history.row(key) is some(row)
+        and row.read(private_rows.read_as(row.owner)) is some(entry)
+        and entry.note == reason)
+  }
+}
+
+// Whether any line that has lost tonnes is this audit's, whose total has risen if work had begun.
+spec fn losses_raise_total(audit: Audit, audit_id: Str, before: State, after: State) -> Bool {
+  every key: (Text, Int) {
+    if before.lines.row(key) is some(row) and lost_from(row, after.lines.row(key)) > 0 {
+      key.0 == audit_id
+        and if work_has_begun(audit, before.lines, audit_id) {
+          after.audits.row(audit_id) is some(saved) and saved.taken_out > audit.taken_out
+        }
+    }
+  }
+}
+
 proof fn only_figures_change(audit_id: Str, before: Lines, after: Lines, amounts: Amounts) {
   require follows_amounts(audit_id, before, after, amounts)
   claim changes_only_figures(audit_id, before, after) and keeps_spot_checks(audit_id, before, after)
