@@ -5,6 +5,7 @@ import ../../share/wording { tonnes }
 import ../../src/board { ShownLine }
 import ../../src/lines { ChosenLine, Reason }
 import ./layout { Field, FormButtons, FormDialog }
+import ./reason_field { ReasonField }
 
 // This stays open, since a report's lines are entered one after another.
 pub view AddLineDialog(audit_id: Text, on.close) {
@@ -53,12 +54,7 @@ pub view EditLineDialog(audit_id: Text, line: ShownLine, has_begun: Bool, on.clo
     >
       <LineFields line={edit @draft}/>
       if has_begun {
-        <Field
-          label="Reason"
-          hint="Work has begun, so lowering the tonnes needs one. It goes in the history."
-          name="reason"
-          autocomplete="off"
-        />
+        <ReasonField hint="Work has begun, so lowering the tonnes needs one. It goes in the history."/>
       }
       <FormButtons submit="Save" on.cancel={on.close()}/>
     </form>
@@ -78,14 +74,11 @@ pub view RemoveLinesDialog(
     <form on.submit={await remove(form)}>
       <p>"That takes {tonnes(chosen.sum(line => line.details.reported))} out of the audit."</p>
       if has_begun {
-        <Field
-          label="Reason"
+        <ReasonField
           hint="Work has begun, so this goes in the history."
-          name="reason"
           value={edit @typed}
           required
           autofocus
-          autocomplete="off"
         />
       }
       <footer>

@@ -7,8 +7,9 @@ import ../../share/sheet { read_sheet }
 import ../../share/wording { tonnes }
 import ../../src/audits { Summary }
 import ../../src/revising { Comparison, Difference, Effect, Reason }
-import ./import_dialog { SheetField, SheetRemarks }
-import ./layout { Field, FormDialog }
+import ./layout { FormDialog }
+import ./reason_field { ReasonField }
+import ./sheet_field { SheetField, SheetRemarks }
 import ./standing { headline }
 
 pub view RevisionDialog(audit_id: Text, on.close) {
@@ -64,14 +65,7 @@ view RevisionForm(audit_id: Text, report: List<LineDetails>?, edit typed: Text, 
       some(:refused(why)) => if report is not none { <Refusal why={why}/> }
       none => if @preview.failure is some(error) { <Refusal why={error.message}/> }
     }
-    <Field
-      label="Reason"
-      hint="This goes in the history."
-      name="reason"
-      value={edit @typed}
-      required
-      autocomplete="off"
-    />
+    <ReasonField value={edit @typed} required/>
     <footer>
       <button type="button" on.click={on.close()}>"Cancel"</button>
       if @preview is some(:ready(_)) {

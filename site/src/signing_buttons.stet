@@ -5,7 +5,8 @@ import widgets/dialog
 import ../../share/wording { tonnes }
 import ../../src/audits { Summary }
 import ../../src/signing { Totals }
-import ./layout { Field, FormButtons, FormDialog }
+import ./layout { FormButtons, FormDialog }
+import ./reason_field { ReasonField }
 
 pub view SignOffButton(audit: Summary) {
   live decision = calls.deciding_on(Totals { tally: audit.tally, taken_out: audit.taken_out })
@@ -37,14 +38,7 @@ pub view ReopenButton(audit_id: Text) {
   if @is_asking {
     <FormDialog title="Reopen the audit" on.close={@is_asking = false}>
       <form on.submit={await Server.signing.reopen(audit_id, form)}>
-        <Field
-          label="Reason"
-          hint="This goes in the history."
-          name="reason"
-          required
-          autofocus
-          autocomplete="off"
-        />
+        <ReasonField required autofocus/>
         <FormButtons submit="Reopen it" on.cancel={@is_asking = false}/>
       </form>
     </FormDialog>

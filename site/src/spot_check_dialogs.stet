@@ -3,8 +3,9 @@ import calls
 import ../../share/wording { tonnes }
 import ../../src/board { ShownLine }
 import ../../src/spot_checks { Note }
-import ./layout { Field, FormButtons, FormDialog }
+import ./layout { FormButtons, FormDialog }
 import ./line_parts { SpotCheckLabel }
+import ./reason_field { ReasonField }
 
 pub view AskSpotCheckDialog(audit_id: Text, line: ShownLine, on.close) {
   <FormDialog title="Spot check “{line.details.name}”" on.close={on.close()}>
@@ -17,7 +18,11 @@ pub view AskSpotCheckDialog(audit_id: Text, line: ShownLine, on.close) {
       <p>
         "It's reported at {tonnes(line.details.reported)}. It will be listed whatever its size, and the work isn't complete until its result is in."
       </p>
-      <ReasonField hint="The team sees this with the line, and it goes in the history."/>
+      <ReasonField
+        hint="The team sees this with the line, and it goes in the history."
+        required
+        autofocus
+      />
       <FormButtons submit="Ask for a spot check" on.cancel={on.close()}/>
     </form>
   </FormDialog>
@@ -36,12 +41,8 @@ pub view WithdrawSpotCheckDialog(audit_id: Text, line: ShownLine, on.close) {
     >
       <SpotCheckLabel line={line}/>
       if line.status is :claimed { <p>"The line stays with " <bdi>{line.person}</bdi> "."</p> }
-      <ReasonField hint="This goes in the history."/>
+      <ReasonField required autofocus/>
       <FormButtons submit="Withdraw it" on.cancel={on.close()}/>
     </form>
   </FormDialog>
-}
-
-view ReasonField(hint: Str) {
-  <Field label="Reason" hint={hint} name="reason" required autofocus autocomplete="off"/>
 }

@@ -6,6 +6,7 @@ import ../../src/audits { Summary }
 import ../../src/board
 import ./charts { percent }
 import ./layout { Field, FormButtons, FormDialog }
+import ./reason_field { ReasonField }
 
 pub view AllowanceDialog(audit: Summary, on.close) {
   var draft = Draft.of(audit.tally.allowance)
@@ -32,13 +33,7 @@ pub view AllowanceDialog(audit: Summary, on.close) {
       if @loaded is some(lines) and not lines.is_empty() and @draft.value() is some(allowance) {
         <output class="alert">{forecast(lines, allowance)}</output>
       }
-      <Field
-        label="Reason"
-        hint="This goes in the history."
-        name="reason"
-        required
-        autocomplete="off"
-      />
+      <ReasonField required/>
       <FormButtons submit="Save" on.cancel={on.close()}/>
     </form>
   </FormDialog>
