@@ -14,7 +14,4 @@ h2 a::after { content: ""; position: absolute; inset: 0 }
 h2 { font-family: var(--font-heading); font-size: 1.35rem }
 
 .bar { height: 0.5rem; margin-top: auto }
-dl { display: flex; flex-wrap: wrap; justify-content: space-between; gap: 0.5rem 1rem; margin: 0 }
-dl > div { display: block }
-dt { font-size: 0.8125rem; color: var(--muted-foreground) }
-dd { margin: 0; font-weight: 600; font-variant-numeric: tabular-nums }
+.totals { justify-content: space-between; gap: 0.5rem 1rem; margin: 0 }

@@ -7,6 +7,7 @@ import ../../src/audits { Summary }
 import ./charts { percent }
 import ./layout { Field, FormButtons, FormDialog, Shell }
 import ./standing { SideTotals, headline }
+import ./totals_row { TotalsRow }
 
 view AuditsScreen() at "/" in Shell {
   live summaries = await Server.audits.list()
@@ -40,6 +41,11 @@ view AuditsScreen() at "/" in Shell {
 view AuditCard(summary: Summary) {
   live totals = summary.tally
   live checked_percent = percent(@totals.reported - @totals.unchecked, @totals.reported)
+  live shown_totals = [
+    ("Checked", "{@checked_percent.floor().to_fixed(0)}%"),
+    ("In doubt", tonnes(@totals.in_doubt())),
+    ("Allowance", tonnes(@totals.allowance)),
+  ]
 
   <li class="card stack">
     <hgroup>
@@ -60,11 +66,7 @@ view AuditCard(summary: Summary) {
     <div class="bar" aria-hidden="true">
       <span class="is-agreed" style.width="{@checked_percent}%"></span>
     </div>
-    <dl>
-      <div><dt>"Checked"</dt><dd>"{@checked_percent.floor().to_fixed(0)}%"</dd></div>
-      <div><dt>"In doubt"</dt><dd>{tonnes(@totals.in_doubt())}</dd></div>
-      <div><dt>"Allowance"</dt><dd>{tonnes(@totals.allowance)}</dd></div>
-    </dl>
+    <TotalsRow class="totals" totals={@shown_totals}/>
     <SideTotals audit={summary}/>
   </li>
 }

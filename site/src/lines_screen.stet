@@ -47,32 +47,8 @@ view LinesScreen(id: Text) at "/audits/{id}/lines" in AuditLayout {
     </div>
   </div>
   <LinesTable audit={@audit} shown={@shown} on.choose={@open_dialog = value}/>
-  match @open_dialog {
-    some(:paste) => <ImportDialog audit_id={id} on.close={@open_dialog = none}/>
-    some(:revise) => <RevisionDialog audit_id={id} on.close={@open_dialog = none}/>
-    some(:add) => <AddLineDialog audit_id={id} on.close={@open_dialog = none}/>
-    some(:for_line(chosen, number)) => if @shown.first_where(it => it.number == number)
-        is some(line) {
-      match chosen {
-        :change => <EditLineDialog
-          audit_id={id}
-          line={line}
-          has_begun={@audit.has_begun}
-          on.close={@open_dialog = none}
-        />
-        :ask_spot_check => <AskSpotCheckDialog
-          audit_id={id}
-          line={line}
-          on.close={@open_dialog = none}
-        />
-        :withdraw_spot_check => <WithdrawSpotCheckDialog
-          audit_id={id}
-          line={line}
-          on.close={@open_dialog = none}
-        />
-      }
-    }
-    none => {}
+  if @open_dialog is some(chosen) {
+    <ChosenDialog chosen={chosen} audit={@audit} shown={@shown} on.close={@open_dialog = none}/>
   }
 }
 
@@ -179,4 +155,35 @@ view LineButtons(line: ShownLine, on.choose: LineAction) {
       </button>
     }
   </div>
+}
+
+// ## The dialogs
+
+view ChosenDialog(chosen: OpenDialog, audit: Summary, shown: List<ShownLine>, on.close) {
+  match chosen {
+    :add => <AddLineDialog audit_id={audit.id} on.close={on.close()}/>
+    :paste => <ImportDialog audit_id={audit.id} on.close={on.close()}/>
+    :revise => <RevisionDialog audit_id={audit.id} on.close={on.close()}/>
+    :for_line(kind, number) => {
+      line = shown.first_where(it => it.number == number) else return
+      <LineDialog kind={kind} audit={audit} line={line} on.close={on.close()}/>
+    }
+  }
+}
+
+view LineDialog(kind: LineAction, audit: Summary, line: ShownLine, on.close) {
+  match kind {
+    :change => <EditLineDialog
+      audit_id={audit.id}
+      line={line}
+      has_begun={audit.has_begun}
+      on.close={on.close()}
+    />
+    :ask_spot_check => <AskSpotCheckDialog audit_id={audit.id} line={line} on.close={on.close()}/>
+    :withdraw_spot_check => <WithdrawSpotCheckDialog
+      audit_id={audit.id}
+      line={line}
+      on.close={on.close()}
+    />
+  }
 }

@@ -11,6 +11,7 @@ import ./layout { FormDialog }
 import ./reason_field { ReasonField }
 import ./sheet_field { SheetField, SheetRemarks }
 import ./standing { headline }
+import ./totals_row { TotalsRow }
 
 pub view RevisionDialog(audit_id: Text, on.close) {
   var text = ""
@@ -124,21 +125,17 @@ view DifferenceCell(row: Difference, field: Str) {
 
 view Outcome(audit: Summary) {
   live totals = [
-    ("Reported", audit.tally.reported),
-    ("Errors remaining", audit.tally.errors()),
-    ("Unchecked", audit.tally.unchecked),
-    ("In doubt", audit.tally.in_doubt()),
-    ("Allowance", Int(audit.tally.allowance)),
-    ("Errors cleared by revisions", audit.tally.cleared),
-    ("Taken out since work began", audit.taken_out),
+    ("Reported", tonnes(audit.tally.reported)),
+    ("Errors remaining", tonnes(audit.tally.errors())),
+    ("Unchecked", tonnes(audit.tally.unchecked)),
+    ("In doubt", tonnes(audit.tally.in_doubt())),
+    ("Allowance", tonnes(audit.tally.allowance)),
+    ("Errors cleared by revisions", tonnes(audit.tally.cleared)),
+    ("Taken out since work began", tonnes(audit.taken_out)),
   ]
 
   <div class="outcome">
     <h3>"Once it's saved: {headline(audit)}"</h3>
-    <dl>
-      for (title, amount) in @totals key title {
-        <div><dt>{title}</dt><dd>{tonnes(amount)}</dd></div>
-      }
-    </dl>
+    <TotalsRow class="totals" totals={@totals}/>
   </div>
 }
