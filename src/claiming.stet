@@ -1,5 +1,5 @@
 // Claiming a line from the list, and letting one go.
-import calls { Seen }
+import calls
 import server/backend { Tx, User }
 import ../share/work_list { is_listed, work_list }
 import ./access { Viewer }

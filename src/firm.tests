@@ -215,6 +215,9 @@ pub fn rows(tab: BrowserTab) -> List<Text> {
   })
 }
 
+// The names of the lines in the table on the screen.
+pub fn listed_names(tab: BrowserTab) -> List<Text> { tab.texts(css("tbody strong")) }
+
 // The names of the lines that are ticked.
 pub fn ticked(tab: BrowserTab) -> List<Text> {
   tab.texts(css("tbody tr:has(input:checked) strong"))

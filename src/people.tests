@@ -1,8 +1,7 @@
-import test_tabs { css, open_tab }
+import test_tabs { css }
 import server/scenarios { TestClient, anonymous, checkpoint }
 import ./account { mailed_code, signed_in }
 import ./main { play }
-import ./people
 import ./reset
 import ./roles { Role }
 

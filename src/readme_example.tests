@@ -2,11 +2,10 @@
 import test_tabs { BrowserTab, css, open_tab }
 import server/scenarios
 import ./account { sign_in_by_form }
+import ./firm { listed_names }
 import ./main { play }
 
 with scenarios, test_tabs
-
-fn listed_names(tab: BrowserTab) -> List<Text> { tab.texts(css("tbody strong")) }
 
 // The errors remaining, the unchecked tonnes and the tonnes in doubt.
 fn sum(tab: BrowserTab) -> List<Text> { tab.texts(css(".sum dt + dd"))[..3] }

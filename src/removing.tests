@@ -1,9 +1,9 @@
 // What a lead has ticked and typed outlasts a removal that's refused.
-import calls { Edit, Seen }
+import calls { Edit }
 import test_tabs { css }
 import server/scenarios { wait }
-import ./firm { Firm, acme_audit, claim_named, details, newest_entry, ticked }
-import ./lines { ChosenLine }
+import ./firm { Firm, acme_audit, claim_named, details, newest_entry, removal, ticked }
+import ./lines
 import ./main { play }
 import ./board
 
@@ -27,7 +27,8 @@ type Mishap = claimed | edited | removed | offline
 
 test "whatever refuses a removal, the ticks and the reason stay, and it can be sent again" {
   play(() => {
-    Firm { id, lena, ann, .. } = acme_audit()
+    firm = acme_audit()
+    Firm { id, lena, ann, .. } = firm
     claim_named(ann, id, "Kilns")
     tab = lena.open_tab("/audits/{id}/lines")
     for name in ["Power", "Fleet", "Waste"] { tab.click("Select {name}") }
@@ -39,9 +40,7 @@ test "whatever refuses a removal, the ticks and the reason stay, and it can be s
       :claimed => claim_named(ann, id, "Power")
       :edited =>
         _ = lena.send(Server.lines.update(id, 5, Edit.of(power, details("Power", 400)), none))
-      :removed => lena.send(
-        Server.lines.remove(id, Seen.of([ChosenLine { number: 5, details: power }]), "Sold.")
-      )
+      :removed => lena.send(removal(firm, ["Power"], "Sold."))
       :offline => tab.set_network(:offline)
     }
 

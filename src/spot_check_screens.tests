@@ -4,7 +4,8 @@ import test_tabs { BrowserTab, css }
 import server/scenarios { wait }
 import ./account
 import ./firm {
-  Firm, audit_with, check_named, claim_named, details, line_named, release_named, rows, sign,
+  Firm, audit_with, check_named, claim_named, details, line_named, listed_names, release_named,
+  rows, sign,
 }
 import ./history
 import ./main { play }
@@ -17,8 +18,6 @@ with scenarios, test_tabs
 const label = "Spot check Half of last year's"
 
 fn labels(tab: BrowserTab) -> List<Text> { tab.texts(css(".spot-check")) }
-
-fn listed_names(tab: BrowserTab) -> List<Text> { tab.texts(css("tbody strong")) }
 
 test "a lead asks on All lines, and the label follows the line until its result is in" {
   play(() => {

@@ -9,7 +9,7 @@ import ../../src/people { Person }
 import ../../src/roles { Role }
 import ./layout { Field, FormButtons, FormDialog, Shell }
 
-pub table role_title(role: Role) -> Str {
+table role_title(role: Role) -> Str {
   :assistant => "Assistant"
   :lead      => "Lead auditor"
   :admin     => "Admin"
