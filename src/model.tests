@@ -1,5 +1,5 @@
-// A slow, plain audit, written from SPEC.md and NOTES.md. It shares no code with the server, so
-// that a slip can't be in both. random_runs.tests compares the two.
+// A slow, plain audit, written from SPEC.md, README.md and NOTES.md. It shares no code with the
+// server, so that a slip can't be in both. random_runs.tests compares the two.
 
 pub type Person = lena | ann | bo  // Lena is the lead.
 
