@@ -56,7 +56,7 @@ The first four hold for any lines and any allowance (share/figures.stet and shar
 - **A change in the list never takes a line from its holder.** A claim ends only when its holder ends it or a lead takes the line back, in a change that touches no other line and no allowance.
 
 ### What the server sends
-These are proved in src/audits.stet, src/board.stet and src/state.stet.
+These are proved in src/audits.stet, src/board.stet, src/state.stet and share/figures.stet.
 
 - An audit's errors, unchecked tonnes, errors cleared, verdict and count of lines to check come from the proved arithmetic, on its saved allowance and each of its saved lines once. The rules below go by the same figures. Its total taken out is the saved one.
 - "Errors cleared by revisions" adds up how much smaller each checked line's error is than it would be against the figure first checked. One that got worse counts as 0.
